@@ -1,0 +1,92 @@
+// Chords, their notes and their names. A chord's notes count in every octave.
+import json { Json }
+import ./paper { Pitch, Time, semitone }
+
+// `letter` counts the white keys from C, and `semitones` counts all the keys.
+pub table Root | letter: Int | semitones: Int {
+  c            | 0           | 0
+  d_flat       | 1           | 1
+  d            | 1           | 2
+  e_flat       | 2           | 3
+  e            | 2           | 4
+  f            | 3           | 5
+  f_sharp      | 3           | 6
+  g            | 4           | 7
+  a_flat       | 5           | 8
+  a            | 5           | 9
+  b_flat       | 6           | 10
+  b            | 6           | 11
+}
+
+// A note of a chord, by how far it is above the root.
+pub table Tone  | letters: Int | semitones: Int {
+  root          | 0            | 0
+  second        | 1            | 2
+  minor_third   | 2            | 3
+  major_third   | 2            | 4
+  fourth        | 3            | 5
+  flat_fifth    | 4            | 6
+  fifth         | 4            | 7
+  sharp_fifth   | 4            | 8
+  minor_seventh | 6            | 10
+  major_seventh | 6            | 11
+}
+
+pub table Quality | label: Str   | suffix: Str | tones: [Tone] {
+  major           | "major"      | ""          | [:root, :major_third, :fifth]
+  minor           | "minor"      | "m"         | [:root, :minor_third, :fifth]
+  suspended       | "sus 4"      | "sus"       | [:root, :fourth, :fifth]
+  major_seventh   | "major 7"    | "maj7"      | [:root, :major_third, :fifth, :major_seventh]
+  minor_seventh   | "minor 7"    | "m7"        | [:root, :minor_third, :fifth, :minor_seventh]
+  seventh         | "seventh"    | "7"         | [:root, :major_third, :fifth, :minor_seventh]
+  added_ninth     | "add 9"      | "add9"      | [:root, :major_third, :fifth, :second]
+  minor_ninth     | "minor 9"    | "m9"        | [:root, :minor_third, :fifth, :minor_seventh, :second]
+  diminished      | "diminished" | "dim"       | [:root, :minor_third, :flat_fifth]
+  augmented       | "augmented"  | "aug"       | [:root, :major_third, :sharp_fifth]
+  fifths          | "fifths"     | "5"         | [:root, :fifth]
+  octaves         | "octaves"    | " oct"      | [:root]
+}
+
+pub Root is Json
+pub Quality is Json
+
+pub data Chord is Json { root: Root, quality: Quality }
+
+// A chord that's placed at a moment of the score.
+pub data Marker is Json { key id: u8, time: Time, chord: Chord }
+
+// Which of the chord's notes this pitch is, if it's exactly one of them.
+pub fn Chord.tone_of(self, pitch: Pitch) -> Tone? {
+  if pitch % semitone != 0 { return none }
+  above_root = (pitch / semitone - @root.semitones) % 12
+  @quality.tones.first_where(tone => tone.semitones == above_root)
+}
+
+pub fn Chord.has(self, pitch: Pitch) -> Bool {
+  claim result == any tone in @quality.tones {
+    (pitch - 100 * (@root.semitones + tone.semitones)) % 1200 == 0
+  }
+
+  @tone_of(pitch) is not none
+}
+
+pub fn Root.label(self) -> Text { spell(@letter, @semitones) }
+
+// The short name, such as "F♯m7".
+pub fn Chord.symbol(self) -> Text { "{@root.label()}{@quality.suffix}" }
+
+// The long name, such as "F♯ minor 7".
+pub fn Chord.title(self) -> Text { "{@root.label()} {@quality.label}" }
+
+pub fn Chord.note_name(self, tone: Tone) -> Text {
+  spell(@root.letter + tone.letters, @root.semitones + tone.semitones)
+}
+
+const letters: List<Text> = ["C", "D", "E", "F", "G", "A", "B"]
+const white_keys = [0, 2, 4, 5, 7, 9, 11]
+
+// The letter comes first, so that E major has a G♯ where F minor has an A♭.
+fn spell(letter: Int, semitones: Int) -> Text {
+  sharps = semitones - white_keys[letter % 7] - letter / 7 * 12
+  letters[letter % 7] + if sharps < 0 { "♭".repeat(-sharps) } else { "♯".repeat(sharps) }
+}

@@ -1,0 +1,34 @@
+fn spelled(root: Root, quality: Quality) -> Text {
+  chord = Chord { root, quality }
+  quality.tones.map(tone => chord.note_name(tone)).join(" ")
+}
+
+test "each kind of chord has the notes that a musician expects" {
+  expect Quality.all.map(quality => spelled(:c, quality)) == [
+    "C E G", "C E♭ G", "C F G", "C E G B", "C E♭ G B♭", "C E G B♭", "C E G D", "C E♭ G B♭ D",
+    "C E♭ G♭", "C E G♯", "C G", "C",
+  ]
+}
+
+test "notes are spelled from the root" {
+  expect Root.all.map(root => root.label()).join(" ") == "C D♭ D E♭ E F F♯ G A♭ A B♭ B"
+  expect spelled(:e, :major) == "E G♯ B"
+  expect spelled(:f, :minor) == "F A♭ C"
+  expect spelled(:b, :major_seventh) == "B D♯ F♯ A♯"
+  expect spelled(:e_flat, :diminished) == "E♭ G♭ B♭♭"
+}
+
+test "a chord has its notes in every octave, and nothing between them" {
+  chord = Chord { root: :a, quality: :minor }
+  var notes = List<Int>()
+  for pitch in 3600..=6000 {
+    if chord.has(pitch) { notes.push(pitch) }
+  }
+
+  expect notes == [3600, 4000, 4500, 4800, 5200, 5700, 6000]
+}
+
+test "a chord has a short name and a long one" {
+  chord = Chord { root: :f_sharp, quality: :minor_seventh }
+  expect chord.symbol() == "F♯m7" and chord.title() == "F♯ minor 7"
+}
