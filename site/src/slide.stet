@@ -1,0 +1,56 @@
+// A slide is a straight line across the paper. It has two ends and nothing else, so it can't bend
+// or break.
+import ./paper { Pitch, Point, Time, last_tick }
+
+pub data Slide { start: Point, end: Point } where start.time < end.time
+
+// Anything shorter would be heard as a click, and not as a slide.
+pub const shortest = 200
+
+// Joins two points, in either order. If they're too close in time, the later one is moved on, and
+// at the end of the paper the earlier one is moved back.
+pub fn Slide.between(a: Point, b: Point) -> Slide {
+  claim result.duration() >= shortest
+  claim if b.time - a.time >= shortest { result.start == a and result.end == b }
+  claim if a.time - b.time >= shortest { result.start == b and result.end == a }
+
+  (early, late) = if a.time <= b.time { (a, b) } else { (b, a) }
+  start = min(early.time, last_tick - shortest)
+  Slide {
+    start: Point { ..early, time: start },
+    end: Point { ..late, time: max(late.time, start + shortest) },
+  }
+}
+
+pub fn Slide.duration(self) -> Int { @end.time - @start.time }
+
+pub fn Slide.spans(self, time: Time) -> Bool { @start.time <= time <= @end.time }
+
+// In cents for each tick.
+pub fn Slide.slope(self) -> F64 { F64(@end.pitch - @start.pitch) / F64(@duration()) }
+
+pub fn Slide.is_sounding(self, time: F64) -> Bool { F64(@start.time) <= time <= F64(@end.time) }
+
+// Both the picture and the sound follow this.
+pub fn Slide.pitch_at(self, time: F64) -> F64 {
+  F64(@start.pitch) + @slope() * (time - F64(@start.time))
+}
+
+// Whether the line comes within a cent of a pitch at a time. Both sides are multiplied by the
+// duration, so that nothing is rounded.
+pub spec fn Slide.passes_through(self, time: Time, pitch: Pitch) -> Bool {
+  miss = @start.pitch * (@end.time - time) + @end.pitch * (time - @start.time) - pitch * @duration()
+  @spans(time) and -@duration() <= miss <= @duration()
+}
+
+test "a slide changes pitch at one steady rate" {
+  slide = Slide.between(Point { time: 5000, pitch: 4800 }, Point { time: 1000, pitch: 6000 })
+  expect [1000.0, 2000.0, 3000.0, 5000.0].map(time => slide.pitch_at(time))
+    == [6000.0, 5700.0, 5400.0, 4800.0]
+}
+
+test "an upright line is leaned over, and stays on the paper" {
+  slide = Slide.between(Point { time: 30_000, pitch: 4000 }, Point { time: 30_000, pitch: 5000 })
+  expect slide.start == Point { time: 29_800, pitch: 4000 }
+  expect slide.end == Point { time: 30_000, pitch: 5000 }
+}
