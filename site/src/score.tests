@@ -1,0 +1,53 @@
+import ./fan { Guide }
+import ./paper { Point }
+
+const c_major = Chord { root: :c, quality: :major }
+
+fn with_markers(times: [Time]) -> Score {
+  var score = Score()
+  for time in times { _ = score.add_marker(time, c_major) }
+  score
+}
+
+fn fan_of(silk: Silk) -> Fan {
+  guide = Guide { from: Point { time: 0, pitch: 4000 }, to: Point { time: 0, pitch: 5000 } }
+  Fan { silk, first: guide, second: guide, count: 2 }
+}
+
+test "each fan takes the first free silk, until there are eight" {
+  var score = Score()
+  while score.free_silk() is some(silk) { score.put_fan(fan_of(silk)) }
+  expect score.fans.size == 8
+  score.remove_fan(:coral)
+  expect score.free_silk() == Silk.coral
+  score.put_fan(Fan { ..fan_of(:teal), count: 9 })
+  expect score.fans.map(fan => fan.count) == [2, 9, 2, 2, 2, 2, 2]
+}
+
+test "a marker is refused next to another, or when there are twelve" {
+  expect with_markers([5000, 5999]) fails Refusal.too_close
+  expect with_markers([5000, 6000]).markers.size == 2
+  expect with_markers(List.filled_by(13, i => i * 2000)) fails Refusal.too_many
+}
+
+fn after_moving_to(time: Int) -> Int {
+  var score = with_markers([2000, 10_000, 11_500, 29_500])
+  score.move_marker(0, time)
+  score.markers[0].time
+}
+
+test "a moved marker stops at the nearest place that has room" {
+  expect [7000, 9400, 10_700, 10_800, -300, 31_000].map(time => after_moving_to(time))
+    == [7000, 9000, 9000, 12_500, 0, 28_500]
+}
+
+test "a score reads back from JSON" (score: Score) {
+  expect json.try_decode<Score>(json.encode(score)) == score
+}
+
+test "a score that breaks the rules isn't read" {
+  text = json.encode(with_markers([5000, 6000]))
+  expect json.try_decode<Score>(text) is not none
+  expect json.try_decode<Score>(text.replace("6000", "5000")) is none
+  expect json.try_decode<Score>(text.replace("6000", "30001")) is none
+}
