@@ -1,0 +1,51 @@
+// Gives each thread a note of a chord, so that the whole chord is heard for the least tilt.
+import graph
+import ./chord { Tone }
+import ./paper { Pitch }
+
+// A note that a thread could reach, and the tilt that it would then have.
+pub data Choice { tone: Tone, pitch: Pitch, tilt: Int }
+
+// All the notes that one thread could reach.
+pub type Reach = List<Choice> where it.size > 0
+
+pub fn easiest(reach: Reach) -> Choice {
+  reach.min_by(choice => choice.tilt) else panic("no reach")
+}
+
+// This is more than any real tilts can add up to.
+const out_of_reach = 1_000_000
+
+// Picks one choice for each thread. As many of the tones as possible are sounded, and of all such
+// voicings this is one with the least tilt in all.
+//
+// Any voicing has one thread that stands for each tone, and the others may as well take their
+// easiest notes. So only those few need choosing, which is the assignment problem.
+pub fn voice(tones: [Tone], reaches: [Reach]) -> List<Choice> {
+  var voicing = reaches.map(reach => easiest(reach))
+  var costs = List<u32>()
+  for tone in tones {
+    for thread, reach in reaches {
+      extra = easiest_on(reach, tone).map(choice => choice.tilt - voicing[thread].tilt)
+      costs.push(u32(extra else out_of_reach))
+    }
+  }
+
+  for row, column in graph.min_cost_assignment(tones.size, reaches.size, costs) {
+    thread = Int(column else continue)
+    voicing[thread] = easiest_on(reaches[thread], tones[row]) else continue
+  }
+
+  voicing
+}
+
+fn easiest_on(reach: Reach, tone: Tone) -> Choice? {
+  reach.filter(choice => choice.tone == tone).min_by(choice => choice.tilt)
+}
+
+// Of two voicings, the one with the greater merit is better: it has more threads, or else more of
+// the chord's tones, or else less tilt.
+pub fn merit(voicing: [Choice]) -> (Int, Int, Int) {
+  tones = Tone.all.count(tone => voicing.any(choice => choice.tone == tone))
+  (voicing.size, tones, -voicing.sum(choice => choice.tilt))
+}
