@@ -10,6 +10,7 @@ import ./slide { Slide }
 // A chord may move a thread's two ends by an octave in all. Two markers that are close together
 // could otherwise swing a long thread right out of its fan.
 pub const most_tilt = 1200
+pub const most_pins = 2
 
 pub data Pin { marker: Marker, pitch: Pitch }
 
@@ -65,7 +66,7 @@ pub fn Thread.pinned(self, pin: Pin) -> Thread? {
 
   if not (@drawn.spans(pin.marker.time) and pin.marker.chord.has(pin.pitch)) { return none }
   var pins = @pins.filter(other => other.marker.time != pin.marker.time)
-  if pins.size == 2 { return none }
+  if pins.size == most_pins { return none }
 
   pivot = pins.first()?.point() else farther_end(@drawn, pin.marker.time)
   slide = try line_through(pivot, pin.point(), @drawn)
@@ -102,12 +103,13 @@ fn line_through(a: Point, b: Point, span: Slide) -> Slide? {
   line
 }
 
-// The pitch of the line through two points at another time, in whole cents.
+// The pitch of the line through two points at another time, in whole cents. It rounds the same way
+// whichever point comes first, so a thread's place doesn't depend on the order of its pins.
 fn extend(a: Point, b: Point, time: Time) -> Int {
   require a.time != b.time
   claim error(a, b, time, result).abs() <= (b.time - a.time).abs()
 
-  a.pitch + (b.pitch - a.pitch) * (time - a.time) / (b.time - a.time)
+  (a.pitch * (b.time - time) + b.pitch * (time - a.time)) / (b.time - a.time)
 }
 
 // How far a pitch is from the true line through two points, times the time between them.

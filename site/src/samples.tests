@@ -1,0 +1,43 @@
+// Small scores that several files' tests share.
+import ./chord { Chord, Quality, Root }
+import ./fan { Fan, Guide, Silk, ThreadCount }
+import ./paper { Pitch, Point, Time }
+import ./score { Score }
+
+// A guide that stands upright at one moment.
+pub fn upright(time: Time, from: Pitch, to: Pitch) -> Guide {
+  Guide { from: Point { time, pitch: from }, to: Point { time, pitch: to } }
+}
+
+// A fan of level threads, which last from `start` to `end`.
+pub fn level_fan(start: Time, end: Time, low: Pitch, high: Pitch, count: ThreadCount) -> Fan {
+  Fan { silk: :gold, first: upright(start, low, high), second: upright(end, low, high), count }
+}
+
+pub fn score_of(fans: [Fan], chords: [(Time, Root, Quality)]) -> Score {
+  var score = Score()
+  for fan in fans {
+    score.put_fan(Fan { ..fan, silk: score.free_silk() else break })
+  }
+
+  for (time, root, quality) in chords {
+    _ = score.add_marker(time, Chord { root, quality }) catch _ { continue }
+  }
+
+  score
+}
+
+// The most that a score can hold, with every thread sounding from start to end.
+pub fn fullest() -> Score {
+  fans = List.filled_by(8, i => Fan {
+    silk: :gold,
+    first: upright(0, 3700 + i * 310, 6900 + i * 330),
+    second: upright(30_000, 9400 - i * 170, 3800 + i * 450),
+    count: 48,
+  })
+
+  var score =
+    score_of(fans, List.filled_by(12, i => (1500 + i * 2400, Root.all[i], Quality.all[i])))
+  score.bells = :many
+  score
+}

@@ -1,0 +1,132 @@
+// Works out a score's threads: it stretches the fans, and then pins them to the chords.
+import ./chord { Marker }
+import ./paper { highest, lowest, semitone }
+import ./score { Score }
+import ./thread { Pin, Thread, most_pins, most_tilt }
+import ./voicing { Choice, Reach, easiest, merit, voice }
+
+pub fn weave(score: Score) -> List<Thread> {
+  // No thread is lost or added, and each is pinned only to the score's own markers.
+  claim is_woven_from(result, stretch(score), score.markers)
+
+  var threads = stretch(score)
+  markers = score.markers_in_order()
+  for at, marker in markers {
+    invariant is_woven_from(threads, stretch(score), score.markers)
+
+    bind(edit threads, marker, fair_share(threads, marker, markers[at + 1..]))
+  }
+
+  // Each chord was voiced without knowing the later ones, so they take turns to do better. Every
+  // change adds a pin, or else a tone, or else lessens the tilt of the whole score, so this ends.
+  loop {
+    invariant is_woven_from(threads, stretch(score), score.markers)
+
+    var is_settled = true
+    for marker in markers {
+      invariant is_woven_from(threads, stretch(score), score.markers)
+
+      if bind(edit threads, marker, candidates(threads, marker)) { is_settled = false }
+    }
+
+    if is_settled { return threads }
+  }
+}
+
+spec fn is_woven_from(threads: [Thread], loose: [Thread], markers: [Marker]) -> Bool {
+  threads.size == loose.size and every at, thread in threads {
+    thread.silk == loose[at].silk
+      and thread.drawn == loose[at].drawn
+      and every pin in thread.pins { markers.has(pin.marker) }
+  }
+}
+
+fn stretch(score: Score) -> List<Thread> {
+  claim every thread in result { thread.pins.is_empty() }
+
+  score.fans.flat_map(fan => fan.slides().map(slide => Thread(fan.silk, slide)))
+}
+
+// A thread that could be pinned to some marker, by its place in the list.
+data Candidate { at: Int, reach: Reach }
+
+fn candidates(threads: [Thread], marker: Marker) -> List<Candidate> {
+  var found = List<Candidate>()
+  for at, thread in threads {
+    if reach_of(thread, marker) is some(reach) { found.push(Candidate { at, reach }) }
+  }
+
+  found
+}
+
+fn reach_of(thread: Thread, marker: Marker) -> Reach? {
+  if not thread.drawn.spans(marker.time) { return none }
+  if thread.pins.size == most_pins and thread.pitch_on(marker) is none { return none }
+
+  // No point of a thread moves further than its ends do, so the other notes needn't be tried.
+  drawn_pitch = thread.drawn.pitch_at(F64(marker.time))
+  var choices = List<Choice>()
+  for pitch in lowest..=highest by semitone {
+    if (F64(pitch) - drawn_pitch).abs() > F64(most_tilt + semitone) { continue }
+    tone = marker.chord.tone_of(pitch) else continue
+    tilted = thread.pinned(Pin { marker, pitch }) else continue
+    choices.push(Choice { tone, pitch, tilt: tilted.tilt() })
+  }
+
+  Reach.of(choices)
+}
+
+// A thread has only two pins, so if the first markers took all they could, later ones would get
+// nothing. This gives a marker every thread that has a pin to spare, and its share of those that
+// are wanted later, easiest first.
+fn fair_share(threads: [Thread], marker: Marker, later: [Marker]) -> List<Candidate> {
+  var taken = List<Candidate>(), contested = List<Candidate>(), share = 0.0
+  for candidate in take candidates(threads, marker) {
+    thread = threads[candidate.at]
+    free_pins = most_pins - thread.pins.size
+    wanted = 1 + later.count(other => thread.drawn.spans(other.time))
+    if free_pins >= wanted {
+      taken.push(candidate)
+    } else {
+      contested.push(candidate)
+      share += F64(free_pins) / F64(wanted)
+    }
+  }
+
+  contested.sort_by(candidate => easiest(candidate.reach).tilt)
+  contested.truncate(share.round().to_int_clamped(0, contested.size))
+  taken + contested
+}
+
+// Pins the candidates to the marker's chord, and returns true, unless it's voiced as well already.
+fn bind(edit threads: [Thread], marker: Marker, candidates: [Candidate]) -> ignorable Bool {
+  claim has_only_added(threads, old threads, marker)
+
+  voicing = voice(marker.chord.quality.tones, candidates.map(candidate => candidate.reach))
+  if merit(voicing) <= merit(voicing_of(threads, marker)) { return false }
+
+  for index, candidate in candidates {
+    invariant has_only_added(threads, old threads, marker)
+
+    pin = Pin { marker, pitch: voicing[index].pitch }
+    threads[candidate.at] = threads[candidate.at].pinned(pin) else panic("the note was in reach")
+  }
+
+  true
+}
+
+spec fn has_only_added(after: [Thread], before: [Thread], marker: Marker) -> Bool {
+  after.size == before.size and every at, thread in after {
+    thread.silk == before[at].silk
+      and thread.drawn == before[at].drawn
+      and every pin in thread.pins { pin.marker == marker or before[at].pins.has(pin) }
+  }
+}
+
+// The note that each of a marker's threads is pinned to.
+pub fn voicing_of(threads: [Thread], marker: Marker) -> List<Choice> {
+  threads.filter_map(thread => {
+    pitch = try thread.pitch_on(marker)
+    Choice { tone: try marker.chord.tone_of(pitch), pitch, tilt: thread.tilt() }
+  })
+}

@@ -1,0 +1,91 @@
+import ./chord { Chord, Quality, Root }
+import ./fan { Fan }
+import ./paper { Pitch, Time }
+import ./samples { fullest, level_fan, score_of }
+
+fn pitches_on(threads: [Thread], marker: Marker) -> List<Int> {
+  voicing_of(threads, marker).map(choice => Int(choice.pitch))
+}
+
+fn pins_on_each(score: Score) -> List<Int> {
+  threads = weave(score)
+  score.markers.map(marker => voicing_of(threads, marker).size)
+}
+
+test "each thread goes to its nearest note when that sounds the whole chord" {
+  // The threads lie at 5950, 6350 and 6750, and the marker is halfway along them.
+  score = score_of([level_fan(0, 10_000, 5950, 6750, 3)], [(5000, :c, :major)])
+  threads = weave(score)
+  expect pitches_on(threads, score.markers[0]) == [6000, 6400, 6700]
+  expect threads.map(it => (it.slide.start.pitch, it.slide.end.pitch))
+    == [(5950, 6050), (6350, 6450), (6750, 6650)]
+}
+
+test "a narrow fan is spread so that the whole chord is heard" {
+  score = score_of([level_fan(0, 10_000, 5980, 6020, 3)], [(10_000, :c, :major)])
+  expect pitches_on(weave(score), score.markers[0]) == [5500, 6000, 6400]
+}
+
+test "a marker leaves alone the threads that don't reach it" {
+  fans = [level_fan(0, 8000, 5000, 6000, 4), level_fan(9000, 20_000, 5050, 6050, 5)]
+  score = score_of(fans, [(3000, :d, :minor), (25_000, :c, :major)])
+  expect pins_on_each(score) == [4, 0]
+  expect weave(score)[4..].all(thread => thread.slide == thread.drawn)
+}
+
+test "two markers both get every thread, and more than two share them evenly" {
+  fan = level_fan(0, 30_000, 5000, 8000, 24)
+  chords: List<(Time, Root, Quality)> = [
+    (3000, :c, :major), (27_000, :f, :major), (11_000, :a, :minor), (19_000, :g, :seventh),
+  ]
+
+  expect pins_on_each(score_of([fan], chords[..2])) == [24, 24]
+  expect pins_on_each(score_of([fan], chords[..3])) == [16, 16, 16]
+  expect pins_on_each(score_of([fan], chords)) == [12, 12, 12, 12]
+}
+
+test "an earlier chord gives way if that saves tilt at a later one" {
+  // C is a little nearer than G. But once all three threads have to end on G, only one stays on C.
+  fan = level_fan(0, 20_000, 6340, 6340, 3)
+  alone = score_of([fan], [(2000, :c, :fifths)])
+  both = score_of([fan], [(2000, :c, :fifths), (18_000, :g, :octaves)])
+  expect pitches_on(weave(alone), alone.markers[0]).sorted() == [6000, 6000, 6700]
+  expect pitches_on(weave(both), both.markers[0]).sorted() == [6000, 6700, 6700]
+}
+
+// Tries every note on the paper for every thread. None may be a pin that was missed, or a way to
+// tilt a thread less without silencing one of the chord's tones.
+fn expect_nothing_better(score: Score) {
+  threads = weave(score)
+  for marker in score.markers {
+    voicing = voicing_of(threads, marker)
+    for thread in threads {
+      for pitch in 3600..=9600 by 100 {
+        other = thread.pinned(Pin { marker, pitch }) else continue
+        tone = marker.chord.tone_of(thread.pitch_on(marker) else panic("a pin was missed"))
+        is_needed = voicing.count(choice => choice.tone == tone) == 1
+        if not is_needed or marker.chord.tone_of(pitch) == tone {
+          expect other.tilt() >= thread.tilt()
+        }
+      }
+    }
+  }
+}
+
+test "no thread is left out or tilted more than it needs" (
+  fans: (Fan, Fan),
+  chords: List<(Time, Root, Quality)>,
+) {
+  expect_nothing_better(score_of([fans.0, fans.1], chords))
+}
+
+test "the fullest score is woven, and each of its chords is complete" {
+  score = fullest()
+  threads = weave(score)
+  expect threads.size == 384
+  for marker in score.markers {
+    expect merit(voicing_of(threads, marker)).1 == marker.chord.quality.tones.size
+  }
+
+  expect_nothing_better(score)
+}
