@@ -1,0 +1,22 @@
+.drawing {
+  position: absolute;
+  inset: 0;
+  width: 100%;
+  height: 100%;
+  max-width: none;
+  overflow: visible;
+}
+
+line, path {
+  vector-effect: non-scaling-stroke;
+  stroke-linecap: round;
+}
+
+.stave { stroke: #ffffff1a; }
+.black-key { fill: #00000030; }
+
+.thread { stroke-width: 1; stroke-opacity: 0.72; }
+.guide { stroke-width: 2.5; stroke-opacity: 0.85; }
+
+.moment { stroke: #ffffff4d; stroke-dasharray: 1 5; }
+.pin { stroke: #fff; stroke-width: 6; }

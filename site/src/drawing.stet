@@ -1,0 +1,63 @@
+// The picture of the score. Its units are the paper's own: x is the time, and y is minus the pitch.
+// It's stretched to fill any box, and its strokes keep their width.
+import ./chord { Marker }
+import ./fan { Fan }
+import ./paper { Point, highest, last_tick, lowest, octave, semitone }
+import ./studio
+import ./thread { Thread }
+import ./weave { voicing_of }
+
+pub const view_box = "0 {-highest} {last_tick} {highest - lowest}"
+
+pub view Drawing() {
+  <svg
+    class="drawing"
+    viewBox={view_box}
+    preserveAspectRatio="none"
+    role="img"
+    aria-label="The score"
+  >
+    <Staves/>
+    for fan in studio.score.fans {
+      <FanOfThreads fan={fan} threads={studio.threads.filter(thread => thread.silk == fan.silk)}/>
+    }
+    for marker in studio.score.markers { <MarkerLine marker={marker}/> }
+  </svg>
+}
+
+// There's a faint band for each black key, and a line for each C.
+view Staves() {
+  for pitch in lowest..=highest by semitone {
+    if pitch % octave == 0 {
+      <line class="stave" x1="0" x2={last_tick} y1={-pitch} y2={-pitch}/>
+    } else if pitch % octave is 100 | 300 | 600 | 800 | 1000 {
+      <rect class="black-key" x="0" y={-pitch - semitone / 2} width={last_tick} height={semitone}/>
+    }
+  }
+}
+
+view FanOfThreads(fan: Fan, threads: [Thread]) {
+  <g class="fan" data-silk={fan.silk.name} stroke={fan.silk.color}>
+    for i, thread in threads key i {
+      <Line class="thread" from={thread.slide.start} to={thread.slide.end}/>
+    }
+    <Line class="guide" from={fan.first.from} to={fan.first.to}/>
+    <Line class="guide" from={fan.second.from} to={fan.second.to}/>
+  </g>
+}
+
+view MarkerLine(marker: Marker) {
+  live pitches = Set.of(voicing_of(studio.threads, marker).map(choice => choice.pitch))
+
+  <g class="marker">
+    <line class="moment" x1={marker.time} x2={marker.time} y1={-highest} y2={-lowest}/>
+    for pitch in @pitches {
+      point = Point { time: marker.time, pitch }
+      <Line class="pin" from={point} to={point}/>
+    }
+  </g>
+}
+
+view Line(from: Point, to: Point, ...line) {
+  <line x1={from.time} y1={-from.pitch} x2={to.time} y2={-to.pitch} .../>
+}
