@@ -6,7 +6,7 @@ with test_tabs
 test "the page opens on an example, with its fans and its chords" {
   tab = open_tab("/")
   expect tab.texts(css(".flag")) == ["Dm7", "B♭maj7", "Gm9", "Asus", "D"]
-  expect tab.count(css(".thread")) == 26 + 18 + 24
+  expect tab.count(css(".thread")) == 40 + 32 + 40
   expect lines(tab, "[data-silk=gold]", "guide")
-    == [(500, 6200, 5000, 4500), (13_000, 4300, 17_000, 9100)]
+    == [(400, 7900, 6000, 3800), (8000, 3800, 19_000, 7700)]
 }

@@ -47,13 +47,22 @@ pub table Quality | label: Str   | suffix: Str | tones: [Tone] {
   octaves         | "octaves"    | " oct"      | [:root]
 }
 
+// How much a marker will add to a thread's tilt to catch it, in cents. It goes further only for a
+// note that would otherwise be missing.
+pub table Pull | label: Str | cents: Int {
+  light        | "Light"    | 40
+  firm         | "Firm"     | 110
+  full         | "Full"     | 1200
+}
+
+pub Pull is Json
 pub Root is Json
 pub Quality is Json
 
 pub data Chord is Json { root: Root, quality: Quality }
 
 // A chord that's placed at a moment of the score.
-pub data Marker is Json { key id: u8, time: Time, chord: Chord }
+pub data Marker is Json { key id: u8, time: Time, chord: Chord, pull: Pull = :full }
 
 // Which of the chord's notes this pitch is, if it's exactly one of them.
 pub fn Chord.tone_of(self, pitch: Pitch) -> Tone? {

@@ -1,5 +1,5 @@
 // Scores to start from.
-import ./chord { Chord, Quality, Root }
+import ./chord { Chord, Pull, Quality, Root }
 import ./fan { Fan, Guide, Section, Silk, ThreadCount }
 import ./paper { Point, semitone }
 import ./score { Score }
@@ -23,21 +23,24 @@ pub fn Example.score(self) -> Score {
 fn daybreak() -> Score {
   compose(
     [
-      fan(:gold, :strings, 26, guide(0.5, 62, 5.0, 45), guide(13.0, 43, 17.0, 91)),
-      fan(:teal, :flutes, 18, guide(6.0, 72, 14.0, 94), guide(19.0, 93, 27.0, 66)),
-      fan(:coral, :strings, 24, guide(14.0, 72, 18.0, 39), guide(29.5, 38, 29.5, 82)),
+      fan(:gold, :strings, 40, guide(0.4, 79, 6.0, 38), guide(8.0, 38, 19.0, 77)),
+      fan(:teal, :flutes, 32, guide(3.0, 64, 13.0, 95), guide(15.0, 95, 26.0, 62)),
+      fan(:coral, :strings, 40, guide(11.0, 64, 21.0, 37), guide(29.6, 38, 29.6, 91)),
     ],
     [
-      (5.5, :d, :minor_seventh), (11.5, :b_flat, :major_seventh), (18.5, :g, :minor_ninth),
-      (23.5, :a, :suspended), (28.5, :d, :major),
+      (5.5, :d, :minor_seventh, :firm),
+      (11.5, :b_flat, :major_seventh, :light),
+      (17.5, :g, :minor_ninth, :light),
+      (22.5, :a, :suspended, :light),
+      (28.6, :d, :major, :full),
     ],
   )
 }
 
 fn one_curve() -> Score {
   var score = compose(
-    [fan(:sky, :strings, 28, guide(1.0, 88, 9.0, 41), guide(21.0, 41, 29.0, 88))],
-    [(9.5, :a, :minor), (20.5, :f, :major_seventh)],
+    [fan(:sky, :strings, 36, guide(1.0, 92, 13.0, 38), guide(17.0, 38, 29.0, 92))],
+    [(15.0, :a, :minor, :firm)],
   )
 
   score.length = :brisk
@@ -48,13 +51,14 @@ fn one_curve() -> Score {
 fn xenakis() -> Score {
   var score = compose(
     [
-      fan(:pearl, :strings, 30, guide(0.3, 55, 6.0, 55), guide(12.0, 94, 12.0, 56)),
-      fan(:rose, :strings, 16, guide(0.3, 55, 6.0, 55), guide(12.0, 37, 12.0, 54)),
-      fan(:gold, :horns, 20, guide(10.0, 40, 13.0, 72), guide(18.0, 70, 21.0, 40)),
-      fan(:sky, :strings, 20, guide(11.0, 92, 14.0, 62), guide(17.0, 64, 21.0, 94)),
-      fan(:violet, :strings, 46, guide(19.0, 94, 19.0, 38), guide(25.0, 56, 29.7, 56)),
+      fan(:pearl, :strings, 30, guide(0.3, 55, 8.0, 55), guide(11.0, 56, 11.0, 94)),
+      fan(:rose, :strings, 16, guide(0.3, 55, 8.0, 55), guide(11.0, 54, 11.0, 37)),
+      fan(:gold, :horns, 24, guide(10.0, 38, 14.5, 68), guide(15.5, 68, 20.0, 38)),
+      fan(:sky, :strings, 24, guide(10.0, 95, 14.5, 62), guide(15.5, 62, 20.0, 95)),
+      fan(:violet, :strings, 30, guide(19.0, 57, 19.0, 94), guide(29.7, 56, 22.0, 56)),
+      fan(:teal, :strings, 16, guide(19.0, 55, 19.0, 37), guide(29.7, 56, 22.0, 56)),
     ],
-    [(11.8, :g, :fifths), (19.2, :e, :added_ninth)],
+    [(10.8, :g, :fifths, :firm), (19.2, :e, :added_ninth, :firm)],
   )
 
   score.length = :slow
@@ -65,12 +69,18 @@ fn xenakis() -> Score {
 fn vaults() -> Score {
   var score = compose(
     [
-      fan(:violet, :choir, 22, guide(0.5, 48, 4.0, 86), guide(12.0, 86, 15.5, 48)),
-      fan(:rose, :choir, 22, guide(14.5, 48, 18.0, 86), guide(26.0, 86, 29.5, 48)),
-      fan(:sky, :flutes, 16, guide(7.0, 62, 12.0, 95), guide(18.0, 95, 23.0, 62)),
-      fan(:gold, :horns, 10, guide(0.5, 37, 0.5, 52), guide(29.5, 52, 29.5, 37)),
+      fan(:violet, :choir, 32, guide(0.5, 46, 7.0, 94), guide(9.0, 94, 15.5, 46)),
+      fan(:rose, :choir, 32, guide(14.5, 46, 21.0, 94), guide(23.0, 94, 29.5, 46)),
+      fan(:sky, :flutes, 24, guide(8.0, 95, 14.0, 58), guide(16.0, 58, 22.0, 95)),
+      fan(:gold, :horns, 16, guide(0.5, 37, 0.5, 55), guide(29.5, 55, 29.5, 37)),
     ],
-    [(4.5, :e, :minor), (11.5, :c, :major_seventh), (18.5, :a, :minor_seventh), (25.5, :e, :major)],
+    [
+      (3.0, :e, :minor, :light),
+      (8.0, :c, :major_seventh, :light),
+      (15.0, :a, :minor_ninth, :light),
+      (22.0, :b, :suspended, :light),
+      (27.0, :e, :major, :firm),
+    ],
   )
 
   score.length = :slow
@@ -91,13 +101,15 @@ fn fan(silk: Silk, section: Section, count: ThreadCount, first: Guide, second: G
   Fan { silk, first, second, count, section }
 }
 
-fn compose(fans: [Fan], chords: [(F64, Root, Quality)]) -> Score {
+fn compose(fans: [Fan], chords: [(F64, Root, Quality, Pull)]) -> Score {
   var score = Score()
   for each_fan in fans { score.put_fan(each_fan) }
-  for (seconds, root, quality) in chords {
-    _ = score.add_marker(point(seconds, 60).time, Chord { root, quality }) catch _ {
+  for (seconds, root, quality, pull) in chords {
+    marker = score.add_marker(point(seconds, 60).time, Chord { root, quality }) catch _ {
       panic("an example's markers are too close")
     }
+
+    score.set_pull(marker.id, pull)
   }
 
   score

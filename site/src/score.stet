@@ -1,6 +1,6 @@
 // A score is all that a person has drawn and chosen. Its threads are worked out from it.
 import json { Json }
-import ./chord { Chord, Marker }
+import ./chord { Chord, Marker, Pull }
 import ./fan { Fan, Silk }
 import ./paper { Time, last_tick }
 
@@ -100,6 +100,11 @@ pub fn Score.add_marker(edit self, time: Time, chord: Chord) -> Marker {
 pub fn Score.set_chord(edit self, id: u8, chord: Chord) {
   at = @markers.find_where(marker => marker.id == id) else return
   @markers[at].chord = chord
+}
+
+pub fn Score.set_pull(edit self, id: u8, pull: Pull) {
+  at = @markers.find_where(marker => marker.id == id) else return
+  @markers[at].pull = pull
 }
 
 // Moves a marker as near to `time` as the other markers and the paper allow.

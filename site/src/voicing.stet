@@ -13,27 +13,32 @@ pub fn easiest(reach: Reach) -> Choice {
   reach.min_by(choice => choice.tilt) else panic("no reach")
 }
 
+// A thread that the chord could have. If it isn't wanted, it's left with the tilt that it has,
+// unless it's the best one to sound a tone.
+pub data Offer { reach: Reach, tilt: Int, is_wanted: Bool }
+
 // This is more than any real tilts can add up to.
 const out_of_reach = 1_000_000
 
-// Picks one choice for each thread. As many of the tones as possible are sounded, and of all such
-// voicings this is one with the least tilt in all.
+// Picks a choice for each thread, or none for one that's left alone. As many of the tones as
+// possible are sounded, and of all such voicings this is one with the least tilt in all.
 //
-// Any voicing has one thread that stands for each tone, and the others may as well take their
-// easiest notes. So only those few need choosing, which is the assignment problem.
-pub fn voice(tones: [Tone], reaches: [Reach]) -> List<Choice> {
-  var voicing = reaches.map(reach => easiest(reach))
+// Any voicing has one thread that stands for each tone, and the others may as well do what's
+// easiest. So only those few need choosing, which is the assignment problem.
+pub fn voice(tones: [Tone], offers: [Offer]) -> List<Choice?> {
+  var voicing = offers.map(offer => if offer.is_wanted { some(easiest(offer.reach)) } else { none })
   var costs = List<u32>()
   for tone in tones {
-    for thread, reach in reaches {
-      extra = easiest_on(reach, tone).map(choice => choice.tilt - voicing[thread].tilt)
+    for thread, offer in offers {
+      otherwise = voicing[thread]?.tilt else offer.tilt
+      extra = easiest_on(offer.reach, tone).map(choice => max(choice.tilt - otherwise, 0))
       costs.push(u32(extra else out_of_reach))
     }
   }
 
-  for row, column in graph.min_cost_assignment(tones.size, reaches.size, costs) {
+  for row, column in graph.min_cost_assignment(tones.size, offers.size, costs) {
     thread = Int(column else continue)
-    voicing[thread] = easiest_on(reaches[thread], tones[row]) else continue
+    if easiest_on(offers[thread].reach, tones[row]) is some(choice) { voicing[thread] = choice }
   }
 
   voicing

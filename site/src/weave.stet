@@ -3,7 +3,7 @@ import ./chord { Marker }
 import ./paper { highest, lowest, semitone }
 import ./score { Score }
 import ./thread { Pin, Thread, most_pins, most_tilt }
-import ./voicing { Choice, Reach, easiest, merit, voice }
+import ./voicing { Choice, Offer, Reach, easiest, merit, voice }
 
 pub fn weave(score: Score) -> List<Thread> {
   // No thread is lost or added, and each is pinned only to the score's own markers.
@@ -48,12 +48,15 @@ fn stretch(score: Score) -> List<Thread> {
 }
 
 // A thread that could be pinned to some marker, by its place in the list.
-data Candidate { at: Int, reach: Reach }
+data Candidate { at: Int, offer: Offer }
 
 fn candidates(threads: [Thread], marker: Marker) -> List<Candidate> {
   var found = List<Candidate>()
   for at, thread in threads {
-    if reach_of(thread, marker) is some(reach) { found.push(Candidate { at, reach }) }
+    reach = reach_of(thread, marker) else continue
+    is_near = easiest(reach).tilt - thread.tilt() <= marker.pull.cents
+    is_wanted = is_near or thread.pitch_on(marker) is not none
+    found.push(Candidate { at, offer: Offer { reach, tilt: thread.tilt(), is_wanted } })
   }
 
   found
@@ -77,38 +80,40 @@ fn reach_of(thread: Thread, marker: Marker) -> Reach? {
 }
 
 // A thread has only two pins, so if the first markers took all they could, later ones would get
-// nothing. This gives a marker every thread that has a pin to spare, and its share of those that
-// are wanted later, easiest first.
+// nothing. Of the threads that later markers may need, this one wants only its share, easiest
+// first.
 fn fair_share(threads: [Thread], marker: Marker, later: [Marker]) -> List<Candidate> {
-  var taken = List<Candidate>(), contested = List<Candidate>(), share = 0.0
-  for candidate in take candidates(threads, marker) {
+  var found = candidates(threads, marker), contested = List<Int>(), share = 0.0
+  for index, candidate in found {
     thread = threads[candidate.at]
     free_pins = most_pins - thread.pins.size
-    wanted = 1 + later.count(other => thread.drawn.spans(other.time))
-    if free_pins >= wanted {
-      taken.push(candidate)
-    } else {
-      contested.push(candidate)
-      share += F64(free_pins) / F64(wanted)
+    takers = 1 + later.count(other => thread.drawn.spans(other.time))
+    if candidate.offer.is_wanted and takers > free_pins {
+      contested.push(index)
+      share += F64(free_pins) / F64(takers)
     }
   }
 
-  contested.sort_by(candidate => easiest(candidate.reach).tilt)
-  contested.truncate(share.round().to_int_clamped(0, contested.size))
-  taken + contested
+  contested.sort_by(index => easiest(found[index].offer.reach).tilt)
+  for index in contested[share.round().to_int_clamped(0, contested.size)..] {
+    found[index].offer.is_wanted = false
+  }
+
+  found
 }
 
 // Pins the candidates to the marker's chord, and returns true, unless it's voiced as well already.
 fn bind(edit threads: [Thread], marker: Marker, candidates: [Candidate]) -> ignorable Bool {
   claim has_only_added(threads, old threads, marker)
 
-  voicing = voice(marker.chord.quality.tones, candidates.map(candidate => candidate.reach))
-  if merit(voicing) <= merit(voicing_of(threads, marker)) { return false }
+  voicing = voice(marker.chord.quality.tones, candidates.map(candidate => candidate.offer))
+  chosen = voicing.filter_map(choice => choice)
+  if merit(chosen) <= merit(voicing_of(threads, marker)) { return false }
 
   for index, candidate in candidates {
     invariant has_only_added(threads, old threads, marker)
 
-    pin = Pin { marker, pitch: voicing[index].pitch }
+    pin = Pin { marker, pitch: voicing[index]?.pitch else continue }
     threads[candidate.at] = threads[candidate.at].pinned(pin) else panic("the note was in reach")
   }
 

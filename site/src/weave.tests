@@ -1,4 +1,4 @@
-import ./chord { Chord, Quality, Root }
+import ./chord { Pull, Quality, Root }
 import ./fan { Fan }
 import ./paper { Pitch, Time }
 import ./samples { fullest, level_fan, score_of }
@@ -26,6 +26,19 @@ test "a narrow fan is spread so that the whole chord is heard" {
   expect pitches_on(weave(score), score.markers[0]) == [5500, 6000, 6400]
 }
 
+test "a lighter pull takes only the nearest threads, and one for each missing note" {
+  // The threads lie at 6000, 6030, 6060 and so on to 6180, and the marker is at their end.
+  var score = score_of([level_fan(0, 10_000, 6000, 6180, 7)], [(10_000, :c, :fifths)])
+  expect weave(score).map(it => Int(it.slide.end.pitch))
+    == [6000, 6000, 6000, 6000, 6000, 6000, 6700]
+  score.set_pull(0, :firm)
+  expect weave(score).map(it => Int(it.slide.end.pitch))
+    == [5500, 6000, 6000, 6000, 6120, 6150, 6180]
+  score.set_pull(0, :light)
+  expect weave(score).map(it => Int(it.slide.end.pitch))
+    == [5500, 6000, 6060, 6090, 6120, 6150, 6180]
+}
+
 test "a marker leaves alone the threads that don't reach it" {
   fans = [level_fan(0, 8000, 5000, 6000, 4), level_fan(9000, 20_000, 5050, 6050, 5)]
   score = score_of(fans, [(3000, :d, :minor), (25_000, :c, :major)])
@@ -41,7 +54,9 @@ test "two markers both get every thread, and more than two share them evenly" {
 
   expect pins_on_each(score_of([fan], chords[..2])) == [24, 24]
   expect pins_on_each(score_of([fan], chords[..3])) == [16, 16, 16]
-  expect pins_on_each(score_of([fan], chords)) == [12, 12, 12, 12]
+
+  // G7 takes one more than its share, to sound its B.
+  expect pins_on_each(score_of([fan], chords)) == [12, 11, 12, 13]
 }
 
 test "an earlier chord gives way if that saves tilt at a later one" {
@@ -62,7 +77,12 @@ fn expect_nothing_better(score: Score) {
     for thread in threads {
       for pitch in 3600..=9600 by 100 {
         other = thread.pinned(Pin { marker, pitch }) else continue
-        tone = marker.chord.tone_of(thread.pitch_on(marker) else panic("a pin was missed"))
+        pinned_pitch = thread.pitch_on(marker) else {
+          expect other.tilt() - thread.tilt() > marker.pull.cents
+          continue
+        }
+
+        tone = marker.chord.tone_of(pinned_pitch)
         is_needed = voicing.count(choice => choice.tone == tone) == 1
         if not is_needed or marker.chord.tone_of(pitch) == tone {
           expect other.tilt() >= thread.tilt()
@@ -75,8 +95,11 @@ fn expect_nothing_better(score: Score) {
 test "no thread is left out or tilted more than it needs" (
   fans: (Fan, Fan),
   chords: List<(Time, Root, Quality)>,
+  pulls: [Pull; 12],
 ) {
-  expect_nothing_better(score_of([fans.0, fans.1], chords))
+  var score = score_of([fans.0, fans.1], chords)
+  for id, pull in pulls { score.set_pull(u8(id), pull) }
+  expect_nothing_better(score)
 }
 
 test "the fullest score is woven, and each of its chords is complete" {
