@@ -1,0 +1,78 @@
+// The orchestra. It's plain code with no ports, so the same sound goes to the audio thread, to a
+// file and to the tests.
+import random
+import ../paper { hertz }
+import ../transport { Transport }
+import ./music { Music, seats }
+import ./timbre { make_waves, wave_size, wave_start }
+import ./voice { Bowing, Voice }
+
+// How long a voice takes to come in or to fade.
+const attack_seconds = 0.04
+
+// How far the page's clock may drift from the sound's.
+const slack_seconds = 0.3
+
+pub type Synth {
+  pub music: Music = Music {},
+  pub volume: F64 = 1.0,
+  pub readonly transport: Transport = Transport {},
+  sample_rate: F64,
+  waves: List<F32>,
+  voices: List<Voice>,
+  mix: List<F64> = [],
+}
+
+pub fn Synth.new(sample_rate: F64) -> Synth {
+  // Players who began in phase would add up to one loud tone.
+  var rng = random.new(1954)
+  voices = List.filled_by(seats, _ => Voice(rng.float()))
+  Synth { sample_rate, waves: make_waves(sample_rate), voices }
+}
+
+pub fn Synth.follow(edit self, leader: Transport) {
+  @transport.follow(leader, slack_seconds * @music.length.ticks_per_second())
+}
+
+// Makes the next few milliseconds of sound, with a sample for each ear in turn.
+pub fn Synth.fill(edit self, edit block: [F32]) {
+  seconds = F64(block.size / 2) / @sample_rate
+  ticks = seconds * @music.length.ticks_per_second()
+  @mix.clear()
+  @mix.grow_by(block.size, 0.0)
+
+  // The pitch of a block is the one at its middle.
+  @conduct(@transport.position + if @transport.motion == :playing { ticks / 2.0 } else { 0.0 })
+  ease = 1.0 - (-seconds / attack_seconds).exp()
+  for edit voice in @voices { voice.play(@waves, ease, edit @mix) }
+
+  for at, sample in @mix { block[at] = F32(limit(sample) * @volume) }
+  @transport.advance(ticks)
+}
+
+// Tells each voice what to play. One with nothing to play fades at the pitch that it had.
+fn Synth.conduct(edit self, position: F64) {
+  for edit voice in @voices { voice.bowing.level = 0.0 }
+  if @transport.motion == :stopped { return }
+
+  // More threads are a little louder than a few, but not in proportion.
+  sounding = @music.parts.count(part => part.slide.is_sounding(position))
+  level = 0.1 / F64(max(sounding, 1)).pow(0.42)
+  swell = @music.swell_at(position)
+  for part in @music.parts {
+    if not part.slide.is_sounding(position) { continue }
+    pitch = part.slide.pitch_at(position)
+    @voices[part.seat].bowing = Bowing {
+      wave: wave_start(part.section, pitch),
+      step: hertz(pitch) * F64(wave_size) / @sample_rate,
+      level: level * part.weight(swell),
+      pan: part.pan,
+    }
+  }
+}
+
+// Leaves all but the loudest peaks alone, and bends those so that they stay under 1.
+fn limit(sample: F64) -> F64 {
+  over = sample.abs() - 0.7
+  if over <= 0.0 { sample } else { (0.7 + 0.3 * over / (over + 0.3)).copysign(sample) }
+}

@@ -1,0 +1,59 @@
+// Where the playhead is, and what it's doing. The page and the synthesizer each move their own
+// copy.
+import ./paper { last_tick }
+
+// While the playhead is held, the moment under it goes on sounding.
+pub type Motion = stopped | playing | held
+
+pub data Transport {
+  motion: Motion = :stopped,
+  position: F64 = 0.0,
+  loops: Bool = false,
+  // This counts the times that someone has moved the playhead, to tell those from a clock's drift.
+  jumps: Int = 0,
+}
+
+pub fn Transport.advance(edit self, ticks: F64) {
+  if @motion != :playing { return }
+  @position += ticks
+  if @position < F64(last_tick) { return }
+  if @loops {
+    @position = @position.floor_mod(F64(last_tick))
+  } else {
+    @position = 0.0
+    @motion = :stopped
+  }
+}
+
+pub fn Transport.jump(edit self, position: F64, motion: Motion) {
+  @position = position.clamp(0.0, F64(last_tick))
+  @motion = motion
+  @jumps += 1
+}
+
+// Takes the leader's state. Any correction would be heard as a break in the slides, so a drift of
+// up to `slack` ticks is left alone.
+pub fn Transport.follow(edit self, leader: Transport, slack: F64) {
+  apart = (@position - leader.position).abs()
+  is_in_step = @jumps == leader.jumps and min(apart, F64(last_tick) - apart) <= slack
+  if is_in_step and leader.motion == :playing { @loops = leader.loops } else { self = leader }
+}
+
+test "at the end the playhead goes round, or else stops at the start" {
+  var looping = Transport { motion: :playing, position: 29_000.0, loops: true }
+  var once = Transport { ..looping, loops: false }
+  looping.advance(61_500.0)
+  once.advance(1000.0)
+  expect looping.position == 500.0 and looping.motion == :playing
+  expect once == Transport {}
+}
+
+test "a follower ignores a small drift, but not a large one or a jump" {
+  leader = Transport { motion: :playing, position: 100.0 }
+  cases = [(300.0, 0, 300.0), (29_950.0, 0, 29_950.0), (900.0, 0, 100.0), (300.0, 1, 100.0)]
+  for (position, jumps, expected) in cases {
+    var follower = Transport { motion: :playing, position, jumps }
+    follower.follow(leader, 300.0)
+    expect follower.position == expected
+  }
+}
