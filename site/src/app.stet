@@ -1,4 +1,6 @@
 // The page's frame.
+import widgets/tooltips
+import ./controls { Controls }
 import ./sheet { Sheet }
 
 view Page() {
@@ -8,6 +10,8 @@ view Page() {
     </header>
     <main>
       <Sheet/>
+      <Controls/>
     </main>
+    <tooltips.Tooltips/>
   </div>
 }

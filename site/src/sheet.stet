@@ -1,6 +1,9 @@
 // The sheet: the paper, with the chords' flags above it and the octaves down its side.
 import ./drawing { Drawing }
-import ./paper { Pitch, highest, last_tick, lowest, octave }
+import ./paper { highest, lowest, octave }
+import ./placing { across, down }
+import ./playhead { Playhead }
+import ./ruler { Ruler }
 import ./studio
 
 pub view Sheet() {
@@ -15,10 +18,7 @@ pub view Sheet() {
         <span style.top="{down(pitch)}%">"C{pitch / octave - 1}"</span>
       }
     </div>
-    <div class="paper"><Drawing/></div>
+    <div class="paper"><Drawing/><Playhead/></div>
+    <Ruler/>
   </div>
 }
-
-// These give a place on the paper as percentages, from its left and from its top.
-pub fn across(time: F64) -> F64 { time * 100.0 / F64(last_tick) }
-pub fn down(pitch: Pitch) -> F64 { F64(highest - pitch) * 100.0 / F64(highest - lowest) }

@@ -36,7 +36,11 @@ pub fn Transport.jump(edit self, position: F64, motion: Motion) {
 pub fn Transport.follow(edit self, leader: Transport, slack: F64) {
   apart = (@position - leader.position).abs()
   is_in_step = @jumps == leader.jumps and min(apart, F64(last_tick) - apart) <= slack
-  if is_in_step and leader.motion == :playing { @loops = leader.loops } else { self = leader }
+  if is_in_step and leader.motion == :playing and @motion != :held {
+    @loops = leader.loops
+  } else {
+    self = leader
+  }
 }
 
 test "at the end the playhead goes round, or else stops at the start" {

@@ -1,0 +1,36 @@
+.controls {
+  display: flex;
+  align-items: center;
+  gap: 0.4rem;
+  padding: 0.5rem 1.5rem 0.9rem 2.6rem;
+}
+
+.play {
+  width: 7rem;
+  height: 2.6rem;
+  border-radius: 2rem;
+  background: var(--gold);
+  color: var(--night);
+  font-size: 1.05rem;
+}
+
+[aria-pressed="true"] { color: var(--gold); }
+
+.clock {
+  min-width: 6.5rem;
+  margin-left: 0.4rem;
+  color: var(--faint);
+  font-variant-numeric: tabular-nums;
+  white-space: nowrap;
+}
+
+.volume {
+  display: flex;
+  align-items: center;
+  gap: 0.5rem;
+  width: 8rem;
+  margin-left: auto;
+  color: var(--faint);
+}
+
+.volume input { min-width: 0; }

@@ -1,0 +1,77 @@
+import test_tabs { BrowserTab, css, open_tab, role, wait }
+
+with test_tabs
+
+fn clock(tab: BrowserTab) -> Text { tab.texts(role(:timer))[0] }
+
+// Puts the pointer on the ruler, at a fraction of its width.
+fn point_on_ruler(tab: BrowserTab, fraction: F64) {
+  tab.point_at("Playhead", tab.bounding_box("Playhead").width * fraction, 10.0)
+}
+
+test "the playhead runs, pauses, and goes back to the start" {
+  tab = open_tab("/")
+  tab.click("Play")
+  wait(2s)
+  tab.click("Pause")
+  wait(1s)
+  expect clock(tab) == "2.0 / 30 s"
+  expect tab.count(role(:alert)) == 0
+  tab.click("Back to the start")
+  expect clock(tab) == "0.0 / 30 s"
+}
+
+test "it stops at the end unless it loops, even in a hidden tab" {
+  tab = open_tab("/")
+  for (button, time) in [("Play", "0.0 / 30 s"), ("Pause", "2.0 / 30 s")] {
+    tab.click("Play")
+    tab.hide()
+    wait(31s)
+    tab.show()
+    wait(1s)
+    expect tab.is_visible(button) and clock(tab) == time
+    tab.click("Loop")
+  }
+}
+
+test "holding the ruler holds the moment, and play goes on from there" {
+  tab = open_tab("/")
+  tab.click("Play")
+  point_on_ruler(tab, 0.5)
+  tab.pointer_down()
+  wait(1s)
+  expect clock(tab) == "15.0 / 30 s"
+  tab.pointer_up()
+  wait(1s)
+  expect clock(tab) == "16.0 / 30 s"
+}
+
+test "the playhead snaps to a marker, and lights the threads only while it's held" {
+  tab = open_tab("/")
+  point_on_ruler(tab, 28.7 / 30.0)
+  tab.pointer_down()
+  expect clock(tab) == "28.6 / 30 s"
+  expect tab.attribute(css(".beads[data-silk=gold]"), "d") == ""
+  beads = tab.attribute(css(".beads[data-silk=coral]"), "d") else panic("no beads")
+  pitches = beads.split_text("L28600 -").list()[1..].map(it => it.first_bytes(4).to_int() else 0)
+  expect pitches.size == 40
+
+  // Each is within a cent of a D, an F♯ or an A.
+  expect pitches.all(pitch => [200, 600, 900].any(note => (pitch % 1200 - note).abs() <= 1))
+  tab.pointer_up()
+  expect tab.count(css(".beads")) == 0 and clock(tab) == "28.6 / 30 s"
+}
+
+test "an interrupted touch doesn't leave the moment sounding" {
+  tab = open_tab("/")
+  tab.finger_down("Playhead", 300.0, 10.0)
+  expect tab.count(css(".beads")) == 3
+  tab.cancel_touch()
+  expect tab.count(css(".beads")) == 0
+}
+
+test "the arrow keys move the playhead, as far as the start" {
+  tab = open_tab("/")
+  for key in ["left", "right", "right", "right", "left"] { tab.press_in("Playhead", key) }
+  expect clock(tab) == "2.0 / 30 s"
+}

@@ -1,0 +1,48 @@
+// The playhead, and the light that it puts on each thread that's sounding. This has a picture of
+// its own over the score's, so that the score isn't painted again for each frame.
+import ./drawing { view_box }
+import ./paper { highest, lowest }
+import ./player
+import ./slide { Slide }
+import ./studio
+
+// How far the light trails behind the playhead, in ticks.
+const trail = 1800.0
+
+pub view Playhead() {
+  live now = player.playhead.position
+
+  <svg viewBox={view_box} preserveAspectRatio="none" aria-hidden="true">
+    <line class="playhead" x1={@now} x2={@now} y1={-highest} y2={-lowest}/>
+    if player.playhead.motion != :stopped {
+      <linearGradient
+        id="trail"
+        gradientUnits="userSpaceOnUse"
+        x1={@now - trail}
+        x2={@now}
+        y1="0"
+        y2="0"
+      >
+        <stop offset="0" stop-color="#fff" stop-opacity="0"/>
+        <stop offset="1" stop-color="#fff" stop-opacity="0.8"/>
+      </linearGradient>
+      for fan in studio.score.fans {
+        slides = studio.threads
+          .filter(it => it.silk == fan.silk and it.slide.is_sounding(@now))
+          .map(it => it.slide)
+        <path class="glow" stroke={fan.silk.color} d={strokes(slides, @now, @now)}/>
+        <path class="trails" stroke="url(#trail)" d={strokes(slides, @now - trail, @now)}/>
+        <path class="beads" data-silk={fan.silk.name} d={strokes(slides, @now, @now)}/>
+      }
+    }
+  </svg>
+}
+
+// A path along each slide, between two moments.
+fn strokes(slides: [Slide], from: F64, to: F64) -> Text {
+  slides
+    .map(slide => "M{place(slide, max(from, F64(slide.start.time)))}L{place(slide, to)}")
+    .join("")
+}
+
+fn place(slide: Slide, time: F64) -> Text { "{time.round()} {-slide.pitch_at(time).round()}" }

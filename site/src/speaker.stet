@@ -1,0 +1,61 @@
+// Runs the synthesizer on the browser's audio thread, and keeps it up to date with the page.
+import browser
+import sound
+import ./audio/music { Music, arrange }
+import ./audio/synth { Synth }
+import ./player
+import ./studio
+
+// A browser allows sound only after a click or a key press, so this is made at the first one.
+var context: AudioContext? = none
+
+pub var has_failed = false
+pub var volume = 80
+
+live music = arrange(studio.score, studio.threads)
+
+pub fn set_volume(percent: Int) { @volume = percent }
+
+pub action wake() {
+  overlap if running
+
+  if not window.supports("AudioContext") {
+    @has_failed = true
+    return
+  }
+
+  if @context is none { @context = AudioContext(latency_hint: :balanced) }
+
+  // A phone suspends the sound for a call, or until a touch has ended.
+  if @context is some(context) and context.state != :running {
+    await context.resume() catch _ { @has_failed = true }
+  }
+}
+
+task feed_synth {
+  run while @context is not none
+
+  audio = @context else return
+  rate = audio.sample_rate
+  var (node, synth) = await sound.keep(audio, () => Synth(rate), Synth.fill, channels: 2) else {
+    @has_failed = true
+    return
+  }
+
+  node.connect(audio.destination)
+  var sent = Music {}
+  loop {
+    if @music != sent {
+      sent = @music
+      await synth.run((edit it) => it.music = copy sent)
+    }
+
+    (playhead, percent) = (player.playhead, @volume)
+    await synth.run((edit it) => {
+      it.volume = (F64(percent) / 100.0).powi(2)
+      it.follow(playhead)
+    })
+
+    await until player.playhead != playhead or @volume != percent or @music != sent
+  }
+}
