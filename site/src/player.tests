@@ -56,8 +56,8 @@ test "the playhead snaps to a marker, and lights the threads only while it's hel
   pitches = beads.split_text("L28600 -").list()[1..].map(it => it.first_bytes(4).to_int() else 0)
   expect pitches.size == 40
 
-  // Each is within a cent of a D, an F♯ or an A.
-  expect pitches.all(pitch => [200, 600, 900].any(note => (pitch % 1200 - note).abs() <= 1))
+  // The two chords before this one hold one thread. The rest are on a D, an F♯ or an A.
+  expect pitches.count(it => [200, 600, 900].any(note => (it % 1200 - note).abs() <= 1)) == 39
   tab.pointer_up()
   expect tab.count(css(".beads")) == 0 and clock(tab) == "28.6 / 30 s"
 }

@@ -24,9 +24,12 @@ pub action wake() {
     return
   }
 
+  // A first touch doesn't count until the finger lifts, and the browser wouldn't answer before
+  // that.
+  if not window.navigator.user_activation.has_been_active { return }
   if @context is none { @context = AudioContext(latency_hint: :balanced) }
 
-  // A phone suspends the sound for a call, or until a touch has ended.
+  // A phone suspends the sound for a call, and leaves the page to resume it.
   if @context is some(context) and context.state != :running {
     await context.resume() catch _ { @has_failed = true }
   }
