@@ -13,7 +13,8 @@ header {
   display: flex;
   align-items: center;
   gap: 0.25rem;
-  padding: 0.6rem 1rem;
+  height: 3.5rem;
+  padding: 0 1rem;
   border-bottom: 1px solid var(--rule);
 }
 

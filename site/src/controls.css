@@ -2,19 +2,17 @@
   display: flex;
   align-items: center;
   gap: 0.4rem;
-  padding: 0.5rem 1.5rem 0.9rem 2.6rem;
+  padding: 0.5rem 1.5rem 0.75rem 2.5rem;
 }
 
 .play {
   width: 7rem;
-  height: 2.6rem;
+  height: 2.75rem;
   border-radius: 2rem;
   background: var(--gold);
   color: var(--night);
   font-size: 1.05rem;
 }
-
-[aria-pressed="true"] { color: var(--gold); }
 
 .clock {
   min-width: 6.5rem;

@@ -1,5 +1,6 @@
 // The bar under the sheet, which plays the score.
 import icons { Icon }
+import ./buttons { IconButton }
 import ./player
 import ./speaker
 import ./studio
@@ -17,23 +18,13 @@ pub view Controls() {
         "Play"
       }
     </button>
-    <button
-      class="ghost icon"
-      aria-label="Back to the start"
-      data-tip="Back to the start"
-      on.click={player.seek(0.0)}
-    >
-      <Icon name={icons.skip_back}/>
-    </button>
-    <button
-      class="ghost icon"
-      aria-label="Loop"
-      data-tip="Loop"
+    <IconButton label="Back to the start" icon={icons.skip_back} on.click={player.seek(0.0)}/>
+    <IconButton
+      label="Loop"
+      icon={icons.repeat}
       aria-pressed={player.playhead.loops}
       on.click={player.toggle_loop()}
-    >
-      <Icon name={icons.repeat}/>
-    </button>
+    />
     <span class="clock" role="timer">
       "{@length.seconds_at(player.playhead.position).to_fixed(1)} / {@length.seconds} s"
     </span>

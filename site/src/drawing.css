@@ -15,6 +15,8 @@ line, path {
 .stave { stroke: #ffffff1a; }
 .black-key { fill: #00000030; }
 
+.fan { transition: opacity 0.2s; }
+.dimmed { opacity: 0.45; }
 .thread { stroke-width: 1; stroke-opacity: 0.72; }
 .guide { stroke-width: 2.5; stroke-opacity: 0.85; }
 

@@ -3,6 +3,7 @@
 import ./chord { Marker }
 import ./fan { Fan }
 import ./paper { Point, highest, last_tick, lowest, octave, semitone }
+import ./pointer
 import ./studio
 import ./thread { Thread }
 import ./weave { voicing_of }
@@ -21,6 +22,11 @@ pub view Drawing() {
     for fan in studio.score.fans {
       <FanOfThreads fan={fan} threads={studio.threads.filter(thread => thread.silk == fan.silk)}/>
     }
+    if pointer.first_guide is some(guide) {
+      <g stroke={studio.kept.free_silk()?.color}>
+        <Line class="guide first" from={guide.from} to={guide.to}/>
+      </g>
+    }
     for marker in studio.score.markers { <MarkerLine marker={marker}/> }
   </svg>
 }
@@ -37,7 +43,12 @@ view Staves() {
 }
 
 view FanOfThreads(fan: Fan, threads: [Thread]) {
-  <g class="fan" data-silk={fan.silk.name} stroke={fan.silk.color}>
+  <g
+    class="fan"
+    class.dimmed={studio.selected_fan is some(other) and other.silk != fan.silk}
+    data-silk={fan.silk.name}
+    stroke={fan.silk.color}
+  >
     for i, thread in threads key i {
       <Line class="thread" from={thread.slide.start} to={thread.slide.end}/>
     }

@@ -1,5 +1,37 @@
 // Helpers for the page tests, which open a score and read back what's drawn.
-import test_tabs { BrowserTab, css }
+import json
+import test_tabs { BrowserTab, css, open_blank_tab, role }
+import ./score { Score }
+
+// Opens the page with a score saved. The window is sized so that a pixel is 25 ticks by 10 cents.
+pub fn open_with(score: Score) -> BrowserTab {
+  tab = open_blank_tab()
+  tab.store(:local, "score", json.encode(score))
+  tab.visit("/")
+  paper = tab.bounding_box(css(".paper"))
+  tab.resize(
+    2480 - paper.width.round().to_int_clamped(),
+    1400 - paper.height.round().to_int_clamped(),
+  )
+  tab
+}
+
+pub fn point_at(tab: BrowserTab, time: Int, pitch: Int) {
+  tab.point_at(css(".paper"), F64(time) / 25.0, F64(9600 - pitch) / 10.0)
+}
+
+pub fn drag(tab: BrowserTab, line: Drawn) {
+  point_at(tab, line.0, line.1)
+  tab.pointer_down()
+  point_at(tab, line.2, line.3)
+  tab.pointer_up()
+}
+
+pub fn click_at(tab: BrowserTab, time: Int, pitch: Int) { drag(tab, (time, pitch, time, pitch)) }
+
+pub fn threads(tab: BrowserTab, silk: Str = "gold") -> List<Drawn> {
+  lines(tab, "[data-silk={silk}]", "thread")
+}
 
 // A drawn line, as the time and the pitch of each end.
 pub type Drawn = (Int, Int, Int, Int)

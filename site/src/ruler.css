@@ -1,7 +1,7 @@
 .ruler {
   grid-area: ruler;
   position: relative;
-  height: 2.3rem;
+  height: 2.25rem;
   cursor: ew-resize;
   touch-action: none;
 }

@@ -4,8 +4,8 @@
     ". lane" auto
     "octaves paper" minmax(0, 1fr)
     ". ruler" auto
-    / 2.6rem minmax(0, 1fr);
-  padding: 0.6rem 1.5rem 0 0;
+    / 2.5rem minmax(0, 1fr);
+  padding: 0.75rem 1.5rem 0 0;
   user-select: none;
   -webkit-user-select: none;
 }
@@ -23,8 +23,40 @@
 .paper {
   grid-area: paper;
   position: relative;
+  cursor: crosshair;
+  touch-action: none;
   background: radial-gradient(ellipse at 50% 45%, #1c2140, #11142a 75%);
 }
 
-.lane { grid-area: lane; position: relative; height: 2.4rem; }
+.lane { grid-area: lane; position: relative; height: 2.5rem; }
 .flag { position: absolute; bottom: 0.3rem; translate: -50%; font-family: var(--serif); }
+
+.prompt {
+  grid-area: paper;
+  z-index: 2;
+  display: grid;
+  justify-items: center;
+  pointer-events: none;
+}
+
+.next {
+  align-self: start;
+  display: flex;
+  align-items: center;
+  gap: 0.75rem;
+  margin: 0.6rem;
+  padding: 0.35rem 0.4rem 0.35rem 1rem;
+  border: 1px solid var(--rule);
+  border-radius: 2rem;
+  background: var(--panel);
+}
+
+.next button { border-radius: 2rem; pointer-events: auto; }
+
+.blank {
+  align-self: center;
+  padding: 1rem;
+  color: var(--faint);
+  font: italic 1.6rem var(--serif);
+  text-align: center;
+}

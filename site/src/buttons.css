@@ -1,0 +1,1 @@
+.icon[aria-pressed="true"] { color: var(--gold); }
