@@ -5,6 +5,7 @@ import widgets/tooltips
 import ./buttons { IconButton }
 import ./controls { Controls }
 import ./sheet { Sheet }
+import ./side { Side }
 import ./studio
 
 view Page() {
@@ -28,6 +29,7 @@ view Page() {
       <Sheet/>
       <Controls/>
     </main>
+    <Side/>
     <tooltips.Tooltips/>
     <toasts.ToastList/>
   </div>

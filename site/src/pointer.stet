@@ -10,7 +10,7 @@ import ./studio
 const click_pixels = 6.0
 const pick_pixels = 12.0
 
-const first_count: ThreadCount = 24
+pub const first_count: ThreadCount = 24
 
 type Target = paper(Point) | grip(Silk, Grip)
 

@@ -1,0 +1,54 @@
+aside {
+  grid-area: side;
+  display: flex;
+  flex-direction: column;
+  width: 18.5rem;
+  overflow-y: auto;
+  border-left: 1px solid var(--rule);
+  background: var(--panel);
+}
+
+section {
+  display: grid;
+  align-content: start;
+  gap: 0.75rem;
+  padding: 0.9rem 1rem;
+}
+
+section + section { border-top: 1px solid var(--rule); }
+
+.selected { flex: 1; outline: none; }
+
+section :global(h2) { margin: 0; font-size: 1.4rem; font-weight: 400; }
+section :global(p) { margin: 0; }
+
+.adders { display: grid; grid-auto-flow: column; grid-auto-columns: 1fr; gap: 0.5rem; }
+
+.fans { display: flex; flex-wrap: wrap; gap: 0.3rem; }
+.fans:empty { display: none; }
+
+.fans button {
+  display: flex;
+  align-items: center;
+  gap: 0.35rem;
+  padding: 0.2rem 0.55rem;
+  border: 1px solid transparent;
+  border-radius: 1rem;
+  background: #ffffff0d;
+  font-size: 0.82rem;
+}
+
+.fans button::before {
+  content: "";
+  width: 0.5rem;
+  height: 0.5rem;
+  border-radius: 50%;
+  background: var(--silk);
+}
+
+.fans button:is(:hover, [aria-pressed="true"]) { border-color: var(--silk); }
+
+ol { display: grid; gap: 0.6rem; margin: 0; padding-left: 1.3rem; color: var(--faint); }
+li { margin: 0; }
+li::marker { color: var(--gold); font: italic 1.1rem var(--serif); }
+b { color: var(--ink); font-weight: 500; }
