@@ -22,3 +22,5 @@ line, path {
 
 .moment { stroke: #ffffff4d; stroke-dasharray: 1 5; }
 .pin { stroke: #fff; stroke-width: 6; }
+.selected .moment { stroke: #ffffffb0; stroke-dasharray: none; }
+.selected .pin { stroke-width: 8; }

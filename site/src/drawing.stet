@@ -60,7 +60,7 @@ view FanOfThreads(fan: Fan, threads: [Thread]) {
 view MarkerLine(marker: Marker) {
   live pitches = Set.of(voicing_of(studio.threads, marker).map(choice => choice.pitch))
 
-  <g class="marker">
+  <g class="marker" class.selected={studio.selection == :marker(marker.id)} data-marker={marker.id}>
     <line class="moment" x1={marker.time} x2={marker.time} y1={-highest} y2={-lowest}/>
     for pitch in @pitches {
       point = Point { time: marker.time, pitch }

@@ -1,12 +1,15 @@
 // The edits that buttons and keys make.
+import widgets/toasts
 import ./fan { Fan, Guide }
 import ./paper { Point }
+import ./player
 import ./pointer
 import ./studio
+import ./suggest { next_chord, open_time }
 
 // Adds a ready-made fan, for someone who can't or won't drag. Each silk has its own place.
 pub fn add_fan() {
-  silk = studio.kept.free_silk() else return pointer.say_full()
+  silk = studio.kept.free_silk() else return say_no_more_fans()
   (time, pitch) = (1000 + Int(silk) * 1700, 4000 + Int(silk) % 3 * 700)
   fan = Fan {
     silk,
@@ -29,6 +32,21 @@ pub fn change_fan(make_change: fn(edit Fan), run: Str? = none) {
   studio.change(it => it.put_fan(fan), run: run)
 }
 
+pub fn add_marker() {
+  pointer.cancel()
+  var score = copy studio.kept
+  time = open_time(score, studio.threads)
+  marker = score.add_marker(time, next_chord(score)) catch _ { return say_no_more_chords() }
+  studio.change(it => it = copy score)
+  show_marker(marker.id)
+}
+
+// Selects a marker, and lets its chord be heard.
+pub fn show_marker(id: u8) {
+  studio.select(:marker(id))
+  player.audition(studio.selected_marker?.time else return)
+}
+
 pub fn remove_selected() {
   pointer.cancel()
   match studio.selection {
@@ -38,4 +56,12 @@ pub fn remove_selected() {
   }
 
   studio.select(:nothing)
+}
+
+pub fn say_no_more_fans() {
+  toasts.show("A score holds eight fans. Remove one to make room.")
+}
+
+pub fn say_no_more_chords() {
+  toasts.show("A score holds twelve chords. Remove one to make room.")
 }

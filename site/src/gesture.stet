@@ -1,12 +1,16 @@
 // A drag that's under way. The score isn't changed until it ends, so one that's interrupted leaves
 // nothing to tidy up.
 import ./fan { Fan, Grip, Guide, Silk }
+import ./paper { Time }
 import ./score { Score }
+import ./suggest { next_chord }
 
 pub type Gesture =
   | first_guide(Guide)
   | second_guide(Fan)
   | move_fan(silk: Silk, grip: Grip, ticks: Int, cents: Int)
+  | place_marker(time: Time, ticks: Int)
+  | move_marker(id: u8, time: Int)
 
 // The score as it would be if the gesture ended now.
 pub fn Gesture.applied_to(self, before: Score) -> Score {
@@ -17,6 +21,11 @@ pub fn Gesture.applied_to(self, before: Score) -> Score {
     :move_fan(silk, grip, ticks, cents) => if score.fan(silk) is some(fan) {
       score.put_fan(fan.moved(grip, ticks, cents))
     }
+    :place_marker(time, ticks) => {
+      marker = score.add_marker(time, next_chord(score)) catch _ { return before }
+      score.move_marker(marker.id, time + ticks)
+    }
+    :move_marker(id, time) => score.move_marker(id, time)
   }
 
   score

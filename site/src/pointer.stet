@@ -1,9 +1,11 @@
 // Turns a pointer's presses and moves into gestures.
-import widgets/toasts
+import ./chord { Marker }
+import ./editing
 import ./fan { Fan, Grip, Guide, Silk, ThreadCount }
 import ./gesture { Gesture }
-import ./paper { Point }
+import ./paper { Point, Time }
 import ./placing { cents_per_pixel, distance_to, point_under, ticks_per_pixel }
+import ./score { marker_gap, most_markers }
 import ./studio
 
 // A press that stays within this many pixels is a click.
@@ -12,7 +14,7 @@ const pick_pixels = 12.0
 
 pub const first_count: ThreadCount = 24
 
-type Target = paper(Point) | grip(Silk, Grip)
+type Target = paper(Point) | grip(Silk, Grip) | lane(Time) | flag(Marker)
 
 data Press { pointer: Int, target: Target, x: F64, y: F64, is_drag: Bool = false }
 
@@ -34,10 +36,27 @@ pub fn press_paper(event: PointerEvent) { begin(event, :paper(point_under(event)
 
 pub fn press_grip(event: PointerEvent, silk: Silk, grip: Grip) { begin(event, :grip(silk, grip)) }
 
-// Only the first finger counts. A grip's press also bubbles to the paper, and is ignored there.
+pub fn press_flag(event: PointerEvent, marker: Marker) { begin(event, :flag(marker)) }
+
+// Where there's no room for a new marker, the press is taken to mean the one that's there.
+pub fn press_lane(event: PointerEvent) {
+  time = point_under(event).time
+  nearest = studio.kept.markers.min_by(marker => (marker.time - time).abs())
+  if nearest is some(marker) and (marker.time - time).abs() < marker_gap {
+    begin(event, :flag(marker))
+  } else if studio.kept.markers.size < most_markers {
+    begin(event, :lane(time))
+  } else if @press is none {
+    editing.say_no_more_chords()
+  }
+}
+
+// Only the first finger counts. A press on a grip or a flag also bubbles, and is ignored then.
 fn begin(event: PointerEvent, target: Target) {
   if @press is not none or event.button != 0 { return }
   @press = Press { pointer: event.id, target, x: event.client_x, y: event.client_y }
+  if target is :lane(time) { studio.preview(:place_marker(time, 0)) }
+  if target is :flag(marker) { studio.select(:marker(marker.id)) }
 }
 
 pub fn move(event: PointerEvent) {
@@ -52,13 +71,15 @@ pub fn move(event: PointerEvent) {
   match held.target {
     :paper(from) => draw(Guide { from, to: point_under(event) })
     :grip(silk, grip) => studio.preview(:move_fan(silk, grip, ticks, cents))
+    :lane(time) => studio.preview(:place_marker(time, ticks))
+    :flag(marker) => studio.preview(:move_marker(marker.id, marker.time + ticks))
   }
 }
 
 fn draw(guide: Guide) {
   silk = studio.kept.free_silk() else {
     cancel()
-    return say_full()
+    return editing.say_no_more_fans()
   }
 
   studio.select(:nothing)
@@ -71,26 +92,30 @@ fn draw(guide: Guide) {
   )
 }
 
-pub fn say_full() {
-  toasts.show("A score holds eight fans. Remove one to make room.")
-}
-
 pub fn release(event: PointerEvent) {
   held = @press else return
   if held.pointer != event.id { return }
   @press = none
 
-  match studio.gesture {
+  gesture = copy studio.gesture
+  studio.finish_gesture()
+  match held.target {
+    :paper(_) => finish_drawing(event, gesture)
+    :grip(_, _) => {}
+    :lane(_) => editing.show_marker(studio.kept.markers.last()?.id else return)
+    :flag(marker) => editing.show_marker(marker.id)
+  }
+}
+
+fn finish_drawing(event: PointerEvent, gesture: Gesture?) {
+  match gesture {
     some(:first_guide(guide)) => @waiting = guide
     some(:second_guide(fan)) => {
       @waiting = none
       studio.select(:fan(fan.silk))
     }
-    none if held.target is :paper(_) and @waiting is none => pick_fan(event)
-    else => {}
+    else => if @waiting is none { pick_fan(event) }
   }
-
-  studio.finish_gesture()
 }
 
 fn pick_fan(event: PointerEvent) {

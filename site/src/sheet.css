@@ -28,9 +28,6 @@
   background: radial-gradient(ellipse at 50% 45%, #1c2140, #11142a 75%);
 }
 
-.lane { grid-area: lane; position: relative; height: 2.5rem; }
-.flag { position: absolute; bottom: 0.3rem; translate: -50%; font-family: var(--serif); }
-
 .prompt {
   grid-area: paper;
   z-index: 2;

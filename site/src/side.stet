@@ -9,6 +9,7 @@ pub view Side() {
     <section>
       <div class="adders">
         <button on.click={editing.add_fan()}><Icon name={icons.plus}/>"Add fan"</button>
+        <button on.click={editing.add_marker()}><Icon name={icons.plus}/>"Add chord"</button>
       </div>
       <FanList/>
     </section>
@@ -44,5 +45,7 @@ view Instructions() {
       <b>"Drag two lines"</b>
       " on the score, and threads stretch between them. Click a fan to reshape it."
     </li>
+    <li><b>"Click above the score"</b> " to pin a chord. The threads tilt to meet its notes."</li>
+    <li><b>"Press Play,"</b> " or drag along the ruler to hold any moment."</li>
   </ol>
 }

@@ -24,6 +24,7 @@ pub live score = if @gesture is some(gesture) { gesture.applied_to(@kept) } else
 pub live threads = weave(@score)
 
 pub live selected_fan = if @selection is :fan(silk) { @score.fan(silk) } else { none }
+pub live selected_marker = if @selection is :marker(id) { @score.marker(id) } else { none }
 pub live can_undo = @history.can_undo()
 pub live can_redo = @history.can_redo()
 

@@ -1,0 +1,48 @@
+.lane {
+  grid-area: lane;
+  position: relative;
+  height: 3.25rem;
+  border-radius: 8px 8px 0 0;
+  background: #ffffff0a;
+  cursor: copy;
+  touch-action: none;
+}
+
+.lane:hover { background: #ffffff12; }
+
+p {
+  margin: 0;
+  color: var(--faint);
+  font: italic 1rem / 3.25rem var(--serif);
+  text-align: center;
+}
+
+.flag {
+  position: absolute;
+  bottom: 0.125rem;
+  width: auto;
+  min-width: 1.75rem;
+  height: 1.5rem;
+  padding: 0 0.5rem;
+  translate: -50%;
+  border: 1px solid #ffffff40;
+  border-radius: 1rem;
+  background: #232941;
+  font: 0.95rem / 1 var(--serif);
+  text-align: center;
+  white-space: nowrap;
+  cursor: ew-resize;
+}
+
+.flag.raised { bottom: 1.625rem; }
+
+.flag.raised::after {
+  content: "";
+  position: absolute;
+  inset: 100% auto auto 50%;
+  height: 1.625rem;
+  border-left: 1px solid #ffffff40;
+}
+
+.flag:hover { border-color: var(--ink); }
+.flag[aria-pressed="true"] { z-index: 1; background: var(--ink); color: var(--night); }

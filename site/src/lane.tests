@@ -1,0 +1,73 @@
+import test_tabs { BrowserTab, css, role, wait }
+import ./reading { lines, open_with, threads }
+import ./samples { level_fan, score_of }
+
+with test_tabs
+
+const fan = level_fan(0, 20_000, 6150, 6950, 3)
+
+fn point_in_lane(tab: BrowserTab, time: Int) { tab.point_at(css(".lane"), F64(time) / 25.0, 38.0) }
+
+fn drag_in_lane(tab: BrowserTab, from: Int, to: Int) {
+  point_in_lane(tab, from)
+  tab.pointer_down()
+  point_in_lane(tab, to)
+  tab.pointer_up()
+}
+
+fn marker_times(tab: BrowserTab) -> List<Int> {
+  List.filled_by(tab.count(css(".marker")), id => lines(tab, "[data-marker='{id}']", "moment")[0].0)
+}
+
+test "a click in the lane pins a chord, and the threads tilt to its notes" {
+  tab = open_with(score_of([fan], []))
+  drag_in_lane(tab, 10_000, 10_000)
+  expect tab.texts(css(".flag")) == ["Dm"]
+  expect threads(tab) == [(0, 6150, 20_000, 6250), (0, 6550, 20_000, 6450), (0, 6950, 20_000, 6850)]
+  expect lines(tab, ".marker", "pin").map(pin => (pin.0, pin.1))
+    == [(10_000, 6200), (10_000, 6500), (10_000, 6900)]
+  tab.click("Undo")
+  expect threads(tab) == [6150, 6550, 6950].map(it => (0, it, 20_000, it))
+}
+
+test "a new chord sounds for a moment, and then the playhead goes back" {
+  tab = open_with(score_of([fan], []))
+  drag_in_lane(tab, 10_000, 10_000)
+  expect tab.texts(role(:timer)) == ["10.0 / 30 s"] and tab.count(css(".beads")) == 1
+  wait(2s)
+  expect tab.texts(role(:timer)) == ["0.0 / 30 s"] and tab.count(css(".beads")) == 0
+}
+
+test "a flag is dragged, and stops short of another" {
+  tab = open_with(score_of([fan], [(5000, :c, :major), (15_000, :f, :major)]))
+  drag_in_lane(tab, 5100, 8100)
+  expect marker_times(tab) == [8000, 15_000]
+  drag_in_lane(tab, 8000, 14_800)
+  expect marker_times(tab) == [14_000, 15_000]
+  expect not tab.bounding_box(css(".flag", text: "C"))
+    .overlaps(tab.bounding_box(css(".flag", text: "F")))
+}
+
+test "a click just beside a flag selects it, and adds nothing" {
+  tab = open_with(score_of([fan], [(5000, :c, :major)]))
+  drag_in_lane(tab, 5800, 5800)
+  expect tab.texts(css(".flag[aria-pressed=true]")) == ["C"] and tab.is_disabled("Undo")
+}
+
+test "the keyboard adds, selects and moves a chord" {
+  tab = open_with(score_of([fan], []))
+  tab.click("Add chord")
+  tab.click("Add chord")
+  expect marker_times(tab) == [15_000, 7500]
+  for key in ["enter", "right", "right"] { tab.press_in("Dm", key) }
+  expect marker_times(tab) == [15_500, 7500]
+  expect tab.texts(css(".flag[aria-pressed=true]")) == ["Dm"]
+}
+
+test "a thirteenth chord is refused, with the reason" {
+  tab = open_with(score_of([fan], List.filled_by(12, i => (i * 2000, :c, :major))))
+  drag_in_lane(tab, 28_000, 28_000)
+  tab.click("Add chord")
+  expect tab.count(css(".flag")) == 12
+    and tab.has_text(css(".toast"), "A score holds twelve chords.")
+}
