@@ -91,6 +91,13 @@ pub fn Chord.note_name(self, tone: Tone) -> Text {
   spell(@root.letter + tone.letters, @root.semitones + tone.semitones)
 }
 
+// Such as "F♯4". The octave goes with the letter, so the C♭ just under middle C is "C♭4".
+pub fn Chord.pitch_name(self, pitch: Pitch) -> Text? {
+  tone = try @tone_of(pitch)
+  root_octave = (pitch / semitone - tone.semitones) / 12 - 1
+  "{@note_name(tone)}{root_octave + (@root.letter + tone.letters) / 7}"
+}
+
 const letters: List<Text> = ["C", "D", "E", "F", "G", "A", "B"]
 const white_keys = [0, 2, 4, 5, 7, 9, 11]
 

@@ -32,3 +32,10 @@ test "a chord has a short name and a long one" {
   chord = Chord { root: :f_sharp, quality: :minor_seventh }
   expect chord.symbol() == "F♯m7" and chord.title() == "F♯ minor 7"
 }
+
+test "a note's octave goes with its letter" {
+  expect Chord { root: :a, quality: :major }.pitch_name(6100) == "C♯4"
+  expect Chord { root: :a, quality: :major }.pitch_name(6900) == "A4"
+  expect Chord { root: :a_flat, quality: :minor }.pitch_name(5900) == "C♭4"
+  expect Chord { root: :e, quality: :augmented }.pitch_name(6000) == "B♯3"
+}

@@ -24,3 +24,5 @@ line, path {
 .pin { stroke: #fff; stroke-width: 6; }
 .selected .moment { stroke: #ffffffb0; stroke-dasharray: none; }
 .selected .pin { stroke-width: 8; }
+
+.ghosts line { stroke: #ffffff26; stroke-dasharray: 2 4; }

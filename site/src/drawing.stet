@@ -6,7 +6,7 @@ import ./paper { Point, highest, last_tick, lowest, octave, semitone }
 import ./pointer
 import ./studio
 import ./thread { Thread }
-import ./weave { voicing_of }
+import ./weave { pitches_on }
 
 pub const view_box = "0 {-highest} {last_tick} {highest - lowest}"
 
@@ -19,6 +19,7 @@ pub view Drawing() {
     aria-label="The score"
   >
     <Staves/>
+    if studio.selected_marker is some(marker) { <Ghosts marker={marker}/> }
     for fan in studio.score.fans {
       <FanOfThreads fan={fan} threads={studio.threads.filter(thread => thread.silk == fan.silk)}/>
     }
@@ -57,12 +58,19 @@ view FanOfThreads(fan: Fan, threads: [Thread]) {
   </g>
 }
 
-view MarkerLine(marker: Marker) {
-  live pitches = Set.of(voicing_of(studio.threads, marker).map(choice => choice.pitch))
+// Where a marker's threads lay before they were tilted.
+view Ghosts(marker: Marker) {
+  <g class="ghosts">
+    for i, thread in studio.threads.filter(it => it.pitch_on(marker) is not none) key i {
+      <Line class="ghost" from={thread.drawn.start} to={thread.drawn.end}/>
+    }
+  </g>
+}
 
+view MarkerLine(marker: Marker) {
   <g class="marker" class.selected={studio.selection == :marker(marker.id)} data-marker={marker.id}>
     <line class="moment" x1={marker.time} x2={marker.time} y1={-highest} y2={-lowest}/>
-    for pitch in @pitches {
+    for pitch in pitches_on(studio.threads, marker) {
       point = Point { time: marker.time, pitch }
       <Line class="pin" from={point} to={point}/>
     }

@@ -28,6 +28,19 @@
   background: radial-gradient(ellipse at 50% 45%, #1c2140, #11142a 75%);
 }
 
+.pin-name {
+  position: absolute;
+  padding: 0 0.25rem;
+  translate: 0.6rem -50%;
+  border-radius: 4px;
+  background: #0c0e17d0;
+  font-size: 0.7rem;
+  line-height: 1.25;
+  pointer-events: none;
+}
+
+.pin-name.leftward { translate: calc(-100% - 0.6rem) -50%; }
+
 .prompt {
   grid-area: paper;
   z-index: 2;

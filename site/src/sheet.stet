@@ -1,13 +1,15 @@
 // The sheet: the paper, with the chords' flags above it and the octaves down its side.
+import ./chord { Marker }
 import ./drawing { Drawing }
 import ./grips { Grips }
 import ./lane { Lane }
 import ./paper { highest, lowest, octave }
-import ./placing { down }
+import ./placing { across, down }
 import ./playhead { Playhead }
 import ./pointer
 import ./ruler { Ruler }
 import ./studio
+import ./weave { pitches_on }
 
 pub view Sheet() {
   <div class="sheet">
@@ -26,11 +28,26 @@ pub view Sheet() {
     >
       <Drawing/>
       <Playhead/>
+      if studio.selected_marker is some(marker) { <PinNames marker={marker}/> }
       if studio.selected_fan is some(fan) { <Grips fan={fan}/> }
     </div>
     <Prompt/>
     <Ruler/>
   </div>
+}
+
+view PinNames(marker: Marker) {
+  for pitch in pitches_on(studio.threads, marker) {
+    name = marker.chord.pitch_name(pitch) else continue
+    <span
+      class="pin-name"
+      class.leftward={across(F64(marker.time)) > 90.0}
+      style.left="{across(F64(marker.time))}%"
+      style.top="{down(pitch)}%"
+    >
+      {name}
+    </span>
+  }
 }
 
 view Prompt() {

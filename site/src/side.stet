@@ -1,5 +1,6 @@
 // The panel beside the sheet. It lists the fans, and has the controls for whatever is selected.
 import icons { Icon }
+import ./chord_panel { ChordPanel }
 import ./editing
 import ./fan_panel { FanPanel }
 import ./studio
@@ -14,7 +15,13 @@ pub view Side() {
       <FanList/>
     </section>
     <section class="selected" tabindex="-1">
-      if studio.selected_fan is some(fan) { <FanPanel fan={fan}/> } else { <Instructions/> }
+      if studio.selected_fan is some(fan) {
+        <FanPanel fan={fan}/>
+      } else if studio.selected_marker is some(marker) {
+        <ChordPanel marker={marker}/>
+      } else {
+        <Instructions/>
+      }
     </section>
   </aside>
 }

@@ -1,6 +1,6 @@
 // Works out a score's threads: it stretches the fans, and then pins them to the chords.
 import ./chord { Marker }
-import ./paper { highest, lowest, semitone }
+import ./paper { Pitch, highest, lowest, semitone }
 import ./score { Score }
 import ./thread { Pin, Thread, most_pins, most_tilt }
 import ./voicing { Choice, Offer, Reach, easiest, merit, voice }
@@ -134,4 +134,9 @@ pub fn voicing_of(threads: [Thread], marker: Marker) -> List<Choice> {
     pitch = try thread.pitch_on(marker)
     Choice { tone: try marker.chord.tone_of(pitch), pitch, tilt: thread.tilt() }
   })
+}
+
+// The notes that a marker's threads are on, from the lowest, and each once.
+pub fn pitches_on(threads: [Thread], marker: Marker) -> List<Pitch> {
+  Set.of(threads.filter_map(thread => thread.pitch_on(marker))).keys().sorted()
 }

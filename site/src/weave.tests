@@ -3,7 +3,7 @@ import ./fan { Fan }
 import ./paper { Pitch, Time }
 import ./samples { fullest, level_fan, score_of }
 
-fn pitches_on(threads: [Thread], marker: Marker) -> List<Int> {
+fn sung_at(threads: [Thread], marker: Marker) -> List<Int> {
   voicing_of(threads, marker).map(choice => Int(choice.pitch))
 }
 
@@ -16,14 +16,14 @@ test "each thread goes to its nearest note when that sounds the whole chord" {
   // The threads lie at 5950, 6350 and 6750, and the marker is halfway along them.
   score = score_of([level_fan(0, 10_000, 5950, 6750, 3)], [(5000, :c, :major)])
   threads = weave(score)
-  expect pitches_on(threads, score.markers[0]) == [6000, 6400, 6700]
+  expect sung_at(threads, score.markers[0]) == [6000, 6400, 6700]
   expect threads.map(it => (it.slide.start.pitch, it.slide.end.pitch))
     == [(5950, 6050), (6350, 6450), (6750, 6650)]
 }
 
 test "a narrow fan is spread so that the whole chord is heard" {
   score = score_of([level_fan(0, 10_000, 5980, 6020, 3)], [(10_000, :c, :major)])
-  expect pitches_on(weave(score), score.markers[0]) == [5500, 6000, 6400]
+  expect sung_at(weave(score), score.markers[0]) == [5500, 6000, 6400]
 }
 
 test "a lighter pull takes only the nearest threads, and one for each missing note" {
@@ -64,8 +64,8 @@ test "an earlier chord gives way if that saves tilt at a later one" {
   fan = level_fan(0, 20_000, 6340, 6340, 3)
   alone = score_of([fan], [(2000, :c, :fifths)])
   both = score_of([fan], [(2000, :c, :fifths), (18_000, :g, :octaves)])
-  expect pitches_on(weave(alone), alone.markers[0]).sorted() == [6000, 6000, 6700]
-  expect pitches_on(weave(both), both.markers[0]).sorted() == [6000, 6700, 6700]
+  expect sung_at(weave(alone), alone.markers[0]).sorted() == [6000, 6000, 6700]
+  expect sung_at(weave(both), both.markers[0]).sorted() == [6000, 6700, 6700]
 }
 
 // Tries every note on the paper for every thread. None may be a pin that was missed, or a way to

@@ -1,0 +1,54 @@
+// The controls for the selected chord marker.
+import icons
+import ./buttons { Choices, IconButton }
+import ./chord { Chord, Marker, Pull, Quality, Root }
+import ./editing
+import ./studio
+import ./summary { summarize }
+
+pub view ChordPanel(marker: Marker) {
+  live chord = marker.chord
+  live summary = summarize(studio.threads, marker)
+
+  <div class="heading">
+    <h2>{@chord.title()}</h2>
+    <span class="muted">"at {studio.score.length.seconds_at(F64(marker.time)).to_fixed(1)} s"</span>
+    <IconButton label="Remove chord" icon={icons.trash_2} on.click={editing.remove_selected()}/>
+  </div>
+  <ul class="notes" aria-label="Threads on each note">
+    for (tone, count) in @summary.tones key tone {
+      <li class.missing={count == 0}>{@chord.note_name(tone)} " " <small>"×{count}"</small></li>
+    }
+  </ul>
+  <Choices
+    title="Root"
+    labels={Root.all.map(root => root.label())}
+    chosen={Int(@chord.root)}
+    columns={6}
+    on.choose={set_chord(marker, Chord { ..@chord, root: Root.all[value] })}
+  />
+  <Choices
+    title="Kind"
+    labels={Quality.all.map(quality => quality.label.text())}
+    chosen={Int(@chord.quality)}
+    columns={3}
+    on.choose={set_chord(marker, Chord { ..@chord, quality: Quality.all[value] })}
+  />
+  <Choices
+    title="Pull on the threads"
+    labels={Pull.all.map(pull => pull.label.text())}
+    chosen={Int(marker.pull)}
+    on.choose={set_pull(marker, Pull.all[value])}
+  />
+  <p class="summary muted" role="status">{@summary.sentence()}</p>
+}
+
+fn set_chord(marker: Marker, chord: Chord) {
+  studio.change(it => it.set_chord(marker.id, chord))
+  editing.show_marker(marker.id)
+}
+
+fn set_pull(marker: Marker, pull: Pull) {
+  studio.change(it => it.set_pull(marker.id, pull))
+  editing.show_marker(marker.id)
+}

@@ -1,0 +1,51 @@
+import test_tabs { BrowserTab, css }
+import ./reading { lines, open_with, threads }
+import ./samples { level_fan, score_of }
+
+with test_tabs
+
+fn select(tab: BrowserTab, symbol: Str) { tab.click(css(".flag", text: symbol)) }
+fn choose(tab: BrowserTab, label: Str) { tab.click(css(".choices button", text: label)) }
+fn notes(tab: BrowserTab) -> Text { tab.texts(css(".notes li")).join(", ") }
+fn summary(tab: BrowserTab) -> Text { tab.texts(css(".summary"))[0] }
+fn final_pitches(tab: BrowserTab) -> List<Int> { threads(tab).map(thread => thread.3) }
+
+test "changing the chord moves the threads, and the panel says how" {
+  // The threads lie at 6000, 6250, 6500 and 6750, and the marker is at their end.
+  tab = open_with(score_of([level_fan(0, 12_000, 6000, 6750, 4)], [(12_000, :c, :major)]))
+  select(tab, "C")
+  expect tab.texts(css("h2")) == ["C major"] and tab.is_visible("at 12.0 s")
+  expect final_pitches(tab) == [6000, 6400, 6400, 6700] and notes(tab) == "C ×1, E ×2, G ×1"
+  expect summary(tab) == "It pins 4 of 4 threads here. Their tilt averages 0.8 semitones."
+  expect tab.texts(css(".pin-name")) == ["C4", "E4", "G4"]
+  expect lines(tab, ".ghosts", "ghost").map(ghost => ghost.3) == [6000, 6250, 6500, 6750]
+
+  choose(tab, "F")
+  choose(tab, "minor 7")
+  expect tab.texts(css(".flag")) == ["Fm7"] and final_pitches(tab) == [6000, 6300, 6500, 6800]
+
+  choose(tab, "minor")
+  choose(tab, "Light")
+  expect final_pitches(tab) == [6000, 6250, 6500, 6800] and notes(tab) == "F ×1, A♭ ×1, C ×1"
+  expect summary(tab) == "It pins 3 of 4 threads here. Their tilt averages 0.2 semitones."
+}
+
+test "a third chord is told that the threads are taken, until one is removed" {
+  fan = level_fan(0, 30_000, 6000, 6700, 2)
+  tab = open_with(
+    score_of([fan], [(5000, :c, :fifths), (15_000, :c, :major), (25_000, :c, :minor)])
+  )
+  select(tab, "Cm")
+  expect summary(tab) == "It pins 0 of 2 threads here. 2 are held by two other chords."
+  expect notes(tab) == "C ×0, E♭ ×0, G ×0"
+  select(tab, "C")
+  tab.click("Remove chord")
+  select(tab, "Cm")
+  expect tab.texts(css(".flag")) == ["C5", "Cm"] and notes(tab) == "C ×1, E♭ ×0, G ×1"
+}
+
+test "a chord with no threads says what to do" {
+  tab = open_with(score_of([], [(5000, :c, :major)]))
+  select(tab, "C")
+  expect summary(tab) == "No threads pass this moment. Drag the flag over a fan."
+}

@@ -1,0 +1,41 @@
+// What a marker has done to the threads that pass it.
+import ./chord { Marker, Tone }
+import ./thread { Thread, most_pins }
+import ./weave { voicing_of }
+
+pub data Summary {
+  passing: Int,
+  pinned: Int,
+  held_elsewhere: Int,       // These pass it, but are bound to two other markers.
+  tones: List<(Tone, Int)>,  // How many threads are on each of the chord's notes.
+  total_tilt: Int,           // In cents, over the pinned threads.
+}
+
+pub fn summarize(threads: [Thread], marker: Marker) -> Summary {
+  passing = threads.filter(thread => thread.slide.spans(marker.time))
+  voicing = voicing_of(passing, marker)
+  Summary {
+    passing: passing.size,
+    pinned: voicing.size,
+    held_elsewhere: passing.count(it => it.pins.size == most_pins and it.pitch_on(marker) is none),
+    tones: marker.chord.quality.tones.map(tone => (tone, voicing.count(it => it.tone == tone))),
+    total_tilt: voicing.sum(choice => choice.tilt),
+  }
+}
+
+pub fn Summary.sentence(self) -> Text {
+  if @passing == 0 {
+    return "No threads pass this moment. Drag the flag over a fan."
+  }
+
+  var text = "It pins {@pinned} of {@passing.with_noun("thread", "threads")} here."
+  if @pinned > 0 {
+    text += " Their tilt averages {(F64(@total_tilt) / F64(@pinned) / 100.0).to_fixed(1)} semitones."
+  }
+
+  if @held_elsewhere > 0 {
+    text += " {@held_elsewhere.with_noun("is", "are")} held by two other chords."
+  }
+
+  text
+}
