@@ -25,4 +25,6 @@ line, path {
 .selected .moment { stroke: #ffffffb0; stroke-dasharray: none; }
 .selected .pin { stroke-width: 8; }
 
-.ghosts line { stroke: #ffffff26; stroke-dasharray: 2 4; }
+.ghosts line { stroke: #ffffff45; stroke-dasharray: 2 4; }
+
+.bells { stroke: #fff6df; stroke-width: 2.5; stroke-opacity: 0.75; }

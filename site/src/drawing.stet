@@ -23,6 +23,7 @@ pub view Drawing() {
     for fan in studio.score.fans {
       <FanOfThreads fan={fan} threads={studio.threads.filter(thread => thread.silk == fan.silk)}/>
     }
+    <path class="bells" d={dots(studio.bells)}/>
     if pointer.first_guide is some(guide) {
       <g stroke={studio.kept.free_silk()?.color}>
         <Line class="guide first" from={guide.from} to={guide.to}/>
@@ -79,4 +80,9 @@ view MarkerLine(marker: Marker) {
 
 view Line(from: Point, to: Point, ...line) {
   <line x1={from.time} y1={-from.pitch} x2={to.time} y2={-to.pitch} .../>
+}
+
+// A path that has a round dot at each point, as wide as its stroke.
+pub fn dots(points: [Point]) -> Text {
+  points.map(point => "M{point.time} {-point.pitch}h0").join("")
 }

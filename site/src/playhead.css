@@ -18,3 +18,4 @@ line, path {
 .glow { stroke-width: 13; stroke-opacity: 0.3; }
 .trails { stroke-width: 1.4; }
 .beads { stroke: #fff; stroke-width: 4; }
+.flash { stroke: #fff3d0; }

@@ -1,7 +1,7 @@
 // The playhead, and the light that it puts on each thread that's sounding. This has a picture of
 // its own over the score's, so that the score isn't painted again for each frame.
-import ./drawing { view_box }
-import ./paper { highest, lowest }
+import ./drawing { dots, view_box }
+import ./paper { Point, highest, lowest }
 import ./player
 import ./slide { Slide }
 import ./studio
@@ -35,7 +35,26 @@ pub view Playhead() {
         <path class="beads" data-silk={fan.silk.name} d={strokes(slides, @now, @now)}/>
       }
     }
+    if player.playhead.motion == :playing {
+      <Flashes points={studio.bells} seconds={0.8} width={26.0}/>
+    }
   </svg>
+}
+
+// A light that spreads and fades at each point that the playhead has just passed.
+view Flashes(points: [Point], seconds: F64, width: F64) {
+  live ticks = seconds * studio.score.length.ticks_per_second()
+  live now = player.playhead.position
+
+  for i, point in points.filter(it => 0.0 <= @now - F64(it.time) < @ticks) key i {
+    age = (@now - F64(point.time)) / @ticks
+    <path
+      class="flash"
+      d={dots([point])}
+      stroke-width={4.0 + width * age.sqrt()}
+      stroke-opacity={0.8 * (1.0 - age).powi(2)}
+    />
+  }
 }
 
 // A path along each slide, between two moments.

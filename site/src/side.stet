@@ -3,6 +3,7 @@ import icons { Icon }
 import ./chord_panel { ChordPanel }
 import ./editing
 import ./fan_panel { FanPanel }
+import ./settings { Settings }
 import ./studio
 
 pub view Side() {
@@ -23,6 +24,7 @@ pub view Side() {
         <Instructions/>
       }
     </section>
+    <section><Settings/></section>
   </aside>
 }
 

@@ -1,6 +1,7 @@
 // The score that's open, its history, and what's selected in it.
 import storage
 import extra/undo
+import ./crossings
 import ./examples { Example }
 import ./fan { Silk }
 import ./gesture { Gesture }
@@ -22,6 +23,7 @@ pub var selection = Selection.nothing
 pub live kept = @stored.value
 pub live score = if @gesture is some(gesture) { gesture.applied_to(@kept) } else { @kept }
 pub live threads = weave(@score)
+pub live bells = crossings.bells(@score, @threads)
 
 pub live selected_fan = if @selection is :fan(silk) { @score.fan(silk) } else { none }
 pub live selected_marker = if @selection is :marker(id) { @score.marker(id) } else { none }

@@ -1,5 +1,6 @@
 // Helpers that play a score, and measure what comes out.
 import math { tau }
+import ../crossings { bells }
 import ../paper { hertz }
 import ../score { Score }
 import ../transport { Motion, Transport }
@@ -11,7 +12,8 @@ pub const rate = 24_000.0
 
 pub fn synth_for(score: Score, motion: Motion, position: F64 = 0.0) -> Synth {
   var synth = Synth(rate)
-  synth.music = arrange(score, weave(score))
+  threads = weave(score)
+  synth.music = arrange(score, threads, bells(score, threads))
   synth.follow(Transport { motion, position, jumps: 1 })
   synth
 }

@@ -1,19 +1,25 @@
 // A woven score, in the form that the synthesizer plays.
 import math { pi }
 import ../fan { Section, Silk, most_threads }
-import ../paper { Time }
+import ../paper { Point, Time }
 import ../score { Length, Score, marker_gap }
 import ../slide { Slide }
 import ../thread { Thread }
+import ./chimes { Strike }
 
 // Each thread has its own seat in the orchestra, so an edit doesn't hand it to another player.
 pub const seats: Int = Silk.all.size * most_threads
 
 pub data Part { seat: Int, section: Section, slide: Slide, pan: F64, pinned_at: List<Time> }
 
-pub data Music { parts: List<Part> = [], chords_at: List<Time> = [], length: Length = :easy }
+pub data Music {
+  parts: List<Part> = [],
+  chords_at: List<Time> = [],
+  strikes: List<Strike> = [],
+  length: Length = :easy,
+}
 
-pub fn arrange(score: Score, threads: [Thread]) -> Music {
+pub fn arrange(score: Score, threads: [Thread], bells: [Point]) -> Music {
   var parts = List<Part>()
   for fan in score.fans {
     for at, thread in threads.filter(it => it.silk == fan.silk) {
@@ -29,7 +35,17 @@ pub fn arrange(score: Score, threads: [Thread]) -> Music {
 
   times = score.markers.map(marker => marker.time)
   chords_at = times.filter(time => parts.any(part => part.pinned_at.has(time)))
-  Music { parts, chords_at, length: score.length }
+  Music { parts, chords_at, strikes: bells.map(bell_at), length: score.length }
+}
+
+fn bell_at(point: Point) -> Strike {
+  Strike {
+    time: point.time,
+    pitch: point.pitch,
+    kind: :bell,
+    level: 0.05,
+    pan: 0.8 * F64(point.time).sin(),
+  }
 }
 
 // The chord that's passing. Its strength rises from 0 to 1 at its marker, and falls again.

@@ -1,8 +1,9 @@
 // The orchestra. It's plain code with no ports, so the same sound goes to the audio thread, to a
 // file and to the tests.
 import random
-import ../paper { hertz }
+import ../paper { hertz, last_tick }
 import ../transport { Transport }
+import ./chimes { Chimes }
 import ./music { Music, seats }
 import ./timbre { make_waves, wave_size, wave_start }
 import ./voice { Bowing, Voice }
@@ -20,6 +21,7 @@ pub type Synth {
   sample_rate: F64,
   waves: List<F32>,
   voices: List<Voice>,
+  chimes: Chimes,
   mix: List<F64> = [],
 }
 
@@ -27,7 +29,7 @@ pub fn Synth.new(sample_rate: F64) -> Synth {
   // Players who began in phase would add up to one loud tone.
   var rng = random.new(1954)
   voices = List.filled_by(seats, _ => Voice(rng.float()))
-  Synth { sample_rate, waves: make_waves(sample_rate), voices }
+  Synth { sample_rate, waves: make_waves(sample_rate), voices, chimes: Chimes(sample_rate) }
 }
 
 pub fn Synth.follow(edit self, leader: Transport) {
@@ -45,6 +47,8 @@ pub fn Synth.fill(edit self, edit block: [F32]) {
   @conduct(@transport.position + if @transport.motion == :playing { ticks / 2.0 } else { 0.0 })
   ease = 1.0 - (-seconds / attack_seconds).exp()
   for edit voice in @voices { voice.play(@waves, ease, edit @mix) }
+  if @transport.motion == :playing { @strike_ahead(ticks) }
+  @chimes.play(edit @mix)
 
   for at, sample in @mix { block[at] = F32(limit(sample) * @volume) }
   @transport.advance(ticks)
@@ -67,6 +71,17 @@ fn Synth.conduct(edit self, position: F64) {
       step: hertz(pitch) * F64(wave_size) / @sample_rate,
       level: level * part.weight(swell),
       pan: part.pan,
+    }
+  }
+}
+
+// Strikes all that the playhead will pass in the next few ticks, which may take it round a loop.
+fn Synth.strike_ahead(edit self, ticks: F64) {
+  (from, to) = (@transport.position, @transport.position + ticks)
+  for strike in @music.strikes {
+    time = F64(strike.time)
+    if from <= time < to or (@transport.loops and time < to - F64(last_tick)) {
+      @chimes.strike(strike)
     }
   }
 }
