@@ -10,6 +10,7 @@ import ./studio
 const trail = 1800.0
 
 pub view Playhead() {
+  live pins = Set.of(studio.threads.flat_map(thread => thread.pins.map(pin => pin.point()))).keys()
   live now = player.playhead.position
 
   <svg viewBox={view_box} preserveAspectRatio="none" aria-hidden="true">
@@ -36,7 +37,8 @@ pub view Playhead() {
       }
     }
     if player.playhead.motion == :playing {
-      <Flashes points={studio.bells} seconds={0.8} width={26.0}/>
+      <Flashes points={studio.bells} seconds={0.8} width={22.0}/>
+      <Flashes points={@pins} seconds={2.0} width={44.0}/>
     }
   </svg>
 }

@@ -16,4 +16,13 @@ pub view Settings() {
     chosen={Int(studio.score.length)}
     on.choose={studio.change(it => it.length = Length.all[value])}
   />
+  <label>
+    <input
+      type="checkbox"
+      role="switch"
+      checked={studio.score.chords_ring}
+      on.change={studio.change(it => it.chords_ring = checked)}
+    />
+    "Let chords ring on"
+  </label>
 }

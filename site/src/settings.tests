@@ -28,3 +28,11 @@ test "a longer score plays more slowly, and its ruler says so" {
   tab.click(role(:button, "15 s"))
   expect tab.attribute(css(".playhead"), "x1")?.to_float()?.is_near(500.0, 10.0) == true
 }
+
+test "whether chords ring on is kept with the score" {
+  tab = open_with(cross)
+  expect tab.is_checked("Let chords ring on")
+  tab.click("Let chords ring on")
+  tab.reload()
+  expect not tab.is_checked("Let chords ring on")
+}

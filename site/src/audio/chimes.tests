@@ -1,5 +1,6 @@
 import ../samples { level_fan, score_of }
 import ../score { Score }
+import ../transport { Transport }
 import ./listening { excerpt, listen, loudness, strength_of, synth_for }
 
 // What's heard of a score with its threads silenced.
@@ -24,4 +25,25 @@ test "a bell doesn't ring while the playhead is held on it" {
   var synth = synth_for(score, :held, position: 1000.0)
   synth.music.parts.clear()
   expect loudness(listen(edit synth, 0.3)) == 0.0
+}
+
+test "a chord rings on at the notes that its threads were pinned to, unless that's turned off" {
+  var score = score_of([level_fan(0, 500, 6130, 6820, 3)], [(400, :d, :minor)])
+  heard = excerpt(chimes_of(score, 1.6), 1.0, 1.6)
+  var notes = List<Int>()
+  for pitch in 5000..=7300 by 100 {
+    if strength_of(heard, pitch) > 0.005 { notes.push(pitch) }
+  }
+
+  expect notes == [6200, 6500, 6900]
+  score.chords_ring = false
+  expect loudness(chimes_of(score, 1.6)) == 0.0
+}
+
+test "a chord at the very start rings each time round a loop" {
+  var synth = synth_for(score_of([level_fan(0, 500, 6000, 6700, 2)], [(0, :c, :fifths)]), :playing)
+  synth.music.parts.clear()
+  synth.follow(Transport { motion: :playing, position: 29_700.0, loops: true, jumps: 2 })
+  heard = listen(edit synth, 0.8)
+  expect loudness(excerpt(heard, 0.0, 0.29)) == 0.0 and loudness(excerpt(heard, 0.4, 0.8)) > 0.03
 }

@@ -12,6 +12,7 @@ pub const rate = 24_000.0
 
 pub fn synth_for(score: Score, motion: Motion, position: F64 = 0.0) -> Synth {
   var synth = Synth(rate)
+  synth.is_in_hall = false
   threads = weave(score)
   synth.music = arrange(score, threads, bells(score, threads))
   synth.follow(Transport { motion, position, jumps: 1 })

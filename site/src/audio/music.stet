@@ -1,16 +1,21 @@
 // A woven score, in the form that the synthesizer plays.
 import math { pi }
 import ../fan { Section, Silk, most_threads }
-import ../paper { Point, Time }
+import ../paper { Pitch, Point, Time, hertz }
 import ../score { Length, Score, marker_gap }
 import ../slide { Slide }
 import ../thread { Thread }
+import ../weave { pitches_on }
 import ./chimes { Strike }
+import ./timbre { treble_trim }
 
 // Each thread has its own seat in the orchestra, so an edit doesn't hand it to another player.
 pub const seats: Int = Silk.all.size * most_threads
 
-pub data Part { seat: Int, section: Section, slide: Slide, pan: F64, pinned_at: List<Time> }
+// How much louder a part plays as the chord at this time passes.
+pub data Accent { time: Time, weight: F64 }
+
+pub data Part { seat: Int, section: Section, slide: Slide, pan: F64, accents: List<Accent> }
 
 pub data Music {
   parts: List<Part> = [],
@@ -20,22 +25,47 @@ pub data Music {
 }
 
 pub fn arrange(score: Score, threads: [Thread], bells: [Point]) -> Music {
-  var parts = List<Part>()
+  var crowds = Map<Point, Int>()
+  for thread in threads {
+    for pin in thread.pins { crowds.get_or_insert(pin.point(), 0) += 1 }
+  }
+
+  var music = Music { strikes: bells.map(bell_at), length: score.length }
   for fan in score.fans {
     for at, thread in threads.filter(it => it.silk == fan.silk) {
-      parts.push(Part {
+      music.parts.push(Part {
         seat: Int(fan.silk) * most_threads + at,
         section: fan.section,
         slide: thread.slide,
         pan: 1.5 * F64(at) / F64(fan.count - 1) - 0.75,
-        pinned_at: thread.pins.map(pin => pin.marker.time),
+        accents: thread.pins.map(pin => accent(pin.marker.time, crowds[pin.point()])),
       })
     }
   }
 
-  times = score.markers.map(marker => marker.time)
-  chords_at = times.filter(time => parts.any(part => part.pinned_at.has(time)))
-  Music { parts, chords_at, strikes: bells.map(bell_at), length: score.length }
+  for marker in score.markers {
+    pitches = pitches_on(threads, marker)
+    if not pitches.is_empty() { music.chords_at.push(marker.time) }
+    if score.chords_ring { music.strikes.extend(ringing_chord(marker.time, pitches)) }
+  }
+
+  music
+}
+
+// A note that has one thread has to be heard beside another that has a dozen.
+fn accent(time: Time, threads_on_note: Int) -> Accent {
+  Accent { time, weight: 2.0 / F64(threads_on_note).pow(0.35) }
+}
+
+fn ringing_chord(time: Time, pitches: [Pitch]) -> List<Strike> {
+  level = 0.2 / F64(max(pitches.size, 3)).sqrt()
+  pitches.map(pitch => Strike {
+    time,
+    pitch,
+    kind: :chord_note,
+    level: level * treble_trim(hertz(F64(pitch))),
+    pan: 0.5 * F64(pitch).sin(),
+  })
 }
 
 fn bell_at(point: Point) -> Strike {
@@ -63,5 +93,6 @@ pub fn Music.swell_at(self, position: F64) -> Swell {
 // A thread meets its note only for an instant. So that the chord is heard, its own threads play
 // out as it passes, and the others draw back without ever falling silent.
 pub fn Part.weight(self, swell: Swell) -> F64 {
-  1.0 + swell.strength * if @pinned_at.has(swell.time) { 0.5 } else { -0.8 }
+  at_marker = @accents.first_where(it => it.time == swell.time)?.weight else 0.2
+  1.0 + swell.strength * (at_marker - 1.0)
 }

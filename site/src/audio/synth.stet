@@ -4,6 +4,7 @@ import random
 import ../paper { hertz, last_tick }
 import ../transport { Transport }
 import ./chimes { Chimes }
+import ./hall { Hall }
 import ./music { Music, seats }
 import ./timbre { make_waves, wave_size, wave_start }
 import ./voice { Bowing, Voice }
@@ -17,11 +18,13 @@ const slack_seconds = 0.3
 pub type Synth {
   pub music: Music = Music {},
   pub volume: F64 = 1.0,
+  pub is_in_hall: Bool = true,  // Without the hall, each voice can be measured exactly.
   pub readonly transport: Transport = Transport {},
   sample_rate: F64,
   waves: List<F32>,
   voices: List<Voice>,
   chimes: Chimes,
+  hall: Hall,
   mix: List<F64> = [],
 }
 
@@ -29,7 +32,13 @@ pub fn Synth.new(sample_rate: F64) -> Synth {
   // Players who began in phase would add up to one loud tone.
   var rng = random.new(1954)
   voices = List.filled_by(seats, _ => Voice(rng.float()))
-  Synth { sample_rate, waves: make_waves(sample_rate), voices, chimes: Chimes(sample_rate) }
+  Synth {
+    sample_rate,
+    waves: make_waves(sample_rate),
+    voices,
+    chimes: Chimes(sample_rate),
+    hall: Hall(sample_rate),
+  }
 }
 
 pub fn Synth.follow(edit self, leader: Transport) {
@@ -49,6 +58,7 @@ pub fn Synth.fill(edit self, edit block: [F32]) {
   for edit voice in @voices { voice.play(@waves, ease, edit @mix) }
   if @transport.motion == :playing { @strike_ahead(ticks) }
   @chimes.play(edit @mix)
+  if @is_in_hall { @hall.answer(edit @mix) }
 
   for at, sample in @mix { block[at] = F32(limit(sample) * @volume) }
   @transport.advance(ticks)

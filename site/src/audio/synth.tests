@@ -75,12 +75,13 @@ test "a thread that a chord leaves free draws back, and still sounds" {
   var away = synth_for(score, :held, position: 3000.0)
   var at = synth_for(score, :held, position: 4000.0)
   (before, during) = (listen(edit away, 0.5), listen(edit at, 0.5))
-  expect (strength_of(during, 6000) / strength_of(before, 6000)).is_near(1.5, 0.01)
+  expect (strength_of(during, 6000) / strength_of(before, 6000)).is_near(2.0, 0.01)
   expect (strength_of(during, 6650) / strength_of(before, 6650)).is_near(0.2, 0.01)
 }
 
 test "the fullest score is loud enough, and doesn't clip" {
   var synth = synth_for(fullest(), :playing, position: 1000.0)
+  synth.is_in_hall = true
   heard = listen(edit synth, 1.0)
   expect 0.05 < loudness(heard) < 0.25
   expect heard.all(sample => sample.abs() < 0.9)

@@ -37,12 +37,14 @@ pub fn wave_start(section: Section, pitch: F64) -> Int {
   (Int(section) * notes + note) * stride
 }
 
-// The strength of each harmonic. Together they have a power of 1, or less for a high note, which
-// would otherwise be shrill.
+// A high note would be shrill at the level of a low one.
+pub fn treble_trim(frequency: F64) -> F64 { min((300.0 / frequency).pow(0.35), 1.0) }
+
+// The strength of each harmonic. Together they have a power of 1, before the treble is trimmed.
 fn spectrum(section: Section, fundamental: F64, sample_rate: F64) -> List<F64> {
   count = (min(9000.0, sample_rate * 0.4) / fundamental).to_int_clamped(1, most_harmonics)
   strengths = List.filled_by(count, at => strength(section, F64(at + 1), F64(at + 1) * fundamental))
-  scale = min((300.0 / fundamental).pow(0.35), 1.0) / strengths.sum(it => it * it / 2.0).sqrt()
+  scale = treble_trim(fundamental) / strengths.sum(it => it * it / 2.0).sqrt()
   strengths.map(it => it * scale)
 }
 
