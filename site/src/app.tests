@@ -1,4 +1,4 @@
-import test_tabs { css, open_tab }
+import test_tabs { css, open_tab, role }
 import ./reading { lines }
 
 with test_tabs
@@ -9,4 +9,30 @@ test "the page opens on an example, with its fans and its chords" {
   expect tab.count(css(".thread")) == 40 + 32 + 40
   expect lines(tab, "[data-silk=gold]", "guide")
     == [(400, 7900, 6000, 3800), (8000, 3800, 19_000, 7700)]
+}
+
+test "a new score replaces the old one, until that's undone" {
+  tab = open_tab("/")
+  tab.click("New score")
+  tab.click("One curve")
+  expect tab.texts(css(".flag")) == ["Am"] and tab.texts(role(:timer)) == ["0.0 / 15 s"]
+  tab.click("New score")
+  tab.click("Blank paper")
+  expect tab.count(css(".thread")) == 0 and tab.is_visible("Click in this strip to pin a chord")
+  tab.click("Undo")
+  expect tab.count(css(".thread")) == 36
+}
+
+test "a saved score that can't be read gives way to the example" {
+  tab = open_tab("/")
+  tab.store(:local, "score", `{"fans": 3}`)
+  tab.reload()
+  expect tab.count(css(".flag")) == 5
+}
+
+test "editing goes on when the browser's storage is full" {
+  tab = open_tab("/")
+  tab.set_storage_full(true)
+  tab.click("Add chord")
+  expect tab.count(css(".flag")) == 6
 }

@@ -4,6 +4,7 @@ import ./fan { Fan, Guide }
 import ./paper { Point }
 import ./player
 import ./pointer
+import ./score { Score }
 import ./studio
 import ./suggest { next_chord, open_time }
 
@@ -56,6 +57,25 @@ pub fn remove_selected() {
   }
 
   studio.select(:nothing)
+}
+
+// A drag or a half-drawn fan is newer than anything in the history, so it's the first to be undone.
+pub fn undo() {
+  if pointer.is_busy { pointer.cancel() } else { studio.undo() }
+}
+
+pub fn redo() {
+  pointer.cancel()
+  studio.redo()
+}
+
+pub fn start_from(score: Score) {
+  pointer.cancel()
+  player.seek(0.0)
+  studio.select(:nothing)
+  if score == studio.kept { return }
+  studio.change(it => it = copy score)
+  toasts.show("Undo brings back the score that was here.")
 }
 
 pub fn say_no_more_fans() {

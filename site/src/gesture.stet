@@ -12,9 +12,8 @@ pub type Gesture =
   | place_marker(time: Time, ticks: Int)
   | move_marker(id: u8, time: Int)
 
-// The score as it would be if the gesture ended now.
-pub fn Gesture.applied_to(self, before: Score) -> Score {
-  var score = before
+// Makes the score what it would be if the gesture ended now.
+pub fn Gesture.apply(self, edit score: Score) {
   match self {
     :first_guide(_) => {}
     :second_guide(fan) => if score.fan(fan.silk) is none { score.put_fan(fan) }
@@ -22,11 +21,9 @@ pub fn Gesture.applied_to(self, before: Score) -> Score {
       score.put_fan(fan.moved(grip, ticks, cents))
     }
     :place_marker(time, ticks) => {
-      marker = score.add_marker(time, next_chord(score)) catch _ { return before }
+      marker = score.add_marker(time, next_chord(score)) catch _ { return }
       score.move_marker(marker.id, time + ticks)
     }
     :move_marker(id, time) => score.move_marker(id, time)
   }
-
-  score
 }

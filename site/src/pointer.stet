@@ -120,8 +120,8 @@ fn finish_drawing(event: PointerEvent, gesture: Gesture?) {
 
 fn pick_fan(event: PointerEvent) {
   near = studio.threads.filter(thread => distance_to(event, thread.slide) <= pick_pixels)
-  nearest = near.min_by(thread => distance_to(event, thread.slide))
-  studio.select(if nearest is some(thread) { :fan(thread.silk) } else { :nothing })
+  silk = near.min_by(thread => distance_to(event, thread.slide))?.silk
+  studio.select(if silk is some(it) { :fan(it) } else { :nothing })
 }
 
 // The browser has taken this pointer away, so its drag is dropped.

@@ -14,14 +14,21 @@ pub type Selection = nothing | fan(Silk) | marker(u8)
 live stored = storage.slot("score", Example.daybreak.score(), on.outside_change: @history.clear())
 var history = undo.History<Score>.new(max_steps: 200)
 
+// A score that came in a link. It's edited in memory, so that it can't replace someone's own work
+// unless they ask.
+var visited: Score? = none
+
 // The name of the run of small changes that the last one was part of.
 var run: Text? = none
 
 pub var gesture: Gesture? = none
 pub var selection = Selection.nothing
 
-pub live kept = @stored.value
-pub live score = if @gesture is some(gesture) { gesture.applied_to(@kept) } else { @kept }
+pub live is_visiting = @visited is not none
+
+// `kept` is the score without the gesture that's under way, and `score` is with it.
+pub live kept = @visited else @stored.value
+pub live score = with_gesture(@kept, @gesture)
 pub live threads = weave(@score)
 pub live bells = crossings.bells(@score, @threads)
 
@@ -38,7 +45,11 @@ pub fn change(make_change: fn(edit Score), run: Str? = none) {
   if changed == @kept { return }
   if run is none or run != @run { @history.record(@kept) }
   @run = run
-  @stored.set(changed)
+  put(changed)
+}
+
+fn put(score: Score) {
+  if @is_visiting { @visited = score } else { @stored.set(score) }
 }
 
 pub fn end_run() { @run = none }
@@ -55,7 +66,20 @@ pub fn redo() {
 
 fn restore(score: Score) {
   end_run()
-  @stored.set(score)
+  put(score)
+}
+
+pub fn visit(score: Score?) {
+  if score == @visited { return }
+  @visited = score
+  @history.clear()
+  select(:nothing)
+}
+
+pub fn keep_visited() {
+  adopted = copy @kept
+  visit(none)
+  change(it => it = copy adopted)
 }
 
 pub fn select(selection: Selection) {
@@ -67,5 +91,10 @@ pub fn preview(gesture: Gesture?) { @gesture = gesture }
 
 pub fn finish_gesture() {
   finished = @gesture.take() else return
-  change(it => it = finished.applied_to(it))
+  change(it => finished.apply(edit it))
+}
+
+fn with_gesture(take base: Score, pending: Gesture?) -> Score {
+  if pending is some(it) { it.apply(edit base) }
+  base
 }

@@ -1,0 +1,44 @@
+// The bar along the top, which opens scores and sends them out.
+import icons { Icon }
+import widgets/menus
+import ./buttons { IconButton }
+import ./editing
+import ./examples { Example }
+import ./pointer
+import ./score { Score }
+import ./sharing
+import ./studio
+
+pub view Header() {
+  <header>
+    <h1>"Threads " <em>"that slide"</em> " in pitch"</h1>
+    <IconButton
+      label="Undo"
+      icon={icons.undo_2}
+      disabled={not (studio.can_undo or pointer.wants_second_guide)}
+      on.click={editing.undo()}
+    />
+    <IconButton
+      label="Redo"
+      icon={icons.redo_2}
+      disabled={not studio.can_redo}
+      on.click={editing.redo()}
+    />
+    <menus.Menu class="ghost" aria-label="New score">
+      view label() {
+        <Icon name={icons.file_plus}/> <span class="wide-only">"New score"</span>
+      }
+      <menus.MenuItem on.click={editing.start_from(Score())}>"Blank paper"</menus.MenuItem>
+      <hr/>
+      for example in Example.all {
+        <menus.MenuItem on.click={editing.start_from(example.score())}>
+          {example.label}
+        </menus.MenuItem>
+      }
+    </menus.Menu>
+    <button class="ghost" aria-label="Copy link" on.click={sharing.copy_link()}>
+      <Icon name={icons.link}/>
+      <span class="wide-only">"Copy link"</span>
+    </button>
+  </header>
+}

@@ -1,0 +1,49 @@
+// Sends scores out in links, and opens those that come in.
+import browser
+import router
+import widgets/toasts
+import ./link
+import ./studio
+
+pub action copy_link() {
+  skip if running
+
+  address = "{window.location.origin}{window.location.pathname}#{link.to_code(studio.kept)}"
+  if await Clipboard.write(address) {
+    toasts.show("Copied a link to this score.", kind: :success)
+  } else {
+    toasts.show("This browser wouldn't copy the link.", kind: :error)
+  }
+}
+
+live code = router.fragment()
+
+task open_link {
+  restart on @code
+
+  if @code.is_empty() { return studio.visit(none) }
+  if link.from_code(@code) is some(score) {
+    studio.visit(score)
+  } else {
+    toasts.show("That link is damaged, so here is your own score.", kind: :error)
+    router.replace("#")
+  }
+}
+
+pub view VisitNotice() {
+  if studio.is_visiting {
+    <div class="visit">
+      <p>"This is a shared score. It won't be saved unless you keep it in place of yours."</p>
+      <button
+        class="small"
+        on.click={
+          studio.keep_visited()
+          router.replace("#")
+        }
+      >
+        "Keep it"
+      </button>
+      <button class="small" on.click={router.replace("#")}>"Back to mine"</button>
+    </div>
+  }
+}

@@ -1,0 +1,43 @@
+import test_tabs { css, open_tab, role, wait }
+import ./link
+import ./reading { open_with, threads }
+import ./samples { level_fan, score_of }
+
+with test_tabs
+
+const mine = score_of([level_fan(0, 9000, 5000, 6000, 2)], [(4000, :e, :minor)])
+const theirs = score_of([level_fan(0, 9000, 7000, 8000, 3)], [(4000, :a, :major)])
+
+test "a copied link opens the same score in another browser" {
+  tab = open_with(mine)
+  tab.click("Copy link")
+  (_, fragment) = (tab.copied() else panic("nothing was copied")).cut('#')
+  friend = open_tab("/#{fragment else ""}", browser: "friend")
+  expect threads(friend) == threads(tab) and friend.texts(css(".flag")) == ["Em"]
+}
+
+test "playing with a shared score leaves one's own as it was" {
+  tab = open_with(mine)
+  tab.visit("/#{link.to_code(theirs)}")
+  tab.click("Add chord")
+  expect tab.count(css(".flag")) == 2
+  tab.click("Back to mine")
+  expect tab.texts(css(".flag")) == ["Em"] and tab.is_disabled("Undo")
+  tab.reload()
+  expect tab.texts(css(".flag")) == ["Em"] and not tab.is_visible("Keep it")
+}
+
+test "a shared score can be kept, and that can be undone" {
+  tab = open_with(mine)
+  tab.visit("/#{link.to_code(theirs)}")
+  tab.click("Keep it")
+  expect open_tab("/").texts(css(".flag")) == ["A"] and not tab.is_visible("Keep it")
+  tab.click("Undo")
+  expect tab.texts(css(".flag")) == ["Em"]
+}
+
+test "a damaged link says so" {
+  tab = open_with(mine)
+  tab.visit("/#{link.to_code(theirs).first_bytes(90)}")
+  expect tab.has_text(css(".toast"), "That link is damaged") and tab.texts(css(".flag")) == ["Em"]
+}
