@@ -40,5 +40,15 @@ pub view Header() {
       <Icon name={icons.link}/>
       <span class="wide-only">"Copy link"</span>
     </button>
+    <button
+      class="ghost"
+      aria-label="Save sound"
+      aria-busy={sharing.save_sound.running}
+      disabled={studio.score.fans.is_empty()}
+      on.click={sharing.save_sound()}
+    >
+      <Icon name={icons.download}/>
+      <span class="wide-only">"Save sound"</span>
+    </button>
   </header>
 }

@@ -1,8 +1,11 @@
-// Sends scores out in links, and opens those that come in.
+// Sends a score out as a link or a sound file, and opens links that come in.
 import browser
 import router
+import worker
 import widgets/toasts
+import ./audio/recording { record }
 import ./link
+import ./speaker
 import ./studio
 
 pub action copy_link() {
@@ -14,6 +17,16 @@ pub action copy_link() {
   } else {
     toasts.show("This browser wouldn't copy the link.", kind: :error)
   }
+}
+
+pub action save_sound() {
+  skip if running
+
+  music = speaker.music
+  bytes = await worker.run(() => record(music, 44_100))
+    else return toasts.show("The sound couldn't be recorded.", kind: :error)
+
+  Files.download(Files.from_bytes("threads.wav", "audio/wav", bytes))
 }
 
 live code = router.fragment()

@@ -1,4 +1,4 @@
-import test_tabs { css, open_tab, role, wait }
+import test_tabs { css, open_tab, wait }
 import ./link
 import ./reading { open_with, threads }
 import ./samples { level_fan, score_of }
@@ -40,4 +40,18 @@ test "a damaged link says so" {
   tab = open_with(mine)
   tab.visit("/#{link.to_code(theirs).first_bytes(90)}")
   expect tab.has_text(css(".toast"), "That link is damaged") and tab.texts(css(".flag")) == ["Em"]
+}
+
+test "the sound is saved as one file, however often the button is pressed" {
+  var score = mine
+  score.length = :brisk
+  tab = open_with(score)
+  tab.double_click("Save sound")
+  wait(1s)
+  expect tab.downloads().map(file => (file.name, file.body.size))
+    == [("threads.wav", 44 + 19 * 44_100 * 4)]
+}
+
+test "blank paper has no sound to save" {
+  expect open_with(score_of([], [])).is_disabled("Save sound")
 }

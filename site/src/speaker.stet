@@ -12,7 +12,7 @@ var context: AudioContext? = none
 pub var has_failed = false
 pub var volume = 80
 
-live music = arrange(studio.score, studio.threads, studio.bells)
+pub live music = arrange(studio.score, studio.threads, studio.bells)
 
 pub fn set_volume(percent: Int) { @volume = percent }
 
