@@ -4,6 +4,7 @@ import widgets/menus
 import ./buttons { IconButton }
 import ./editing
 import ./examples { Example }
+import ./keys { KeyHelp }
 import ./pointer
 import ./score { Score }
 import ./sharing
@@ -28,13 +29,9 @@ pub view Header() {
       view label() {
         <Icon name={icons.file_plus}/> <span class="wide-only">"New score"</span>
       }
-      <menus.MenuItem on.click={editing.start_from(Score())}>"Blank paper"</menus.MenuItem>
+      <Starter label="Blank paper" score={Score()}/>
       <hr/>
-      for example in Example.all {
-        <menus.MenuItem on.click={editing.start_from(example.score())}>
-          {example.label}
-        </menus.MenuItem>
-      }
+      for example in Example.all { <Starter label={example.label} score={example.score()}/> }
     </menus.Menu>
     <button class="ghost" aria-label="Copy link" on.click={sharing.copy_link()}>
       <Icon name={icons.link}/>
@@ -50,5 +47,13 @@ pub view Header() {
       <Icon name={icons.download}/>
       <span class="wide-only">"Save sound"</span>
     </button>
+    <KeyHelp/>
   </header>
+}
+
+// In a menu, Space picks the item and doesn't play.
+view Starter(label: Str, score: Score) {
+  <menus.MenuItem on.click={editing.start_from(score)} on.keydown.space={event.stop_propagation()}>
+    {label}
+  </menus.MenuItem>
 }

@@ -20,6 +20,7 @@ pub view Settings() {
     <input
       type="checkbox"
       role="switch"
+      on.keydown.space={event.stop_propagation()}  // A switch has no other key.
       checked={studio.score.chords_ring}
       on.change={studio.change(it => it.chords_ring = checked)}
     />

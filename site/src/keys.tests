@@ -1,0 +1,80 @@
+import test_tabs { css, open_tab, role, wait }
+import ./reading { drag, open_with, point_at, threads }
+import ./samples { level_fan, score_of }
+
+with test_tabs
+
+const one_fan = score_of([level_fan(5000, 15_000, 5000, 7000, 2)], [])
+
+test "Space plays and pauses once, whichever button has the focus" {
+  tab = open_tab("/")
+  tab.click("Add fan")
+  tab.key_down("space")
+  tab.key_repeat("space")
+  tab.key_up("space")
+  wait(1s)
+  expect tab.is_visible("Pause") and tab.count(css(".fan")) == 4
+  tab.press_in("Pause", "space")
+  tab.press("0")
+  expect tab.is_visible("Play") and tab.texts(role(:timer)) == ["0.0 / 30 s"]
+}
+
+test "Space is left to the switch and to the menu" {
+  tab = open_tab("/")
+  tab.press_in("Let chords ring on", "space")
+  expect not tab.is_checked("Let chords ring on") and tab.is_visible("Play")
+  tab.click("New score")
+  tab.press_in("Blank paper", "space")
+  expect tab.count(css(".fan")) == 0 and tab.is_visible("Play")
+}
+
+test "keys add, remove, undo and redo" {
+  tab = open_with(one_fan)
+  for (key, fans, chords) in [
+    ("f", 2, 0), ("c", 2, 1), ("delete", 2, 0), ("backspace", 2, 0), ("ctrl+z", 2, 1),
+    ("ctrl+z", 2, 0), ("ctrl+z", 1, 0), ("ctrl+shift+z", 2, 0), ("ctrl+y", 2, 1),
+  ] {
+    tab.press(key)
+    expect (tab.count(css(".fan")), tab.count(css(".flag"))) == (fans, chords)
+  }
+}
+
+test "Escape or Undo drops a drag, and letting go afterward changes nothing" {
+  tab = open_with(one_fan)
+  tab.click("Gold")
+  for key in ["escape", "ctrl+z"] {
+    point_at(tab, 15_000, 7000)
+    tab.pointer_down()
+    point_at(tab, 20_000, 9000)
+    expect threads(tab)[1] == (5000, 7000, 20_000, 9000)
+    tab.press(key)
+    point_at(tab, 21_000, 9000)
+    tab.pointer_up()
+    expect threads(tab)[1] == (5000, 7000, 15_000, 7000) and tab.is_disabled("Undo")
+  }
+}
+
+test "a fan that's removed in the middle of a drag stays removed" {
+  tab = open_with(one_fan)
+  tab.click("Gold")
+  point_at(tab, 15_000, 7000)
+  tab.pointer_down()
+  point_at(tab, 20_000, 9000)
+  tab.press("delete")
+  point_at(tab, 21_000, 9000)
+  tab.pointer_up()
+  expect tab.count(css(".guide")) == 0
+}
+
+test "Undo takes back a first guide" {
+  tab = open_with(one_fan)
+  drag(tab, (20_000, 4000, 22_000, 6000))
+  tab.click("Undo")
+  expect tab.count(css(".guide")) == 2 and tab.count(css(".prompt p")) == 0
+}
+
+test "the keys are listed" {
+  tab = open_tab("/")
+  tab.click("Keys")
+  expect tab.is_visible("Play or pause")
+}
