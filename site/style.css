@@ -3,8 +3,9 @@
 @palette { color: #e9b65f; gray: neutral }
 
 :root {
+  color-scheme: dark;
+
   --night: #0c0e17;
-  --paper: #11142180;
   --panel: #161a29;
   --rule: #2a3047;
   --ink: #f1ece1;
@@ -16,6 +17,9 @@
   --foreground: var(--ink);
   --card: var(--panel);
   --popover: var(--panel);
+  --secondary: #282e46;
+  --accent: #343b58;
+  --muted: #20253a;
   --border: var(--rule);
   --muted-foreground: var(--faint);
   --font-heading: var(--serif);
@@ -24,3 +28,10 @@
 }
 
 body { background: var(--night); }
+
+/* Toasts go over the foot of the paper, where they hide no controls. */
+.toasts { --toasts-inset: auto auto 7rem 3.5rem; }
+
+@media (max-width: 760px) {
+  .toasts { --toasts-inset: auto 1rem 1rem auto; }
+}

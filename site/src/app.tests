@@ -1,4 +1,4 @@
-import test_tabs { css, open_tab, role }
+import test_tabs { css, open_blank_tab, open_tab, role }
 import ./reading { lines }
 
 with test_tabs
@@ -13,10 +13,9 @@ test "the page opens on an example, with its fans and its chords" {
 
 test "a new score replaces the old one, until that's undone" {
   tab = open_tab("/")
-  tab.click("New score")
+  tab.click("Examples")
   tab.click("One curve")
   expect tab.texts(css(".flag")) == ["Am"] and tab.texts(role(:timer)) == ["0.0 / 15 s"]
-  tab.click("New score")
   tab.click("Blank paper")
   expect tab.count(css(".thread")) == 0 and tab.is_visible("Click in this strip to pin a chord")
   tab.click("Undo")
@@ -35,4 +34,32 @@ test "editing goes on when the browser's storage is full" {
   tab.set_storage_full(true)
   tab.click("Add chord")
   expect tab.count(css(".flag")) == 6
+}
+
+test "replacing one's own work says how to get it back" {
+  tab = open_tab("/")
+  tab.click("Blank paper")
+  expect tab.count(css(".toast")) == 0
+  tab.click("Add fan")
+  tab.click("Blank paper")
+  expect tab.has_text(css(".toast"), "Undo brings back the score that was here.")
+}
+
+test "on a phone the score stays in view while a chord is edited" {
+  tab = open_blank_tab()
+  tab.add_touch_screen()
+  tab.resize(360, 700)
+  tab.visit("/")
+  tab.tap("Dm7")
+  tab.click("Full")
+  paper = tab.bounding_box(css(".paper"))
+  expect paper.y > 0.0 and paper.height > 200.0 and not tab.overflows_horizontally(css("html"))
+}
+
+test "the page survives someone who presses things at random" {
+  set_time_limit(120s)
+  tab = open_tab("/")
+  tab.set_frame_rate(5)
+  tab.run_random_steps(60)
+  expect tab.is_visible("Add fan")
 }

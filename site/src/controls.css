@@ -32,3 +32,10 @@
 }
 
 .volume input { min-width: 0; }
+
+/* A phone has its own keys for the volume. */
+@media (max-width: 760px) {
+  .controls { padding: 0.25rem 1rem 0.5rem; }
+  .volume { display: none; }
+  .clock { margin-left: auto; text-align: right; }
+}

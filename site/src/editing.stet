@@ -1,5 +1,6 @@
 // The edits that buttons and keys make.
 import widgets/toasts
+import ./examples { Example }
 import ./fan { Fan, Guide }
 import ./paper { Point }
 import ./player
@@ -73,9 +74,9 @@ pub fn start_from(score: Score) {
   pointer.cancel()
   player.seek(0.0)
   studio.select(:nothing)
-  if score == studio.kept { return }
+  is_own_work = studio.kept != Score() and Example.all.all(it => it.score() != studio.kept)
+  if is_own_work { toasts.show("Undo brings back the score that was here.") }
   studio.change(it => it = copy score)
-  toasts.show("Undo brings back the score that was here.")
 }
 
 pub fn say_no_more_fans() {

@@ -69,10 +69,10 @@ fn xenakis() -> Score {
 fn vaults() -> Score {
   var score = compose(
     [
-      fan(:violet, :choir, 32, guide(0.5, 46, 7.0, 94), guide(9.0, 94, 15.5, 46)),
-      fan(:rose, :choir, 32, guide(14.5, 46, 21.0, 94), guide(23.0, 94, 29.5, 46)),
+      fan(:violet, :choir, 32, guide(0.5, 45, 7.0, 94), guide(9.0, 94, 15.5, 45)),
+      fan(:rose, :choir, 32, guide(14.5, 45, 21.0, 94), guide(23.0, 94, 29.5, 45)),
       fan(:sky, :flutes, 24, guide(8.0, 95, 14.0, 58), guide(16.0, 58, 22.0, 95)),
-      fan(:gold, :horns, 16, guide(0.5, 37, 0.5, 55), guide(29.5, 55, 29.5, 37)),
+      fan(:gold, :horns, 16, guide(0.5, 37, 0.5, 53), guide(29.5, 53, 29.5, 37)),
     ],
     [
       (3.0, :e, :minor, :light),

@@ -16,3 +16,13 @@ h1 {
 }
 
 h1 em { color: var(--gold); }
+
+@media (max-width: 960px) {
+  span { display: none; }
+}
+
+@media (max-width: 760px) {
+  header { gap: 0; height: 3rem; padding: 0 0.25rem 0 0.75rem; }
+  h1 { font-size: 1rem; line-height: 1.1; }
+  header > :global(button) { padding-inline: 0.5rem; }
+}

@@ -25,35 +25,36 @@ pub view Header() {
       disabled={not studio.can_redo}
       on.click={editing.redo()}
     />
-    <menus.Menu class="ghost" aria-label="New score">
-      view label() {
-        <Icon name={icons.file_plus}/> <span class="wide-only">"New score"</span>
-      }
-      <Starter label="Blank paper" score={Score()}/>
-      <hr/>
-      for example in Example.all { <Starter label={example.label} score={example.score()}/> }
-    </menus.Menu>
-    <button class="ghost" aria-label="Copy link" on.click={sharing.copy_link()}>
-      <Icon name={icons.link}/>
-      <span class="wide-only">"Copy link"</span>
-    </button>
-    <button
-      class="ghost"
-      aria-label="Save sound"
+    <Tool label="Blank paper" icon={icons.file} on.click={editing.start_from(Score())}/>
+    <ExampleMenu/>
+    <Tool label="Copy link" icon={icons.link} on.click={sharing.copy_link()}/>
+    <Tool
+      label="Save sound"
+      icon={icons.download}
       aria-busy={sharing.save_sound.running}
       disabled={studio.score.fans.is_empty()}
       on.click={sharing.save_sound()}
-    >
-      <Icon name={icons.download}/>
-      <span class="wide-only">"Save sound"</span>
-    </button>
+    />
     <KeyHelp/>
   </header>
 }
 
-// In a menu, Space picks the item and doesn't play.
-view Starter(label: Str, score: Score) {
-  <menus.MenuItem on.click={editing.start_from(score)} on.keydown.space={event.stop_propagation()}>
-    {label}
-  </menus.MenuItem>
+// A narrow window has room only for the icon.
+view Tool(label: Str, icon: icons.Drawing, ...button) {
+  <button class="ghost" aria-label={label} ...><Icon name={icon}/><span>{label}</span></button>
+}
+
+view ExampleMenu() {
+  <menus.Menu class="ghost" aria-label="Examples">
+    view label() { <Icon name={icons.library}/><span>"Examples"</span> }
+    for example in Example.all {
+      // In a menu, Space picks the item and doesn't play.
+      <menus.MenuItem
+        on.click={editing.start_from(example.score())}
+        on.keydown.space={event.stop_propagation()}
+      >
+        {example.label}
+      </menus.MenuItem>
+    }
+  </menus.Menu>
 }

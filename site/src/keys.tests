@@ -23,9 +23,9 @@ test "Space is left to the switch and to the menu" {
   tab = open_tab("/")
   tab.press_in("Let chords ring on", "space")
   expect not tab.is_checked("Let chords ring on") and tab.is_visible("Play")
-  tab.click("New score")
-  tab.press_in("Blank paper", "space")
-  expect tab.count(css(".fan")) == 0 and tab.is_visible("Play")
+  tab.click("Examples")
+  tab.press_in("One curve", "space")
+  expect tab.count(css(".fan")) == 1 and tab.is_visible("Play")
 }
 
 test "keys add, remove, undo and redo" {

@@ -3,12 +3,12 @@
   position: relative;
   height: 3.25rem;
   border-radius: 8px 8px 0 0;
-  background: #ffffff0a;
+  background: #171b2e;
   cursor: copy;
   touch-action: none;
 }
 
-.lane:hover { background: #ffffff12; }
+.lane:hover { background: #1d2239; }
 
 p {
   margin: 0;
@@ -46,3 +46,7 @@ p {
 
 .flag:hover { border-color: var(--ink); }
 .flag[aria-pressed="true"] { z-index: 1; background: var(--ink); color: var(--night); }
+
+@media (max-width: 760px) {
+  .flag { padding: 0 0.3rem; font-size: 0.8rem; }
+}

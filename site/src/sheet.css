@@ -70,3 +70,8 @@
   font: italic 1.6rem var(--serif);
   text-align: center;
 }
+
+@media (max-width: 760px) {
+  .sheet { grid-template-columns: 1.75rem minmax(0, 1fr); padding: 0.5rem 1rem 0 0; }
+  .octaves span { right: 0.3rem; font-size: 0.68rem; }
+}

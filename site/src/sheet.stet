@@ -36,13 +36,16 @@ pub view Sheet() {
   </div>
 }
 
+// The names go to each side in turn, since neighboring notes may be only a semitone apart.
 view PinNames(marker: Marker) {
-  for pitch in pitches_on(studio.threads, marker) {
+  live left = across(F64(marker.time))
+
+  for at, pitch in pitches_on(studio.threads, marker) key pitch {
     name = marker.chord.pitch_name(pitch) else continue
     <span
       class="pin-name"
-      class.leftward={across(F64(marker.time)) > 90.0}
-      style.left="{across(F64(marker.time))}%"
+      class.leftward={@left > 96.0 or (@left > 4.0 and at % 2 == 1)}
+      style.left="{@left}%"
       style.top="{down(pitch)}%"
     >
       {name}

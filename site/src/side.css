@@ -19,7 +19,7 @@ section + section { border-top: 1px solid var(--rule); }
 
 .selected { flex: 1; outline: none; }
 
-section :global(h2) { margin: 0; font-size: 1.4rem; font-weight: 400; }
+section :global(h2) { margin: 0; font: 1.45rem / 1.3 var(--serif); }
 section :global(p) { margin: 0; }
 
 .adders { display: grid; grid-auto-flow: column; grid-auto-columns: 1fr; gap: 0.5rem; }
@@ -52,3 +52,7 @@ ol { display: grid; gap: 0.6rem; margin: 0; padding-left: 1.3rem; color: var(--f
 li { margin: 0; }
 li::marker { color: var(--gold); font: italic 1.1rem var(--serif); }
 b { color: var(--ink); font-weight: 500; }
+
+@media (max-width: 760px) {
+  aside { width: auto; border-top: 1px solid var(--rule); border-left: 0; }
+}
