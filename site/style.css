@@ -13,6 +13,13 @@
   --gold: #f5c26b;
   --serif: "Iowan Old Style", "Palatino Linotype", Palatino, Georgia, "Liberation Serif", serif;
 
+  --font-heading: var(--serif);
+  --font-size: 14px;
+  --radius: 8px;
+}
+
+/* The page is always dark, and the look's grays lean to the blue of the paper. */
+.dark {
   --background: var(--night);
   --foreground: var(--ink);
   --card: var(--panel);
@@ -22,9 +29,6 @@
   --muted: #20253a;
   --border: var(--rule);
   --muted-foreground: var(--faint);
-  --font-heading: var(--serif);
-  --font-size: 14px;
-  --radius: 8px;
 }
 
 body { background: var(--night); }

@@ -44,6 +44,7 @@ view Flag(marker: Marker, is_raised: Bool) {
 }
 
 fn nudge(marker: Marker, ticks: Int) {
+  studio.select(:marker(marker.id))
   studio.change(it => it.move_marker(marker.id, marker.time + ticks), run: "marker {marker.id}")
 }
 

@@ -71,3 +71,11 @@ test "a thirteenth chord is refused, with the reason" {
   expect tab.count(css(".flag")) == 12
     and tab.has_text(css(".toast"), "A score holds twelve chords.")
 }
+
+test "Delete removes the flag that the arrow keys have just moved" {
+  tab = open_with(score_of([fan], [(5000, :c, :minor), (15_000, :f, :minor)]))
+  tab.click("Gold")
+  tab.press_in("Fm", "left")
+  tab.press("delete")
+  expect tab.texts(css(".flag")) == ["Cm"] and threads(tab).size == 3
+}

@@ -5,6 +5,7 @@ import ./audio/music { Music, arrange }
 import ./audio/synth { Synth }
 import ./player
 import ./studio
+import ./transport { Transport }
 
 // A browser allows sound only after a click or a key press, so this is made at the first one.
 var context: AudioContext? = none
@@ -46,19 +47,21 @@ task feed_synth {
   }
 
   node.connect(audio.destination)
-  var sent = Music {}
+  var sent_music = Music {}, sent_playhead = Transport {}
   loop {
-    if @music != sent {
-      sent = @music
-      await synth.run((edit it) => it.music = copy sent)
+    percent = @volume
+    await synth.run((edit it) => it.volume = (F64(percent) / 100.0).powi(2))
+    if @music != sent_music {
+      sent_music = @music
+      await synth.run((edit it) => it.music = copy sent_music)
     }
 
-    (playhead, percent) = (player.playhead, @volume)
-    await synth.run((edit it) => {
-      it.volume = (F64(percent) / 100.0).powi(2)
-      it.follow(playhead)
-    })
+    // A hidden tab's playhead stands still while its sound goes on, so it's sent only if it moves.
+    if player.playhead != sent_playhead {
+      sent_playhead = player.playhead
+      await synth.run((edit it) => it.follow(sent_playhead))
+    }
 
-    await until player.playhead != playhead or @volume != percent or @music != sent
+    await until player.playhead != sent_playhead or @volume != percent or @music != sent_music
   }
 }

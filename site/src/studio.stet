@@ -11,7 +11,7 @@ import ./weave { weave }
 pub type Selection = nothing | fan(Silk) | marker(u8)
 
 // Undo would erase another tab's work, so its changes clear the history.
-live stored = storage.slot("score", Example.daybreak.score(), on.outside_change: @history.clear())
+live stored = storage.slot("score", Example.daybreak.score(), on.outside_change: forget_history())
 var history = undo.History<Score>.new(max_steps: 200)
 
 // A score that came in a link. It's edited in memory, so that it can't replace someone's own work
@@ -54,6 +54,11 @@ fn put(score: Score) {
 
 pub fn end_run() { @run = none }
 
+fn forget_history() {
+  end_run()
+  @history.clear()
+}
+
 pub fn undo() {
   var earlier = copy @kept
   if @history.undo(edit earlier) { restore(earlier) }
@@ -72,7 +77,7 @@ fn restore(score: Score) {
 pub fn visit(score: Score?) {
   if score == @visited { return }
   @visited = score
-  @history.clear()
+  forget_history()
   select(:nothing)
 }
 
@@ -83,7 +88,7 @@ pub fn keep_visited() {
 }
 
 pub fn select(selection: Selection) {
-  end_run()
+  if selection != @selection { end_run() }
   @selection = selection
 }
 
