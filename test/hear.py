@@ -1,0 +1,149 @@
+#!/usr/bin/env python3
+"""Listens to the built page in Chromium, with the largest score that it allows.
+
+Page tests don't run the audio thread, so only this shows that sound reaches the speakers.
+"""
+import functools
+import http.server
+import json
+import os
+import shutil
+import subprocess
+import sys
+import tempfile
+import threading
+import time
+
+# This taps whatever the page connects to the speakers.
+TAP = """
+const connect = AudioNode.prototype.connect;
+let tap;
+AudioNode.prototype.connect = function (target) {
+  if (target instanceof AudioDestinationNode) {
+    tap = new AnalyserNode(this.context, { fftSize: 16384, smoothingTimeConstant: 0 });
+    connect.call(this, tap);
+  }
+  return connect.apply(this, arguments);
+};
+window.loudness = () => {
+  const samples = new Float32Array(16384);
+  tap?.getFloatTimeDomainData(samples);
+  return Math.sqrt(samples.reduce((sum, it) => sum + it * it, 0) / samples.length);
+};
+window.loudestNote = () => {
+  const levels = new Float32Array(8192);
+  tap.getFloatFrequencyData(levels);
+  const hertz = levels.indexOf(Math.max(...levels)) * tap.context.sampleRate / 16384;
+  return Math.round(69 + 12 * Math.log2(hertz / 440));
+};
+window.button = name => [...document.querySelectorAll("button")]
+  .find(it => it.textContent.trim() == name);
+"""
+
+
+class Browser:
+    """One tab of Chromium, driven over its debugging pipe."""
+
+    def __init__(self, program, profile):
+        its_input, self.output = os.pipe()
+        self.input, its_output = os.pipe()
+        command = f'exec "$@" 3<&{its_input} 4>&{its_output}'
+        self.process = subprocess.Popen(
+            ["bash", "-c", command, "-", program, "--headless", "--no-sandbox", "--mute-audio",
+             "--remote-debugging-pipe", "--window-size=1280,900", f"--user-data-dir={profile}"],
+            pass_fds=[its_input, its_output], stderr=subprocess.DEVNULL)
+        os.close(its_input)
+        os.close(its_output)
+        self.unread, self.calls, self.session = b"", 0, {}
+        tab = self.call("Target.createTarget", url="about:blank")
+        self.session = self.call("Target.attachToTarget", flatten=True, **tab)
+        self.call("Page.enable")
+
+    def call(self, method, **params):
+        self.calls += 1
+        message = {"id": self.calls, "method": method, "params": params, **self.session}
+        os.write(self.output, json.dumps(message).encode() + b"\0")
+        while True:
+            while b"\0" not in self.unread:
+                self.unread += os.read(self.input, 1 << 16) or sys.exit("Chromium has gone.")
+            text, self.unread = self.unread.split(b"\0", 1)
+            reply = json.loads(text)
+            if reply.get("id") == self.calls:
+                return reply.get("result", {})
+
+    def value(self, expression):
+        reply = self.call("Runtime.evaluate", expression=expression, returnByValue=True)
+        return reply.get("result", {}).get("value")
+
+    def wait_for(self, condition):
+        deadline = time.monotonic() + 40
+        while self.value(condition) is not True:
+            if time.monotonic() > deadline:
+                sys.exit(f"This never came true: {condition}")
+            time.sleep(0.05)
+
+    def click(self, name):
+        box = self.value(f"button({json.dumps(name)}).getBoundingClientRect().toJSON()")
+        for kind in ["mousePressed", "mouseReleased"]:
+            self.call("Input.dispatchMouseEvent", type=kind, button="left", clickCount=1,
+                      x=box["x"] + box["width"] / 2, y=box["y"] + box["height"] / 2)
+
+
+def fullest_score():
+    """Every thread is a flute that stays near A4, and every chord pins it to that note."""
+    def guide(time):
+        return {"from": {"time": time, "pitch": 6880}, "to": {"time": time, "pitch": 6920}}
+
+    silks = "gold teal coral violet sky rose moss pearl".split()
+    fan = {"first": guide(0), "second": guide(30000), "count": 48, "section": "flutes"}
+    chord = {"root": "a", "quality": "octaves"}
+    return {
+        "fans": [{"silk": silk, **fan} for silk in silks],
+        "markers": [{"id": n, "time": 1500 + n * 2400, "chord": chord} for n in range(12)],
+        "length": "vast",
+    }
+
+
+def listen(browser, address):
+    saved = json.dumps(json.dumps(fullest_score()))
+    browser.call("Page.addScriptToEvaluateOnNewDocument",
+                 source=f"{TAP} localStorage.setItem('score', {saved});")
+    browser.call("Page.navigate", url=address)
+    browser.wait_for("document.querySelectorAll('.thread').length == 384")
+    browser.click("Play")
+    browser.wait_for("loudness() > 0.01 && loudestNote() == 69")
+
+    # An edit is heard while the score plays.
+    browser.click("Blank paper")
+    browser.wait_for("loudness() < 0.0001")
+    browser.value("document.querySelector('[aria-label=Undo]').click()")
+    browser.wait_for("loudness() > 0.01")
+    browser.click("Pause")
+    browser.wait_for("loudness() < 0.0001")
+
+
+class QuietHandler(http.server.SimpleHTTPRequestHandler):
+    def log_message(self, *_):
+        pass
+
+
+def main():
+    program = os.environ.get("CHROME_PATH") or shutil.which("chromium")
+    if not program:
+        with open(os.environ["SKIP_FILE"], "w") as reason:
+            reason.write("Chromium isn't installed.")
+        return
+
+    handler = functools.partial(QuietHandler, directory=os.environ["SITE"])
+    server = http.server.ThreadingHTTPServer(("127.0.0.1", 0), handler)
+    threading.Thread(target=server.serve_forever, daemon=True).start()
+    with tempfile.TemporaryDirectory(ignore_cleanup_errors=True) as profile:
+        browser = Browser(program, profile)
+        try:
+            listen(browser, f"http://127.0.0.1:{server.server_port}/")
+        finally:
+            browser.process.terminate()
+            browser.process.wait()
+
+
+main()
