@@ -98,8 +98,8 @@ fn line_through(a: Point, b: Point, span: Slide) -> Slide? {
     end: Point { ..span.end, pitch: end },
   }
 
-  proof rounding_stays_near(line, a, b, a)
-  proof rounding_stays_near(line, a, b, b)
+  proof rounding_stays_near(line, a, b, a)  // The rounded line still meets the first point.
+  proof rounding_stays_near(line, a, b, b)  // It meets the second too.
   line
 }
 
@@ -128,6 +128,8 @@ proof fn rounding_stays_near(line: Slide, a: Point, b: Point, point: Point) {
   at_start = error(a, b, line.start.time, line.start.pitch)
   at_end = error(a, b, line.end.time, line.end.pitch)
   miss = line.start.pitch * after + line.end.pitch * before - point.pitch * (before + after)
+
+  // The miss at the point is an average of the errors at the two ends.
   prove miss * (b.time - a.time) == at_start * after + at_end * before
   average_is_small(miss, b.time - a.time, at_start, at_end, after, before)
 }

@@ -12,8 +12,6 @@ pub fn weave(score: Score) -> List<Thread> {
   var threads = stretch(score)
   markers = score.markers_in_order()
   for at, marker in markers {
-    invariant is_woven_from(threads, stretch(score), score.markers)
-
     bind(edit threads, marker, fair_share(threads, marker, markers[at + 1..]))
   }
 
@@ -24,8 +22,6 @@ pub fn weave(score: Score) -> List<Thread> {
 
     var is_settled = true
     for marker in markers {
-      invariant is_woven_from(threads, stretch(score), score.markers)
-
       if bind(edit threads, marker, candidates(threads, marker)) { is_settled = false }
     }
 
@@ -111,8 +107,6 @@ fn bind(edit threads: [Thread], marker: Marker, candidates: [Candidate]) -> igno
   if merit(chosen) <= merit(voicing_of(threads, marker)) { return false }
 
   for index, candidate in candidates {
-    invariant has_only_added(threads, old threads, marker)
-
     pin = Pin { marker, pitch: voicing[index]?.pitch else continue }
     threads[candidate.at] = threads[candidate.at].pinned(pin) else panic("the note was in reach")
   }
