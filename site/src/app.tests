@@ -1,5 +1,6 @@
 import test_tabs { css, open_blank_tab, open_tab, role }
-import ./reading { lines }
+import ./reading { lines, open_with, threads }
+import ./score { Score }
 
 with test_tabs
 
@@ -62,4 +63,29 @@ test "the page survives someone who presses things at random" {
   tab.set_frame_rate(5)
   tab.run_random_steps(60)
   expect tab.is_visible("Add fan")
+}
+
+test "every pin in the picture is on a note of its chord, with a drawn thread through it" {
+  tab = open_tab("/")
+  drawn = ["gold", "teal", "coral"].flat_map(silk => threads(tab, silk: silk))
+
+  // These are the notes of Dm7, B♭maj7, Gm9, Asus and D, in semitones above C.
+  chords: List<List<Int>> = [[0, 2, 5, 9], [2, 5, 9, 10], [2, 5, 7, 9, 10], [2, 4, 9], [2, 6, 9]]
+  for id, notes in chords {
+    pins = lines(tab, "[data-marker='{id}']", "pin")
+    expect Set.of(pins.map(pin => pin.1 % 1200)).keys().sorted() == notes.map(note => note * 100)
+    for (time, pitch, _, _) in pins {
+      expect drawn.any(((start, from, end, to)) => {
+        height = F64(from) + F64(to - from) * F64(time - start) / F64(end - start)
+        start <= time <= end and height.is_near(F64(pitch), 1.0)
+      })
+    }
+  }
+}
+
+test "the octaves are named beside their lines" {
+  tab = open_with(Score())
+  expect tab.texts(css(".octaves span")) == ["C2", "C3", "C4", "C5", "C6", "C7"]
+  name = tab.bounding_box(css(".octaves span", text: "C4"))
+  expect (name.y + name.height / 2.0 - tab.bounding_box(css(".paper")).y).is_near(360.0, 1.0)
 }

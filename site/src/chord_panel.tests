@@ -48,4 +48,6 @@ test "a chord with no threads says what to do" {
   tab = open_with(score_of([], [(5000, :c, :major)]))
   select(tab, "C")
   expect summary(tab) == "No threads pass this moment. Drag the flag over a fan."
+  choose(tab, "60 s")
+  expect tab.is_visible("at 10.0 s")
 }

@@ -79,3 +79,21 @@ test "Delete removes the flag that the arrow keys have just moved" {
   tab.press("delete")
   expect tab.texts(css(".flag")) == ["Cm"] and threads(tab).size == 3
 }
+
+test "a new chord follows the pointer until it's let go, and is one step to undo" {
+  tab = open_with(score_of([fan], []))
+  drag_in_lane(tab, 10_000, 13_000)
+  expect marker_times(tab) == [13_000]
+  tab.click("Undo")
+  expect marker_times(tab).is_empty()
+}
+
+test "a chord's notes flash as the playhead passes" {
+  tab = open_with(score_of([fan], [(1000, :d, :minor)]))
+  tab.click("Play")
+  wait(900ms)
+  expect tab.count(css(".flash")) == 0
+  wait(200ms)
+  expect tab.count(css(".flash")) == 3
+  expect tab.count(css(".flash[d='M1000 -6500h0']")) == 1
+}

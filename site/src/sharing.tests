@@ -55,3 +55,19 @@ test "the sound is saved as one file, however often the button is pressed" {
 test "blank paper has no sound to save" {
   expect open_with(score_of([], [])).is_disabled("Save sound")
 }
+
+test "the saved sound has the bells if they're on" {
+  var score = score_of([level_fan(0, 2000, 5000, 7000, 2).twisted()], [])
+  score.length = :brisk
+  tab = open_with(score)
+  for setting in ["Few", "Off"] {
+    tab.click(setting)
+    tab.click("Save sound")
+    wait(1s)
+  }
+
+  // The threads cross after half a second.
+  [rung, plain] = tab.downloads() else panic("there should be two files")
+  (before, after) = (44 + 4 * 21_000, 44 + 4 * 23_000)
+  expect rung.body[..before] == plain.body[..before] and rung.body[..after] != plain.body[..after]
+}

@@ -1,0 +1,26 @@
+import ../fan { Fan }
+import ../samples { fullest, level_fan, score_of }
+import ../weave { weave }
+
+test "every thread has a seat of its own, and keeps it when another fan goes" {
+  var score = fullest()
+  before = arrange(score, weave(score), []).parts.map(part => part.seat)
+  expect before.sorted() == List.filled_by(seats, seat => seat)
+  score.remove_fan(:gold)
+  expect arrange(score, weave(score), []).parts.map(part => part.seat) == before[48..].list()
+}
+
+test "each thread is played by its fan's section" {
+  fan = level_fan(0, 9000, 5000, 6000, 2)
+  score = score_of([Fan { ..fan, section: :choir }, Fan { ..fan, section: :horns }], [])
+  expect arrange(score, weave(score), []).parts.map(part => part.section.name).join(" ")
+    == "choir choir horns horns"
+}
+
+test "threads that share a note play it more softly than one that's alone" {
+  fans = [level_fan(0, 9000, 6000, 6000, 8), level_fan(0, 9000, 6700, 7900, 2)]
+  score = score_of(fans, [(4000, :c, :fifths)])
+  music = arrange(score, weave(score), [])
+  weights = music.parts.map(part => part.weight(music.swell_at(4000.0)).to_fixed(2))
+  expect weights[0] == "0.97" and weights[9] == "2.00"
+}
