@@ -10,3 +10,9 @@
 }
 
 p { margin: 0 0.5rem; }
+
+@media (max-width: 760px) {
+  .visit { flex-wrap: nowrap; padding-inline: 0.75rem; }
+  p { margin: 0 auto 0 0; font-size: 0.8rem; line-height: 1.25; }
+  button { flex: none; }
+}

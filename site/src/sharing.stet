@@ -46,7 +46,7 @@ task open_link {
 pub view VisitNotice() {
   if studio.is_visiting {
     <div class="visit">
-      <p>"This is a shared score. It won't be saved unless you keep it in place of yours."</p>
+      <p>"A shared score. Keeping it replaces yours."</p>
       <button
         class="small"
         on.click={

@@ -11,8 +11,8 @@ aside {
 section {
   display: grid;
   align-content: start;
-  gap: 0.75rem;
-  padding: 0.9rem 1rem;
+  gap: 0.6rem;
+  padding: 0.75rem 1rem;
 }
 
 section + section { border-top: 1px solid var(--rule); }
