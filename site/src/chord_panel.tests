@@ -51,3 +51,16 @@ test "a chord with no threads says what to do" {
   choose(tab, "60 s")
   expect tab.is_visible("at 10.0 s")
 }
+
+test "a chord shows all of its notes though its neighbour's pull is Full" {
+  fan = level_fan(0, 30_000, 4800, 7200, 24)
+  tab = open_with(score_of([fan], [(14_000, :c, :major), (15_000, :d, :major)]))
+  for pull in ["Full", "Light"] {
+    select(tab, "D")
+    choose(tab, pull)
+    for symbol in ["C", "D"] {
+      select(tab, symbol)
+      expect tab.count(css(".notes li")) == 3 and not notes(tab).contains("×0")
+    }
+  }
+}

@@ -1,8 +1,9 @@
 // Small scores that several files' tests share.
-import ./chord { Chord, Quality, Root }
+import ./chord { Chord, Pull, Quality, Root }
 import ./fan { Fan, Guide, Silk, ThreadCount }
 import ./paper { Pitch, Point, Time }
 import ./score { Score }
+import ./suggest { next_chord }
 
 // A guide that stands upright at one moment.
 pub fn upright(time: Time, from: Pitch, to: Pitch) -> Guide {
@@ -14,6 +15,17 @@ pub fn level_fan(start: Time, end: Time, low: Pitch, high: Pitch, count: ThreadC
   Fan { silk: :gold, first: upright(start, low, high), second: upright(end, low, high), count }
 }
 
+// A fan of 24 threads, whose outline dips from F♯6 at each side of the paper.
+pub const curved_fan = Fan {
+  silk: :gold,
+  first: Guide { from: Point { time: 1000, pitch: 9000 }, to: Point { time: 12_000, pitch: 4000 } },
+  second: Guide {
+    from: Point { time: 16_000, pitch: 4000 },
+    to: Point { time: 29_000, pitch: 9000 },
+  },
+  count: 24,
+}
+
 pub fn score_of(fans: [Fan], chords: [(Time, Root, Quality)]) -> Score {
   var score = Score()
   for fan in fans {
@@ -22,6 +34,17 @@ pub fn score_of(fans: [Fan], chords: [(Time, Root, Quality)]) -> Score {
 
   for (time, root, quality) in chords {
     _ = score.add_marker(time, Chord { root, quality }) catch _ { continue }
+  }
+
+  score
+}
+
+// The curved fan under the chords that Add chord would choose, at even steps.
+pub fn progression(count: Int, first: Time, step: Time, pull: Pull = :full) -> Score {
+  var score = score_of([curved_fan], [])
+  for at in 0..count {
+    marker = score.add_marker(first + at * step, next_chord(score)) catch _ { panic("no room") }
+    score.set_pull(marker.id, pull)
   }
 
   score

@@ -1,7 +1,8 @@
 import ./chord { Pull, Quality, Root }
+import ./examples { Example }
 import ./fan { Fan }
 import ./paper { Pitch, Time }
-import ./samples { fullest, level_fan, score_of }
+import ./samples { fullest, level_fan, progression, score_of }
 
 fn sung_at(threads: [Thread], marker: Marker) -> List<Int> {
   voicing_of(threads, marker).map(choice => Int(choice.pitch))
@@ -111,4 +112,53 @@ test "the fullest score is woven, and each of its chords is complete" {
   }
 
   expect_nothing_better(score)
+}
+
+// The notes that each chord sounds, in the chord's own order.
+fn notes_of(score: Score) -> List<Text> {
+  threads = weave(score)
+  score.markers.map(marker => {
+    voicing = voicing_of(threads, marker)
+    sounded = marker.chord.quality.tones.filter(tone => voicing.any(it => it.tone == tone))
+    sounded.map(tone => marker.chord.note_name(tone)).join(" ")
+  })
+}
+
+test "a chord is complete beside one that could take every thread" {
+  fan = level_fan(0, 30_000, 4800, 7200, 24)
+  var score = score_of([fan], [(14_000, :c, :major), (each(13_000, 15_000, 16_000), :d, :major)])
+  score.set_pull(1, each(Pull.full, Pull.firm, Pull.light))
+  expect notes_of(score) == ["C E G", "D F♯ A"]
+}
+
+test "a progression is complete to its last chord" {
+  notes: List<Text> = ["D F A", "B♭ D F A", "F A C", "C E G D", "G B♭ D F", "A C E"]
+  expect notes_of(progression(5, 6000, 5000)) == notes[..5].list()
+  expect notes_of(progression(9, 5000, 2500)) == notes + notes[..3].list()
+  expect notes_of(progression(9, 5000, 2500, pull: :firm)) == notes + notes[..3].list()
+}
+
+test "a note stays missing if no pin is spare" {
+  fan = level_fan(0, 30_000, 6000, 6700, 2)
+  score = score_of([fan], [(5000, :c, :major), (15_000, :f, :major), (25_000, :g, :major)])
+  expect notes_of(score) == ["C E", "F C", ""]
+}
+
+// A number that changes if either end of any thread moves.
+fn fingerprint(score: Score) -> Int {
+  var hash = 0
+  for thread in weave(score) {
+    hash =
+      ((hash * 10_007 + thread.slide.start.pitch) * 10_007 + thread.slide.end.pitch) % 999_999_937
+  }
+
+  hash
+}
+
+// Scores are saved without their threads, so a change to these numbers changes people's music.
+test "scores whose chords are complete keep their threads where they've always been" {
+  expect Example.all.map(example => fingerprint(example.score()))
+    == [582_497_568, 813_006_758, 935_269_096, 382_018_927]
+  expect fingerprint(progression(9, 5000, 2500, pull: :firm)) == 317_279_640
+  expect fingerprint(fullest()) == 662_470_055
 }
