@@ -1,4 +1,5 @@
 // Small scores that several files' tests share.
+import random
 import ./chord { Chord, Pull, Quality, Root }
 import ./fan { Fan, Guide, Silk, ThreadCount }
 import ./paper { Pitch, Point, Time }
@@ -48,6 +49,28 @@ pub fn progression(count: Int, first: Time, step: Time, pull: Pull = :full) -> S
   }
 
   score
+}
+
+// A score in which up to twelve chords compete for a few threads, anywhere on the paper.
+pub fn crowded(seed: u32) -> Score {
+  var rng = random.new(seed), score = Score()
+  for silk in Silk.all[..1 + rng.below(3)] {
+    first = Guide { from: any_point(edit rng, 0), to: any_point(edit rng, 0) }
+    second = Guide { from: any_point(edit rng, 15_000), to: any_point(edit rng, 15_000) }
+    score.put_fan(Fan { silk, first, second, count: 2 + rng.below(12) })
+  }
+
+  for _ in 0..2 + rng.below(14) {
+    chord = Chord { root: Root.all[rng.below(12)], quality: Quality.all[rng.below(12)] }
+    marker = score.add_marker(rng.below(30_001), chord) catch _ { continue }
+    score.set_pull(marker.id, Pull.all[rng.below(3)])
+  }
+
+  score
+}
+
+fn any_point(edit rng: random.Rng, earliest: Time) -> Point {
+  Point.nearest(earliest + rng.below(15_001), 3300 + rng.below(6600))
 }
 
 // The most that a score can hold, with every thread sounding from start to end.

@@ -64,16 +64,22 @@ pub fn Thread.pinned(self, pin: Pin) -> Thread? {
     every it in @pins { it.marker.time == pin.marker.time or thread.pins.has(it) }
   }
 
-  if not (@drawn.spans(pin.marker.time) and pin.marker.chord.has(pin.pitch)) { return none }
-  var pins = @pins.filter(other => other.marker.time != pin.marker.time)
-  if pins.size == most_pins { return none }
+  others = @pins.filter(other => other.marker.time != pin.marker.time)
+  if others.size == most_pins { return none }
+  @repinned(pin, others.first())
+}
 
-  pivot = pins.first()?.point() else farther_end(@drawn, pin.marker.time)
+// Returns this thread with a new pin, and with none of its own but `kept`. It's none if the pitch
+// isn't in the chord, `kept` isn't one of its pins at another moment, or the thread can't reach.
+pub fn Thread.repinned(self, pin: Pin, kept: Pin?) -> Thread? {
+  if not (@drawn.spans(pin.marker.time) and pin.marker.chord.has(pin.pitch)) { return none }
+  if kept is some(it) and (it.marker.time == pin.marker.time or not @pins.has(it)) { return none }
+
+  pivot = kept?.point() else farther_end(@drawn, pin.marker.time)
   slide = try line_through(pivot, pin.point(), @drawn)
   if tilt_between(@drawn, slide) > most_tilt { return none }
 
-  pins.push(pin)
-  Thread { ..self, slide, pins }
+  Thread { ..self, slide, pins: if kept is some(it) { [it, pin] } else { [pin] } }
 }
 
 // Of all the ways to meet one point, turning about this end moves the ends the least.

@@ -2,12 +2,15 @@
 import ./chord { Marker }
 import ./paper { Pitch, highest, lowest, semitone }
 import ./score { Score }
+import ./spare { lacks_nothing_to_spare }
 import ./thread { Pin, Thread, most_pins, most_tilt }
 import ./voicing { Choice, Offer, Reach, easiest, merit, voice }
 
 pub fn weave(score: Score) -> List<Thread> {
   // No thread is lost or added, and each is pinned only to the score's own markers.
   claim is_woven_from(result, stretch(score), score.markers)
+  // No chord lacks a note that a thread could sound by giving up only spare pins.
+  claim every marker in score.markers { lacks_nothing_to_spare(result, marker) }
 
   var threads = stretch(score)
   markers = score.markers_in_order()

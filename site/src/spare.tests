@@ -1,0 +1,61 @@
+// The rule for spare pins is checked against a plain search, which does its own geometry.
+import ./paper { Point }
+import ./samples { crowded }
+import ./slide { Slide }
+import ./weave { weave }
+
+// How many threads are pinned to this pitch of a marker, in any octave.
+fn voices(threads: [Thread], marker: Marker, pitch: Pitch) -> Int {
+  threads.count(it => it.pins.any(pin => pin.marker == marker and pin.pitch % 1200 == pitch % 1200))
+}
+
+// The tilt of the line through two points, if it stays within an octave and on the paper.
+fn tilt_through(a: Point, b: Point, drawn: Slide) -> Int? {
+  var tilt = 0
+  for end in [drawn.start, drawn.end] {
+    pitch =
+      (a.pitch * (b.time - a.time) + (b.pitch - a.pitch) * (end.time - a.time)) / (b.time - a.time)
+
+    if pitch < 3600 or pitch > 9600 { return none }
+    tilt += (pitch - end.pitch).abs()
+  }
+
+  if tilt <= 1200 { tilt } else { none }
+}
+
+// The tilt that's added by each way of sounding a pitch that gives up only spare pins.
+fn ways_to_sound(threads: [Thread], marker: Marker, pitch: Pitch) -> List<Int> {
+  var ways = List<Int>()
+  for thread in threads {
+    (start, end) = (thread.drawn.start, thread.drawn.end)
+    if marker.time < start.time or marker.time > end.time { continue }
+    needed = thread.pins.filter(pin => voices(threads, pin.marker, pin.pitch) == 1)
+    var pivots = List<Point>()
+    if needed.is_empty() {
+      pivots.push(if 2 * marker.time >= start.time + end.time { start } else { end })
+    }
+
+    for pin in thread.pins {
+      if pin.marker != marker and needed.all(it => it == pin) { pivots.push(pin.point()) }
+    }
+
+    for pivot in pivots {
+      tilt = tilt_through(pivot, Point { time: marker.time, pitch }, thread.drawn) else continue
+      ways.push(tilt - thread.tilt())
+    }
+  }
+
+  ways
+}
+
+test "no chord lacks a note that a thread could sound by giving up spare pins" (seed: u32) {
+  score = crowded(seed)
+  threads = weave(score)
+  for marker in score.markers {
+    for pitch in 3600..=9600 by 100 {
+      if marker.chord.has(pitch) and voices(threads, marker, pitch) == 0 {
+        expect ways_to_sound(threads, marker, pitch).is_empty()
+      }
+    }
+  }
+}
