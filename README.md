@@ -34,27 +34,41 @@ A score has up to 8 fans of 2 to 48 threads, and up to 12 chords, between C2 and
 - Where more than two markers cross a thread, they share the threads out, from left to right.
   Then they take turns at voicing again until none can do better by itself. That isn't always the
   least tilt for the whole score, which might need two chords to change at once.
+- **A chord's missing note comes before any spare pin,** whichever chord is first and whatever their
+  pulls. A pin is *spare* when another thread sounds the same note of that chord, in any octave. If
+  a passing thread could sound a missing note by giving up one or both of its pins, and those are
+  spare, then the thread that adds the least tilt does so. The chords then take their turns again.
+- Missing notes are supplied one at a time, from left to right. One that no single thread can
+  supply in that way stays missing, even if another sharing of the whole score would sound it. A
+  chord that's still incomplete may trade one of its notes for another that takes less tilt, but it
+  never ends up with fewer.
 - A thread is left free if it would have to tilt by more than an octave, or leave the paper.
 - A thread meets its note only for an instant. So as a chord passes, its threads swell and the
   others draw back, without falling silent.
 
 ## The rules, and how they're kept
 
-**Proved,** for every score. These are claims on the `Thread` type in `thread.stet`, and on `weave`.
+**Proved,** for every score. These are claims on the `Thread` type in `thread.stet`, and on `weave`
+and `supply`.
 
 - Every thread is one straight line, which starts and ends at the times that its fan gave it.
 - At each marker that it's bound to, a thread passes within a cent of a note of that chord.
 - No thread is bound to more than two markers, or to one that isn't in the score.
 - Chords never add or remove a thread. A thread with no pin is exactly where it was drawn, and no
   thread's tilt is more than an octave.
+- No chord lacks a note that a passing thread could sound by giving up only spare pins.
+- Supplying a note never silences another, in any chord.
 
-The proofs are about calls that return. They'd also hold if no thread were ever pinned, so the first
-item below matters too.
+The proofs are about calls that return. The rule for spare pins takes it from `Thread.repinned`
+which notes a thread can reach, and would hold if it reached none. So the first two items below
+matter too.
 
 **Only tested.**
 
 - That markers do take their threads, that each chord is as complete as they allow, and that its
   tilt is the least. Voicings are compared with a search of all of them, on generated cases.
+- That a thread reaches every note that the limits allow, and that a missing note is supplied for
+  the least added tilt. Both are compared with a plain search, on generated crowded scores.
 - That each kind of chord has the right notes, and that a fan's threads are evenly spaced.
 - That a thread *sounds* as one unbroken slide. A test measures the pitch of every cycle that the
   synthesizer makes for one, and others measure the notes of a held chord and of the bells.
@@ -70,7 +84,7 @@ It's all in `site/src`.
 
 | Part | Files |
 |-|-|
-| The rules, with no vars or views | `paper`, `chord`, `slide`, `fan`, `thread`, `score`, `voicing`, `weave`, `crossings`, `summary`, `gesture`, `transport`, `suggest`, `link` |
+| The rules, with no vars or views | `paper`, `chord`, `slide`, `fan`, `thread`, `score`, `voicing`, `spare`, `weave`, `crossings`, `summary`, `gesture`, `transport`, `suggest`, `link` |
 | The synthesizer, which is plain code too | `audio/` |
 | The state, and what changes it | `studio`, `editing`, `pointer`, `player`, `speaker`, `sharing`, `keys` |
 | The views, with their styles beside them | `app` and the rest |

@@ -1,14 +1,102 @@
 // A pin is spare when another thread sounds the same note of that chord, in any octave. A chord's
 // missing note comes before any spare pin.
 import ./chord { Marker, Tone }
-import ./paper { Pitch }
-import ./thread { Pin, Thread }
+import ./paper { Pitch, highest, lowest, semitone }
+import ./thread { Pin, Thread, has_only_added }
+
+// Sounds each of the chord's missing notes that spare pins can supply, and returns true if any was.
+pub fn supply(edit threads: [Thread], marker: Marker) -> Bool {
+  claim has_only_added(threads, old threads, marker)
+  claim has_silenced_nothing(threads, old threads)
+  claim result or (identical(threads, old threads) and lacks_nothing_to_spare(threads, marker))
+
+  var has_supplied = false
+  for at, tone in marker.chord.quality.tones {
+    invariant has_only_added(threads, old threads, marker)
+    invariant has_silenced_nothing(threads, old threads)
+    invariant has_supplied or identical(threads, old threads)
+    invariant has_supplied or every done in marker.chord.quality.tones[..at] {
+      is_sounded(threads, marker, done) or is_out_of_reach(threads, marker, done)
+    }
+
+    if is_sounded(threads, marker, tone) { continue }
+    supplier = easiest_supplier(threads, marker, tone) else continue
+    spec before = threads
+    threads[supplier.at] = supplier.thread
+
+    // Whatever note the supplier gave up, another thread still sounds it.
+    prove every thread in before {
+      every pin in thread.pins {
+        is_sounded(threads, pin.marker, pin.marker.chord.tone_of(pin.pitch))
+      }
+    }
+
+    prove has_silenced_nothing(threads, before)
+    has_supplied = true
+  }
+
+  has_supplied
+}
+
+// A thread, by its place in the list, as it would be once it had supplied a note.
+data Supplier { at: Int, thread: Thread, added_tilt: Int }
+
+// Of the threads that could sound this tone by giving up only spare pins, this finds one that adds
+// the least tilt.
+fn easiest_supplier(threads: [Thread], marker: Marker, tone: Tone) -> Supplier? {
+  claim if result is some(it) { supplies(threads, it, marker, tone) }
+  claim if result is none { is_out_of_reach(threads, marker, tone) }
+
+  var best: Supplier? = none
+  for pitch in lowest..=highest by semitone {
+    invariant if best is some(it) { supplies(threads, it, marker, tone) }
+    invariant every tried: Pitch {
+      if best is none and tried < pitch and marker.chord.tone_of(tried) == tone {
+        none_can_take(threads, Pin { marker, pitch: tried })
+      }
+    }
+
+    if marker.chord.tone_of(pitch) != tone { continue }
+    found = easiest_to_take(threads, Pin { marker, pitch }) else continue
+    if is_easier(found.added_tilt, best) { best = found }
+  }
+
+  best
+}
+
+fn easiest_to_take(threads: [Thread], pin: Pin) -> Supplier? {
+  spec tone = pin.marker.chord.tone_of(pin.pitch)
+  claim if result is some(it) { supplies(threads, it, pin.marker, tone) }
+  claim if result is none { none_can_take(threads, pin) }
+
+  var best: Supplier? = none
+  for at, thread in threads {
+    invariant if best is some(it) { supplies(threads, it, pin.marker, tone) }
+    invariant if best is none {
+      every tried in 0..at { cannot_take(threads, tried, pin) }
+    }
+
+    for kept in [thread.pins.get(0), thread.pins.get(1), none] {
+      moved = thread.repinned(pin, kept) else continue
+      added_tilt = moved.tilt() - thread.tilt()
+      if is_easier(added_tilt, best) and can_spare(threads, at, kept) {
+        best = Supplier { at, thread: moved, added_tilt }
+      }
+    }
+  }
+
+  best
+}
+
+fn is_easier(added_tilt: Int, than: Supplier?) -> Bool {
+  if than is some(other) { added_tilt < other.added_tilt } else { true }
+}
 
 fn sounds(thread: Thread, marker: Marker, tone: Tone?) -> Bool {
   thread.pins.any(pin => pin.marker == marker and marker.chord.tone_of(pin.pitch) == tone)
 }
 
-pub fn is_sounded(threads: [Thread], marker: Marker, tone: Tone) -> Bool {
+fn is_sounded(threads: [Thread], marker: Marker, tone: Tone?) -> Bool {
   threads.any(thread => sounds(thread, marker, tone))
 }
 
@@ -26,17 +114,45 @@ fn is_spare(threads: [Thread], at: Int, pin: Pin) -> Bool {
   false
 }
 
-// Whether the thread at `at` could take this pin by giving up only spare ones.
-spec fn could_take(threads: [Thread], at: Int, pin: Pin, kept: Pin?) -> Bool {
-  threads[at].repinned(pin, kept) is not none and can_spare(threads, at, kept)
+// The supplier is the same thread, which now sounds the tone and has lost only spare pins.
+spec fn supplies(threads: [Thread], it: Supplier, marker: Marker, tone: Tone?) -> Bool {
+  0 <= it.at < threads.size
+    and it.thread.silk == threads[it.at].silk
+    and it.thread.drawn == threads[it.at].drawn
+    and sounds(it.thread, marker, tone)
+    and (every pin in it.thread.pins { pin.marker == marker or threads[it.at].pins.has(pin) })
+    and (every pin in threads[it.at].pins {
+      it.thread.pins.has(pin) or is_spare(threads, it.at, pin)
+    })
+}
+
+// The thread at `at` can't take this pin by giving up only spare ones, whichever it keeps.
+spec fn cannot_take(threads: [Thread], at: Int, pin: Pin) -> Bool {
+  every kept: Pin? {
+    threads[at].repinned(pin, kept) is none or not can_spare(threads, at, kept)
+  }
+}
+
+spec fn none_can_take(threads: [Thread], pin: Pin) -> Bool {
+  every at in 0..threads.size { cannot_take(threads, at, pin) }
+}
+
+spec fn is_out_of_reach(threads: [Thread], marker: Marker, tone: Tone) -> Bool {
+  every pitch: Pitch {
+    if marker.chord.tone_of(pitch) == tone { none_can_take(threads, Pin { marker, pitch }) }
+  }
 }
 
 pub spec fn lacks_nothing_to_spare(threads: [Thread], marker: Marker) -> Bool {
-  every pitch: Pitch {
-    if marker.chord.tone_of(pitch) is some(tone) and not is_sounded(threads, marker, tone) {
-      every at in 0..threads.size {
-        every kept: Pin? { not could_take(threads, at, Pin { marker, pitch }, kept) }
-      }
+  every tone in marker.chord.quality.tones {
+    is_sounded(threads, marker, tone) or is_out_of_reach(threads, marker, tone)
+  }
+}
+
+spec fn has_silenced_nothing(after: [Thread], before: [Thread]) -> Bool {
+  every marker: Marker {
+    every tone: Tone {
+      if is_sounded(before, marker, tone) { is_sounded(after, marker, tone) }
     }
   }
 }

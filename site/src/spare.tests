@@ -1,6 +1,8 @@
 // The rule for spare pins is checked against a plain search, which does its own geometry.
+import ./chord { Chord, Root }
+import ./fan { Fan }
 import ./paper { Point }
-import ./samples { crowded }
+import ./samples { crowded, level_fan, score_of, upright }
 import ./slide { Slide }
 import ./weave { weave }
 
@@ -58,4 +60,45 @@ test "no chord lacks a note that a thread could sound by giving up spare pins" (
       }
     }
   }
+}
+
+test "a note is supplied for the least added tilt" (seed: u32, root: Root) {
+  score = crowded(seed)
+  before = weave(score)
+  for time in 1000..30_000 by 4000 {
+    if not score.has_room_at(time) { continue }
+    marker = Marker { id: 99, time, chord: Chord { root, quality: :octaves } }
+    var ways = List<Int>(), after = copy before
+    for pitch in 3600 + root.semitones * 100..=9600 by 1200 {
+      ways.extend(ways_to_sound(before, marker, pitch))
+    }
+
+    expect supply(edit after, marker) == not ways.is_empty()
+    expect after.sum(it => it.tilt()) - before.sum(it => it.tilt()) == (ways.min() else 0)
+  }
+}
+
+// The markers that each thread is bound to, by their place among the chords.
+fn markers_on(threads: [Thread]) -> List<List<Int>> {
+  threads.map(thread => thread.pins.map(pin => Int(pin.marker.id)).sorted())
+}
+
+test "a thread gives up both of its pins if it must" {
+  // Both threads lie on C, and neither could reach F♯ while it stayed on C a second away.
+  fan = level_fan(0, 30_000, 6000, 6000, 2)
+  threads = weave(
+    score_of([fan], [(19_000, :c, :octaves), (20_000, :c, :octaves), (21_000, :f_sharp, :octaves)])
+  )
+
+  expect markers_on(threads).sorted() == [[0, 1], [2]]
+}
+
+test "a chord's last thread on a note is never taken, though its other pin is spare" {
+  // The threads go from C and G to C, and E♭ is out of their reach while they stay on the first
+  // two.
+  fan = Fan { ..level_fan(0, 30_000, 6000, 6000, 2), first: upright(0, 6000, 6700) }
+  threads =
+    weave(score_of([fan], [(0, :c, :fifths), (30_000, :c, :octaves), (1000, :e_flat, :octaves)]))
+
+  expect markers_on(threads) == [[0, 1], [0, 1]]
 }

@@ -82,6 +82,15 @@ pub fn Thread.repinned(self, pin: Pin, kept: Pin?) -> Thread? {
   Thread { ..self, slide, pins: if kept is some(it) { [it, pin] } else { [pin] } }
 }
 
+// They're the same threads, and any pin that's new is this marker's.
+pub spec fn has_only_added(after: [Thread], before: [Thread], marker: Marker) -> Bool {
+  after.size == before.size and every at, thread in after {
+    thread.silk == before[at].silk
+      and thread.drawn == before[at].drawn
+      and every pin in thread.pins { pin.marker == marker or before[at].pins.has(pin) }
+  }
+}
+
 // Of all the ways to meet one point, turning about this end moves the ends the least.
 fn farther_end(slide: Slide, time: Time) -> Point {
   if time - slide.start.time >= slide.end.time - time { slide.start } else { slide.end }

@@ -2,13 +2,14 @@
 import ./chord { Marker }
 import ./paper { Pitch, highest, lowest, semitone }
 import ./score { Score }
-import ./spare { lacks_nothing_to_spare }
-import ./thread { Pin, Thread, most_pins, most_tilt }
+import ./spare { lacks_nothing_to_spare, supply }
+import ./thread { Pin, Thread, has_only_added, most_pins, most_tilt }
 import ./voicing { Choice, Offer, Reach, easiest, merit, voice }
 
 pub fn weave(score: Score) -> List<Thread> {
   // No thread is lost or added, and each is pinned only to the score's own markers.
   claim is_woven_from(result, stretch(score), score.markers)
+
   // No chord lacks a note that a thread could sound by giving up only spare pins.
   claim every marker in score.markers { lacks_nothing_to_spare(result, marker) }
 
@@ -19,13 +20,25 @@ pub fn weave(score: Score) -> List<Thread> {
   }
 
   // Each chord was voiced without knowing the later ones, so they take turns to do better. Every
-  // change adds a pin, or else a tone, or else lessens the tilt of the whole score, so this ends.
+  // change adds a tone, or else a pin, or else lessens the tilt of the whole score, so this ends.
   loop {
     invariant is_woven_from(threads, stretch(score), score.markers)
 
     var is_settled = true
     for marker in markers {
       if bind(edit threads, marker, candidates(threads, marker)) { is_settled = false }
+    }
+
+    if not is_settled { continue }
+
+    // Only now are pins given up, so that none is lost for a note that its chord could get anyway.
+    for at, marker in markers {
+      invariant is_woven_from(threads, stretch(score), score.markers)
+      invariant if is_settled {
+        every it in markers[..at] { lacks_nothing_to_spare(threads, it) }
+      }
+
+      if supply(edit threads, marker) { is_settled = false }
     }
 
     if is_settled { return threads }
@@ -115,14 +128,6 @@ fn bind(edit threads: [Thread], marker: Marker, candidates: [Candidate]) -> igno
   }
 
   true
-}
-
-spec fn has_only_added(after: [Thread], before: [Thread], marker: Marker) -> Bool {
-  after.size == before.size and every at, thread in after {
-    thread.silk == before[at].silk
-      and thread.drawn == before[at].drawn
-      and every pin in thread.pins { pin.marker == marker or before[at].pins.has(pin) }
-  }
 }
 
 // The note that each of a marker's threads is pinned to.

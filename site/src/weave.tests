@@ -2,7 +2,7 @@ import ./chord { Pull, Quality, Root }
 import ./examples { Example }
 import ./fan { Fan }
 import ./paper { Pitch, Time }
-import ./samples { fullest, level_fan, progression, score_of }
+import ./samples { crowded, fullest, level_fan, progression, score_of }
 
 fn sung_at(threads: [Thread], marker: Marker) -> List<Int> {
   voicing_of(threads, marker).map(choice => Int(choice.pitch))
@@ -101,6 +101,12 @@ test "no thread is left out or tilted more than it needs" (
   var score = score_of([fans.0, fans.1], chords)
   for id, pull in pulls { score.set_pull(u8(id), pull) }
   expect_nothing_better(score)
+}
+
+test "after pins are given up, each chord still gathers its threads and tilts them least" (
+  seed: u32,
+) {
+  expect_nothing_better(crowded(seed))
 }
 
 test "the fullest score is woven, and each of its chords is complete" {
