@@ -64,6 +64,25 @@ test "the keyboard adds, selects and moves a chord" {
   expect tab.texts(css(".flag[aria-pressed=true]")) == ["Dm"]
 }
 
+test "Add chord keeps to the fan once every thread has two pins" {
+  tab = open_with(score_of([], []))
+  tab.click("Add fan")
+  for _ in 0..7 {
+    tab.click("Add chord")
+    expect tab.has_text(css(".summary"), "It pins") and tab.count(css(".notes .missing")) == 0
+  }
+
+  times = marker_times(tab)
+  expect times.size == 7 and times[..4] == [10_000, 5000, 14_500, 7500]
+  expect times.all(time => 1000 <= time <= 17_000)
+}
+
+test "Add chord works on blank paper" {
+  tab = open_with(score_of([], []))
+  for _ in 0..2 { tab.click("Add chord") }
+  expect marker_times(tab) == [15_000, 7500]
+}
+
 test "a thirteenth chord is refused, with the reason" {
   tab = open_with(score_of([fan], List.filled_by(12, i => (i * 2000, :c, :major))))
   drag_in_lane(tab, 28_000, 28_000)
