@@ -18,6 +18,11 @@ pub fn next_chord(score: Score) -> Chord { progression[score.markers.size % prog
 
 // Looks for many threads that have a pin to spare, well away from other markers and from the ends.
 pub fn open_time(score: Score, threads: [Thread]) -> Time {
+  // If there's room for a marker anywhere that threads pass, this is such a moment.
+  claim if any time: Time { is_on_threads(score, threads, time) } {
+    is_on_threads(score, threads, result)
+  }
+
   var best: Time = 0, best_merit = -1
   for time in 0..=last_tick by 500 {
     if not score.has_room_at(time) { continue }
@@ -29,4 +34,8 @@ pub fn open_time(score: Score, threads: [Thread]) -> Time {
   }
 
   best
+}
+
+spec fn is_on_threads(score: Score, threads: [Thread], time: Time) -> Bool {
+  score.has_room_at(time) and any thread in threads { thread.slide.spans(time) }
 }
