@@ -18,6 +18,7 @@ and this one has been tried only in Chromium.
   how many threads it has and who plays them.
 - **Click in the strip above the paper** to pin a chord, and drag its flag to move it. Its *pull*
   says how many threads it gathers: Light keeps a fan's curve, and Full takes all that it can.
+- **Add chord** chooses a moment that threads pass, whenever there's room for a marker at one.
 - **Press Play** or Space, and edit while it plays. Drag along the ruler to hold any moment.
 - Crossings ring tiny bells, and a chord's notes ring on after it. Both can be turned off.
 - The score is saved in the browser. **Copy link** shares it, and **Save sound** makes a WAV file.
@@ -48,8 +49,8 @@ A score has up to 8 fans of 2 to 48 threads, and up to 12 chords, between C2 and
 
 ## The rules, and how they're kept
 
-**Proved,** for every score. These are claims on the `Thread` type in `thread.stet`, and on `weave`
-and `supply`.
+**Proved,** for every score. These are claims on the `Thread` type in `thread.stet`, and on `weave`,
+`supply` and `open_time`.
 
 - Every thread is one straight line, which starts and ends at the times that its fan gave it.
 - At each marker that it's bound to, a thread passes within a cent of a note of that chord.
@@ -58,6 +59,7 @@ and `supply`.
   thread's tilt is more than an octave.
 - No chord lacks a note that a passing thread could sound by giving up only spare pins.
 - Supplying a note never silences another, in any chord.
+- The moment chosen for Add chord is one that threads pass, if there's room for a marker at any.
 
 The proofs are about calls that return. The rule for spare pins takes it from `Thread.repinned`
 which notes a thread can reach, and would hold if it reached none. So the first two items below

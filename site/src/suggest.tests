@@ -1,6 +1,6 @@
 import ./chord { Quality, Root }
 import ./fan { Fan }
-import ./samples { score_of }
+import ./samples { level_fan, score_of }
 import ./summary { summarize }
 import ./weave { weave }
 
@@ -17,4 +17,29 @@ test "a new chord is on threads if it could be anywhere" (
 
   marker = score.add_marker(open_time(score, weave(score)), next_chord(score))
   expect (summarize(weave(score), marker).passing > 0) == could_be
+}
+
+fn time_for(start: Time, end: Time, markers: [Time]) -> Int {
+  score = score_of([level_fan(start, end, 6000, 7200, 6)], markers.map(it => (it, :c, :octaves)))
+  open_time(score, weave(score))
+}
+
+test "a new chord finds a short fan or a narrow gap between two half seconds" {
+  expect time_for(1100, 1400, []) == 1400
+  expect time_for(5000, 7500, [5200, 7200]) == 6200
+}
+
+test "a new chord goes on a fan at the very edge of the paper" {
+  expect time_for(0, 1500, [1000]) == 0
+}
+
+test "with no room on any thread, a new chord goes where there's most space" {
+  expect time_for(5000, 7500, [5200, 7199]) == 18_500
+}
+
+test "a new chord stays on threads that have two pins if that's where there's most space" {
+  // Fewer threads pass 20 s than 5 s, where there's room too.
+  fans = [level_fan(0, 30_000, 6000, 7200, 2), level_fan(0, 10_000, 6000, 7200, 24)]
+  score = score_of(fans, [(1000, :c, :octaves), (10_000, :c, :octaves)])
+  expect open_time(score, weave(score)) == 20_000
 }
