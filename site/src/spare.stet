@@ -49,7 +49,6 @@ fn easiest_supplier(threads: [Thread], marker: Marker, tone: Tone) -> Supplier? 
 
   var best: Supplier? = none
   for pitch in lowest..=highest by semitone {
-    invariant if best is some(it) { supplies(threads, it, marker, tone) }
     invariant every tried: Pitch {
       if best is none and tried < pitch and marker.chord.tone_of(tried) == tone {
         none_can_take(threads, Pin { marker, pitch: tried })

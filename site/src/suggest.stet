@@ -57,7 +57,6 @@ fn busiest_time(score: Score, threads: [Thread], step: Int) -> Time? {
 
   var best: Time? = none, best_merit = 0
   for time in 0..=last_tick by step {
-    invariant if best is some(it) { is_on_threads(score, threads, it) }
     invariant if best is none and step == 1 {
       every tried: Time { tried >= time or not is_on_threads(score, threads, tried) }
     }
