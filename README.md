@@ -61,16 +61,18 @@ A score has up to 8 fans of 2 to 48 threads, and up to 12 chords, between C2 and
 - Supplying a note never silences another, in any chord.
 - The moment chosen for Add chord is one that threads pass, if there's room for a marker at any.
 
-The proofs are about calls that return. The rule for spare pins takes it from `Thread.repinned`
-which notes a thread can reach, and would hold if it reached none. So the first two items below
-matter too.
+The proofs are about calls that return. The claim about spare pins relies on the code to say which
+notes a thread can reach and which pins are spare, so it would hold even if no thread were ever
+pinned. That's why the first two items below matter too.
 
 **Only tested.**
 
 - That markers do take their threads, that each chord is as complete as they allow, and that its
   tilt is the least. Voicings are compared with a search of all of them, on generated cases.
-- That a thread reaches every note that the limits allow, and that a missing note is supplied for
-  the least added tilt. Both are compared with a plain search, on generated crowded scores.
+- That no spare pin or reachable note is overlooked, and that a missing note is supplied for the
+  least added tilt. Both are compared with a plain search, on generated crowded scores.
+- That scores with no note to supply keep their threads where they've always been, for the examples
+  and two large scores.
 - That each kind of chord has the right notes, and that a fan's threads are evenly spaced.
 - That a thread *sounds* as one unbroken slide. A test measures the pitch of every cycle that the
   synthesizer makes for one, and others measure the notes of a held chord and of the bells.
