@@ -69,6 +69,24 @@ pub fn crowded(seed: u32) -> Score {
   score
 }
 
+// A score that's drawn on a coarse grid, so that many of its voicings are equally good.
+pub fn full_of_ties(seed: u32) -> Score {
+  var rng = random.new(seed), fans = List<Fan>(), chords = List<(Time, Root, Quality)>()
+  for _ in 0..1 + rng.below(3) {
+    low = 4800 + 50 * rng.below(24)
+    fan = level_fan(5000 * rng.below(2), 30_000, low, low + 600 * rng.below(3), 2 + rng.below(8))
+    fans.push(if rng.below(2) == 0 { fan } else { fan.twisted() })
+  }
+
+  for _ in 0..1 + rng.below(8) {
+    chords.push((2500 * rng.below(13), Root.all[rng.below(12)], Quality.all[rng.below(12)]))
+  }
+
+  var score = score_of(fans, chords)
+  for id in 0..score.markers.size { score.set_pull(u8(id), Pull.all[rng.below(3)]) }
+  score
+}
+
 fn any_point(edit rng: random.Rng, earliest: Time) -> Point {
   Point.nearest(earliest + rng.below(15_001), 3300 + rng.below(6600))
 }

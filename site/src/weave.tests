@@ -2,7 +2,7 @@ import ./chord { Pull, Quality, Root }
 import ./examples { Example }
 import ./fan { Fan }
 import ./paper { Pitch, Time }
-import ./samples { crowded, fullest, level_fan, progression, score_of }
+import ./samples { crowded, full_of_ties, fullest, level_fan, progression, score_of }
 
 fn sung_at(threads: [Thread], marker: Marker) -> List<Int> {
   voicing_of(threads, marker).map(choice => Int(choice.pitch))
@@ -167,4 +167,9 @@ test "scores whose chords are complete keep their threads where they've always b
     == [582_497_568, 813_006_758, 935_269_096, 382_018_927]
   expect fingerprint(progression(9, 5000, 2500, pull: :firm)) == 317_279_640
   expect fingerprint(fullest()) == 662_470_055
+}
+
+test "crowded scores keep their threads too, and ties are broken as they've always been" {
+  expect List.filled_by(100, seed => fingerprint(crowded(u32(seed)))).sum() == 48_984_315_290
+  expect List.filled_by(100, seed => fingerprint(full_of_ties(u32(seed)))).sum() == 51_142_602_324
 }
