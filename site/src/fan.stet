@@ -34,10 +34,19 @@ pub data Guide is Json { from: Point, to: Point }
 
 // The point that's `step` of `steps` equal steps along the guide.
 fn Guide.along(self, step: Int, steps: Int) -> Point {
+  claim if 0 <= step <= steps { @has_mark(result, step, steps) }
+
   Point.nearest(
     @from.time + (@to.time - @from.time) * step / steps,
     @from.pitch + (@to.pitch - @from.pitch) * step / steps,
   )
+}
+
+// Whether the point is less than a tick and less than a cent from the true mark. Both sides are
+// multiplied by `steps`, so that nothing is rounded.
+spec fn Guide.has_mark(self, point: Point, step: Int, steps: Int) -> Bool {
+  (point.time * steps - @from.time * (steps - step) - @to.time * step).abs() < steps
+    and (point.pitch * steps - @from.pitch * (steps - step) - @to.pitch * step).abs() < steps
 }
 
 pub data Fan is Json {
@@ -51,12 +60,28 @@ pub data Fan is Json {
 // Both guides are marked at even steps, and each mark is joined to its partner on the other guide.
 pub fn Fan.slides(self) -> List<Slide> {
   claim result.size == @count
+  claim every step, slide in result { @is_on_guides(slide, step) }
+
+  // The outermost threads end exactly where the guides do.
+  claim result[0].joins(@first.from, @second.from)
+    and result[@count - 1].joins(@first.to, @second.to)
 
   steps = @count - 1
   List.filled_by(
     @count,
     step => Slide.between(@first.along(step, steps), @second.along(step, steps)),
   )
+}
+
+// Whether the slide joins the marks that are `step` steps along the two guides.
+pub spec fn Fan.is_on_guides(self, slide: Slide, step: Int) -> Bool {
+  any a: Point {
+    any b: Point {
+      @first.has_mark(a, step, @count - 1)
+        and @second.has_mark(b, step, @count - 1)
+        and slide.joins(a, b)
+    }
+  }
 }
 
 // Joins the guides the other way round.

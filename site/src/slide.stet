@@ -13,6 +13,7 @@ pub fn Slide.between(a: Point, b: Point) -> Slide {
   claim result.duration() >= shortest
   claim if b.time - a.time >= shortest { result.start == a and result.end == b }
   claim if a.time - b.time >= shortest { result.start == b and result.end == a }
+  claim result.joins(a, b)
 
   (early, late) = if a.time <= b.time { (a, b) } else { (b, a) }
   start = min(early.time, last_tick - shortest)
@@ -20,6 +21,17 @@ pub fn Slide.between(a: Point, b: Point) -> Slide {
     start: Point { ..early, time: start },
     end: Point { ..late, time: max(late.time, start + shortest) },
   }
+}
+
+// Whether it runs from the earlier point to the later. If they're too close in time, it keeps their
+// pitches, and lasts for the shortest time that a slide may, with both of their moments in it.
+pub spec fn Slide.joins(self, a: Point, b: Point) -> Bool {
+  (early, late) = if a.time <= b.time { (a, b) } else { (b, a) }
+  @start.pitch == early.pitch
+    and @end.pitch == late.pitch
+    and @spans(early.time)
+    and @spans(late.time)
+    and @duration() == max(late.time - early.time, shortest)
 }
 
 pub fn Slide.duration(self) -> Int { @end.time - @start.time }
