@@ -4,6 +4,7 @@ import ./chord { Marker }
 import ./fan { Fan }
 import ./paper { Point, highest, last_tick, lowest, octave, semitone }
 import ./pointer
+import ./stretch { threads_of }
 import ./studio
 import ./thread { Thread }
 import ./weave { pitches_on }
@@ -21,7 +22,7 @@ pub view Drawing() {
     <Staves/>
     if studio.selected_marker is some(marker) { <Ghosts marker={marker}/> }
     for fan in studio.score.fans {
-      <FanOfThreads fan={fan} threads={studio.threads.filter(thread => thread.silk == fan.silk)}/>
+      <FanOfThreads fan={fan} threads={threads_of(studio.threads, fan)}/>
     }
     <path class="bells" d={dots(studio.bells)}/>
     if pointer.first_guide is some(guide) {

@@ -3,12 +3,15 @@ import ./chord { Marker }
 import ./paper { Pitch, highest, lowest, semitone }
 import ./score { Score }
 import ./spare { lacks_nothing_to_spare, supply }
+import ./stretch { are_the_fans_threads, stretch, tilting_keeps_the_fans }
 import ./thread { Pin, Thread, has_only_added, most_pins, most_tilt }
 import ./voicing { Choice, Offer, Reach, easiest, merit, voice }
 
 pub fn weave(score: Score) -> List<Thread> {
   // No thread is lost or added, and each is pinned only to the score's own markers.
   claim is_woven_from(result, stretch(score), score.markers)
+
+  claim are_the_fans_threads(result, score.fans)
 
   // No chord lacks a note that a thread could sound by giving up only spare pins.
   claim every marker in score.markers { lacks_nothing_to_spare(result, marker) }
@@ -41,7 +44,10 @@ pub fn weave(score: Score) -> List<Thread> {
       if supply(edit threads, marker) { is_settled = false }
     }
 
-    if is_settled { return threads }
+    if is_settled {
+      proof tilting_keeps_the_fans(threads, stretch(score), score.fans)
+      return threads
+    }
   }
 }
 
@@ -51,12 +57,6 @@ spec fn is_woven_from(threads: [Thread], loose: [Thread], markers: [Marker]) -> 
       and thread.drawn == loose[at].drawn
       and every pin in thread.pins { markers.has(pin.marker) }
   }
-}
-
-fn stretch(score: Score) -> List<Thread> {
-  claim every thread in result { thread.pins.is_empty() }
-
-  score.fans.flat_map(fan => fan.slides().map(slide => Thread(fan.silk, slide)))
 }
 
 // A thread that could be pinned to some marker, by its place in the list.
