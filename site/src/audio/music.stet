@@ -1,11 +1,12 @@
 // A woven score, in the form that the synthesizer plays.
 import math { pi }
-import ../fan { Section, Silk, most_threads }
+import ../fan { Fan, Section, Silk, most_threads }
 import ../paper { Pitch, Point, Time, hertz }
 import ../score { Length, Score, marker_gap }
 import ../slide { Slide }
+import ../stretch { are_the_fans_threads, threads_of }
 import ../thread { Thread }
-import ../weave { pitches_on }
+import ../weave { pitches_on, weave }
 import ./chimes { Strike }
 import ./timbre { treble_trim }
 
@@ -25,22 +26,20 @@ pub data Music {
 }
 
 pub fn arrange(score: Score, threads: [Thread], bells: [Point]) -> Music {
-  var crowds = Map<Point, Int>()
-  for thread in threads {
-    for pin in thread.pins { crowds.get_or_insert(pin.point(), 0) += 1 }
+  claim if are_the_fans_threads(threads, score.fans) {
+    plays_each_once(result.parts, threads, score.fans)
   }
 
-  var music = Music { strikes: bells.map(bell_at), length: score.length }
-  for fan in score.fans {
-    for at, thread in threads.filter(it => it.silk == fan.silk) {
-      music.parts.push(Part {
-        seat: Int(fan.silk) * most_threads + at,
-        section: fan.section,
-        slide: thread.slide,
-        pan: 1.5 * F64(at) / F64(fan.count - 1) - 0.75,
-        accents: thread.pins.map(pin => accent(pin.marker.time, crowds[pin.point()])),
-      })
-    }
+  // The bells that ring are the ones that are shown.
+  claim result.strikes
+      .filter(it => it.kind == :bell)
+      .map(it => Point { time: it.time, pitch: it.pitch })
+    == bells
+
+  var music = Music {
+    parts: parts_for(score, threads),
+    strikes: bells.map(bell_at),
+    length: score.length,
   }
 
   for marker in score.markers {
@@ -50,6 +49,78 @@ pub fn arrange(score: Score, threads: [Thread], bells: [Point]) -> Music {
   }
 
   music
+}
+
+// What `arrange` asks of its threads is true of every woven score.
+pub proof fn a_woven_score_is_played_as_shown(score: Score, bells: [Point]) {
+  claim if weave(score) returns threads {
+    if arrange(score, threads, bells) returns music {
+      plays_each_once(music.parts, threads, score.fans)
+    }
+  }
+}
+
+// There's one part for each thread, and no two of them have to share a voice.
+spec fn plays_each_once(parts: [Part], threads: [Thread], fans: [Fan]) -> Bool {
+  parts.size == threads.size
+    and (every at, part in parts { plays(part, threads[at], fans) })
+    and have_their_own_seats(parts)
+}
+
+spec fn plays(part: Part, thread: Thread, fans: [Fan]) -> Bool {
+  part.slide == thread.slide
+    and part.accents.map(it => it.time) == thread.pins.map(pin => pin.marker.time)
+    and any fan in fans { fan.silk == thread.silk and fan.section == part.section }
+}
+
+pub spec fn have_their_own_seats(parts: [Part]) -> Bool {
+  every i in 0..parts.size {
+    0 <= parts[i].seat < seats and every j in 0..i { parts[i].seat != parts[j].seat }
+  }
+}
+
+fn parts_for(score: Score, threads: [Thread]) -> List<Part> {
+  claim if are_the_fans_threads(threads, score.fans) {
+    plays_each_once(result, threads, score.fans)
+  }
+
+  var crowds = Map<Point, Int>()
+  for thread in threads {
+    for pin in thread.pins { crowds.get_or_insert(pin.point(), 0) += 1 }
+  }
+
+  var parts = List<Part>()
+  for done, fan in score.fans {
+    invariant if are_the_fans_threads(threads, score.fans) {
+      plays_each_once(parts, score.fans[..done].flat_map(it => threads_of(threads, it)), score.fans)
+        and every part in parts {
+          any it in score.fans[..done] { part.seat / most_threads == Int(it.silk) }
+        }
+    }
+
+    parts.append(parts_of_fan(fan, threads_of(threads, fan), crowds))
+  }
+
+  parts
+}
+
+// `crowds` says how many threads are pinned at each point.
+fn parts_of_fan(fan: Fan, threads: [Thread], crowds: Map<Point, Int>) -> List<Part> {
+  claim result.size == threads.size
+  claim every at, part in result {
+    part.seat == Int(fan.silk) * most_threads + at
+      and part.section == fan.section
+      and part.slide == threads[at].slide
+      and part.accents.map(it => it.time) == threads[at].pins.map(pin => pin.marker.time)
+  }
+
+  List.filled_by(threads.size, at => Part {
+    seat: Int(fan.silk) * most_threads + at,
+    section: fan.section,
+    slide: threads[at].slide,
+    pan: 1.5 * F64(at) / F64(fan.count - 1) - 0.75,
+    accents: threads[at].pins.map(pin => accent(pin.marker.time, crowds[pin.point()])),
+  })
 }
 
 // A note that has one thread has to be heard beside another that has a dozen.

@@ -1,5 +1,5 @@
 import ../fan { Fan }
-import ../samples { fullest, level_fan, score_of }
+import ../samples { crowded, fullest, level_fan, score_of }
 import ../weave { weave }
 
 test "every thread has a seat of its own, and keeps it when another fan goes" {
@@ -23,4 +23,15 @@ test "threads that share a note play it more softly than one that's alone" {
   music = arrange(score, weave(score), [])
   weights = music.parts.map(part => part.weight(music.swell_at(4000.0)).to_fixed(2))
   expect weights[0] == "0.97" and weights[9] == "2.00"
+}
+
+test "a chord swells at its marker only if it has threads, and rings on at just their notes" (
+  seed: u32,
+) {
+  score = crowded(seed)
+  threads = weave(score)
+  music = arrange(score, threads, [])
+  pinned = Set.of(threads.flat_map(it => it.pins.map(pin => (pin.marker.time, pin.pitch)))).keys()
+  expect music.strikes.map(it => (it.time, it.pitch)).sorted() == pinned.sorted()
+  expect music.chords_at.sorted() == Set.of(pinned.map(it => it.0)).keys().sorted()
 }

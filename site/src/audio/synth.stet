@@ -5,7 +5,7 @@ import ../paper { hertz, last_tick }
 import ../transport { Transport }
 import ./chimes { Chimes }
 import ./hall { Hall }
-import ./music { Music, seats }
+import ./music { Music, Part, have_their_own_seats, seats }
 import ./timbre { make_waves, wave_size, wave_start }
 import ./voice { Bowing, Voice }
 
@@ -66,6 +66,16 @@ pub fn Synth.fill(edit self, edit block: [F32]) {
 
 // Tells each voice what to play. One with nothing to play fades at the pitch that it had.
 fn Synth.conduct(edit self, position: F64) {
+  claim if @transport.motion != :stopped and have_their_own_seats(@music.parts) {
+    every part in @music.parts { is_followed(part, @voices, position, @sample_rate) }
+  }
+
+  // No other voice is asked to play.
+  claim every seat, voice in @voices {
+    voice.bowing.level == 0.0
+      or any part in @music.parts { part.seat == seat and part.slide.is_sounding(position) }
+  }
+
   for edit voice in @voices { voice.bowing.level = 0.0 }
   if @transport.motion == :stopped { return }
 
@@ -73,7 +83,13 @@ fn Synth.conduct(edit self, position: F64) {
   sounding = @music.parts.count(part => part.slide.is_sounding(position))
   level = 0.1 / F64(max(sounding, 1)).pow(0.42)
   swell = @music.swell_at(position)
-  for part in @music.parts {
+  for at, part in @music.parts {
+    invariant if have_their_own_seats(@music.parts) {
+      every done in 0..at {
+        is_followed(@music.parts[done], @voices, position, @sample_rate)
+      }
+    }
+
     if not part.slide.is_sounding(position) { continue }
     pitch = part.slide.pitch_at(position)
     @voices[part.seat].bowing = Bowing {
@@ -83,6 +99,13 @@ fn Synth.conduct(edit self, position: F64) {
       pan: part.pan,
     }
   }
+}
+
+// While a part is sounding, its voice is told to play the pitch that its slide has reached.
+spec fn is_followed(part: Part, voices: [Voice], position: F64, sample_rate: F64) -> Bool {
+  step = hertz(part.slide.pitch_at(position)) * F64(wave_size) / sample_rate
+  not part.slide.is_sounding(position)
+    or (0 <= part.seat < voices.size and identical(voices[part.seat].bowing.step, step))
 }
 
 // Strikes all that the playhead will pass in the next few ticks, which may take it round a loop.
