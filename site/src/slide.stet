@@ -1,6 +1,6 @@
 // A slide is a straight line across the paper. It has two ends and nothing else, so it can't bend
 // or break.
-import ./paper { Pitch, Point, Time, last_tick }
+import ./paper { Pitch, Point, Time, highest, last_tick, lowest }
 
 pub data Slide { start: Point, end: Point } where start.time < end.time
 
@@ -53,6 +53,58 @@ pub fn Slide.pitch_at(self, time: F64) -> F64 {
 pub spec fn Slide.passes_through(self, time: Time, pitch: Pitch) -> Bool {
   miss = @start.pitch * (@end.time - time) + @end.pitch * (time - @start.time) - pitch * @duration()
   @spans(time) and -@duration() <= miss <= @duration()
+}
+
+// `pitch_at` works in floats, and these say that its rounding is far too small to hear or see.
+pub proof fn runs_from_end_to_end(slide: Slide) {
+  claim (slide.pitch_at(F64(slide.start.time)) - F64(slide.start.pitch)).abs() <= 1e-4
+  claim (slide.pitch_at(F64(slide.end.time)) - F64(slide.end.pitch)).abs() <= 1e-4
+  claim slide.slope().abs() <= 6001.0
+
+  prove (slide.slope() * F64(slide.duration()) - F64(slide.end.pitch - slide.start.pitch)).abs()
+    <= 1e-6
+}
+
+pub proof fn keeps_one_rate(slide: Slide, time: F64, other: F64) {
+  require slide.is_sounding(time) and slide.is_sounding(other)
+  claim (slide.pitch_at(time) - slide.pitch_at(other) - slide.slope() * (time - other)).abs()
+    <= 5e-7
+
+  runs_from_end_to_end(slide)
+}
+
+pub proof fn stays_on_the_paper(slide: Slide, time: F64) {
+  require slide.is_sounding(time)
+  claim F64(lowest) - 0.1 <= slide.pitch_at(time) <= F64(highest) + 0.1
+
+  (start, end, slope) = (F64(slide.start.time), F64(slide.end.time), slide.slope())
+  runs_from_end_to_end(slide)
+  keeps_one_rate(slide, time, start)
+  keeps_one_rate(slide, time, end)
+  prove if slope >= 0.0 {
+    slope * (time - start) >= -1e-4 and slope * (time - end) <= 1e-4
+  }
+
+  prove if slope < 0.0 {
+    slope * (time - start) <= 1e-4 and slope * (time - end) >= -1e-4
+  }
+}
+
+pub proof fn sounds_what_it_passes_through(slide: Slide, time: Time, pitch: Pitch) {
+  require slide.passes_through(time, pitch)
+  claim (slide.pitch_at(F64(time)) - F64(pitch)).abs() <= 1.01
+
+  runs_from_end_to_end(slide)
+  stays_on_the_paper(slide, F64(time))
+  (rise, elapsed, duration) =
+    (slide.end.pitch - slide.start.pitch, time - slide.start.time, slide.duration())
+  above = pitch - slide.start.pitch
+  prove (rise * elapsed - above * duration).abs() <= duration
+  prove (F64(rise) * F64(elapsed) - F64(above) * F64(duration)).abs() <= F64(duration) + 1e-4
+  prove (
+    (slide.pitch_at(F64(time)) - F64(pitch)) * F64(duration)
+      - (F64(rise) * F64(elapsed) - F64(above) * F64(duration))
+  ).abs() <= 5e-3
 }
 
 test "a slide changes pitch at one steady rate" {
