@@ -66,6 +66,12 @@ pub data Marker is Json { key id: u8, time: Time, chord: Chord, pull: Pull = :fu
 
 // Which of the chord's notes this pitch is, if it's exactly one of them.
 pub fn Chord.tone_of(self, pitch: Pitch) -> Tone? {
+  claim every tone: Tone {
+    (result == tone)
+      == (@quality.tones.has(tone)
+        and (pitch - 100 * (@root.semitones + tone.semitones)) % 1200 == 0)
+  }
+
   if pitch % semitone != 0 { return none }
   above_root = (pitch / semitone - @root.semitones) % 12
   @quality.tones.first_where(tone => tone.semitones == above_root)

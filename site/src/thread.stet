@@ -7,6 +7,8 @@ import ./fan { Silk }
 import ./paper { Pitch, Point, Time }
 import ./slide { Slide }
 
+part proofs/thread
+
 // A chord may move a thread's two ends by an octave in all. Two markers that are close together
 // could otherwise swing a long thread right out of its fan.
 pub const most_tilt = 1200
@@ -30,6 +32,15 @@ pub type Thread {
   }
   // It's bound to no more than two markers.
   claim @pins.size <= 2
+  claim if @pins.size == 2 { @pins[0].marker.time != @pins[1].marker.time }
+  // With one pin, it has turned about its farther end.
+  claim if @pins.size == 1 {
+    if 2 * @pins[0].marker.time >= @drawn.start.time + @drawn.end.time {
+      @slide.start == @drawn.start
+    } else {
+      @slide.end == @drawn.end
+    }
+  }
   // No chord spoils the drawing: a thread moves only if it's pinned, and then not far.
   claim if @pins.is_empty() { @slide == @drawn }
   claim tilt_between(@drawn, @slide) <= most_tilt
@@ -64,6 +75,9 @@ pub fn Thread.pinned(self, pin: Pin) -> Thread? {
     every it in @pins { it.marker.time == pin.marker.time or thread.pins.has(it) }
   }
 
+  // It's refused only for those reasons.
+  claim if pin.marker.chord.has(pin.pitch) and @has_room_for(pin) { result is not none }
+
   others = @pins.filter(other => other.marker.time != pin.marker.time)
   if others.size == most_pins { return none }
   @repinned(pin, others.first())
@@ -72,6 +86,8 @@ pub fn Thread.pinned(self, pin: Pin) -> Thread? {
 // Returns this thread with a new pin, and with none of its own but `kept`. It's none if the pitch
 // isn't in the chord, `kept` isn't one of its pins at another moment, or the thread can't reach.
 pub fn Thread.repinned(self, pin: Pin, kept: Pin?) -> Thread? {
+  claim if pin.marker.chord.has(pin.pitch) and @is_within_reach(pin, kept) { result is not none }
+
   if not (@drawn.spans(pin.marker.time) and pin.marker.chord.has(pin.pitch)) { return none }
   if kept is some(it) and (it.marker.time == pin.marker.time or not @pins.has(it)) { return none }
 
@@ -80,6 +96,64 @@ pub fn Thread.repinned(self, pin: Pin, kept: Pin?) -> Thread? {
   if tilt_between(@drawn, slide) > most_tilt { return none }
 
   Thread { ..self, slide, pins: if kept is some(it) { [it, pin] } else { [pin] } }
+}
+
+// Whether the pin is within reach while the thread keeps its pins at other moments.
+pub spec fn Thread.has_room_for(self, pin: Pin) -> Bool {
+  others = @pins.filter(other => other.marker.time != pin.marker.time)
+  others.size < 2 and @is_within_reach(pin, others.first())
+}
+
+// What reach means, with nothing rounded. The line through the pin and `kept`, or else the farther
+// end, stays on the paper and takes less than an octave of tilt. Two cents are left for the
+// rounding of the two ends.
+spec fn Thread.is_within_reach(self, pin: Pin, kept: Pin?) -> Bool {
+  (start, end) = (@drawn.start, @drawn.end)
+  if not (start.time <= pin.marker.time <= end.time) { return false }
+  if kept is some(it) {
+    @pins.has(it) and it.marker.time != pin.marker.time and fits(it.point(), pin.point(), @drawn)
+  } else {
+    fits(
+      if 2 * pin.marker.time >= start.time + end.time { start } else { end },
+      pin.point(),
+      @drawn,
+    )
+  }
+}
+
+spec fn fits(a: Point, b: Point, drawn: Slide) -> Bool {
+  opaque
+
+  run = b.time - a.time
+  is_on_paper(a, b, drawn.start.time)
+    and is_on_paper(a, b, drawn.end.time)
+    and error(a, b, drawn.start.time, drawn.start.pitch).abs()
+        + error(a, b, drawn.end.time, drawn.end.pitch).abs()
+      <= 1198 * run.abs()
+}
+
+spec fn is_on_paper(a: Point, b: Point, time: Int) -> Bool {
+  (low, high) = (error(a, b, time, 3600), error(a, b, time, 9600))
+  min(low, high) <= 0 <= max(low, high)
+}
+
+// No other straight line through a thread's only pin has less tilt, but for four cents of rounding.
+pub proof fn one_pin_takes_the_least_tilt(thread: Thread, other: Slide) {
+  require thread.pins.size == 1
+    and other.start.time == thread.drawn.start.time
+    and other.end.time == thread.drawn.end.time
+  require other.passes_through(thread.pins[0].marker.time, thread.pins[0].pitch)
+  claim thread.tilt() <= tilt_between(thread.drawn, other) + 4
+
+  (drawn, slide, time) = (thread.drawn, thread.slide, thread.pins[0].marker.time)
+  (before, after) = (time - drawn.start.time, drawn.end.time - time)
+  (start, end) = (other.start.pitch - drawn.start.pitch, other.end.pitch - drawn.end.pitch)
+  prove slide.passes_through(time, thread.pins[0].pitch)
+  if before >= after {
+    longer_lever_moves_least(slide.end.pitch - drawn.end.pitch, end, start, before, after)
+  } else {
+    longer_lever_moves_least(slide.start.pitch - drawn.start.pitch, start, end, after, before)
+  }
 }
 
 // They're the same threads, and any pin that's new is this marker's.
@@ -106,6 +180,14 @@ fn line_through(a: Point, b: Point, span: Slide) -> Slide? {
       and line.passes_through(b.time, b.pitch)
   }
 
+  claim if result is some(line) {
+    (a != span.start or line.start == a) and (a != span.end or line.end == a)
+  }
+
+  claim if fits(a, b, span) { result is some(line) and tilt_between(span, line) <= 1200 }
+
+  spec (first, last) = (extend(a, b, span.start.time), extend(a, b, span.end.time))
+  proof rounding_still_fits(a, b, span, first, last)
   start = try Pitch.of(extend(a, b, span.start.time))
   end = try Pitch.of(extend(a, b, span.end.time))
   line = Slide {
@@ -122,7 +204,8 @@ fn line_through(a: Point, b: Point, span: Slide) -> Slide? {
 // whichever point comes first, so a thread's place doesn't depend on the order of its pins.
 fn extend(a: Point, b: Point, time: Time) -> Int {
   require a.time != b.time
-  claim error(a, b, time, result).abs() <= (b.time - a.time).abs()
+  claim error(a, b, time, result).abs() < (b.time - a.time).abs()
+  claim if time == a.time { result == a.pitch }
 
   (a.pitch * (b.time - time) + b.pitch * (time - a.time)) / (b.time - a.time)
 }
@@ -130,27 +213,4 @@ fn extend(a: Point, b: Point, time: Time) -> Int {
 // How far a pitch is from the true line through two points, times the time between them.
 spec fn error(a: Point, b: Point, time: Int, pitch: Int) -> Int {
   (pitch - a.pitch) * (b.time - a.time) - (b.pitch - a.pitch) * (time - a.time)
-}
-
-// If both ends of a slide are within a cent of the true line, then so is all that's between them.
-proof fn rounding_stays_near(line: Slide, a: Point, b: Point, point: Point) {
-  require a.time != b.time and line.spans(point.time) and error(a, b, point.time, point.pitch) == 0
-  require error(a, b, line.start.time, line.start.pitch).abs() <= (b.time - a.time).abs()
-  require error(a, b, line.end.time, line.end.pitch).abs() <= (b.time - a.time).abs()
-  claim line.passes_through(point.time, point.pitch)
-
-  (before, after) = (point.time - line.start.time, line.end.time - point.time)
-  at_start = error(a, b, line.start.time, line.start.pitch)
-  at_end = error(a, b, line.end.time, line.end.pitch)
-  miss = line.start.pitch * after + line.end.pitch * before - point.pitch * (before + after)
-
-  // The miss at the point is an average of the errors at the two ends.
-  prove miss * (b.time - a.time) == at_start * after + at_end * before
-  average_is_small(miss, b.time - a.time, at_start, at_end, after, before)
-}
-
-proof fn average_is_small(total: Int, scale: Int, x: Int, y: Int, x_weight: Int, y_weight: Int) {
-  require scale != 0 and x.abs() <= scale.abs() and y.abs() <= scale.abs()
-  require x_weight >= 0 and y_weight >= 0 and total * scale == x * x_weight + y * y_weight
-  claim total.abs() <= x_weight + y_weight
 }
