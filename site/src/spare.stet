@@ -1,6 +1,7 @@
 // A pin is spare when another thread sounds the same note of that chord, in any octave. A chord's
 // missing note comes before any spare pin.
 import ./chord { Marker, Tone }
+import ./notes { is_sounded, sounds }
 import ./paper { Pitch, highest, lowest, semitone }
 import ./thread { Pin, Thread, has_only_added }
 
@@ -89,14 +90,6 @@ fn easiest_to_take(threads: [Thread], pin: Pin) -> Supplier? {
 
 fn is_easier(added_tilt: Int, than: Supplier?) -> Bool {
   if than is some(other) { added_tilt < other.added_tilt } else { true }
-}
-
-fn sounds(thread: Thread, marker: Marker, tone: Tone?) -> Bool {
-  thread.pins.any(pin => pin.marker == marker and marker.chord.tone_of(pin.pitch) == tone)
-}
-
-fn is_sounded(threads: [Thread], marker: Marker, tone: Tone?) -> Bool {
-  threads.any(thread => sounds(thread, marker, tone))
 }
 
 // Whether the thread at `at` could give up all of its pins but `kept`, and silence no note.

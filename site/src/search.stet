@@ -1,0 +1,130 @@
+// Finds the best voicing of one chord, given the ways that each thread could lie.
+//
+// All that the later threads need to know of the earlier ones is which notes they sound. A chord
+// has at most five, so the least cost of finishing from each set of notes fits in a small table.
+import ./chord { Marker }
+import ./notes { is_better, is_sounded, note_count, sounds, total_tilt }
+import ./paper { Pitch }
+import ./thread { Thread, most_tilt }
+
+part proofs/search
+
+// Picks one of each thread's ways. Between equally good ones, it picks the `preferred` pitch, or
+// else the first.
+pub fn best_of(ways: [List<Thread>], marker: Marker, preferred: [Pitch?]) -> List<Thread> {
+  proved require every choices in ways { choices.size > 0 }
+  claim is_one_of_each(result, ways)
+  claim every other: List<Thread> {
+    if is_one_of_each(other, ways) { not is_better(other, result, marker) }
+  }
+
+  costs = least_costs(ways, marker)
+  var picked = List<Thread>(), heard: Notes = 0
+  for at, choices in ways {
+    invariant is_one_of_each(picked, ways[..at]) and heard == notes_of_all(picked, marker)
+    invariant total_tilt(picked) + costs[at][heard] == costs[0][0]
+
+    way = choices.min_by(
+      it => (cost(it, marker, heard, costs[at + 1]), it.pitch_on(marker) != preferred[at])
+    ) else panic("no way")
+    prove cost(way, marker, heard, costs[at + 1]) == costs[at][heard]
+    heard |= notes_of(way, marker)
+    picked.push(way)
+  }
+
+  prove every other: List<Thread> {
+    if is_one_of_each(other, ways) { not is_better(other, picked, marker) }
+  } by {
+    cheapest_is_best(picked, other, ways, marker, costs)
+  }
+
+  picked
+}
+
+pub spec fn is_one_of_each(threads: [Thread], ways: [List<Thread>]) -> Bool {
+  threads.size == ways.size and every at, thread in threads { ways[at].has(thread) }
+}
+
+// A set of a chord's notes, with a bit for each.
+type Notes = u8 where it < 32
+
+fn set_count(marker: Marker) -> Int { 1 << marker.chord.quality.tones.size }
+
+fn notes_of(thread: Thread, marker: Marker) -> Notes {
+  claim result < set_count(marker)
+  claim every at, tone in marker.chord.quality.tones {
+    has_note(result, at) == sounds(thread, marker, tone)
+  }
+
+  var notes: Notes = 0
+  for at, tone in marker.chord.quality.tones {
+    invariant notes < 1 << at
+    invariant every done in 0..at {
+      has_note(notes, done) == sounds(thread, marker, marker.chord.quality.tones[done])
+    }
+
+    if sounds(thread, marker, tone) { notes |= 1 << at }
+  }
+
+  notes
+}
+
+// `costs[at][heard]` is the least that the threads from `at` on can cost, if those before them
+// sound the notes `heard`. A cost is their tilt, less a reward for each note in the end that
+// outweighs any tilt.
+fn least_costs(ways: [List<Thread>], marker: Marker) -> List<List<Int>> {
+  proved require every choices in ways { choices.size > 0 }
+  claim are_least_costs(result, ways, marker)
+
+  reward = ways.size * most_tilt + 1
+  var costs = List<List<Int>>.filled(ways.size + 1, [])
+  costs[ways.size] = List.filled_by(set_count(marker), heard => -reward * u8(heard).count_ones())
+  for at in reverse 0..ways.size {
+    invariant costs.size == ways.size + 1 and is_last_row(costs[ways.size], ways.size, marker)
+    invariant every done in at..ways.size {
+      is_row(costs[done], ways[done], marker, costs[done + 1])
+    }
+
+    invariant costs[at].size == set_count(marker)
+
+    costs[at] = row_before(costs[at + 1], ways[at], marker)
+  }
+
+  costs
+}
+
+fn row_before(next: [Int], choices: [Thread], marker: Marker) -> List<Int> {
+  proved require choices.size > 0 and next.size == set_count(marker)
+  claim is_row(result, choices, marker, next)
+
+  var row = List.filled(next.size, 0)
+  for index, way in choices {
+    invariant row.size == next.size
+    invariant index == 0 or is_row(row, choices[..index], marker, next)
+
+    (notes, tilt) = (notes_of(way, marker), way.tilt())
+    spec before = row
+    for heard in 0..row.size {
+      invariant row.size == next.size
+      invariant every it in 0..row.size {
+        row[it]
+          == if it >= heard {
+            before[it]
+          } else if index == 0 {
+            cost(way, marker, u8(it), next)
+          } else {
+            min(before[it], cost(way, marker, u8(it), next))
+          }
+      }
+
+      total = tilt + next[u8(heard) | notes]
+      if index == 0 or total < row[heard] { row[heard] = total }
+    }
+  }
+
+  row
+}
+
+fn cost(way: Thread, marker: Marker, heard: u8, next: [Int]) -> Int {
+  way.tilt() + next[heard | notes_of(way, marker)]
+}
