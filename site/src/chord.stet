@@ -74,8 +74,16 @@ pub fn Chord.tone_of(self, pitch: Pitch) -> Tone? {
 
   if pitch % semitone != 0 { return none }
   above_root = (pitch / semitone - @root.semitones) % 12
-  @quality.tones.first_where(tone => tone.semitones == above_root)
+  tones_by_semitone[Int(@quality)][above_root]
 }
+
+// Weaving asks this of every note for every thread, so it's worked out when the page is built.
+const tones_by_semitone: List<List<Tone?>> = Quality.all.map(
+  quality => List.filled_by(
+    12,
+    above_root => quality.tones.first_where(tone => tone.semitones == above_root),
+  )
+)
 
 pub fn Chord.has(self, pitch: Pitch) -> Bool {
   claim result == any tone in @quality.tones {

@@ -4,14 +4,12 @@
 // has at most five, so the least cost of finishing from each set of notes fits in a small table.
 import ./chord { Marker }
 import ./notes { is_better, is_sounded, note_count, sounds, total_tilt }
-import ./paper { Pitch }
 import ./thread { Thread, most_tilt }
 
 part proofs/search
 
-// Picks one of each thread's ways. Between equally good ones, it picks the `preferred` pitch, or
-// else the first.
-pub fn best_of(ways: [List<Thread>], marker: Marker, preferred: [Pitch?]) -> List<Thread> {
+// Picks one of each thread's ways.
+pub fn best_of(ways: [List<Thread>], marker: Marker) -> List<Thread> {
   proved require every choices in ways { choices.size > 0 }
   claim is_one_of_each(result, ways)
   claim every other: List<Thread> {
@@ -24,10 +22,9 @@ pub fn best_of(ways: [List<Thread>], marker: Marker, preferred: [Pitch?]) -> Lis
     invariant is_one_of_each(picked, ways[..at]) and heard == notes_of_all(picked, marker)
     invariant total_tilt(picked) + costs[at][heard] == costs[0][0]
 
-    way = choices.min_by(
-      it => (cost(it, marker, heard, costs[at + 1]), it.pitch_on(marker) != preferred[at])
-    ) else panic("no way")
-    prove cost(way, marker, heard, costs[at + 1]) == costs[at][heard]
+    way = choices.first_where(it => cost(it, marker, heard, costs[at + 1]) == costs[at][heard])
+      else panic("the least cost is some way's")
+
     heard |= notes_of(way, marker)
     picked.push(way)
   }
@@ -56,17 +53,8 @@ fn notes_of(thread: Thread, marker: Marker) -> Notes {
     has_note(result, at) == sounds(thread, marker, tone)
   }
 
-  var notes: Notes = 0
-  for at, tone in marker.chord.quality.tones {
-    invariant notes < 1 << at
-    invariant every done in 0..at {
-      has_note(notes, done) == sounds(thread, marker, marker.chord.quality.tones[done])
-    }
-
-    if sounds(thread, marker, tone) { notes |= 1 << at }
-  }
-
-  notes
+  tone = marker.chord.tone_of(thread.pitch_on(marker) else return 0)
+  1 << (marker.chord.quality.tones.find_where(it => it == tone) else return 0)
 }
 
 // `costs[at][heard]` is the least that the threads from `at` on can cost, if those before them

@@ -1,6 +1,6 @@
 import ./chord { Chord, Quality }
 import ./slide { Slide }
-import ./paper { Point }
+import ./paper { Pitch, Point }
 import ./thread { Pin }
 
 fn marker_of(quality: Quality) -> Marker {
@@ -8,7 +8,7 @@ fn marker_of(quality: Quality) -> Marker {
 }
 
 // Each thread lies level at its first pitch, and could be pinned to the others at its end.
-fn pitches_picked(quality: Quality, rows: [List<Pitch>], preferred: [Pitch?]) -> List<Int> {
+fn pitches_picked(quality: Quality, rows: [List<Pitch>]) -> List<Int> {
   marker = marker_of(quality)
   ways = rows.map(row => {
     level = Slide.between(Point { time: 0, pitch: row[0] }, Point { time: 10_000, pitch: row[0] })
@@ -16,25 +16,15 @@ fn pitches_picked(quality: Quality, rows: [List<Pitch>], preferred: [Pitch?]) ->
   })
 
   if ways.any(choices => choices.is_empty()) { panic("a thread has no way") }
-  best_of(ways, marker, preferred).map(thread => Int(thread.slide.end.pitch))
+  best_of(ways, marker).map(thread => Int(thread.slide.end.pitch))
 }
 
 test "a further note is worth any tilt" {
-  expect pitches_picked(:fifths, [[6000, 6000, 6700], [6010, 6000, 6700]], [none, none])
-    == [6000, 6700]
+  expect pitches_picked(:fifths, [[6000, 6000, 6700], [6010, 6000, 6700]]) == [6000, 6700]
 }
 
 test "a thread gives up its easiest note if only it can reach another" {
-  expect pitches_picked(:major, [[6000, 6000, 6400], [6300, 6000]], [none, none]) == [6400, 6000]
+  expect pitches_picked(:major, [[6000, 6000, 6400], [6300, 6000]]) == [6400, 6000]
 }
 
-test "a preferred pitch breaks a tie, and does no more" {
-  twins: List<List<Pitch>> = [[6100, 6000, 6700], [6100, 6000, 6700]]
-  expect pitches_picked(:fifths, twins, [6000, 6700]) == [6000, 6700]
-  expect pitches_picked(:fifths, twins, [6700, 6000]) == [6700, 6000]
-  expect pitches_picked(:fifths, twins, [6700, 6700]) == [6700, 6000]
-}
-
-test "with no threads there's nothing to pick" {
-  expect best_of([], marker_of(:major), []).is_empty()
-}
+test "with no threads there's nothing to pick" { expect best_of([], marker_of(:major)).is_empty() }

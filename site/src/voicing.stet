@@ -45,7 +45,14 @@ pub fn voice(tones: [Tone], offers: [Offer]) -> List<Choice?> {
 }
 
 fn easiest_on(reach: Reach, tone: Tone) -> Choice? {
-  reach.filter(choice => choice.tone == tone).min_by(choice => choice.tilt)
+  var best: Choice? = none
+  for choice in reach {
+    if choice.tone == tone and (best is not some(other) or choice.tilt < other.tilt) {
+      best = choice
+    }
+  }
+
+  best
 }
 
 // Of two voicings, the one with the greater merit is better: it has more threads, or else more of

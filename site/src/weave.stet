@@ -5,6 +5,7 @@ import ./score { Score }
 import ./spare { lacks_nothing_to_spare, supply }
 import ./stretch { are_the_fans_threads, stretch, tilting_keeps_the_fans }
 import ./thread { Pin, Thread, has_only_added, most_pins, most_tilt }
+import ./turn { has_gathered, is_voiced_best, take_thorough_turn }
 import ./voicing { Choice, Offer, Reach, easiest, merit, voice }
 
 pub fn weave(score: Score) -> List<Thread> {
@@ -15,6 +16,11 @@ pub fn weave(score: Score) -> List<Thread> {
 
   // No chord lacks a note that a thread could sound by giving up only spare pins.
   claim every marker in score.markers { lacks_nothing_to_spare(result, marker) }
+
+  // Each chord has every thread that its pull could catch, and no other voicing of it is better.
+  claim every marker in score.markers {
+    has_gathered(result, marker) and is_voiced_best(result, marker)
+  }
 
   var threads = stretch(score)
   markers = score.markers_in_order()
@@ -42,6 +48,23 @@ pub fn weave(score: Score) -> List<Thread> {
       }
 
       if supply(edit threads, marker) { is_settled = false }
+    }
+
+    if not is_settled { continue }
+
+    // `voice` is quick, and it breaks ties as saved scores expect, but that its voicings are the
+    // best is only tested. So a search that's proved has the last word.
+    for at, marker in markers {
+      invariant is_woven_from(threads, stretch(score), score.markers)
+      invariant if is_settled {
+        every it in markers { lacks_nothing_to_spare(threads, it) }
+      }
+
+      invariant if is_settled {
+        every it in markers[..at] { has_gathered(threads, it) and is_voiced_best(threads, it) }
+      }
+
+      if take_thorough_turn(edit threads, marker) { is_settled = false }
     }
 
     if is_settled {

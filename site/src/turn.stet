@@ -1,0 +1,107 @@
+// What a chord's turn may do to the threads, and a thorough turn that leaves nothing more to do.
+import ./chord { Marker }
+import ./notes { is_better, is_sounded, note_count, total_tilt }
+import ./paper { Pitch, highest, lowest, semitone }
+import ./search { best_of, is_one_of_each }
+import ./thread { Pin, Thread, most_pins }
+
+part proofs/turn
+
+// Tries every note for every thread. It returns true if that found a better voicing, which it
+// takes.
+pub fn take_thorough_turn(edit threads: List<Thread>, marker: Marker) -> Bool {
+  proved require every thread in threads { has_no_rival(thread, marker) }
+  claim is_revoicing(threads, old threads, marker)
+  claim if result { merit(threads, marker) > merit(old threads, marker) }
+  claim result
+    or (identical(threads, old threads)
+      and has_gathered(threads, marker)
+      and is_voiced_best(threads, marker))
+
+  ways = threads.map(thread => ways_of(thread, marker))
+  prove are_ways_of(ways, threads, marker)
+  best = best_of(ways, marker)
+  if merit(best, marker) <= merit(threads, marker) {
+    proof nothing_is_left_to_do(threads, best, ways, marker)
+    return false
+  }
+
+  threads = best
+  true
+}
+
+// The thread on each note that it can reach. It may also stay as it is, unless it's free and the
+// marker's pull could catch it.
+fn ways_of(thread: Thread, marker: Marker) -> List<Thread> {
+  proved require has_no_rival(thread, marker)
+  claim are_its_ways(result, thread, marker)
+
+  is_pinned = thread.pitch_on(marker) is not none
+  if not thread.drawn.spans(marker.time) or (thread.pins.size == most_pins and not is_pinned) {
+    return [thread]
+  }
+
+  var ways = List<Thread>()
+  for pitch in lowest..=highest by semitone {
+    invariant every way in ways { is_pinning_of(way, thread, marker) }
+    invariant every tried: Pitch {
+      if tried < pitch and thread.pinned(Pin { marker, pitch: tried }) is some(way) {
+        ways.has(way)
+      }
+    }
+
+    if marker.chord.has(pitch) and thread.pinned(Pin { marker, pitch }) is some(way) {
+      ways.push(way)
+    }
+  }
+
+  if is_pinned or ways.all(way => way.tilt() - thread.tilt() > marker.pull.cents) {
+    ways.push(thread)
+  }
+
+  ways
+}
+
+// Every thread that the marker's pull could catch is pinned to it.
+pub spec fn has_gathered(threads: [Thread], marker: Marker) -> Bool {
+  every thread in threads { is_gathered(thread, marker) }
+}
+
+spec fn is_gathered(thread: Thread, marker: Marker) -> Bool {
+  (any pin in thread.pins { pin.marker == marker }) or every pitch: Pitch {
+    if thread.pinned(Pin { marker, pitch }) is some(tilted) {
+      tilted.tilt() - thread.tilt() > marker.pull.cents
+    }
+  }
+}
+
+// However its own threads were moved among its notes, and whichever others were pinned too, the
+// chord would have no more notes, nor as many for less tilt.
+pub spec fn is_voiced_best(threads: [Thread], marker: Marker) -> Bool {
+  every other: List<Thread> {
+    if is_revoicing(other, threads, marker) { not is_better(other, threads, marker) }
+  }
+}
+
+pub spec fn is_revoicing(other: [Thread], threads: [Thread], marker: Marker) -> Bool {
+  other.size == threads.size and every at, thread in threads {
+    other[at] == thread or is_pinning_of(other[at], thread, marker)
+  }
+}
+
+// A turn is taken only if it sounds more notes, or else pins more threads, or else takes less tilt.
+pub fn merit(threads: [Thread], marker: Marker) -> (Int, Int, Int) {
+  (note_count(threads, marker), pin_count(threads), -total_tilt(threads))
+}
+
+pub fn pin_count(threads: [Thread]) -> Int { threads.sum(thread => thread.pins.size) }
+
+// It's the same thread, pinned to some note of this marker.
+spec fn is_pinning_of(tilted: Thread, thread: Thread, marker: Marker) -> Bool {
+  any pitch: Pitch { thread.pinned(Pin { marker, pitch }) == tilted }
+}
+
+// No other marker holds the thread at this marker's moment.
+pub spec fn has_no_rival(thread: Thread, marker: Marker) -> Bool {
+  every pin in thread.pins { pin.marker.time != marker.time or pin.marker == marker }
+}
