@@ -1,7 +1,7 @@
 // A pin is spare when another thread sounds the same note of that chord, in any octave. A chord's
 // missing note comes before any spare pin.
 import ./chord { Marker, Tone }
-import ./notes { is_sounded, sounds }
+import ./notes { is_sounded, note_count, sounds }
 import ./paper { Pitch, highest, lowest, semitone }
 import ./thread { Pin, Thread, has_only_added }
 
@@ -9,12 +9,17 @@ import ./thread { Pin, Thread, has_only_added }
 pub fn supply(edit threads: [Thread], marker: Marker) -> Bool {
   claim has_only_added(threads, old threads, marker)
   claim has_silenced_nothing(threads, old threads)
+  claim if result {
+    note_count(threads, marker) > note_count(old threads, marker)
+  }
+
   claim result or (identical(threads, old threads) and lacks_nothing_to_spare(threads, marker))
 
   var has_supplied = false
   for at, tone in marker.chord.quality.tones {
     invariant has_only_added(threads, old threads, marker)
     invariant has_silenced_nothing(threads, old threads)
+    invariant if has_supplied { has_gained_a_note(threads, old threads, marker) }
     invariant has_supplied or identical(threads, old threads)
     invariant has_supplied or every done in marker.chord.quality.tones[..at] {
       is_sounded(threads, marker, done) or is_out_of_reach(threads, marker, done)
@@ -141,10 +146,16 @@ pub spec fn lacks_nothing_to_spare(threads: [Thread], marker: Marker) -> Bool {
   }
 }
 
-spec fn has_silenced_nothing(after: [Thread], before: [Thread]) -> Bool {
+pub spec fn has_silenced_nothing(after: [Thread], before: [Thread]) -> Bool {
   every marker: Marker {
     every tone: Tone {
       if is_sounded(before, marker, tone) { is_sounded(after, marker, tone) }
     }
+  }
+}
+
+spec fn has_gained_a_note(after: [Thread], before: [Thread], marker: Marker) -> Bool {
+  any tone in marker.chord.quality.tones {
+    is_sounded(after, marker, tone) and not is_sounded(before, marker, tone)
   }
 }

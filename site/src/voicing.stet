@@ -54,10 +54,3 @@ fn easiest_on(reach: Reach, tone: Tone) -> Choice? {
 
   best
 }
-
-// Of two voicings, the one with the greater merit is better: it has more threads, or else more of
-// the chord's tones, or else less tilt.
-pub fn merit(voicing: [Choice]) -> (Int, Int, Int) {
-  tones = Tone.all.count(tone => voicing.any(choice => choice.tone == tone))
-  (voicing.size, tones, -voicing.sum(choice => choice.tilt))
-}

@@ -31,6 +31,12 @@ test "a thread gives up its easiest note if only it can reach another" {
 
 test "with no threads there's nothing to voice" { expect voice(triad, []).is_empty() }
 
+// How many threads a voicing has, how many of the chord's tones, and minus its tilt.
+fn merit(voicing: [Choice]) -> (Int, Int, Int) {
+  tones = Tone.all.count(tone => voicing.any(choice => choice.tone == tone))
+  (voicing.size, tones, -voicing.sum(choice => choice.tilt))
+}
+
 // Tries every voicing, and gives the most tones that can be sounded and the least tilt for those.
 fn best_by_search(offers: [Offer], chosen: [Choice]) -> (Int, Int) {
   offer =

@@ -1,8 +1,10 @@
 import ./chord { Pull, Quality, Root }
 import ./examples { Example }
 import ./fan { Fan }
+import ./notes { note_count }
 import ./paper { Pitch, Time }
 import ./samples { crowded, full_of_ties, fullest, level_fan, progression, score_of }
+import ./thread { Pin }
 
 fn sung_at(threads: [Thread], marker: Marker) -> List<Int> {
   voicing_of(threads, marker).map(choice => Int(choice.pitch))
@@ -114,7 +116,7 @@ test "the fullest score is woven, and each of its chords is complete" {
   threads = weave(score)
   expect threads.size == 384
   for marker in score.markers {
-    expect merit(voicing_of(threads, marker)).1 == marker.chord.quality.tones.size
+    expect note_count(threads, marker) == marker.chord.quality.tones.size
   }
 
   expect_nothing_better(score)

@@ -1,0 +1,57 @@
+// Why each change that the chords make is progress.
+part of settle
+
+pub proof fn revoicing_keeps_the_threads(after: [Thread], before: [Thread], marker: Marker) {
+  require is_revoicing(after, before, marker)
+  claim has_only_added(after, before, marker)
+  claim every at, thread in before {
+    every pin in thread.pins { pin.marker.time == marker.time or after[at].pins.has(pin) }
+  }
+}
+
+proof fn a_turn_is_progress(after: [Thread], before: [Thread], marker: Marker, markers: [Marker]) {
+  require are_at_different_times(markers)
+    and is_woven_from(before, before, markers)
+    and markers.has(marker)
+  require is_revoicing(after, before, marker) and merit(after, marker) > merit(before, marker)
+  claim is_progress(after, before, markers)
+
+  revoicing_keeps_the_threads(after, before, marker)
+  prove every other in markers { note_count(after, other) >= note_count(before, other) } by {
+    if other != marker {
+      prove every tone in other.chord.quality.tones {
+        if is_sounded(before, other, tone) { is_sounded(after, other, tone) }
+      }
+    }
+  }
+
+  notes_add_up(after, before, marker, markers)
+}
+
+proof fn supplying_is_progress(
+  after: [Thread],
+  before: [Thread],
+  marker: Marker,
+  markers: [Marker],
+) {
+  require is_woven_from(before, before, markers) and markers.has(marker)
+  require has_only_added(after, before, marker) and has_silenced_nothing(after, before)
+  require note_count(after, marker) > note_count(before, marker)
+  claim is_progress(after, before, markers)
+
+  prove every other in markers { note_count(after, other) >= note_count(before, other) }
+
+  notes_add_up(after, before, marker, markers)
+}
+
+proof fn notes_add_up(after: [Thread], before: [Thread], marker: Marker, markers: [Marker]) {
+  require every other in markers { note_count(after, other) >= note_count(before, other) }
+  claim missing_notes(after, markers) <= missing_notes(before, markers)
+  claim if markers.has(marker) and note_count(after, marker) > note_count(before, marker) {
+    missing_notes(after, markers) < missing_notes(before, markers)
+  }
+
+  if markers.size > 0 {
+    notes_add_up(after, before, marker, markers[..markers.size - 1])
+  }
+}

@@ -1,0 +1,112 @@
+// A chord's ordinary turn, which takes the voicing that `voice` proposes.
+import ./chord { Marker }
+import ./paper { Pitch, highest, lowest, semitone }
+import ./thread { Pin, Thread, most_pins, most_tilt }
+import ./turn { is_revoicing, merit }
+import ./voicing { Choice, Offer, Reach, easiest, voice }
+
+// Voices a chord that has no threads yet, and leaves the `later` ones their share.
+pub fn take_first_turn(edit threads: List<Thread>, marker: Marker, later: [Marker]) {
+  claim is_revoicing(threads, old threads, marker)
+
+  threads = moved(threads, marker, moves(threads, marker, fair_share(threads, marker, later)))
+}
+
+// Voices the chord again and returns true, unless it's voiced as well already.
+pub fn take_quick_turn(edit threads: List<Thread>, marker: Marker) -> Bool {
+  claim is_revoicing(threads, old threads, marker)
+  claim if result {
+    merit(threads, marker) > merit(old threads, marker)
+  } else {
+    identical(threads, old threads)
+  }
+
+  changes = moves(threads, marker, candidates(threads, marker))
+  if changes.is_empty() { return false }
+  proposed = moved(threads, marker, changes)
+  if merit(proposed, marker) <= merit(threads, marker) { return false }
+  threads = proposed
+  true
+}
+
+// A thread, by its place in the list, and the note that it's to be pinned to.
+data Move { at: Int, pitch: Pitch }
+
+// The notes that `voice` gives to the candidates. It's empty if they're all on those notes already.
+fn moves(threads: [Thread], marker: Marker, candidates: [Candidate]) -> List<Move> {
+  var found = List<Move>()
+  for index, choice in voice(marker.chord.quality.tones, candidates.map(it => it.offer)) {
+    found.push(Move { at: candidates[index].at, pitch: choice?.pitch else continue })
+  }
+
+  if found.all(it => threads[it.at].pitch_on(marker) == it.pitch) { [] } else { found }
+}
+
+fn moved(threads: [Thread], marker: Marker, changes: [Move]) -> List<Thread> {
+  claim is_revoicing(result, threads, marker)
+
+  var after = threads.list()
+  for change in changes {
+    invariant is_revoicing(after, threads, marker)
+
+    pin = Pin { marker, pitch: change.pitch }
+    after[change.at] = threads[change.at].pinned(pin) else panic("the note was in reach")
+  }
+
+  after
+}
+
+// A thread that could be pinned to some marker, by its place in the list.
+data Candidate { at: Int, offer: Offer }
+
+fn candidates(threads: [Thread], marker: Marker) -> List<Candidate> {
+  var found = List<Candidate>()
+  for at, thread in threads {
+    reach = reach_of(thread, marker) else continue
+    is_near = easiest(reach).tilt - thread.tilt() <= marker.pull.cents
+    is_wanted = is_near or thread.pitch_on(marker) is not none
+    found.push(Candidate { at, offer: Offer { reach, tilt: thread.tilt(), is_wanted } })
+  }
+
+  found
+}
+
+fn reach_of(thread: Thread, marker: Marker) -> Reach? {
+  if not thread.drawn.spans(marker.time) { return none }
+  if thread.pins.size == most_pins and thread.pitch_on(marker) is none { return none }
+
+  // No point of a thread moves further than its ends do, so the other notes needn't be tried.
+  drawn_pitch = thread.drawn.pitch_at(F64(marker.time))
+  var choices = List<Choice>()
+  for pitch in lowest..=highest by semitone {
+    if (F64(pitch) - drawn_pitch).abs() > F64(most_tilt + semitone) { continue }
+    tone = marker.chord.tone_of(pitch) else continue
+    tilted = thread.pinned(Pin { marker, pitch }) else continue
+    choices.push(Choice { tone, pitch, tilt: tilted.tilt() })
+  }
+
+  Reach.of(choices)
+}
+
+// A thread has only two pins, so if the first markers took all they could, later ones would get
+// nothing. Of the threads that later markers may need, this one wants only its share, easiest
+// first.
+fn fair_share(threads: [Thread], marker: Marker, later: [Marker]) -> List<Candidate> {
+  var found = candidates(threads, marker), contested = List<Int>(), share = 0.0
+  for index, candidate in found {
+    thread = threads[candidate.at]
+    free_pins = most_pins - thread.pins.size
+    takers = 1 + later.count(other => thread.drawn.spans(other.time))
+    if candidate.offer.is_wanted and takers > free_pins {
+      contested.push(index)
+      share += F64(free_pins) / F64(takers)
+    }
+  }
+
+  contested.sort_by(index => easiest(found[index].offer.reach).tilt)
+  for index in contested[share.round().to_int_clamped(0, contested.size)..] {
+    found[index].offer.is_wanted = false
+  }
+
+  found
+}

@@ -1,0 +1,170 @@
+// Each chord is first voiced without knowing the later ones, so they take turns to do better.
+import ./chord { Marker }
+import ./notes { is_sounded, note_count, sounds, total_tilt }
+import ./quick_turn { take_quick_turn }
+import ./spare { has_silenced_nothing, lacks_nothing_to_spare, supply }
+import ./thread { Thread, has_only_added }
+import ./turn {
+  has_gathered, has_no_rival, is_revoicing, is_voiced_best, merit, pin_count, take_thorough_turn,
+}
+
+part proofs/settle
+
+pub fn settle(edit threads: List<Thread>, markers: [Marker]) {
+  proved require are_at_different_times(markers) and is_woven_from(threads, threads, markers)
+  claim is_woven_from(threads, old threads, markers)
+
+  // No chord ends up with fewer notes.
+  claim every marker in markers {
+    note_count(threads, marker) >= note_count(old threads, marker)
+  }
+
+  claim every marker in markers {
+    lacks_nothing_to_spare(threads, marker)
+      and has_gathered(threads, marker)
+      and is_voiced_best(threads, marker)
+  }
+
+  claim terminates
+
+  loop {
+    invariant follows(threads, old threads, markers)
+    decreases (missing_notes(threads, markers), free_pins(threads), tilt_left(threads))
+
+    take_quick_turns(edit threads, markers)
+
+    // Only now are pins given up, so that none is lost for a note that its chord could get anyway.
+    if supply_notes(edit threads, markers) { continue }
+
+    // The quick turns break ties as saved scores expect, but that their voicings are the best is
+    // only tested. So a search that's proved has the last word.
+    if not take_thorough_turns(edit threads, markers) { return }
+  }
+}
+
+// Goes round the chords until each in a row has had nothing to change.
+fn take_quick_turns(edit threads: List<Thread>, markers: [Marker]) {
+  proved require are_at_different_times(markers) and is_woven_from(threads, threads, markers)
+  claim follows(threads, old threads, markers)
+
+  var at = 0, unchanged = 0
+  while unchanged < markers.size {
+    invariant follows(threads, old threads, markers) and 0 <= at < max(markers.size, 1)
+    decreases (
+      missing_notes(threads, markers),
+      free_pins(threads),
+      tilt_left(threads),
+      markers.size - unchanged,
+    )
+
+    spec before = threads
+    unchanged = if take_quick_turn(edit threads, markers[at]) { 0 } else { unchanged + 1 }
+    proof if unchanged == 0 { a_turn_is_progress(threads, before, markers[at], markers) }
+    at = (at + 1) % markers.size
+  }
+}
+
+// Returns true if any chord was supplied with a note.
+fn supply_notes(edit threads: List<Thread>, markers: [Marker]) -> Bool {
+  proved require is_woven_from(threads, threads, markers)
+  claim if result {
+    is_progress(threads, old threads, markers)
+  } else {
+    identical(threads, old threads)
+      and every marker in markers { lacks_nothing_to_spare(threads, marker) }
+  }
+
+  var has_changed = false
+  for at, marker in markers {
+    invariant if has_changed {
+      is_progress(threads, old threads, markers)
+    } else {
+      identical(threads, old threads)
+        and every it in markers[..at] { lacks_nothing_to_spare(threads, it) }
+    }
+
+    spec before = threads
+    if supply(edit threads, marker) {
+      proof supplying_is_progress(threads, before, marker, markers)
+      has_changed = true
+    }
+  }
+
+  has_changed
+}
+
+// Returns true if any chord's voicing was bettered.
+fn take_thorough_turns(edit threads: List<Thread>, markers: [Marker]) -> Bool {
+  proved require are_at_different_times(markers) and is_woven_from(threads, threads, markers)
+  claim if result {
+    is_progress(threads, old threads, markers)
+  } else {
+    identical(threads, old threads) and every marker in markers {
+      has_gathered(threads, marker) and is_voiced_best(threads, marker)
+    }
+  }
+
+  for at, marker in markers {
+    invariant identical(threads, old threads)
+    invariant every it in markers[..at] {
+      has_gathered(threads, it) and is_voiced_best(threads, it)
+    }
+
+    if take_thorough_turn(edit threads, marker) {
+      proof a_turn_is_progress(threads, old threads, marker, markers)
+      return true
+    }
+  }
+
+  false
+}
+
+// They're the same threads, and are pinned only to these markers.
+pub spec fn is_woven_from(threads: [Thread], loose: [Thread], markers: [Marker]) -> Bool {
+  threads.size == loose.size and every at, thread in threads {
+    thread.silk == loose[at].silk
+      and thread.drawn == loose[at].drawn
+      and every pin in thread.pins { markers.has(pin.marker) }
+  }
+}
+
+pub spec fn are_at_different_times(markers: [Marker]) -> Bool {
+  every a in markers {
+    every b in markers { a == b or a.time != b.time }
+  }
+}
+
+// No chord has fewer notes than it had, and there's no more left to do.
+spec fn follows(after: [Thread], before: [Thread], markers: [Marker]) -> Bool {
+  is_woven_from(after, before, markers)
+    and (every marker in markers { note_count(after, marker) >= note_count(before, marker) })
+    and left_to_do(after, markers) <= left_to_do(before, markers)
+}
+
+spec fn is_progress(after: [Thread], before: [Thread], markers: [Marker]) -> Bool {
+  follows(after, before, markers) and left_to_do(after, markers) < left_to_do(before, markers)
+}
+
+// Every change adds a note, or else a pin, or else lessens the tilt. None of those can go on
+// forever.
+spec fn left_to_do(threads: [Thread], markers: [Marker]) -> (Int, Int, Int) {
+  (missing_notes(threads, markers), free_pins(threads), tilt_left(threads))
+}
+
+spec fn missing_notes(threads: [Thread], markers: [Marker]) -> Int {
+  claim result >= 0
+
+  markers.sum(marker => marker.chord.quality.tones.size - note_count(threads, marker))
+}
+
+spec fn free_pins(threads: [Thread]) -> Int {
+  claim result >= 0
+
+  2 * threads.size - threads.sum(thread => thread.pins.size)
+}
+
+spec fn tilt_left(threads: [Thread]) -> Int {
+  claim result >= 0
+
+  threads.sum(thread => thread.tilt())
+}
