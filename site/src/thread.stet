@@ -78,9 +78,14 @@ pub fn Thread.pinned(self, pin: Pin) -> Thread? {
   // It's refused only for those reasons.
   claim if pin.marker.chord.has(pin.pitch) and @has_room_for(pin) { result is not none }
 
-  others = @pins.filter(other => other.marker.time != pin.marker.time)
-  if others.size == most_pins { return none }
-  @repinned(pin, others.first())
+  var kept: Pin? = none
+  for other in @pins {
+    if other.marker.time == pin.marker.time { continue }
+    if kept is not none { return none }
+    kept = other
+  }
+
+  @repinned(pin, kept)
 }
 
 // Returns this thread with a new pin, and with none of its own but `kept`. It's none if the pitch
