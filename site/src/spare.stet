@@ -27,17 +27,10 @@ pub fn supply(edit threads: [Thread], marker: Marker) -> Bool {
 
     if is_sounded(threads, marker, tone) { continue }
     supplier = easiest_supplier(threads, marker, tone) else continue
-    spec before = threads
+    spec (before, chosen) = (threads, supplier)
     threads[supplier.at] = supplier.thread
+    proof supplying_silences_nothing(threads, before, chosen, marker, tone)
 
-    // Whatever note the supplier gave up, another thread still sounds it.
-    prove every thread in before {
-      every pin in thread.pins {
-        is_sounded(threads, pin.marker, pin.marker.chord.tone_of(pin.pitch))
-      }
-    }
-
-    prove has_silenced_nothing(threads, before)
     has_supplied = true
   }
 
@@ -52,12 +45,18 @@ data Supplier { at: Int, thread: Thread, added_tilt: Int }
 fn easiest_supplier(threads: [Thread], marker: Marker, tone: Tone) -> Supplier? {
   claim if result is some(it) { supplies(threads, it, marker, tone) }
   claim if result is none { is_out_of_reach(threads, marker, tone) }
+  claim every pitch: Pitch {
+    if marker.chord.tone_of(pitch) == tone {
+      none_is_easier(threads, Pin { marker, pitch }, result)
+    }
+  }
 
   var best: Supplier? = none
   for pitch in lowest..=highest by semitone {
+    invariant if best is some(it) { supplies(threads, it, marker, tone) }
     invariant every tried: Pitch {
-      if best is none and tried < pitch and marker.chord.tone_of(tried) == tone {
-        none_can_take(threads, Pin { marker, pitch: tried })
+      if tried < pitch and marker.chord.tone_of(tried) == tone {
+        none_is_easier(threads, Pin { marker, pitch: tried }, best)
       }
     }
 
@@ -73,20 +72,34 @@ fn easiest_to_take(threads: [Thread], pin: Pin) -> Supplier? {
   spec tone = pin.marker.chord.tone_of(pin.pitch)
   claim if result is some(it) { supplies(threads, it, pin.marker, tone) }
   claim if result is none { none_can_take(threads, pin) }
+  claim none_is_easier(threads, pin, result)
 
   var best: Supplier? = none
   for at, thread in threads {
     invariant if best is some(it) { supplies(threads, it, pin.marker, tone) }
-    invariant if best is none {
-      every tried in 0..at { cannot_take(threads, tried, pin) }
-    }
+    invariant every tried in 0..at { is_no_easier(threads, tried, pin, best) }
 
-    for kept in [thread.pins.get(0), thread.pins.get(1), none] {
+    choices = [thread.pins.get(0), thread.pins.get(1), none]
+    for index, kept in choices {
+      invariant if best is some(it) { supplies(threads, it, pin.marker, tone) }
+      invariant every tried in 0..at { is_no_easier(threads, tried, pin, best) }
+      invariant every tried in 0..index {
+        is_no_easier_keeping(threads, at, pin, choices[tried], best)
+      }
+
       moved = thread.repinned(pin, kept) else continue
       added_tilt = moved.tilt() - thread.tilt()
       if is_easier(added_tilt, best) and can_spare(threads, at, kept) {
         best = Supplier { at, thread: moved, added_tilt }
       }
+    }
+
+    // A thread can't keep a pin that it doesn't have.
+    prove every kept: Pin? {
+      kept == choices[0]
+        or kept == choices[1]
+        or kept == choices[2]
+        or thread.repinned(pin, kept) is none
     }
   }
 
@@ -103,6 +116,19 @@ fn can_spare(threads: [Thread], at: Int, kept: Pin?) -> Bool {
 }
 
 fn is_spare(threads: [Thread], at: Int, pin: Pin) -> Bool {
+  claim result == any other, thread in threads {
+    other != at and sounds(thread, pin.marker, pin.marker.chord.tone_of(pin.pitch))
+  }
+
+  // That is, another thread is pinned to the same marker, a whole number of octaves away.
+  claim if pin.marker.chord.has(pin.pitch) {
+    result == any other, thread in threads {
+      other != at and any it in thread.pins {
+        it.marker == pin.marker and (it.pitch - pin.pitch) % 1200 == 0
+      }
+    }
+  }
+
   tone = pin.marker.chord.tone_of(pin.pitch)
   for other, thread in threads {
     if other != at and sounds(thread, pin.marker, tone) { return true }
@@ -116,6 +142,7 @@ spec fn supplies(threads: [Thread], it: Supplier, marker: Marker, tone: Tone?) -
   0 <= it.at < threads.size
     and it.thread.silk == threads[it.at].silk
     and it.thread.drawn == threads[it.at].drawn
+    and it.added_tilt == it.thread.tilt() - threads[it.at].tilt()
     and sounds(it.thread, marker, tone)
     and (every pin in it.thread.pins { pin.marker == marker or threads[it.at].pins.has(pin) })
     and (every pin in threads[it.at].pins {
@@ -132,6 +159,27 @@ spec fn cannot_take(threads: [Thread], at: Int, pin: Pin) -> Bool {
 
 spec fn none_can_take(threads: [Thread], pin: Pin) -> Bool {
   every at in 0..threads.size { cannot_take(threads, at, pin) }
+}
+
+// No thread could take this pin, by giving up only spare ones, for less added tilt than `best`.
+spec fn none_is_easier(threads: [Thread], pin: Pin, best: Supplier?) -> Bool {
+  every at in 0..threads.size { is_no_easier(threads, at, pin, best) }
+}
+
+spec fn is_no_easier(threads: [Thread], at: Int, pin: Pin, best: Supplier?) -> Bool {
+  every kept: Pin? { is_no_easier_keeping(threads, at, pin, kept, best) }
+}
+
+spec fn is_no_easier_keeping(
+  threads: [Thread],
+  at: Int,
+  pin: Pin,
+  kept: Pin?,
+  best: Supplier?,
+) -> Bool {
+  moved = threads[at].repinned(pin, kept) else return true
+  not can_spare(threads, at, kept)
+    or (best is some(it) and it.added_tilt <= moved.tilt() - threads[at].tilt())
 }
 
 spec fn is_out_of_reach(threads: [Thread], marker: Marker, tone: Tone) -> Bool {
@@ -157,5 +205,29 @@ pub spec fn has_silenced_nothing(after: [Thread], before: [Thread]) -> Bool {
 spec fn has_gained_a_note(after: [Thread], before: [Thread], marker: Marker) -> Bool {
   any tone in marker.chord.quality.tones {
     is_sounded(after, marker, tone) and not is_sounded(before, marker, tone)
+  }
+}
+
+// Whatever note the supplier gave up, another thread still sounds it.
+proof fn supplying_silences_nothing(
+  after: [Thread],
+  before: [Thread],
+  supplier: Supplier,
+  marker: Marker,
+  tone: Tone,
+) {
+  require supplies(before, supplier, marker, tone)
+    and after == before.with_item_at(supplier.at, supplier.thread)
+  claim has_silenced_nothing(after, before)
+
+  prove every at, thread in before { at == supplier.at or after[at] == thread }
+  prove every pin in before[supplier.at].pins {
+    is_sounded(after, pin.marker, pin.marker.chord.tone_of(pin.pitch))
+  }
+
+  prove every thread in before {
+    every pin in thread.pins {
+      is_sounded(after, pin.marker, pin.marker.chord.tone_of(pin.pitch))
+    }
   }
 }

@@ -75,6 +75,11 @@ pub fn Thread.pinned(self, pin: Pin) -> Thread? {
     every it in @pins { it.marker.time == pin.marker.time or thread.pins.has(it) }
   }
 
+  claim if result is some(thread) {
+    thread.pins.size
+      == @pins.size + if @pins.any(it => it.marker.time == pin.marker.time) { 0 } else { 1 }
+  }
+
   // It's refused only for those reasons.
   claim if pin.marker.chord.has(pin.pitch) and @has_room_for(pin) { result is not none }
 
