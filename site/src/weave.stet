@@ -1,12 +1,13 @@
 // Works out a score's threads: it stretches the fans, and then pins them to the chords.
 import ./chord { Marker }
+import ./notes { is_sounded }
 import ./paper { Pitch }
 import ./quick_turn { take_first_turn }
 import ./score { Score }
 import ./settle { are_at_different_times, is_woven_from, revoicing_keeps_the_threads, settle }
 import ./spare { lacks_nothing_to_spare }
 import ./stretch { are_the_fans_threads, stretch, tilting_keeps_the_fans }
-import ./thread { Thread }
+import ./thread { Pin, Thread }
 import ./turn { has_gathered, is_voiced_best }
 import ./voicing { Choice }
 
@@ -23,6 +24,9 @@ pub fn weave(score: Score) -> List<Thread> {
     has_gathered(result, marker) and is_voiced_best(result, marker)
   }
 
+  // No chord is left silent or thin beside a thread that could join it.
+  claim every marker in score.markers { overlooks_nothing(result, marker) }
+
   // The page waits for this at every edit.
   claim terminates
 
@@ -37,8 +41,45 @@ pub fn weave(score: Score) -> List<Thread> {
   }
 
   settle(edit threads, markers)
+  prove every marker in markers { overlooks_nothing(threads, marker) } by {
+    nothing_is_overlooked(threads, marker)
+  }
+
   proof tilting_keeps_the_fans(threads, stretch(score), score.fans)
   threads
+}
+
+// If a thread that the chord doesn't have is within reach of one of its notes, then some other
+// thread sounds that note, and the chord's pull is less than Full.
+spec fn overlooks_nothing(threads: [Thread], marker: Marker) -> Bool {
+  every thread in threads {
+    every pitch: Pitch {
+      if could_join(thread, Pin { marker, pitch }) {
+        is_sounded(threads, marker, marker.chord.tone_of(pitch)) and marker.pull != :full
+      }
+    }
+  }
+}
+
+spec fn could_join(thread: Thread, pin: Pin) -> Bool {
+  pin.marker.chord.has(pin.pitch)
+    and thread.has_room_for(pin)
+    and every it in thread.pins { it.marker.time != pin.marker.time }
+}
+
+proof fn nothing_is_overlooked(threads: [Thread], marker: Marker) {
+  require lacks_nothing_to_spare(threads, marker) and has_gathered(threads, marker)
+  claim overlooks_nothing(threads, marker)
+
+  prove every thread in threads {
+    every pitch: Pitch {
+      if could_join(thread, Pin { marker, pitch }) {
+        thread.pinned(Pin { marker, pitch }) is not none
+          and thread.pins.size <= 1
+          and thread.repinned(Pin { marker, pitch }, thread.pins.first()) is not none
+      }
+    }
+  }
 }
 
 // The note that each of a marker's threads is pinned to.
