@@ -1,6 +1,6 @@
 // Where the playhead is, and what it's doing. The page and the synthesizer each move their own
 // copy.
-import ./paper { last_tick }
+import ./paper { Time, last_tick }
 
 // While the playhead is held, the moment under it goes on sounding.
 pub type Motion = stopped | playing | held
@@ -23,6 +23,13 @@ pub fn Transport.advance(edit self, ticks: F64) {
     @position = 0.0
     @motion = :stopped
   }
+}
+
+// Whether advancing by `ticks` takes a playing playhead past a moment. It never rests on the last
+// tick, so reaching that counts as passing it.
+pub fn Transport.will_pass(self, time: Time, ticks: F64) -> Bool {
+  (moment, to, end) = (F64(time), @position + ticks, F64(last_tick))
+  (@position <= moment and (moment < to or to >= end)) or (@loops and moment < to - end)
 }
 
 pub fn Transport.jump(edit self, position: F64, motion: Motion) {
@@ -60,4 +67,25 @@ test "a follower ignores a small drift, but not a large one or a jump" {
     follower.follow(leader, 300.0)
     expect follower.position == expected
   }
+}
+
+test "each moment is passed once on the way through, and once more each time round" {
+  (time, ticks) = (each(0, 1, 500, 15_000, 29_999, 30_000), each(500.0, 7.0, 8.0 / 3.0))
+  var once = Transport { motion: :playing }, passes = 0
+  while once.motion == :playing {
+    passes += Int(once.will_pass(time, ticks))
+    once.advance(ticks)
+  }
+
+  expect passes == 1
+
+  // This goes round twice, from a quarter of the way along.
+  var looping = Transport { motion: :playing, position: 7500.0, loops: true }
+  passes = 0
+  for _ in 0..(60_000.0 / ticks).round().to_int_clamped() {
+    passes += Int(looping.will_pass(time, ticks))
+    looping.advance(ticks)
+  }
+
+  expect passes == 2
 }

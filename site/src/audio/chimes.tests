@@ -2,6 +2,7 @@ import ../samples { level_fan, score_of }
 import ../score { Score }
 import ../transport { Transport }
 import ./listening { excerpt, listen, loudness, strength_of, synth_for }
+import ./synth { Synth }
 
 // What's heard of a score with its threads silenced.
 fn chimes_of(score: Score, seconds: F64) -> List<F64> {
@@ -46,4 +47,15 @@ test "a chord at the very start rings each time round a loop" {
   synth.follow(Transport { motion: :playing, position: 29_700.0, loops: true, jumps: 2 })
   heard = listen(edit synth, 0.8)
   expect loudness(excerpt(heard, 0.0, 0.29)) == 0.0 and loudness(excerpt(heard, 0.4, 0.8)) > 0.03
+}
+
+test "a chord at the very end rings, even if a block of sound ends exactly there" {
+  score = score_of([level_fan(29_000, 30_000, 6000, 6700, 2)], [(30_000, :c, :fifths)])
+
+  // At this rate a block lasts exactly four ticks.
+  var synth = Synth(32_000.0)
+  synth.music.strikes = synth_for(score, :stopped).music.strikes
+  (position, loops) = (each(29_900.0, 29_901.0), each(false, true))
+  synth.follow(Transport { motion: :playing, position, loops, jumps: 1 })
+  expect loudness(listen(edit synth, 0.5)) > 0.03
 }

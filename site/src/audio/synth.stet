@@ -1,7 +1,7 @@
 // The orchestra. It's plain code with no ports, so the same sound goes to the audio thread, to a
 // file and to the tests.
 import random
-import ../paper { hertz, last_tick }
+import ../paper { hertz }
 import ../transport { Transport }
 import ./chimes { Chimes }
 import ./hall { Hall }
@@ -110,12 +110,8 @@ spec fn is_followed(part: Part, voices: [Voice], position: F64, sample_rate: F64
 
 // Strikes all that the playhead will pass in the next few ticks, which may take it round a loop.
 fn Synth.strike_ahead(edit self, ticks: F64) {
-  (from, to) = (@transport.position, @transport.position + ticks)
   for strike in @music.strikes {
-    time = F64(strike.time)
-    if from <= time < to or (@transport.loops and time < to - F64(last_tick)) {
-      @chimes.strike(strike)
-    }
+    if @transport.will_pass(strike.time, ticks) { @chimes.strike(strike) }
   }
 }
 
