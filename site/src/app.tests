@@ -1,6 +1,10 @@
+import json
 import test_tabs { css, open_blank_tab, open_tab, role }
-import ./reading { lines, open_with, threads }
+import ./crossings { bells }
+import ./reading { Drawn, lines, open_with, threads }
+import ./samples { crowded }
 import ./score { Score }
+import ./weave { weave }
 
 with test_tabs
 
@@ -81,6 +85,23 @@ test "every pin in the picture is on a note of its chord, with a drawn thread th
       })
     }
   }
+}
+
+test "the picture has each woven thread once, and a dot for each bell" {
+  score = crowded(each(1, 2, 3))
+  woven = weave(score)
+  tab = open_tab("/")
+  tab.store(:local, "score", json.encode(score))
+  tab.reload()
+
+  expected: List<Drawn> = woven.map(
+    it => (it.slide.start.time, it.slide.start.pitch, it.slide.end.time, it.slide.end.pitch)
+  )
+  expect woven.any(thread => thread.slide != thread.drawn) and not bells(score, woven).is_empty()
+  expect tab.count(css(".thread")) == woven.size
+  expect score.fans.flat_map(fan => threads(tab, silk: fan.silk.name)) == expected
+  expect tab.attribute(css(".bells"), "d")
+    == bells(score, woven).map(it => "M{it.time} -{it.pitch}h0").join("")
 }
 
 test "the octaves are named beside their lines" {

@@ -15,6 +15,12 @@ pub var volume = 80
 
 pub live music = arrange(studio.score, studio.threads, studio.bells)
 
+// `arrange` is proved, so these only check that it's given what the page shows, even during a drag.
+tested claim @music.parts.map(part => part.slide) == studio.threads.map(thread => thread.slide)
+
+tested claim @music.strikes.filter(it => it.kind == :bell).map(it => (it.time, it.pitch))
+  == studio.bells.map(it => (it.time, it.pitch))
+
 pub fn set_volume(percent: Int) { @volume = percent }
 
 pub action wake() {
