@@ -18,8 +18,7 @@ pub fn note_count(threads: [Thread], marker: Marker) -> Int {
 pub fn total_tilt(threads: [Thread]) -> Int { threads.sum(thread => thread.tilt()) }
 
 // It sounds more of the chord's notes, or as many with less tilt.
-pub spec fn is_better(threads: [Thread], than: [Thread], marker: Marker) -> Bool {
-  note_count(threads, marker) > note_count(than, marker)
-    or (note_count(threads, marker) == note_count(than, marker)
-      and total_tilt(threads) < total_tilt(than))
+pub fn is_better(threads: [Thread], than: [Thread], marker: Marker) -> Bool {
+  (notes, other_notes) = (note_count(threads, marker), note_count(than, marker))
+  notes > other_notes or (notes == other_notes and total_tilt(threads) < total_tilt(than))
 }

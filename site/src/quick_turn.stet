@@ -1,8 +1,9 @@
 // A chord's ordinary turn, which takes the voicing that `voice` proposes.
 import ./chord { Marker }
+import ./notes { note_count, total_tilt }
 import ./paper { Pitch, highest, lowest, semitone }
 import ./thread { Pin, Thread, most_pins, most_tilt }
-import ./turn { is_revoicing, merit }
+import ./turn { is_a_gain, is_revoicing }
 import ./voicing { Choice, Offer, Reach, easiest, voice }
 
 // Voices a chord that has no threads yet, and leaves the `later` ones their share.
@@ -16,7 +17,7 @@ pub fn take_first_turn(edit threads: List<Thread>, marker: Marker, later: [Marke
 pub fn take_quick_turn(edit threads: List<Thread>, marker: Marker) -> Bool {
   claim is_revoicing(threads, old threads, marker)
   claim if result {
-    merit(threads, marker) > merit(old threads, marker)
+    is_a_gain(threads, old threads, marker)
   } else {
     identical(threads, old threads)
   }
@@ -27,6 +28,10 @@ pub fn take_quick_turn(edit threads: List<Thread>, marker: Marker) -> Bool {
   if merit(proposed, marker) <= merit(threads, marker) { return false }
   threads = proposed
   true
+}
+
+fn merit(threads: [Thread], marker: Marker) -> (Int, Int, Int) {
+  (note_count(threads, marker), threads.sum(thread => thread.pins.size), -total_tilt(threads))
 }
 
 // A thread, by its place in the list, and the note that it's to be pinned to.

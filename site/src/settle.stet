@@ -1,12 +1,10 @@
 // Each chord is first voiced without knowing the later ones, so they take turns to do better.
 import ./chord { Marker }
-import ./notes { is_sounded, note_count, sounds, total_tilt }
+import ./notes { is_sounded, note_count }
 import ./quick_turn { take_quick_turn }
 import ./spare { has_silenced_nothing, lacks_nothing_to_spare, supply }
 import ./thread { Thread, has_only_added }
-import ./turn {
-  has_gathered, has_no_rival, is_revoicing, is_voiced_best, merit, pin_count, take_thorough_turn,
-}
+import ./turn { has_gathered, is_a_gain, is_revoicing, is_voiced_best, take_thorough_turn }
 
 part proofs/settle
 

@@ -7,12 +7,12 @@ import ./thread { Pin, Thread, most_pins }
 
 part proofs/turn
 
-// Tries every note for every thread. It returns true if that found a better voicing, which it
-// takes.
+// Tries every note for every thread. If a thread is still to be gathered, or there is a better
+// voicing, it takes the best one and returns true.
 pub fn take_thorough_turn(edit threads: List<Thread>, marker: Marker) -> Bool {
   proved require every thread in threads { has_no_rival(thread, marker) }
   claim is_revoicing(threads, old threads, marker)
-  claim if result { merit(threads, marker) > merit(old threads, marker) }
+  claim if result { is_a_gain(threads, old threads, marker) }
   claim result
     or (identical(threads, old threads)
       and has_gathered(threads, marker)
@@ -21,11 +21,15 @@ pub fn take_thorough_turn(edit threads: List<Thread>, marker: Marker) -> Bool {
   ways = threads.map(thread => ways_of(thread, marker))
   prove are_ways_of(ways, threads, marker)
   best = best_of(ways, marker)
-  if merit(best, marker) <= merit(threads, marker) {
+
+  // A voicing that's only as good is no reason to change someone's music.
+  may_stay = ways.map(choices => choices[choices.size - 1]) == threads
+  if may_stay and not is_better(best, threads, marker) {
     proof nothing_is_left_to_do(threads, best, ways, marker)
     return false
   }
 
+  proof the_best_is_a_gain(threads, best, ways, marker)
   threads = best
   true
 }
@@ -90,11 +94,12 @@ pub spec fn is_revoicing(other: [Thread], threads: [Thread], marker: Marker) -> 
 }
 
 // A turn is taken only if it sounds more notes, or else pins more threads, or else takes less tilt.
-pub fn merit(threads: [Thread], marker: Marker) -> (Int, Int, Int) {
-  (note_count(threads, marker), pin_count(threads), -total_tilt(threads))
+pub spec fn is_a_gain(after: [Thread], before: [Thread], marker: Marker) -> Bool {
+  (note_count(after, marker), pin_count(after), -total_tilt(after))
+    > (note_count(before, marker), pin_count(before), -total_tilt(before))
 }
 
-pub fn pin_count(threads: [Thread]) -> Int { threads.sum(thread => thread.pins.size) }
+spec fn pin_count(threads: [Thread]) -> Int { threads.sum(thread => thread.pins.size) }
 
 // It's the same thread, pinned to some note of this marker.
 spec fn is_pinning_of(tilted: Thread, thread: Thread, marker: Marker) -> Bool {

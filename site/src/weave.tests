@@ -175,3 +175,9 @@ test "crowded scores keep their threads too, and ties are broken as they've alwa
   expect List.filled_by(100, seed => fingerprint(crowded(u32(seed)))).sum() == 48_984_315_290
   expect List.filled_by(100, seed => fingerprint(full_of_ties(u32(seed)))).sum() == 51_142_602_324
 }
+
+// In each of these, a chord could take one more thread for exactly the same notes and tilt.
+test "a voicing isn't changed for one that's only as good" {
+  expect [crowded(2331), full_of_ties(1069), full_of_ties(2348)].map(score => fingerprint(score))
+    == [619_618_171, 487_349_406, 277_380_945]
+}

@@ -13,7 +13,7 @@ proof fn a_turn_is_progress(after: [Thread], before: [Thread], marker: Marker, m
   require are_at_different_times(markers)
     and is_woven_from(before, before, markers)
     and markers.has(marker)
-  require is_revoicing(after, before, marker) and merit(after, marker) > merit(before, marker)
+  require is_revoicing(after, before, marker) and is_a_gain(after, before, marker)
   claim is_progress(after, before, markers)
 
   revoicing_keeps_the_threads(after, before, marker)

@@ -1,4 +1,4 @@
-// Why a chord that can't improve its merit has gathered its threads and is voiced best.
+// Why a thorough turn either gains something, or finds that nothing is left to do.
 part of turn
 
 spec fn are_ways_of(ways: [List<Thread>], threads: [Thread], marker: Marker) -> Bool {
@@ -20,40 +20,59 @@ spec fn are_its_ways(ways: [Thread], thread: Thread, marker: Marker) -> Bool {
     }
 }
 
+spec fn is_best_of(best: [Thread], ways: [List<Thread>], marker: Marker) -> Bool {
+  is_one_of_each(best, ways) and every other: List<Thread> {
+    if is_one_of_each(other, ways) { not is_better(other, best, marker) }
+  }
+}
+
+// This voicing leaves each thread where it is, unless it's still to be gathered.
+spec fn staying(ways: [List<Thread>]) -> List<Thread> {
+  require every choices in ways { choices.size > 0 }
+
+  ways.map(choices => choices[choices.size - 1])
+}
+
 proof fn nothing_is_left_to_do(
   threads: [Thread],
   best: [Thread],
   ways: [List<Thread>],
   marker: Marker,
 ) {
-  require are_ways_of(ways, threads, marker) and is_one_of_each(best, ways)
-  require every other: List<Thread> {
-    if is_one_of_each(other, ways) { not is_better(other, best, marker) }
-  }
-
-  require merit(best, marker) <= merit(threads, marker)
+  require are_ways_of(ways, threads, marker) and is_best_of(best, ways, marker)
+  require staying(ways) == threads and not is_better(best, threads, marker)
   claim has_gathered(threads, marker) and is_voiced_best(threads, marker)
 
-  // One of the voicings that were searched leaves each of the chord's own threads where it is.
-  staying = ways.map(choices => choices[choices.size - 1])
-  prove is_one_of_each(staying, ways)
-  prove every tone in marker.chord.quality.tones {
-    if is_sounded(threads, marker, tone) { is_sounded(staying, marker, tone) }
-  }
-
-  prove note_count(threads, marker) <= note_count(staying, marker)
-  prove not is_better(staying, best, marker)
-
-  // So the best has as many notes. Then it has no new pin, and so no thread was still wanted.
-  prove note_count(best, marker) == note_count(threads, marker)
-  pins_add_up(best, threads)
-  prove has_gathered(threads, marker)
+  // Any other voicing is among those that were searched.
   prove every other: List<Thread> {
     if is_revoicing(other, threads, marker) { is_one_of_each(other, ways) }
   }
 }
 
-pub proof fn pins_add_up(after: [Thread], before: [Thread]) {
+proof fn the_best_is_a_gain(
+  threads: [Thread],
+  best: [Thread],
+  ways: [List<Thread>],
+  marker: Marker,
+) {
+  require are_ways_of(ways, threads, marker) and is_best_of(best, ways, marker)
+  require staying(ways) != threads or is_better(best, threads, marker)
+  claim is_a_gain(best, threads, marker)
+
+  // One of the voicings that were searched keeps all of the chord's notes, so the best has as many.
+  kept = ways.map(choices => choices[choices.size - 1])
+  prove is_one_of_each(kept, ways)
+  prove every tone in marker.chord.quality.tones {
+    if is_sounded(threads, marker, tone) { is_sounded(kept, marker, tone) }
+  }
+
+  prove note_count(threads, marker) <= note_count(kept, marker) <= note_count(best, marker)
+
+  // No thread loses a pin, and one that was still to be gathered gains one.
+  pins_add_up(best, threads)
+}
+
+proof fn pins_add_up(after: [Thread], before: [Thread]) {
   require after.size == before.size
     and every at, thread in before { after[at].pins.size >= thread.pins.size }
   claim pin_count(after) >= pin_count(before)
