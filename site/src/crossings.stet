@@ -98,12 +98,13 @@ pub fn bells(score: Score, threads: [Thread]) -> List<Point> {
     }
 
     for before, other in threads[..at] {
-      invariant holds_crossings(chosen, threads) and chosen.size == spells
-      invariant every i in 0..at {
-        every j in 0..i { is_heard(chosen, threads[i], threads[j]) }
-      }
-
-      invariant every j in 0..before { is_heard(chosen, thread, threads[j]) }
+      // A bell is only ever replaced by another crossing in the same spell.
+      invariant holds_crossings(chosen, threads)
+        and chosen.size == spells
+        and (every i in 0..at {
+          every j in 0..i { is_heard(chosen, threads[i], threads[j]) }
+        })
+        and every j in 0..before { is_heard(chosen, thread, threads[j]) }
 
       point = crossing(thread.slide, other.slide) else continue
       spell = spell_of(point, spells)

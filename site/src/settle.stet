@@ -47,6 +47,7 @@ fn take_quick_turns(edit threads: List<Thread>, markers: [Marker]) {
 
   var at = 0, unchanged = 0
   while unchanged < markers.size {
+    // Each turn either makes progress, or is one more that changed nothing.
     invariant follows(threads, old threads, markers) and 0 <= at < max(markers.size, 1)
     decreases (
       missing_notes(threads, markers),

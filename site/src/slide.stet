@@ -61,6 +61,7 @@ pub proof fn runs_from_end_to_end(slide: Slide) {
   claim (slide.pitch_at(F64(slide.end.time)) - F64(slide.end.pitch)).abs() <= 1e-4
   claim slide.slope().abs() <= 6001.0
 
+  // Dividing by the duration and multiplying again loses almost nothing.
   prove (slide.slope() * F64(slide.duration()) - F64(slide.end.pitch - slide.start.pitch)).abs()
     <= 1e-6
 }

@@ -61,6 +61,7 @@ proof fn steady_gap_is_zero(
   require (now - after - rate * (time - to)).abs() <= 3e-6
   claim now.abs() <= 0.4
 
+  // The gap now is an average of the gaps at the two ends, but for these two small errors.
   early = (now - before - rate * (time - from)) * (to - time)
   late = (now - after - rate * (time - to)) * (time - from)
   prove early.abs() <= 0.1 and late.abs() <= 0.1
@@ -78,7 +79,7 @@ proof fn rounding_stays_on_both(a: Slide, b: Slide, time: F64, point: Point) {
   stays_on_the_paper(b, time)
   one_step_further(F64(point.pitch), a.pitch_at(time), b.pitch_at(time))
   rounding_stays_on(a, time, point)
-  rounding_stays_on(b, time, point)
+  rounding_stays_on(b, time, point)  // The point was rounded from a's pitch, and b's is as near.
 }
 
 proof fn one_step_further(x: F64, y: F64, z: F64) {
