@@ -93,9 +93,6 @@ pub fn bells(score: Score, threads: [Thread]) -> List<Point> {
   var chosen = List<Point?>.filled(spells, none)
   for at, thread in threads {
     invariant holds_crossings(chosen, threads) and chosen.size == spells
-    invariant every i in 0..at {
-      every j in 0..i { is_heard(chosen, threads[i], threads[j]) }
-    }
 
     for before, other in threads[..at] {
       // A bell is only ever replaced by another crossing in the same spell.

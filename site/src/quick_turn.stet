@@ -52,8 +52,6 @@ fn moved(threads: [Thread], marker: Marker, changes: [Move]) -> List<Thread> {
 
   var after = threads.list()
   for change in changes {
-    invariant is_revoicing(after, threads, marker)
-
     pin = Pin { marker, pitch: change.pitch }
     after[change.at] = threads[change.at].pinned(pin) else panic("the note was in reach")
   }

@@ -68,12 +68,9 @@ fn least_costs(ways: [List<Thread>], marker: Marker) -> List<List<Int>> {
   var costs = List<List<Int>>.filled(ways.size + 1, [])
   costs[ways.size] = List.filled_by(set_count(marker), heard => -reward * u8(heard).count_ones())
   for at in reverse 0..ways.size {
-    invariant costs.size == ways.size + 1 and is_last_row(costs[ways.size], ways.size, marker)
     invariant every done in at..ways.size {
       is_row(costs[done], ways[done], marker, costs[done + 1])
     }
-
-    invariant costs[at].size == set_count(marker)
 
     costs[at] = row_before(costs[at + 1], ways[at], marker)
   }
@@ -87,13 +84,11 @@ fn row_before(next: [Int], choices: [Thread], marker: Marker) -> List<Int> {
 
   var row = List.filled(next.size, 0)
   for index, way in choices {
-    invariant row.size == next.size
     invariant index == 0 or is_row(row, choices[..index], marker, next)
 
     (notes, tilt) = (notes_of(way, marker), way.tilt())
     spec before = row
     for heard in 0..row.size {
-      invariant row.size == next.size
       invariant every it in 0..row.size {
         row[it]
           == if it >= heard {

@@ -78,17 +78,7 @@ pub proof fn stays_on_the_paper(slide: Slide, time: F64) {
   require slide.is_sounding(time)
   claim F64(lowest) - 0.1 <= slide.pitch_at(time) <= F64(highest) + 0.1
 
-  (start, end, slope) = (F64(slide.start.time), F64(slide.end.time), slide.slope())
   runs_from_end_to_end(slide)
-  keeps_one_rate(slide, time, start)
-  keeps_one_rate(slide, time, end)
-  prove if slope >= 0.0 {
-    slope * (time - start) >= -1e-4 and slope * (time - end) <= 1e-4
-  }
-
-  prove if slope < 0.0 {
-    slope * (time - start) <= 1e-4 and slope * (time - end) >= -1e-4
-  }
 }
 
 pub proof fn sounds_what_it_passes_through(slide: Slide, time: Time, pitch: Pitch) {

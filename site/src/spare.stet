@@ -17,10 +17,8 @@ pub fn supply(edit threads: [Thread], marker: Marker) -> Bool {
 
   var has_supplied = false
   for at, tone in marker.chord.quality.tones {
-    invariant has_only_added(threads, old threads, marker)
     invariant has_silenced_nothing(threads, old threads)
     invariant if has_supplied { has_gained_a_note(threads, old threads, marker) }
-    invariant has_supplied or identical(threads, old threads)
     invariant has_supplied or every done in marker.chord.quality.tones[..at] {
       is_sounded(threads, marker, done) or is_out_of_reach(threads, marker, done)
     }
@@ -53,7 +51,6 @@ fn easiest_supplier(threads: [Thread], marker: Marker, tone: Tone) -> Supplier? 
 
   var best: Supplier? = none
   for pitch in lowest..=highest by semitone {
-    invariant if best is some(it) { supplies(threads, it, marker, tone) }
     invariant every tried: Pitch {
       if tried < pitch and marker.chord.tone_of(tried) == tone {
         none_is_easier(threads, Pin { marker, pitch: tried }, best)
@@ -82,7 +79,6 @@ fn easiest_to_take(threads: [Thread], pin: Pin) -> Supplier? {
     choices = [thread.pins.get(0), thread.pins.get(1), none]
     for index, kept in choices {
       invariant if best is some(it) { supplies(threads, it, pin.marker, tone) }
-      invariant every tried in 0..at { is_no_easier(threads, tried, pin, best) }
       invariant every tried in 0..index {
         is_no_easier_keeping(threads, at, pin, choices[tried], best)
       }
@@ -220,14 +216,7 @@ proof fn supplying_silences_nothing(
     and after == before.with_item_at(supplier.at, supplier.thread)
   claim has_silenced_nothing(after, before)
 
-  prove every at, thread in before { at == supplier.at or after[at] == thread }
   prove every pin in before[supplier.at].pins {
     is_sounded(after, pin.marker, pin.marker.chord.tone_of(pin.pitch))
-  }
-
-  prove every thread in before {
-    every pin in thread.pins {
-      is_sounded(after, pin.marker, pin.marker.chord.tone_of(pin.pitch))
-    }
   }
 }

@@ -8,9 +8,7 @@ pub fn stretch(score: Score) -> List<Thread> {
   claim is_in_fan_order(result, score.fans)
 
   var threads = List<Thread>()
-  for at, fan in score.fans {
-    invariant is_in_fan_order(threads, score.fans[..at])
-
+  for fan in score.fans {
     threads.append(fan.slides().map(slide => Thread(fan.silk, slide)))
   }
 

@@ -158,7 +158,6 @@ pub proof fn one_pin_takes_the_least_tilt(thread: Thread, other: Slide) {
   (drawn, slide, time) = (thread.drawn, thread.slide, thread.pins[0].marker.time)
   (before, after) = (time - drawn.start.time, drawn.end.time - time)
   (start, end) = (other.start.pitch - drawn.start.pitch, other.end.pitch - drawn.end.pitch)
-  prove slide.passes_through(time, thread.pins[0].pitch)
   if before >= after {
     longer_lever_moves_least(slide.end.pitch - drawn.end.pitch, end, start, before, after)
   } else {

@@ -19,7 +19,6 @@ pub fn take_thorough_turn(edit threads: List<Thread>, marker: Marker) -> Bool {
       and is_voiced_best(threads, marker))
 
   ways = threads.map(thread => ways_of(thread, marker))
-  prove are_ways_of(ways, threads, marker)
   best = best_of(ways, marker)
 
   // A voicing that's only as good is no reason to change someone's music.

@@ -64,7 +64,6 @@ proof fn steady_gap_is_zero(
   // The gap now is an average of the gaps at the two ends, but for these two small errors.
   early = (now - before - rate * (time - from)) * (to - time)
   late = (now - after - rate * (time - to)) * (time - from)
-  prove early.abs() <= 0.1 and late.abs() <= 0.1
   prove (now * (to - from) - early - late - (before * (to - time) + after * (time - from))).abs()
     <= 0.1
 }
@@ -76,7 +75,6 @@ proof fn rounding_stays_on_both(a: Slide, b: Slide, time: F64, point: Point) {
   claim is_on(a, point) and is_on(b, point)
 
   stays_on_the_paper(a, time)
-  stays_on_the_paper(b, time)
   one_step_further(F64(point.pitch), a.pitch_at(time), b.pitch_at(time))
   rounding_stays_on(a, time, point)
   rounding_stays_on(b, time, point)  // The point was rounded from a's pitch, and b's is as near.

@@ -93,7 +93,7 @@ spec fn bits_below(notes: u8, count: Int) -> Int {
 
 proof fn all_bits_are_counted(notes: u8, count: Int) {
   require 1 <= count <= 5 and notes < 1 << count
-  claim notes.count_ones() == bits_below(notes, count) by { cases count }
+  claim notes.count_ones() == bits_below(notes, count)
 }
 
 proof fn tilt_is_bounded(threads: [Thread]) {

@@ -36,11 +36,8 @@ proof fn rounding_still_fits(a: Point, b: Point, drawn: Slide, first: Int, last:
   }
 
   if not fits(a, b, drawn) { return }
-  run = b.time - a.time
   end_still_fits(a, b, drawn.start, first)
   end_still_fits(a, b, drawn.end, last)
-  prove ((drawn.start.pitch - first).abs() + (drawn.end.pitch - last).abs()) * run.abs()
-    <= 1200 * run.abs()
 }
 
 proof fn end_still_fits(a: Point, b: Point, end: Point, pitch: Int) {
@@ -52,8 +49,6 @@ proof fn end_still_fits(a: Point, b: Point, end: Point, pitch: Int) {
 
   claim 3600 <= pitch <= 9600
   claim (end.pitch - pitch).abs() * run.abs() <= error(a, b, end.time, end.pitch).abs() + run.abs()
-
-  prove error(a, b, end.time, end.pitch) == error(a, b, end.time, pitch) + (end.pitch - pitch) * run
 }
 
 proof fn longer_lever_moves_least(alone: Int, near: Int, far: Int, long: Int, short: Int) {

@@ -61,7 +61,6 @@ proof fn the_best_is_a_gain(
 
   // One of the voicings that were searched keeps all of the chord's notes, so the best has as many.
   kept = ways.map(choices => choices[choices.size - 1])
-  prove is_one_of_each(kept, ways)
   prove every tone in marker.chord.quality.tones {
     if is_sounded(threads, marker, tone) { is_sounded(kept, marker, tone) }
   }
