@@ -49,36 +49,76 @@ A score has up to 8 fans of 2 to 48 threads, and up to 12 chords, between C2 and
 
 ## The rules, and how they're kept
 
-**Proved,** for every score. These are claims on the `Thread` type in `thread.stet`, and on `weave`,
-`supply` and `open_time`.
+### Proved, for every score
+
+**Fans** (`fan`, `stretch`)
+
+- A fan has as many threads as it asks for. Each joins evenly spaced marks on the two guides, to
+  within a tick and a cent, and the outermost join the guides' ends. A tick is 1/30,000 of the score.
+- The exception is a thread whose marks are under 200 ticks apart, which would be a click. It keeps
+  their pitches, and is lengthened to 200 ticks, so its ends can be off the guides.
+- A woven score has just its fans' threads. Chords never add or remove one.
+
+**Threads** (`thread`, `slide`)
 
 - Every thread is one straight line, which starts and ends at the times that its fan gave it.
 - At each marker that it's bound to, a thread passes within a cent of a note of that chord.
 - No thread is bound to more than two markers, or to one that isn't in the score.
-- Chords never add or remove a thread. A thread with no pin is exactly where it was drawn, and no
-  thread's tilt is more than an octave.
-- No chord lacks a note that a passing thread could sound by giving up only spare pins.
-- Supplying a note never silences another, in any chord.
+- A thread with no pin is exactly where it was drawn, and no thread's tilt is more than an octave.
+- A thread with one pin has the least tilt of any line through it, but for 4 cents of rounding.
+- A thread that has a pin to give is never refused a note within its *reach*. That means that the
+  exact line stays on the paper and tilts by up to 1,198 cents. Rounding decides the last two.
+
+**Chords** (`weave`, `settle`, `turn`, `spare`)
+
+- A chord has every thread that its pull could catch. At Full, that's every thread that has a pin
+  to give and a note within reach. At any pull, each note within such a thread's reach is sounded.
+- No other voicing of a chord sounds more of its notes, or as many with less tilt. That covers every
+  way of moving its threads among its notes and of pinning further ones, with the other chords as
+  they are. It doesn't cover letting a thread go, which a chord does only to supply a note.
+- No chord lacks a note that a passing thread could sound by giving up only spare pins. The thread
+  that supplies one adds the least tilt of those that could, and silences no note in any chord.
+- Once the threads have first been shared out, no turn leaves any chord with fewer notes.
+- The turns come to an end, and so does all of weaving. The proof doesn't say how soon.
 - The moment chosen for Add chord is one that threads pass, if there's room for a marker at any.
 
-The proofs are about calls that return. The claim about spare pins relies on the code to say which
-notes a thread can reach and which pins are spare, so it would hold even if no thread were ever
-pinned. That's why the first two items below matter too.
+**Bells and parts** (`crossings`, `audio/music`, `audio/synth`)
 
-**Only tested.**
+- Each bell lies on two threads that cross, to within a tick and a cent. Threads *cross* if, over the
+  time that they share, one goes from at least 2 cents above the other to at least 2 below.
+- The score is cut into equal spells, as many as the Bells setting allows, and each spell that has a
+  crossing has exactly one bell. The bells in the music are those bells.
+- The music has one part for each thread, with that thread's slide and its fan's section, and no two
+  parts share a voice. While the playhead is playing or held, each part that's under it has its voice
+  set to the pitch that its slide has reached, and no other voice is asked to play.
 
-- That markers do take their threads, that each chord is as complete as they allow, and that its
-  tilt is the least. Voicings are compared with a search of all of them, on generated cases.
-- That no spare pin or reachable note is overlooked, and that a missing note is supplied for the
-  least added tilt. Both are compared with a plain search, on generated crowded scores.
-- That scores with no note to supply keep their threads where they've always been, for the examples
-  and two large scores.
-- That each kind of chord has the right notes, and that a fan's threads are evenly spaced.
+### Where the proofs stop
+
+- They're about calls that return. That nothing panics is only tested, and the compiler's guards
+  catch a bad index or an overflow at run time. `stet prove` lists two helpers that it takes to
+  return, `can_spare` and `cost`.
+- They stop at the lists of threads, bells and parts, and at what each voice is told. They don't
+  cover the views, the samples, or the live values that pass those lists along.
+- They take the tables of chords and pulls as given.
+
+### Only tested
+
+- How the threads are first shared out among more than two markers.
+- Which of several equally good voicings is taken, and so that saved scores keep their threads where
+  they've always been. That's recorded for the examples, two large scores and 203 generated ones.
+  The ordinary turns use a library's solver, which decides the ties. The proved search runs after
+  them, and changes a voicing only if a thread was missed or there's a strictly better one.
+- That each kind of chord has the right notes.
 - That a thread *sounds* as one unbroken slide. A test measures the pitch of every cycle that the
   synthesizer makes for one, and others measure the notes of a held chord and of the bells.
-- That the picture, the figures and the saved file match the score, and that dragging, undo, saving
-  and links work, even when a gesture is interrupted.
+- That a bell or a ringing chord is struck once each time that the playhead passes it.
+- That the picture has each woven thread and bell, and that the music is made from those same ones.
+  The second is checked after every event of every page test.
+- That the figures and the saved file match the score, and that dragging, undo, saving and links
+  work, even when a gesture is interrupted.
 - That sound reaches the speakers: `test/hear.py` listens to the built page in Chromium.
+
+Voicings and spare pins are also compared with plain searches, on generated cases.
 
 The sound has been measured, but nobody has yet judged it by ear.
 
@@ -88,7 +128,9 @@ It's all in `site/src`.
 
 | Part | Files |
 |-|-|
-| The rules, with no vars or views | `paper`, `chord`, `slide`, `fan`, `thread`, `score`, `voicing`, `spare`, `weave`, `crossings`, `summary`, `gesture`, `transport`, `suggest`, `link` |
+| The rules, with no vars or views | `paper`, `chord`, `slide`, `fan`, `thread`, `score`, `crossings`, `summary`, `gesture`, `transport`, `suggest`, `link` |
+| Weaving, which is rules too | `weave`, `stretch`, `settle`, `quick_turn`, `voicing`, `spare`, `turn`, `search`, `notes` |
+| The longer proofs | `proofs/` |
 | The synthesizer, which is plain code too | `audio/` |
 | The state, and what changes it | `studio`, `editing`, `pointer`, `player`, `speaker`, `sharing`, `keys` |
 | The views, with their styles beside them | `app` and the rest |

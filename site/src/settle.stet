@@ -127,7 +127,7 @@ pub spec fn is_woven_from(threads: [Thread], loose: [Thread], markers: [Marker])
   }
 }
 
-pub spec fn are_at_different_times(markers: [Marker]) -> Bool {
+spec fn are_at_different_times(markers: [Marker]) -> Bool {
   every a in markers {
     every b in markers { a == b or a.time != b.time }
   }

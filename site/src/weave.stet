@@ -4,7 +4,7 @@ import ./notes { is_sounded }
 import ./paper { Pitch }
 import ./quick_turn { take_first_turn }
 import ./score { Score }
-import ./settle { are_at_different_times, is_woven_from, revoicing_keeps_the_threads, settle }
+import ./settle { is_woven_from, revoicing_keeps_the_threads, settle }
 import ./spare { lacks_nothing_to_spare }
 import ./stretch { are_the_fans_threads, stretch, tilting_keeps_the_fans }
 import ./thread { Pin, Thread }
