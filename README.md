@@ -65,9 +65,10 @@ A score has up to 8 fans of 2 to 48 threads, and up to 12 chords, between C2 and
 - At each marker that it's bound to, a thread passes within a cent of a note of that chord.
 - No thread is bound to more than two markers, or to one that isn't in the score.
 - A thread with no pin is exactly where it was drawn, and no thread's tilt is more than an octave.
-- A thread with one pin has the least tilt of any line through it, but for 4 cents of rounding.
+- A thread with one pin has the least tilt of any line through that pin, to within 4 cents.
 - A thread that has a pin to give is never refused a note within its *reach*. That means that the
-  exact line stays on the paper and tilts by up to 1,198 cents. Rounding decides the last two.
+  exact line stays on the paper and tilts by up to 1,198 cents. From there to an octave, it depends
+  on the rounding.
 
 **Chords** (`weave`, `settle`, `turn`, `spare`)
 

@@ -113,7 +113,14 @@ pub fn bells(score: Score, threads: [Thread]) -> List<Point> {
   chosen.filter_map(point => point)
 }
 
-fn spell_of(point: Point, spells: Int) -> Int { point.time * spells / (last_tick + 1) }
+fn spell_of(point: Point, spells: Int) -> Int {
+  // The spells are of equal length, and cover every tick.
+  claim if spells > 0 {
+    result * 30_001 <= point.time * spells < (result + 1) * 30_001
+  }
+
+  point.time * spells / (last_tick + 1)
+}
 
 spec fn is_a_crossing(threads: [Thread], point: Point) -> Bool {
   any a in threads {
