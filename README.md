@@ -96,8 +96,8 @@ A score has up to 8 fans of 2 to 48 threads, and up to 12 chords, between C2 and
 ### Where the proofs stop
 
 - They're about calls that return. That nothing panics is only tested, and the compiler's guards
-  catch a bad index or an overflow at run time. `stet prove` lists two helpers that it takes to
-  return, `can_spare` and `cost`.
+  catch a bad index or an overflow at run time. `stet prove` lists three helpers that it takes to
+  return: `can_spare`, `cost` and `spell_of`.
 - They stop at the lists of threads, bells and parts, and at what each voice is told. They don't
   cover the views, the samples, or the live values that pass those lists along.
 - They take the tables of chords and pulls as given.
