@@ -1,5 +1,5 @@
 #!/usr/bin/env python3
-"""Listens to the built page in Chromium, with the largest score that it allows.
+"""Listens to the built page in Chromium, with the largest score that it allows and a tiny one.
 
 Page tests don't run the audio thread, so only this shows that sound reaches the speakers.
 """
@@ -104,12 +104,37 @@ def fullest_score():
     }
 
 
-def listen(browser, address):
-    saved = json.dumps(json.dumps(fullest_score()))
+def opening_chord():
+    """Two threads on A4 that end after a fifth of a second, with a chord at the very start."""
+    def guide(time):
+        return {"from": {"time": time, "pitch": 6900}, "to": {"time": time, "pitch": 6900}}
+
+    return {
+        "fans": [{"silk": "gold", "first": guide(0), "second": guide(200), "count": 2}],
+        "markers": [{"id": 0, "time": 0, "chord": {"root": "a", "quality": "octaves"}}],
+    }
+
+
+def open_with(browser, address, score):
+    saved = json.dumps(json.dumps(score))
     browser.call("Page.addScriptToEvaluateOnNewDocument",
                  source=f"{TAP} localStorage.setItem('score', {saved});")
     browser.call("Page.navigate", url=address)
-    browser.wait_for("document.querySelectorAll('.thread').length == 384")
+    threads = sum(fan["count"] for fan in score["fans"])
+    browser.wait_for(f"document.querySelectorAll('.thread').length == {threads}")
+
+
+def hear_the_opening_chord(browser, address):
+    open_with(browser, address, opening_chord())
+    browser.click("Play")
+
+    # By then the threads have died away, and only a chord that rings on is this loud.
+    browser.wait_for("parseFloat(document.querySelector('.clock').textContent) > 1.8"
+                     " && loudness() > 0.002 && loudestNote() == 69")
+
+
+def hear_the_fullest_score(browser, address):
+    open_with(browser, address, fullest_score())
     browser.click("Play")
     browser.wait_for("loudness() > 0.01 && loudestNote() == 69")
 
@@ -137,13 +162,14 @@ def main():
     handler = functools.partial(QuietHandler, directory=os.environ["SITE"])
     server = http.server.ThreadingHTTPServer(("127.0.0.1", 0), handler)
     threading.Thread(target=server.serve_forever, daemon=True).start()
-    with tempfile.TemporaryDirectory(ignore_cleanup_errors=True) as profile:
-        browser = Browser(program, profile)
-        try:
-            listen(browser, f"http://127.0.0.1:{server.server_port}/")
-        finally:
-            browser.process.terminate()
-            browser.process.wait()
+    for listen in [hear_the_fullest_score, hear_the_opening_chord]:
+        with tempfile.TemporaryDirectory(ignore_cleanup_errors=True) as profile:
+            browser = Browser(program, profile)
+            try:
+                listen(browser, f"http://127.0.0.1:{server.server_port}/")
+            finally:
+                browser.process.terminate()
+                browser.process.wait()
 
 
 main()

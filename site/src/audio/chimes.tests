@@ -59,3 +59,30 @@ test "a chord at the very end rings, even if a block of sound ends exactly there
   synth.follow(Transport { motion: :playing, position, loops, jumps: 1 })
   expect loudness(listen(edit synth, 0.5)) > 0.03
 }
+
+// A synthesizer that has nothing to play but a chord at one moment.
+fn lone_chord(time: Int) -> Synth {
+  fan = level_fan(0, 30_000, 6000, 6700, 2)
+  var synth = synth_for(score_of([fan], [(time, :c, :fifths)]), :stopped)
+  synth.music.parts.clear()
+  synth
+}
+
+test "a chord under the playhead rings, though the sound hears of Play a frame late" {
+  time = each(0, 12_000)
+  var synth = lone_chord(time), page = copy synth.transport
+  page.jump(F64(time), :playing)
+  page.advance(16.0)
+  synth.follow(page)
+  expect loudness(listen(edit synth, 0.5)) > 0.03
+}
+
+test "a chord at the very end rings, though the page's playhead gets there first" {
+  var synth = lone_chord(30_000), page = copy synth.transport
+  page.jump(29_900.0, :playing)
+  synth.follow(page)
+  expect loudness(listen(edit synth, 0.09)) == 0.0
+  page.advance(112.0)
+  synth.follow(page)
+  expect loudness(listen(edit synth, 0.5)) > 0.03
+}
