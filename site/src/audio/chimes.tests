@@ -86,3 +86,39 @@ test "a chord at the very end rings, though the page's playhead gets there first
   synth.follow(page)
   expect loudness(listen(edit synth, 0.5)) > 0.03
 }
+
+// Plays from `start` to the end as the page does, and returns the energy of what's heard. The sound
+// hears nothing for the first `late_frames`, and its clock runs at `percent` of the page's.
+fn energy_of_play(time: Int, start: Int, late_frames: Int, percent: Int) -> F64 {
+  // At this rate a sample lasts one tick, and the chord is low enough to be heard.
+  var synth = Synth(1000.0), page = Transport {}, energy = 0.0, block = List.filled(20, F32(0.0))
+  synth.is_in_hall = false
+  synth.music.strikes = [Strike { time, pitch: 3600, kind: :chord_note, level: 0.1, pan: 0.0 }]
+  page.jump(F64(start), :playing)
+  for frame in 0..(30_000 - start) / 8 + 600 {
+    if frame >= late_frames { synth.follow(page) }
+    synth.fill(edit block)
+    energy += block.sum(sample => F64(sample * sample))
+    page.advance(1000.0 / F64(percent))
+  }
+
+  energy
+}
+
+type Start = Int where 26_000 <= it <= 30_000
+type LateFrames = Int where 0 <= it <= 80
+type Percent = Int where 85 <= it <= 102
+
+test "whatever the playhead passes is struck once, however the sound lags behind the page" (
+  start: Start,
+  other: Start,
+  late_frames: LateFrames,
+  percent: Percent,
+) {
+  once = energy_of_play(29_950, 29_900, 0, 100)
+  expect once > 1.0
+  for time in [start, other, 30_000] {
+    strikes = energy_of_play(time, start, late_frames, percent) / once
+    expect strikes.is_near(if time >= start { 1.0 } else { 0.0 }, 0.01)
+  }
+}
