@@ -11,6 +11,8 @@ pub data Transport {
   loops: Bool = false,
   // This counts the times that someone has moved the playhead, to tell those from a clock's drift.
   jumps: Int = 0,
+  // Where it began to play, if its last jump left it playing.
+  played_from: F64? = none,
 }
 
 pub fn Transport.advance(edit self, ticks: F64) {
@@ -36,18 +38,48 @@ pub fn Transport.jump(edit self, position: F64, motion: Motion) {
   @position = position.clamp(0.0, F64(last_tick))
   @motion = motion
   @jumps += 1
+  @played_from = if motion == :playing { @position } else { none }
 }
 
-// Takes the leader's state. Any correction would be heard as a break in the slides, so a drift of
-// up to `slack` ticks is left alone.
-pub fn Transport.follow(edit self, leader: Transport, slack: F64) {
+// Takes the leader's state, and returns any part of the score that it skips by doing so. A
+// correction would be heard as a break in the slides, so a drift of up to `slack` ticks is left
+// alone.
+pub fn Transport.follow(edit self, leader: Transport, slack: F64) -> Passage? {
   apart = (@position - leader.position).abs()
   is_in_step = @jumps == leader.jumps and min(apart, F64(last_tick) - apart) <= slack
   if is_in_step and leader.motion == :playing and @motion != :held {
     @loops = leader.loops
-  } else {
-    self = leader
+    return none
   }
+
+  skipped = @lag_behind(leader)
+  self = leader
+  skipped
+}
+
+// What the leader has played since its last jump, and this hasn't.
+fn Transport.lag_behind(self, leader: Transport) -> Passage? {
+  start = try leader.played_from
+  if @jumps == leader.jumps and @motion != :playing { return none }
+
+  from = if @jumps == leader.jumps { @position } else { start }
+  match leader.motion {
+    :playing if from <= leader.position or leader.loops => Passage { from, to: leader.position }
+    :stopped => Passage { from, to: F64(last_tick + 1) }  // It has played to the end.
+    else => none
+  }
+}
+
+// The moments from one position up to another. If `to` is the earlier, it goes round the loop.
+pub data Passage { from: F64, to: F64 }
+
+pub fn Passage.ticks(self) -> F64 {
+  @to - @from + if @to < @from { F64(last_tick) } else { 0.0 }
+}
+
+pub fn Passage.has(self, time: Time) -> Bool {
+  moment = F64(time)
+  if @from <= @to { @from <= moment < @to } else { @from <= moment or moment < @to }
 }
 
 test "at the end the playhead goes round, or else stops at the start" {
@@ -64,9 +96,23 @@ test "a follower ignores a small drift, but not a large one or a jump" {
   cases = [(300.0, 0, 300.0), (29_950.0, 0, 29_950.0), (900.0, 0, 100.0), (300.0, 1, 100.0)]
   for (position, jumps, expected) in cases {
     var follower = Transport { motion: :playing, position, jumps }
-    follower.follow(leader, 300.0)
+    _ = follower.follow(leader, 300.0)
     expect follower.position == expected
   }
+}
+
+test "what a follower skips may go round the loop, and a pause or a hold skips nothing" {
+  var leader = Transport { loops: true }, follower = Transport {}
+  leader.jump(29_900.0, :playing)
+  leader.advance(150.0)
+  skipped = follower.follow(leader, 300.0) else panic("nothing was skipped")
+  expect skipped.ticks() == 150.0
+  expect [29_899, 29_900, 30_000, 0, 49, 50].filter(time => skipped.has(time))
+    == [29_900, 30_000, 0, 49]
+
+  expect follower.follow(Transport { ..leader, motion: :held, position: 90.0 }, 300.0) is none
+  leader.jump(29_990.0, :stopped)
+  expect follower.follow(leader, 300.0) is none
 }
 
 test "each moment is passed once on the way through, and once more each time round" {

@@ -87,6 +87,14 @@ test "a chord at the very end rings, though the page's playhead gets there first
   expect loudness(listen(edit synth, 0.5)) > 0.03
 }
 
+test "a sound that's cut off for seconds doesn't strike all that it missed" {
+  var synth = lone_chord(1000), page = copy synth.transport
+  page.jump(0.0, :playing)
+  page.advance(5000.0)
+  synth.follow(page)
+  expect loudness(listen(edit synth, 0.5)) == 0.0
+}
+
 // Plays from `start` to the end as the page does, and returns the energy of what's heard. The sound
 // hears nothing for the first `late_frames`, and its clock runs at `percent` of the page's.
 fn energy_of_play(time: Int, start: Int, late_frames: Int, percent: Int) -> F64 {

@@ -15,6 +15,9 @@ const attack_seconds = 0.04
 // How far the page's clock may drift from the sound's.
 const slack_seconds = 0.3
 
+// How late a bell or a chord may be struck. After a longer gap, they'd all come as one crash.
+const latest_strike_seconds = 1.0
+
 pub type Synth {
   pub music: Music = Music {},
   pub volume: F64 = 1.0,
@@ -41,8 +44,15 @@ pub fn Synth.new(sample_rate: F64) -> Synth {
   }
 }
 
+// The page's playhead has always moved on by the time that it's heard of here, so whatever it
+// passed in the meantime is struck now.
 pub fn Synth.follow(edit self, leader: Transport) {
-  @transport.follow(leader, slack_seconds * @music.length.ticks_per_second())
+  second = @music.length.ticks_per_second()
+  skipped = @transport.follow(leader, slack_seconds * second) else return
+  if skipped.ticks() > latest_strike_seconds * second { return }
+  for strike in @music.strikes {
+    if skipped.has(strike.time) { @chimes.strike(strike) }
+  }
 }
 
 // Makes the next few milliseconds of sound, with a sample for each ear in turn.
