@@ -71,3 +71,11 @@ test "the saved sound has the bells if they're on" {
   (before, after) = (44 + 4 * 21_000, 44 + 4 * 23_000)
   expect rung.body[..before] == plain.body[..before] and rung.body[..after] != plain.body[..after]
 }
+
+test "work on a shared score is still there after a reload" {
+  tab = open_with(mine)
+  tab.visit("/#{link.to_code(theirs)}")
+  tab.click("Add fan")
+  tab.reload()
+  expect tab.count(css(".fan")) == 2 and tab.is_visible("Keep it")
+}
