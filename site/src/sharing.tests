@@ -1,7 +1,7 @@
-import test_tabs { css, open_tab, wait }
+import test_tabs { BrowserTab, css, open_tab, wait }
 import ./link
 import ./reading { open_with, threads }
-import ./samples { level_fan, score_of }
+import ./samples { level_fan, progression, score_of }
 
 with test_tabs
 
@@ -78,4 +78,54 @@ test "work on a shared score is still there after a reload" {
   tab.click("Add fan")
   tab.reload()
   expect tab.count(css(".fan")) == 2 and tab.is_visible("Keep it")
+}
+
+type Edit = add_fan | many_bells | blank_paper | undo | redo
+type Trip = reload | back_and_forward | another_link | back_to_mine
+
+fn make(tab: BrowserTab, change: Edit) {
+  match change {
+    :add_fan => tab.press("f")
+    :many_bells => tab.click("Many")
+    :blank_paper => tab.click("Blank paper")
+    :undo => tab.press("ctrl+z")
+    :redo => tab.press("ctrl+y")
+  }
+}
+
+fn leave_and_return(tab: BrowserTab, trip: Trip) {
+  match trip {
+    :reload => tab.reload()
+    :back_and_forward => {
+      tab.back()
+      tab.forward()
+    }
+    :another_link => {
+      tab.visit("/#{link.to_code(progression(2, 5000, 5000))}")
+      tab.back()
+    }
+    :back_to_mine => {
+      tab.click("Back to mine")
+      tab.back()
+    }
+  }
+}
+
+// The whole of the score that's open.
+fn copied_link(tab: BrowserTab) -> Text {
+  tab.click("Copy link")
+  tab.copied() else panic("nothing was copied")
+}
+
+test "however a shared score is changed and left, it's the same on coming back" (
+  changes: [Edit; 3],
+  trip: Trip,
+) {
+  tab = open_tab("/")
+  own = copied_link(tab)
+  tab.visit("/#{link.to_code(theirs)}")
+  for change in changes { make(tab, change) }
+  shared = copied_link(tab)
+  leave_and_return(tab, trip)
+  expect copied_link(tab) == shared and copied_link(open_tab("/")) == own
 }
