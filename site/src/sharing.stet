@@ -56,7 +56,7 @@ pub view VisitNotice() {
       >
         "Keep it"
       </button>
-      <button class="small" on.click={router.replace("#")}>"Back to mine"</button>
+      <button class="small" on.click={router.push("#")}>"Back to mine"</button>
     </div>
   }
 }

@@ -117,15 +117,12 @@ fn copied_link(tab: BrowserTab) -> Text {
   tab.copied() else panic("nothing was copied")
 }
 
-test "however a shared score is changed and left, it's the same on coming back" (
-  changes: [Edit; 3],
-  trip: Trip,
-) {
+test "however a shared score is changed and left, it's the same on coming back" {
   tab = open_tab("/")
   own = copied_link(tab)
   tab.visit("/#{link.to_code(theirs)}")
-  for change in changes { make(tab, change) }
+  for change in [:add_fan, :add_fan, :undo, each(Edit.all)] { make(tab, change) }
   shared = copied_link(tab)
-  leave_and_return(tab, trip)
+  leave_and_return(tab, each(Trip.all))
   expect copied_link(tab) == shared and copied_link(open_tab("/")) == own
 }

@@ -1,10 +1,12 @@
 // The score that's open, its history, and what's selected in it.
+import router
 import storage
 import extra/undo
 import ./crossings
 import ./examples { Example }
 import ./fan { Silk }
 import ./gesture { Gesture }
+import ./link
 import ./score { Score }
 import ./weave { weave }
 
@@ -14,8 +16,8 @@ pub type Selection = nothing | fan(Silk) | marker(u8)
 live stored = storage.slot("score", Example.daybreak.score(), on.outside_change: forget_history())
 var history = undo.History<Score>.new(max_steps: 200)
 
-// A score that came in a link. It's edited in memory, so that it can't replace someone's own work
-// unless they ask.
+// A score that came in a link. Its edits are saved in the address, so that it can't replace
+// someone's own work unless they ask.
 var visited: Score? = none
 
 // The name of the run of small changes that the last one was part of.
@@ -49,7 +51,12 @@ pub fn change(make_change: fn(edit Score), run: Str? = none) {
 }
 
 fn put(score: Score) {
-  if @is_visiting { @visited = score } else { @stored.set(score) }
+  if @is_visiting {
+    @visited = score
+    router.replace("#{link.to_code(score)}")
+  } else {
+    @stored.set(score)
+  }
 }
 
 pub fn end_run() { @run = none }
