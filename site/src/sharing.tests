@@ -126,3 +126,20 @@ test "however a shared score is changed and left, it's the same on coming back" 
   leave_and_return(tab, each(Trip.all))
   expect copied_link(tab) == shared and copied_link(open_tab("/")) == own
 }
+
+test "Undo still brings back one's own score after a look at a link" {
+  tab = open_with(mine)
+  tab.click("Blank paper")
+  tab.visit("/#{link.to_code(theirs)}")
+  tab.click("Back to mine")
+  tab.press("ctrl+z")
+  expect tab.texts(css(".flag")) == ["Em"]
+}
+
+test "Undo still brings back a shared score after one's own is changed in another tab" {
+  tab = open_tab("/#{link.to_code(theirs)}")
+  tab.click("Blank paper")
+  open_tab("/").click("Add fan")
+  tab.press("ctrl+z")
+  expect tab.texts(css(".flag")) == ["A"]
+}
