@@ -143,3 +143,28 @@ test "Undo still brings back a shared score after one's own is changed in anothe
   tab.press("ctrl+z")
   expect tab.texts(css(".flag")) == ["A"]
 }
+
+// Each score that Undo goes back through, from the oldest that it reaches to the newest for Redo.
+fn whole_history(tab: BrowserTab) -> List<Text> {
+  while tab.is_enabled("Undo") { tab.press("ctrl+z") }
+  var links: List<Text> = [copied_link(tab)]
+  while tab.is_enabled("Redo") {
+    tab.press("ctrl+y")
+    links.push(copied_link(tab))
+  }
+
+  links
+}
+
+test "each score has its own history, whatever is done to the other" {
+  is_shared = each(false, true)
+  tab = open_tab(if is_shared { "/#{link.to_code(theirs)}" } else { "/" })
+  for change in [Edit.add_fan, :blank_paper] { make(tab, change) }
+  before = whole_history(tab)
+
+  if not is_shared { tab.visit("/#{link.to_code(theirs)}") }
+  other = if is_shared { open_tab("/") } else { tab }
+  for change in [:add_fan, each(Edit.all)] { make(other, change) }
+  if not is_shared { tab.back() }
+  expect before.size == 3 and whole_history(tab) == before
+}
