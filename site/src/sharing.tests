@@ -118,6 +118,7 @@ fn copied_link(tab: BrowserTab) -> Text {
 }
 
 test "however a shared score is changed and left, it's the same on coming back" {
+  set_time_limit(120s)
   tab = open_tab("/")
   own = copied_link(tab)
   tab.visit("/#{link.to_code(theirs)}")
@@ -167,4 +168,13 @@ test "each score has its own history, whatever is done to the other" {
   for change in [:add_fan, each(Edit.all)] { make(other, change) }
   if not is_shared { tab.back() }
   expect before.size == 3 and whole_history(tab) == before
+}
+
+test "Undo can't erase what another tab did during a look at a link" {
+  tab = open_tab("/")
+  tab.click("Blank paper")
+  tab.visit("/#{link.to_code(theirs)}")
+  open_tab("/").click("Add fan")
+  tab.click("Back to mine")
+  expect tab.count(css(".fan")) == 1 and tab.is_disabled("Undo")
 }

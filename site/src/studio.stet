@@ -13,8 +13,11 @@ import ./weave { weave }
 pub type Selection = nothing | fan(Silk) | marker(u8)
 
 // Undo would erase another tab's work, so its changes clear the history.
-live stored = storage.slot("score", Example.daybreak.score(), on.outside_change: forget_history())
-var history = undo.History<Score>.new(max_steps: 200)
+live stored = storage.slot("score", Example.daybreak.score(), on.outside_change: forget(:own))
+
+// One's own score has a history, and a shared one has another.
+type Owner = own | shared
+var histories = List.filled(Owner.all.size, undo.History<Score>.new(max_steps: 200))
 
 // A score that came in a link. Its edits are saved in the address, so that it can't replace
 // someone's own work unless they ask.
@@ -27,6 +30,7 @@ pub var gesture: Gesture? = none
 pub var selection = Selection.nothing
 
 pub live is_visiting = @visited is not none
+live owner = if @is_visiting { Owner.shared } else { Owner.own }
 
 // `kept` is the score without the gesture that's under way, and `score` is with it.
 pub live kept = @visited else @stored.value
@@ -36,8 +40,8 @@ pub live bells = crossings.bells(@score, @threads)
 
 pub live selected_fan = if @selection is :fan(silk) { @score.fan(silk) } else { none }
 pub live selected_marker = if @selection is :marker(id) { @score.marker(id) } else { none }
-pub live can_undo = @history.can_undo()
-pub live can_redo = @history.can_redo()
+pub live can_undo = @histories[Int(@owner)].can_undo()
+pub live can_redo = @histories[Int(@owner)].can_redo()
 
 // Makes a change that can be undone. Changes in a row that name the same `run`, such as a slider's,
 // are undone together.
@@ -45,7 +49,7 @@ pub fn change(make_change: fn(edit Score), run: Str? = none) {
   var changed = copy @kept
   make_change(edit changed)
   if changed == @kept { return }
-  if run is none or run != @run { @history.record(@kept) }
+  if run is none or run != @run { @histories[Int(@owner)].record(@kept) }
   @run = run
   put(changed)
 }
@@ -61,19 +65,19 @@ fn put(score: Score) {
 
 pub fn end_run() { @run = none }
 
-fn forget_history() {
+fn forget(whose: Owner) {
   end_run()
-  @history.clear()
+  @histories[Int(whose)].clear()
 }
 
 pub fn undo() {
   var earlier = copy @kept
-  if @history.undo(edit earlier) { restore(earlier) }
+  if @histories[Int(@owner)].undo(edit earlier) { restore(earlier) }
 }
 
 pub fn redo() {
   var later = copy @kept
-  if @history.redo(edit later) { restore(later) }
+  if @histories[Int(@owner)].redo(edit later) { restore(later) }
 }
 
 fn restore(score: Score) {
@@ -84,7 +88,7 @@ fn restore(score: Score) {
 pub fn visit(score: Score?) {
   if score == @visited { return }
   @visited = score
-  forget_history()
+  forget(:shared)
   select(:nothing)
 }
 
