@@ -1,6 +1,7 @@
 import json
-import test_tabs { css, open_tab }
-import ./samples { level_fan, score_of }
+import test_tabs { BrowserTab, css, open_tab }
+import ./link
+import ./samples { level_fan, progression, score_of }
 
 with test_tabs
 
@@ -15,4 +16,40 @@ test "one's own score can be had back after a look at an example and a reload" {
   tab.click("Examples")
   tab.click("Your score of 1 fan and 1 chord")
   expect tab.texts(css(".flag")) == ["Em"]
+}
+
+type Replacement = blank_paper | example | shared_score
+type Sequel = nothing | edit_in_another_tab | another_replacement
+
+fn replace_score(tab: BrowserTab, how: Replacement) {
+  match how {
+    :blank_paper => tab.click("Blank paper")
+    :example => {
+      tab.click("Examples")
+      tab.click("Vaults")
+    }
+    :shared_score => {
+      tab.visit("/#{link.to_code(progression(2, 5000, 5000))}")
+      tab.click("Keep it")
+    }
+  }
+}
+
+test "however one's own score is replaced, it can be had back when Undo has lost it" {
+  tab = open_tab("/")
+  tab.store(:local, "score", json.encode(mine))
+  replace_score(tab, each(Replacement.all))
+  match each(Sequel.all) {
+    :nothing => {}
+    :edit_in_another_tab => open_tab("/").click("Add fan")
+    :another_replacement => {
+      tab.click("Off")
+      replace_score(tab, each(Replacement.all))
+    }
+  }
+
+  tab.reload()
+  tab.click("Examples")
+  tab.click("Your score of 1 fan and 1 chord")
+  expect tab.stored(:local, "score") == json.encode(mine)
 }
