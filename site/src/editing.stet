@@ -1,6 +1,5 @@
 // The edits that buttons and keys make.
 import widgets/toasts
-import ./examples { Example }
 import ./fan { Fan, Guide }
 import ./paper { Point }
 import ./player
@@ -74,9 +73,9 @@ pub fn start_from(score: Score) {
   pointer.cancel()
   player.seek(0.0)
   studio.select(:nothing)
-  is_own_work = studio.kept != Score() and Example.all.all(it => it.score() != studio.kept)
-  if is_own_work { toasts.show("Undo brings back the score that was here.") }
-  studio.change(it => it = copy score)
+  if studio.replace_with(score) {
+    toasts.show("Undo brings back the score that was here. It's also kept under Examples.")
+  }
 }
 
 pub fn say_no_more_fans() {

@@ -47,14 +47,18 @@ view Tool(label: Str, icon: icons.Drawing, ...button) {
 view ExampleMenu() {
   <menus.Menu class="ghost" aria-label="Examples">
     view label() { <Icon name={icons.library}/><span>"Examples"</span> }
-    for example in Example.all {
-      // In a menu, Space picks the item and doesn't play.
-      <menus.MenuItem
-        on.click={editing.start_from(example.score())}
-        on.keydown.space={event.stop_propagation()}
-      >
-        {example.label}
-      </menus.MenuItem>
+    for example in Example.all { <ScoreItem label={example.label} score={example.score()}/> }
+    for at, score in studio.shelved key at {
+      fans = score.fans.size.with_noun("fan", "fans")
+      chords = score.markers.size.with_noun("chord", "chords")
+      <ScoreItem label="Your score of {fans} and {chords}" score={score}/>
     }
   </menus.Menu>
+}
+
+// In a menu, Space picks the item and doesn't play.
+view ScoreItem(label: Str, score: Score) {
+  <menus.MenuItem on.click={editing.start_from(score)} on.keydown.space={event.stop_propagation()}>
+    {label}
+  </menus.MenuItem>
 }

@@ -1,5 +1,5 @@
 import json
-import test_tabs { BrowserTab, css, open_tab }
+import test_tabs { BrowserTab, css, open_tab, role }
 import ./link
 import ./samples { level_fan, progression, score_of }
 
@@ -52,4 +52,17 @@ test "however one's own score is replaced, it can be had back when Undo has lost
   tab.click("Examples")
   tab.click("Your score of 1 fan and 1 chord")
   expect tab.stored(:local, "score") == json.encode(mine)
+}
+
+test "blank paper and the examples aren't shelved" {
+  tab = open_tab("/")
+  for how in [Replacement.blank_paper, :example, :blank_paper] { replace_score(tab, how) }
+  tab.click("Examples")
+  expect tab.texts(role(:menuitem)) == ["Daybreak", "One curve", "After Xenakis", "Vaults"]
+}
+
+test "the shelf has the ten newest scores, each once" {
+  var shelf = Shelf {}
+  for chords in [1, 2, 3, 4, 5, 6, 7, 8, 9, 10, 5, 11] { shelf.put(progression(chords, 0, 1000)) }
+  expect shelf.scores.map(score => score.markers.size) == [11, 5, 10, 9, 8, 7, 6, 4, 3, 2]
 }

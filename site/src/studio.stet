@@ -8,12 +8,14 @@ import ./fan { Silk }
 import ./gesture { Gesture }
 import ./link
 import ./score { Score }
+import ./shelf { Shelf, is_own_work }
 import ./weave { weave }
 
 pub type Selection = nothing | fan(Silk) | marker(u8)
 
 // Undo would erase another tab's work, so its changes clear the history.
 live stored = storage.slot("score", Example.daybreak.score(), on.outside_change: forget(:own))
+live shelf = storage.slot("shelf", Shelf {})
 
 // One's own score has a history, and a shared one has another.
 type Owner = own | shared
@@ -40,6 +42,7 @@ pub live bells = crossings.bells(@score, @threads)
 
 pub live selected_fan = if @selection is :fan(silk) { @score.fan(silk) } else { none }
 pub live selected_marker = if @selection is :marker(id) { @score.marker(id) } else { none }
+pub live shelved = @shelf.value.scores
 pub live can_undo = @histories[Int(@owner)].can_undo()
 pub live can_redo = @histories[Int(@owner)].can_redo()
 
@@ -52,6 +55,15 @@ pub fn change(make_change: fn(edit Score), run: Str? = none) {
   if run is none or run != @run { @histories[Int(@owner)].record(@kept) }
   @run = run
   put(changed)
+}
+
+// Changes the whole score. Returns true if the old one was someone's work, and so was shelved.
+pub fn replace_with(score: Score) -> Bool {
+  replaced = copy @kept
+  is_shelved = replaced != score and is_own_work(replaced)
+  if is_shelved { @shelf.change(it => it.put(replaced)) }
+  change(it => it = copy score)
+  is_shelved
 }
 
 fn put(score: Score) {
@@ -95,7 +107,7 @@ pub fn visit(score: Score?) {
 pub fn keep_visited() {
   adopted = copy @kept
   visit(none)
-  change(it => it = copy adopted)
+  _ = replace_with(adopted)
 }
 
 pub fn select(selection: Selection) {
