@@ -78,3 +78,14 @@ test "the keys are listed" {
   tab.click("Keys")
   expect tab.is_visible("Play or pause")
 }
+
+test "an arrow key in the middle of a drag doesn't double the drag" {
+  tab = open_with(one_fan)
+  tab.click("Gold")
+  point_at(tab, 15_000, 7000)
+  tab.pointer_down()
+  point_at(tab, 20_000, 8000)
+  tab.press("up")
+  tab.pointer_up()
+  expect threads(tab)[1] == (5000, 7000, 20_000, 8100)
+}
