@@ -89,3 +89,25 @@ test "an arrow key in the middle of a drag doesn't double the drag" {
   tab.pointer_up()
   expect threads(tab)[1] == (5000, 7000, 20_000, 8100)
 }
+
+// Presses on a grip or a flag, drags it some pixels, presses a key, and cancels the drag.
+fn saved_after_canceled_drag(target: Str, pixels: F64, key: Str) -> Text? {
+  tab = open_with(score_of(one_fan.fans, [(8000, :c, :minor)]))
+  tab.click("Gold")
+  tab.point_at(target, 12.0, 12.0)
+  tab.pointer_down()
+  tab.point_at(target, 12.0 + pixels, 12.0)
+  tab.press(key)
+  tab.press("escape")
+  tab.pointer_up()
+  saved = tab.stored(:local, "score")
+  tab.close()
+  saved
+}
+
+test "a drag that's canceled leaves no trace, whichever key was pressed during it" {
+  set_time_limit(120s)
+  (target, key) = (each("Move the whole fan", "Cm"), each("left", "up", "f", "c", "delete"))
+  expect saved_after_canceled_drag(target, 100.0, key)
+    == saved_after_canceled_drag(target, 0.0, key)
+}
