@@ -1,10 +1,10 @@
 // The handles of the selected fan, which move by dragging or by the arrow keys.
 import icons { Icon }
+import ./editing
 import ./fan { Fan, Grip }
 import ./paper { semitone }
 import ./placing { across, down }
 import ./pointer
-import ./studio
 
 const key_ticks = 250
 
@@ -27,7 +27,6 @@ pub view Grips(fan: Fan) {
 }
 
 fn nudge(event: KeyEvent, grip: Grip) {
-  fan = studio.selected_fan else return
   (ticks, cents) = match event.key {
     "ArrowLeft" => (-key_ticks, 0)
     "ArrowRight" => (key_ticks, 0)
@@ -37,5 +36,5 @@ fn nudge(event: KeyEvent, grip: Grip) {
   }
 
   event.prevent_default()
-  studio.change(it => it.put_fan(fan.moved(grip, ticks, cents)), run: grip.name)
+  editing.change_fan(it => it = it.moved(grip, ticks, cents), run: grip.name)
 }

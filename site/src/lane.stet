@@ -45,7 +45,7 @@ view Flag(marker: Marker, is_raised: Bool) {
 
 fn nudge(marker: Marker, ticks: Int) {
   studio.select(:marker(marker.id))
-  studio.change(it => it.move_marker(marker.id, marker.time + ticks), run: "marker {marker.id}")
+  studio.change(it => it.nudge_marker(marker.id, ticks), run: "marker {marker.id}")
 }
 
 fn raised_flags(markers: [Marker]) -> List<u8> {

@@ -125,6 +125,11 @@ pub fn Score.move_marker(edit self, id: u8, time: Int) {
   }
 }
 
+pub fn Score.nudge_marker(edit self, id: u8, ticks: Int) {
+  from = @marker(id)?.time else return
+  @move_marker(id, from + ticks)
+}
+
 pub fn Score.remove_marker(edit self, id: u8) {
   at = @markers.find_where(marker => marker.id == id) else return
   _ = @markers.remove(at)
