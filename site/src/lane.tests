@@ -116,3 +116,11 @@ test "a chord's notes flash as the playhead passes" {
   expect tab.count(css(".flash")) == 3
   expect tab.count(css(".flash[d='M1000 -6500h0']")) == 1
 }
+
+test "the arrow keys take a flag up to another, and then past it" {
+  tab = open_with(score_of([fan], [(5000, :c, :minor), (6400, :f, :minor)]))
+  for time in [5250, 5400, 7400, 7650] {
+    tab.press_in("Cm", "right")
+    expect marker_times(tab) == [time, 6400]
+  }
+}
