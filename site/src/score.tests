@@ -51,3 +51,30 @@ test "a score that breaks the rules isn't read" {
   expect json.try_decode<Score>(text.replace("6000", "5000")) is none
   expect json.try_decode<Score>(text.replace("6000", "30001")) is none
 }
+
+test "a nudged marker moves that way if there's any room, and no further than it must" (
+  times: List<Time>,
+  is_leftward: Bool,
+) {
+  var others = Score(), direction = if is_leftward { -1 } else { 1 }
+  for time in times {
+    _ = others.add_marker(time, c_major) catch _ { continue }
+  }
+
+  marker = others.markers.first() else return
+  var score = copy others
+  others.remove_marker(marker.id)
+
+  // A run of nudges brings it right up against any neighbour that's near.
+  for _ in 0..12 {
+    from = score.markers[0].time
+    var room = List<Int>(), time = from + direction
+    while Time.of(time) is some(it) and (room.is_empty() or (it - from).abs() <= 250) {
+      if others.has_room_at(it) { room.push(it) }
+      time += direction
+    }
+
+    score.nudge_marker(marker.id, 250 * direction)
+    expect score.markers[0].time == (room.last() else from)
+  }
+}
