@@ -125,9 +125,15 @@ pub fn Score.move_marker(edit self, id: u8, time: Int) {
   }
 }
 
+// Moves a marker by up to `ticks`. One that's right beside another hops over it, if there's room.
 pub fn Score.nudge_marker(edit self, id: u8, ticks: Int) {
+  require ticks != 0
+
   from = @marker(id)?.time else return
-  @move_marker(id, from + ticks)
+  for steps in 1..=last_tick.ceil_div(ticks.abs()) {
+    @move_marker(id, from + steps * ticks)
+    if @marker(id)?.time != from { return }
+  }
 }
 
 pub fn Score.remove_marker(edit self, id: u8) {
