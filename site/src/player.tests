@@ -75,3 +75,11 @@ test "the arrow keys move the playhead, as far as the start" {
   for key in ["left", "right", "right", "right", "left"] { tab.press_in("Playhead", key) }
   expect clock(tab) == "2.0 / 30 s"
 }
+
+test "Enter holds the moment under the playhead for a little while" {
+  tab = open_tab("/")
+  for key in ["right", "right", "enter"] { tab.press_in("Playhead", key) }
+  expect tab.count(css(".beads")) == 3 and clock(tab) == "2.0 / 30 s"
+  wait(2s)
+  expect tab.count(css(".beads")) == 0 and clock(tab) == "2.0 / 30 s"
+}
