@@ -48,5 +48,6 @@ pub view KeyHelp() {
     view label() { <Icon name={icons.keyboard}/> }
     <shortcuts.Sheet commands={commands}/>
     <p class="muted">"The arrow keys move whichever flag, grip or playhead has the focus."</p>
+    <p class="muted">"Enter on a flag or the playhead holds that moment."</p>
   </menus.Popover>
 }

@@ -37,6 +37,7 @@ pub view Ruler() {
     on.pointercancel={let_go()}
     on.keydown.left.prevent={player.seek(@position - key_step)}
     on.keydown.right.prevent={player.seek(@position + key_step)}
+    on.keydown.enter={player.audition(@position.round().to_int_clamped(0, last_tick))}
   >
     for time in 0..=last_tick by last_tick / 5 {
       <span class="mark" style.left="{across(F64(time))}%">
