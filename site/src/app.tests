@@ -1,8 +1,9 @@
 import json
 import test_tabs { css, open_blank_tab, open_tab, role }
+import ./chord { Quality }
 import ./crossings { bells }
 import ./reading { Drawn, lines, open_with, threads }
-import ./samples { crowded }
+import ./samples { crowded, score_of }
 import ./score { Score }
 import ./weave { weave }
 
@@ -109,4 +110,18 @@ test "the octaves are named beside their lines" {
   expect tab.texts(css(".octaves span")) == ["C2", "C3", "C4", "C5", "C6", "C7"]
   name = tab.bounding_box(css(".octaves span", text: "C4"))
   expect (name.y + name.height / 2.0 - tab.bounding_box(css(".paper")).y).is_near(360.0, 1.0)
+}
+
+test "on a phone the longest flags fit at both ends of the score" {
+  quality = each(Quality.major_seventh, Quality.added_ninth)
+  tab = open_blank_tab()
+  tab.resize(360, 700)
+  tab.store(
+    :local,
+    "score",
+    json.encode(score_of([], [(0, :b_flat, quality), (30_000, :d_flat, quality)])),
+  )
+  tab.visit("/")
+  expect tab.bounding_boxes(css(".flag")).all(box => box.x >= 0.0 and box.x + box.width <= 360.0)
+  expect tab.count(css(".flag")) == 2 and not tab.overflows_horizontally(css("html"))
 }
