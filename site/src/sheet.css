@@ -72,6 +72,7 @@
 }
 
 @media (max-width: 760px) {
-  .sheet { grid-template-columns: 1.75rem minmax(0, 1fr); padding: 0.5rem 1rem 0 0; }
+  /* Each side has room for half of the longest flag. */
+  .sheet { grid-template-columns: 1.875rem minmax(0, 1fr); padding: 0.5rem 1.875rem 0 0; }
   .octaves span { right: 0.3rem; font-size: 0.68rem; }
 }
