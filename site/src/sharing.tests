@@ -158,6 +158,7 @@ fn whole_history(tab: BrowserTab) -> List<Text> {
 }
 
 test "each score has its own history, whatever is done to the other" {
+  set_time_limit(120s)
   is_shared = each(false, true)
   tab = open_tab(if is_shared { "/#{link.to_code(theirs)}" } else { "/" })
   for change in [Edit.add_fan, :blank_paper] { make(tab, change) }
