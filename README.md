@@ -12,6 +12,23 @@ and this one has been tried only in Chromium.
     stet test --scripts    # runs the tests, many of them in Chromium
     stet release           # writes the site to site/dist
 
+## Open questions for the owner
+
+The spec says that chords tilt the threads "as little as it can". In two cases they could tilt less.
+Both are left as they are, because a change would move the threads of scores that are already saved.
+
+1. **Should a chord let go of a thread that it no longer needs?** It keeps a spare pin even when,
+   after the other chords' turns, that costs more tilt than its pull allows. So Light can bend a
+   fan more than it says. Of 1,000 random scores, 247 had such a pin, and in 119 it cost over two
+   semitones. The worst cost nearly eleven, and one in Daybreak costs 2.3.
+2. **Should a thread at the edge of the paper turn about its other end?** Threads from C4 at 0 s to
+   C7 at 30 s pass a semitone under G at 15 s, and raising only their starts is never
+   tried. So "G octaves" there is silent, and "G fifths" tilts them by eight semitones to D and has
+   no G, where two semitones would reach it. The edge cost tilt in 2 of 100 random scores.
+
+And a smaller one: **should a nearly upright thread be lengthened?** One that's under 200 ticks long
+is, so that it isn't a click. Its end then overshoots its guide, by up to 0.8 s in a 120 s score.
+
 ## Using it
 
 - **Drag two lines** on the paper to make a fan. Click a fan to move its grips, twist it, or choose
@@ -22,7 +39,12 @@ and this one has been tried only in Chromium.
 - **Press Play** or Space, and edit while it plays. Drag along the ruler to hold any moment.
 - Crossings ring tiny bells, and a chord's notes ring on after it. Both can be turned off.
 - The score is saved in the browser. **Copy link** shares it, and **Save sound** makes a WAV file.
-  Opening someone's link doesn't replace your own score unless you keep theirs.
+- Opening someone's link doesn't replace your own score unless you keep theirs. Until then your
+  changes to it are saved only in the page's address, so a reload or Back finds them again.
+- Undo is forgotten at a reload. But when Blank paper, an example or a shared score replaces your
+  work, that's kept under **Examples**, which holds the last ten.
+- From a keyboard, the arrows move a grip or a flag by 250 ticks or a semitone, and the playhead by
+  1,000 ticks. A flag hops over its neighbour, and Enter on a flag or the playhead holds that moment.
 
 A score has up to 8 fans of 2 to 48 threads, and up to 12 chords, between C2 and C7.
 
@@ -43,7 +65,8 @@ A score has up to 8 fans of 2 to 48 threads, and up to 12 chords, between C2 and
   supply in that way stays missing, even if another sharing of the whole score would sound it. A
   chord that's still incomplete may trade one of its notes for another that takes less tilt, but it
   never ends up with fewer.
-- A thread is left free if it would have to tilt by more than an octave, or leave the paper.
+- A thread is left free if turning in that way would tilt it by more than an octave, or take an end
+  off the paper.
 - A thread meets its note only for an instant. So as a chord passes, its threads swell and the
   others draw back, without falling silent.
 
@@ -67,16 +90,17 @@ A score has up to 8 fans of 2 to 48 threads, and up to 12 chords, between C2 and
 - A thread with no pin is exactly where it was drawn, and no thread's tilt is more than an octave.
 - A thread with one pin has the least tilt of any line through that pin, to within 4 cents.
 - A thread that has a pin to give is never refused a note within its *reach*. That means that the
-  exact line stays on the paper and tilts by up to 1,198 cents. From there to an octave, it depends
-  on the rounding.
+  line through the note and the thread's other pin, or else its farther end, stays on the paper and
+  tilts by up to 1,198 cents. From there to an octave, it depends on the rounding.
 
 **Chords** (`weave`, `settle`, `turn`, `spare`)
 
 - A chord has every thread that its pull could catch. At Full, that's every thread that has a pin
   to give and a note within reach. At any pull, each note within such a thread's reach is sounded.
 - No other voicing of a chord sounds more of its notes, or as many with less tilt. That covers every
-  way of moving its threads among its notes and of pinning further ones, with the other chords as
-  they are. It doesn't cover letting a thread go, which a chord does only to supply a note.
+  way of moving its threads among the notes within their reach and of pinning further ones, with the
+  other chords as they are. It doesn't cover letting a thread go, which a chord does only to supply
+  a note.
 - No chord lacks a note that a passing thread could sound by giving up only spare pins. The thread
   that supplies one adds the least tilt of those that could, and silences no note in any chord.
 - Once the threads have first been shared out, no turn leaves any chord with fewer notes.
@@ -105,6 +129,7 @@ A score has up to 8 fans of 2 to 48 threads, and up to 12 chords, between C2 and
 ### Only tested
 
 - How the threads are first shared out among more than two markers.
+- That Light and Firm leave the farther threads free. The proofs say only what a pull must catch.
 - Which of several equally good voicings is taken, and so that saved scores keep their threads where
   they've always been. That's recorded for the examples, two large scores and 203 generated ones.
   The ordinary turns use a library's solver, which decides the ties. The proved search runs after
@@ -112,11 +137,13 @@ A score has up to 8 fans of 2 to 48 threads, and up to 12 chords, between C2 and
 - That each kind of chord has the right notes.
 - That a thread *sounds* as one unbroken slide. A test measures the pitch of every cycle that the
   synthesizer makes for one, and others measure the notes of a held chord and of the bells.
-- That a bell or a ringing chord is struck once each time that the playhead passes it.
+- That a bell or a ringing chord is struck once each time that the playhead passes it, even if the
+  sound is up to a second behind the page. After a longer gap, what was missed stays silent.
 - That the picture has each woven thread and bell, and that the music is made from those same ones.
   The second is checked after every event of every page test.
 - That the figures and the saved file match the score, and that dragging, undo, saving and links
   work, even when a gesture is interrupted.
+- That a replaced score can be had back, and that a shared one keeps its changes and its own Undo.
 - That sound reaches the speakers: `test/hear.py` listens to the built page in Chromium.
 
 Voicings and spare pins are also compared with plain searches, on generated cases.
@@ -129,7 +156,7 @@ It's all in `site/src`.
 
 | Part | Files |
 |-|-|
-| The rules, with no vars or views | `paper`, `chord`, `slide`, `fan`, `thread`, `score`, `crossings`, `summary`, `gesture`, `transport`, `suggest`, `link` |
+| The rules, with no vars or views | `paper`, `chord`, `slide`, `fan`, `thread`, `score`, `crossings`, `summary`, `gesture`, `transport`, `suggest`, `link`, `shelf` |
 | Weaving, which is rules too | `weave`, `stretch`, `settle`, `quick_turn`, `voicing`, `spare`, `turn`, `search`, `notes` |
 | The longer proofs | `proofs/` |
 | The synthesizer, which is plain code too | `audio/` |
