@@ -47,7 +47,9 @@ view Tool(label: Str, icon: icons.Drawing, ...button) {
 view ExampleMenu() {
   <menus.Menu class="ghost" aria-label="Examples">
     view label() { <Icon name={icons.library}/><span>"Examples"</span> }
-    for example in Example.all { <ScoreItem label={example.label} score={example.score()}/> }
+    for example in Example.all {
+      <ScoreItem label={example.label} score={example.score()}/>
+    }
     for at, score in studio.shelved key at {
       fans = score.fans.size.with_noun("fan", "fans")
       chords = score.markers.size.with_noun("chord", "chords")
