@@ -1,6 +1,6 @@
 import test_tabs { BrowserTab, css }
 import ./reading { lines, open_with, threads }
-import ./samples { level_fan, score_of }
+import ./samples { level_fan, pair, score_of }
 
 with test_tabs
 
@@ -63,4 +63,12 @@ test "a chord shows all of its notes though its neighbour's pull is Full" {
       expect tab.count(css(".notes li")) == 3 and not notes(tab).contains("×0")
     }
   }
+}
+
+test "a chord shows its notes on threads that end at the edge of the paper" {
+  tab = open_with(score_of([pair(6000, 9600)], [(15_000, :g, :octaves)]))
+  select(tab, "G oct")
+  expect notes(tab) == "G ×2" and threads(tab) == [(0, 6200, 30_000, 9600), (0, 6200, 30_000, 9600)]
+  choose(tab, "fifths")
+  expect notes(tab) == "G ×1, D ×1"
 }

@@ -16,6 +16,11 @@ pub fn level_fan(start: Time, end: Time, low: Pitch, high: Pitch, count: ThreadC
   Fan { silk: :gold, first: upright(start, low, high), second: upright(end, low, high), count }
 }
 
+// Two threads that are drawn in the same place, right across the paper.
+pub fn pair(from: Pitch, to: Pitch) -> Fan {
+  Fan { silk: :gold, first: upright(0, from, from), second: upright(30_000, to, to), count: 2 }
+}
+
 // A fan of 24 threads, whose outline dips from F♯6 at each side of the paper.
 pub const curved_fan = Fan {
   silk: :gold,

@@ -3,7 +3,7 @@ import ./examples { Example }
 import ./fan { Fan }
 import ./notes { note_count }
 import ./paper { Pitch, Time }
-import ./samples { crowded, full_of_ties, fullest, level_fan, progression, score_of }
+import ./samples { crowded, full_of_ties, fullest, level_fan, pair, progression, score_of }
 import ./thread { Pin }
 
 fn sung_at(threads: [Thread], marker: Marker) -> List<Int> {
@@ -150,6 +150,30 @@ test "a note stays missing if no pin is spare" {
   fan = level_fan(0, 30_000, 6000, 6700, 2)
   score = score_of([fan], [(5000, :c, :major), (15_000, :f, :major), (25_000, :g, :major)])
   expect notes_of(score) == ["C E", "F C", ""]
+}
+
+// The pitches at which each thread starts and ends, from the lowest.
+fn ends_of(score: Score) -> List<(Int, Int)> {
+  weave(score).map(it => (Int(it.slide.start.pitch), Int(it.slide.end.pitch))).sorted()
+}
+
+test "threads that end at the top of the paper reach a near note by their other ends" {
+  expect ends_of(score_of([pair(6000, 9600)], [(15_000, :g, :octaves)]))
+    == [(6200, 9600), (6200, 9600)]
+
+  fifths = score_of([pair(6000, 9600)], [(15_000, :g, :fifths)])
+  expect ends_of(fifths) == [(6000, 8800), (6200, 9600)] and notes_of(fifths) == ["G D"]
+}
+
+test "an end that's near the edge goes as far as the edge, and the other end does the rest" {
+  expect ends_of(score_of([pair(6000, 9500)], [(20_000, :d_flat, :octaves)]))
+    == [(6300, 9600), (6300, 9600)]
+}
+
+test "a Light chord gets its note from a thread that starts at the bottom of the paper" {
+  var score = score_of([pair(3600, 6000)], [(10_000, :g, :octaves)])
+  score.set_pull(0, :light)
+  expect ends_of(score) == [(3600, 5700), (3600, 6000)] and pins_on_each(score) == [1]
 }
 
 // A number that changes if either end of any thread moves.
