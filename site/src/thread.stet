@@ -114,20 +114,17 @@ pub spec fn Thread.has_room_for(self, pin: Pin) -> Bool {
   others.size < 2 and @is_within_reach(pin, others.first())
 }
 
-// What reach means, with nothing rounded. The line through the pin and `kept`, or else the farther
-// end, stays on the paper and takes less than an octave of tilt. Two cents are left for the
-// rounding of the two ends.
+// What reach means, with nothing rounded. The line through the pin and `kept`, or else through the
+// pin and any other point at all, stays on the paper and takes less than an octave of tilt. Two
+// cents are left for the rounding of the two ends.
 spec fn Thread.is_within_reach(self, pin: Pin, kept: Pin?) -> Bool {
-  (start, end) = (@drawn.start, @drawn.end)
-  if not (start.time <= pin.marker.time <= end.time) { return false }
+  if not @drawn.spans(pin.marker.time) { return false }
   if kept is some(it) {
     @pins.has(it) and it.marker.time != pin.marker.time and fits(it.point(), pin.point(), @drawn)
   } else {
-    fits(
-      if 2 * pin.marker.time >= start.time + end.time { start } else { end },
-      pin.point(),
-      @drawn,
-    )
+    any point: Point {
+      point.time != pin.marker.time and fits(point, pin.point(), @drawn)
+    }
   }
 }
 

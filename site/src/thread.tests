@@ -1,3 +1,4 @@
+import random
 import ./chord { Chord }
 
 const level = Thread(:gold, Slide {
@@ -42,4 +43,44 @@ test "a thread isn't tilted off the top of the paper" {
   high = Slide { start: Point { time: 0, pitch: 9550 }, end: Point { time: 10_000, pitch: 9590 } }
   expect Thread(:gold, high).pinned(c_major(5000, 9600)) is none
   expect Thread(:gold, high).pinned(c_major(10_000, 9600))?.tilt() == 10
+}
+
+// One time in three, it's on the edge of the paper.
+fn any_pitch(edit rng: random.Rng) -> Pitch { Point.nearest(0, 2100 + rng.below(9000)).pitch }
+
+// The least tilt of the lines on the paper that meet a point. It tries every pitch for each end.
+fn least_tilt_to(point: Point, drawn: Slide) -> F64? {
+  var tilts = List<F64>()
+  for (end, other) in [(drawn.start, drawn.end), (drawn.end, drawn.start)] {
+    if end.time == point.time { continue }
+    leverage = F64(other.time - end.time) / F64(point.time - end.time)
+    for pitch in 3600..=9600 {
+      reached = F64(pitch) + F64(point.pitch - pitch) * leverage
+      if 3600.0 <= reached <= 9600.0 {
+        tilts.push(F64((pitch - end.pitch).abs()) + (reached - F64(other.pitch)).abs())
+      }
+    }
+  }
+
+  tilts.min()
+}
+
+test "one pin takes the least tilt of any line on the paper, up to an octave" (seed: u32) {
+  var rng = random.new(seed)
+  drawn = Slide.between(
+    Point { time: rng.below(30_001), pitch: any_pitch(edit rng) },
+    Point { time: rng.below(30_001), pitch: any_pitch(edit rng) },
+  )
+
+  time = drawn.start.time + rng.below(drawn.duration() + 1)
+  for pitch in 3600..=9600 by 100 {
+    pin = c_major(time, pitch)
+    if not pin.marker.chord.has(pitch) { continue }
+    least = least_tilt_to(pin.point(), drawn) else panic("a level line is on the paper")
+    if Thread(:gold, drawn).pinned(pin) is some(thread) {
+      expect F64(thread.tilt()) <= least + 1.0
+    } else {
+      expect least > 1199.0
+    }
+  }
 }
