@@ -14,17 +14,12 @@ and this one has been tried only in Chromium.
 
 ## Open questions for the owner
 
-The spec says that chords tilt the threads "as little as it can". In two cases they could tilt less.
-Both are left as they are, because a change would move the threads of scores that are already saved.
+The spec says that chords tilt the threads "as little as it can". In one case they could tilt less.
 
 1. **Should a chord let go of a thread that it no longer needs?** It keeps a spare pin even when,
    after the other chords' turns, that costs more tilt than its pull allows. So Light can bend a
    fan more than it says. Of 1,000 random scores, 247 had such a pin, and in 119 it cost over two
    semitones. The worst cost nearly eleven, and one in Daybreak costs 2.3.
-2. **Should a thread at the edge of the paper turn about its other end?** Threads from C4 at 0 s to
-   C7 at 30 s pass a semitone under G at 15 s, and raising only their starts is never
-   tried. So "G octaves" there is silent, and "G fifths" tilts them by eight semitones to D and has
-   no G, where two semitones would reach it. The edge cost tilt in 2 of 100 random scores.
 
 And a smaller one: **should a nearly upright thread be lengthened?** One that's under 200 ticks long
 is, so that it isn't a click. Its end then overshoots its guide, by up to 0.8 s in a 120 s score.
@@ -50,8 +45,10 @@ A score has up to 8 fans of 2 to 48 threads, and up to 12 chords, between C2 and
 
 ## How chords get their threads
 
-- A thread with one pin turns about its farther end, and one with two is the line through both.
-  Its *tilt* is how far its two ends have moved in all.
+- A thread with one pin turns about its farther end. If that would take its nearer end off the
+  paper, that end stops at the edge, and the farther end moves as far as is needed to meet the note.
+  A thread with two pins is the line through both. Its *tilt* is how far its two ends have moved in
+  all.
 - A chord's notes count in every octave. A marker sounds as many of its different notes as its
   threads can reach, and among the ways to do that it takes one with the least tilt.
 - Where more than two markers cross a thread, they share the threads out, from left to right.
@@ -65,8 +62,8 @@ A score has up to 8 fans of 2 to 48 threads, and up to 12 chords, between C2 and
   supply in that way stays missing, even if another sharing of the whole score would sound it. A
   chord that's still incomplete may trade one of its notes for another that takes less tilt, but it
   never ends up with fewer.
-- A thread is left free if turning in that way would tilt it by more than an octave, or take an end
-  off the paper.
+- A pin is refused if it would tilt the thread by more than an octave, or if the line through it and
+  the thread's other pin would leave the paper.
 - A thread meets its note only for an instant. So as a chord passes, its threads swell and the
   others draw back, without falling silent.
 
@@ -88,10 +85,11 @@ A score has up to 8 fans of 2 to 48 threads, and up to 12 chords, between C2 and
 - At each marker that it's bound to, a thread passes within a cent of a note of that chord.
 - No thread is bound to more than two markers, or to one that isn't in the score.
 - A thread with no pin is exactly where it was drawn, and no thread's tilt is more than an octave.
-- A thread with one pin has the least tilt of any line through that pin, to within 4 cents.
-- A thread that has a pin to give is never refused a note within its *reach*. That means that the
-  line through the note and the thread's other pin, or else its farther end, stays on the paper and
-  tilts by up to 1,198 cents. From there to an octave, it depends on the rounding.
+- A thread with one pin has the least tilt of any line on the paper through that pin, to within 2
+  cents. Its farther end has moved only if its nearer end has stopped at the edge.
+- A thread that has a pin to give is never refused a note within its *reach*. That means that some
+  straight line through the note, and through the thread's other pin if it has one, stays on the
+  paper and tilts by up to 1,198 cents. From there to an octave, it depends on the rounding.
 
 **Chords** (`weave`, `settle`, `turn`, `spare`)
 

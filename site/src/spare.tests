@@ -11,13 +11,15 @@ fn voices(threads: [Thread], marker: Marker, pitch: Pitch) -> Int {
   threads.count(it => it.pins.any(pin => pin.marker == marker and pin.pitch % 1200 == pitch % 1200))
 }
 
+fn pitch_through(a: Point, b: Point, time: Int) -> Int {
+  (a.pitch * (b.time - a.time) + (b.pitch - a.pitch) * (time - a.time)) / (b.time - a.time)
+}
+
 // The tilt of the line through two points, if it stays within an octave and on the paper.
 fn tilt_through(a: Point, b: Point, drawn: Slide) -> Int? {
   var tilt = 0
   for end in [drawn.start, drawn.end] {
-    pitch =
-      (a.pitch * (b.time - a.time) + (b.pitch - a.pitch) * (end.time - a.time)) / (b.time - a.time)
-
+    pitch = pitch_through(a, b, end.time)
     if pitch < 3600 or pitch > 9600 { return none }
     tilt += (pitch - end.pitch).abs()
   }
@@ -25,24 +27,33 @@ fn tilt_through(a: Point, b: Point, drawn: Slide) -> Int? {
   if tilt <= 1200 { tilt } else { none }
 }
 
+// What a thread turns about if it has just this pin: its farther end, or else the edge at which its
+// nearer end has stopped.
+fn lone_pivot(point: Point, drawn: Slide) -> Point {
+  is_late = 2 * point.time >= drawn.start.time + drawn.end.time
+  (far, near) = if is_late { (drawn.start, drawn.end) } else { (drawn.end, drawn.start) }
+  pitch = pitch_through(far, point, near.time)
+  if pitch > 9600 { return Point { ..near, pitch: 9600 } }
+  if pitch < 3600 { Point { ..near, pitch: 3600 } } else { far }
+}
+
 // The tilt that's added by each way of sounding a pitch that gives up only spare pins.
 fn ways_to_sound(threads: [Thread], marker: Marker, pitch: Pitch) -> List<Int> {
+  point = Point { time: marker.time, pitch }
   var ways = List<Int>()
   for thread in threads {
     (start, end) = (thread.drawn.start, thread.drawn.end)
     if marker.time < start.time or marker.time > end.time { continue }
     needed = thread.pins.filter(pin => voices(threads, pin.marker, pin.pitch) == 1)
     var pivots = List<Point>()
-    if needed.is_empty() {
-      pivots.push(if 2 * marker.time >= start.time + end.time { start } else { end })
-    }
+    if needed.is_empty() { pivots.push(lone_pivot(point, thread.drawn)) }
 
     for pin in thread.pins {
       if pin.marker != marker and needed.all(it => it == pin) { pivots.push(pin.point()) }
     }
 
     for pivot in pivots {
-      tilt = tilt_through(pivot, Point { time: marker.time, pitch }, thread.drawn) else continue
+      tilt = tilt_through(pivot, point, thread.drawn) else continue
       ways.push(tilt - thread.tilt())
     }
   }

@@ -1,7 +1,8 @@
 // A thread, and how it's tilted to meet a chord. The page's three rules are claims on its type.
 //
 // A straight line can be made to meet two points and no more. So a thread with one pin turns about
-// its farther end, a thread with two is the line through both, and a third pin is refused.
+// its farther end, as far as the paper lets it, a thread with two is the line through both, and a
+// third pin is refused.
 import ./chord { Marker }
 import ./fan { Silk }
 import ./paper { Pitch, Point, Time }
@@ -33,14 +34,8 @@ pub type Thread {
   // It's bound to no more than two markers.
   claim @pins.size <= 2
   claim if @pins.size == 2 { @pins[0].marker.time != @pins[1].marker.time }
-  // With one pin, it has turned about its farther end.
-  claim if @pins.size == 1 {
-    if 2 * @pins[0].marker.time >= @drawn.start.time + @drawn.end.time {
-      @slide.start == @drawn.start
-    } else {
-      @slide.end == @drawn.end
-    }
-  }
+  // With one pin, it has turned about its farther end, unless the paper's edge stopped it.
+  claim if @pins.size == 1 { is_turned_to(@pins[0].point(), @drawn, @slide) }
   // No chord spoils the drawing: a thread moves only if it's pinned, and then not far.
   claim if @pins.is_empty() { @slide == @drawn }
   claim tilt_between(@drawn, @slide) <= most_tilt
@@ -101,8 +96,12 @@ pub fn Thread.repinned(self, pin: Pin, kept: Pin?) -> Thread? {
   if not (@drawn.spans(pin.marker.time) and pin.marker.chord.has(pin.pitch)) { return none }
   if kept is some(it) and (it.marker.time == pin.marker.time or not @pins.has(it)) { return none }
 
-  pivot = kept?.point() else farther_end(@drawn, pin.marker.time)
-  slide = try line_through(pivot, pin.point(), @drawn)
+  slide = if kept is some(it) {
+    try line_through(it.point(), pin.point(), @drawn)
+  } else {
+    turned_to(pin.point(), @drawn)
+  }
+
   if tilt_between(@drawn, slide) > most_tilt { return none }
 
   Thread { ..self, slide, pins: if kept is some(it) { [it, pin] } else { [pin] } }
@@ -131,12 +130,17 @@ spec fn Thread.is_within_reach(self, pin: Pin, kept: Pin?) -> Bool {
 spec fn fits(a: Point, b: Point, drawn: Slide) -> Bool {
   opaque
 
-  run = b.time - a.time
-  is_on_paper(a, b, drawn.start.time)
-    and is_on_paper(a, b, drawn.end.time)
-    and error(a, b, drawn.start.time, drawn.start.pitch).abs()
-        + error(a, b, drawn.end.time, drawn.end.pitch).abs()
-      <= 1198 * run.abs()
+  stays_on_paper(a, b, drawn) and exact_tilt(a, b, drawn) <= 1198 * (b.time - a.time).abs()
+}
+
+// The tilt of the true line through two points, times the time between them.
+spec fn exact_tilt(a: Point, b: Point, drawn: Slide) -> Int {
+  error(a, b, drawn.start.time, drawn.start.pitch).abs()
+    + error(a, b, drawn.end.time, drawn.end.pitch).abs()
+}
+
+spec fn stays_on_paper(a: Point, b: Point, drawn: Slide) -> Bool {
+  is_on_paper(a, b, drawn.start.time) and is_on_paper(a, b, drawn.end.time)
 }
 
 spec fn is_on_paper(a: Point, b: Point, time: Int) -> Bool {
@@ -144,12 +148,44 @@ spec fn is_on_paper(a: Point, b: Point, time: Int) -> Bool {
   min(low, high) <= 0 <= max(low, high)
 }
 
-// No other straight line through a thread's only pin has less tilt, but for four cents of rounding.
-pub proof fn one_pin_takes_the_least_tilt(thread: Thread, other: Slide) {
+// Either the farther end is where it was drawn, or that would have taken the nearer end past an
+// edge. Then the nearer end is on that edge, and the farther one is within a cent of where it must
+// be.
+spec fn is_turned_to(point: Point, drawn: Slide, slide: Slide) -> Bool {
+  (far, near) = far_and_near(drawn, point.time)
+  (new_far, new_near) = far_and_near(slide, point.time)
+  new_far == far
+    or (is_overshot(new_near, far, point)
+      and error(new_near, point, far.time, new_far.pitch).abs() < (point.time - near.time).abs())
+}
+
+// `edge` is at the top or the bottom of the paper, and the line from `far` to `point` goes past it.
+spec fn is_overshot(edge: Point, far: Point, point: Point) -> Bool {
+  excess = (point.pitch - edge.pitch) * (far.time - point.time).abs()
+    + (point.pitch - far.pitch) * (edge.time - point.time).abs()
+
+  (edge.pitch == 9600 and excess > 0) or (edge.pitch == 3600 and excess < 0)
+}
+
+// No other line on the paper through a thread's only pin has less tilt, but for rounding.
+pub proof fn one_pin_takes_the_least_tilt(thread: Thread, other: Point) {
+  spec (point, drawn) = (thread.pins[0].point(), thread.drawn)
+
+  require thread.pins.size == 1 and other.time != point.time and stays_on_paper(other, point, drawn)
+
+  claim (thread.tilt() - 2) * (point.time - other.time).abs() <= exact_tilt(other, point, drawn)
+
+  turning_is_least(point, drawn, thread.slide, other)
+}
+
+// Unless the edge has stopped it, a line that misses the pin by a cent saves only four cents.
+pub proof fn a_near_miss_saves_little(thread: Thread, other: Slide) {
   require thread.pins.size == 1
     and other.start.time == thread.drawn.start.time
     and other.end.time == thread.drawn.end.time
   require other.passes_through(thread.pins[0].marker.time, thread.pins[0].pitch)
+  require far_and_near(thread.slide, thread.pins[0].marker.time).0
+    == far_and_near(thread.drawn, thread.pins[0].marker.time).0
   claim thread.tilt() <= tilt_between(thread.drawn, other) + 4
 
   (drawn, slide, time) = (thread.drawn, thread.slide, thread.pins[0].marker.time)
@@ -171,9 +207,45 @@ pub spec fn has_only_added(after: [Thread], before: [Thread], marker: Marker) ->
   }
 }
 
-// Of all the ways to meet one point, turning about this end moves the ends the least.
-fn farther_end(slide: Slide, time: Time) -> Point {
-  if time - slide.start.time >= slide.end.time - time { slide.start } else { slide.end }
+// Of all the ways to meet one point, turning about the farther end moves the ends the least. If
+// that would take the nearer end off the paper, it stops at the edge, and the thread turns there.
+fn turned_to(point: Point, drawn: Slide) -> Slide {
+  proved require drawn.spans(point.time)
+  claim never panics
+  claim result.start.time == drawn.start.time and result.end.time == drawn.end.time
+  claim result.passes_through(point.time, point.pitch) and is_turned_to(point, drawn, result)
+  claim every other: Point {
+    if other.time != point.time and fits(other, point, drawn) {
+      tilt_between(drawn, result) <= 1200
+    }
+  }
+
+  (far, near) = far_and_near(drawn, point.time)
+  wanted = extend(far, point, near.time)
+  pivot = if Pitch.of(wanted) is none { Point.nearest(near.time, wanted) } else { far }
+  proof if pivot != far {
+    the_edge_is_in_the_way(point, far, near, wanted)
+    the_farther_end_stays_on_paper(point, far, pivot, extend(pivot, point, far.time))
+  }
+
+  slide = line_through(pivot, point, drawn) else panic("the farther end only moves toward the note")
+  prove is_turned_to(point, drawn, slide)
+  prove every other: Point {
+    if other.time != point.time and fits(other, point, drawn) { tilt_between(drawn, slide) <= 1200 }
+  } by {
+    turning_is_least(point, drawn, slide, other)
+  }
+
+  slide
+}
+
+// A slide's two ends. Halfway along, the start counts as the farther.
+fn far_and_near(slide: Slide, time: Time) -> (Point, Point) {
+  claim result == (slide.start, slide.end) or result == (slide.end, slide.start)
+  claim (result.0.time - time).abs() >= (result.1.time - time).abs()
+
+  (start, end) = (slide.start, slide.end)
+  if 2 * time >= start.time + end.time { (start, end) } else { (end, start) }
 }
 
 // The line through two points, over the same time as `span`. It's none if it runs off the paper.
@@ -187,7 +259,8 @@ fn line_through(a: Point, b: Point, span: Slide) -> Slide? {
   }
 
   claim if result is some(line) {
-    (a != span.start or line.start == a) and (a != span.end or line.end == a)
+    line.start.pitch == extend(a, b, span.start.time)
+      and line.end.pitch == extend(a, b, span.end.time)
   }
 
   claim if fits(a, b, span) { result is some(line) and tilt_between(span, line) <= 1200 }

@@ -41,8 +41,24 @@ test "a pin is refused off the chord, beyond the thread, or too far away" {
 
 test "a thread isn't tilted off the top of the paper" {
   high = Slide { start: Point { time: 0, pitch: 9550 }, end: Point { time: 10_000, pitch: 9590 } }
-  expect Thread(:gold, high).pinned(c_major(5000, 9600)) is none
+  turned = Thread(:gold, high).pinned(c_major(5000, 9600)) else panic("a level line meets it")
+  expect (turned.slide.start.pitch, turned.slide.end.pitch) == (9600, 9600)
   expect Thread(:gold, high).pinned(c_major(10_000, 9600))?.tilt() == 10
+
+  // The line through two pins has no end to give.
+  expect turned.pinned(c_major(0, 9100)) is none
+}
+
+test "the octave limit holds at the edge too" {
+  // An end on C7 leaves the start to rise by twice what the middle does.
+  for (start, tilt) in [(7400, some(1200)), (7399, none)] {
+    drawn = Slide {
+      start: Point { time: 0, pitch: start },
+      end: Point { time: 10_000, pitch: 9600 },
+    }
+
+    expect Thread(:gold, drawn).pinned(c_major(5000, 9100))?.tilt() == tilt
+  }
 }
 
 // One time in three, it's on the edge of the paper.

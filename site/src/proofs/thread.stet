@@ -56,3 +56,110 @@ proof fn longer_lever_moves_least(alone: Int, near: Int, far: Int, long: Int, sh
   require (alone * long - near * long - far * short).abs() <= 2 * (long + short)
   claim alone.abs() <= near.abs() + far.abs() + 4
 }
+
+// If the rounded end is off the paper, then so is the true one.
+proof fn the_edge_is_in_the_way(point: Point, far: Point, near: Point, wanted: Int) {
+  require far.time < point.time <= near.time or near.time <= point.time < far.time
+  require error(far, point, near.time, wanted).abs() < (point.time - far.time).abs()
+  require wanted < 3600 or wanted > 9600
+  claim is_overshot(Point.nearest(near.time, wanted), far, point)
+}
+
+// It ends up between where it was drawn and the edge.
+proof fn the_farther_end_stays_on_paper(point: Point, far: Point, edge: Point, pitch: Int) {
+  require far.time < point.time < edge.time or edge.time < point.time < far.time
+  require is_overshot(edge, far, point)
+  require error(edge, point, far.time, pitch).abs() < (point.time - edge.time).abs()
+  claim 3600 <= pitch <= 9600
+}
+
+// No line on the paper through the point has less tilt than the turned one, but for two cents.
+proof fn turning_is_least(point: Point, drawn: Slide, slide: Slide, other: Point) {
+  spec run = (point.time - other.time).abs()
+
+  require slide.start.time == drawn.start.time and slide.end.time == drawn.end.time
+  require slide.passes_through(point.time, point.pitch) and is_turned_to(point, drawn, slide)
+  require run != 0 and stays_on_paper(other, point, drawn)
+
+  claim (tilt_between(drawn, slide) - 2) * run <= exact_tilt(other, point, drawn)
+
+  (far, near) = far_and_near(drawn, point.time)
+  (new_far, new_near) = far_and_near(slide, point.time)
+  (long, short) = ((far.time - point.time).abs(), (near.time - point.time).abs())
+  (far_move, near_move) = (new_far.pitch - far.pitch, new_near.pitch - near.pitch)
+
+  // The other line moves the two ends by these, over `run`. Both lines make up the same gap.
+  sign = if point.time > other.time { -1 } else { 1 }
+  other_far = sign * error(other, point, far.time, far.pitch)
+  other_near = sign * error(other, point, near.time, near.pitch)
+  gap = (point.pitch - near.pitch) * long + (point.pitch - far.pitch) * short
+  prove other_near * long + other_far * short == gap * run
+  prove exact_tilt(other, point, drawn) == other_far.abs() + other_near.abs()
+  prove tilt_between(drawn, slide) == far_move.abs() + near_move.abs()
+
+  if new_far == far {
+    prove (near_move * long - gap).abs() <= long + short
+    nearer_end_does_most(near_move, other_near, other_far, gap, long, short, run)
+  } else {
+    prove (near_move * long + far_move * short - gap).abs() < short
+    if new_near.pitch == 9600 {
+      prove other_near <= near_move * run and near_move * long < gap
+      farther_end_does_the_rest(near_move, far_move, other_near, other_far, gap, long, short, run)
+    } else {
+      prove other_near >= near_move * run and near_move * long > gap
+      farther_end_does_the_rest(
+        -near_move,
+        -far_move,
+        -other_near,
+        -other_far,
+        -gap,
+        long,
+        short,
+        run,
+      )
+    }
+  }
+}
+
+proof fn nearer_end_does_most(
+  near: Int,
+  other_near: Int,
+  other_far: Int,
+  gap: Int,
+  long: Int,
+  short: Int,
+  run: Int,
+) {
+  require 0 <= short <= long and long > 0 and run > 0
+  require (near * long - gap).abs() <= long + short
+  require other_near * long + other_far * short == gap * run
+  claim (near.abs() - 2) * run <= other_near.abs() + other_far.abs()
+
+  prove gap.abs() * run <= (other_near.abs() + other_far.abs()) * long
+  prove (near.abs() - 2) * long <= gap.abs()
+  prove (near.abs() - 2) * run * long <= gap.abs() * run
+}
+
+// The nearer end has gone as far as it may, so what the other line spares it costs more elsewhere.
+proof fn farther_end_does_the_rest(
+  near: Int,
+  far: Int,
+  other_near: Int,
+  other_far: Int,
+  gap: Int,
+  long: Int,
+  short: Int,
+  run: Int,
+) {
+  require short <= long and run > 0 and 0 <= near and near * long < gap
+  require (near * long + far * short - gap).abs() < short
+  require other_near * long + other_far * short == gap * run and other_near <= near * run
+  claim (near + far.abs() - 2) * run <= other_near.abs() + other_far.abs()
+
+  spared = near * run - other_near
+  prove far >= 0
+  prove (near * long + (far - 1) * short) * run <= gap * run
+  prove spared * short <= spared * long
+  prove (spared + (far - 1) * run) * short <= other_far * short
+  prove spared + (far - 1) * run <= other_far
+}
