@@ -72,3 +72,14 @@ test "a chord shows its notes on threads that end at the edge of the paper" {
   choose(tab, "fifths")
   expect notes(tab) == "G ×1, D ×1"
 }
+
+test "choosing Light lets go of a costly second thread, and Full takes it back" {
+  fan = level_fan(0, 30_000, 4800, 7200, 4)
+  tab = open_with(score_of([fan], [(5000, :c, :major), (11_000, :d, :minor)]))
+  at_full = threads(tab)
+  select(tab, "C")
+  choose(tab, "Light")
+  expect notes(tab) == "C ×1, E ×1, G ×1"
+  choose(tab, "Full")
+  expect notes(tab) == "C ×2, E ×1, G ×1" and threads(tab) == at_full
+}

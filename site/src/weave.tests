@@ -3,7 +3,9 @@ import ./examples { Example }
 import ./fan { Fan }
 import ./notes { note_count }
 import ./paper { Pitch, Time }
-import ./samples { crowded, full_of_ties, fullest, level_fan, pair, progression, score_of }
+import ./samples {
+  crowded, curved_fan, full_of_ties, fullest, level_fan, pair, progression, score_of,
+}
 import ./thread { Pin }
 
 fn sung_at(threads: [Thread], marker: Marker) -> List<Int> {
@@ -174,6 +176,31 @@ test "a Light chord gets its note from a thread that starts at the bottom of the
   var score = score_of([pair(3600, 6000)], [(10_000, :g, :octaves)])
   score.set_pull(0, :light)
   expect ends_of(score) == [(3600, 5700), (3600, 6000)] and pins_on_each(score) == [1]
+}
+
+test "a Light chord lets go of a second thread that a later chord has made costly" {
+  fan = level_fan(0, 30_000, 4800, 7200, 4)
+  var score = score_of([fan], [(5000, :c, :major), (11_000, :d, :minor)])
+  expect pins_on_each(score)[0] == 4 and notes_of(score) == ["C E G", "D F A"]
+  expect ends_of(score) == [(4633, 5633), (5333, 6333), (6316, 6816), (7033, 8033)]
+
+  score.set_pull(0, :light)
+  expect pins_on_each(score)[0] == 3 and notes_of(score) == ["C E G", "D F A"]
+}
+
+test "a Light chord keeps a fan's curve beside a Full one" {
+  var score = score_of([curved_fan], [(16_000, :g, :major), (18_000, :a, :minor)])
+  score.set_pull(0, :light)
+  expect notes_of(score) == ["G B D", "A C E"]
+
+  (threads, marker) = (weave(score), score.markers[0])
+  for thread in threads {
+    tone = marker.chord.tone_of(thread.pitch_on(marker) else continue)
+    if voicing_of(threads, marker).count(it => it.tone == tone) == 1 { continue }
+    other = thread.pins.first_where(pin => pin.marker != marker)
+    freed = if other is some(pin) { thread.repinned(pin, none)?.tilt() else continue } else { 0 }
+    expect thread.tilt() - freed <= 40
+  }
 }
 
 // A number that changes if either end of any thread moves.
