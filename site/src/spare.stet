@@ -190,6 +190,27 @@ pub spec fn lacks_nothing_to_spare(threads: [Thread], marker: Marker) -> Bool {
   }
 }
 
+// No spare pin costs more than its pull, and no two on one thread cost more than both pulls.
+pub spec fn keeps_nothing_costly(threads: [Thread], at: Int) -> Bool {
+  (thread, pins) = (threads[at], threads[at].pins)
+  (every pin in pins {
+    if is_spare(threads, at, pin) { is_worth_its_cost(thread, pin) }
+  })
+    and if pins.size == 2 and is_spare(threads, at, pins[0]) and is_spare(threads, at, pins[1]) {
+      thread.tilt() <= pins[0].marker.pull.cents + pins[1].marker.pull.cents
+    }
+}
+
+// A pin costs the tilt that its thread would lose without it, keeping any other pin on its note.
+spec fn is_worth_its_cost(thread: Thread, pin: Pin) -> Bool {
+  if thread.pins.size == 1 { return thread.tilt() <= pin.marker.pull.cents }
+  every other in thread.pins {
+    if other != pin and thread.repinned(other, none) is some(freed) {
+      thread.tilt() - freed.tilt() <= pin.marker.pull.cents
+    }
+  }
+}
+
 pub spec fn has_silenced_nothing(after: [Thread], before: [Thread]) -> Bool {
   every marker: Marker {
     every tone: Tone {

@@ -1,8 +1,9 @@
-// The rule for spare pins is checked against a plain search, which does its own geometry.
+// The rules for spare pins are checked against a plain search, which does its own geometry.
 import ./chord { Chord, Root }
 import ./fan { Fan }
 import ./paper { Point }
-import ./samples { crowded, level_fan, score_of, upright }
+import ./samples { crowded, full_of_ties, level_fan, score_of, upright }
+import ./score { Score }
 import ./slide { Slide }
 import ./weave { weave }
 
@@ -87,6 +88,27 @@ test "a note is supplied for the least added tilt" (seed: u32, root: Root) {
     expect supply(edit after, marker) == not ways.is_empty()
     expect after.sum(it => it.tilt()) - before.sum(it => it.tilt()) == (ways.min() else 0)
   }
+}
+
+fn expect_no_costly_pin(score: Score) {
+  threads = weave(score)
+  for thread in threads {
+    spare = thread.pins.filter(pin => voices(threads, pin.marker, pin.pitch) > 1)
+    if spare.size == thread.pins.size {
+      expect thread.tilt() <= spare.sum(pin => pin.marker.pull.cents)
+    }
+
+    for pin in spare {
+      other = thread.pins.first_where(it => it != pin)?.point() else continue
+      left = tilt_through(lone_pivot(other, thread.drawn), other, thread.drawn) else continue
+      expect thread.tilt() - left <= pin.marker.pull.cents
+    }
+  }
+}
+
+test "no thread keeps spare pins that cost more than their pulls allow" (seed: u32) {
+  expect_no_costly_pin(crowded(seed))
+  expect_no_costly_pin(full_of_ties(seed))
 }
 
 // The markers that each thread is bound to, by their place among the chords.

@@ -5,7 +5,7 @@ import ./paper { Pitch }
 import ./quick_turn { take_first_turn }
 import ./score { Score }
 import ./settle { is_woven_from, revoicing_keeps_the_threads, settle }
-import ./spare { lacks_nothing_to_spare }
+import ./spare { keeps_nothing_costly, lacks_nothing_to_spare }
 import ./stretch { are_the_fans_threads, stretch, tilting_keeps_the_fans }
 import ./thread { Pin, Thread }
 import ./turn { has_gathered, is_voiced_best }
@@ -26,6 +26,9 @@ pub fn weave(score: Score) -> List<Thread> {
 
   // No chord is left silent or thin beside a thread that could join it.
   claim every marker in score.markers { overlooks_nothing(result, marker) }
+
+  // No thread keeps spare pins that cost more than their pulls allow.
+  claim every at in 0..result.size { keeps_nothing_costly(result, at) }
 
   // The page waits for this at every edit.
   claim terminates
