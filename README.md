@@ -12,18 +12,6 @@ and this one has been tried only in Chromium.
     stet test --scripts    # runs the tests, many of them in Chromium
     stet release           # writes the site to site/dist
 
-## Open questions for the owner
-
-The spec says that chords tilt the threads "as little as it can". In one case they could tilt less.
-
-1. **Should a chord let go of a thread that it no longer needs?** It keeps a spare pin even when,
-   after the other chords' turns, that costs more tilt than its pull allows. So Light can bend a
-   fan more than it says. Of 1,000 random scores, 247 had such a pin, and in 119 it cost over two
-   semitones. The worst cost nearly eleven, and one in Daybreak costs 2.3.
-
-And a smaller one: **should a nearly upright thread be lengthened?** One that's under 200 ticks long
-is, so that it isn't a click. Its end then overshoots its guide, by up to 0.8 s in a 120 s score.
-
 ## Using it
 
 - **Drag two lines** on the paper to make a fan. Click a fan to move its grips, twist it, or choose
@@ -42,6 +30,8 @@ is, so that it isn't a click. Its end then overshoots its guide, by up to 0.8 s 
   1,000 ticks. A flag hops over its neighbour, and Enter on a flag or the playhead holds that moment.
 
 A score has up to 8 fans of 2 to 48 threads, and up to 12 chords, between C2 and C7.
+A nearly upright thread is lengthened so that it isn't a click, even past its guide. It can overshoot
+by up to 0.8 s in a 120 s score.
 
 ## How chords get their threads
 
@@ -62,6 +52,14 @@ A score has up to 8 fans of 2 to 48 threads, and up to 12 chords, between C2 and
   supply in that way stays missing, even if another sharing of the whole score would sound it. A
   chord that's still incomplete may trade one of its notes for another that takes less tilt, but it
   never ends up with fewer.
+- **A chord lets go of a spare pin that costs more than its pull:** 40 cents at Light, 110 at Firm
+  and 1,200 at Full. A pin *costs* the tilt that its thread would lose by giving it up, and keeping
+  any other pin on its note. One that costs exactly its pull stays. Two spare pins on one thread
+  both go if together they cost more than their two pulls added up.
+- A chord never lets go of its only thread on a note, whatever that costs.
+- Pins are let go once the chords have settled, beginning with the threads that are furthest over
+  their pulls. A thread that's left with no pin is back where it was drawn. The chords then take
+  their turns again, and any of them may gather a freed thread.
 - A pin is refused if it would tilt the thread by more than an octave, or if the line through it and
   the thread's other pin would leave the paper.
 - A thread meets its note only for an instant. So as a chord passes, its threads swell and the
@@ -91,14 +89,15 @@ A score has up to 8 fans of 2 to 48 threads, and up to 12 chords, between C2 and
   straight line through the note, and through the thread's other pin if it has one, stays on the
   paper and tilts by up to 1,198 cents. From there to an octave, it depends on the rounding.
 
-**Chords** (`weave`, `settle`, `turn`, `spare`)
+**Chords** (`weave`, `settle`, `turn`, `spare`, `letting_go`)
 
 - A chord has every thread that its pull could catch. At Full, that's every thread that has a pin
   to give and a note within reach. At any pull, each note within such a thread's reach is sounded.
 - No other voicing of a chord sounds more of its notes, or as many with less tilt. That covers every
   way of moving its threads among the notes within their reach and of pinning further ones, with the
-  other chords as they are. It doesn't cover letting a thread go, which a chord does only to supply
-  a note.
+  other chords as they are. It doesn't cover letting a thread go, or swapping it for another.
+- No chord keeps a spare pin that costs more than its pull, and no thread keeps two that together
+  cost more than their two pulls. Letting go silences no note in any chord.
 - No chord lacks a note that a passing thread could sound by giving up only spare pins. The thread
   that supplies one adds the least tilt of those that could, and silences no note in any chord.
 - Once the threads have first been shared out, no turn leaves any chord with fewer notes.
@@ -127,9 +126,9 @@ A score has up to 8 fans of 2 to 48 threads, and up to 12 chords, between C2 and
 ### Only tested
 
 - How the threads are first shared out among more than two markers.
-- That Light and Firm leave the farther threads free. The proofs say only what a pull must catch.
-- Which of several equally good voicings is taken, and so that saved scores keep their threads where
-  they've always been. That's recorded for the examples, two large scores and 203 generated ones.
+- That the costliest spare pins are the first to be let go.
+- Which of several equally good voicings is taken, and so that saved scores keep their threads from
+  one version to the next. That's recorded for the examples, two large scores and 203 generated ones.
   The ordinary turns use a library's solver, which decides the ties. The proved search runs after
   them, and changes a voicing only if a thread was missed or there's a strictly better one.
 - That each kind of chord has the right notes.
@@ -155,7 +154,7 @@ It's all in `site/src`.
 | Part | Files |
 |-|-|
 | The rules, with no vars or views | `paper`, `chord`, `slide`, `fan`, `thread`, `score`, `crossings`, `summary`, `gesture`, `transport`, `suggest`, `link`, `shelf` |
-| Weaving, which is rules too | `weave`, `stretch`, `settle`, `quick_turn`, `voicing`, `spare`, `turn`, `search`, `notes` |
+| Weaving, which is rules too | `weave`, `stretch`, `settle`, `quick_turn`, `voicing`, `spare`, `letting_go`, `turn`, `search`, `notes` |
 | The longer proofs | `proofs/` |
 | The synthesizer, which is plain code too | `audio/` |
 | The state, and what changes it | `studio`, `editing`, `pointer`, `player`, `speaker`, `sharing`, `keys` |

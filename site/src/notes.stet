@@ -17,6 +17,8 @@ pub fn note_count(threads: [Thread], marker: Marker) -> Int {
 
 pub fn total_tilt(threads: [Thread]) -> Int { threads.sum(thread => thread.tilt()) }
 
+pub spec fn total_strain(threads: [Thread]) -> Int { threads.sum(thread => thread.strain()) }
+
 // It sounds more of the chord's notes, or as many with less tilt.
 pub fn is_better(threads: [Thread], than: [Thread], marker: Marker) -> Bool {
   (notes, other_notes) = (note_count(threads, marker), note_count(than, marker))

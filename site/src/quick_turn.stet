@@ -1,6 +1,6 @@
 // A chord's ordinary turn, which takes the voicing that `voice` proposes.
 import ./chord { Marker }
-import ./notes { note_count, total_tilt }
+import ./notes { note_count }
 import ./paper { Pitch, highest, lowest, semitone }
 import ./thread { Pin, Thread, most_pins, most_tilt }
 import ./turn { is_a_gain, is_revoicing }
@@ -31,7 +31,8 @@ pub fn take_quick_turn(edit threads: List<Thread>, marker: Marker) -> Bool {
 }
 
 fn merit(threads: [Thread], marker: Marker) -> (Int, Int, Int) {
-  (note_count(threads, marker), threads.sum(thread => thread.pins.size), -total_tilt(threads))
+  strain = threads.sum(thread => thread.strain())
+  (note_count(threads, marker), -strain, threads.sum(thread => thread.pins.size))
 }
 
 // A thread, by its place in the list, and the note that it's to be pinned to.

@@ -1,8 +1,9 @@
 // Each chord is first voiced without knowing the later ones, so they take turns to do better.
 import ./chord { Marker }
-import ./notes { is_sounded, note_count }
+import ./letting_go { has_only_let_go, let_go }
+import ./notes { is_sounded, note_count, total_strain }
 import ./quick_turn { take_quick_turn }
-import ./spare { has_silenced_nothing, lacks_nothing_to_spare, supply }
+import ./spare { has_silenced_nothing, keeps_nothing_costly, lacks_nothing_to_spare, supply }
 import ./thread { Thread, has_only_added }
 import ./turn { has_gathered, is_a_gain, is_revoicing, is_voiced_best, take_thorough_turn }
 
@@ -23,16 +24,25 @@ pub fn settle(edit threads: List<Thread>, markers: [Marker]) {
       and is_voiced_best(threads, marker)
   }
 
+  claim every at in 0..threads.size { keeps_nothing_costly(threads, at) }
   claim terminates
 
   loop {
     invariant follows(threads, old threads, markers)
-    decreases (missing_notes(threads, markers), free_pins(threads), tilt_left(threads))
+    decreases (missing_notes(threads, markers), strain_left(threads), free_pins(threads))
 
     take_quick_turns(edit threads, markers)
 
     // Only now are pins given up, so that none is lost for a note that its chord could get anyway.
     if supply_notes(edit threads, markers) { continue }
+
+    // What a pin costs is known only once the chords have settled. Any chord may then gather the
+    // threads that are freed.
+    spec before = threads
+    if let_go(edit threads) {
+      proof letting_go_is_progress(threads, before, markers)
+      continue
+    }
 
     // The quick turns break ties as saved scores expect, but that their voicings are the best is
     // only tested. So a search that's proved has the last word.
@@ -51,8 +61,8 @@ fn take_quick_turns(edit threads: List<Thread>, markers: [Marker]) {
     invariant follows(threads, old threads, markers) and 0 <= at < max(markers.size, 1)
     decreases (
       missing_notes(threads, markers),
+      strain_left(threads),
       free_pins(threads),
-      tilt_left(threads),
       markers.size - unchanged,
     )
 
@@ -144,10 +154,10 @@ spec fn is_progress(after: [Thread], before: [Thread], markers: [Marker]) -> Boo
   follows(after, before, markers) and left_to_do(after, markers) < left_to_do(before, markers)
 }
 
-// Every change adds a note, or else a pin, or else lessens the tilt. None of those can go on
-// forever.
+// Every change adds a note, or else lessens the strain, or else adds a pin. None of those can go on
+// forever, so no two chords can keep taking a thread and letting it go.
 spec fn left_to_do(threads: [Thread], markers: [Marker]) -> (Int, Int, Int) {
-  (missing_notes(threads, markers), free_pins(threads), tilt_left(threads))
+  (missing_notes(threads, markers), strain_left(threads), free_pins(threads))
 }
 
 spec fn missing_notes(threads: [Thread], markers: [Marker]) -> Int {
@@ -162,8 +172,9 @@ spec fn free_pins(threads: [Thread]) -> Int {
   2 * threads.size - threads.sum(thread => thread.pins.size)
 }
 
-spec fn tilt_left(threads: [Thread]) -> Int {
+// A thread has the least strain if it's untilted, with two pins at Full.
+spec fn strain_left(threads: [Thread]) -> Int {
   claim result >= 0
 
-  threads.sum(thread => thread.tilt())
+  total_strain(threads) + 2400 * threads.size
 }

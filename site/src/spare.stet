@@ -107,11 +107,11 @@ fn is_easier(added_tilt: Int, than: Supplier?) -> Bool {
 }
 
 // Whether the thread at `at` could give up all of its pins but `kept`, and silence no note.
-fn can_spare(threads: [Thread], at: Int, kept: Pin?) -> Bool {
+pub fn can_spare(threads: [Thread], at: Int, kept: Pin?) -> Bool {
   threads[at].pins.all(pin => pin == kept or is_spare(threads, at, pin))
 }
 
-fn is_spare(threads: [Thread], at: Int, pin: Pin) -> Bool {
+pub fn is_spare(threads: [Thread], at: Int, pin: Pin) -> Bool {
   claim result == any other, thread in threads {
     other != at and sounds(thread, pin.marker, pin.marker.chord.tone_of(pin.pitch))
   }

@@ -47,6 +47,18 @@ pub fn Thread.new(silk: Silk, drawn: Slide) -> Thread {
 // How far its two ends have moved in all, in cents.
 pub fn Thread.tilt(self) -> Int { tilt_between(@drawn, @slide) }
 
+// Its tilt, less what the pulls of its pins allow. Gathering a thread never raises this, and
+// letting go of a costly pin lowers it.
+pub fn Thread.strain(self) -> Int { @tilt() - @allowance() }
+
+pub fn Thread.allowance(self) -> Int {
+  match @pins {
+    [first, second] => first.marker.pull.cents + second.marker.pull.cents
+    [only] => only.marker.pull.cents
+    else => 0
+  }
+}
+
 fn tilt_between(a: Slide, b: Slide) -> Int {
   (a.start.pitch - b.start.pitch).abs() + (a.end.pitch - b.end.pitch).abs()
 }
@@ -105,6 +117,11 @@ pub fn Thread.repinned(self, pin: Pin, kept: Pin?) -> Thread? {
   if tilt_between(@drawn, slide) > most_tilt { return none }
 
   Thread { ..self, slide, pins: if kept is some(it) { [it, pin] } else { [pin] } }
+}
+
+// Returns this thread with no pin but `kept`, or with none at all.
+pub fn Thread.keeping(self, kept: Pin?) -> Thread? {
+  if kept is some(pin) { @repinned(pin, none) } else { Thread(@silk, @drawn) }
 }
 
 // Whether the pin is within reach while the thread keeps its pins at other moments.

@@ -1,6 +1,6 @@
 // What a chord's turn may do to the threads, and a thorough turn that leaves nothing more to do.
 import ./chord { Marker }
-import ./notes { is_better, is_sounded, note_count, total_tilt }
+import ./notes { is_better, is_sounded, note_count, total_strain, total_tilt }
 import ./paper { Pitch, highest, lowest, semitone }
 import ./search { best_of, is_one_of_each }
 import ./thread { Pin, Thread, most_pins }
@@ -47,6 +47,10 @@ fn ways_of(thread: Thread, marker: Marker) -> List<Thread> {
   var ways = List<Thread>()
   for pitch in lowest..=highest by semitone {
     invariant every way in ways { is_pinning_of(way, thread, marker) }
+    invariant every way in ways {
+      way.allowance() == thread.allowance() + if is_pinned { 0 } else { marker.pull.cents }
+    }
+
     invariant every tried: Pitch {
       if tried < pitch and thread.pinned(Pin { marker, pitch: tried }) is some(way) {
         ways.has(way)
@@ -54,6 +58,7 @@ fn ways_of(thread: Thread, marker: Marker) -> List<Thread> {
     }
 
     if marker.chord.has(pitch) and thread.pinned(Pin { marker, pitch }) is some(way) {
+      proof pinning_adds_its_pull(way, thread, Pin { marker, pitch })
       ways.push(way)
     }
   }
@@ -92,10 +97,11 @@ pub spec fn is_revoicing(other: [Thread], threads: [Thread], marker: Marker) -> 
   }
 }
 
-// A turn is taken only if it sounds more notes, or else pins more threads, or else takes less tilt.
+// A turn is taken only if it sounds more notes, or else lessens the strain, or else pins more
+// threads.
 pub spec fn is_a_gain(after: [Thread], before: [Thread], marker: Marker) -> Bool {
-  (note_count(after, marker), pin_count(after), -total_tilt(after))
-    > (note_count(before, marker), pin_count(before), -total_tilt(before))
+  (note_count(after, marker), -total_strain(after), pin_count(after))
+    > (note_count(before, marker), -total_strain(before), pin_count(before))
 }
 
 spec fn pin_count(threads: [Thread]) -> Int { threads.sum(thread => thread.pins.size) }

@@ -44,6 +44,17 @@ proof fn supplying_is_progress(
   notes_add_up(after, before, marker, markers)
 }
 
+proof fn letting_go_is_progress(after: [Thread], before: [Thread], markers: [Marker]) {
+  require is_woven_from(before, before, markers)
+  require has_only_let_go(after, before) and has_silenced_nothing(after, before)
+  require total_strain(after) < total_strain(before)
+  claim is_progress(after, before, markers)
+
+  prove every other in markers { note_count(after, other) >= note_count(before, other) }
+
+  if markers.size > 0 { notes_add_up(after, before, markers[0], markers) }
+}
+
 proof fn notes_add_up(after: [Thread], before: [Thread], marker: Marker, markers: [Marker]) {
   require every other in markers { note_count(after, other) >= note_count(before, other) }
   claim missing_notes(after, markers) <= missing_notes(before, markers)

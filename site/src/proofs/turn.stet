@@ -13,11 +13,22 @@ spec fn are_its_ways(ways: [Thread], thread: Thread, marker: Marker) -> Bool {
       if thread.pinned(Pin { marker, pitch }) is some(way) { ways.has(way) }
     })
     and (every way in ways { way.pins.size >= thread.pins.size })
+    and (every way in ways { way.allowance() >= thread.allowance() })
     and if is_gathered(thread, marker) {
       ways[ways.size - 1] == thread
     } else {
-      every way in ways { way.pins.size > thread.pins.size }
+      (any way in ways { way.strain() <= thread.strain() }) and every way in ways {
+        way.pins.size > thread.pins.size
+          and way.allowance() == thread.allowance() + marker.pull.cents
+      }
     }
+}
+
+proof fn pinning_adds_its_pull(way: Thread, thread: Thread, pin: Pin) {
+  require has_no_rival(thread, pin.marker) and thread.pinned(pin) == way
+  claim way.allowance()
+    == thread.allowance()
+      + if thread.pitch_on(pin.marker) is none { pin.marker.pull.cents } else { 0 }
 }
 
 spec fn is_best_of(best: [Thread], ways: [List<Thread>], marker: Marker) -> Bool {
@@ -59,16 +70,45 @@ proof fn the_best_is_a_gain(
   require staying(ways) != threads or is_better(best, threads, marker)
   claim is_a_gain(best, threads, marker)
 
-  // One of the voicings that were searched keeps all of the chord's notes, so the best has as many.
-  kept = ways.map(choices => choices[choices.size - 1])
+  // One of the voicings that were searched keeps all of the chord's notes and adds no strain. So
+  // the best has more notes, or as many with no more strain.
+  kept = range_list(0, threads.size).map(at => unstrained(ways[at], threads[at], marker))
+  prove is_one_of_each(kept, ways)
+  prove if staying(ways) == threads { kept == threads }
   prove every tone in marker.chord.quality.tones {
     if is_sounded(threads, marker, tone) { is_sounded(kept, marker, tone) }
   }
 
   prove note_count(threads, marker) <= note_count(kept, marker) <= note_count(best, marker)
+  strain_adds_up(best, kept, threads)
 
   // No thread loses a pin, and one that was still to be gathered gains one.
   pins_add_up(best, threads)
+}
+
+// The thread as it is, or else on a note that the marker's pull can catch.
+spec fn unstrained(ways: [Thread], thread: Thread, marker: Marker) -> Thread {
+  require are_its_ways(ways, thread, marker)
+  claim ways.has(result) and result.strain() <= thread.strain()
+  claim every way in ways { way.allowance() >= result.allowance() }
+  claim if is_gathered(thread, marker) { result == thread }
+
+  if is_gathered(thread, marker) { return thread }
+  ways.first_where(way => way.strain() <= thread.strain()) else thread
+}
+
+proof fn strain_adds_up(best: [Thread], kept: [Thread], threads: [Thread]) {
+  require best.size == threads.size and kept.size == threads.size
+  require every at, thread in threads {
+    kept[at].strain() <= thread.strain() and best[at].allowance() >= kept[at].allowance()
+  }
+
+  claim total_strain(best) - total_strain(threads) <= total_tilt(best) - total_tilt(kept)
+
+  if threads.size > 0 {
+    last = threads.size - 1
+    strain_adds_up(best[..last], kept[..last], threads[..last])
+  }
 }
 
 proof fn pins_add_up(after: [Thread], before: [Thread]) {

@@ -1,0 +1,95 @@
+// A pin that was cheap when it was gathered can become costly once another chord holds the same
+// thread. So a chord lets go of a spare pin that costs more tilt than its pull.
+import ./notes { total_strain }
+import ./spare { can_spare, has_silenced_nothing, is_spare, keeps_nothing_costly }
+import ./thread { Pin, Thread }
+
+// Lets go of the costly spare pins, and returns true if there were any.
+pub fn let_go(edit threads: [Thread]) -> Bool {
+  claim has_only_let_go(threads, old threads) and has_silenced_nothing(threads, old threads)
+  claim if result {
+    total_strain(threads) < total_strain(old threads)
+  } else {
+    identical(threads, old threads)
+      and every at in 0..threads.size { keeps_nothing_costly(threads, at) }
+  }
+
+  // A note's last thread has to stay, so the costliest go first.
+  order = List.filled_by(threads.size, at => at).sorted_by(at => -relief(threads, at))
+  var has_let_go = false
+  for index, at in order {
+    invariant has_only_let_go(threads, old threads) and has_silenced_nothing(threads, old threads)
+    invariant if has_let_go {
+      total_strain(threads) < total_strain(old threads)
+    } else {
+      identical(threads, old threads)
+        and every done in order[..index] { keeps_nothing_costly(threads, done) }
+    }
+
+    threads[at] = eased(threads, at) else continue
+    has_let_go = true
+  }
+
+  has_let_go
+}
+
+fn relief(threads: [Thread], at: Int) -> Int {
+  threads[at].strain() - (eased(threads, at) else threads[at]).strain()
+}
+
+// The thread at `at`, without whichever of its spare pins most exceed their pulls. It's none if
+// they're all worth what they cost.
+fn eased(threads: [Thread], at: Int) -> Thread? {
+  claim if result is some(it) {
+    is_eased(threads, at, it)
+  } else {
+    keeps_nothing_costly(threads, at)
+  }
+
+  thread = threads[at]
+  var best: Thread? = none
+  choices = [thread.pins.get(0), thread.pins.get(1), none]
+  for index, kept in choices {
+    invariant if best is some(it) {
+      is_eased(threads, at, it)
+    } else {
+      every tried in 0..index { is_no_relief(threads, at, choices[tried]) }
+    }
+
+    freed = thread.keeping(kept) else continue
+    if freed.strain() < (best else thread).strain() and can_spare(threads, at, kept) {
+      best = freed
+    }
+  }
+
+  prove if best is none {
+    is_no_relief(threads, at, choices[0])
+      and is_no_relief(threads, at, choices[1])
+      and is_no_relief(threads, at, none)
+  }
+
+  best
+}
+
+spec fn is_no_relief(threads: [Thread], at: Int, kept: Pin?) -> Bool {
+  freed = threads[at].keeping(kept) else return true
+  freed.strain() >= threads[at].strain() or not can_spare(threads, at, kept)
+}
+
+// It's the same thread, which has lost only spare pins and has less strain.
+spec fn is_eased(threads: [Thread], at: Int, freed: Thread) -> Bool {
+  freed.silk == threads[at].silk
+    and freed.drawn == threads[at].drawn
+    and freed.strain() < threads[at].strain()
+    and (every pin in freed.pins { threads[at].pins.has(pin) })
+    and (every pin in threads[at].pins { freed.pins.has(pin) or is_spare(threads, at, pin) })
+}
+
+// They're the same threads, and none has a pin that's new.
+pub spec fn has_only_let_go(after: [Thread], before: [Thread]) -> Bool {
+  after.size == before.size and every at, thread in after {
+    thread.silk == before[at].silk
+      and thread.drawn == before[at].drawn
+      and every pin in thread.pins { before[at].pins.has(pin) }
+  }
+}

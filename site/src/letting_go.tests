@@ -1,0 +1,58 @@
+import ./chord { Chord, Marker, Pull, Root }
+import ./paper { Pitch, Point, Time }
+import ./slide { Slide }
+import ./thread { Pin }
+
+// A pin of a chord that has just that one note.
+fn pin_at(time: Time, pitch: Pitch, pull: Pull) -> Pin {
+  chord = Chord { root: Root.all[pitch / 100 % 12], quality: :octaves }
+  Pin { marker: Marker { id: u8(time / 1000), time, chord, pull }, pitch }
+}
+
+// A thread that was drawn from `start` at tick 0 to `end` at tick 10,000.
+fn thread_with(start: Pitch, end: Pitch, pins: [Pin]) -> Thread {
+  drawn = Slide { start: Point { time: 0, pitch: start }, end: Point { time: 10_000, pitch: end } }
+  var thread = Thread(:gold, drawn)
+  for pin in pins {
+    thread = thread.pinned(pin) else panic("the note is out of reach")
+  }
+
+  thread
+}
+
+// The number of pins and the tilt that each thread is left with.
+fn after_letting_go(threads: [Thread]) -> List<(Int, Int)> {
+  var after = threads.list()
+  _ = let_go(edit after)
+  after.map(thread => (Int(thread.pins.size), thread.tilt()))
+}
+
+test "a spare pin stays if it costs exactly its pull, and goes if it costs a cent more" {
+  (pull, cents) = each((Pull.light, 40), (Pull.firm, 110))
+  threads =
+    [0, cents, cents + 1].map(cost => thread_with(6000, 6000 + cost, [pin_at(10_000, 6000, pull)]))
+  expect after_letting_go(threads) == [(1, 0), (1, cents), (0, 0)]
+}
+
+test "a note keeps its cheapest thread, whatever that costs" {
+  threads = [6900, 6500, 7100].map(end => thread_with(6000, end, [pin_at(10_000, 6000, :light)]))
+  expect after_letting_go(threads) == [(0, 0), (1, 500), (0, 0)]
+}
+
+test "two pins that are each cheap beside the other go if they're costly together" {
+  // Either pin alone takes nearly all of the tilt, by moving the thread's end.
+  pins = [pin_at(9000, 6000, :light), pin_at(10_000, 6000, :firm)]
+  threads = [6000, 6150, 6151].map(end => thread_with(6000, end, pins))
+  expect after_letting_go(threads) == [(2, 0), (2, 150), (0, 0)]
+}
+
+test "a thread that loses one pin keeps the other on its note, even at the edge of the paper" {
+  (spare, needed) = (pin_at(0, 8700, :light), pin_at(5000, 9000, :light))
+  var threads: List<Thread> = [
+    thread_with(8200, 9600, [spare, needed]),
+    thread_with(8700, 8700, [spare]),
+  ]
+  expect let_go(edit threads)
+  expect threads[0].pins == [needed] and threads[1].pins == [spare]
+  expect (threads[0].slide.start.pitch, threads[0].slide.end.pitch) == (8400, 9600)
+}
