@@ -113,3 +113,18 @@ test "a drag that's canceled leaves no trace, whichever key was pressed during i
   expect saved_after_canceled_drag(target, 100.0, key)
     == saved_after_canceled_drag(target, 0.0, key)
 }
+
+const one_chord = score_of(one_fan.fans, [(8000, :c, :minor)])
+
+test "Backspace and Delete leave the selected chord alone while the Examples menu is open" {
+  tab = open_with(one_chord)
+  tab.click("Cm")
+  tab.click("Examples")
+  for key in ["backspace", "delete"] { tab.press(key) }
+  expect tab.texts(css(".flag")) == ["Cm"]
+
+  tab.press("escape")
+  tab.click("Cm")
+  tab.press("delete")
+  expect tab.count(css(".flag")) == 0
+}
