@@ -1,5 +1,5 @@
 import json
-import test_tabs { css, open_tab, role, wait }
+import test_tabs { BrowserTab, css, open_tab, role, wait }
 import ./reading { drag, open_with, point_at, threads }
 import ./samples { level_fan, score_of }
 
@@ -127,4 +127,40 @@ test "Backspace and Delete leave the selected chord alone while the Examples men
   tab.click("Cm")
   tab.press("delete")
   expect tab.count(css(".flag")) == 0
+}
+
+type Opening = by_pointer | by_enter | by_arrow
+type Place = where_it_opens | after_an_arrow | under_the_pointer | after_typing
+
+fn open_menu(tab: BrowserTab, opening: Opening, place: Place) {
+  match opening {
+    :by_pointer => tab.click("Examples")
+    :by_enter => tab.press_in("Examples", "enter")
+    :by_arrow => tab.press_in("Examples", "down")
+  }
+
+  match place {
+    :where_it_opens => {}
+    :after_an_arrow => tab.press("up")
+    :under_the_pointer => tab.hover("Vaults")
+    :after_typing => tab.press("v")
+  }
+}
+
+test "no plain key edits the score behind the menu, wherever the focus is in it" {
+  set_time_limit(120s)
+  tab = open_with(one_chord)
+  tab.click(each("Cm", "Gold"))
+  for opening in Opening.all {
+    for place in Place.all {
+      open_menu(tab, opening, place)
+      for key in ["backspace", "delete", "f", "c"] { tab.press(key) }
+      expect tab.count(role(:menu)) == 1 and tab.is_disabled("Undo")
+      tab.press("escape")
+    }
+  }
+
+  // Once it's closed, the selection is still there to remove.
+  tab.press("delete")
+  expect tab.count(css(".fan")) + tab.count(css(".flag")) == 1
 }
