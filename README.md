@@ -28,6 +28,7 @@ and this one has been tried only in Chromium.
   work, that's kept under **Examples**, which holds the last ten.
 - From a keyboard, the arrows move a grip or a flag by 250 ticks or a semitone, and the playhead by
   1,000 ticks. A flag hops over its neighbour, and Enter on a flag or the playhead holds that moment.
+  Delete or Backspace removes what's selected, unless the Examples menu is open.
 
 A score has up to 8 fans of 2 to 48 threads, and up to 12 chords, between C2 and C7.
 A nearly upright thread is lengthened so that it isn't a click, even past its guide. It can overshoot

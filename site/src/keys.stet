@@ -1,4 +1,5 @@
 // The keyboard's shortcuts.
+import browser
 import icons { Icon }
 import widgets/menus
 import widgets/shortcuts { Command }
@@ -36,12 +37,16 @@ pub fn press(event: KeyEvent) {
     :rewind => player.seek(0.0)
     :add_fan => editing.add_fan()
     :add_chord => editing.add_marker()
-    :remove => editing.remove_selected()
+    :remove => if not is_menu_open() { editing.remove_selected() }
     :leave => if pointer.is_busy { pointer.cancel() } else { studio.select(:nothing) }
     :undo => editing.undo()
     :redo => editing.redo()
   }
 }
+
+// A menu takes the letters for itself, but lets other keys through. It keeps its own state, so only
+// the page can say whether it's open.
+fn is_menu_open() -> Bool { window.document.query_selector("[role=menu]") is not none }
 
 pub view KeyHelp() {
   <menus.Popover class="ghost icon wide-only" aria-label="Keys" data-tip="Keys" popup_label="Keys">
