@@ -194,13 +194,16 @@ test "a Light chord keeps a fan's curve beside a Full one" {
   expect notes_of(score) == ["G B D", "A C E"]
 
   (threads, marker) = (weave(score), score.markers[0])
+  var costs = List<Int>()
   for thread in threads {
     tone = marker.chord.tone_of(thread.pitch_on(marker) else continue)
     if voicing_of(threads, marker).count(it => it.tone == tone) == 1 { continue }
     other = thread.pins.first_where(pin => pin.marker != marker)
     freed = if other is some(pin) { thread.repinned(pin, none)?.tilt() else continue } else { 0 }
-    expect thread.tilt() - freed <= 40
+    costs.push(thread.tilt() - freed)
   }
+
+  expect costs.filter(cost => cost > 40) == []
 }
 
 // A number that changes if either end of any thread moves.
