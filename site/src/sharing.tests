@@ -1,6 +1,6 @@
 import test_tabs { BrowserTab, css, open_tab, wait }
 import ./link
-import ./reading { open_with, threads }
+import ./reading { drag, open_with, threads }
 import ./samples { level_fan, progression, score_of }
 
 with test_tabs
@@ -178,4 +178,18 @@ test "Undo can't erase what another tab did during a look at a link" {
   open_tab("/").click("Add fan")
   tab.click("Back to mine")
   expect tab.count(css(".fan")) == 1 and tab.is_disabled("Undo")
+}
+
+fn is_waiting(tab: BrowserTab) -> Bool { tab.has_text(css(".prompt"), "Now drag a second line.") }
+
+test "a half-drawn fan doesn't follow into a shared score, or back to one's own" {
+  tab = open_with(mine)
+  drag(tab, (12_000, 4000, 14_000, 6000))
+  tab.visit("/#{link.to_code(theirs)}")
+  drag(tab, (20_000, 4000, 22_000, 6000))
+  expect tab.count(css(".fan")) == 1 and is_waiting(tab)
+
+  tab.click("Back to mine")
+  drag(tab, (24_000, 4000, 26_000, 6000))
+  expect tab.count(css(".fan")) == 1 and is_waiting(tab)
 }
