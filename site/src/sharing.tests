@@ -1,6 +1,6 @@
 import test_tabs { BrowserTab, css, open_tab, wait }
 import ./link
-import ./reading { drag, open_with, threads }
+import ./reading { drag, open_with, point_at, threads }
 import ./samples { level_fan, progression, score_of }
 
 with test_tabs
@@ -192,4 +192,44 @@ test "a half-drawn fan doesn't follow into a shared score, or back to one's own"
   tab.click("Back to mine")
   drag(tab, (24_000, 4000, 26_000, 6000))
   expect tab.count(css(".fan")) == 1 and is_waiting(tab)
+}
+
+type Way = another_link | damaged_link | back | forward | blank_paper | example
+
+test "however another score is opened, nothing that was half drawn comes along" {
+  set_time_limit(120s)
+  tab = open_with(mine)
+  for score in [theirs, progression(2, 5000, 5000)] { tab.visit("/#{link.to_code(score)}") }
+  tab.back()
+
+  // One guide is waiting, and the second is still being dragged.
+  drag(tab, (12_000, 4000, 14_000, 6000))
+  point_at(tab, 20_000, 4000)
+  tab.pointer_down()
+  point_at(tab, 22_000, 6000)
+  match each(Way.all) {
+    :another_link => tab.visit("/#{link.to_code(mine)}")
+    :damaged_link => tab.visit("/#damaged")
+    :back => tab.back()
+    :forward => tab.forward()
+    :blank_paper => tab.press_in("Blank paper", "enter")
+    :example => {
+      tab.press_in("Examples", "enter")
+      tab.press_in("One curve", "enter")
+    }
+  }
+
+  tab.pointer_up()
+  fans = tab.count(css(".fan"))
+  expect fans <= 1 and tab.count(css(".guide")) == 2 * fans and not is_waiting(tab)
+}
+
+test "a guide goes on waiting while the same score is edited or kept" {
+  tab = open_with(mine)
+  tab.visit("/#{link.to_code(theirs)}")
+  drag(tab, (12_000, 4000, 14_000, 6000))
+  for button in ["Many", "Keep it"] {
+    tab.click(button)
+    expect is_waiting(tab)
+  }
 }
