@@ -23,7 +23,9 @@ and this one has been tried only in Chromium.
 - Crossings ring tiny bells, and a chord's notes ring on after it. Both can be turned off.
 - The score is saved in the browser. **Copy link** shares it, and **Save sound** makes a WAV file.
 - Opening someone's link doesn't replace your own score unless you keep theirs. Until then your
-  changes to it are saved only in the page's address, so a reload or Back finds them again.
+  changes to it are saved only in the page's address, so a reload or Back finds them again. A reload
+  straight after a burst of edits may miss the last ones.
+- Opening another score, in any way, drops a half-drawn fan.
 - Undo is forgotten at a reload. But when Blank paper, an example or a shared score replaces your
   work, that's kept under **Examples**, which holds the last ten.
 - From a keyboard, the arrows move a grip or a flag by 250 ticks or a semitone, and the playhead by

@@ -5,6 +5,8 @@ import worker
 import widgets/toasts
 import ./audio/recording { record }
 import ./link
+import ./pointer
+import ./score { Score }
 import ./speaker
 import ./studio
 
@@ -34,13 +36,18 @@ live code = router.fragment()
 task open_link {
   restart on @code
 
-  if @code.is_empty() { return studio.visit(none) }
+  if @code.is_empty() { return open(none) }
   if link.from_code(@code) is some(score) {
-    studio.visit(score)
+    open(score)
   } else {
     toasts.show("That link is damaged, so here is your own score.", kind: :error)
     router.replace("#")
   }
+}
+
+// A drag or a waiting guide belongs to the score that it was begun in.
+fn open(score: Score?) {
+  if studio.visit(score) { pointer.cancel() }
 }
 
 pub view VisitNotice() {

@@ -97,16 +97,18 @@ fn restore(score: Score) {
   put(score)
 }
 
-pub fn visit(score: Score?) {
-  if score == @visited { return }
+// Opens a shared score, or one's own for none. Returns false if that's open already.
+pub fn visit(score: Score?) -> Bool {
+  if score == @visited { return false }
   @visited = score
   forget(:shared)
   select(:nothing)
+  true
 }
 
 pub fn keep_visited() {
   adopted = copy @kept
-  visit(none)
+  _ = visit(none)
   _ = replace_with(adopted)
 }
 
