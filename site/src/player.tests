@@ -83,3 +83,15 @@ test "Enter holds the moment under the playhead for a little while" {
   wait(2s)
   expect tab.count(css(".beads")) == 0 and clock(tab) == "2.0 / 30 s"
 }
+
+test "one press of Play at the very end plays from the start" {
+  tab = open_tab("/")
+  point_on_ruler(tab, 0.5)
+  tab.pointer_down()
+  point_on_ruler(tab, 1.0)
+  tab.pointer_up()
+  expect clock(tab) == "30.0 / 30 s"
+  tab.click("Play")
+  wait(1s)
+  expect tab.is_visible("Pause") and clock(tab) == "1.0 / 30 s"
+}
