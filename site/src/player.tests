@@ -95,3 +95,17 @@ test "one press of Play at the very end plays from the start" {
   wait(1s)
   expect tab.is_visible("Pause") and clock(tab) == "1.0 / 30 s"
 }
+
+test "wherever the playhead is left, one press has it playing, from there or from the start" {
+  tab = open_tab("/")
+  if each(false, true) { tab.click("Loop") }
+  is_by_space = each(false, true)
+  for (steps, time) in [(0, "0.5"), (29, "29.5"), (30, "0.5"), (31, "0.5")] {
+    tab.press("0")
+    for _ in 0..steps { tab.press_in("Playhead", "right") }
+    if is_by_space { tab.press("space") } else { tab.click("Play") }
+    wait(500ms)
+    expect tab.is_visible("Pause") and clock(tab) == "{time} / 30 s"
+    tab.click("Pause")
+  }
+}
