@@ -19,7 +19,8 @@ and this one has been tried only in Chromium.
 - **Click in the strip above the paper** to pin a chord, and drag its flag to move it. Its *pull*
   says how many threads it gathers: Light keeps a fan's curve, and Full takes all that it can.
 - **Add chord** chooses a moment that threads pass, whenever there's room for a marker at one.
-- **Press Play** or Space, and edit while it plays. Drag along the ruler to hold any moment.
+- **Press Play** or Space, and edit while it plays. At the very end, it plays from the start. Drag
+  along the ruler to hold any moment.
 - Crossings ring tiny bells, and a chord's notes ring on after it. Both can be turned off.
 - The score is saved in the browser. **Copy link** shares it, and **Save sound** makes a WAV file.
 - Opening someone's link doesn't replace your own score unless you keep theirs. Until then your

@@ -1,5 +1,5 @@
 // The playhead. It runs on the page's clock, so it moves even where there's no sound.
-import ./paper { Time }
+import ./paper { Time, last_tick }
 import ./speaker
 import ./studio
 import ./transport { Transport }
@@ -21,7 +21,11 @@ pub live is_playing = @transport.motion == :playing
 pub fn toggle() {
   speaker.wake()
   end_audition()
-  @transport.jump(@transport.position, if @is_playing { :stopped } else { :playing })
+  if @is_playing { return @transport.jump(@transport.position, :stopped) }
+
+  // At the very end there's nothing left to play, so it starts again.
+  is_at_end = @transport.position >= F64(last_tick)
+  @transport.jump(if is_at_end { 0.0 } else { @transport.position }, :playing)
 }
 
 pub fn seek(position: F64) {

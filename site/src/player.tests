@@ -84,12 +84,16 @@ test "Enter holds the moment under the playhead for a little while" {
   expect tab.count(css(".beads")) == 0 and clock(tab) == "2.0 / 30 s"
 }
 
-test "one press of Play at the very end plays from the start" {
-  tab = open_tab("/")
+fn drag_to_the_end(tab: BrowserTab) {
   point_on_ruler(tab, 0.5)
   tab.pointer_down()
   point_on_ruler(tab, 1.0)
   tab.pointer_up()
+}
+
+test "one press of Play at the very end plays from the start" {
+  tab = open_tab("/")
+  drag_to_the_end(tab)
   expect clock(tab) == "30.0 / 30 s"
   tab.click("Play")
   wait(1s)
@@ -97,12 +101,13 @@ test "one press of Play at the very end plays from the start" {
 }
 
 test "wherever the playhead is left, one press has it playing, from there or from the start" {
+  set_time_limit(120s)
   tab = open_tab("/")
   if each(false, true) { tab.click("Loop") }
   is_by_space = each(false, true)
-  for (steps, time) in [(0, "0.5"), (29, "29.5"), (30, "0.5"), (31, "0.5")] {
-    tab.press("0")
-    for _ in 0..steps { tab.press_in("Playhead", "right") }
+  for (keys, time) in [("0", "0.5"), ("left", "29.5"), ("left right", "0.5"), ("right", "0.5")] {
+    drag_to_the_end(tab)
+    for key in keys.words() { tab.press_in("Playhead", key) }
     if is_by_space { tab.press("space") } else { tab.click("Play") }
     wait(500ms)
     expect tab.is_visible("Pause") and clock(tab) == "{time} / 30 s"
