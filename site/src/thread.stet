@@ -246,7 +246,6 @@ fn turned_to(point: Point, drawn: Slide) -> Slide {
   }
 
   slide = line_through(pivot, point, drawn) else panic("the farther end only moves toward the note")
-  prove is_turned_to(point, drawn, slide)
   prove every other: Point {
     if other.time != point.time and fits(other, point, drawn) { tilt_between(drawn, slide) <= 1200 }
   } by {

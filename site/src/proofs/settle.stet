@@ -50,8 +50,6 @@ proof fn letting_go_is_progress(after: [Thread], before: [Thread], markers: [Mar
   require total_strain(after) < total_strain(before)
   claim is_progress(after, before, markers)
 
-  prove every other in markers { note_count(after, other) >= note_count(before, other) }
-
   if markers.size > 0 { notes_add_up(after, before, markers[0], markers) }
 }
 

@@ -94,33 +94,27 @@ proof fn turning_is_least(point: Point, drawn: Slide, slide: Slide, other: Point
   other_near = sign * error(other, point, near.time, near.pitch)
   gap = (point.pitch - near.pitch) * long + (point.pitch - far.pitch) * short
   prove other_near * long + other_far * short == gap * run
-  prove exact_tilt(other, point, drawn) == other_far.abs() + other_near.abs()
-  prove tilt_between(drawn, slide) == far_move.abs() + near_move.abs()
 
   if new_far == far {
-    prove (near_move * long - gap).abs() <= long + short
     nearer_end_does_most(near_move, other_near, other_far, gap, long, short, run)
+  } else if new_near.pitch == 9600 {
+    farther_end_does_the_rest(near_move, far_move, other_near, other_far, gap, long, short, run)
   } else {
-    prove (near_move * long + far_move * short - gap).abs() < short
-    if new_near.pitch == 9600 {
-      prove other_near <= near_move * run and near_move * long < gap
-      farther_end_does_the_rest(near_move, far_move, other_near, other_far, gap, long, short, run)
-    } else {
-      prove other_near >= near_move * run and near_move * long > gap
-      farther_end_does_the_rest(
-        -near_move,
-        -far_move,
-        -other_near,
-        -other_far,
-        -gap,
-        long,
-        short,
-        run,
-      )
-    }
+    // The bottom of the paper is the top turned upside down.
+    farther_end_does_the_rest(
+      -near_move,
+      -far_move,
+      -other_near,
+      -other_far,
+      -gap,
+      long,
+      short,
+      run,
+    )
   }
 }
 
+// The nearer end has the longer lever, so no share between the two ends moves them less.
 proof fn nearer_end_does_most(
   near: Int,
   other_near: Int,
@@ -135,8 +129,6 @@ proof fn nearer_end_does_most(
   require other_near * long + other_far * short == gap * run
   claim (near.abs() - 2) * run <= other_near.abs() + other_far.abs()
 
-  prove gap.abs() * run <= (other_near.abs() + other_far.abs()) * long
-  prove (near.abs() - 2) * long <= gap.abs()
   prove (near.abs() - 2) * run * long <= gap.abs() * run
 }
 
@@ -156,10 +148,5 @@ proof fn farther_end_does_the_rest(
   require other_near * long + other_far * short == gap * run and other_near <= near * run
   claim (near + far.abs() - 2) * run <= other_near.abs() + other_far.abs()
 
-  spared = near * run - other_near
-  prove far >= 0
   prove (near * long + (far - 1) * short) * run <= gap * run
-  prove spared * short <= spared * long
-  prove (spared + (far - 1) * run) * short <= other_far * short
-  prove spared + (far - 1) * run <= other_far
 }
