@@ -34,8 +34,8 @@ and this one has been tried only in Chromium.
   Delete or Backspace removes what's selected, unless the Examples menu is open.
 
 A score has up to 8 fans of 2 to 48 threads, and up to 12 chords, between C2 and C7.
-A nearly upright thread is lengthened so that it isn't a click, even past its guide. It can overshoot
-by up to 0.8 s in a 120 s score.
+A nearly upright thread is lengthened so that it isn't a click, even past its guide. It can
+overshoot by up to 0.8 s in a 120 s score.
 
 ## How chords get their threads
 
@@ -144,6 +144,8 @@ by up to 0.8 s in a 120 s score.
   The second is checked after every event of every page test.
 - That the figures and the saved file match the score, and that dragging, undo, saving and links
   work, even when a gesture is interrupted.
+- That a half-drawn fan stays out of other scores, that no plain key edits behind the menu, and that
+  one press of Play plays.
 - That a replaced score can be had back, and that a shared one keeps its changes and its own Undo.
 - That sound reaches the speakers: `test/hear.py` listens to the built page in Chromium.
 
