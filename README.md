@@ -37,19 +37,42 @@ A score has up to 8 fans of 2 to 48 threads, and up to 12 chords, between C2 and
 A nearly upright thread is lengthened so that it isn't a click, even past its guide. It can
 overshoot by up to 0.8 s in a 120 s score.
 
+## Written chords, and who plays a chord
+
+- A chord is **Named**, by its root and kind, or **Written**, note by note. A new one is Named.
+- A written chord has one to eight different notes, on semitones from C2 to C7. A link whose notes
+  break that rule is refused as damaged.
+- Switching to Written starts from the pitches that the chord's threads are on. Of more than eight,
+  it keeps the lowest of each note name, and then the lowest of the rest. With none, it takes the
+  root in octave 4, and the other notes within the octave above that. Switching back to Named
+  restores the root and kind, and forgets the written notes.
+- While a written chord is selected, click its line to add the nearest semitone, click a note to
+  remove it, or drag a note by semitones. Its panel does all three exactly, from a keyboard or on a
+  phone. A ninth note is refused, and so is removing the last. A moved note never merges with another.
+- Its flag gives the lowest note and the number of others, as in "F3 +3". A written note with no
+  thread is drawn hollow, and doesn't ring.
+- Either kind of chord can **leave out** any of the fans. It never pins their threads, takes no share
+  of them from other chords, and doesn't count them. They neither swell nor draw back as it passes.
+- A new chord has every fan. A new fan plays in every chord, even in a removed fan's colour.
+- The panel gives each missing note the first reason that's true: no thread of the chord's fans
+  passes; none of them could reach it, even with no other pin; or those that could are needed for
+  other notes.
+
 ## How chords get their threads
 
 - A thread with one pin turns about its farther end. If that would take its nearer end off the
   paper, that end stops at the edge, and the farther end moves as far as is needed to meet the note.
   A thread with two pins is the line through both. Its *tilt* is how far its two ends have moved in
   all.
-- A chord's notes count in every octave. A marker sounds as many of its different notes as its
-  threads can reach, and among the ways to do that it takes one with the least tilt.
+- A named chord's notes count in every octave, and a written one's only in their own. The rules
+  below hold for both kinds, and between them. A chord's threads come only from the fans that play it.
+- A marker sounds as many of its different notes as its threads can reach, and among the ways to do
+  that it takes one with the least tilt.
 - Where more than two markers cross a thread, they share the threads out, from left to right.
   Then they take turns at voicing again until none can do better by itself. That isn't always the
   least tilt for the whole score, which might need two chords to change at once.
 - **A chord's missing note comes before any spare pin,** whichever chord is first and whatever their
-  pulls. A pin is *spare* when another thread sounds the same note of that chord, in any octave. If
+  pulls. A pin is *spare* when another thread sounds the same note of that chord. If
   a passing thread could sound a missing note by giving up one or both of its pins, and those are
   spare, then the thread that adds the least tilt does so. The chords then take their turns again.
 - Missing notes are supplied one at a time, from left to right. One that no single thread can
