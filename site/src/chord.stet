@@ -64,24 +64,41 @@ pub data Chord is Json { root: Root, quality: Quality }
 // A chord that's placed at a moment of the score.
 pub data Marker is Json { key id: u8, time: Time, chord: Chord, pull: Pull = :full }
 
+pub const most_notes = 5
+
+// One of a chord's notes, by its place among them.
+pub type Note = Int where 0 <= it < most_notes
+
+const every_note: List<Note> = [0, 1, 2, 3, 4]
+
+pub fn Marker.notes(self) -> [Note] {
+  claim result.size == @chord.quality.tones.size and every at, note in result { note == at }
+
+  every_note[..@chord.quality.tones.size]
+}
+
 // Which of the chord's notes this pitch is, if it's exactly one of them.
-pub fn Chord.tone_of(self, pitch: Pitch) -> Tone? {
-  claim every tone: Tone {
-    (result == tone)
-      == (@quality.tones.has(tone)
-        and (pitch - 100 * (@root.semitones + tone.semitones)) % 1200 == 0)
+pub fn Marker.note_of(self, pitch: Pitch) -> Note? { @chord.note_of(pitch) }
+
+pub fn Marker.has(self, pitch: Pitch) -> Bool { @note_of(pitch) is not none }
+
+fn Chord.note_of(self, pitch: Pitch) -> Note? {
+  claim every note: Note {
+    (result == note)
+      == (note < @quality.tones.size
+        and (pitch - 100 * (@root.semitones + @quality.tones[note].semitones)) % 1200 == 0)
   }
 
   if pitch % semitone != 0 { return none }
   above_root = (pitch / semitone - @root.semitones) % 12
-  tones_by_semitone[Int(@quality)][above_root]
+  notes_by_semitone[Int(@quality)][above_root]
 }
 
 // Weaving asks this of every note for every thread, so it's worked out when the page is built.
-const tones_by_semitone: List<List<Tone?>> = Quality.all.map(
+const notes_by_semitone: List<List<Note?>> = Quality.all.map(
   quality => List.filled_by(
     12,
-    above_root => quality.tones.first_where(tone => tone.semitones == above_root),
+    above_root => Note.of(try quality.tones.find_where(tone => tone.semitones == above_root)),
   )
 )
 
@@ -90,7 +107,7 @@ pub fn Chord.has(self, pitch: Pitch) -> Bool {
     (pitch - 100 * (@root.semitones + tone.semitones)) % 1200 == 0
   }
 
-  @tone_of(pitch) is not none
+  @note_of(pitch) is not none
 }
 
 pub fn Root.label(self) -> Text { spell(@letter, @semitones) }
@@ -101,13 +118,15 @@ pub fn Chord.symbol(self) -> Text { "{@root.label()}{@quality.suffix}" }
 // The long name, such as "F♯ minor 7".
 pub fn Chord.title(self) -> Text { "{@root.label()} {@quality.label}" }
 
-pub fn Chord.note_name(self, tone: Tone) -> Text {
+pub fn Marker.note_name(self, note: Note) -> Text { @chord.note_name(@chord.quality.tones[note]) }
+
+fn Chord.note_name(self, tone: Tone) -> Text {
   spell(@root.letter + tone.letters, @root.semitones + tone.semitones)
 }
 
 // Such as "F♯4". The octave goes with the letter, so the C♭ just under middle C is "C♭4".
 pub fn Chord.pitch_name(self, pitch: Pitch) -> Text? {
-  tone = try @tone_of(pitch)
+  tone = @quality.tones[try @note_of(pitch)]
   root_octave = (pitch / semitone - tone.semitones) / 12 - 1
   "{@note_name(tone)}{root_octave + (@root.letter + tone.letters) / 7}"
 }

@@ -16,8 +16,8 @@ pub view ChordPanel(marker: Marker) {
     <IconButton label="Remove chord" icon={icons.trash_2} on.click={editing.remove_selected()}/>
   </div>
   <ul class="notes" aria-label="Threads on each note">
-    for (tone, count) in @summary.tones key tone {
-      <li class.missing={count == 0}>{@chord.note_name(tone)} " " <small>"×{count}"</small></li>
+    for (note, count) in @summary.notes key note {
+      <li class.missing={count == 0}>{marker.note_name(note)} " " <small>"×{count}"</small></li>
     }
   </ul>
   <Choices

@@ -5,8 +5,6 @@ test "every chord of every example is heard whole" {
   for example in Example.all {
     score = example.score()
     threads = weave(score)
-    for marker in score.markers {
-      expect note_count(threads, marker) == marker.chord.quality.tones.size
-    }
+    for marker in score.markers { expect note_count(threads, marker) == marker.notes().size }
   }
 }

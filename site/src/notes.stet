@@ -1,18 +1,18 @@
 // Which of a chord's notes are sounded, and what makes one voicing better than another.
-import ./chord { Marker, Tone }
+import ./chord { Marker, Note }
 import ./thread { Thread }
 
-pub fn sounds(thread: Thread, marker: Marker, tone: Tone?) -> Bool {
-  thread.pins.any(pin => pin.marker == marker and marker.chord.tone_of(pin.pitch) == tone)
+pub fn sounds(thread: Thread, marker: Marker, note: Note?) -> Bool {
+  thread.pins.any(pin => pin.marker == marker and marker.note_of(pin.pitch) == note)
 }
 
-pub fn is_sounded(threads: [Thread], marker: Marker, tone: Tone?) -> Bool {
-  threads.any(thread => sounds(thread, marker, tone))
+pub fn is_sounded(threads: [Thread], marker: Marker, note: Note?) -> Bool {
+  threads.any(thread => sounds(thread, marker, note))
 }
 
 // How many of the chord's different notes have a thread.
 pub fn note_count(threads: [Thread], marker: Marker) -> Int {
-  marker.chord.quality.tones.count(tone => is_sounded(threads, marker, tone))
+  marker.notes().count(note => is_sounded(threads, marker, note))
 }
 
 pub fn total_tilt(threads: [Thread]) -> Int { threads.sum(thread => thread.tilt()) }

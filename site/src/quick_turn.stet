@@ -41,7 +41,7 @@ data Move { at: Int, pitch: Pitch }
 // The notes that `voice` gives to the candidates. It's empty if they're all on those notes already.
 fn moves(threads: [Thread], marker: Marker, candidates: [Candidate]) -> List<Move> {
   var found = List<Move>()
-  for index, choice in voice(marker.chord.quality.tones, candidates.map(it => it.offer)) {
+  for index, choice in voice(marker.notes(), candidates.map(it => it.offer)) {
     found.push(Move { at: candidates[index].at, pitch: choice?.pitch else continue })
   }
 
@@ -84,9 +84,9 @@ fn reach_of(thread: Thread, marker: Marker) -> Reach? {
   var choices = List<Choice>()
   for pitch in lowest..=highest by semitone {
     if (F64(pitch) - drawn_pitch).abs() > F64(most_tilt + semitone) { continue }
-    tone = marker.chord.tone_of(pitch) else continue
+    note = marker.note_of(pitch) else continue
     tilted = thread.pinned(Pin { marker, pitch }) else continue
-    choices.push(Choice { tone, pitch, tilt: tilted.tilt() })
+    choices.push(Choice { note, pitch, tilt: tilted.tilt() })
   }
 
   Reach.of(choices)

@@ -45,16 +45,14 @@ pub spec fn is_one_of_each(threads: [Thread], ways: [List<Thread>]) -> Bool {
 // A set of a chord's notes, with a bit for each.
 type Notes = u8 where it < 32
 
-fn set_count(marker: Marker) -> Int { 1 << marker.chord.quality.tones.size }
+fn set_count(marker: Marker) -> Int { 1 << marker.notes().size }
 
 fn notes_of(thread: Thread, marker: Marker) -> Notes {
   claim result < set_count(marker)
-  claim every at, tone in marker.chord.quality.tones {
-    has_note(result, at) == sounds(thread, marker, tone)
-  }
+  claim every at, note in marker.notes() { has_note(result, at) == sounds(thread, marker, note) }
 
-  tone = marker.chord.tone_of(thread.pitch_on(marker) else return 0)
-  1 << (marker.chord.quality.tones.find_where(it => it == tone) else return 0)
+  pitch = thread.pitch_on(marker) else return 0
+  1 << (marker.note_of(pitch) else return 0)
 }
 
 // `costs[at][heard]` is the least that the threads from `at` on can cost, if those before them

@@ -163,7 +163,7 @@ spec fn left_to_do(threads: [Thread], markers: [Marker]) -> (Int, Int, Int) {
 spec fn missing_notes(threads: [Thread], markers: [Marker]) -> Int {
   claim result >= 0
 
-  markers.sum(marker => marker.chord.quality.tones.size - note_count(threads, marker))
+  markers.sum(marker => marker.notes().size - note_count(threads, marker))
 }
 
 spec fn free_pins(threads: [Thread]) -> Int {

@@ -1,6 +1,6 @@
 // A pin is spare when another thread sounds the same note of that chord, in any octave. A chord's
 // missing note comes before any spare pin.
-import ./chord { Marker, Tone }
+import ./chord { Marker, Note }
 import ./notes { is_sounded, note_count, sounds }
 import ./paper { Pitch, highest, lowest, semitone }
 import ./thread { Pin, Thread, has_only_added }
@@ -16,18 +16,18 @@ pub fn supply(edit threads: [Thread], marker: Marker) -> Bool {
   claim result or (identical(threads, old threads) and lacks_nothing_to_spare(threads, marker))
 
   var has_supplied = false
-  for at, tone in marker.chord.quality.tones {
+  for at, note in marker.notes() {
     invariant has_silenced_nothing(threads, old threads)
     invariant if has_supplied { has_gained_a_note(threads, old threads, marker) }
-    invariant has_supplied or every done in marker.chord.quality.tones[..at] {
+    invariant has_supplied or every done in marker.notes()[..at] {
       is_sounded(threads, marker, done) or is_out_of_reach(threads, marker, done)
     }
 
-    if is_sounded(threads, marker, tone) { continue }
-    supplier = easiest_supplier(threads, marker, tone) else continue
+    if is_sounded(threads, marker, note) { continue }
+    supplier = easiest_supplier(threads, marker, note) else continue
     spec (before, chosen) = (threads, supplier)
     threads[supplier.at] = supplier.thread
-    proof supplying_silences_nothing(threads, before, chosen, marker, tone)
+    proof supplying_silences_nothing(threads, before, chosen, marker, note)
 
     has_supplied = true
   }
@@ -38,26 +38,24 @@ pub fn supply(edit threads: [Thread], marker: Marker) -> Bool {
 // A thread, by its place in the list, as it would be once it had supplied a note.
 data Supplier { at: Int, thread: Thread, added_tilt: Int }
 
-// Of the threads that could sound this tone by giving up only spare pins, this finds one that adds
+// Of the threads that could sound this note by giving up only spare pins, this finds one that adds
 // the least tilt.
-fn easiest_supplier(threads: [Thread], marker: Marker, tone: Tone) -> Supplier? {
-  claim if result is some(it) { supplies(threads, it, marker, tone) }
-  claim if result is none { is_out_of_reach(threads, marker, tone) }
+fn easiest_supplier(threads: [Thread], marker: Marker, note: Note) -> Supplier? {
+  claim if result is some(it) { supplies(threads, it, marker, note) }
+  claim if result is none { is_out_of_reach(threads, marker, note) }
   claim every pitch: Pitch {
-    if marker.chord.tone_of(pitch) == tone {
-      none_is_easier(threads, Pin { marker, pitch }, result)
-    }
+    if marker.note_of(pitch) == note { none_is_easier(threads, Pin { marker, pitch }, result) }
   }
 
   var best: Supplier? = none
   for pitch in lowest..=highest by semitone {
     invariant every tried: Pitch {
-      if tried < pitch and marker.chord.tone_of(tried) == tone {
+      if tried < pitch and marker.note_of(tried) == note {
         none_is_easier(threads, Pin { marker, pitch: tried }, best)
       }
     }
 
-    if marker.chord.tone_of(pitch) != tone { continue }
+    if marker.note_of(pitch) != note { continue }
     found = easiest_to_take(threads, Pin { marker, pitch }) else continue
     if is_easier(found.added_tilt, best) { best = found }
   }
@@ -66,19 +64,19 @@ fn easiest_supplier(threads: [Thread], marker: Marker, tone: Tone) -> Supplier? 
 }
 
 fn easiest_to_take(threads: [Thread], pin: Pin) -> Supplier? {
-  spec tone = pin.marker.chord.tone_of(pin.pitch)
-  claim if result is some(it) { supplies(threads, it, pin.marker, tone) }
+  spec note = pin.marker.note_of(pin.pitch)
+  claim if result is some(it) { supplies(threads, it, pin.marker, note) }
   claim if result is none { none_can_take(threads, pin) }
   claim none_is_easier(threads, pin, result)
 
   var best: Supplier? = none
   for at, thread in threads {
-    invariant if best is some(it) { supplies(threads, it, pin.marker, tone) }
+    invariant if best is some(it) { supplies(threads, it, pin.marker, note) }
     invariant every tried in 0..at { is_no_easier(threads, tried, pin, best) }
 
     choices = [thread.pins.get(0), thread.pins.get(1), none]
     for index, kept in choices {
-      invariant if best is some(it) { supplies(threads, it, pin.marker, tone) }
+      invariant if best is some(it) { supplies(threads, it, pin.marker, note) }
       invariant every tried in 0..index {
         is_no_easier_keeping(threads, at, pin, choices[tried], best)
       }
@@ -113,11 +111,11 @@ pub fn can_spare(threads: [Thread], at: Int, kept: Pin?) -> Bool {
 
 pub fn is_spare(threads: [Thread], at: Int, pin: Pin) -> Bool {
   claim result == any other, thread in threads {
-    other != at and sounds(thread, pin.marker, pin.marker.chord.tone_of(pin.pitch))
+    other != at and sounds(thread, pin.marker, pin.marker.note_of(pin.pitch))
   }
 
   // That is, another thread is pinned to the same marker, a whole number of octaves away.
-  claim if pin.marker.chord.has(pin.pitch) {
+  claim if pin.marker.has(pin.pitch) {
     result == any other, thread in threads {
       other != at and any it in thread.pins {
         it.marker == pin.marker and (it.pitch - pin.pitch) % 1200 == 0
@@ -125,21 +123,21 @@ pub fn is_spare(threads: [Thread], at: Int, pin: Pin) -> Bool {
     }
   }
 
-  tone = pin.marker.chord.tone_of(pin.pitch)
+  note = pin.marker.note_of(pin.pitch)
   for other, thread in threads {
-    if other != at and sounds(thread, pin.marker, tone) { return true }
+    if other != at and sounds(thread, pin.marker, note) { return true }
   }
 
   false
 }
 
-// The supplier is the same thread, which now sounds the tone and has lost only spare pins.
-spec fn supplies(threads: [Thread], it: Supplier, marker: Marker, tone: Tone?) -> Bool {
+// The supplier is the same thread, which now sounds the note and has lost only spare pins.
+spec fn supplies(threads: [Thread], it: Supplier, marker: Marker, note: Note?) -> Bool {
   0 <= it.at < threads.size
     and it.thread.silk == threads[it.at].silk
     and it.thread.drawn == threads[it.at].drawn
     and it.added_tilt == it.thread.tilt() - threads[it.at].tilt()
-    and sounds(it.thread, marker, tone)
+    and sounds(it.thread, marker, note)
     and (every pin in it.thread.pins { pin.marker == marker or threads[it.at].pins.has(pin) })
     and (every pin in threads[it.at].pins {
       it.thread.pins.has(pin) or is_spare(threads, it.at, pin)
@@ -178,15 +176,15 @@ spec fn is_no_easier_keeping(
     or (best is some(it) and it.added_tilt <= moved.tilt() - threads[at].tilt())
 }
 
-spec fn is_out_of_reach(threads: [Thread], marker: Marker, tone: Tone) -> Bool {
+spec fn is_out_of_reach(threads: [Thread], marker: Marker, note: Note) -> Bool {
   every pitch: Pitch {
-    if marker.chord.tone_of(pitch) == tone { none_can_take(threads, Pin { marker, pitch }) }
+    if marker.note_of(pitch) == note { none_can_take(threads, Pin { marker, pitch }) }
   }
 }
 
 pub spec fn lacks_nothing_to_spare(threads: [Thread], marker: Marker) -> Bool {
-  every tone in marker.chord.quality.tones {
-    is_sounded(threads, marker, tone) or is_out_of_reach(threads, marker, tone)
+  every note in marker.notes() {
+    is_sounded(threads, marker, note) or is_out_of_reach(threads, marker, note)
   }
 }
 
@@ -213,15 +211,15 @@ spec fn is_worth_its_cost(thread: Thread, pin: Pin) -> Bool {
 
 pub spec fn has_silenced_nothing(after: [Thread], before: [Thread]) -> Bool {
   every marker: Marker {
-    every tone: Tone {
-      if is_sounded(before, marker, tone) { is_sounded(after, marker, tone) }
+    every note: Note {
+      if is_sounded(before, marker, note) { is_sounded(after, marker, note) }
     }
   }
 }
 
 spec fn has_gained_a_note(after: [Thread], before: [Thread], marker: Marker) -> Bool {
-  any tone in marker.chord.quality.tones {
-    is_sounded(after, marker, tone) and not is_sounded(before, marker, tone)
+  any note in marker.notes() {
+    is_sounded(after, marker, note) and not is_sounded(before, marker, note)
   }
 }
 
@@ -231,13 +229,13 @@ proof fn supplying_silences_nothing(
   before: [Thread],
   supplier: Supplier,
   marker: Marker,
-  tone: Tone,
+  note: Note,
 ) {
-  require supplies(before, supplier, marker, tone)
+  require supplies(before, supplier, marker, note)
     and after == before.with_item_at(supplier.at, supplier.thread)
   claim has_silenced_nothing(after, before)
 
   prove every pin in before[supplier.at].pins {
-    is_sounded(after, pin.marker, pin.marker.chord.tone_of(pin.pitch))
+    is_sounded(after, pin.marker, pin.marker.note_of(pin.pitch))
   }
 }

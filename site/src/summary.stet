@@ -1,5 +1,5 @@
 // What a marker has done to the threads that pass it.
-import ./chord { Marker, Tone }
+import ./chord { Marker, Note }
 import ./thread { Thread, most_pins }
 import ./weave { voicing_of }
 
@@ -7,7 +7,7 @@ pub data Summary {
   passing: Int,
   pinned: Int,
   held_elsewhere: Int,       // These pass it, but are bound to two other markers.
-  tones: List<(Tone, Int)>,  // How many threads are on each of the chord's notes.
+  notes: List<(Note, Int)>,  // How many threads are on each of the chord's notes.
   total_tilt: Int,           // In cents, over the pinned threads.
 }
 
@@ -18,7 +18,7 @@ pub fn summarize(threads: [Thread], marker: Marker) -> Summary {
     passing: passing.size,
     pinned: voicing.size,
     held_elsewhere: passing.count(it => it.pins.size == most_pins and it.pitch_on(marker) is none),
-    tones: marker.chord.quality.tones.map(tone => (tone, voicing.count(it => it.tone == tone))),
+    notes: marker.notes().map(note => (note, voicing.count(it => it.note == note))),
     total_tilt: voicing.sum(choice => choice.tilt),
   }
 }

@@ -29,7 +29,7 @@ pub type Thread {
   claim @slide.start.time == @drawn.start.time and @slide.end.time == @drawn.end.time
   // At each marker that it's bound to, it passes through a note of that chord.
   claim every pin in @pins {
-    pin.marker.chord.has(pin.pitch) and @slide.passes_through(pin.marker.time, pin.pitch)
+    pin.marker.has(pin.pitch) and @slide.passes_through(pin.marker.time, pin.pitch)
   }
   // It's bound to no more than two markers.
   claim @pins.size <= 2
@@ -88,7 +88,7 @@ pub fn Thread.pinned(self, pin: Pin) -> Thread? {
   }
 
   // It's refused only for those reasons.
-  claim if pin.marker.chord.has(pin.pitch) and @has_room_for(pin) { result is not none }
+  claim if pin.marker.has(pin.pitch) and @has_room_for(pin) { result is not none }
 
   var kept: Pin? = none
   for other in @pins {
@@ -103,9 +103,9 @@ pub fn Thread.pinned(self, pin: Pin) -> Thread? {
 // Returns this thread with a new pin, and with none of its own but `kept`. It's none if the pitch
 // isn't in the chord, `kept` isn't one of its pins at another moment, or the thread can't reach.
 pub fn Thread.repinned(self, pin: Pin, kept: Pin?) -> Thread? {
-  claim if pin.marker.chord.has(pin.pitch) and @is_within_reach(pin, kept) { result is not none }
+  claim if pin.marker.has(pin.pitch) and @is_within_reach(pin, kept) { result is not none }
 
-  if not (@drawn.spans(pin.marker.time) and pin.marker.chord.has(pin.pitch)) { return none }
+  if not (@drawn.spans(pin.marker.time) and pin.marker.has(pin.pitch)) { return none }
   if kept is some(it) and (it.marker.time == pin.marker.time or not @pins.has(it)) { return none }
 
   slide = if kept is some(it) {

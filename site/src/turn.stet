@@ -57,7 +57,7 @@ fn ways_of(thread: Thread, marker: Marker) -> List<Thread> {
       }
     }
 
-    if marker.chord.has(pitch) and thread.pinned(Pin { marker, pitch }) is some(way) {
+    if marker.has(pitch) and thread.pinned(Pin { marker, pitch }) is some(way) {
       proof pinning_adds_its_pull(way, thread, Pin { marker, pitch })
       ways.push(way)
     }

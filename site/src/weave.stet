@@ -58,14 +58,14 @@ spec fn overlooks_nothing(threads: [Thread], marker: Marker) -> Bool {
   every thread in threads {
     every pitch: Pitch {
       if could_join(thread, Pin { marker, pitch }) {
-        is_sounded(threads, marker, marker.chord.tone_of(pitch)) and marker.pull != :full
+        is_sounded(threads, marker, marker.note_of(pitch)) and marker.pull != :full
       }
     }
   }
 }
 
 spec fn could_join(thread: Thread, pin: Pin) -> Bool {
-  pin.marker.chord.has(pin.pitch)
+  pin.marker.has(pin.pitch)
     and thread.has_room_for(pin)
     and every it in thread.pins { it.marker.time != pin.marker.time }
 }
@@ -89,7 +89,7 @@ proof fn nothing_is_overlooked(threads: [Thread], marker: Marker) {
 pub fn voicing_of(threads: [Thread], marker: Marker) -> List<Choice> {
   threads.filter_map(thread => {
     pitch = try thread.pitch_on(marker)
-    Choice { tone: try marker.chord.tone_of(pitch), pitch, tilt: thread.tilt() }
+    Choice { note: try marker.note_of(pitch), pitch, tilt: thread.tilt() }
   })
 }
 

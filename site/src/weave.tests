@@ -74,7 +74,7 @@ test "an earlier chord gives way if that saves tilt at a later one" {
 }
 
 // Tries every note on the paper for every thread. None may be a pin that was missed, or a way to
-// tilt a thread less without silencing one of the chord's tones.
+// tilt a thread less without silencing one of the chord's notes.
 fn expect_nothing_better(score: Score) {
   threads = weave(score)
   for marker in score.markers {
@@ -87,11 +87,9 @@ fn expect_nothing_better(score: Score) {
           continue
         }
 
-        tone = marker.chord.tone_of(pinned_pitch)
-        is_needed = voicing.count(choice => choice.tone == tone) == 1
-        if not is_needed or marker.chord.tone_of(pitch) == tone {
-          expect other.tilt() >= thread.tilt()
-        }
+        note = marker.note_of(pinned_pitch)
+        is_needed = voicing.count(choice => choice.note == note) == 1
+        if not is_needed or marker.note_of(pitch) == note { expect other.tilt() >= thread.tilt() }
       }
     }
   }
@@ -117,9 +115,7 @@ test "the fullest score is woven, and each of its chords is complete" {
   score = fullest()
   threads = weave(score)
   expect threads.size == 384
-  for marker in score.markers {
-    expect note_count(threads, marker) == marker.chord.quality.tones.size
-  }
+  for marker in score.markers { expect note_count(threads, marker) == marker.notes().size }
 
   expect_nothing_better(score)
 }
@@ -129,8 +125,8 @@ fn notes_of(score: Score) -> List<Text> {
   threads = weave(score)
   score.markers.map(marker => {
     voicing = voicing_of(threads, marker)
-    sounded = marker.chord.quality.tones.filter(tone => voicing.any(it => it.tone == tone))
-    sounded.map(tone => marker.chord.note_name(tone)).join(" ")
+    sounded = marker.notes().filter(note => voicing.any(it => it.note == note))
+    sounded.map(note => marker.note_name(note)).join(" ")
   })
 }
 
@@ -196,8 +192,8 @@ test "a Light chord keeps a fan's curve beside a Full one" {
   (threads, marker) = (weave(score), score.markers[0])
   var costs = List<Int>()
   for thread in threads {
-    tone = marker.chord.tone_of(thread.pitch_on(marker) else continue)
-    if voicing_of(threads, marker).count(it => it.tone == tone) == 1 { continue }
+    note = marker.note_of(thread.pitch_on(marker) else continue)
+    if voicing_of(threads, marker).count(it => it.note == note) == 1 { continue }
     other = thread.pins.first_where(pin => pin.marker != marker)
     freed = if other is some(pin) { thread.repinned(pin, none)?.tilt() else continue } else { 0 }
     costs.push(thread.tilt() - freed)

@@ -5,8 +5,8 @@ spec fn has_note(notes: u8, at: Int) -> Bool { 0 <= at < 5 and (notes >> at) & 1
 
 spec fn notes_of_all(threads: [Thread], marker: Marker) -> u8 {
   claim result < set_count(marker)
-  claim every at, tone in marker.chord.quality.tones {
-    has_note(result, at) == is_sounded(threads, marker, tone)
+  claim every at, note in marker.notes() {
+    has_note(result, at) == is_sounded(threads, marker, note)
   }
 
   last = threads.last() else return 0
@@ -75,12 +75,12 @@ proof fn nothing_is_cheaper(
 proof fn bits_count_notes(threads: [Thread], marker: Marker) {
   claim notes_of_all(threads, marker).count_ones() == note_count(threads, marker)
 
-  (notes, tones) = (notes_of_all(threads, marker), marker.chord.quality.tones)
-  prove every count in 0..=tones.size {
-    bits_below(notes, count) == tones[..count].count(tone => is_sounded(threads, marker, tone))
+  (heard, notes) = (notes_of_all(threads, marker), marker.notes())
+  prove every count in 0..=notes.size {
+    bits_below(heard, count) == notes[..count].count(note => is_sounded(threads, marker, note))
   }
 
-  all_bits_are_counted(notes, tones.size)
+  all_bits_are_counted(heard, notes.size)
 }
 
 spec fn bits_below(notes: u8, count: Int) -> Int {

@@ -19,8 +19,8 @@ proof fn a_turn_is_progress(after: [Thread], before: [Thread], marker: Marker, m
   revoicing_keeps_the_threads(after, before, marker)
   prove every other in markers { note_count(after, other) >= note_count(before, other) } by {
     if other != marker {
-      prove every tone in other.chord.quality.tones {
-        if is_sounded(before, other, tone) { is_sounded(after, other, tone) }
+      prove every note in other.notes() {
+        if is_sounded(before, other, note) { is_sounded(after, other, note) }
       }
     }
   }

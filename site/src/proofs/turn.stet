@@ -75,8 +75,8 @@ proof fn the_best_is_a_gain(
   kept = range_list(0, threads.size).map(at => unstrained(ways[at], threads[at], marker))
   prove is_one_of_each(kept, ways)
   prove if staying(ways) == threads { kept == threads }
-  prove every tone in marker.chord.quality.tones {
-    if is_sounded(threads, marker, tone) { is_sounded(kept, marker, tone) }
+  prove every note in marker.notes() {
+    if is_sounded(threads, marker, note) { is_sounded(kept, marker, note) }
   }
 
   prove note_count(threads, marker) <= note_count(kept, marker) <= note_count(best, marker)
