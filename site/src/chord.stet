@@ -1,6 +1,7 @@
-// Chords, their notes and their names. A chord's notes count in every octave.
+// Chords, their notes and their names. A named chord's notes count in every octave.
 import json { Json }
-import ./paper { Pitch, Time, semitone }
+import ./paper { Pitch, Time, octave, semitone }
+import ./written { Written, most_notes }
 
 // `letter` counts the white keys from C, and `semitones` counts all the keys.
 pub table Root | letter: Int | semitones: Int {
@@ -61,24 +62,37 @@ pub Quality is Json
 
 pub data Chord is Json { root: Root, quality: Quality }
 
-// A chord that's placed at a moment of the score.
-pub data Marker is Json { key id: u8, time: Time, chord: Chord, pull: Pull = :full }
-
-pub const most_notes = 5
+// A chord that's placed at a moment of the score. Every pin has a copy, so its lists are shared.
+pub data Marker is Json {
+  key id: u8,
+  time: Time,
+  chord: Chord,
+  pull: Pull = :full,
+  written: Frozen<Written>? = none,  // While it has these notes, `chord` is only kept to go back to.
+}
 
 // One of a chord's notes, by its place among them.
 pub type Note = Int where 0 <= it < most_notes
 
-const every_note: List<Note> = [0, 1, 2, 3, 4]
+const every_note: List<Note> = [0, 1, 2, 3, 4, 5, 6, 7]
 
 pub fn Marker.notes(self) -> [Note] {
-  claim result.size == @chord.quality.tones.size and every at, note in result { note == at }
+  claim result.size == @size() and every at, note in result { note == at }
 
-  every_note[..@chord.quality.tones.size]
+  every_note[..@size()]
+}
+
+pub fn Marker.size(self) -> Int {
+  claim 1 <= result <= most_notes
+
+  if @written is some(pitches) { pitches.size } else { @chord.quality.tones.size }
 }
 
 // Which of the chord's notes this pitch is, if it's exactly one of them.
-pub fn Marker.note_of(self, pitch: Pitch) -> Note? { @chord.note_of(pitch) }
+pub fn Marker.note_of(self, pitch: Pitch) -> Note? {
+  pitches = @written else return @chord.note_of(pitch)
+  try pitches.find(pitch)
+}
 
 pub fn Marker.has(self, pitch: Pitch) -> Bool { @note_of(pitch) is not none }
 
@@ -118,7 +132,16 @@ pub fn Chord.symbol(self) -> Text { "{@root.label()}{@quality.suffix}" }
 // The long name, such as "F♯ minor 7".
 pub fn Chord.title(self) -> Text { "{@root.label()} {@quality.label}" }
 
-pub fn Marker.note_name(self, note: Note) -> Text { @chord.note_name(@chord.quality.tones[note]) }
+// Such as "F♯" in a named chord, and "F♯4" in a written one.
+pub fn Marker.note_name(self, note: Note) -> Text {
+  if @written is some(pitches) { return written_name(pitches[note]) }
+  @chord.note_name(@chord.quality.tones[note])
+}
+
+// A written note has no root to be spelled from, so it's spelled as a root would be.
+pub fn written_name(pitch: Pitch) -> Text {
+  "{Root.all[pitch % octave / semitone].label()}{pitch / octave - 1}"
+}
 
 fn Chord.note_name(self, tone: Tone) -> Text {
   spell(@root.letter + tone.letters, @root.semitones + tone.semitones)

@@ -5,6 +5,7 @@ import ./fan { Fan, Guide, Silk, ThreadCount }
 import ./paper { Pitch, Point, Time }
 import ./score { Score }
 import ./suggest { next_chord }
+import ./written { Written }
 
 // A guide that stands upright at one moment.
 pub fn upright(time: Time, from: Pitch, to: Pitch) -> Guide {
@@ -42,6 +43,17 @@ pub fn score_of(fans: [Fan], chords: [(Time, Root, Quality)]) -> Score {
     _ = score.add_marker(time, Chord { root, quality }) catch _ { continue }
   }
 
+  score
+}
+
+// A fan whose threads are all drawn level on one pitch, right across the paper.
+pub fn unison(pitch: Pitch, count: ThreadCount) -> Fan { level_fan(0, 30_000, pitch, pitch, count) }
+
+// The score with one more chord, which has these notes.
+pub fn with_written(take score: Score, time: Time, notes: Written, pull: Pull = :full) -> Score {
+  marker = score.add_marker(time, next_chord(score)) catch _ { panic("no room") }
+  score.set_written(marker.id, notes)
+  score.set_pull(marker.id, pull)
   score
 }
 
@@ -92,6 +104,26 @@ pub fn full_of_ties(seed: u32) -> Score {
   score
 }
 
+// The score with about two thirds of its chords written, from clusters to widely spread ones.
+pub fn rewritten(take score: Score, seed: u32) -> Score {
+  var rng = random.new(seed)
+  for id in 0..score.markers.size {
+    if rng.below(3) > 0 {
+      score.set_written(u8(id), any_notes(edit rng, 1 + rng.below(8)))
+    }
+  }
+
+  score
+}
+
+pub fn any_notes(edit rng: random.Rng, count: Int) -> Written {
+  spread = count + rng.below(62 - count)
+  low = 36 + rng.below(62 - spread)
+  var pitches = List<Pitch>.filled_by(spread, step => (low + step) * 100)
+  rng.shuffle(edit pitches)
+  pitches[..count].sorted()
+}
+
 fn any_point(edit rng: random.Rng, earliest: Time) -> Point {
   Point.nearest(earliest + rng.below(15_001), 3300 + rng.below(6600))
 }
@@ -108,5 +140,12 @@ pub fn fullest() -> Score {
   var score =
     score_of(fans, List.filled_by(12, i => (1500 + i * 2400, Root.all[i], Quality.all[i])))
   score.bells = :many
+  score
+}
+
+// The same, with eight written notes in each chord.
+pub fn fullest_written(seed: u32) -> Score {
+  var rng = random.new(seed), score = fullest()
+  for id in 0..12 { score.set_written(u8(id), any_notes(edit rng, 8)) }
   score
 }

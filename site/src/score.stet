@@ -3,6 +3,7 @@ import json { Json }
 import ./chord { Chord, Marker, Pull }
 import ./fan { Fan, Silk }
 import ./paper { Time, last_tick }
+import ./written { Written }
 
 pub const most_markers = 12
 
@@ -100,6 +101,12 @@ pub fn Score.add_marker(edit self, time: Time, chord: Chord) -> Marker {
 pub fn Score.set_chord(edit self, id: u8, chord: Chord) {
   at = @markers.find_where(marker => marker.id == id) else return
   @markers[at].chord = chord
+}
+
+// Gives a chord its own notes, or with none makes it a named chord again.
+pub fn Score.set_written(edit self, id: u8, written: Written?) {
+  at = @markers.find_where(marker => marker.id == id) else return
+  @markers[at].written = written.map(it => Frozen.of(it))
 }
 
 pub fn Score.set_pull(edit self, id: u8, pull: Pull) {

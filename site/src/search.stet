@@ -1,7 +1,7 @@
 // Finds the best voicing of one chord, given the ways that each thread could lie.
 //
 // All that the later threads need to know of the earlier ones is which notes they sound. A chord
-// has at most five, so the least cost of finishing from each set of notes fits in a small table.
+// has at most eight, so the least cost of finishing from each set of notes fits in a small table.
 import ./chord { Marker }
 import ./notes { is_better, is_sounded, note_count, sounds, total_tilt }
 import ./thread { Thread, most_tilt }
@@ -43,7 +43,7 @@ pub spec fn is_one_of_each(threads: [Thread], ways: [List<Thread>]) -> Bool {
 }
 
 // A set of a chord's notes, with a bit for each.
-type Notes = u8 where it < 32
+type Notes = u8
 
 fn set_count(marker: Marker) -> Int { 1 << marker.notes().size }
 

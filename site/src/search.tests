@@ -2,6 +2,7 @@ import ./chord { Chord, Quality }
 import ./slide { Slide }
 import ./paper { Pitch, Point }
 import ./thread { Pin }
+import ./written { Written }
 
 fn marker_of(quality: Quality) -> Marker {
   Marker { id: 0, time: 10_000, chord: Chord { root: :c, quality } }
@@ -28,3 +29,11 @@ test "a thread gives up its easiest note if only it can reach another" {
 }
 
 test "with no threads there's nothing to pick" { expect best_of([], marker_of(:major)).is_empty() }
+
+test "the eighth note counts as much as the first" {
+  notes: Written = [6000, 6100, 6200, 6300, 6400, 6500, 6600, 6700]
+  marker = Marker { ..marker_of(:major), written: Frozen.of(notes) }
+  level = Slide.between(Point { time: 0, pitch: 6000 }, Point { time: 10_000, pitch: 6000 })
+  choices = notes.filter_map(pitch => Thread(:gold, level).pinned(Pin { marker, pitch }))
+  expect best_of(List.filled(8, choices), marker).map(it => it.slide.end.pitch).sorted() == notes
+}

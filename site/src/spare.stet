@@ -1,5 +1,5 @@
-// A pin is spare when another thread sounds the same note of that chord, in any octave. A chord's
-// missing note comes before any spare pin.
+// A pin is spare when another thread sounds the same note of that chord, which in a named chord may
+// be in any octave. A chord's missing note comes before any spare pin.
 import ./chord { Marker, Note }
 import ./notes { is_sounded, note_count, sounds }
 import ./paper { Pitch, highest, lowest, semitone }
@@ -114,11 +114,17 @@ pub fn is_spare(threads: [Thread], at: Int, pin: Pin) -> Bool {
     other != at and sounds(thread, pin.marker, pin.marker.note_of(pin.pitch))
   }
 
-  // That is, another thread is pinned to the same marker, a whole number of octaves away.
+  // That is, another thread is pinned to the same marker: on that very pitch if the chord is
+  // written, and otherwise a whole number of octaves away.
   claim if pin.marker.has(pin.pitch) {
     result == any other, thread in threads {
       other != at and any it in thread.pins {
-        it.marker == pin.marker and (it.pitch - pin.pitch) % 1200 == 0
+        it.marker == pin.marker
+          and if pin.marker.written is none {
+            (it.pitch - pin.pitch) % 1200 == 0
+          } else {
+            it.pitch == pin.pitch
+          }
       }
     }
   }

@@ -2,14 +2,21 @@
 import ./chord { Chord, Root }
 import ./fan { Fan }
 import ./paper { Point }
-import ./samples { crowded, full_of_ties, level_fan, score_of, upright }
+import ./samples { crowded, full_of_ties, level_fan, rewritten, score_of, upright }
 import ./score { Score }
 import ./slide { Slide }
 import ./weave { weave }
 
-// How many threads are pinned to this pitch of a marker, in any octave.
+// How many threads are pinned to this pitch of a marker. Only a named chord's is in any octave.
 fn voices(threads: [Thread], marker: Marker, pitch: Pitch) -> Int {
-  threads.count(it => it.pins.any(pin => pin.marker == marker and pin.pitch % 1200 == pitch % 1200))
+  threads.count(it => it.pins.any(pin => {
+    is_octave = marker.written is none and pin.pitch % 1200 == pitch % 1200
+    pin.marker == marker and (pin.pitch == pitch or is_octave)
+  }))
+}
+
+fn is_in(marker: Marker, pitch: Pitch) -> Bool {
+  if marker.written is some(notes) { notes.has(pitch) } else { marker.chord.has(pitch) }
 }
 
 fn pitch_through(a: Point, b: Point, time: Int) -> Int {
@@ -63,11 +70,11 @@ fn ways_to_sound(threads: [Thread], marker: Marker, pitch: Pitch) -> List<Int> {
 }
 
 test "no chord lacks a note that a thread could sound by giving up spare pins" (seed: u32) {
-  score = crowded(seed)
+  score = each(crowded(seed), rewritten(crowded(seed), seed))
   threads = weave(score)
   for marker in score.markers {
     for pitch in 3600..=9600 by 100 {
-      if marker.chord.has(pitch) and voices(threads, marker, pitch) == 0 {
+      if is_in(marker, pitch) and voices(threads, marker, pitch) == 0 {
         expect ways_to_sound(threads, marker, pitch).is_empty()
       }
     }
@@ -109,6 +116,8 @@ fn expect_no_costly_pin(score: Score) {
 test "no thread keeps spare pins that cost more than their pulls allow" (seed: u32) {
   expect_no_costly_pin(crowded(seed))
   expect_no_costly_pin(full_of_ties(seed))
+  expect_no_costly_pin(rewritten(crowded(seed), seed))
+  expect_no_costly_pin(rewritten(full_of_ties(seed), seed))
 }
 
 // The markers that each thread is bound to, by their place among the chords.

@@ -31,6 +31,14 @@ pub type Thread {
   claim every pin in @pins {
     pin.marker.has(pin.pitch) and @slide.passes_through(pin.marker.time, pin.pitch)
   }
+  // If that chord is written, the note is in the written octave.
+  claim every pin in @pins {
+    if pin.marker.written is some(notes) {
+      notes.has(pin.pitch)
+    } else {
+      pin.marker.chord.has(pin.pitch)
+    }
+  }
   // It's bound to no more than two markers.
   claim @pins.size <= 2
   claim if @pins.size == 2 { @pins[0].marker.time != @pins[1].marker.time }

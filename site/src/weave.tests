@@ -4,7 +4,8 @@ import ./fan { Fan }
 import ./notes { note_count }
 import ./paper { Pitch, Time }
 import ./samples {
-  crowded, curved_fan, full_of_ties, fullest, level_fan, pair, progression, score_of,
+  crowded, curved_fan, full_of_ties, fullest, fullest_written, level_fan, pair, progression,
+  rewritten, score_of, unison, with_written,
 }
 import ./thread { Pin }
 
@@ -200,6 +201,52 @@ test "a Light chord keeps a fan's curve beside a Full one" {
   }
 
   expect costs.filter(cost => cost > 40) == []
+}
+
+// How many threads are on each of a chord's notes.
+fn counts_at(score: Score, id: Int) -> List<Int> {
+  voicing = voicing_of(weave(score), score.markers[id])
+  score.markers[id].notes().map(note => Int(voicing.count(it => it.note == note)))
+}
+
+test "two written notes an octave apart each get a thread, where a named one is content with one" {
+  var score = with_written(score_of([unison(6500, 3)], []), 25_000, [6000, 7200], pull: :light)
+  expect counts_at(score, 0) == [1, 1]
+  expect ends_of(score) == [(6500, 5900), (6500, 6500), (6500, 7340)]
+  score.set_pull(0, :full)
+  expect counts_at(score, 0) == [2, 1]
+
+  var named = score_of([unison(6500, 3)], [(25_000, :c, :octaves)])
+  named.set_pull(0, :light)
+  expect counts_at(named, 0) == [1]
+}
+
+test "a written note isn't met in a nearer octave" {
+  score = with_written(score_of([unison(6000, 2)], []), 15_000, [5900, 6000, 6200, 8400])
+  expect counts_at(score, 0) == [1, 1, 0, 0] and ends_of(score) == [(6000, 5800), (6000, 6000)]
+}
+
+test "a written chord's missing notes come before the spare pins of named ones" {
+  named = score_of([unison(6500, 3)], [(5000, :f, :octaves), (10_000, :f, :octaves)])
+  score = with_written(named, 30_000, [6000, 7200])
+  expect notes_of(score) == ["F", "F", "C4 C5"]
+  expect weave(score).all(thread => thread.pins.size <= 2)
+}
+
+test "a cluster of eight notes gets eight threads" {
+  cluster = with_written(score_of([unison(6000, 9)], []), 30_000, [
+    5700, 5800, 5900, 6000, 6100, 6200, 6300, 6400,
+  ])
+
+  expect counts_at(cluster, 0) == [1, 1, 1, 2, 1, 1, 1, 1]
+}
+
+test "written chords gather their threads and tilt them least, among named ones" (seed: u32) {
+  expect_nothing_better(rewritten(each(crowded(seed), full_of_ties(seed)), seed))
+}
+
+test "the fullest score is woven with eight written notes in each chord" {
+  expect_nothing_better(fullest_written(1))
 }
 
 // A number that changes if either end of any thread moves.

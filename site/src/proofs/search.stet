@@ -1,7 +1,7 @@
 // Why the table of costs leads to a best voicing.
 part of search
 
-spec fn has_note(notes: u8, at: Int) -> Bool { 0 <= at < 5 and (notes >> at) & 1 == 1 }
+spec fn has_note(notes: u8, at: Int) -> Bool { 0 <= at < 8 and (notes >> at) & 1 == 1 }
 
 spec fn notes_of_all(threads: [Thread], marker: Marker) -> u8 {
   claim result < set_count(marker)
@@ -92,7 +92,7 @@ spec fn bits_below(notes: u8, count: Int) -> Int {
 }
 
 proof fn all_bits_are_counted(notes: u8, count: Int) {
-  require 1 <= count <= 5 and notes < 1 << count
+  require 1 <= count <= 8 and Int(notes) < 1 << count
   claim notes.count_ones() == bits_below(notes, count)
 }
 
