@@ -1,5 +1,6 @@
 // Chords, their notes and their names. A named chord's notes count in every octave.
 import json { Json }
+import ./fan { Silk }
 import ./paper { Pitch, Time, octave, semitone }
 import ./written { Written, most_notes }
 
@@ -69,6 +70,17 @@ pub data Marker is Json {
   chord: Chord,
   pull: Pull = :full,
   written: Frozen<Written>? = none,  // While it has these notes, `chord` is only kept to go back to.
+  left_out: Frozen<Silks> = Frozen.of([]),  // These fans don't play it.
+}
+
+pub type Silks = List<Silk> where it.size <= Silk.all.size
+
+pub fn Marker.is_played_by(self, silk: Silk) -> Bool { not @left_out.has(silk) }
+
+pub fn Marker.set_playing(edit self, silk: Silk, is_playing: Bool) {
+  claim every it: Silk { @is_played_by(it) == if it == silk { is_playing } else { old @is_played_by(it) } }
+
+  @left_out = Frozen.of(Silk.all.filter(it => if it == silk { not is_playing } else { @left_out.has(it) }))
 }
 
 // One of a chord's notes, by its place among them.

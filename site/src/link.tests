@@ -1,7 +1,7 @@
-import ./samples { crowded, rewritten, score_of, with_written }
+import ./samples { mixed, score_of, unison, with_written }
 
-test "a score with written chords comes back from its link" (seed: u32) {
-  score = rewritten(crowded(seed), seed)
+test "a score with written chords and left-out fans comes back from its link" (seed: u32) {
+  score = mixed(seed)
   expect from_code(to_code(score)) == score
 }
 
@@ -25,4 +25,17 @@ test "a link is refused if its written notes break the rules" {
       `["C4"]`,
     )
   )
+}
+
+test "a link is refused if a chord leaves out a fan that isn't there" {
+  text = json.encode(score_of([unison(6000, 2)], [(0, :c, :major)]))
+  for (silks, is_sound) in [(`["gold"]`, true), (`["teal"]`, false)] {
+    changed = text.replace(`"left_out":[]`, `"left_out":` + silks)
+    expect (from_code(codec.base64_url(changed)) is not none) == is_sound
+  }
+}
+
+test "a link from before chords could be written opens with named chords that have every fan" {
+  text = `{"markers":[{"id":0,"time":900,"chord":{"root":"e","quality":"minor"},"pull":"full"}]}`
+  expect from_code(codec.base64_url(text)) == score_of([], [(900, :e, :minor)])
 }

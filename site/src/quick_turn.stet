@@ -76,7 +76,7 @@ fn candidates(threads: [Thread], marker: Marker) -> List<Candidate> {
 }
 
 fn reach_of(thread: Thread, marker: Marker) -> Reach? {
-  if not thread.drawn.spans(marker.time) { return none }
+  if not thread.is_open_to(marker) { return none }
   if thread.pins.size == most_pins and thread.pitch_on(marker) is none { return none }
 
   // No point of a thread moves further than its ends do, so the other notes needn't be tried.
@@ -100,7 +100,7 @@ fn fair_share(threads: [Thread], marker: Marker, later: [Marker]) -> List<Candid
   for index, candidate in found {
     thread = threads[candidate.at]
     free_pins = most_pins - thread.pins.size
-    takers = 1 + later.count(other => thread.drawn.spans(other.time))
+    takers = 1 + later.count(other => thread.is_open_to(other))
     if candidate.offer.is_wanted and takers > free_pins {
       contested.push(index)
       share += F64(free_pins) / F64(takers)

@@ -116,7 +116,20 @@ pub fn rewritten(take score: Score, seed: u32) -> Score {
   score
 }
 
-pub fn any_notes(edit rng: random.Rng, count: Int) -> Written {
+// The score with each fan left out of about a third of its chords.
+pub fn thinned(take score: Score, seed: u32) -> Score {
+  var rng = random.new(seed)
+  for id in 0..score.markers.size {
+    for silk in Silk.all { score.set_playing(u8(id), silk, rng.below(3) > 0) }
+  }
+
+  score
+}
+
+// A crowded score in which some chords are written, and some leave out fans.
+pub fn mixed(seed: u32) -> Score { thinned(rewritten(crowded(seed), seed), seed) }
+
+fn any_notes(edit rng: random.Rng, count: Int) -> Written {
   spread = count + rng.below(62 - count)
   low = 36 + rng.below(62 - spread)
   var pitches = List<Pitch>.filled_by(spread, step => (low + step) * 100)

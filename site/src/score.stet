@@ -47,6 +47,13 @@ pub type Score {
   claim every i in 0..@markers.size {
     every j in 0..i { are_apart(@markers[i], @markers[j]) }
   }
+  // A chord leaves out only fans that are there, so a new fan plays in every chord.
+  // allow(slow-guard): there are at most twelve markers and eight silks.
+  claim every marker in @markers {
+    every silk in marker.left_out {
+      any fan in @fans { fan.silk == silk }
+    }
+  }
 
 pub Score is Json
 
@@ -67,6 +74,10 @@ pub fn Score.free_silk(self) -> Silk? { Silk.all.first_where(silk => @fan(silk) 
 
 // Adds a fan, or replaces the one of the same silk.
 pub fn Score.put_fan(edit self, fan: Fan) {
+  claim if old @fan(fan.silk) is none {
+    every marker in @markers { marker.is_played_by(fan.silk) }
+  }
+
   if @fans.find_where(it => it.silk == fan.silk) is some(at) {
     @fans[at] = fan
   } else {
@@ -76,6 +87,7 @@ pub fn Score.put_fan(edit self, fan: Fan) {
 
 pub fn Score.remove_fan(edit self, silk: Silk) {
   at = @fans.find_where(fan => fan.silk == silk) else return
+  for edit marker in @markers { marker.set_playing(silk, true) }
   _ = @fans.remove(at)
 }
 
@@ -88,6 +100,7 @@ pub type Refusal = too_many | too_close
 pub fn Score.add_marker(edit self, time: Time, chord: Chord) -> Marker {
   claim succeeds == (old @markers.size < most_markers and old @has_room_at(time))
   claim if fails { identical(self, old self) } else { @markers == old @markers + [result] }
+  claim if succeeds { result.written is none and result.left_out.is_empty() }
 
   if @markers.size == most_markers { fail Refusal.too_many }
   if not @has_room_at(time) { fail Refusal.too_close }
@@ -107,6 +120,12 @@ pub fn Score.set_chord(edit self, id: u8, chord: Chord) {
 pub fn Score.set_written(edit self, id: u8, written: Written?) {
   at = @markers.find_where(marker => marker.id == id) else return
   @markers[at].written = written.map(it => Frozen.of(it))
+}
+
+// Leaves a fan out of a chord, or lets it play again.
+pub fn Score.set_playing(edit self, id: u8, silk: Silk, is_playing: Bool) {
+  at = @markers.find_where(marker => marker.id == id) else return
+  if @fan(silk) is not none { @markers[at].set_playing(silk, is_playing) }
 }
 
 pub fn Score.set_pull(edit self, id: u8, pull: Pull) {

@@ -24,6 +24,20 @@ test "each fan takes the first free silk, until there are eight" {
   expect score.fans.map(fan => fan.count) == [2, 9, 2, 2, 2, 2, 2]
 }
 
+test "a new fan plays in every chord, even in the silk of one that was left out" {
+  var score = with_markers([5000, 9000])
+  for silk in [Silk.gold, :teal] {
+    score.put_fan(fan_of(silk))
+    score.set_playing(1, silk, false)
+  }
+
+  score.put_fan(Fan { ..fan_of(:teal), count: 9 })
+  expect score.markers.map(marker => marker.left_out.size) == [0, 2]
+  score.remove_fan(:teal)
+  score.put_fan(fan_of(:teal))
+  expect score.markers[1].is_played_by(:teal) and not score.markers[1].is_played_by(:gold)
+}
+
 test "a marker is refused next to another, or when there are twelve" {
   expect with_markers([5000, 5999]) fails Refusal.too_close
   expect with_markers([5000, 6000]).markers.size == 2

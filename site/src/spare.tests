@@ -2,7 +2,7 @@
 import ./chord { Chord, Root }
 import ./fan { Fan }
 import ./paper { Point }
-import ./samples { crowded, full_of_ties, level_fan, rewritten, score_of, upright }
+import ./samples { crowded, full_of_ties, level_fan, mixed, rewritten, score_of, upright }
 import ./score { Score }
 import ./slide { Slide }
 import ./weave { weave }
@@ -52,6 +52,7 @@ fn ways_to_sound(threads: [Thread], marker: Marker, pitch: Pitch) -> List<Int> {
   for thread in threads {
     (start, end) = (thread.drawn.start, thread.drawn.end)
     if marker.time < start.time or marker.time > end.time { continue }
+    if marker.left_out.has(thread.silk) { continue }
     needed = thread.pins.filter(pin => voices(threads, pin.marker, pin.pitch) == 1)
     var pivots = List<Point>()
     if needed.is_empty() { pivots.push(lone_pivot(point, thread.drawn)) }
@@ -70,7 +71,7 @@ fn ways_to_sound(threads: [Thread], marker: Marker, pitch: Pitch) -> List<Int> {
 }
 
 test "no chord lacks a note that a thread could sound by giving up spare pins" (seed: u32) {
-  score = each(crowded(seed), rewritten(crowded(seed), seed))
+  score = each(crowded(seed), rewritten(crowded(seed), seed), mixed(seed))
   threads = weave(score)
   for marker in score.markers {
     for pitch in 3600..=9600 by 100 {
@@ -118,6 +119,7 @@ test "no thread keeps spare pins that cost more than their pulls allow" (seed: u
   expect_no_costly_pin(full_of_ties(seed))
   expect_no_costly_pin(rewritten(crowded(seed), seed))
   expect_no_costly_pin(rewritten(full_of_ties(seed), seed))
+  expect_no_costly_pin(mixed(seed))
 }
 
 // The markers that each thread is bound to, by their place among the chords.

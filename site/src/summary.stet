@@ -1,4 +1,4 @@
-// What a marker has done to the threads that pass it.
+// What a marker has done to the threads that pass it, of the fans that play it.
 import ./chord { Marker, Note }
 import ./thread { Thread, most_pins }
 import ./weave { voicing_of }
@@ -12,7 +12,7 @@ pub data Summary {
 }
 
 pub fn summarize(threads: [Thread], marker: Marker) -> Summary {
-  passing = threads.filter(thread => thread.slide.spans(marker.time))
+  passing = threads.filter(thread => thread.is_open_to(marker))
   voicing = voicing_of(passing, marker)
   Summary {
     passing: passing.size,

@@ -39,6 +39,8 @@ pub type Thread {
       pin.marker.chord.has(pin.pitch)
     }
   }
+  // It's never bound to a chord that leaves its fan out.
+  claim every pin in @pins { not pin.marker.left_out.has(@silk) }
   // It's bound to no more than two markers.
   claim @pins.size <= 2
   claim if @pins.size == 2 { @pins[0].marker.time != @pins[1].marker.time }
@@ -71,12 +73,18 @@ fn tilt_between(a: Slide, b: Slide) -> Int {
   (a.start.pitch - b.start.pitch).abs() + (a.end.pitch - b.end.pitch).abs()
 }
 
+// Whether it passes the marker's moment, and is in a fan that plays that chord.
+pub fn Thread.is_open_to(self, marker: Marker) -> Bool {
+  @drawn.spans(marker.time) and marker.is_played_by(@silk)
+}
+
 pub fn Thread.pitch_on(self, marker: Marker) -> Pitch? {
   @pins.first_where(pin => pin.marker == marker)?.pitch
 }
 
 // Returns this thread with one more pin, or with its pin at that moment moved. It's none if the
-// pitch isn't in the chord, two other markers hold the thread, or the thread can't reach.
+// pitch isn't in the chord, the chord leaves its fan out, two other markers hold the thread, or the
+// thread can't reach.
 pub fn Thread.pinned(self, pin: Pin) -> Thread? {
   claim if result is some(thread) {
     thread.silk == @silk and thread.drawn == @drawn and thread.pins.has(pin)
@@ -109,11 +117,12 @@ pub fn Thread.pinned(self, pin: Pin) -> Thread? {
 }
 
 // Returns this thread with a new pin, and with none of its own but `kept`. It's none if the pitch
-// isn't in the chord, `kept` isn't one of its pins at another moment, or the thread can't reach.
+// isn't in the chord, the chord leaves its fan out, `kept` isn't one of its pins at another moment,
+// or the thread can't reach.
 pub fn Thread.repinned(self, pin: Pin, kept: Pin?) -> Thread? {
   claim if pin.marker.has(pin.pitch) and @is_within_reach(pin, kept) { result is not none }
 
-  if not (@drawn.spans(pin.marker.time) and pin.marker.has(pin.pitch)) { return none }
+  if not (@is_open_to(pin.marker) and pin.marker.has(pin.pitch)) { return none }
   if kept is some(it) and (it.marker.time == pin.marker.time or not @pins.has(it)) { return none }
 
   slide = if kept is some(it) {
@@ -140,9 +149,9 @@ pub spec fn Thread.has_room_for(self, pin: Pin) -> Bool {
 
 // What reach means, with nothing rounded. The line through the pin and `kept`, or else through the
 // pin and any other point at all, stays on the paper and takes less than an octave of tilt. Two
-// cents are left for the rounding of the two ends.
+// cents are left for the rounding of the two ends. A fan that's left out reaches nothing.
 spec fn Thread.is_within_reach(self, pin: Pin, kept: Pin?) -> Bool {
-  if not @drawn.spans(pin.marker.time) { return false }
+  if not @drawn.spans(pin.marker.time) or pin.marker.left_out.has(@silk) { return false }
   if kept is some(it) {
     @pins.has(it) and it.marker.time != pin.marker.time and fits(it.point(), pin.point(), @drawn)
   } else {

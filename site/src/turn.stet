@@ -40,7 +40,7 @@ fn ways_of(thread: Thread, marker: Marker) -> List<Thread> {
   claim are_its_ways(result, thread, marker)
 
   is_pinned = thread.pitch_on(marker) is not none
-  if not thread.drawn.spans(marker.time) or (thread.pins.size == most_pins and not is_pinned) {
+  if not thread.is_open_to(marker) or (thread.pins.size == most_pins and not is_pinned) {
     return [thread]
   }
 

@@ -1,10 +1,10 @@
 import ./chord { Pull, Quality, Root }
 import ./examples { Example }
-import ./fan { Fan }
+import ./fan { Fan, Silk }
 import ./notes { note_count }
 import ./paper { Pitch, Time }
 import ./samples {
-  crowded, curved_fan, full_of_ties, fullest, fullest_written, level_fan, pair, progression,
+  crowded, curved_fan, full_of_ties, fullest, fullest_written, level_fan, mixed, pair, progression,
   rewritten, score_of, unison, with_written,
 }
 import ./thread { Pin }
@@ -243,6 +243,37 @@ test "a cluster of eight notes gets eight threads" {
 
 test "written chords gather their threads and tilt them least, among named ones" (seed: u32) {
   expect_nothing_better(rewritten(each(crowded(seed), full_of_ties(seed)), seed))
+}
+
+test "a chord never pins a fan that it leaves out, even for a missing note" {
+  var score = score_of([unison(6000, 2), unison(6600, 2)], [(15_000, :c, :major)])
+  expect counts_at(score, 0) == [2, 1, 1]
+  score.set_playing(0, :teal, false)
+  expect counts_at(score, 0) == [1, 1, 0]
+  expect ends_of(score) == [(6000, 6000), (6000, 6800), (6600, 6600), (6600, 6600)]
+  score.set_playing(0, :gold, false)
+  expect weave(score) == stretch(score)
+}
+
+test "a later chord takes no share of a fan that it leaves out" {
+  fan = level_fan(0, 30_000, 4800, 7200, 24)
+  two = score_of([fan], [(8000, :c, :major), (15_000, :f, :major)])
+  var three = score_of([fan], [(8000, :c, :major), (15_000, :f, :major), (22_000, :g, :major)])
+  expect weave(three) != weave(two)
+  three.set_playing(2, :gold, false)
+  expect weave(three) == weave(two)
+}
+
+test "a chord that leaves out every fan might as well not be there" (seed: u32, pick: u8) {
+  var silent = mixed(seed), without = mixed(seed)
+  id = silent.markers[pick % silent.markers.size].id
+  for silk in Silk.all { silent.set_playing(id, silk, false) }
+  without.remove_marker(id)
+  expect weave(silent) == weave(without)
+}
+
+test "chords that leave out fans gather the other threads and tilt them least" (seed: u32) {
+  expect_nothing_better(mixed(seed))
 }
 
 test "the fullest score is woven with eight written notes in each chord" {

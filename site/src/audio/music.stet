@@ -16,7 +16,14 @@ pub const seats: Int = Silk.all.size * most_threads
 // How much louder a part plays as the chord at this time passes.
 pub data Accent { time: Time, weight: F64 }
 
-pub data Part { seat: Int, section: Section, slide: Slide, pan: F64, accents: List<Accent> }
+pub data Part {
+  seat: Int,
+  section: Section,
+  slide: Slide,
+  pan: F64,
+  accents: List<Accent>,
+  left_out_at: List<Time>,  // The moments of the chords that leave its fan out.
+}
 
 pub data Music {
   parts: List<Part> = [],
@@ -98,14 +105,20 @@ fn parts_for(score: Score, threads: [Thread]) -> List<Part> {
         }
     }
 
-    parts.append(parts_of_fan(fan, threads_of(threads, fan), crowds))
+    left_out_at = score.markers.filter(it => not it.is_played_by(fan.silk)).map(it => it.time)
+    parts.append(parts_of_fan(fan, threads_of(threads, fan), crowds, left_out_at))
   }
 
   parts
 }
 
 // `crowds` says how many threads are pinned at each point.
-fn parts_of_fan(fan: Fan, threads: [Thread], crowds: Map<Point, Int>) -> List<Part> {
+fn parts_of_fan(
+  fan: Fan,
+  threads: [Thread],
+  crowds: Map<Point, Int>,
+  left_out_at: [Time],
+) -> List<Part> {
   claim result.size == threads.size
   claim every at, part in result {
     part.seat == Int(fan.silk) * most_threads + at
@@ -120,6 +133,7 @@ fn parts_of_fan(fan: Fan, threads: [Thread], crowds: Map<Point, Int>) -> List<Pa
     slide: threads[at].slide,
     pan: 1.5 * F64(at) / F64(fan.count - 1) - 0.75,
     accents: threads[at].pins.map(pin => accent(pin.marker.time, crowds[pin.point()])),
+    left_out_at: left_out_at.list(),
   })
 }
 
@@ -162,8 +176,10 @@ pub fn Music.swell_at(self, position: F64) -> Swell {
 }
 
 // A thread meets its note only for an instant. So that the chord is heard, its own threads play
-// out as it passes, and the others draw back without ever falling silent.
+// out as it passes, and the others draw back without ever falling silent. A fan that it leaves out
+// takes no notice.
 pub fn Part.weight(self, swell: Swell) -> F64 {
+  if @left_out_at.has(swell.time) { return 1.0 }
   at_marker = @accents.first_where(it => it.time == swell.time)?.weight else 0.2
   1.0 + swell.strength * (at_marker - 1.0)
 }

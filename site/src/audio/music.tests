@@ -1,5 +1,5 @@
 import ../fan { Fan }
-import ../samples { crowded, fullest, level_fan, score_of }
+import ../samples { crowded, fullest, level_fan, mixed, score_of, unison }
 import ../weave { weave }
 
 test "every thread has a seat of its own, and keeps it when another fan goes" {
@@ -28,10 +28,38 @@ test "threads that share a note play it more softly than one that's alone" {
 test "a chord swells at its marker only if it has threads, and rings on at just their notes" (
   seed: u32,
 ) {
-  score = crowded(seed)
+  score = each(crowded(seed), mixed(seed))
   threads = weave(score)
   music = arrange(score, threads, [])
   pinned = Set.of(threads.flat_map(it => it.pins.map(pin => (pin.marker.time, pin.pitch)))).keys()
   expect music.strikes.map(it => (it.time, it.pitch)).sorted() == pinned.sorted()
   expect music.chords_at.sorted() == Set.of(pinned.map(it => it.0)).keys().sorted()
+}
+
+test "a fan that's left out neither swells nor draws back, but does at another chord" {
+  fans = [unison(6000, 2), unison(6600, 2)]
+  var score = score_of(fans, [(15_000, :c, :major), (25_000, :c, :octaves)])
+  score.set_playing(0, :teal, false)
+  score.set_pull(1, :light)
+  music = arrange(score, weave(score), [])
+  for (position, expected) in [
+    (15_000.0, "2.00 2.00 1.00 1.00"),
+    (14_750.0, "1.71 1.71 1.00 1.00"),
+  ] {
+    weights = music.parts.map(part => part.weight(music.swell_at(position)).to_fixed(2))
+    expect weights.join(" ") == expected
+  }
+
+  expect music.parts[2..].all(part => part.weight(music.swell_at(25_000.0)).is_near(0.2, 0.001))
+}
+
+test "a part takes no notice of just the chords that leave its fan out" (seed: u32) {
+  score = mixed(seed)
+  threads = weave(score)
+  for at, part in arrange(score, threads, []).parts {
+    for marker in score.markers {
+      weight = part.weight(Swell { time: marker.time, strength: 1.0 })
+      expect (weight == 1.0) == marker.left_out.has(threads[at].silk)
+    }
+  }
 }
