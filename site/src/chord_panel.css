@@ -6,4 +6,5 @@
 .notes small { color: var(--faint); font: 0.75rem var(--font-sans); }
 .notes .missing { opacity: 0.55; }
 
-.summary { min-height: 3lh; font-size: 0.82rem; }
+.report { display: grid; align-content: start; gap: 0.35rem; min-height: 3lh; font-size: 0.82rem; }
+.reason { color: var(--ink); }

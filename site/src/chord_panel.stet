@@ -3,6 +3,7 @@ import icons
 import ./buttons { Choices, IconButton }
 import ./chord { Chord, Marker, Pull, Quality, Root }
 import ./editing
+import ./missing { explain_missing }
 import ./studio
 import ./summary { summarize }
 
@@ -40,7 +41,12 @@ pub view ChordPanel(marker: Marker) {
     chosen={Int(marker.pull)}
     on.choose={set_pull(marker, Pull.all[value])}
   />
-  <p class="summary muted" role="status">{@summary.sentence()}</p>
+  <div class="report muted" role="status">
+    <p class="summary">{@summary.sentence()}</p>
+    for at, sentence in explain_missing(studio.threads, marker) key at {
+      <p class="reason">{sentence}</p>
+    }
+  </div>
 }
 
 fn set_chord(marker: Marker, chord: Chord) {

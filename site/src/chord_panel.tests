@@ -17,7 +17,7 @@ test "changing the chord moves the threads, and the panel says how" {
   expect tab.texts(css("h2")) == ["C major"] and tab.is_visible("at 12.0 s")
   expect final_pitches(tab) == [6000, 6400, 6400, 6700] and notes(tab) == "C ×1, E ×2, G ×1"
   expect summary(tab) == "It pins 4 of 4 threads here. Their tilt averages 0.8 semitones."
-  expect tab.texts(css(".pin-name")) == ["C4", "E4", "G4"]
+  expect tab.texts(css(".pin-name")) == ["C4", "E4", "G4"] and tab.count(css(".reason")) == 0
   expect lines(tab, ".ghosts", "ghost").map(ghost => ghost.3) == [6000, 6250, 6500, 6750]
 
   choose(tab, "F")
@@ -38,16 +38,22 @@ test "a third chord is told that the threads are taken, until one is removed" {
   select(tab, "Cm")
   expect summary(tab) == "It pins 0 of 2 threads here. 2 are held by two other chords."
   expect notes(tab) == "C ×0, E♭ ×0, G ×0"
+  expect tab.texts(css(".reason"))
+    == ["C, E♭ and G are missing: the threads within reach are needed for other notes."]
   select(tab, "C")
   tab.click("Remove chord")
   select(tab, "Cm")
   expect tab.texts(css(".flag")) == ["C5", "Cm"] and notes(tab) == "C ×1, E♭ ×0, G ×1"
+  expect tab.texts(css(".reason"))
+    == ["E♭ is missing: the threads within reach are needed for other notes."]
 }
 
 test "a chord with no threads says what to do" {
   tab = open_with(score_of([], [(5000, :c, :major)]))
   select(tab, "C")
   expect summary(tab) == "No threads pass this moment. Drag the flag over a fan."
+  expect tab.texts(css(".reason"))
+    == ["C, E and G are missing: no thread of its fans passes this moment."]
   choose(tab, "60 s")
   expect tab.is_visible("at 10.0 s")
 }
