@@ -69,7 +69,8 @@ pub data Marker is Json {
   time: Time,
   chord: Chord,
   pull: Pull = :full,
-  written: Frozen<Written>? = none,  // While it has these notes, `chord` is only kept to go back to.
+  // While it has these notes, `chord` is only kept to go back to.
+  written: Frozen<Written>? = none,
   left_out: Frozen<Silks> = Frozen.of([]),  // These fans don't play it.
 }
 
@@ -78,9 +79,12 @@ pub type Silks = List<Silk> where it.size <= Silk.all.size
 pub fn Marker.is_played_by(self, silk: Silk) -> Bool { not @left_out.has(silk) }
 
 pub fn Marker.set_playing(edit self, silk: Silk, is_playing: Bool) {
-  claim every it: Silk { @is_played_by(it) == if it == silk { is_playing } else { old @is_played_by(it) } }
+  claim every it: Silk {
+    @is_played_by(it) == if it == silk { is_playing } else { old @is_played_by(it) }
+  }
 
-  @left_out = Frozen.of(Silk.all.filter(it => if it == silk { not is_playing } else { @left_out.has(it) }))
+  @left_out =
+    Frozen.of(Silk.all.filter(it => if it == silk { not is_playing } else { @left_out.has(it) }))
 }
 
 // One of a chord's notes, by its place among them.
@@ -139,15 +143,34 @@ pub fn Chord.has(self, pitch: Pitch) -> Bool {
 pub fn Root.label(self) -> Text { spell(@letter, @semitones) }
 
 // The short name, such as "F♯m7".
-pub fn Chord.symbol(self) -> Text { "{@root.label()}{@quality.suffix}" }
+fn Chord.symbol(self) -> Text { "{@root.label()}{@quality.suffix}" }
 
 // The long name, such as "F♯ minor 7".
-pub fn Chord.title(self) -> Text { "{@root.label()} {@quality.label}" }
+fn Chord.title(self) -> Text { "{@root.label()} {@quality.label}" }
 
 // Such as "F♯" in a named chord, and "F♯4" in a written one.
 pub fn Marker.note_name(self, note: Note) -> Text {
   if @written is some(pitches) { return written_name(pitches[note]) }
   @chord.note_name(@chord.quality.tones[note])
+}
+
+pub fn Marker.pitch_name(self, pitch: Pitch) -> Text? {
+  if @written is none { @chord.pitch_name(pitch) } else { written_name(pitch) }
+}
+
+// The pitches that are shown on its line. A written note is there even if no thread sounds it.
+pub fn Marker.shown_pitches(self, sounded: [Pitch]) -> List<Pitch> {
+  if @written is some(pitches) { pitches.list() } else { sounded.list() }
+}
+
+// What its flag says. A written chord's has its lowest note and how many others, as in "F3 +3".
+pub fn Marker.symbol(self) -> Text {
+  pitches = @written else return @chord.symbol()
+  written_name(pitches[0]) + if pitches.size > 1 { " +{pitches.size - 1}" } else { "" }
+}
+
+pub fn Marker.title(self) -> Text {
+  if @written is none { @chord.title() } else { "Written chord" }
 }
 
 // A written note has no root to be spelled from, so it's spelled as a root would be.
@@ -160,7 +183,7 @@ fn Chord.note_name(self, tone: Tone) -> Text {
 }
 
 // Such as "F♯4". The octave goes with the letter, so the C♭ just under middle C is "C♭4".
-pub fn Chord.pitch_name(self, pitch: Pitch) -> Text? {
+fn Chord.pitch_name(self, pitch: Pitch) -> Text? {
   tone = @quality.tones[try @note_of(pitch)]
   root_octave = (pitch / semitone - tone.semitones) / 12 - 1
   "{@note_name(tone)}{root_octave + (@root.letter + tone.letters) / 7}"

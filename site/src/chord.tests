@@ -39,3 +39,12 @@ test "a note's octave goes with its letter" {
   expect Chord { root: :a_flat, quality: :minor }.pitch_name(5900) == "C♭4"
   expect Chord { root: :e, quality: :augmented }.pitch_name(6000) == "B♯3"
 }
+
+test "a written note is spelled as the roots are, and its flag counts the others" {
+  expect List.filled_by(13, step => written_name(4800 + step * 100)).join(" ")
+    == "C3 D♭3 D3 E♭3 E3 F3 F♯3 G3 A♭3 A3 B♭3 B3 C4"
+
+  named = Marker { id: 0, time: 0, chord: Chord { root: :e, quality: :major } }
+  expect Marker { ..named, written: Frozen.of([3600, 6800, 9600]) }.symbol() == "C2 +2"
+  expect Marker { ..named, written: Frozen.of([6800]) }.symbol() == "A♭4"
+}

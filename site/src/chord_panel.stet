@@ -6,21 +6,46 @@ import ./editing
 import ./missing { explain_missing }
 import ./studio
 import ./summary { summarize }
+import ./weave { pitches_on }
+import ./written { first_written }
 
 pub view ChordPanel(marker: Marker) {
-  live chord = marker.chord
   live summary = summarize(studio.threads, marker)
 
   <div class="heading">
-    <h2>{@chord.title()}</h2>
+    <h2>{marker.title()}</h2>
     <span class="muted">"at {studio.score.length.seconds_at(F64(marker.time)).to_fixed(1)} s"</span>
     <IconButton label="Remove chord" icon={icons.trash_2} on.click={editing.remove_selected()}/>
   </div>
+  <Choices
+    title="Notes"
+    labels={["Named", "Written"]}
+    chosen={Int(marker.written is not none)}
+    on.choose={set_written(marker, value == 1)}
+  />
   <ul class="notes" aria-label="Threads on each note">
     for (note, count) in @summary.notes key note {
       <li class.missing={count == 0}>{marker.note_name(note)} " " <small>"×{count}"</small></li>
     }
   </ul>
+  if marker.written is none { <NamedChoices marker={marker}/> }
+  <Choices
+    title="Pull on the threads"
+    labels={Pull.all.map(pull => pull.label.text())}
+    chosen={Int(marker.pull)}
+    on.choose={set_pull(marker, Pull.all[value])}
+  />
+  <div class="report muted" role="status">
+    <p class="summary">{@summary.sentence()}</p>
+    for at, sentence in explain_missing(studio.threads, marker) key at {
+      <p class="reason">{sentence}</p>
+    }
+  </div>
+}
+
+view NamedChoices(marker: Marker) {
+  live chord = marker.chord
+
   <Choices
     title="Root"
     labels={Root.all.map(root => root.label())}
@@ -35,18 +60,17 @@ pub view ChordPanel(marker: Marker) {
     columns={3}
     on.choose={set_chord(marker, Chord { ..@chord, quality: Quality.all[value] })}
   />
-  <Choices
-    title="Pull on the threads"
-    labels={Pull.all.map(pull => pull.label.text())}
-    chosen={Int(marker.pull)}
-    on.choose={set_pull(marker, Pull.all[value])}
-  />
-  <div class="report muted" role="status">
-    <p class="summary">{@summary.sentence()}</p>
-    for at, sentence in explain_missing(studio.threads, marker) key at {
-      <p class="reason">{sentence}</p>
-    }
-  </div>
+}
+
+fn set_written(marker: Marker, is_written: Bool) {
+  if not is_written {
+    studio.change(it => it.set_written(marker.id, none))
+  } else if marker.written is none {
+    notes = first_written(marker.chord, pitches_on(studio.threads, marker))
+    studio.change(it => it.set_written(marker.id, copy notes))
+  }
+
+  editing.show_marker(marker.id)
 }
 
 fn set_chord(marker: Marker, chord: Chord) {

@@ -1,13 +1,10 @@
 import test_tabs { BrowserTab, css }
-import ./reading { lines, open_with, threads }
-import ./samples { level_fan, pair, score_of }
+import ./examples { Example }
+import ./reading { choose, lines, notes, open_with, select, summary, threads }
+import ./samples { level_fan, pair, score_of, unison, with_written }
 
 with test_tabs
 
-fn select(tab: BrowserTab, symbol: Str) { tab.click(css(".flag", text: symbol)) }
-fn choose(tab: BrowserTab, label: Str) { tab.click(css(".choices button", text: label)) }
-fn notes(tab: BrowserTab) -> Text { tab.texts(css(".notes li")).join(", ") }
-fn summary(tab: BrowserTab) -> Text { tab.texts(css(".summary"))[0] }
 fn final_pitches(tab: BrowserTab) -> List<Int> { threads(tab).map(thread => thread.3) }
 
 test "changing the chord moves the threads, and the panel says how" {
@@ -88,4 +85,48 @@ test "choosing Light lets go of a costly second thread, and Full takes it back" 
   expect notes(tab) == "C ×1, E ×1, G ×1"
   choose(tab, "Full")
   expect notes(tab) == "C ×2, E ×1, G ×1" and threads(tab) == at_full
+}
+
+test "switching to Written moves no thread, and Named forgets the notes" {
+  tab = open_with(score_of([level_fan(0, 30_000, 4800, 7200, 4)], [(15_000, :f, :major)]))
+  named = threads(tab)
+  select(tab, "F")
+  expect tab.texts(css(".choices [aria-pressed=true]"))[..3] == ["Named", "F", "major"]
+  choose(tab, "Written")
+  expect notes(tab) == "C3 ×1, A3 ×1, F4 ×1, C5 ×1" and threads(tab) == named
+  expect tab.texts(css(".flag")) == ["C3 +3"] and not tab.is_visible("Root")
+  expect tab.texts(css(".pin-name")) == ["C3", "A3", "F4", "C5"]
+
+  choose(tab, "Named")
+  expect tab.texts(css("h2")) == ["F major"] and notes(tab) == "F ×1, A ×1, C ×2"
+  choose(tab, "octaves")
+  choose(tab, "Written")
+  expect notes(tab) == "F3 ×2, F4 ×1, F5 ×1"
+}
+
+test "Daybreak's last chord is written as eight of its thirteen pitches, and goes back" {
+  tab = open_with(Example.daybreak.score())
+  first = ["gold", "teal", "coral"].flat_map(silk => threads(tab, silk: silk))
+  select(tab, "D")
+  expect tab.count(css(".pin-name")) == 13
+  choose(tab, "Written")
+  expect tab.texts(css(".pin-name")) == ["D2", "F♯2", "A2", "D3", "F♯3", "A3", "D4", "F♯4"]
+  choose(tab, "Named")
+  expect ["gold", "teal", "coral"].flat_map(silk => threads(tab, silk: silk)) == first
+}
+
+test "a written note with no thread is hollow, and the panel says why" {
+  tab = open_with(with_written(score_of([unison(6000, 2)], []), 15_000, [5900, 6000, 6200, 8400]))
+  expect lines(tab, ".marker", "pin").map(it => it.1) == [5900, 6000]
+  expect lines(tab, ".marker", "hollow").map(it => it.1) == [6200, 8400]
+  select(tab, "B3 +3")
+  expect notes(tab) == "B3 ×1, C4 ×1, D4 ×0, C6 ×0"
+  expect tab.texts(css(".reason")) == [
+    "C6 is missing: out of reach, even for a thread with no other pin.",
+    "D4 is missing: the threads within reach are needed for other notes.",
+  ]
+
+  // Choosing Written again doesn't start the notes afresh.
+  choose(tab, "Written")
+  expect tab.texts(css(".pin-name")) == ["B3", "C4", "D4", "C6"] and tab.is_disabled("Undo")
 }

@@ -25,6 +25,11 @@ line, path {
 .selected .moment { stroke: #ffffffb0; stroke-dasharray: none; }
 .selected .pin { stroke-width: 8; }
 
+.hollow { stroke: #fff; stroke-width: 8; }
+.hole { stroke: var(--night); stroke-width: 5.5; }
+.selected .hollow { stroke-width: 10; }
+.selected .hole { stroke-width: 7; }
+
 .ghosts line { stroke: #ffffff45; stroke-dasharray: 2 4; }
 
 .bells { stroke: #fff6df; stroke-width: 2.5; stroke-opacity: 0.75; }

@@ -70,11 +70,19 @@ view Ghosts(marker: Marker) {
 }
 
 view MarkerLine(marker: Marker) {
+  live sounded = pitches_on(studio.threads, marker)
+
   <g class="marker" class.selected={studio.selection == :marker(marker.id)} data-marker={marker.id}>
     <line class="moment" x1={marker.time} x2={marker.time} y1={-highest} y2={-lowest}/>
-    for pitch in pitches_on(studio.threads, marker) {
+    for pitch in marker.shown_pitches(@sounded) {
       point = Point { time: marker.time, pitch }
-      <Line class="pin" from={point} to={point}/>
+      if @sounded.has(pitch) {
+        <Line class="pin" from={point} to={point}/>
+      } else {
+        // A circle would be stretched with the picture, so a ring is one dot on another.
+        <Line class="hollow" from={point} to={point}/>
+        <Line class="hole" from={point} to={point}/>
+      }
     }
   </g>
 }

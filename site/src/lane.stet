@@ -39,7 +39,7 @@ view Flag(marker: Marker, is_raised: Bool) {
     on.keydown.left.prevent={nudge(marker, -key_ticks)}
     on.keydown.right.prevent={nudge(marker, key_ticks)}
   >
-    {marker.chord.symbol()}
+    {marker.symbol()}
   </button>
 }
 

@@ -29,6 +29,11 @@ pub fn drag(tab: BrowserTab, line: Drawn) {
 
 pub fn click_at(tab: BrowserTab, time: Int, pitch: Int) { drag(tab, (time, pitch, time, pitch)) }
 
+pub fn select(tab: BrowserTab, symbol: Str) { tab.click(css(".flag", text: symbol)) }
+pub fn choose(tab: BrowserTab, label: Str) { tab.click(css(".choices button", text: label)) }
+pub fn notes(tab: BrowserTab) -> Text { tab.texts(css(".notes li")).join(", ") }
+pub fn summary(tab: BrowserTab) -> Text { tab.texts(css(".summary"))[0] }
+
 pub fn threads(tab: BrowserTab, silk: Str = "gold") -> List<Drawn> {
   lines(tab, "[data-silk={silk}]", "thread")
 }

@@ -40,8 +40,8 @@ pub view Sheet() {
 view PinNames(marker: Marker) {
   live left = across(F64(marker.time))
 
-  for at, pitch in pitches_on(studio.threads, marker) key pitch {
-    name = marker.chord.pitch_name(pitch) else continue
+  for at, pitch in marker.shown_pitches(pitches_on(studio.threads, marker)) key pitch {
+    name = marker.pitch_name(pitch) else continue
     <span
       class="pin-name"
       class.leftward={@left > 96.0 or (@left > 4.0 and at % 2 == 1)}

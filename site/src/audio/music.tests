@@ -1,5 +1,5 @@
 import ../fan { Fan }
-import ../samples { crowded, fullest, level_fan, mixed, score_of, unison }
+import ../samples { crowded, fullest, level_fan, mixed, score_of, unison, with_written }
 import ../weave { weave }
 
 test "every thread has a seat of its own, and keeps it when another fan goes" {
@@ -62,4 +62,9 @@ test "a part takes no notice of just the chords that leave its fan out" (seed: u
       expect (weight == 1.0) == marker.left_out.has(threads[at].silk)
     }
   }
+}
+
+test "a written note with no thread doesn't ring" {
+  score = with_written(score_of([unison(6000, 2)], []), 15_000, [5900, 6000, 6200, 8400])
+  expect arrange(score, weave(score), []).strikes.map(it => Int(it.pitch)) == [5900, 6000]
 }
