@@ -1,9 +1,10 @@
 // The controls for the selected chord marker.
 import icons
 import ./buttons { Choices, IconButton }
-import ./chord { Chord, Marker, Pull, Quality, Root }
+import ./chord { Chord, Marker, Note, Pull, Quality, Root }
 import ./editing
 import ./missing { explain_missing }
+import ./note_list { NoteList }
 import ./studio
 import ./summary { summarize }
 import ./weave { pitches_on }
@@ -23,12 +24,11 @@ pub view ChordPanel(marker: Marker) {
     chosen={Int(marker.written is not none)}
     on.choose={set_written(marker, value == 1)}
   />
-  <ul class="notes" aria-label="Threads on each note">
-    for (note, count) in @summary.notes key note {
-      <li class.missing={count == 0}>{marker.note_name(note)} " " <small>"×{count}"</small></li>
-    }
-  </ul>
-  if marker.written is none { <NamedChoices marker={marker}/> }
+  if marker.written is some(pitches) {
+    <NoteList id={marker.id} pitches={pitches.value} counts={@summary.notes}/>
+  } else {
+    <NamedNotes marker={marker} counts={@summary.notes}/>
+  }
   <Choices
     title="Pull on the threads"
     labels={Pull.all.map(pull => pull.label.text())}
@@ -43,9 +43,14 @@ pub view ChordPanel(marker: Marker) {
   </div>
 }
 
-view NamedChoices(marker: Marker) {
+view NamedNotes(marker: Marker, counts: [(Note, Int)]) {
   live chord = marker.chord
 
+  <ul class="notes" aria-label="Threads on each note">
+    for (note, count) in counts key note {
+      <li class.missing={count == 0}>{marker.note_name(note)} " " <small>"×{count}"</small></li>
+    }
+  </ul>
   <Choices
     title="Root"
     labels={Root.all.map(root => root.label())}

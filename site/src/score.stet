@@ -67,6 +67,9 @@ pub fn Score.fan(self, silk: Silk) -> Fan? { @fans.first_where(fan => fan.silk =
 
 pub fn Score.marker(self, id: u8) -> Marker? { @markers.first_where(marker => marker.id == id) }
 
+// A chord's notes, if it's written.
+pub fn Score.written(self, id: u8) -> Written? { (try @marker(id)?.written).value }
+
 pub fn Score.markers_in_order(self) -> List<Marker> { @markers.sorted_by(marker => marker.time) }
 
 // The silk for the next fan, or none if the score is full.

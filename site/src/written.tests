@@ -21,3 +21,11 @@ test "with no threads, it's the root in octave 4 and the others within the octav
   expect notes.size == chord.quality.tones.size and notes.all(pitch => chord.has(pitch))
   expect notes[0] == 6000 + 100 * chord.root.semitones and notes.all(it => it < notes[0] + 1200)
 }
+
+test "a note hops over its neighbours, and stops at the edge of the paper" {
+  notes: Written = [3600, 3700, 3800, 6000, 9500, 9600]
+  expect notes.map(it => next_free(notes, it, :up)) == [3900, 3900, 3900, 6100, none, none]
+  expect notes.map(it => next_free(notes, it, :down)) == [none, none, none, 5900, 9400, 9400]
+  expect moved(notes, 3600, 3900) == [3700, 3800, 3900, 6000, 9500, 9600]
+  expect moved(notes, 3600, 3700) == notes
+}
