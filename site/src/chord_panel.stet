@@ -3,6 +3,7 @@ import icons
 import ./buttons { Choices, IconButton }
 import ./chord { Chord, Marker, Note, Pull, Quality, Root }
 import ./editing
+import ./fan { Silk }
 import ./missing { explain_missing }
 import ./note_list { NoteList }
 import ./studio
@@ -35,6 +36,7 @@ pub view ChordPanel(marker: Marker) {
     chosen={Int(marker.pull)}
     on.choose={set_pull(marker, Pull.all[value])}
   />
+  if not studio.score.fans.is_empty() { <Players marker={marker}/> }
   <div class="report muted" role="status">
     <p class="summary">{@summary.sentence()}</p>
     for at, sentence in explain_missing(studio.threads, marker) key at {
@@ -65,6 +67,30 @@ view NamedNotes(marker: Marker, counts: [(Note, Int)]) {
     columns={3}
     on.choose={set_chord(marker, Chord { ..@chord, quality: Quality.all[value] })}
   />
+}
+
+view Players(marker: Marker) {
+  <fieldset>
+    <legend>"Who plays it"</legend>
+    <div class="players">
+      for fan in studio.score.fans {
+        <button
+          class="plain"
+          aria-label="{fan.silk.label} plays it"
+          aria-pressed={marker.is_played_by(fan.silk)}
+          style.--silk={fan.silk.color}
+          on.click={set_playing(marker, fan.silk, not marker.is_played_by(fan.silk))}
+        >
+          {fan.silk.label}
+        </button>
+      }
+    </div>
+  </fieldset>
+}
+
+fn set_playing(marker: Marker, silk: Silk, is_playing: Bool) {
+  studio.change(it => it.set_playing(marker.id, silk, is_playing))
+  editing.show_marker(marker.id)
 }
 
 fn set_written(marker: Marker, is_written: Bool) {

@@ -1,6 +1,6 @@
 import test_tabs { BrowserTab, css }
 import ./examples { Example }
-import ./reading { choose, lines, notes, open_with, select, summary, threads }
+import ./reading { choose, drag, lines, notes, open_with, select, summary, threads }
 import ./samples { level_fan, pair, score_of, unison, with_written }
 
 with test_tabs
@@ -129,4 +129,51 @@ test "a written note with no thread is hollow, and the panel says why" {
   // Choosing Written again doesn't start the notes afresh.
   choose(tab, "Written")
   expect tab.texts(css(".pin-name")) == ["B3", "C4", "D4", "C6"] and tab.is_disabled("Undo")
+}
+
+const two_fans = score_of([unison(6000, 2), unison(6600, 2)], [(15_000, :c, :major)])
+
+fn players(tab: BrowserTab) -> List<Text> { tab.texts(css(".players [aria-pressed=true]")) }
+
+test "a fan that's left out is where it was drawn, and isn't counted" {
+  tab = open_with(two_fans)
+  select(tab, "C")
+  expect notes(tab) == "C ×2, E ×1, G ×1" and players(tab) == ["Gold", "Teal"]
+
+  tab.click("Teal plays it")
+  expect notes(tab) == "C ×1, E ×1, G ×0" and players(tab) == ["Gold"]
+  expect summary(tab) == "It pins 2 of 2 threads here. Their tilt averages 4.0 semitones."
+  expect final_pitches(tab).sorted() == [6000, 6800]
+  expect threads(tab, silk: "teal") == [(0, 6600, 30_000, 6600), (0, 6600, 30_000, 6600)]
+
+  tab.click("Gold plays it")
+  expect final_pitches(tab) == [6000, 6000] and tab.count(css(".pin")) == 0
+  expect summary(tab) == "It has no threads to pin. Let another fan play it, or drag the flag."
+  expect tab.texts(css(".reason"))
+    == ["C, E and G are missing: no thread of its fans passes this moment."]
+
+  // Who plays it is kept when the chord is written, and a new chord has every fan.
+  tab.click("Teal plays it")
+  choose(tab, "Written")
+  expect players(tab) == ["Teal"]
+  tab.click("Add chord")
+  expect players(tab) == ["Gold", "Teal"]
+}
+
+test "a new fan in a left-out one's colour plays, and Undo brings the old one back left out" {
+  tab = open_with(two_fans)
+  select(tab, "C")
+  tab.click("Teal plays it")
+  tab.click(css(".fans button", text: "Teal"))
+  tab.click("Remove fan")
+  drag(tab, (2000, 7000, 2000, 8000))
+  drag(tab, (20_000, 7000, 20_000, 8000))
+  select(tab, "C")
+  expect players(tab) == ["Gold", "Teal"] and tab.has_text(css(".summary"), "of 26 threads")
+
+  for _ in 0..2 { tab.click("Undo") }
+  expect players(tab) == ["Gold"] and threads(tab, silk: "teal").size == 2
+  tab.reload()
+  select(tab, "C")
+  expect players(tab) == ["Gold"] and notes(tab) == "C ×1, E ×1, G ×0"
 }

@@ -1,7 +1,7 @@
 .lane {
   grid-area: lane;
   position: relative;
-  height: 3.25rem;
+  height: 3.625rem;
   border-radius: 8px 8px 0 0;
   background: #171b2e;
   cursor: copy;
@@ -13,13 +13,14 @@
 p {
   margin: 0;
   color: var(--faint);
-  font: italic 1rem / 3.25rem var(--serif);
+  font: italic 1rem / 3.625rem var(--serif);
   text-align: center;
 }
 
+/* A flag flies clear of the top of the paper, where there may be a note. */
 .flag {
   position: absolute;
-  bottom: 0.125rem;
+  bottom: 0.5rem;
   width: auto;
   min-width: 1.75rem;
   height: 1.5rem;
@@ -34,13 +35,13 @@ p {
   cursor: ew-resize;
 }
 
-.flag.raised { bottom: 1.625rem; }
+.flag.raised { bottom: 2rem; }
 
 .flag.raised::after {
   content: "";
   position: absolute;
   inset: 100% auto auto 50%;
-  height: 1.625rem;
+  height: 2rem;
   border-left: 1px solid #ffffff40;
 }
 

@@ -5,6 +5,7 @@
 .notes .missing { opacity: 0.55; }
 
 .adder { display: grid; grid-template-columns: 1fr 1fr; gap: 0.5rem; }
+.hint { font-size: 0.82rem; }
 
 /* A mouse needs less room than a finger, and eight rows have to fit. */
 @media (pointer: fine) {

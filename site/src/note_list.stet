@@ -35,6 +35,7 @@ pub view NoteList(id: u8, pitches: Written, counts: [(Note, Int)]) {
     }
   </ul>
   <NoteAdder id={id}/>
+  <p class="hint muted">"Or click its line to add a note, click one to remove it, or drag one."</p>
 }
 
 // It has no tooltip, which would cover the next row.

@@ -3,18 +3,30 @@ import ./chord { Marker }
 import ./editing
 import ./fan { Fan, Grip, Guide, Silk, ThreadCount }
 import ./gesture { Gesture }
-import ./paper { Point, Time }
+import ./paper { Pitch, Point, Time, semitone }
 import ./placing { cents_per_pixel, distance_to, point_under, ticks_per_pixel }
 import ./score { marker_gap, most_markers }
 import ./studio
+import ./writing
+import ./written { Semitone, nearest_semitone }
 
 // A press that stays within this many pixels is a click.
 const click_pixels = 6.0
 const pick_pixels = 12.0
 
+// The radius of a selected chord's note.
+const dot_pixels = 4.0
+
 pub const first_count: ThreadCount = 24
 
-type Target = paper(Point) | grip(Silk, Grip) | lane(Time) | flag(Marker)
+// On a written chord's line, `aim` is the semitone that a click means.
+type Target =
+  | paper(Point)
+  | grip(Silk, Grip)
+  | lane(Time)
+  | flag(Marker)
+  | line(id: u8, aim: Semitone, from: Point)
+  | note(id: u8, aim: Semitone, held: Pitch)
 
 data Press { pointer: Int, target: Target, x: F64, y: F64, is_drag: Bool = false }
 
@@ -32,7 +44,27 @@ pub live first_guide = if studio.gesture is some(:first_guide(guide)) {
 pub live wants_second_guide = @waiting is not none
 pub live is_busy = @press is not none or @waiting is not none
 
-pub fn press_paper(event: PointerEvent) { begin(event, :paper(point_under(event))) }
+pub fn press_paper(event: PointerEvent) {
+  begin(event, written_target(event) else :paper(point_under(event)))
+}
+
+// A drag takes hold of a note from some way off. But a click has to be on it, or the semitones
+// beside it could never be added.
+fn written_target(event: PointerEvent) -> Target? {
+  marker = try studio.selected_marker
+  notes = try marker.written
+  point = point_under(event)
+  if F64((point.time - marker.time).abs()) > pick_pixels * ticks_per_pixel(event) { return none }
+
+  nearest = try notes.min_by(pitch => (pitch - point.pitch).abs())
+  pixels = F64((nearest - point.pitch).abs()) / cents_per_pixel(event)
+  aim = nearest_semitone(if pixels <= dot_pixels { nearest } else { point.pitch })
+  if aim == nearest or pixels <= pick_pixels {
+    :note(marker.id, aim, nearest)
+  } else {
+    :line(marker.id, aim, point)
+  }
+}
 
 pub fn press_grip(event: PointerEvent, silk: Silk, grip: Grip) { begin(event, :grip(silk, grip)) }
 
@@ -63,16 +95,20 @@ pub fn move(event: PointerEvent) {
   held = @press else return
   if held.pointer != event.id { return }
   (right, up) = (event.client_x - held.x, held.y - event.client_y)
-  if not held.is_drag and right.hypot(up) < click_pixels { return }
-
-  @press = Press { ..held, is_drag: true }
   ticks = (right * ticks_per_pixel(event)).round().to_int_clamped(-99_999, 99_999)
   cents = (up * cents_per_pixel(event)).round().to_int_clamped(-99_999, 99_999)
+
+  // On small paper a semitone is less than a click's leeway, and a click would remove the note.
+  is_step = held.target is :note(_, _, _) and not event.touch and cents.abs() > semitone * 3 / 4
+  if not (held.is_drag or is_step) and right.hypot(up) < click_pixels { return }
+
+  @press = Press { ..held, is_drag: true }
   match held.target {
-    :paper(from) => draw(Guide { from, to: point_under(event) })
+    :paper(from) | :line(_, _, from) => draw(Guide { from, to: point_under(event) })
     :grip(silk, grip) => studio.preview(:move_fan(silk, grip, ticks, cents))
     :lane(time) => studio.preview(:place_marker(time, ticks))
     :flag(marker) => studio.preview(:move_marker(marker.id, marker.time + ticks))
+    :note(id, _, pitch) => studio.preview(:move_note(id, pitch, cents))
   }
 }
 
@@ -100,7 +136,9 @@ pub fn release(event: PointerEvent) {
   gesture = copy studio.gesture
   studio.finish_gesture()
   match held.target {
-    :paper(_) => finish_drawing(event, gesture)
+    :line(id, aim, _) | :note(id, aim, _) if not held.is_drag => writing.toggle_note(id, aim)
+    :paper(_) | :line(_, _, _) => finish_drawing(event, gesture)
+    :note(id, _, _) => editing.show_marker(id)
     :grip(_, _) => {}
     :lane(_) => editing.show_marker(studio.kept.markers.last()?.id else return)
     :flag(marker) => editing.show_marker(marker.id)

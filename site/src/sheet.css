@@ -41,6 +41,17 @@
 
 .pin-name.leftward { translate: calc(-100% - 0.6rem) -50%; }
 
+/* It reaches a little past the paper, as a note at the edge does. */
+.written-line {
+  position: absolute;
+  inset-block: -5px;
+  width: 24px;
+  translate: -50%;
+  border-radius: 6px;
+  background: #ffffff0a;
+  cursor: pointer;
+}
+
 .prompt {
   grid-area: paper;
   z-index: 2;

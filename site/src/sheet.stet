@@ -28,7 +28,12 @@ pub view Sheet() {
     >
       <Drawing/>
       <Playhead/>
-      if studio.selected_marker is some(marker) { <PinNames marker={marker}/> }
+      if studio.selected_marker is some(marker) {
+        <PinNames marker={marker}/>
+        if marker.written is not none {
+          <div class="written-line" style.left="{across(F64(marker.time))}%"></div>
+        }
+      }
       if studio.selected_fan is some(fan) { <Grips fan={fan}/> }
     </div>
     <Prompt/>

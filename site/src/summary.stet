@@ -4,6 +4,7 @@ import ./thread { Thread, most_pins }
 import ./weave { voicing_of }
 
 pub data Summary {
+  leaves_out_fans: Bool,
   passing: Int,
   pinned: Int,
   held_elsewhere: Int,       // These pass it, but are bound to two other markers.
@@ -15,6 +16,7 @@ pub fn summarize(threads: [Thread], marker: Marker) -> Summary {
   passing = threads.filter(thread => thread.is_open_to(marker))
   voicing = voicing_of(passing, marker)
   Summary {
+    leaves_out_fans: not marker.left_out.is_empty(),
     passing: passing.size,
     pinned: voicing.size,
     held_elsewhere: passing.count(it => it.pins.size == most_pins and it.pitch_on(marker) is none),
@@ -24,6 +26,10 @@ pub fn summarize(threads: [Thread], marker: Marker) -> Summary {
 }
 
 pub fn Summary.sentence(self) -> Text {
+  if @passing == 0 and @leaves_out_fans {
+    return "It has no threads to pin. Let another fan play it, or drag the flag."
+  }
+
   if @passing == 0 {
     return "No threads pass this moment. Drag the flag over a fan."
   }

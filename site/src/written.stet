@@ -78,6 +78,17 @@ pub fn moved(notes: Written, from: Pitch, to: Semitone) -> Written {
   notes.map(it => if it == from { Pitch(to) } else { it }).sorted()
 }
 
+// The semitone nearest to `cents` that the note at `from` could move to. Dragged right onto another
+// note, it stops short.
+pub fn nearest_free(notes: Written, from: Pitch, cents: Int) -> Semitone {
+  every_semitone
+      .filter(it => it == from or not notes.has(it))
+      .min_by(it => ((it - cents).abs(), (it - from).abs()))
+    else panic("there are more semitones than notes")
+}
+
+pub fn nearest_semitone(pitch: Pitch) -> Semitone { (pitch + semitone / 2) / semitone * semitone }
+
 pub type Direction = down | up
 
 // The first semitone in that direction that has no note, if there is one on the paper.

@@ -29,3 +29,10 @@ test "a note hops over its neighbours, and stops at the edge of the paper" {
   expect moved(notes, 3600, 3900) == [3700, 3800, 3900, 6000, 9500, 9600]
   expect moved(notes, 3600, 3700) == notes
 }
+
+test "a dragged note goes to the nearest free semitone, and stays on the paper" {
+  notes: Written = [4800, 6000, 6100, 9600]
+  expect [4849, 4851, 5990, 6049, 6050, 6051, -500, 20_000].map(
+    it => Int(nearest_free(notes, 4800, it))
+  ) == [4800, 4900, 5900, 5900, 5900, 6200, 3600, 9500]
+}

@@ -68,3 +68,10 @@ test "a written note with no thread doesn't ring" {
   score = with_written(score_of([unison(6000, 2)], []), 15_000, [5900, 6000, 6200, 8400])
   expect arrange(score, weave(score), []).strikes.map(it => Int(it.pitch)) == [5900, 6000]
 }
+
+test "a chord that leaves out every fan neither rings nor swells" {
+  var score = score_of([unison(6000, 2), unison(6600, 2)], [(15_000, :c, :major)])
+  for fan in copy score.fans { score.set_playing(0, fan.silk, false) }
+  music = arrange(score, weave(score), [])
+  expect music.strikes.is_empty() and music.swell_at(15_000.0).strength == 0.0
+}
