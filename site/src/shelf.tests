@@ -58,7 +58,8 @@ test "blank paper and the examples aren't shelved" {
   tab = open_tab("/")
   for how in [Replacement.blank_paper, :example, :blank_paper] { replace_score(tab, how) }
   tab.click("Examples")
-  expect tab.texts(role(:menuitem)) == ["Daybreak", "One curve", "After Xenakis", "Vaults"]
+  expect tab.texts(role(:menuitem))
+    == ["Daybreak", "One curve", "After Xenakis", "Vaults", "Lament"]
 }
 
 test "the shelf has the ten newest scores, each once" {

@@ -294,7 +294,7 @@ fn fingerprint(score: Score) -> Int {
 // Scores are saved without their threads, so a change to these numbers changes people's music.
 test "scores whose chords are complete keep their threads where they were recorded" {
   expect Example.all.map(example => fingerprint(example.score()))
-    == [740_761_672, 813_006_758, 935_269_096, 84_098_325]
+    == [740_761_672, 813_006_758, 935_269_096, 84_098_325, 670_638_011]
   expect fingerprint(progression(9, 5000, 2500, pull: :firm)) == 74_632_198
   expect fingerprint(fullest()) == 662_470_055
 }
