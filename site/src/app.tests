@@ -3,9 +3,10 @@ import test_tabs { css, open_blank_tab, open_tab, role }
 import ./chord { Quality }
 import ./crossings { bells }
 import ./reading { Drawn, lines, open_with, threads }
-import ./samples { crowded, score_of }
+import ./samples { crowded, score_of, with_written }
 import ./score { Score }
 import ./weave { weave }
+import ./written { Written }
 
 with test_tabs
 
@@ -124,4 +125,26 @@ test "on a phone the longest flags fit at both ends of the score" {
   tab.visit("/")
   expect tab.bounding_boxes(css(".flag")).all(box => box.x >= 0.0 and box.x + box.width <= 360.0)
   expect tab.count(css(".flag")) == 2 and not tab.overflows_horizontally(css("html"))
+}
+
+test "flags at the paper's ends keep clear of the C7 label and of the side panel" {
+  set_time_limit(120s)
+  tab = open_tab("/")
+  eight: Written = [5400, 5500, 5600, 5700, 5800, 5900, 6000, 6100]
+  for score in [
+    score_of([], [(0, :b_flat, :major_seventh), (30_000, :d_flat, :major_seventh)]),
+    score_of([], [(0, :a_flat, :added_ninth), (30_000, :f_sharp, :added_ninth)]),
+    with_written(with_written(Score(), 0, eight), 30_000, eight),
+  ] {
+    tab.store(:local, "score", json.encode(score))
+    for width in [360, 760, 761, 1280] {
+      tab.resize(width, 700)
+      label = tab.bounding_box(css(".octaves span", text: "C7"))
+      expect tab.count(css(".flag")) == 2
+      for flag in tab.bounding_boxes(css(".flag")) {
+        expect not flag.overlaps(label) and not flag.overlaps(tab.bounding_box(css("aside")))
+        expect flag.x >= 0.0 and flag.x + flag.width <= F64(width)
+      }
+    }
+  }
 }

@@ -2,7 +2,7 @@
   display: flex;
   align-items: center;
   gap: 0.4rem;
-  padding: 0.5rem 1.5rem 0.75rem 2.5rem;
+  padding: 0.5rem 2.5rem 0.75rem;
 }
 
 .play {

@@ -1,3 +1,4 @@
+/* Each side has room for half of the longest flag. */
 .sheet {
   display: grid;
   grid-template:
@@ -5,7 +6,7 @@
     "octaves paper" minmax(0, 1fr)
     ". ruler" auto
     / 2.5rem minmax(0, 1fr);
-  padding: 0.75rem 1.5rem 0 0;
+  padding: 0.75rem 2.5rem 0 0;
   user-select: none;
   -webkit-user-select: none;
 }
@@ -18,6 +19,7 @@
   translate: 0 -50%;
   color: var(--faint);
   font-size: 0.75rem;
+  line-height: 1;  /* So C7 stays under a flag at the very start. */
 }
 
 .paper {
@@ -83,7 +85,6 @@
 }
 
 @media (max-width: 760px) {
-  /* Each side has room for half of the longest flag. */
   .sheet { grid-template-columns: 1.875rem minmax(0, 1fr); padding: 0.5rem 1.875rem 0 0; }
   .octaves span { right: 0.3rem; font-size: 0.68rem; }
 }
