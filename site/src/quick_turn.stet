@@ -1,10 +1,11 @@
 // A chord's ordinary turn, which takes the voicing that `voice` proposes.
 import ./chord { Marker }
 import ./notes { note_count }
-import ./paper { Pitch, highest, lowest, semitone }
+import ./paper { Pitch, semitone }
 import ./thread { Pin, Thread, most_pins, most_tilt }
 import ./turn { is_a_gain, is_revoicing }
 import ./voicing { Choice, Offer, Reach, easiest, voice }
+import ./written { Semitone, every_semitone }
 
 // Voices a chord that has no threads yet, and leaves the `later` ones their share.
 pub fn take_first_turn(edit threads: List<Thread>, marker: Marker, later: [Marker]) {
@@ -64,9 +65,10 @@ fn moved(threads: [Thread], marker: Marker, changes: [Move]) -> List<Thread> {
 data Candidate { at: Int, offer: Offer }
 
 fn candidates(threads: [Thread], marker: Marker) -> List<Candidate> {
+  pitches = every_semitone.filter(pitch => marker.has(pitch))
   var found = List<Candidate>()
   for at, thread in threads {
-    reach = reach_of(thread, marker) else continue
+    reach = reach_of(thread, marker, pitches) else continue
     is_near = easiest(reach).tilt - thread.tilt() <= marker.pull.cents
     is_wanted = is_near or thread.pitch_on(marker) is not none
     found.push(Candidate { at, offer: Offer { reach, tilt: thread.tilt(), is_wanted } })
@@ -75,14 +77,15 @@ fn candidates(threads: [Thread], marker: Marker) -> List<Candidate> {
   found
 }
 
-fn reach_of(thread: Thread, marker: Marker) -> Reach? {
+// `pitches` are all those of the marker's notes.
+fn reach_of(thread: Thread, marker: Marker, pitches: [Semitone]) -> Reach? {
   if not thread.is_open_to(marker) { return none }
   if thread.pins.size == most_pins and thread.pitch_on(marker) is none { return none }
 
   // No point of a thread moves further than its ends do, so the other notes needn't be tried.
   drawn_pitch = thread.drawn.pitch_at(F64(marker.time))
   var choices = List<Choice>()
-  for pitch in lowest..=highest by semitone {
+  for pitch in pitches {
     if (F64(pitch) - drawn_pitch).abs() > F64(most_tilt + semitone) { continue }
     note = marker.note_of(pitch) else continue
     tilted = thread.pinned(Pin { marker, pitch }) else continue

@@ -80,26 +80,24 @@ fn row_before(next: [Int], choices: [Thread], marker: Marker) -> List<Int> {
   proved require choices.size > 0 and next.size == set_count(marker)
   claim is_row(result, choices, marker, next)
 
-  var row = List.filled(next.size, 0)
-  for index, way in choices {
-    invariant index == 0 or is_row(row, choices[..index], marker, next)
+  // Most threads have only one way, and a row has up to 256 costs, so the first is a quick pass.
+  (first_notes, first_tilt) = (notes_of(choices[0], marker), choices[0].tilt())
+  var row = next.list()
+  for heard in 0..row.size { row[heard] = first_tilt + next[heard | first_notes] }
+  for index in 1..choices.size {
+    invariant is_row(row, choices[..index], marker, next)
 
+    way = choices[index]
     (notes, tilt) = (notes_of(way, marker), way.tilt())
     spec before = row
     for heard in 0..row.size {
       invariant every it in 0..row.size {
         row[it]
-          == if it >= heard {
-            before[it]
-          } else if index == 0 {
-            cost(way, marker, u8(it), next)
-          } else {
-            min(before[it], cost(way, marker, u8(it), next))
-          }
+          == if it >= heard { before[it] } else { min(before[it], cost(way, marker, u8(it), next)) }
       }
 
-      total = tilt + next[u8(heard) | notes]
-      if index == 0 or total < row[heard] { row[heard] = total }
+      total = tilt + next[heard | notes]
+      if total < row[heard] { row[heard] = total }
     }
   }
 
