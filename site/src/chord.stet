@@ -106,6 +106,12 @@ pub fn Marker.size(self) -> Int {
 
 // Which of the chord's notes this pitch is, if it's exactly one of them.
 pub fn Marker.note_of(self, pitch: Pitch) -> Note? {
+  claim if @written is some(notes) {
+    every note: Note {
+      (result == note) == (note < notes.size and notes[note] == pitch)
+    }
+  }
+
   pitches = @written else return @chord.note_of(pitch)
   try pitches.find(pitch)
 }

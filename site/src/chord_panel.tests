@@ -122,7 +122,7 @@ test "a written note with no thread is hollow, and the panel says why" {
   select(tab, "B3 +3")
   expect notes(tab) == "B3 ×1, C4 ×1, D4 ×0, C6 ×0"
   expect tab.texts(css(".reason")) == [
-    "C6 is missing: out of reach, even for a thread with no other pin.",
+    "C6 is missing: out of reach of its fans' threads, even with no other pin.",
     "D4 is missing: the threads within reach are needed for other notes.",
   ]
 

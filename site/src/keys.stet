@@ -53,7 +53,9 @@ pub view KeyHelp() {
     view label() { <Icon name={icons.keyboard}/> }
     <shortcuts.Sheet commands={commands}/>
     <p class="muted">"The arrow keys move whichever flag, grip or playhead has the focus."</p>
-    <p class="muted">"On a written note in the panel, Up and Down move it, and Delete removes it."</p>
+    <p class="muted">
+      "On a written note in the panel, Up and Down move it, and Delete removes it."
+    </p>
     <p class="muted">"Enter on a flag or the playhead holds that moment."</p>
   </menus.Popover>
 }

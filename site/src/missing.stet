@@ -2,11 +2,12 @@
 import ./chord { Marker, Note }
 import ./notes { is_sounded }
 import ./paper { Pitch, highest, lowest, semitone }
+import ./spare { can_spare, is_spare, lacks_nothing_to_spare }
 import ./thread { Pin, Thread }
 
 pub table Reason   | words: Str {
   nothing_passes   | "no thread of its fans passes this moment"
-  out_of_reach     | "out of reach, even for a thread with no other pin"
+  out_of_reach     | "out of reach of its fans' threads, even with no other pin"
   needed_elsewhere | "the threads within reach are needed for other notes"
 }
 
@@ -43,6 +44,18 @@ pub fn why_missing(threads: [Thread], marker: Marker, note: Note) -> Reason? {
 
 // Whether the thread could take this pin if it had no other.
 fn could_meet(thread: Thread, pin: Pin) -> Bool { thread.repinned(pin, none) is not none }
+
+// Once a score is woven, the third reason is true as it's worded: each thread that could meet the
+// missing note is the only one on some other note.
+pub proof fn those_that_could_are_needed(threads: [Thread], at: Int, pin: Pin) {
+  require lacks_nothing_to_spare(threads, pin.marker) and 0 <= at < threads.size
+  require not is_sounded(threads, pin.marker, pin.marker.note_of(pin.pitch))
+  require could_meet(threads[at], pin)
+  claim any held in threads[at].pins { not is_spare(threads, at, held) }
+
+  prove pin.marker.note_of(pin.pitch) is some(note) and pin.marker.notes()[note] == note
+  prove not can_spare(threads, at, none)
+}
 
 // A sentence for each reason, such as "E and G are missing: …".
 pub fn explain_missing(threads: [Thread], marker: Marker) -> List<Text> {

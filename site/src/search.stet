@@ -83,7 +83,12 @@ fn row_before(next: [Int], choices: [Thread], marker: Marker) -> List<Int> {
   // Most threads have only one way, and a row has up to 256 costs, so the first is a quick pass.
   (first_notes, first_tilt) = (notes_of(choices[0], marker), choices[0].tilt())
   var row = next.list()
-  for heard in 0..row.size { row[heard] = first_tilt + next[heard | first_notes] }
+  for heard in 0..row.size {
+    invariant every it in 0..heard { row[it] == cost(choices[0], marker, u8(it), next) }
+
+    row[heard] = first_tilt + next[u8(heard) | first_notes]
+  }
+
   for index in 1..choices.size {
     invariant is_row(row, choices[..index], marker, next)
 
@@ -96,7 +101,7 @@ fn row_before(next: [Int], choices: [Thread], marker: Marker) -> List<Int> {
           == if it >= heard { before[it] } else { min(before[it], cost(way, marker, u8(it), next)) }
       }
 
-      total = tilt + next[heard | notes]
+      total = tilt + next[u8(heard) | notes]
       if total < row[heard] { row[heard] = total }
     }
   }

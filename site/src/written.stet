@@ -74,7 +74,7 @@ pub fn moved(notes: Written, from: Pitch, to: Semitone) -> Written {
     result == notes
   }
 
-  if notes.has(to) { return notes }
+  if notes.has(to) or not notes.has(from) { return notes }
   notes.map(it => if it == from { Pitch(to) } else { it }).sorted()
 }
 
