@@ -115,6 +115,14 @@ def opening_chord():
     }
 
 
+def written_opening():
+    """Two threads on A4 that last for two minutes, with that note written at the very start."""
+    score = opening_chord()
+    score["fans"][0]["second"] = {end: {"time": 30000, "pitch": 6900} for end in ["from", "to"]}
+    score["markers"][0]["written"] = [6900]
+    return {**score, "length": "vast", "chords_ring": False}
+
+
 def open_with(browser, address, score):
     saved = json.dumps(json.dumps(score))
     browser.call("Page.addScriptToEvaluateOnNewDocument",
@@ -131,6 +139,16 @@ def hear_the_opening_chord(browser, address):
     # By then the threads have died away, and only a chord that rings on is this loud.
     browser.wait_for("parseFloat(document.querySelector('.clock').textContent) > 1.8"
                      " && loudness() > 0.002 && loudestNote() == 69")
+
+
+def hear_a_note_moved(browser, address):
+    open_with(browser, address, written_opening())
+    browser.click("Play")
+    browser.wait_for("loudness() > 0.01 && loudestNote() == 69")
+    browser.click("A4")
+    browser.wait_for("document.querySelector('[aria-label=\"Raise A4\"]') != null")
+    browser.value("document.querySelector('[aria-label=\"Raise A4\"]').click()")
+    browser.wait_for("loudestNote() == 70 && button('Pause') != null")
 
 
 def hear_the_fullest_score(browser, address):
@@ -162,7 +180,7 @@ def main():
     handler = functools.partial(QuietHandler, directory=os.environ["SITE"])
     server = http.server.ThreadingHTTPServer(("127.0.0.1", 0), handler)
     threading.Thread(target=server.serve_forever, daemon=True).start()
-    for listen in [hear_the_fullest_score, hear_the_opening_chord]:
+    for listen in [hear_the_fullest_score, hear_the_opening_chord, hear_a_note_moved]:
         with tempfile.TemporaryDirectory(ignore_cleanup_errors=True) as profile:
             browser = Browser(program, profile)
             try:

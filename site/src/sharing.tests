@@ -1,7 +1,7 @@
 import test_tabs { BrowserTab, css, open_tab, wait }
 import ./link
 import ./reading { drag, open_with, point_at, threads }
-import ./samples { level_fan, progression, score_of }
+import ./samples { level_fan, progression, score_of, with_written }
 
 with test_tabs
 
@@ -50,6 +50,23 @@ test "the sound is saved as one file, however often the button is pressed" {
   wait(1s)
   expect tab.downloads().map(file => (file.name, file.body.size))
     == [("threads.wav", 44 + 19 * 44_100 * 4)]
+}
+
+test "the saved sound follows a written note, and a fan that's left out" {
+  set_time_limit(120s)
+
+  // The second fan is out of reach, so leaving it out only stops it from drawing back.
+  fans = [level_fan(0, 2000, 6000, 6000, 2), level_fan(0, 2000, 8400, 8400, 2)]
+  var score = with_written(score_of(fans, []), 1000, [6000])
+  score.length = :brisk
+  tab = open_with(score)
+  for target in [css(".flag"), "Teal plays it", "Raise C4"] {
+    tab.click(target)
+    tab.click("Save sound")
+    wait(1s)
+  }
+
+  expect Set.of(tab.downloads().map(file => file.body)).size == 3
 }
 
 test "blank paper has no sound to save" {

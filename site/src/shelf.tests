@@ -1,7 +1,7 @@
 import json
 import test_tabs { BrowserTab, css, open_tab, role }
 import ./link
-import ./samples { level_fan, progression, score_of }
+import ./samples { level_fan, mixed, progression, score_of }
 
 with test_tabs
 
@@ -16,6 +16,18 @@ test "one's own score can be had back after a look at an example and a reload" {
   tab.click("Examples")
   tab.click("Your score of 1 fan and 1 chord")
   expect tab.texts(css(".flag")) == ["Em"]
+}
+
+test "a shelved score keeps its written notes and its left-out fans" {
+  score = mixed(1)
+  expect score.markers.any(it => it.written is not none and not it.left_out.is_empty())
+  tab = open_tab("/")
+  tab.store(:local, "score", json.encode(score))
+  tab.click("Blank paper")
+  tab.reload()
+  tab.click("Examples")
+  tab.click(css("[role=menuitem]:last-child"))
+  expect tab.stored(:local, "score") == json.encode(score)
 }
 
 type Replacement = blank_paper | example | shared_score

@@ -1,7 +1,7 @@
 import json
 import test_tabs { BrowserTab, css, open_blank_tab, open_tab }
 import ./reading { choose, click_at, drag, notes, open_with, point_at, select, threads }
-import ./samples { level_fan, score_of, unison, with_written }
+import ./samples { fullest_written, level_fan, score_of, unison, with_written }
 
 with test_tabs
 
@@ -135,4 +135,15 @@ test "on a phone's paper, a finger drags and taps notes, and a mouse moves one b
   tab.point_at(paper, x, 11.0 * step)
   tab.pointer_up()
   expect names(tab) == "C3 D♭6"
+}
+
+test "a note is dragged in the largest score, with twelve chords of eight notes" {
+  set_time_limit(120s)
+  var score = fullest_written(1)
+  score.set_written(0, [4000, 5000, 5500, 6000, 6500, 7000, 7500, 8000])
+  tab = open_with(score)
+  tab.click(css(".flag:first-child"))
+  drag(tab, (1500, 4000, 1500, 8500))
+  expect names(tab) == "D3 G3 C4 F4 B♭4 E♭5 A♭5 D♭6" and tab.count(css(".thread")) == 384
+  expect tab.count(css("[data-marker='0'] .pin")) == 8
 }
