@@ -48,12 +48,17 @@ overshoot by up to 0.8 s in a 120 s score.
   restores the root and kind, and forgets the written notes.
 - While a written chord is selected, click its line to add the nearest semitone, click a note to
   remove it, or drag a note by semitones. Its panel does all three exactly, from a keyboard or on a
-  phone. A ninth note is refused, and so is removing the last. A moved note never merges with another.
+  phone. A ninth note is refused, and so is removing the last.
+- A moved note never merges with another. A drag takes it to the nearest free semitone, and the
+  panel's arrows hop it over its neighbours. With the focus on a note in the panel, Up and Down move
+  it, and Delete or Backspace removes it and not the chord. Each press is one step of Undo.
+- A drag that starts on the line, away from any note, still draws a guide.
 - Its flag gives the lowest note and the number of others, as in "F3 +3". A written note with no
   thread is drawn hollow, and doesn't ring.
 - Either kind of chord can **leave out** any of the fans. It never pins their threads, takes no share
   of them from other chords, and doesn't count them. They neither swell nor draw back as it passes.
 - A new chord has every fan. A new fan plays in every chord, even in a removed fan's colour.
+  A link in which a chord leaves out a fan that isn't there is refused as damaged.
 - The panel gives each missing note the first reason that's true: no thread of the chord's fans
   passes; none of them could reach it, even with no other pin; or those that could are needed for
   other notes.
@@ -107,16 +112,19 @@ overshoot by up to 0.8 s in a 120 s score.
 **Threads** (`thread`, `slide`)
 
 - Every thread is one straight line, which starts and ends at the times that its fan gave it.
-- At each marker that it's bound to, a thread passes within a cent of a note of that chord.
+- At each marker that it's bound to, a thread passes within a cent of a note of that chord. If
+  the chord is written, that's one of its notes in the written octave.
+- No thread is bound to a chord that leaves its fan out.
 - No thread is bound to more than two markers, or to one that isn't in the score.
 - A thread with no pin is exactly where it was drawn, and no thread's tilt is more than an octave.
 - A thread with one pin has the least tilt of any line on the paper through that pin, to within 2
   cents. Its farther end has moved only if its nearer end has stopped at the edge.
 - A thread that has a pin to give is never refused a note within its *reach*. That means that some
   straight line through the note, and through the thread's other pin if it has one, stays on the
-  paper and tilts by up to 1,198 cents. From there to an octave, it depends on the rounding.
+  paper and tilts by up to 1,198 cents. From there to an octave, it depends on the rounding. A
+  thread has no reach in a chord that leaves its fan out.
 
-**Chords** (`weave`, `settle`, `turn`, `spare`, `letting_go`)
+**Chords** (`weave`, `settle`, `turn`, `spare`, `letting_go`, `missing`), named or written
 
 - A chord has every thread that its pull could catch. At Full, that's every thread that has a pin
   to give and a note within reach. At any pull, each note within such a thread's reach is sounded.
@@ -129,7 +137,18 @@ overshoot by up to 0.8 s in a 120 s score.
   that supplies one adds the least tilt of those that could, and silences no note in any chord.
 - Once the threads have first been shared out, no turn leaves any chord with fewer notes.
 - The turns come to an end, and so does all of weaving. The proof doesn't say how soon.
+- A note is given a reason for being missing just when no thread sounds it, and it's the first reason
+  that's true. If that's the third, each thread that could meet it is the only one on another note.
 - The moment chosen for Add chord is one that threads pass, if there's room for a marker at any.
+
+**Editing a chord** (`written`, `score`)
+
+- Adding or removing a written note changes no other, and is refused only for a ninth or the last.
+  Moving one to a free semitone changes no other, and no move changes how many there are.
+- A new chord is Named and has every fan, and a new fan plays in every chord.
+
+That a written chord has one to eight different semitones is part of its type, and is checked
+whenever one is made or read.
 
 **Bells and parts** (`crossings`, `audio/music`, `audio/synth`)
 
@@ -152,7 +171,10 @@ overshoot by up to 0.8 s in a 120 s score.
 
 ### Only tested
 
-- How the threads are first shared out among more than two markers.
+- How the threads are first shared out among more than two markers, and so that a chord takes no
+  share of a fan that it leaves out.
+- That a fan that's left out neither swells nor draws back, and isn't counted in the panel.
+- Which notes a chord is first written with, and which semitone a click, a drag or a key means.
 - That the costliest spare pins are the first to be let go.
 - Which of several equally good voicings is taken, and so that saved scores keep their threads from
   one version to the next. That's recorded for the examples, two large scores and 203 generated ones.
@@ -174,6 +196,10 @@ overshoot by up to 0.8 s in a 120 s score.
 
 Voicings and spare pins are also compared with plain searches, on generated cases.
 
+Each move of a drag weaves the whole score again. With 384 threads, that was measured as JavaScript
+at 10 to 25 ms for twelve named chords, and 15 to 35 ms for twelve of eight written notes. Light
+pulls are the slowest. No test holds it to those times.
+
 The sound has been measured, but nobody has yet judged it by ear.
 
 ## The code
@@ -182,14 +208,16 @@ It's all in `site/src`.
 
 | Part | Files |
 |-|-|
-| The rules, with no vars or views | `paper`, `chord`, `slide`, `fan`, `thread`, `score`, `crossings`, `summary`, `gesture`, `transport`, `suggest`, `link`, `shelf` |
+| The rules, with no vars or views | `paper`, `chord`, `written`, `slide`, `fan`, `thread`, `score`, `crossings`, `summary`, `missing`, `gesture`, `transport`, `suggest`, `link`, `shelf` |
 | Weaving, which is rules too | `weave`, `stretch`, `settle`, `quick_turn`, `voicing`, `spare`, `letting_go`, `turn`, `search`, `notes` |
 | The longer proofs | `proofs/` |
 | The synthesizer, which is plain code too | `audio/` |
-| The state, and what changes it | `studio`, `editing`, `pointer`, `player`, `speaker`, `sharing`, `keys` |
+| The state, and what changes it | `studio`, `editing`, `writing`, `pointer`, `player`, `speaker`, `sharing`, `keys` |
 | The views, with their styles beside them | `app` and the rest |
 
 It uses Stet's look, icons, menus, tooltips, toasts, shortcuts and extra/undo. It leaves out
 extra/zoomable and extra/gestures, which pan and zoom, because a drag here draws and the whole score
 is always in view. It leaves out extra/panes because the side panel has nothing to gain from more
-room. Rows of choices are its own buttons, since the look's `segmented` has only one row.
+room. Rows of choices are its own buttons, since the look's `segmented` has only one row. A note
+to add is picked from the browser's own select and not a combobox, since that needs no typing on a
+phone. The list of notes isn't extra/data_table, since it has no columns to sort or filter.
