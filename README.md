@@ -12,12 +12,20 @@ and this one has been tried only in Chromium.
     stet test --scripts    # runs the tests, many of them in Chromium
     stet release           # writes the site to site/dist
 
+## An open question
+
+**Should a Tutti be able to silence another chord?** It's asked to pin every thread within its reach,
+but a chord's missing note has always come before any spare pin, whatever the pulls. The two clash
+when another chord can't get a note from what the Tutti leaves. There the older rule is kept. So over
+24 level threads, a Tutti C major at 14 s pins 21, and D major at 15 s gets one for each of its notes.
+
 ## Using it
 
 - **Drag two lines** on the paper to make a fan. Click a fan to move its grips, twist it, or choose
   how many threads it has and who plays them.
 - **Click in the strip above the paper** to pin a chord, and drag its flag to move it. Its *pull*
-  says how many threads it gathers: Light keeps a fan's curve, and Full takes all that it can.
+  says how many threads it gathers: Light keeps a fan's curve, Full takes all that it can of its
+  share, and Tutti has first call on them all. A new chord is Full.
 - **Add chord** chooses a moment that threads pass, whenever there's room for a marker at one.
 - **Press Play** or Space, and edit while it plays. At the very end, it plays from the start. Drag
   along the ruler to hold any moment.
@@ -96,6 +104,21 @@ overshoot by up to 0.8 s in a 120 s score.
   the thread's other pin would leave the paper.
 - A thread meets its note only for an instant. So as a chord passes, its threads swell and the
   others draw back, without falling silent.
+
+## Tutti
+
+- Any chord can be Tutti, named or written. Its flag is square, with a double border, and a screen
+  reader says "Tutti" after its name.
+- **A Tutti has first call on the threads,** wherever it stands. It pins every thread of its fans that
+  passes it and could reach one of its notes, and the other chords share what's left.
+- It goes without such a thread for only two reasons, and its panel says which:
+  - The thread is the only one on a note of another chord, and no line meets both chords. A missing
+    note still comes before a spare pin, but it's supplied by a thread that costs no Tutti its pin, if
+    there is one. That thread may move to another of the Tutti's notes.
+  - Another Tutti holds the thread, and it can't meet both, or two others hold it. No thread has more
+    than two pins, so three or more Tuttis share the threads out as Full chords do.
+- Otherwise it's like Full. It sounds the most notes for the least tilt, swells and rings the same,
+  and never lets go of a pin for what it costs.
 
 ## The rules, and how they're kept
 
