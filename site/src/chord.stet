@@ -50,11 +50,13 @@ pub table Quality | label: Str   | suffix: Str | tones: [Tone] {
 }
 
 // How much a marker will add to a thread's tilt to catch it, in cents. It goes further only for a
-// note that would otherwise be missing.
+// note that would otherwise be missing. A Tutti's pull outweighs any tilt and two Full pulls
+// together, so a thread is always better off with it.
 pub table Pull | label: Str | cents: Int {
   light        | "Light"    | 40
   firm         | "Firm"     | 110
   full         | "Full"     | 1200
+  tutti        | "Tutti"    | 4800
 }
 
 pub Pull is Json
@@ -75,6 +77,8 @@ pub data Marker is Json {
 }
 
 pub type Silks = List<Silk> where it.size <= Silk.all.size
+
+pub fn Marker.is_tutti(self) -> Bool { @pull == :tutti }
 
 pub fn Marker.is_played_by(self, silk: Silk) -> Bool { not @left_out.has(silk) }
 

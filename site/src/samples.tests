@@ -129,6 +129,18 @@ pub fn thinned(take score: Score, seed: u32) -> Score {
 // A crowded score in which some chords are written, and some leave out fans.
 pub fn mixed(seed: u32) -> Score { thinned(rewritten(crowded(seed), seed), seed) }
 
+// The score with these chords made Tutti.
+pub fn with_tutti(take score: Score, ids: [u8]) -> Score {
+  for id in ids { score.set_pull(id, :tutti) }
+  score
+}
+
+// 24 level threads from C3 to C5, under three Full chords.
+pub const cadence = score_of(
+  [level_fan(0, 30_000, 4800, 7200, 24)],
+  [(8000, :c, :major), (15_000, :f, :major), (22_000, :g, :major)],
+)
+
 fn any_notes(edit rng: random.Rng, count: Int) -> Written {
   spread = count + rng.below(62 - count)
   low = 36 + rng.below(62 - spread)

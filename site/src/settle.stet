@@ -1,5 +1,5 @@
 // Each chord is first voiced without knowing the later ones, so they take turns to do better.
-import ./chord { Marker }
+import ./chord { Marker, Pull }
 import ./letting_go { has_only_let_go, let_go }
 import ./notes { is_sounded, note_count, total_strain }
 import ./quick_turn { take_quick_turn }
@@ -172,9 +172,9 @@ spec fn free_pins(threads: [Thread]) -> Int {
   2 * threads.size - threads.sum(thread => thread.pins.size)
 }
 
-// A thread has the least strain if it's untilted, with two pins at Full.
+// A thread has the least strain if it's untilted, with two pins at Tutti.
 spec fn strain_left(threads: [Thread]) -> Int {
   claim result >= 0
 
-  total_strain(threads) + 2400 * threads.size
+  total_strain(threads) + 2 * Pull.tutti.cents * threads.size
 }

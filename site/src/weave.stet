@@ -33,16 +33,16 @@ pub fn weave(score: Score) -> List<Thread> {
   // The page waits for this at every edit.
   claim terminates
 
+  in_order = score.markers_in_order()
+  (tuttis, others) =
+    (in_order.filter(it => it.is_tutti()), in_order.filter(it => not it.is_tutti()))
+  markers = tuttis + others
+
+  // The Tuttis are woven as if they were alone, and then the others share what's left.
   var threads = stretch(score)
-  markers = score.markers_in_order()
-  for at, marker in markers {
-    invariant is_woven_from(threads, stretch(score), markers)
-
-    spec before = threads
-    take_first_turn(edit threads, marker, markers[at + 1..])
-    proof revoicing_keeps_the_threads(threads, before, marker)
-  }
-
+  share_out(edit threads, tuttis)
+  if not (tuttis.is_empty() or others.is_empty()) { settle(edit threads, tuttis) }
+  share_out(edit threads, others)
   settle(edit threads, markers)
   prove every marker in markers { overlooks_nothing(threads, marker) } by {
     nothing_is_overlooked(threads, marker)
@@ -52,13 +52,22 @@ pub fn weave(score: Score) -> List<Thread> {
   threads
 }
 
+// Gives each of these chords its first threads, from left to right.
+fn share_out(edit threads: List<Thread>, markers: [Marker]) {
+  for at, marker in markers {
+    spec before = threads
+    take_first_turn(edit threads, marker, markers[at + 1..])
+    proof revoicing_keeps_the_threads(threads, before, marker)
+  }
+}
+
 // If a thread that the chord doesn't have is within reach of one of its notes, then some other
 // thread sounds that note, and the chord's pull is less than Full.
 spec fn overlooks_nothing(threads: [Thread], marker: Marker) -> Bool {
   every thread in threads {
     every pitch: Pitch {
       if could_join(thread, Pin { marker, pitch }) {
-        is_sounded(threads, marker, marker.note_of(pitch)) and marker.pull != :full
+        is_sounded(threads, marker, marker.note_of(pitch)) and marker.pull is :light | :firm
       }
     }
   }

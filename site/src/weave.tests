@@ -4,8 +4,8 @@ import ./fan { Fan, Silk }
 import ./notes { note_count }
 import ./paper { Pitch, Time }
 import ./samples {
-  crowded, curved_fan, full_of_ties, fullest, fullest_written, level_fan, mixed, pair, progression,
-  rewritten, score_of, unison, with_written,
+  cadence, with_tutti, crowded, curved_fan, full_of_ties, fullest, fullest_written, level_fan,
+  mixed, pair, progression, rewritten, score_of, unison, with_written,
 }
 import ./thread { Pin }
 
@@ -278,6 +278,67 @@ test "chords that leave out fans gather the other threads and tilt them least" (
 
 test "the fullest score is woven with eight written notes in each chord" {
   expect_nothing_better(fullest_written(1))
+}
+
+test "a Tutti pins every thread wherever it stands, and the other chords share what's left" {
+  expect pins_on_each(cadence) == [16, 16, 16]
+
+  // The earlier of the other two takes one more than its half, to sound all of its notes.
+  (id, pins) = each((u8(0), [24, 13, 11]), (u8(1), [13, 24, 11]), (u8(2), [13, 11, 24]))
+  score = with_tutti(cadence, [id])
+  expect pins_on_each(score) == pins.list() and notes_of(score) == ["C E G", "F A C", "G B D"]
+}
+
+test "a written Tutti is voiced as it is at Full" {
+  score = with_written(score_of([unison(6500, 3)], []), 25_000, [6000, 7200], pull: :tutti)
+  expect counts_at(score, 0) == [2, 1]
+  expect ends_of(score) == [(6500, 5900), (6500, 5900), (6500, 7340)]
+}
+
+test "a chord that's alone has the same threads at Tutti as at Full" (seed: u32) {
+  var score = each(crowded(seed), full_of_ties(seed), mixed(seed))
+  for id in 1..12 { score.remove_marker(u8(id)) }
+  score.set_pull(0, :full)
+  expect weave(with_tutti(score, [0])).map(it => it.slide) == weave(score).map(it => it.slide)
+}
+
+test "a Tutti has no call on a fan that it leaves out" {
+  named = score_of(
+    [unison(6000, 6), unison(6400, 6), unison(6700, 6)],
+    [(8000, :c, :major), (15_000, :c, :major)],
+  )
+
+  var score = with_written(named, 22_000, [6000, 6400, 6700], pull: :tutti)
+  score.set_playing(2, :coral, false)
+  pinned = weave(score).filter(it => it.pitch_on(score.markers[2]) is not none)
+  expect pinned.size == 12 and pinned.all(it => it.silk != :coral)
+  expect notes_of(score) == ["C E G", "C E G", "C4 E4 G4"]
+}
+
+test "two Tuttis each pin the whole of their own fan" {
+  var score = with_tutti(cadence, [0, 2])
+  score.put_fan(Fan { ..level_fan(0, 30_000, 7800, 9000, 6), silk: :teal })
+  score.set_playing(0, :teal, false)
+  score.set_playing(2, :gold, false)
+  pins = pins_on_each(score)
+  expect pins[0] == 24 and pins[2] == 6 and notes_of(score) == ["C E G", "F A C", "G B D"]
+}
+
+test "three Tuttis share the threads as Full chords do, since a thread has only two pins" {
+  expect pins_on_each(with_tutti(cadence, [0, 1, 2])) == [16, 16, 16]
+}
+
+test "another chord never costs a Tutti one of its notes" (seed: u32) {
+  score = with_tutti(each(crowded(seed), full_of_ties(seed), mixed(seed)), [1, 2, 4])
+  var alone = copy score
+  for marker in score.markers {
+    if not marker.is_tutti() { alone.remove_marker(marker.id) }
+  }
+
+  (threads, threads_alone) = (weave(score), weave(alone))
+  for tutti in alone.markers {
+    expect note_count(threads, tutti) >= note_count(threads_alone, tutti)
+  }
 }
 
 // A number that changes if either end of any thread moves.
