@@ -135,6 +135,17 @@ pub fn with_tutti(take score: Score, ids: [u8]) -> Score {
   score
 }
 
+// The score with one of its chords made Tutti, and about a quarter of the others.
+pub fn with_some_tutti(take score: Score, seed: u32) -> Score {
+  var rng = random.new(seed)
+  first = rng.below(score.markers.size)
+  for id in 0..score.markers.size {
+    if id == first or rng.below(4) == 0 { score.set_pull(u8(id), :tutti) }
+  }
+
+  score
+}
+
 // 24 level threads from C3 to C5, under three Full chords.
 pub const cadence = score_of(
   [level_fan(0, 30_000, 4800, 7200, 24)],

@@ -36,10 +36,17 @@ pub fn supply(edit threads: [Thread], marker: Marker) -> Bool {
 }
 
 // A thread, by its place in the list, as it would be once it had supplied a note.
-data Supplier { at: Int, thread: Thread, added_tilt: Int }
+data Supplier { at: Int, thread: Thread, price: Price }
 
-// Of the threads that could sound this note by giving up only spare pins, this finds one that adds
-// the least tilt.
+// How many pins the Tuttis lose by moving a thread, and then how much tilt that adds.
+type Price = (Int, Int)
+
+fn price_of(moved: Thread, thread: Thread) -> Price {
+  (thread.tutti_count() - moved.tutti_count(), moved.tilt() - thread.tilt())
+}
+
+// Of the threads that could sound this note by giving up only spare pins, this finds one with the
+// lowest price.
 fn easiest_supplier(threads: [Thread], marker: Marker, note: Note) -> Supplier? {
   claim if result is some(it) { supplies(threads, it, marker, note) }
   claim if result is none { is_out_of_reach(threads, marker, note) }
@@ -57,7 +64,7 @@ fn easiest_supplier(threads: [Thread], marker: Marker, note: Note) -> Supplier? 
 
     if marker.note_of(pitch) != note { continue }
     found = easiest_to_take(threads, Pin { marker, pitch }) else continue
-    if is_easier(found.added_tilt, best) { best = found }
+    if is_easier(found.price, best) { best = found }
   }
 
   best
@@ -81,10 +88,10 @@ fn easiest_to_take(threads: [Thread], pin: Pin) -> Supplier? {
         is_no_easier_keeping(threads, at, pin, choices[tried], best)
       }
 
-      moved = thread.repinned(pin, kept) else continue
-      added_tilt = moved.tilt() - thread.tilt()
-      if is_easier(added_tilt, best) and can_spare(threads, at, kept) {
-        best = Supplier { at, thread: moved, added_tilt }
+      moved = thread.taking(pin, kept) else continue
+      price = price_of(moved, thread)
+      if is_easier(price, best) and can_spare(threads, at, kept) {
+        best = Supplier { at, thread: moved, price }
       }
     }
 
@@ -100,8 +107,8 @@ fn easiest_to_take(threads: [Thread], pin: Pin) -> Supplier? {
   best
 }
 
-fn is_easier(added_tilt: Int, than: Supplier?) -> Bool {
-  if than is some(other) { added_tilt < other.added_tilt } else { true }
+fn is_easier(price: Price, than: Supplier?) -> Bool {
+  if than is some(other) { price < other.price } else { true }
 }
 
 // Whether the thread at `at` could give up all of its pins but `kept`, and silence no note.
@@ -142,7 +149,7 @@ spec fn supplies(threads: [Thread], it: Supplier, marker: Marker, note: Note?) -
   0 <= it.at < threads.size
     and it.thread.silk == threads[it.at].silk
     and it.thread.drawn == threads[it.at].drawn
-    and it.added_tilt == it.thread.tilt() - threads[it.at].tilt()
+    and it.price == price_of(it.thread, threads[it.at])
     and sounds(it.thread, marker, note)
     and (every pin in it.thread.pins { pin.marker == marker or threads[it.at].pins.has(pin) })
     and (every pin in threads[it.at].pins {
@@ -161,7 +168,7 @@ spec fn none_can_take(threads: [Thread], pin: Pin) -> Bool {
   every at in 0..threads.size { cannot_take(threads, at, pin) }
 }
 
-// No thread could take this pin, by giving up only spare ones, for less added tilt than `best`.
+// No thread could take this pin, by giving up only spare ones, for a lower price than `best`.
 spec fn none_is_easier(threads: [Thread], pin: Pin, best: Supplier?) -> Bool {
   every at in 0..threads.size { is_no_easier(threads, at, pin, best) }
 }
@@ -177,9 +184,9 @@ spec fn is_no_easier_keeping(
   kept: Pin?,
   best: Supplier?,
 ) -> Bool {
-  moved = threads[at].repinned(pin, kept) else return true
+  moved = threads[at].taking(pin, kept) else return true
   not can_spare(threads, at, kept)
-    or (best is some(it) and it.added_tilt <= moved.tilt() - threads[at].tilt())
+    or (best is some(it) and it.price <= price_of(moved, threads[at]))
 }
 
 spec fn is_out_of_reach(threads: [Thread], marker: Marker, note: Note) -> Bool {

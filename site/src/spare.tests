@@ -2,7 +2,9 @@
 import ./chord { Chord, Root }
 import ./fan { Fan }
 import ./paper { Point }
-import ./samples { crowded, full_of_ties, level_fan, mixed, rewritten, score_of, upright }
+import ./samples {
+  crowded, full_of_ties, level_fan, mixed, rewritten, score_of, upright, with_some_tutti,
+}
 import ./score { Score }
 import ./slide { Slide }
 import ./weave { weave }
@@ -71,7 +73,13 @@ fn ways_to_sound(threads: [Thread], marker: Marker, pitch: Pitch) -> List<Int> {
 }
 
 test "no chord lacks a note that a thread could sound by giving up spare pins" (seed: u32) {
-  score = each(crowded(seed), rewritten(crowded(seed), seed), mixed(seed))
+  score = each(
+    crowded(seed),
+    rewritten(crowded(seed), seed),
+    mixed(seed),
+    with_some_tutti(mixed(seed), seed),
+  )
+
   threads = weave(score)
   for marker in score.markers {
     for pitch in 3600..=9600 by 100 {
@@ -120,6 +128,7 @@ test "no thread keeps spare pins that cost more than their pulls allow" (seed: u
   expect_no_costly_pin(rewritten(crowded(seed), seed))
   expect_no_costly_pin(rewritten(full_of_ties(seed), seed))
   expect_no_costly_pin(mixed(seed))
+  expect_no_costly_pin(with_some_tutti(mixed(seed), seed))
 }
 
 // The markers that each thread is bound to, by their place among the chords.

@@ -5,7 +5,7 @@
 // third pin is refused.
 import ./chord { Marker }
 import ./fan { Silk }
-import ./paper { Pitch, Point, Time }
+import ./paper { Pitch, Point, Time, highest, lowest, semitone }
 import ./slide { Slide }
 
 part proofs/thread
@@ -68,6 +68,9 @@ pub fn Thread.allowance(self) -> Int {
     else => 0
   }
 }
+
+// How many of its pins are Tuttis'.
+pub fn Thread.tutti_count(self) -> Int { @pins.count(pin => pin.marker.is_tutti()) }
 
 fn tilt_between(a: Slide, b: Slide) -> Int {
   (a.start.pitch - b.start.pitch).abs() + (a.end.pitch - b.end.pitch).abs()
@@ -134,6 +137,24 @@ pub fn Thread.repinned(self, pin: Pin, kept: Pin?) -> Thread? {
   if tilt_between(@drawn, slide) > most_tilt { return none }
 
   Thread { ..self, slide, pins: if kept is some(it) { [it, pin] } else { [pin] } }
+}
+
+// It's like `repinned`, but if that leaves a pin free, a Tutti that held the thread holds it again,
+// on whichever of its notes takes the least tilt.
+pub fn Thread.taking(self, pin: Pin, kept: Pin?) -> Thread? {
+  moved = try @repinned(pin, kept)
+  if kept is not none { return moved }
+  var best = moved
+  for held in @pins {
+    if not held.marker.is_tutti() or held.marker.time == pin.marker.time { continue }
+    for pitch in lowest..=highest by semitone {
+      if not held.marker.has(pitch) { continue }
+      way = moved.repinned(Pin { marker: held.marker, pitch }, pin) else continue
+      if way.strain() < best.strain() { best = way }
+    }
+  }
+
+  best
 }
 
 // Returns this thread with no pin but `kept`, or with none at all.

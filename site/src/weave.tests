@@ -4,8 +4,8 @@ import ./fan { Fan, Silk }
 import ./notes { note_count }
 import ./paper { Pitch, Time }
 import ./samples {
-  cadence, with_tutti, crowded, curved_fan, full_of_ties, fullest, fullest_written, level_fan,
-  mixed, pair, progression, rewritten, score_of, unison, with_written,
+  cadence, with_some_tutti, with_tutti, crowded, curved_fan, full_of_ties, fullest, fullest_written,
+  level_fan, mixed, pair, progression, rewritten, score_of, unison, with_written,
 }
 import ./thread { Pin }
 
@@ -328,8 +328,38 @@ test "three Tuttis share the threads as Full chords do, since a thread has only 
   expect pins_on_each(with_tutti(cadence, [0, 1, 2])) == [16, 16, 16]
 }
 
+test "a Tutti gives up just the threads that a near chord needs for its notes" {
+  fan = level_fan(0, 30_000, 4800, 7200, 24)
+  score = score_of([fan], [(14_000, :c, :major), (each(13_000, 15_000), :d, :major)])
+  expect pins_on_each(with_tutti(score, [0])) == [21, 3]
+  expect pins_on_each(with_tutti(score, [1])) == [3, 21]
+  expect notes_of(with_tutti(score, [each(0, 1)])) == ["C E G", "D F♯ A"]
+}
+
+test "a thread moves to another of a Tutti's notes, if it can then supply a chord and stay" {
+  // F4 can be reached only from E4, by a thread that was drawn on C4.
+  fans = [unison(5800, 3), unison(6000, 3)]
+  tutti = with_written(score_of(fans, []), 14_000, [6000, 6400], pull: :tutti)
+  expect pins_on_each(with_written(tutti, 18_000, [6500])) == [6, 1]
+}
+
+test "a note is supplied by a fan that the Tutti leaves out, though that takes more tilt" {
+  named = score_of(
+    [unison(6100, 3), unison(6600, 2)],
+    [(14_000, :c, :octaves), (11_000, :f_sharp, :octaves), (12_000, :f_sharp, :octaves)],
+  )
+
+  var score = with_written(with_tutti(named, [0]), 15_000, [6200])
+  score.set_playing(0, :teal, false)
+  expect pins_on_each(score) == [3, 1, 1, 1]
+}
+
+test "with Tuttis too, each chord gathers its threads and tilts them least" (seed: u32) {
+  expect_nothing_better(with_some_tutti(each(full_of_ties(seed), mixed(seed)), seed))
+}
+
 test "another chord never costs a Tutti one of its notes" (seed: u32) {
-  score = with_tutti(each(crowded(seed), full_of_ties(seed), mixed(seed)), [1, 2, 4])
+  score = with_some_tutti(each(crowded(seed), full_of_ties(seed), mixed(seed)), seed)
   var alone = copy score
   for marker in score.markers {
     if not marker.is_tutti() { alone.remove_marker(marker.id) }
