@@ -6,6 +6,7 @@ import ./quick_turn { take_quick_turn }
 import ./spare { has_silenced_nothing, keeps_nothing_costly, lacks_nothing_to_spare, supply }
 import ./thread { Thread, has_only_added }
 import ./turn { has_gathered, is_a_gain, is_revoicing, is_voiced_best, take_thorough_turn }
+import ./tutti { call_in }
 
 part proofs/settle
 
@@ -35,6 +36,9 @@ pub fn settle(edit threads: List<Thread>, markers: [Marker]) {
 
     // Only now are pins given up, so that none is lost for a note that its chord could get anyway.
     if supply_notes(edit threads, markers) { continue }
+
+    // A Tutti comes next. It may have lost a thread to a note that another now sounds too.
+    if call_in_threads(edit threads, markers) { continue }
 
     // What a pin costs is known only once the chords have settled. Any chord may then gather the
     // threads that are freed.
@@ -97,6 +101,16 @@ fn supply_notes(edit threads: List<Thread>, markers: [Marker]) -> Bool {
       proof supplying_is_progress(threads, before, marker, markers)
       has_changed = true
     }
+  }
+
+  has_changed
+}
+
+// Returns true if any Tutti got another thread.
+fn call_in_threads(edit threads: List<Thread>, markers: [Marker]) -> Bool {
+  var has_changed = false
+  for marker in markers {
+    if marker.is_tutti() and call_in(edit threads, marker) { has_changed = true }
   }
 
   has_changed

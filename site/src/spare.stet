@@ -36,10 +36,10 @@ pub fn supply(edit threads: [Thread], marker: Marker) -> Bool {
 }
 
 // A thread, by its place in the list, as it would be once it had supplied a note.
-data Supplier { at: Int, thread: Thread, price: Price }
+pub data Supplier { at: Int, thread: Thread, price: Price }
 
 // How many pins the Tuttis lose by moving a thread, and then how much tilt that adds.
-type Price = (Int, Int)
+pub type Price = (Int, Int)
 
 fn price_of(moved: Thread, thread: Thread) -> Price {
   (thread.tutti_count() - moved.tutti_count(), moved.tilt() - thread.tilt())
@@ -77,37 +77,51 @@ fn easiest_to_take(threads: [Thread], pin: Pin) -> Supplier? {
   claim none_is_easier(threads, pin, result)
 
   var best: Supplier? = none
-  for at, thread in threads {
+  for at in 0..threads.size {
     invariant if best is some(it) { supplies(threads, it, pin.marker, note) }
     invariant every tried in 0..at { is_no_easier(threads, tried, pin, best) }
 
-    choices = [thread.pins.get(0), thread.pins.get(1), none]
-    for index, kept in choices {
-      invariant if best is some(it) { supplies(threads, it, pin.marker, note) }
-      invariant every tried in 0..index {
-        is_no_easier_keeping(threads, at, pin, choices[tried], best)
-      }
-
-      moved = thread.taking(pin, kept) else continue
-      price = price_of(moved, thread)
-      if is_easier(price, best) and can_spare(threads, at, kept) {
-        best = Supplier { at, thread: moved, price }
-      }
-    }
-
-    // A thread can't keep a pin that it doesn't have.
-    prove every kept: Pin? {
-      kept == choices[0]
-        or kept == choices[1]
-        or kept == choices[2]
-        or thread.repinned(pin, kept) is none
-    }
+    found = easiest_way(threads, at, pin) else continue
+    if is_easier(found.price, best) { best = found }
   }
 
   best
 }
 
-fn is_easier(price: Price, than: Supplier?) -> Bool {
+// The cheapest way for the thread at `at` to take this pin, by giving up only spare ones.
+pub fn easiest_way(threads: [Thread], at: Int, pin: Pin) -> Supplier? {
+  spec note = pin.marker.note_of(pin.pitch)
+  claim if result is some(it) { it.at == at and supplies(threads, it, pin.marker, note) }
+  claim is_no_easier(threads, at, pin, result)
+
+  thread = threads[at]
+  var best: Supplier? = none
+  choices = [thread.pins.get(0), thread.pins.get(1), none]
+  for index, kept in choices {
+    invariant if best is some(it) { it.at == at and supplies(threads, it, pin.marker, note) }
+    invariant every tried in 0..index {
+      is_no_easier_keeping(threads, at, pin, choices[tried], best)
+    }
+
+    moved = thread.taking(pin, kept) else continue
+    price = price_of(moved, thread)
+    if is_easier(price, best) and can_spare(threads, at, kept) {
+      best = Supplier { at, thread: moved, price }
+    }
+  }
+
+  // A thread can't keep a pin that it doesn't have.
+  prove every kept: Pin? {
+    kept == choices[0]
+      or kept == choices[1]
+      or kept == choices[2]
+      or thread.repinned(pin, kept) is none
+  }
+
+  best
+}
+
+pub fn is_easier(price: Price, than: Supplier?) -> Bool {
   if than is some(other) { price < other.price } else { true }
 }
 
