@@ -2,7 +2,7 @@
 import json { Json }
 import ./fan { Silk }
 import ./paper { Pitch, Time, octave, semitone }
-import ./written { Written, most_notes }
+import ./written { Written, every_semitone, most_notes }
 
 // `letter` counts the white keys from C, and `semitones` counts all the keys.
 pub table Root | letter: Int | semitones: Int {
@@ -121,6 +121,14 @@ pub fn Marker.note_of(self, pitch: Pitch) -> Note? {
 }
 
 pub fn Marker.has(self, pitch: Pitch) -> Bool { @note_of(pitch) is not none }
+
+// The chord's nearest pitch below this one, and its nearest that isn't below, where it has them.
+pub fn Marker.pitches_beside(self, pitch: F64) -> List<Pitch> {
+  at = every_semitone.partition_point(it => F64(it) < pitch)
+  below = every_semitone[..at].last_where(it => @has(it))
+  above = every_semitone[at..].first_where(it => @has(it))
+  [below, above].filter_map(it => Pitch(try it))
+}
 
 fn Chord.note_of(self, pitch: Pitch) -> Note? {
   claim every note: Note {

@@ -3,7 +3,7 @@
 import ./chord { Marker, Note }
 import ./notes { is_sounded, note_count, sounds }
 import ./paper { Pitch, highest, lowest, semitone }
-import ./thread { Pin, Thread, has_only_added }
+import ./thread { Pin, Thread, has_only_added, most_pins, most_tilt }
 
 // Sounds each of the chord's missing notes that spare pins can supply, and returns true if any was.
 pub fn supply(edit threads: [Thread], marker: Marker) -> Bool {
@@ -45,6 +45,12 @@ fn price_of(moved: Thread, thread: Thread) -> Price {
   (thread.tutti_count() - moved.tutti_count(), moved.tilt() - thread.tilt())
 }
 
+// No way for the thread to take this pin is cheaper. It's quick, and rules out most threads.
+fn least_price(thread: Thread, pin: Pin) -> Price {
+  most_tuttis = min(thread.tutti_count(), most_pins - 1) + Int(pin.marker.is_tutti())
+  (thread.tutti_count() - most_tuttis, thread.least_tilt_for(pin) - thread.tilt())
+}
+
 // Of the threads that could sound this note by giving up only spare pins, this finds one with the
 // lowest price.
 fn easiest_supplier(threads: [Thread], marker: Marker, note: Note) -> Supplier? {
@@ -81,6 +87,7 @@ fn easiest_to_take(threads: [Thread], pin: Pin) -> Supplier? {
     invariant if best is some(it) { supplies(threads, it, pin.marker, note) }
     invariant every tried in 0..at { is_no_easier(threads, tried, pin, best) }
 
+    if not is_easier(least_price(threads[at], pin), best) { continue }
     found = easiest_way(threads, at, pin) else continue
     if is_easier(found.price, best) { best = found }
   }
@@ -95,6 +102,7 @@ pub fn easiest_way(threads: [Thread], at: Int, pin: Pin) -> Supplier? {
   claim is_no_easier(threads, at, pin, result)
 
   thread = threads[at]
+  if thread.least_tilt_for(pin) > most_tilt { return none }
   var best: Supplier? = none
   choices = [thread.pins.get(0), thread.pins.get(1), none]
   for index, kept in choices {

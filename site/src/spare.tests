@@ -1,7 +1,7 @@
 // The rules for spare pins are checked against a plain search, which does its own geometry.
 import ./chord { Chord, Root }
 import ./fan { Fan }
-import ./paper { Point }
+import ./paper { Point, Time }
 import ./samples {
   crowded, full_of_ties, level_fan, mixed, rewritten, score_of, upright, with_some_tutti,
 }
@@ -154,4 +154,53 @@ test "a chord's last thread on a note is never taken, though its other pin is sp
     weave(score_of([fan], [(0, :c, :fifths), (30_000, :c, :octaves), (1000, :e_flat, :octaves)]))
 
   expect markers_on(threads) == [[0, 1], [0, 1]]
+}
+
+test "a supplier costs the Tuttis the fewest pins, and then adds the least tilt" (
+  seed: u32,
+  root: Root,
+  time: Time,
+) {
+  score = with_some_tutti(each(crowded(seed), mixed(seed)), seed)
+  if not score.has_room_at(time) { return }
+  marker = Marker { id: 99, time, chord: Chord { root, quality: :octaves } }
+  before = weave(score)
+  var prices = List<(Int, Int)>(), after = copy before
+  for pitch in 3600 + root.semitones * 100..=9600 by 1200 {
+    prices.extend(prices_to_sound(before, Point { time, pitch }))
+  }
+
+  expect supply(edit after, marker) == not prices.is_empty()
+  lost = before.sum(it => tuttis_on(it)) - after.sum(it => tuttis_on(it))
+  expect (lost, after.sum(it => it.tilt()) - before.sum(it => it.tilt()))
+    == (prices.min() else (0, 0))
+}
+
+fn tuttis_on(thread: Thread) -> Int { thread.pins.count(pin => pin.marker.pull == :tutti) }
+
+// The Tutti pins lost and the tilt added, by each way of meeting a point that gives up only spare
+// pins. A Tutti's spare pin may move to any of its notes.
+fn prices_to_sound(threads: [Thread], point: Point) -> List<(Int, Int)> {
+  var prices = List<(Int, Int)>()
+  for thread in threads.filter(it => it.drawn.spans(point.time)) {
+    needed = thread.pins.filter(pin => voices(threads, pin.marker, pin.pitch) == 1)
+    var pivots = List<(Point, Int)>()
+    if needed.is_empty() { pivots.push((lone_pivot(point, thread.drawn), 0)) }
+    for pin in thread.pins {
+      is_tutti = pin.marker.pull == :tutti
+      if needed.all(it => it == pin) { pivots.push((pin.point(), Int(is_tutti))) }
+      for pitch in 3600..=9600 by 100 {
+        if is_tutti and needed.is_empty() and is_in(pin.marker, pitch) {
+          pivots.push((Point { time: pin.marker.time, pitch }, 1))
+        }
+      }
+    }
+
+    for (pivot, tuttis) in pivots {
+      tilt = tilt_through(pivot, point, thread.drawn) else continue
+      prices.push((tuttis_on(thread) - tuttis, tilt - thread.tilt()))
+    }
+  }
+
+  prices
 }

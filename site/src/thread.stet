@@ -5,7 +5,7 @@
 // third pin is refused.
 import ./chord { Marker }
 import ./fan { Silk }
-import ./paper { Pitch, Point, Time, highest, lowest, semitone }
+import ./paper { Pitch, Point, Time }
 import ./slide { Slide }
 
 part proofs/thread
@@ -81,6 +81,14 @@ pub fn Thread.is_open_to(self, marker: Marker) -> Bool {
   @drawn.spans(marker.time) and marker.is_played_by(@silk)
 }
 
+// No line through the pin has less tilt than this, since no point moves further than the ends do.
+pub fn Thread.least_tilt_for(self, pin: Pin) -> Int {
+  (start, end, time) = (@drawn.start, @drawn.end, pin.marker.time)
+  gap = (start.pitch - pin.pitch) * (end.time - time)
+    + (end.pitch - pin.pitch) * (time - start.time)
+  gap.abs() / @drawn.duration() - 1
+}
+
 pub fn Thread.pitch_on(self, marker: Marker) -> Pitch? {
   @pins.first_where(pin => pin.marker == marker)?.pitch
 }
@@ -147,8 +155,9 @@ pub fn Thread.taking(self, pin: Pin, kept: Pin?) -> Thread? {
   var best = moved
   for held in @pins {
     if not held.marker.is_tutti() or held.marker.time == pin.marker.time { continue }
-    for pitch in lowest..=highest by semitone {
-      if not held.marker.has(pitch) { continue }
+
+    // The further a second pin is from this line, the more tilt it takes.
+    for pitch in held.marker.pitches_beside(moved.slide.pitch_at(F64(held.marker.time))) {
       way = moved.repinned(Pin { marker: held.marker, pitch }, pin) else continue
       if way.strain() < best.strain() { best = way }
     }

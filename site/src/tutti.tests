@@ -1,6 +1,5 @@
 import ./chord { Pull }
 import ./notes { note_count }
-import ./paper { Pitch }
 import ./samples {
   crowded, full_of_ties, level_fan, mixed, score_of, unison, with_some_tutti, with_tutti,
 }
