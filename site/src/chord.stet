@@ -50,13 +50,13 @@ pub table Quality | label: Str   | suffix: Str | tones: [Tone] {
 }
 
 // How much a marker will add to a thread's tilt to catch it, in cents. It goes further only for a
-// note that would otherwise be missing. A Tutti's pull outweighs any tilt and two Full pulls
-// together, so a thread is always better off with it.
+// note that would otherwise be missing. A Tutti's pull is so much that one of its pins outweighs
+// all the tilt and the other pins that it could cost.
 pub table Pull | label: Str | cents: Int {
   light        | "Light"    | 40
   firm         | "Firm"     | 110
   full         | "Full"     | 1200
-  tutti        | "Tutti"    | 4800
+  tutti        | "Tutti"    | 100_000
 }
 
 pub Pull is Json

@@ -6,7 +6,7 @@ import ./quick_turn { take_quick_turn }
 import ./spare { has_silenced_nothing, keeps_nothing_costly, lacks_nothing_to_spare, supply }
 import ./thread { Thread, has_only_added }
 import ./turn { has_gathered, is_a_gain, is_revoicing, is_voiced_best, take_thorough_turn }
-import ./tutti { call_in }
+import ./tutti { call_in, call_stand_ins }
 
 part proofs/settle
 
@@ -47,6 +47,8 @@ pub fn settle(edit threads: List<Thread>, markers: [Marker]) {
       proof letting_go_is_progress(threads, before, markers)
       continue
     }
+
+    if call_stand_ins(edit threads, markers) { continue }
 
     // The quick turns break ties as saved scores expect, but that their voicings are the best is
     // only tested. So a search that's proved has the last word.
