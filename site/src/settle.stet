@@ -32,13 +32,7 @@ pub fn settle(edit threads: List<Thread>, markers: [Marker]) {
     invariant follows(threads, old threads, markers)
     decreases (missing_notes(threads, markers), strain_left(threads), free_pins(threads))
 
-    take_quick_turns(edit threads, markers)
-
-    // Only now are pins given up, so that none is lost for a note that its chord could get anyway.
-    if supply_notes(edit threads, markers) { continue }
-
-    // A Tutti comes next. It may have lost a thread to a note that another now sounds too.
-    if call_in_threads(edit threads, markers) { continue }
+    meet_needs(edit threads, markers)
 
     // What a pin costs is known only once the chords have settled. Any chord may then gather the
     // threads that are freed.
@@ -53,6 +47,24 @@ pub fn settle(edit threads: List<Thread>, markers: [Marker]) {
     // The quick turns break ties as saved scores expect, but that their voicings are the best is
     // only tested. So a search that's proved has the last word.
     if not take_thorough_turns(edit threads, markers) { return }
+  }
+}
+
+// The chords take turns until each has the notes that it can, and each Tutti the threads.
+pub fn meet_needs(edit threads: List<Thread>, markers: [Marker]) {
+  proved require are_at_different_times(markers) and is_woven_from(threads, threads, markers)
+  claim follows(threads, old threads, markers)
+  claim every marker in markers { lacks_nothing_to_spare(threads, marker) }
+
+  loop {
+    invariant follows(threads, old threads, markers)
+    decreases (missing_notes(threads, markers), strain_left(threads), free_pins(threads))
+
+    take_quick_turns(edit threads, markers)
+
+    // Only now are pins given up, so that none is lost for a note that its chord could get anyway.
+    if supply_notes(edit threads, markers) { continue }
+    if not call_in_threads(edit threads, markers) { return }
   }
 }
 

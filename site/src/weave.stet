@@ -4,7 +4,7 @@ import ./notes { is_sounded }
 import ./paper { Pitch }
 import ./quick_turn { take_first_turn }
 import ./score { Score }
-import ./settle { is_woven_from, revoicing_keeps_the_threads, settle }
+import ./settle { is_woven_from, meet_needs, revoicing_keeps_the_threads, settle }
 import ./spare { keeps_nothing_costly, lacks_nothing_to_spare }
 import ./stretch { are_the_fans_threads, stretch, tilting_keeps_the_fans }
 import ./thread { Pin, Thread }
@@ -41,7 +41,7 @@ pub fn weave(score: Score) -> List<Thread> {
   // The Tuttis are woven as if they were alone, and then the others share what's left.
   var threads = stretch(score)
   share_out(edit threads, tuttis)
-  if not (tuttis.is_empty() or others.is_empty()) { settle(edit threads, tuttis) }
+  meet_needs(edit threads, tuttis)
   share_out(edit threads, others)
   settle(edit threads, markers)
   prove every marker in markers { overlooks_nothing(threads, marker) } by {
