@@ -159,8 +159,14 @@ pub fn is_spare(threads: [Thread], at: Int, pin: Pin) -> Bool {
   }
 
   note = pin.marker.note_of(pin.pitch)
-  for other, thread in threads {
-    if other != at and sounds(thread, pin.marker, note) { return true }
+
+  // A thread's neighbors are the likeliest to share its note, so the search goes outward.
+  for thread in threads[at + 1..] {
+    if sounds(thread, pin.marker, note) { return true }
+  }
+
+  for thread in reverse threads[..at] {
+    if sounds(thread, pin.marker, note) { return true }
   }
 
   false
