@@ -3,7 +3,7 @@ import test_tabs { css, open_blank_tab, open_tab, role }
 import ./chord { Quality }
 import ./crossings { bells }
 import ./reading { Drawn, lines, open_with, threads }
-import ./samples { crowded, score_of, with_written }
+import ./samples { crowded, score_of, with_tutti, with_written }
 import ./score { Score }
 import ./weave { weave }
 import ./written { Written }
@@ -135,6 +135,10 @@ test "flags at the paper's ends keep clear of the C7 label and of the side panel
     score_of([], [(0, :b_flat, :major_seventh), (30_000, :d_flat, :major_seventh)]),
     score_of([], [(0, :a_flat, :added_ninth), (30_000, :f_sharp, :added_ninth)]),
     with_written(with_written(Score(), 0, eight), 30_000, eight),
+    with_tutti(score_of([], [(0, :b_flat, :major_seventh), (30_000, :d_flat, :added_ninth)]), [
+      0, 1,
+    ]),
+    with_tutti(with_written(with_written(Score(), 0, eight), 30_000, eight), [0, 1]),
   ] {
     tab.store(:local, "score", json.encode(score))
     for width in [360, 760, 761, 1280] {

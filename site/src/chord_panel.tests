@@ -1,7 +1,7 @@
-import test_tabs { BrowserTab, css }
+import test_tabs { BrowserTab, css, open_tab }
 import ./examples { Example }
 import ./reading { choose, drag, lines, notes, open_with, select, summary, threads }
-import ./samples { level_fan, pair, score_of, unison, with_written }
+import ./samples { cadence, level_fan, pair, score_of, unison, with_written }
 
 with test_tabs
 
@@ -176,4 +176,73 @@ test "a new fan in a left-out one's colour plays, and Undo brings the old one ba
   tab.reload()
   select(tab, "C")
   expect players(tab) == ["Gold"] and notes(tab) == "C ×1, E ×1, G ×0"
+}
+
+fn expect_all_notes(tab: BrowserTab) {
+  for at in 1..=3 {
+    tab.click(css(".flag:nth-child({at})"))
+    expect tab.count(css(".notes li")) == 3 and not notes(tab).contains("×0")
+  }
+}
+
+test "any one of three chords pins all 24 threads once it's Tutti" {
+  set_time_limit(120s)
+  tab = open_with(cadence)
+  symbol = each("C", "F", "G")
+  select(tab, symbol)
+  expect summary(tab).starts_with("It pins 16 of 24 threads here.")
+  choose(tab, "Tutti")
+  expect summary(tab).starts_with("It pins 24 of 24 threads here.")
+  expect tab.texts(css(".flag.tutti")) == [symbol] and tab.count(css(".ghosts .ghost")) == 24
+  expect_all_notes(tab)
+}
+
+test "Tutti is kept by a reload and a link, is one step to undo, and isn't a new chord's pull" {
+  set_time_limit(120s)
+  tab = open_with(cadence)
+  at_full = threads(tab)
+  select(tab, "G")
+  choose(tab, "Tutti")
+  at_tutti = threads(tab)
+  expect at_tutti != at_full
+
+  tab.click("Copy link")
+  (_, fragment) = (tab.copied() else panic("nothing was copied")).cut('#')
+  friend = open_tab("/#{fragment else ""}", browser: "friend")
+  expect friend.texts(css(".flag.tutti")) == ["G"] and threads(friend) == at_tutti
+  tab.reload()
+  expect tab.texts(css(".flag.tutti")) == ["G"] and threads(tab) == at_tutti
+
+  select(tab, "G")
+  choose(tab, "Full")
+  expect tab.count(css(".flag.tutti")) == 0 and threads(tab) == at_full
+  tab.click("Undo")
+  expect tab.texts(css(".flag.tutti")) == ["G"] and threads(tab) == at_tutti
+  expect tab.is_disabled("Undo")
+
+  tab.click("Add chord")
+  expect tab.texts(css(".choices [aria-pressed=true]")).has("Full")
+  expect tab.texts(css(".flag.tutti")) == ["G"]
+}
+
+test "a written chord can be Tutti" {
+  tab = open_with(with_written(score_of([unison(6500, 3)], []), 25_000, [6000, 7200]))
+  select(tab, "C4 +1")
+  choose(tab, "Tutti")
+  expect notes(tab) == "C4 ×2, C5 ×1" and tab.is_visible("C4 +1, Tutti")
+  expect threads(tab).sorted()
+    == [(0, 6500, 30_000, 5900), (0, 6500, 30_000, 5900), (0, 6500, 30_000, 7340)]
+}
+
+test "all four pulls fit in one row of the panel, also on a phone" {
+  tab = open_with(cadence)
+  select(tab, "G")
+  for width in [320, 360, 761, 1280] {
+    tab.resize(width, 700)
+    panel = tab.bounding_box(css("aside"))
+    pulls = ["Light", "Firm", "Full", "Tutti"]
+    boxes = pulls.map(pull => tab.bounding_box(pull))
+    expect boxes.all(it => it.y == boxes[0].y and it.x + it.width <= panel.x + panel.width)
+    expect not pulls.any(pull => tab.overflows_horizontally(pull))
+  }
 }

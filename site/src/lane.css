@@ -45,9 +45,20 @@ p {
   border-left: 1px solid #ffffff40;
 }
 
+/* A Tutti's flag differs in shape and weight, so that it doesn't rely on its color. */
+.flag.tutti {
+  padding: 0 0.3rem;
+  border: 4px double var(--gold);
+  border-radius: 0;
+  color: var(--gold);
+  font-weight: 700;
+}
+
 .flag:hover { border-color: var(--ink); }
 .flag[aria-pressed="true"] { z-index: 1; background: var(--ink); color: var(--night); }
+.flag.tutti[aria-pressed="true"] { background: var(--gold) padding-box; }
 
 @media (max-width: 760px) {
   .flag { padding: 0 0.3rem; font-size: 0.8rem; }
+  .flag.tutti { padding: 0 0.05rem; }
 }

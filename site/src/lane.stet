@@ -32,6 +32,8 @@ view Flag(marker: Marker, is_raised: Bool) {
   <button
     class="plain flag"
     class.raised={is_raised}
+    class.tutti={marker.is_tutti()}
+    aria-label={if marker.is_tutti() { some("{marker.symbol()}, Tutti") } else { none }}
     aria-pressed={studio.selection == :marker(marker.id)}
     style.left="{across(F64(marker.time))}%"
     on.pointerdown={pointer.press_flag(event, marker)}

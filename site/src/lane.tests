@@ -1,6 +1,6 @@
 import test_tabs { BrowserTab, css, role, wait }
 import ./reading { lines, open_with, threads }
-import ./samples { level_fan, score_of }
+import ./samples { level_fan, score_of, with_tutti }
 
 with test_tabs
 
@@ -123,4 +123,11 @@ test "the arrow keys take a flag up to another, and then past it" {
     tab.press_in("Cm", "right")
     expect marker_times(tab) == [time, 6400]
   }
+}
+
+test "only a Tutti's flag stands out, and says so to a screen reader" {
+  chords = score_of([fan], [(5000, :c, :major), (15_000, :g, :major)])
+  tab = open_with(with_tutti(chords, [1]))
+  expect tab.texts(css(".flag.tutti")) == ["G"]
+  expect tab.count(role(:button, "G, Tutti")) == 1 and tab.count(role(:button, "C")) == 1
 }
