@@ -8,6 +8,7 @@ import ./missing { explain_missing }
 import ./note_list { NoteList }
 import ./studio
 import ./summary { summarize }
+import ./tutti { explain_lacking }
 import ./weave { pitches_on }
 import ./written { first_written }
 
@@ -39,7 +40,8 @@ pub view ChordPanel(marker: Marker) {
   if not studio.score.fans.is_empty() { <Players marker={marker}/> }
   <div class="report muted" role="status">
     <p class="summary">{@summary.sentence()}</p>
-    for at, sentence in explain_missing(studio.threads, marker) key at {
+    reasons = explain_lacking(studio.threads, marker) + explain_missing(studio.threads, marker)
+    for at, sentence in reasons key at {
       <p class="reason">{sentence}</p>
     }
   </div>

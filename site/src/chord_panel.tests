@@ -225,6 +225,20 @@ test "Tutti is kept by a reload and a link, is one step to undo, and isn't a new
   expect tab.texts(css(".flag.tutti")) == ["G"]
 }
 
+test "a Tutti's panel says why it lacks threads, and its count is what's drawn" {
+  fans = [level_fan(0, 30_000, 4800, 7200, 24)]
+  tab = open_with(score_of(fans, [(14_000, :c, :major), (15_000, :d, :major)]))
+  select(tab, "C")
+  expect tab.count(css(".reason")) == 0
+  choose(tab, "Tutti")
+  expect summary(tab).starts_with("It pins 21 of 24 threads here.")
+  expect tab.count(css(".ghosts .ghost")) == 21
+  expect tab.texts(css(".reason"))
+    == ["3 threads are within reach, but needed for other chords' notes."]
+  select(tab, "D")
+  expect notes(tab) == "D ×1, F♯ ×1, A ×1" and tab.count(css(".reason")) == 0
+}
+
 test "a written chord can be Tutti" {
   tab = open_with(with_written(score_of([unison(6500, 3)], []), 25_000, [6000, 7200]))
   select(tab, "C4 +1")

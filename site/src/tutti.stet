@@ -70,3 +70,20 @@ fn is_better_for_tuttis(after: [Thread], before: [Thread], markers: [Marker]) ->
     and after.sum(it => it.strain()) < before.sum(it => it.strain())
     and markers.all(marker => note_count(after, marker) >= note_count(before, marker))
 }
+
+// A sentence for each reason that a Tutti lacks threads within its reach. Other chords have none.
+pub fn explain_lacking(threads: [Thread], marker: Marker) -> List<Text> {
+  if not marker.is_tutti() { return [] }
+  pins = pins_of(marker)
+  var needed = 0, held = 0
+  for at, thread in threads {
+    if thread.pitch_on(marker) is not none { continue }
+    if pins.all(pin => thread.repinned(pin, none) is none) { continue }
+    is_needed = thread.pins.any(pin => not (pin.marker.is_tutti() or is_spare(threads, at, pin)))
+    if is_needed { needed += 1 } else { held += 1 }
+  }
+
+  [(needed, "needed for other chords' notes"), (held, "held by another Tutti")]
+    .filter(((count, _)) => count > 0)
+    .map(((count, why)) => "{count.with_noun("thread is", "threads are")} within reach, but {why}.")
+}

@@ -2,8 +2,8 @@ import ./chord { Quality, Root }
 import ./paper { Time }
 import ./notes { note_count }
 import ./samples {
-  crowded, curved_fan, full_of_ties, level_fan, mixed, score_of, unison, with_some_tutti,
-  with_tutti,
+  cadence, with_written, crowded, curved_fan, full_of_ties, level_fan, mixed, score_of, unison,
+  with_some_tutti, with_tutti,
 }
 import ./stretch { stretch }
 import ./weave { voicing_of, weave }
@@ -76,4 +76,17 @@ test "a Tutti lacks a thread only if it can't also keep its other Tutti and the 
       expect not ways.any(way => needed.all(pin => way.pins.has(pin)))
     }
   }
+}
+
+test "a Tutti explains just the threads that it could reach and doesn't have" {
+  all_three = with_tutti(cadence, [0, 1, 2])
+  expect explain_lacking(weave(all_three), all_three.markers[2])
+    == ["8 threads are within reach, but held by another Tutti."]
+
+  // The high fan is out of reach, and the F♯ takes one of the others.
+  named = score_of([unison(6000, 3), unison(9000, 2)], [])
+  score = with_written(with_written(named, 14_000, [6000], pull: :tutti), 15_000, [6600])
+  expect explain_lacking(weave(score), score.markers[0])
+    == ["1 thread is within reach, but needed for other chords' notes."]
+  expect explain_lacking(weave(score), score.markers[1]) == []
 }
