@@ -152,3 +152,27 @@ test "flags at the paper's ends keep clear of the C7 label and of the side panel
     }
   }
 }
+
+test "the names beside a cluster are clear of each other at both ends of the paper" {
+  set_time_limit(120s)
+  tab = open_tab("/")
+  clusters: List<Written> = [
+    [4800, 4900, 5000, 5100],
+    [5400, 5500, 5600, 5700, 5800, 5900, 6000, 6100],
+  ]
+
+  for cluster in clusters {
+    score = with_written(with_written(Score(), 0, cluster), 30_000, cluster)
+    tab.store(:local, "score", json.encode(score))
+    for (width, height, flag) in [(1280, 800, 1), (1280, 800, 2), (360, 700, 1), (360, 700, 2)] {
+      tab.resize(width, height)
+      tab.click(css(".flag:nth-child({flag})"))
+      (paper, names) = (tab.bounding_box(css(".paper")), tab.bounding_boxes(css(".pin-name")))
+      expect names.size == cluster.size
+      for at, name in names {
+        expect not names[..at].any(other => other.overlaps(name))
+        expect name.x >= paper.x and name.x + name.width <= paper.x + paper.width
+      }
+    }
+  }
+}

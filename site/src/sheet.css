@@ -31,9 +31,11 @@
 }
 
 .pin-name {
+  --away: calc(0.6rem + var(--column) * 2.1rem);
+
   position: absolute;
   padding: 0 0.25rem;
-  translate: 0.6rem -50%;
+  translate: var(--away) -50%;
   border-radius: 4px;
   background: #0c0e17d0;
   font-size: 0.7rem;
@@ -41,7 +43,7 @@
   pointer-events: none;
 }
 
-.pin-name.leftward { translate: calc(-100% - 0.6rem) -50%; }
+.pin-name.leftward { translate: calc(-100% - var(--away)) -50%; }
 
 /* It reaches a little past the paper, as a note at the edge does. */
 .written-line {

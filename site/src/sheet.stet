@@ -4,7 +4,7 @@ import ./drawing { Drawing }
 import ./grips { Grips }
 import ./lane { Lane }
 import ./paper { highest, lowest, octave }
-import ./placing { across, down }
+import ./placing { across, columns_for, down }
 import ./playhead { Playhead }
 import ./pointer
 import ./ruler { Ruler }
@@ -41,15 +41,20 @@ pub view Sheet() {
   </div>
 }
 
-// The names go to each side in turn, since neighboring notes may be only a semitone apart.
+// The names go to each side in turn, since neighboring notes may be only a semitone apart. At the
+// paper's ends there's only one side, so they step away from the line instead.
 view PinNames(marker: Marker) {
   live left = across(F64(marker.time))
+  live is_at_an_end = @left <= 4.0 or @left > 96.0
+  live pitches = marker.shown_pitches(pitches_on(studio.threads, marker))
+  live columns = columns_for(@pitches)
 
-  for at, pitch in marker.shown_pitches(pitches_on(studio.threads, marker)) key pitch {
+  for at, pitch in @pitches key pitch {
     name = marker.pitch_name(pitch) else continue
     <span
       class="pin-name"
-      class.leftward={@left > 96.0 or (@left > 4.0 and at % 2 == 1)}
+      class.leftward={if @is_at_an_end { @left > 50.0 } else { at % 2 == 1 }}
+      style.--column={if @is_at_an_end { @columns[at] } else { 0 }}
       style.left="{@left}%"
       style.top="{down(pitch)}%"
     >
