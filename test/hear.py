@@ -151,6 +151,21 @@ def hear_a_note_moved(browser, address):
     browser.wait_for("loudestNote() == 70 && button('Pause') != null")
 
 
+def hear_a_tutti_chosen(browser, address):
+    """At Light only one of twelve threads leaves A4 for the written C5. At Tutti they all do."""
+    score = written_opening()
+    score["fans"][0]["count"] = 12
+    score["markers"][0].update(written=[7200], pull="light")
+    open_with(browser, address, score)
+    browser.click("Play")
+    browser.wait_for("parseFloat(document.querySelector('.clock').textContent) > 2.5"
+                     " && loudness() > 0.01 && loudestNote() == 69")
+    browser.click("C5")
+    browser.wait_for("button('Tutti') != null")
+    browser.value("button('Tutti').click()")
+    browser.wait_for("loudestNote() == 72 && button('Pause') != null")
+
+
 def hear_the_fullest_score(browser, address):
     open_with(browser, address, fullest_score())
     browser.click("Play")
@@ -180,7 +195,8 @@ def main():
     handler = functools.partial(QuietHandler, directory=os.environ["SITE"])
     server = http.server.ThreadingHTTPServer(("127.0.0.1", 0), handler)
     threading.Thread(target=server.serve_forever, daemon=True).start()
-    for listen in [hear_the_fullest_score, hear_the_opening_chord, hear_a_note_moved]:
+    for listen in [hear_the_fullest_score, hear_the_opening_chord, hear_a_note_moved,
+                   hear_a_tutti_chosen]:
         with tempfile.TemporaryDirectory(ignore_cleanup_errors=True) as profile:
             browser = Browser(program, profile)
             try:

@@ -1,5 +1,7 @@
 import test_tabs { BrowserTab, css, open_tab, wait }
+import ./chord { Quality, Root }
 import ./link
+import ./paper { Time }
 import ./reading { drag, open_with, point_at, threads }
 import ./samples { level_fan, progression, score_of, with_written }
 
@@ -50,6 +52,22 @@ test "the sound is saved as one file, however often the button is pressed" {
   wait(1s)
   expect tab.downloads().map(file => (file.name, file.body.size))
     == [("threads.wav", 44 + 19 * 44_100 * 4)]
+}
+
+test "the saved sound follows a Tutti" {
+  set_time_limit(120s)
+  chords: List<(Time, Root, Quality)> = [(0, :c, :fifths), (1500, :c, :fifths), (3000, :g, :fifths)]
+  var score = score_of([level_fan(0, 3000, 6000, 6700, 6)], chords)
+  score.length = :brisk
+  tab = open_with(score)
+  tab.click("G5")
+  for pull in ["Full", "Tutti"] {
+    tab.click(pull)
+    tab.click("Save sound")
+    wait(1s)
+  }
+
+  expect Set.of(tab.downloads().map(file => file.body)).size == 2
 }
 
 test "the saved sound follows a written note, and a fan that's left out" {

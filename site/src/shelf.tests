@@ -1,7 +1,7 @@
 import json
 import test_tabs { BrowserTab, css, open_tab, role }
 import ./link
-import ./samples { level_fan, mixed, progression, score_of }
+import ./samples { level_fan, mixed, progression, score_of, with_tutti }
 
 with test_tabs
 
@@ -18,8 +18,8 @@ test "one's own score can be had back after a look at an example and a reload" {
   expect tab.texts(css(".flag")) == ["Em"]
 }
 
-test "a shelved score keeps its written notes and its left-out fans" {
-  score = mixed(1)
+test "a shelved score keeps its written notes, its left-out fans and its Tutti" {
+  score = with_tutti(mixed(1), [0])
   expect score.markers.any(it => it.written is not none and not it.left_out.is_empty())
   tab = open_tab("/")
   tab.store(:local, "score", json.encode(score))

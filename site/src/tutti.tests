@@ -2,9 +2,10 @@ import ./chord { Quality, Root }
 import ./paper { Time }
 import ./notes { note_count }
 import ./samples {
-  cadence, with_written, crowded, curved_fan, full_of_ties, level_fan, mixed, score_of, unison,
-  with_some_tutti, with_tutti,
+  cadence, with_written, crowded, curved_fan, full_of_ties, fullest, fullest_written, level_fan,
+  mixed, score_of, unison, with_some_tutti, with_tutti,
 }
+import ./score { Score }
 import ./stretch { stretch }
 import ./weave { voicing_of, weave }
 
@@ -59,10 +60,9 @@ fn ways_to_meet(thread: Thread, markers: [Marker]) -> List<Thread> {
   ways
 }
 
-test "a Tutti lacks a thread only if it can't also keep its other Tutti and the notes it alone sounds" (
-  seed: u32,
-) {
-  score = with_some_tutti(each(crowded(seed), full_of_ties(seed), mixed(seed)), seed)
+// A Tutti lacks a thread only if that can't also keep its other Tutti and the notes it alone
+// sounds.
+fn expect_first_call(score: Score) {
   threads = weave(score)
   for tutti in score.markers.filter(it => it.pull == :tutti) {
     for thread in threads.filter(it => it.pitch_on(tutti) is none) {
@@ -76,6 +76,20 @@ test "a Tutti lacks a thread only if it can't also keep its other Tutti and the 
       expect not ways.any(way => needed.all(pin => way.pins.has(pin)))
     }
   }
+}
+
+test "a Tutti has every thread that's free to go to it" (seed: u32) {
+  expect_first_call(with_some_tutti(each(crowded(seed), full_of_ties(seed), mixed(seed)), seed))
+}
+
+test "the fullest scores are woven with one, two or twelve Tuttis" {
+  set_time_limit(120s)
+  ids = List.filled_by(each(1, 2, 12), at => u8(11 - at))
+  score = with_tutti(fullest(), ids)
+  threads = weave(score)
+  expect score.markers.all(it => note_count(threads, it) == it.size())
+  expect_first_call(score)
+  expect_first_call(with_tutti(fullest_written(1), ids))
 }
 
 test "a Tutti explains just the threads that it could reach and doesn't have" {

@@ -1,5 +1,8 @@
 import ../fan { Fan }
-import ../samples { crowded, fullest, level_fan, mixed, score_of, unison, with_written }
+import ../samples {
+  crowded, fullest, level_fan, mixed, score_of, unison, with_some_tutti, with_tutti, with_written,
+}
+import ../summary { summarize }
 import ../weave { weave }
 
 test "every thread has a seat of its own, and keeps it when another fan goes" {
@@ -74,4 +77,29 @@ test "a chord that leaves out every fan neither rings nor swells" {
   for fan in copy score.fans { score.set_playing(0, fan.silk, false) }
   music = arrange(score, weave(score), [])
   expect music.strikes.is_empty() and music.swell_at(15_000.0).strength == 0.0
+}
+
+test "a Tutti swells and rings as a Full chord with the same threads does" {
+  full = score_of([level_fan(0, 30_000, 4800, 7200, 24)], [(15_000, :c, :major)])
+  tutti = with_tutti(full, [0])
+  expect arrange(tutti, weave(tutti), []) == arrange(full, weave(full), [])
+}
+
+test "the parts that swell at a chord are as many as its panel counts, and are on its notes" (
+  seed: u32,
+) {
+  score = with_some_tutti(mixed(seed), seed)
+  threads = weave(score)
+  parts = arrange(score, threads, []).parts
+  for marker in score.markers {
+    swelling = parts.filter(part => part.accents.any(it => it.time == marker.time))
+    heard = swelling.map(part => {
+      pitch = part.slide.pitch_at(F64(marker.time))
+      marker.note_of((pitch / 100.0).round().to_int_clamped(36, 96) * 100)
+    })
+
+    summary = summarize(threads, marker)
+    expect swelling.size == summary.pinned
+    expect summary.notes.all(((note, count)) => heard.count(it => it == note) == count)
+  }
 }
