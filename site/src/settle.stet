@@ -6,7 +6,7 @@ import ./quick_turn { take_quick_turn }
 import ./spare { has_silenced_nothing, keeps_nothing_costly, lacks_nothing_to_spare, supply }
 import ./thread { Thread, has_only_added }
 import ./turn { has_gathered, is_a_gain, is_revoicing, is_voiced_best, take_thorough_turn }
-import ./tutti { call_in, call_stand_ins }
+import ./tutti { call_in, call_stand_ins, has_first_call, is_relieved }
 
 part proofs/settle
 
@@ -23,6 +23,10 @@ pub fn settle(edit threads: List<Thread>, markers: [Marker]) {
     lacks_nothing_to_spare(threads, marker)
       and has_gathered(threads, marker)
       and is_voiced_best(threads, marker)
+  }
+
+  claim every marker in markers {
+    if marker.is_tutti() { has_first_call(threads, marker) }
   }
 
   claim every at in 0..threads.size { keeps_nothing_costly(threads, at) }
@@ -42,7 +46,10 @@ pub fn settle(edit threads: List<Thread>, markers: [Marker]) {
       continue
     }
 
-    if call_stand_ins(edit threads, markers) { continue }
+    if call_stand_ins(edit threads, markers) {
+      proof relief_is_progress(threads, before, markers)
+      continue
+    }
 
     // The quick turns break ties as saved scores expect, but that their voicings are the best is
     // only tested. So a search that's proved has the last word.
@@ -55,6 +62,9 @@ pub fn meet_needs(edit threads: List<Thread>, markers: [Marker]) {
   proved require are_at_different_times(markers) and is_woven_from(threads, threads, markers)
   claim follows(threads, old threads, markers)
   claim every marker in markers { lacks_nothing_to_spare(threads, marker) }
+  claim every marker in markers {
+    if marker.is_tutti() { has_first_call(threads, marker) }
+  }
 
   loop {
     invariant follows(threads, old threads, markers)
@@ -122,9 +132,30 @@ fn supply_notes(edit threads: List<Thread>, markers: [Marker]) -> Bool {
 
 // Returns true if any Tutti got another thread.
 fn call_in_threads(edit threads: List<Thread>, markers: [Marker]) -> Bool {
+  proved require is_woven_from(threads, threads, markers)
+  claim if result {
+    is_progress(threads, old threads, markers)
+  } else {
+    identical(threads, old threads) and every marker in markers {
+      if marker.is_tutti() { has_first_call(threads, marker) }
+    }
+  }
+
   var has_changed = false
-  for marker in markers {
-    if marker.is_tutti() and call_in(edit threads, marker) { has_changed = true }
+  for at, marker in markers {
+    invariant if has_changed {
+      is_progress(threads, old threads, markers)
+    } else {
+      identical(threads, old threads) and every it in markers[..at] {
+        if it.is_tutti() { has_first_call(threads, it) }
+      }
+    }
+
+    spec before = threads
+    if marker.is_tutti() and call_in(edit threads, marker) {
+      proof calling_in_is_progress(threads, before, marker, markers)
+      has_changed = true
+    }
   }
 
   has_changed

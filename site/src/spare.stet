@@ -27,7 +27,7 @@ pub fn supply(edit threads: [Thread], marker: Marker) -> Bool {
     supplier = easiest_supplier(threads, marker, note) else continue
     spec (before, chosen) = (threads, supplier)
     threads[supplier.at] = supplier.thread
-    proof supplying_silences_nothing(threads, before, chosen, marker, note)
+    proof supplying_silences_nothing(threads, before, chosen, marker)
 
     has_supplied = true
   }
@@ -47,6 +47,10 @@ fn price_of(moved: Thread, thread: Thread) -> Price {
 
 // No way for the thread to take this pin is cheaper. It's quick, and rules out most threads.
 fn least_price(thread: Thread, pin: Pin) -> Price {
+  claim every kept: Pin? {
+    if thread.taking(pin, kept) is some(moved) { result <= price_of(moved, thread) }
+  }
+
   most_tuttis = min(thread.tutti_count(), most_pins - 1) + Int(pin.marker.is_tutti())
   (thread.tutti_count() - most_tuttis, thread.least_tilt_for(pin) - thread.tilt())
 }
@@ -135,10 +139,14 @@ pub fn is_easier(price: Price, than: Supplier?) -> Bool {
 
 // Whether the thread at `at` could give up all of its pins but `kept`, and silence no note.
 pub fn can_spare(threads: [Thread], at: Int, kept: Pin?) -> Bool {
+  require 0 <= at < threads.size
+  claim result == every pin in threads[at].pins { pin == kept or is_spare(threads, at, pin) }
+
   threads[at].pins.all(pin => pin == kept or is_spare(threads, at, pin))
 }
 
 pub fn is_spare(threads: [Thread], at: Int, pin: Pin) -> Bool {
+  require 0 <= at < threads.size
   claim result == any other, thread in threads {
     other != at and sounds(thread, pin.marker, pin.marker.note_of(pin.pitch))
   }
@@ -173,13 +181,17 @@ pub fn is_spare(threads: [Thread], at: Int, pin: Pin) -> Bool {
 }
 
 // The supplier is the same thread, which now sounds the note and has lost only spare pins.
-spec fn supplies(threads: [Thread], it: Supplier, marker: Marker, note: Note?) -> Bool {
+pub spec fn supplies(threads: [Thread], it: Supplier, marker: Marker, note: Note?) -> Bool {
   0 <= it.at < threads.size
     and it.thread.silk == threads[it.at].silk
     and it.thread.drawn == threads[it.at].drawn
     and it.price == price_of(it.thread, threads[it.at])
     and sounds(it.thread, marker, note)
-    and (every pin in it.thread.pins { pin.marker == marker or threads[it.at].pins.has(pin) })
+    and (every pin in it.thread.pins {
+      pin.marker == marker
+        or threads[it.at].pins.has(pin)
+        or threads[it.at].is_held_by_tutti(pin.marker)
+    })
     and (every pin in threads[it.at].pins {
       it.thread.pins.has(pin) or is_spare(threads, it.at, pin)
     })
@@ -205,7 +217,7 @@ spec fn is_no_easier(threads: [Thread], at: Int, pin: Pin, best: Supplier?) -> B
   every kept: Pin? { is_no_easier_keeping(threads, at, pin, kept, best) }
 }
 
-spec fn is_no_easier_keeping(
+pub spec fn is_no_easier_keeping(
   threads: [Thread],
   at: Int,
   pin: Pin,
@@ -265,15 +277,14 @@ spec fn has_gained_a_note(after: [Thread], before: [Thread], marker: Marker) -> 
 }
 
 // Whatever note the supplier gave up, another thread still sounds it.
-proof fn supplying_silences_nothing(
+pub proof fn supplying_silences_nothing(
   after: [Thread],
   before: [Thread],
   supplier: Supplier,
   marker: Marker,
-  note: Note,
 ) {
-  require supplies(before, supplier, marker, note)
-    and after == before.with_item_at(supplier.at, supplier.thread)
+  require any note: Note { supplies(before, supplier, marker, note) }
+  require after == before.with_item_at(supplier.at, supplier.thread)
   claim has_silenced_nothing(after, before)
 
   prove every pin in before[supplier.at].pins {

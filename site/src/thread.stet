@@ -83,9 +83,21 @@ pub fn Thread.is_open_to(self, marker: Marker) -> Bool {
 
 // No line through the pin has less tilt than this, since no point moves further than the ends do.
 pub fn Thread.least_tilt_for(self, pin: Pin) -> Int {
+  claim every other: Thread {
+    if other.drawn == @drawn and other.pins.has(pin) { result <= other.tilt() }
+  }
+
   (start, end, time) = (@drawn.start, @drawn.end, pin.marker.time)
   gap = (start.pitch - pin.pitch) * (end.time - time)
     + (end.pitch - pin.pitch) * (time - start.time)
+  prove every other: Thread {
+    if other.drawn == @drawn and other.pins.has(pin) {
+      gap.abs() / @drawn.duration() - 1 <= other.tilt()
+    }
+  } by {
+    no_point_moves_further_than_the_ends(@drawn, other.slide, pin.point(), gap)
+  }
+
   gap.abs() / @drawn.duration() - 1
 }
 
@@ -150,6 +162,15 @@ pub fn Thread.repinned(self, pin: Pin, kept: Pin?) -> Thread? {
 // It's like `repinned`, but if that leaves a pin free, a Tutti that held the thread holds it again,
 // on whichever of its notes takes the least tilt.
 pub fn Thread.taking(self, pin: Pin, kept: Pin?) -> Thread? {
+  claim if kept is not none or @tutti_count() == 0 { result == @repinned(pin, kept) }
+  claim (result is none) == (@repinned(pin, kept) is none)
+  claim if result is some(thread) {
+    thread.silk == @silk
+      and thread.drawn == @drawn
+      and thread.pins.has(pin)
+      and every it in thread.pins { it == pin or it == kept or @is_held_by_tutti(it.marker) }
+  }
+
   moved = try @repinned(pin, kept)
   if kept is not none { return moved }
   var best = moved
@@ -164,6 +185,10 @@ pub fn Thread.taking(self, pin: Pin, kept: Pin?) -> Thread? {
   }
 
   best
+}
+
+pub spec fn Thread.is_held_by_tutti(self, marker: Marker) -> Bool {
+  marker.is_tutti() and any pin in @pins { pin.marker == marker }
 }
 
 // Returns this thread with no pin but `kept`, or with none at all.
@@ -262,12 +287,15 @@ pub proof fn a_near_miss_saves_little(thread: Thread, other: Slide) {
   }
 }
 
-// They're the same threads, and any pin that's new is this marker's.
+// They're the same threads, and any pin that's new is this marker's, or is a Tutti's that has
+// moved.
 pub spec fn has_only_added(after: [Thread], before: [Thread], marker: Marker) -> Bool {
   after.size == before.size and every at, thread in after {
     thread.silk == before[at].silk
       and thread.drawn == before[at].drawn
-      and every pin in thread.pins { pin.marker == marker or before[at].pins.has(pin) }
+      and every pin in thread.pins {
+        pin.marker == marker or before[at].pins.has(pin) or before[at].is_held_by_tutti(pin.marker)
+      }
   }
 }
 

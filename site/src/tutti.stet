@@ -1,17 +1,40 @@
 // A Tutti has first call on the threads. It takes them from other chords' spare pins, but never
 // silences a note, and never takes one from another Tutti.
-import ./chord { Marker }
-import ./notes { note_count }
-import ./paper { highest, lowest, semitone }
-import ./spare { Supplier, easiest_way, is_easier, is_spare, supply }
-import ./thread { Pin, Thread, most_pins }
+import ./chord { Marker, Note }
+import ./notes { note_count, total_strain }
+import ./paper { Pitch, highest, lowest, semitone }
+import ./settle { is_woven_from }
+import ./spare {
+  Supplier, can_spare, is_no_easier_keeping, easiest_way, has_silenced_nothing, is_easier, is_spare,
+  supplies, supply, supplying_silences_nothing,
+}
+import ./thread { Pin, Thread, has_only_added, most_pins }
 import ./written { every_semitone }
 
 // Pins each further thread that this Tutti has a call on, and returns true if there was any.
 pub fn call_in(edit threads: [Thread], tutti: Marker) -> Bool {
+  proved require tutti.is_tutti()
+  claim has_only_added(threads, old threads, tutti) and has_silenced_nothing(threads, old threads)
+  claim if result {
+    total_strain(threads) < total_strain(old threads)
+  } else {
+    identical(threads, old threads) and has_first_call(threads, tutti)
+  }
+
   var has_called = false
   for at in 0..threads.size {
-    threads[at] = called(threads, at, tutti) else continue
+    invariant has_only_added(threads, old threads, tutti)
+    invariant has_silenced_nothing(threads, old threads)
+    invariant if has_called {
+      total_strain(threads) < total_strain(old threads)
+    } else {
+      identical(threads, old threads) and every done in 0..at { is_not_owed(threads, done, tutti) }
+    }
+
+    way = called(threads, at, tutti) else continue
+    spec (before, chosen) = (threads, way)
+    threads[at] = way.thread
+    proof supplying_silences_nothing(threads, before, chosen, tutti)
     has_called = true
   }
 
@@ -19,34 +42,116 @@ pub fn call_in(edit threads: [Thread], tutti: Marker) -> Bool {
 }
 
 // The thread at `at`, once this Tutti has it as well as any other that had it.
-fn called(threads: [Thread], at: Int, tutti: Marker) -> Thread? {
+fn called(threads: [Thread], at: Int, tutti: Marker) -> Supplier? {
+  proved require tutti.is_tutti() and 0 <= at < threads.size
+  claim if result is some(it) {
+    it.at == at
+      and it.thread.tutti_count() > threads[at].tutti_count()
+      and any note: Note { supplies(threads, it, tutti, note) }
+  } else {
+    is_not_owed(threads, at, tutti)
+  }
+
   thread = threads[at]
   if thread.tutti_count() == most_pins or thread.pitch_on(tutti) is not none { return none }
 
   var best: Supplier? = none
   for pitch in lowest..=highest by semitone {
+    invariant if best is some(it) {
+      it.at == at
+        and it.thread.tutti_count() > thread.tutti_count()
+        and any note: Note { supplies(threads, it, tutti, note) }
+    } else {
+      every tried: Pitch {
+        if tried < pitch {
+          is_kept_from(threads, at, Pin { marker: tutti, pitch: tried })
+        }
+      }
+    }
+
     if not tutti.has(pitch) { continue }
-    way = easiest_way(threads, at, Pin { marker: tutti, pitch }) else continue
-    if way.thread.tutti_count() > thread.tutti_count() and is_easier(way.price, best) { best = way }
+    way = way_to_join(threads, at, Pin { marker: tutti, pitch }) else continue
+    if is_easier(way.price, best) { best = way }
   }
 
-  best?.thread
+  best
+}
+
+// The cheapest way for the thread at `at` to take a Tutti's pin, and lose no other Tutti's.
+fn way_to_join(threads: [Thread], at: Int, pin: Pin) -> Supplier? {
+  proved require pin.marker.is_tutti() and 0 <= at < threads.size
+  claim if result is some(it) {
+    it.at == at
+      and it.thread.tutti_count() > threads[at].tutti_count()
+      and supplies(threads, it, pin.marker, pin.marker.note_of(pin.pitch))
+  } else {
+    is_kept_from(threads, at, pin)
+  }
+
+  easiest = easiest_way(threads, at, pin)
+  if easiest is some(way) and way.thread.tutti_count() > threads[at].tutti_count() { return way }
+  prove every kept: Pin? { is_kept_from_keeping(threads, at, pin, kept) } by {
+    prove is_no_easier_keeping(threads, at, pin, kept, easiest)
+    if threads[at].repinned(pin, kept) is some(moved)
+        and (every held in threads[at].pins { held == kept or not held.marker.is_tutti() }) {
+      prove moved.tutti_count() > threads[at].tutti_count()
+      prove threads[at].taking(pin, kept) == moved
+      prove not can_spare(threads, at, kept)
+    }
+  }
+
+  none
+}
+
+pub spec fn has_first_call(threads: [Thread], tutti: Marker) -> Bool {
+  every at in 0..threads.size { is_not_owed(threads, at, tutti) }
+}
+
+// The Tutti has the thread at `at`, or else the thread is kept from each of its notes.
+spec fn is_not_owed(threads: [Thread], at: Int, tutti: Marker) -> Bool {
+  (any pin in threads[at].pins { pin.marker == tutti })
+    or every pitch: Pitch { is_kept_from(threads, at, Pin { marker: tutti, pitch }) }
+}
+
+// Each way for the thread to reach this pin gives up another Tutti's, or the only one on some note.
+spec fn is_kept_from(threads: [Thread], at: Int, pin: Pin) -> Bool {
+  every kept: Pin? { is_kept_from_keeping(threads, at, pin, kept) }
+}
+
+spec fn is_kept_from_keeping(threads: [Thread], at: Int, pin: Pin, kept: Pin?) -> Bool {
+  threads[at].repinned(pin, kept) is none or any held in threads[at].pins {
+    held != kept and (held.marker.is_tutti() or not is_spare(threads, at, held))
+  }
 }
 
 // A thread that no Tutti has may be the only one on a note that another thread could sound. This
 // tries giving each such thread to a Tutti and supplying its notes afresh, and returns true if that
 // ever worked.
 pub fn call_stand_ins(edit threads: List<Thread>, markers: [Marker]) -> Bool {
+  proved require is_woven_from(threads, threads, markers)
+  claim if result {
+    is_relieved(threads, old threads, markers)
+  } else {
+    identical(threads, old threads)
+  }
+
   pins = markers.filter(it => it.is_tutti()).flat_map(pins_of)
+  prove every pin in pins { markers.has(pin.marker) }
   var has_called = false
   for at in 0..threads.size {
-    if threads[at].tutti_count() > 0 { continue }
-    seized =
-      pins.filter_map(pin => threads[at].repinned(pin, none)).min_by(it => it.tilt()) else continue
+    invariant if has_called {
+      is_relieved(threads, old threads, markers)
+    } else {
+      identical(threads, old threads)
+    }
 
+    if threads[at].tutti_count() > 0 { continue }
+    way = seized(threads[at], pins) else continue
     var proposed = copy threads
-    proposed[at] = seized
+    proposed[at] = way
     for pin in threads[at].pins {
+      invariant is_woven_from(proposed, threads, markers)
+
       if not is_spare(threads, at, pin) { _ = supply(edit proposed, pin.marker) }
     }
 
@@ -59,8 +164,32 @@ pub fn call_stand_ins(edit threads: List<Thread>, markers: [Marker]) -> Bool {
   has_called
 }
 
+// The thread with no pin but whichever of these takes the least tilt.
+fn seized(thread: Thread, pins: [Pin]) -> Thread? {
+  claim if result is some(it) {
+    it.silk == thread.silk and it.drawn == thread.drawn and every pin in it.pins { pins.has(pin) }
+  }
+
+  var best: Thread? = none
+  for pin in pins {
+    way = thread.repinned(pin, none) else continue
+    if best is not some(other) or way.tilt() < other.tilt() { best = way }
+  }
+
+  best
+}
+
+// They're the same threads, with less strain, and no chord has fewer notes.
+pub spec fn is_relieved(after: [Thread], before: [Thread], markers: [Marker]) -> Bool {
+  is_woven_from(after, before, markers)
+    and total_strain(after) < total_strain(before)
+    and every marker in markers { note_count(after, marker) >= note_count(before, marker) }
+}
+
 // Each pin that a thread could have on this chord.
 fn pins_of(marker: Marker) -> List<Pin> {
+  claim every pin in result { pin.marker == marker }
+
   every_semitone.filter(pitch => marker.has(pitch)).map(pitch => Pin { marker, pitch })
 }
 

@@ -5,10 +5,11 @@ import ./paper { Pitch }
 import ./quick_turn { take_first_turn }
 import ./score { Score }
 import ./settle { is_woven_from, meet_needs, revoicing_keeps_the_threads, settle }
-import ./spare { keeps_nothing_costly, lacks_nothing_to_spare }
+import ./spare { can_spare, keeps_nothing_costly, lacks_nothing_to_spare }
 import ./stretch { are_the_fans_threads, stretch, tilting_keeps_the_fans }
 import ./thread { Pin, Thread }
 import ./turn { has_gathered, is_voiced_best }
+import ./tutti { has_first_call }
 import ./voicing { Choice }
 
 pub fn weave(score: Score) -> List<Thread> {
@@ -18,6 +19,11 @@ pub fn weave(score: Score) -> List<Thread> {
 
   // No chord lacks a note that a thread could sound by giving up only spare pins.
   claim every marker in score.markers { lacks_nothing_to_spare(result, marker) }
+
+  // A Tutti lacks a thread within its reach only for another Tutti, or for a note's only thread.
+  claim every marker in score.markers {
+    if marker.is_tutti() { has_first_call(result, marker) }
+  }
 
   // Each chord has every thread that its pull could catch, and no other voicing of it is better.
   claim every marker in score.markers {
@@ -37,12 +43,17 @@ pub fn weave(score: Score) -> List<Thread> {
   (tuttis, others) =
     (in_order.filter(it => it.is_tutti()), in_order.filter(it => not it.is_tutti()))
   markers = tuttis + others
+  prove every marker in score.markers { markers.has(marker) }
+  prove every marker in markers { score.markers.has(marker) }
 
   // The Tuttis are woven as if they were alone, and then the others share what's left.
   var threads = stretch(score)
   share_out(edit threads, tuttis)
+  prove is_woven_from(threads, stretch(score), tuttis)
   meet_needs(edit threads, tuttis)
+  prove is_woven_from(threads, stretch(score), markers)
   share_out(edit threads, others)
+  prove is_woven_from(threads, stretch(score), markers)
   settle(edit threads, markers)
   prove every marker in markers { overlooks_nothing(threads, marker) } by {
     nothing_is_overlooked(threads, marker)
@@ -54,10 +65,25 @@ pub fn weave(score: Score) -> List<Thread> {
 
 // Gives each of these chords its first threads, from left to right.
 fn share_out(edit threads: List<Thread>, markers: [Marker]) {
+  claim has_only_gained(threads, old threads, markers)
+
   for at, marker in markers {
+    invariant has_only_gained(threads, old threads, markers)
+
     spec before = threads
     take_first_turn(edit threads, marker, markers[at + 1..])
     proof revoicing_keeps_the_threads(threads, before, marker)
+  }
+}
+
+// They're the same threads, and any chord that's new to one of them is among these.
+spec fn has_only_gained(after: [Thread], before: [Thread], markers: [Marker]) -> Bool {
+  after.size == before.size and every at, thread in after {
+    thread.silk == before[at].silk
+      and thread.drawn == before[at].drawn
+      and every pin in thread.pins {
+        markers.has(pin.marker) or any held in before[at].pins { held.marker == pin.marker }
+      }
   }
 }
 
@@ -89,6 +115,15 @@ proof fn nothing_is_overlooked(threads: [Thread], marker: Marker) {
         thread.pinned(Pin { marker, pitch }) is not none
           and thread.pins.size <= 1
           and thread.repinned(Pin { marker, pitch }, thread.pins.first()) is not none
+      }
+    }
+  }
+
+  prove every at, thread in threads {
+    every pitch: Pitch {
+      if could_join(thread, Pin { marker, pitch }) {
+        can_spare(threads, at, thread.pins.first())
+          and is_sounded(threads, marker, marker.note_of(pitch))
       }
     }
   }

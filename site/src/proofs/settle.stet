@@ -53,6 +53,29 @@ proof fn letting_go_is_progress(after: [Thread], before: [Thread], markers: [Mar
   if markers.size > 0 { notes_add_up(after, before, markers[0], markers) }
 }
 
+proof fn calling_in_is_progress(
+  after: [Thread],
+  before: [Thread],
+  tutti: Marker,
+  markers: [Marker],
+) {
+  require is_woven_from(before, before, markers) and markers.has(tutti)
+  require has_only_added(after, before, tutti) and has_silenced_nothing(after, before)
+  require total_strain(after) < total_strain(before)
+  claim is_progress(after, before, markers)
+
+  prove every other in markers { note_count(after, other) >= note_count(before, other) }
+
+  notes_add_up(after, before, tutti, markers)
+}
+
+proof fn relief_is_progress(after: [Thread], before: [Thread], markers: [Marker]) {
+  require is_relieved(after, before, markers)
+  claim is_progress(after, before, markers)
+
+  if markers.size > 0 { notes_add_up(after, before, markers[0], markers) }
+}
+
 proof fn notes_add_up(after: [Thread], before: [Thread], marker: Marker, markers: [Marker]) {
   require every other in markers { note_count(after, other) >= note_count(before, other) }
   claim missing_notes(after, markers) <= missing_notes(before, markers)

@@ -150,3 +150,21 @@ proof fn farther_end_does_the_rest(
 
   prove (near * long + (far - 1) * short) * run <= gap * run
 }
+
+// `gap` is how far the point is from the drawn line, times that line's duration.
+proof fn no_point_moves_further_than_the_ends(drawn: Slide, slide: Slide, point: Point, gap: Int) {
+  spec (before, after) = (point.time - drawn.start.time, drawn.end.time - point.time)
+
+  require slide.start.time == drawn.start.time and slide.end.time == drawn.end.time
+  require slide.passes_through(point.time, point.pitch)
+  require gap
+    == (drawn.start.pitch - point.pitch) * after + (drawn.end.pitch - point.pitch) * before
+
+  claim gap.abs() / drawn.duration() - 1 <= tilt_between(drawn, slide)
+
+  (start, end) = (drawn.start.pitch - slide.start.pitch, drawn.end.pitch - slide.end.pitch)
+  prove (gap - start * after - end * before).abs() <= drawn.duration()
+  prove (start * after).abs() <= start.abs() * drawn.duration()
+  prove (end * before).abs() <= end.abs() * drawn.duration()
+  prove gap.abs() <= (tilt_between(drawn, slide) + 1) * drawn.duration()
+}
