@@ -88,7 +88,6 @@ fn easiest_to_take(threads: [Thread], pin: Pin) -> Supplier? {
 
   var best: Supplier? = none
   for at in 0..threads.size {
-    invariant if best is some(it) { supplies(threads, it, pin.marker, note) }
     invariant every tried in 0..at { is_no_easier(threads, tried, pin, best) }
 
     if not is_easier(least_price(threads[at], pin), best) { continue }

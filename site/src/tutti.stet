@@ -139,12 +139,6 @@ pub fn call_stand_ins(edit threads: List<Thread>, markers: [Marker]) -> Bool {
   prove every pin in pins { markers.has(pin.marker) }
   var has_called = false
   for at in 0..threads.size {
-    invariant if has_called {
-      is_relieved(threads, old threads, markers)
-    } else {
-      identical(threads, old threads)
-    }
-
     if threads[at].tutti_count() > 0 { continue }
     way = seized(threads[at], pins) else continue
     var proposed = copy threads

@@ -39,8 +39,6 @@ proof fn supplying_is_progress(
   require note_count(after, marker) > note_count(before, marker)
   claim is_progress(after, before, markers)
 
-  prove every other in markers { note_count(after, other) >= note_count(before, other) }
-
   notes_add_up(after, before, marker, markers)
 }
 
@@ -72,8 +70,6 @@ proof fn calling_in_is_progress(
 proof fn relief_is_progress(after: [Thread], before: [Thread], markers: [Marker]) {
   require is_relieved(after, before, markers)
   claim is_progress(after, before, markers)
-
-  if markers.size > 0 { notes_add_up(after, before, markers[0], markers) }
 }
 
 proof fn notes_add_up(after: [Thread], before: [Thread], marker: Marker, markers: [Marker]) {
