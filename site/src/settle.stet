@@ -46,6 +46,7 @@ pub fn settle(edit threads: List<Thread>, markers: [Marker]) {
       continue
     }
 
+    // Any thread that a Tutti still lacks is needed for a note, unless another can stand in for it.
     if call_stand_ins(edit threads, markers) {
       proof relief_is_progress(threads, before, markers)
       continue

@@ -5,7 +5,7 @@ import ./notes { note_count, total_strain }
 import ./paper { Pitch, highest, lowest, semitone }
 import ./settle { is_woven_from }
 import ./spare {
-  Supplier, can_spare, is_no_easier_keeping, easiest_way, has_silenced_nothing, is_easier, is_spare,
+  Supplier, can_spare, easiest_way, has_silenced_nothing, is_easier, is_no_easier_keeping, is_spare,
   supplies, supply, supplying_silences_nothing,
 }
 import ./thread { Pin, Thread, has_only_added, most_pins }

@@ -2,8 +2,8 @@ import ./chord { Quality, Root }
 import ./paper { Time }
 import ./notes { note_count }
 import ./samples {
-  cadence, with_written, crowded, curved_fan, full_of_ties, fullest, fullest_written, level_fan,
-  mixed, score_of, unison, with_some_tutti, with_tutti,
+  cadence, crowded, curved_fan, full_of_ties, fullest, fullest_written, level_fan, mixed, score_of,
+  unison, with_some_tutti, with_tutti, with_written,
 }
 import ./score { Score }
 import ./stretch { stretch }

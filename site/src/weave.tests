@@ -4,8 +4,8 @@ import ./fan { Fan, Silk }
 import ./notes { note_count }
 import ./paper { Pitch, Time }
 import ./samples {
-  cadence, with_some_tutti, with_tutti, crowded, curved_fan, full_of_ties, fullest, fullest_written,
-  level_fan, mixed, pair, progression, rewritten, score_of, unison, with_written,
+  cadence, crowded, curved_fan, full_of_ties, fullest, fullest_written, level_fan, mixed, pair,
+  progression, rewritten, score_of, unison, with_some_tutti, with_tutti, with_written,
 }
 import ./thread { Pin }
 
@@ -287,6 +287,15 @@ test "a Tutti pins every thread wherever it stands, and the other chords share w
   (id, pins) = each((u8(0), [24, 13, 11]), (u8(1), [13, 24, 11]), (u8(2), [13, 11, 24]))
   score = with_tutti(cadence, [id])
   expect pins_on_each(score) == pins.list() and notes_of(score) == ["C E G", "F A C", "G B D"]
+}
+
+test "the last of four chords pins every thread once it's Tutti" {
+  chords: List<(Time, Root, Quality)> = [
+    (6000, :c, :major), (12_000, :a, :minor), (18_000, :f, :major), (24_000, :g, :major),
+  ]
+
+  score = with_tutti(score_of(cadence.fans, chords), [3])
+  expect pins_on_each(score)[3] == 24 and notes_of(score) == ["C E G", "A C E", "F A C", "G B D"]
 }
 
 test "a written Tutti is voiced as it is at Full" {
