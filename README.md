@@ -18,6 +18,7 @@ and this one has been tried only in Chromium.
 but a chord's missing note has always come before any spare pin, whatever the pulls. The two clash
 when another chord can't get a note from what the Tutti leaves. There the older rule is kept. So over
 24 level threads, a Tutti C major at 14 s pins 21, and D major at 15 s gets one for each of its notes.
+In Lament, a Tutti on the last chord pins 39 of 40, since one thread has to carry the bass line.
 
 ## Using it
 
@@ -60,6 +61,7 @@ overshoot by up to 0.8 s in a 120 s score.
 - A moved note never merges with another. A drag takes it to the nearest free semitone, and the
   panel's arrows hop it over its neighbours. With the focus on a note in the panel, Up and Down move
   it, and Delete or Backspace removes it and not the chord. Each press is one step of Undo.
+- At the paper's ends, the names beside close notes step away from the line, so none covers another.
 - A drag that starts on the line, away from any note, still draws a guide.
 - Its flag gives the lowest note and the number of others, as in "F3 +3". A written note with no
   thread is drawn hollow, and doesn't ring.
@@ -87,7 +89,8 @@ overshoot by up to 0.8 s in a 120 s score.
 - **A chord's missing note comes before any spare pin,** whichever chord is first and whatever their
   pulls. A pin is *spare* when another thread sounds the same note of that chord. If
   a passing thread could sound a missing note by giving up one or both of its pins, and those are
-  spare, then the thread that adds the least tilt does so. The chords then take their turns again.
+  spare, then it's supplied by the thread that costs the Tuttis the fewest pins, and of those the one
+  that adds the least tilt. The chords then take their turns again.
 - Missing notes are supplied one at a time, from left to right. One that no single thread can
   supply in that way stays missing, even if another sharing of the whole score would sound it. A
   chord that's still incomplete may trade one of its notes for another that takes less tilt, but it
@@ -112,11 +115,15 @@ overshoot by up to 0.8 s in a 120 s score.
 - **A Tutti has first call on the threads,** wherever it stands. It pins every thread of its fans that
   passes it and could reach one of its notes, and the other chords share what's left.
 - It goes without such a thread for only two reasons, and its panel says which:
-  - The thread is the only one on a note of another chord, and no line meets both chords. A missing
-    note still comes before a spare pin, but it's supplied by a thread that costs no Tutti its pin, if
-    there is one. That thread may move to another of the Tutti's notes.
+  - The thread is the only one on a note of another chord, and can't reach the Tutti from there. A
+    missing note still comes before a spare pin, even a Tutti's.
   - Another Tutti holds the thread, and it can't meet both, or two others hold it. No thread has more
-    than two pins, so three or more Tuttis share the threads out as Full chords do.
+    than two pins, so Tuttis share the threads among themselves from left to right, as Full chords do.
+- To keep a Tutti's pin and meet another chord too, a thread may move to another of the Tutti's notes.
+  So two Tuttis that are close together gather on the notes that they share.
+- If a thread that no Tutti has is needed for a note, and another could sound that note by giving up
+  only spare pins and no Tutti's, the other stands in. Longer chains of exchanges aren't tried. So
+  now and then a Tutti lacks a thread that a different sharing of the whole score would give it.
 - Otherwise it's like Full. It sounds the most notes for the least tilt, swells and rings the same,
   and never lets go of a pin for what it costs.
 
@@ -147,17 +154,22 @@ overshoot by up to 0.8 s in a 120 s score.
   paper and tilts by up to 1,198 cents. From there to an octave, it depends on the rounding. A
   thread has no reach in a chord that leaves its fan out.
 
-**Chords** (`weave`, `settle`, `turn`, `spare`, `letting_go`, `missing`), named or written
+**Chords** (`weave`, `settle`, `turn`, `spare`, `letting_go`, `tutti`, `missing`), named or written
 
-- A chord has every thread that its pull could catch. At Full, that's every thread that has a pin
-  to give and a note within reach. At any pull, each note within such a thread's reach is sounded.
+- A chord has every thread that its pull could catch. At Full or Tutti, that's every thread that has
+  a pin to give and a note within reach. At any pull, each note within such a thread's reach is
+  sounded.
+- A Tutti has every thread that could meet one of its notes, unless each way of doing so gives up
+  another Tutti's pin, or the only pin on a note of another chord.
 - No other voicing of a chord sounds more of its notes, or as many with less tilt. That covers every
   way of moving its threads among the notes within their reach and of pinning further ones, with the
   other chords as they are. It doesn't cover letting a thread go, or swapping it for another.
 - No chord keeps a spare pin that costs more than its pull, and no thread keeps two that together
   cost more than their two pulls. Letting go silences no note in any chord.
 - No chord lacks a note that a passing thread could sound by giving up only spare pins. The thread
-  that supplies one adds the least tilt of those that could, and silences no note in any chord.
+  that supplies one silences no note in any chord. Of the ways that are tried, it costs the Tuttis
+  the fewest pins, and then adds the least tilt. Every way is tried, but for moving a Tutti's pin to
+  another note, where only the nearest note on each side is.
 - Once the threads have first been shared out, no turn leaves any chord with fewer notes.
 - The turns come to an end, and so does all of weaving. The proof doesn't say how soon.
 - A note is given a reason for being missing just when no thread sounds it, and it's the first reason
@@ -186,8 +198,8 @@ whenever one is made or read.
 ### Where the proofs stop
 
 - They're about calls that return. That nothing panics is only tested, and the compiler's guards
-  catch a bad index or an overflow at run time. `stet prove` lists three helpers that it takes to
-  return: `can_spare`, `cost` and `spell_of`.
+  catch a bad index or an overflow at run time. `stet prove` lists two helpers that it takes to
+  return: `cost` and `spell_of`.
 - They stop at the lists of threads, bells and parts, and at what each voice is told. They don't
   cover the views, the samples, or the live values that pass those lists along.
 - They take the tables of chords and pulls as given.
@@ -196,6 +208,11 @@ whenever one is made or read.
 
 - How the threads are first shared out among more than two markers, and so that a chord takes no
   share of a fan that it leaves out.
+- That a score with no Tutti has the threads that it had before there were any.
+- That other chords never cost a Tutti one of its notes, that the nearest notes are the best for a
+  Tutti's pin to move to, and that a stand-in is found. The same goes for the reasons in a Tutti's
+  panel, and for its flag.
+- That the threads that swell at a chord are the ones that its panel counts.
 - That a fan that's left out neither swells nor draws back, and isn't counted in the panel.
 - Which notes a chord is first written with, and which semitone a click, a drag or a key means.
 - That the costliest spare pins are the first to be let go.
@@ -217,11 +234,15 @@ whenever one is made or read.
 - That a replaced score can be had back, and that a shared one keeps its changes and its own Undo.
 - That sound reaches the speakers: `test/hear.py` listens to the built page in Chromium.
 
-Voicings and spare pins are also compared with plain searches, on generated cases.
+Voicings, spare pins and a Tutti's threads are also compared with plain searches, on generated cases.
 
-Each move of a drag weaves the whole score again. With 384 threads, that was measured as JavaScript
-at 10 to 25 ms for twelve named chords, and 15 to 35 ms for twelve of eight written notes. Light
-pulls are the slowest. No test holds it to those times.
+Each move of a drag weaves the whole score again. With 384 threads and twelve chords, a move took
+this many milliseconds in Chromium with no GPU, drawing included. No test holds it to those times.
+
+| Chords | All Full | All Light | One Tutti | Two to six Tuttis | All Tutti |
+|-|-|-|-|-|-|
+| Named | 25 | 35 to 50 | 25 to 35 | 25 to 40 | 25 |
+| Eight written notes each | 30 | 45 to 50 | 30 to 55 | 40 to 60 | 30 to 35 |
 
 The sound has been measured, but nobody has yet judged it by ear.
 
@@ -232,7 +253,7 @@ It's all in `site/src`.
 | Part | Files |
 |-|-|
 | The rules, with no vars or views | `paper`, `chord`, `written`, `slide`, `fan`, `thread`, `score`, `crossings`, `summary`, `missing`, `gesture`, `transport`, `suggest`, `link`, `shelf` |
-| Weaving, which is rules too | `weave`, `stretch`, `settle`, `quick_turn`, `voicing`, `spare`, `letting_go`, `turn`, `search`, `notes` |
+| Weaving, which is rules too | `weave`, `stretch`, `settle`, `quick_turn`, `voicing`, `spare`, `letting_go`, `tutti`, `turn`, `search`, `notes` |
 | The longer proofs | `proofs/` |
 | The synthesizer, which is plain code too | `audio/` |
 | The state, and what changes it | `studio`, `editing`, `writing`, `pointer`, `player`, `speaker`, `sharing`, `keys` |
