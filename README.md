@@ -156,21 +156,23 @@ overshoot by up to 0.8 s in a 120 s score.
 
 **Chords** (`weave`, `settle`, `turn`, `spare`, `letting_go`, `tutti`, `missing`), named or written
 
+Here a note is *sounded* when a thread is pinned to it, however loud that comes out.
+
 - A chord has every thread that its pull could catch. At Full or Tutti, that's every thread that has
   a pin to give and a note within reach. At any pull, each note within such a thread's reach is
   sounded.
-- A Tutti has every thread that could meet one of its notes, unless each way of doing so gives up
-  another Tutti's pin, or the only pin on a note of another chord.
+- A Tutti has every thread that could meet one of its notes, unless the thread would have to give up
+  or move another Tutti's pin, or the only pin on a note of another chord.
 - No other voicing of a chord sounds more of its notes, or as many with less tilt. That covers every
   way of moving its threads among the notes within their reach and of pinning further ones, with the
   other chords as they are. It doesn't cover letting a thread go, or swapping it for another.
 - No chord keeps a spare pin that costs more than its pull, and no thread keeps two that together
   cost more than their two pulls. Letting go silences no note in any chord.
-- No chord lacks a note that a passing thread could sound by giving up only spare pins. The thread
-  that supplies one silences no note in any chord. Of the ways that are tried, it costs the Tuttis
-  the fewest pins, and then adds the least tilt. Every way is tried, but for moving a Tutti's pin to
-  another note, where only the nearest note on each side is.
-- Once the threads have first been shared out, no turn leaves any chord with fewer notes.
+- No chord lacks a note that a passing thread could sound by giving up only spare pins. Supplying
+  that note silences no other.
+- The search for a thread to supply a note finds the one that costs the Tuttis the fewest pins, and
+  then adds the least tilt. Saving a Tutti's pin by moving it to another note is only tested.
+- No chord ends with fewer notes than the first sharing of the threads gave it.
 - The turns come to an end, and so does all of weaving. The proof doesn't say how soon.
 - A note is given a reason for being missing just when no thread sounds it, and it's the first reason
   that's true. If that's the third, each thread that could meet it is the only one on another note.
@@ -200,8 +202,13 @@ whenever one is made or read.
 - They're about calls that return. That nothing panics is only tested, and the compiler's guards
   catch a bad index or an overflow at run time. `stet prove` lists two helpers that it takes to
   return: `cost` and `spell_of`.
-- They stop at the lists of threads, bells and parts, and at what each voice is told. They don't
-  cover the views, the samples, or the live values that pass those lists along.
+- They stop at the lists of threads, bells and parts, and at the pitch that each voice is told. They
+  don't cover the views, the samples, or the live values that pass those lists along.
+- They say nothing of loudness. A note that several threads share can come out far too quiet
+  (REVIEWS.md, bug 1).
+- They don't say that the sharing is the best for the whole score, or compare one pull with another.
+  Making a chord Tutti can cost another chord a note, and now and then leaves the Tutti with fewer
+  threads than it had at Full.
 - They take the tables of chords and pulls as given.
 
 ### Only tested
@@ -209,9 +216,10 @@ whenever one is made or read.
 - How the threads are first shared out among more than two markers, and so that a chord takes no
   share of a fan that it leaves out.
 - That a score with no Tutti has the threads that it had before there were any.
-- That other chords never cost a Tutti one of its notes, that the nearest notes are the best for a
-  Tutti's pin to move to, and that a stand-in is found. The same goes for the reasons in a Tutti's
-  panel, and for its flag.
+- That other chords never cost a Tutti one of its notes.
+- That a thread moves to another of a Tutti's notes when it can then meet a second chord too.
+- That a stand-in is found. Now and then one is missed (REVIEWS.md, bug 3).
+- The reasons in a Tutti's panel, and its flag.
 - That the threads that swell at a chord are the ones that its panel counts.
 - That a fan that's left out neither swells nor draws back, and isn't counted in the panel.
 - Which notes a chord is first written with, and which semitone a click, a drag or a key means.
