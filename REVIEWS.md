@@ -73,3 +73,58 @@ README.md allows each of these, or doesn't speak of it.
 - **On a phone, close flags hide each other.** At 390 by 800, put F, Dm, B♭maj7 and Cadd9 at 10, 11, 12
   and 13 s. F's name is wholly covered, and the middle of its flag is B♭maj7's. Away from the paper's
   ends, the names beside a cluster overlap there too, even at 1.3 s.
+
+## 2027-01-09, a second look
+
+**Tried.** What the review above left, in the built page in Chromium: how loud a chord is as it passes,
+low and narrow screens, two tabs on one score, a hidden or frozen tab, keys with the focus on each kind
+of control, the spelling of awkward chords, and the examples' WAVs, none of which clips. About 100
+sessions of random mouse, key and two-finger input each ended with the same picture after Undo and
+Redo, a reload and a link. In over 30,000 scores of 384 threads and twelve chords, many of them at the
+paper's edges and varied to make weaving slow, every pin was on a note and a thread, no tilt was over
+an octave, and the slowest took about 100 ms. The largest score played without a dropout, even during
+a drag. No proved rule was seen to break. Nothing was judged by ear, and the phones were emulated.
+
+Scores are given as above. Its five bugs are still open, and README.md's bug numbers mean those.
+
+### Bugs, worst first
+
+1. **A big chord gets quieter as it arrives, when it should swell.**
+   - Input: a Gold fan of 48 strings from C3 to C5, with G3, C4 and E4 written at 22 s, Tutti. The
+     panel says that it pins 48 of 48. Press Save sound.
+   - Right: the sound grows toward 22 s. README.md says that "as a chord passes, its threads swell",
+     and that a Tutti swells the same. The ticket wants the piece to arrive there.
+   - Seen: the WAV is 3 dB quieter in the 0.2 s before the chord than from 18 to 21 s. With no chord
+     at all, it stays level.
+   - A plainer case, in which no thread moves: three fans of strings, Gold on C4, Teal on E4 and Coral
+     on G4, with a Tutti C major at 22 s, and "Let chords ring on" off. The level at the chord,
+     against the level before it, falls as the orchestra grows:
+
+     | Threads in each fan | 2 | 6 | 8 | 24 | 48 |
+     |-|-|-|-|-|-|
+     | Change in dB | +3.5 | +0.5 | −0.2 | −3 | −5 |
+
+     With 24, the dip is the same with ringing on, and it's nearly 4 dB at the speakers when the
+     moment is held on the ruler. Full dips too: by 2.7 dB for C major over eight fans of 48, each
+     from about C3 to C5.
+   - This isn't bug 1 above. The whole chord dips, only while it passes, and the same threads stay
+     level when the chord is removed.
+2. **On a small phone held sideways, the editing panel can't be used.**
+   - Input: open any score at 667 by 375, and tap a flag.
+   - Right: the chord's panel can be seen or scrolled to. The ticket says that "all four pulls fit in
+     the panel, also on a phone".
+   - Seen: the whole panel is a slit 22 pixels high, and a pull's button is 30. At 740 by 360, it's 7.
+     At 667 by 331, as under a browser's bar, it has no height at all, and scrolling the page doesn't
+     bring it back. Nor has it any at 667 by 375 when a link is open. So no chord's notes or pull can
+     be chosen there, nor a fan's threads or players, nor the score's length.
+   - It's gone at 640 by 350 with a mouse too, which is about a laptop's window at 200% zoom. It's
+     fine at 844 by 340, and upright at 375 by 553.
+
+### For the owner to decide
+
+- **A Light chord over many threads is a hole in the sound.** Make bug 1's written chord Light, and
+  the whole sound drops by 4 dB as it passes. README.md allows that, since the other threads draw
+  back, but the few that swell don't make up for them.
+- **The scores under Examples can't be told apart.** Ten scores of one fan and no chords are all "Your
+  score of 1 fan and 0 chords", with no name, date or picture. Finding one means opening each.
+- **At 320 pixels wide, the page is 19 too wide,** and the clock beside Play is cut off.
