@@ -59,3 +59,36 @@ pub fn cycle_starts(samples: [F64]) -> List<F64> {
 
   starts
 }
+
+// What's heard in the hall, with the two ears mixed to one, when a score is played from a moment or
+// held there.
+pub fn hear(score: Score, motion: Motion, from_seconds: F64, seconds: F64) -> List<F64> {
+  var synth = synth_for(score, motion, position: from_seconds * score.length.ticks_per_second())
+  synth.is_in_hall = true
+  var heard = List<F64>(), block = List.filled(128, F32(0.0))
+  while F64(heard.size) < seconds * rate {
+    synth.fill(edit block)
+    for at in 0..block.size by 2 { heard.push(F64(block[at] + block[at + 1]) / 2.0) }
+  }
+
+  heard
+}
+
+// The power within 60 cents of a pitch, in decibels. It's sampled twice as finely as a sound of
+// this length can tell pitches apart.
+pub fn note_level(samples: [F64], pitch: Int) -> F64 {
+  cents_apart = 1200.0 * (1.0 + rate / F64(samples.size) / hertz(F64(pitch)) / 2.0).log2()
+  step = cents_apart.to_int_clamped(1, 60)
+  var power = 0.0
+  for away in -(60 / step)..=60 / step {
+    power += strength_of(samples, pitch + away * step).powi(2)
+  }
+
+  10.0 * (power * F64(step) / cents_apart / 6.0).log10()
+}
+
+// How far the weakest of some notes is under the strongest, in decibels.
+pub fn imbalance(samples: [F64], pitches: [Int]) -> F64 {
+  levels = pitches.map(pitch => note_level(samples, pitch))
+  (levels.max() else 0.0) - (levels.min() else 0.0)
+}
