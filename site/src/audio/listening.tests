@@ -65,6 +65,10 @@ pub fn cycle_starts(samples: [F64]) -> List<F64> {
 pub fn hear(score: Score, motion: Motion, from_seconds: F64, seconds: F64) -> List<F64> {
   var synth = synth_for(score, motion, position: from_seconds * score.length.ticks_per_second())
   synth.is_in_hall = true
+  listen_to_both(edit synth, seconds)
+}
+
+pub fn listen_to_both(edit synth: Synth, seconds: F64) -> List<F64> {
   var heard = List<F64>(), block = List.filled(128, F32(0.0))
   while F64(heard.size) < seconds * rate {
     synth.fill(edit block)
@@ -73,6 +77,9 @@ pub fn hear(score: Score, motion: Motion, from_seconds: F64, seconds: F64) -> Li
 
   heard
 }
+
+// The level of the whole sound, in decibels from full scale.
+pub fn level_of(samples: [F64]) -> F64 { 20.0 * loudness(samples).log10() }
 
 // The power within 60 cents of a pitch, in decibels. It's sampled twice as finely as a sound of
 // this length can tell pitches apart.

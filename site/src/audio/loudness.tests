@@ -1,9 +1,13 @@
 // How loud a chord and its notes come out, in the hall and with the two ears mixed to one.
+import random
+import ../chord { Pull }
 import ../fan { Fan, Section, ThreadCount }
-import ../paper { Pitch }
-import ../samples { level_fan, score_of, unison, with_tutti }
-import ../score { Score }
-import ./listening { excerpt, hear, imbalance }
+import ../paper { Pitch, highest }
+import ../samples { level_fan, score_of, unison, with_tutti, with_written }
+import ../score { Length, Score }
+import ../weave { pitches_on, weave }
+import ../written { every_semitone }
+import ./listening { excerpt, hear, imbalance, level_of, listen_to_both, note_level, synth_for }
 
 const c_major = [6000, 6400, 6700]
 
@@ -37,5 +41,90 @@ test "three fans in unison are heard alike, at their chord and away from it" {
   heard = hear(score, :playing, 0.0, 29.1)
   for seconds in [5.0, 15.0, 22.0, 29.0] {
     expect imbalance(around(heard, seconds), c_major) <= 6.0
+  }
+}
+
+// The level of one thread by itself, with no hall and no chord.
+fn lone_level(section: Section, pitch: Pitch) -> F64 {
+  var synth = synth_for(score_of([Fan { ..unison(pitch, 2), section }], []), :held)
+  synth.music.parts.truncate(1)
+  note_level(around(listen_to_both(edit synth, 0.5), 0.4), pitch)
+}
+
+// One written chord, of any pull, over fans that are in unison, nearly so, spread or twisted.
+fn gathering(seed: u32) -> Score {
+  var rng = random.new(seed), fans = List<Fan>()
+  (section, root) = (Section.all[rng.below(4)], 5500 + 100 * rng.below(24))
+  var notes: List<Pitch> = [root]
+  for step in [400, 700, 1000] {
+    if rng.below(4) > 0 { notes.push(root + step - 100 * rng.below(2)) }
+  }
+
+  for _ in 0..1 + rng.below(4) {
+    low = if rng.below(2) == 0 {
+      notes[rng.below(notes.size)]
+    } else {
+      root - 600 + rng.below(1200)
+    }
+
+    high = min(low + [0, 0, 20, 700, 1400][rng.below(5)], highest)
+    count = [2, 3, 2 + rng.below(47), 48][rng.below(4)]
+    fan = Fan { ..level_fan(0, 30_000, low, high, count), section }
+    fans.push(if rng.below(3) == 0 { fan.twisted() } else { fan })
+  }
+
+  (time, pull) = (10_000 + rng.below(15_000), Pull.all[rng.below(4)])
+  var score = bare(with_written(score_of(fans, []), time, notes, pull: pull))
+  score.length = Length.all[rng.below(2)]
+  score
+}
+
+fn moment_of_chord(score: Score) -> F64 { score.length.seconds_at(F64(score.markers[0].time)) }
+
+test "however its threads are shared out, a chord's notes are as alike as lone threads would be" {
+  set_time_limit(120s)
+  score = gathering(u32(each(0..100)))
+  pitches = pitches_on(weave(score), score.markers[0])
+  held = hear(score, :held, moment_of_chord(score), 1.2)
+  played = hear(score, :playing, moment_of_chord(score) - 2.0, 2.1)
+  for heard in [around(held, 0.2), around(held, 1.1), around(played, 2.0)] {
+    levels = pitches.map(it => note_level(heard, it) - lone_level(score.fans[0].section, it))
+    for level in levels { expect levels.all(other => other - level <= 6.0) }
+  }
+}
+
+test "threads in unison have the power of them all, on any pitch" (
+  count: ThreadCount,
+  pitch: Pitch,
+  section: Section,
+) {
+  var synth = synth_for(score_of([Fan { ..unison(pitch, count), section }], []), :held)
+  together = note_level(around(listen_to_both(edit synth, 0.5), 0.4), pitch)
+
+  // Each plays more softly in a crowd, so ten times as many are 1.6 dB louder.
+  expect together.is_near(lone_level(section, pitch) + 1.6 * F64(count).log10(), 3.0)
+}
+
+test "the hall leaves every semitone within a few decibels of its level" {
+  pitch = each(every_semitone)
+  score = score_of([Fan { ..unison(pitch, 2), section: :flutes }], [])
+  var dry = synth_for(score, :held), in_hall = synth_for(score, :held)
+  in_hall.is_in_hall = true
+  levels = [listen_to_both(edit dry, 2.0), listen_to_both(edit in_hall, 2.0)].map(
+    it => level_of(around(it, 1.9))
+  )
+  expect -1.5 <= levels[1] - levels[0] <= 4.0
+}
+
+test "a chord that rings on doesn't cancel the threads that stay on its note" {
+  set_time_limit(120s)
+  var rng = random.new(each(0..40))
+  pitch = 4800 + 100 * rng.below(36)
+  fan = Fan { ..unison(pitch, 2 + rng.below(8)), section: Section.all[rng.below(4)] }
+  heard =
+    hear(with_written(score_of([fan], []), 2000 + rng.below(100), [pitch]), :playing, 0.0, 4.0)
+  before = note_level(around(heard, 1.3), pitch)
+  for tenth in 20..39 {
+    expect note_level(around(heard, F64(tenth) / 10.0), pitch) > before - 3.0
   }
 }
