@@ -1,7 +1,7 @@
 // Sounds that are struck and then die away: the bells, and the notes of a chord that rings on.
 import math { tau }
 import ../paper { Pitch, Time, hertz }
-import ./voice { ear_gains }
+import ./voice { Tone, ear_gains }
 
 pub type Kind = bell | chord_note
 
@@ -27,6 +27,7 @@ table partials(kind: Kind) -> List<Partial> {
 // A sine wave that dies away. It's a point (x, y) that turns and shrinks with each sample, which
 // costs far less than working out a sine.
 type Ringing {
+  frequency: F64,
   x: F64,
   y: F64 = 0.0,
   cosine: F64,
@@ -52,6 +53,7 @@ pub fn Chimes.strike(edit self, strike: Strike) {
     turn = tau * frequency / @sample_rate
     kept = (-1.0 / (partial.decay * @sample_rate)).exp()
     @ringing.push(Ringing {
+      frequency,
       x: strike.level * partial.level,
       cosine: turn.cos() * kept,
       sine: turn.sin() * kept,
@@ -67,6 +69,16 @@ fn tiny(pitch: Pitch) -> Int {
   while raised < 8400 { raised += 1200 }
   while raised > 10_800 { raised -= 1200 }
   raised
+}
+
+// What's ringing, with the phases that it will have a little later.
+pub fn Chimes.tones_after(self, seconds: F64) -> List<Tone> {
+  @ringing.map(it => {
+    (left, right) = ear_gains(it.pan)
+    level = it.x.hypot(it.y) * (1.0 - it.muffle) * (left + right) / 2.0
+    angle = it.y.atan2(it.x) + tau * it.frequency * seconds
+    Tone { frequency: it.frequency, x: level * angle.cos(), y: level * angle.sin() }
+  })
 }
 
 pub fn Chimes.play(edit self, edit mix: [F64]) {

@@ -3,6 +3,7 @@
 import random
 import ../paper { hertz }
 import ../transport { Transport }
+import ./blend { Blend }
 import ./chimes { Chimes }
 import ./hall { Hall }
 import ./music { Music, Part, have_their_own_seats, seats }
@@ -26,6 +27,7 @@ pub type Synth {
   sample_rate: F64,
   waves: List<F32>,
   voices: List<Voice>,
+  blend: Blend,
   chimes: Chimes,
   hall: Hall,
   mix: List<F64> = [],
@@ -39,6 +41,7 @@ pub fn Synth.new(sample_rate: F64) -> Synth {
     sample_rate,
     waves: make_waves(sample_rate),
     voices,
+    blend: Blend(sample_rate),
     chimes: Chimes(sample_rate),
     hall: Hall(sample_rate),
   }
@@ -64,8 +67,12 @@ pub fn Synth.fill(edit self, edit block: [F32]) {
 
   // The pitch of a block is the one at its middle.
   @conduct(@transport.position + if @transport.motion == :playing { ticks / 2.0 } else { 0.0 })
+  @blend.listen(@voices, @chimes, seconds)
   ease = 1.0 - (-seconds / attack_seconds).exp()
-  for edit voice in @voices { voice.play(@waves, ease, edit @mix) }
+  for seat in 0..seats {
+    @voices[seat].play(@waves, ease, @blend.gains[seat], edit @mix)
+  }
+
   if @transport.motion == :playing { @strike_ahead(ticks) }
   @chimes.play(edit @mix)
   if @is_in_hall { @hall.answer(edit @mix) }

@@ -37,6 +37,25 @@ pub fn wave_start(section: Section, pitch: F64) -> Int {
   (Int(section) * notes + note) * stride
 }
 
+// Most of a wave's power is in this many of its harmonics.
+pub const low_harmonics = 6
+
+// The strengths of the low harmonics, for each of the waves in turn.
+pub fn make_harmonics(sample_rate: F64) -> List<F64> {
+  var harmonics = List<F64>()
+  for section in Section.all {
+    for note in 0..notes {
+      strengths = spectrum(section, hertz(F64(lowest + note * semitone)), sample_rate)
+      for index in 0..low_harmonics { harmonics.push(strengths.get(index) else 0.0) }
+    }
+  }
+
+  harmonics
+}
+
+// Where the harmonics begin for the wave that begins at `wave`.
+pub fn harmonics_start(wave: Int) -> Int { wave / stride * low_harmonics }
+
 // A high note would be shrill at the level of a low one.
 pub fn treble_trim(frequency: F64) -> F64 { min((300.0 / frequency).pow(0.35), 1.0) }
 

@@ -1,0 +1,130 @@
+// Keeps players who are on one pitch from cancelling each other.
+//
+// Two tones add up to anything from nothing to twice either, as their phases happen to fall. That
+// averages out when they're far apart, but in unison it lasts. So each player listens to the tones
+// around its own, and plays louder or softer until together they have the power of them all. No
+// pitch or phase is touched, and nobody stops playing.
+import math { tau }
+import ./chimes { Chimes }
+import ./music { seats }
+import ./timbre { harmonics_start, low_harmonics, make_harmonics, wave_size }
+import ./voice { Tone, Voice, ear_gains }
+
+// The spectrum is cut into overlapping bands, this far apart. Tones that share no band beat too
+// quickly to be heard as a change of level.
+const band_hertz = 5.0
+const band_count = 800
+
+// The limits of a player's gain.
+const softest = 0.25
+const loudest = 4.0
+
+// How often the players listen.
+const round_seconds = 0.008
+
+// A voice is slow to change its level, so they listen to the sound as it will be after this long.
+const foresight_seconds = 0.045
+
+// (x, y) is what its tones add up to, and `power` is what they'd have if none of them interfered.
+type Band { x: F64 = 0.0, y: F64 = 0.0, power: F64 = 0.0 }
+
+pub type Blend {
+  pub readonly gains: List<F64>,  // For each seat.
+  sample_rate: F64,
+  harmonics: List<F64>,
+  bands: List<Band>,
+  seconds_to_next: F64 = 0.0,
+}
+
+pub fn Blend.new(sample_rate: F64) -> Blend {
+  Blend {
+    gains: List.filled(seats, 1.0),
+    sample_rate,
+    harmonics: make_harmonics(sample_rate),
+    bands: List.filled(band_count, Band {}),
+  }
+}
+
+// Sets the gains for the next few seconds of sound. The chimes are heard too, but don't give way.
+pub fn Blend.listen(edit self, voices: [Voice], chimes: Chimes, seconds: F64) {
+  @seconds_to_next -= seconds
+  if @seconds_to_next > 0.0 { return }
+  @seconds_to_next = round_seconds
+
+  for edit band in @bands { (band.x, band.y, band.power) = (0.0, 0.0, 0.0) }
+  for tone in chimes.tones_after(foresight_seconds) { add(edit @bands, tone, 1.0) }
+  for seat, voice in voices {
+    for_each_tone(
+      voice,
+      @harmonics,
+      @sample_rate,
+      (tone, _) => add(edit @bands, tone, @gains[seat]),
+    )
+  }
+
+  for seat, voice in voices {
+    var change = 0.0
+    for_each_tone(voice, @harmonics, @sample_rate, (tone, say) => {
+      change += say * correction(@bands, tone)
+    })
+
+    @gains[seat] = (relaxed(@gains[seat]) + eagerness(seat) * change).clamp(softest, loudest)
+  }
+}
+
+// A gain drifts back to 1, and a large one falls quickly. So of two players who cancel, one gives
+// way before both reach the limit.
+fn relaxed(gain: F64) -> F64 { gain - 0.027 * (gain - 1.0) - 0.15 * (gain - 1.0).powi(3) }
+
+// No two are alike, or two who cancel would keep the same gain, and neither would give way.
+fn eagerness(seat: Int) -> F64 { 1.0 + (F64(seat) * 0.618_034).floor_mod(1.0) / 2.0 }
+
+// Gives each low harmonic that a voice is asked to play, with the say that it has in the voice's
+// gain. The first is the note itself, so it has the most say even where it's weak.
+fn for_each_tone(voice: Voice, harmonics: [F64], sample_rate: F64, hear: fn(Tone, F64)) {
+  bowing = voice.bowing
+  if bowing.level == 0.0 { return }
+  frequency = bowing.step * sample_rate / F64(wave_size)
+  angle = tau * (voice.phase / F64(wave_size) + frequency * foresight_seconds)
+  (cosine, sine) = (angle.cos(), angle.sin())
+  (left, right) = ear_gains(bowing.pan)
+  start = harmonics_start(bowing.wave)
+  var x = bowing.level * (left + right) / 2.0, y = 0.0
+  for index in 0..low_harmonics {
+    (x, y) = (x * cosine - y * sine, x * sine + y * cosine)
+    strength = harmonics[start + index]
+    tone = Tone { frequency: frequency * F64(index + 1), x: x * strength, y: y * strength }
+    hear(tone, strength * strength / 5.0 + if index == 0 { 0.6 } else { 0.0 })
+  }
+}
+
+fn add(edit bands: [Band], tone: Tone, gain: F64) {
+  place = tone.frequency / band_hertz
+  lower = place.to_int_clamped(0, band_count)
+  for at in lower..min(lower + 2, band_count) {
+    share = 1.0 - (place - F64(at)).abs()
+    edit band = bands[at]
+    band.x += share * gain * tone.x
+    band.y += share * gain * tone.y
+    band.power += share * share * (tone.x * tone.x + tone.y * tone.y)
+  }
+}
+
+// The change in a tone's gain that would bring its bands to the power that they should have, if all
+// their tones did their part. In a band that's too weak, those that add to it grow louder, and
+// those that take from it grow softer.
+fn correction(bands: [Band], tone: Tone) -> F64 {
+  place = tone.frequency / band_hertz
+  lower = place.to_int_clamped(0, band_count)
+  var change = 0.0
+  for at in lower..min(lower + 2, band_count) {
+    band = bands[at]
+    level = (band.x * band.x + band.y * band.y).sqrt()
+    if level == 0.0 { continue }
+    share = 1.0 - (place - F64(at)).abs()
+    added = share * (tone.x * band.x + tone.y * band.y) / level
+    change += share * added * (band.power.sqrt() - level) / band.power
+  }
+
+  change
+}
