@@ -9,6 +9,11 @@ const decay_seconds = 2.4
 const treble_hertz = 5000.0
 const wetness = 0.22
 
+// What the echoes have in common can be the very opposite of a steady note, and as loud. Taking out
+// half of the wetness would leave none of it. This takes a little more, which turns what's left
+// upside down, so that where it's strong it adds to the note.
+const common_taken = wetness / 2.0 + 0.028
+
 type Echo { samples: List<F64>, at: Int = 0, kept: F64, heard: F64 = 0.0 }
 
 pub type Hall { echoes: List<Echo>, brightness: F64 }
@@ -40,6 +45,9 @@ pub fn Hall.answer(edit self, edit mix: [F64]) {
       echo.put(echo.heard - shared + if index % 2 == 0 { left } else { right })
       mix[2 * frame + index % 2] += echo.heard * wetness
     }
+
+    mix[2 * frame] -= total * common_taken
+    mix[2 * frame + 1] -= total * common_taken
   }
 }
 
