@@ -5,6 +5,7 @@ import ../fan { Fan, Section, ThreadCount }
 import ../paper { Pitch, highest }
 import ../samples { level_fan, score_of, unison, with_tutti, with_written }
 import ../score { Length, Score }
+import ../summary { summarize }
 import ../weave { pitches_on, weave }
 import ../written { every_semitone }
 import ./listening { excerpt, hear, imbalance, level_of, listen_to_both, note_level, synth_for }
@@ -127,4 +128,41 @@ test "a chord that rings on doesn't cancel the threads that stay on its note" {
   for tenth in 20..39 {
     expect note_level(around(heard, F64(tenth) / 10.0), pitch) > before - 3.0
   }
+}
+
+// The level in the 0.2 s before a score's first chord, against the level from 4 s to 1 s before it.
+fn swell(score: Score, lead_seconds: F64) -> F64 {
+  heard = hear(score, :playing, moment_of_chord(score) - lead_seconds, lead_seconds)
+  level_of(excerpt(heard, lead_seconds - 0.2, lead_seconds))
+    - level_of(excerpt(heard, lead_seconds - 4.0, lead_seconds - 1.0))
+}
+
+test "three fans in unison swell at their Tutti, whatever their size" {
+  set_time_limit(120s)
+  score = three_unisons(each(48, 2, 8, 24, 28), each(Section.strings, Section.flutes))
+  expect swell(score, 22.0) >= 2.0
+}
+
+const two_octaves = level_fan(0, 30_000, 4800, 7200, 48)
+
+test "a chord that pins all of 48 threads swells, and a lighter one leaves no hole" {
+  set_time_limit(120s)
+  (pull, pinned, least) =
+    each((Pull.tutti, 48, 2.0), (Pull.full, 48, 2.0), (Pull.firm, 10, -1.0), (Pull.light, 4, -1.0))
+  score = bare(with_written(score_of([two_octaves], []), 22_000, [5500, 6000, 6400], pull: pull))
+  expect summarize(weave(score), score.markers[0]).pinned == pinned
+  expect swell(score, 22.0) >= least
+}
+
+test "with no chord, 48 threads are about 19.6 dB under full scale" {
+  set_time_limit(120s)
+  heard = hear(bare(score_of([two_octaves], [])), :playing, 0.0, 25.0)
+  expect level_of(excerpt(heard, 5.0, 25.0)).is_near(-19.6, 3.0)
+}
+
+test "a chord on 384 threads swells, and doesn't clip" {
+  set_time_limit(120s)
+  score = bare(score_of(List.filled(8, two_octaves), [(22_000, :c, :major)]))
+  expect swell(score, 22.0) >= 2.0
+  expect hear(score, :playing, 21.0, 1.5).all(sample => sample.abs() < 0.95)
 }
