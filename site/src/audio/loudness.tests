@@ -166,3 +166,10 @@ test "a chord on 384 threads swells, and doesn't clip" {
   expect swell(score, 22.0) >= 2.0
   expect hear(score, :playing, 21.0, 1.5).all(sample => sample.abs() < 0.95)
 }
+
+test "any chord that pins every thread swells, and no other drops" {
+  set_time_limit(120s)
+  score = gathering(u32(each(100..200)))
+  is_whole = weave(score).all(thread => not thread.pins.is_empty())
+  expect swell(score, 4.5) >= if is_whole { 2.0 } else { -1.0 }
+}

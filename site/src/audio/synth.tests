@@ -1,7 +1,8 @@
 import ../fan { Fan, Section }
-import ../samples { fullest, level_fan, score_of, upright }
+import ../samples { fullest, level_fan, mixed, score_of, upright, with_some_tutti }
 import ../score { Length, Score }
 import ./listening { cycle_starts, excerpt, listen, loudness, strength_of, synth_for }
+import ./timbre { treble_trim }
 
 // A flute that slides from A3 to A5 in the first 4000 ticks, with the fan's other thread left out.
 fn lone_slide(length: Length) -> Synth {
@@ -85,4 +86,26 @@ test "the fullest score is loud enough, and doesn't clip" {
   heard = listen(edit synth, 1.0)
   expect 0.05 < loudness(heard) < 0.25
   expect heard.all(sample => sample.abs() < 0.9)
+}
+
+// The power that the voices are asked for at a moment, if none of them interfered.
+fn power_asked(edit synth: Synth, position: Int) -> F64 {
+  synth.conduct(F64(position))
+  synth.music.parts.sum(part => {
+    level = synth.voices[part.seat].bowing.level
+    if level == 0.0 { return 0.0 }
+    (level * treble_trim(hertz(part.slide.pitch_at(F64(position))))).powi(2)
+  })
+}
+
+// These scores have steep threads, threads that begin or end beside a chord, and left-out fans.
+test "no moment of any score is asked to be quieter than it would be with no swells" (seed: u32) {
+  score = with_some_tutti(mixed(seed), seed)
+  var swelling = synth_for(score, :held), plain = copy swelling
+  plain.music.chords_at.clear()
+  for marker in score.markers {
+    for position in marker.time - 500..=marker.time + 500 by 25 {
+      expect power_asked(edit swelling, position) >= 0.99 * power_asked(edit plain, position)
+    }
+  }
 }
