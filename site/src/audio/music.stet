@@ -13,15 +13,12 @@ import ./timbre { treble_trim }
 // Each thread has its own seat in the orchestra, so an edit doesn't hand it to another player.
 pub const seats: Int = Silk.all.size * most_threads
 
-// How much louder a part plays as the chord at this time passes.
-pub data Accent { time: Time, weight: F64 }
-
 pub data Part {
   seat: Int,
   section: Section,
   slide: Slide,
   pan: F64,
-  accents: List<Accent>,
+  accents: List<Point>,     // Where it's pinned.
   left_out_at: List<Time>,  // The moments of the chords that leave its fan out.
 }
 
@@ -91,11 +88,6 @@ fn parts_for(score: Score, threads: [Thread]) -> List<Part> {
     plays_each_once(result, threads, score.fans)
   }
 
-  var crowds = Map<Point, Int>()
-  for thread in threads {
-    for pin in thread.pins { crowds.get_or_insert(pin.point(), 0) += 1 }
-  }
-
   var parts = List<Part>()
   for done, fan in score.fans {
     invariant if are_the_fans_threads(threads, score.fans) {
@@ -106,19 +98,13 @@ fn parts_for(score: Score, threads: [Thread]) -> List<Part> {
     }
 
     left_out_at = score.markers.filter(it => not it.is_played_by(fan.silk)).map(it => it.time)
-    parts.append(parts_of_fan(fan, threads_of(threads, fan), crowds, left_out_at))
+    parts.append(parts_of_fan(fan, threads_of(threads, fan), left_out_at))
   }
 
   parts
 }
 
-// `crowds` says how many threads are pinned at each point.
-fn parts_of_fan(
-  fan: Fan,
-  threads: [Thread],
-  crowds: Map<Point, Int>,
-  left_out_at: [Time],
-) -> List<Part> {
+fn parts_of_fan(fan: Fan, threads: [Thread], left_out_at: [Time]) -> List<Part> {
   claim result.size == threads.size
   claim every at, part in result {
     part.seat == Int(fan.silk) * most_threads + at
@@ -132,14 +118,9 @@ fn parts_of_fan(
     section: fan.section,
     slide: threads[at].slide,
     pan: 1.5 * F64(at) / F64(fan.count - 1) - 0.75,
-    accents: threads[at].pins.map(pin => accent(pin.marker.time, crowds[pin.point()])),
+    accents: threads[at].pins.map(pin => pin.point()),
     left_out_at: left_out_at.list(),
   })
-}
-
-// A note that has one thread has to be heard beside another that has a dozen.
-fn accent(time: Time, threads_on_note: Int) -> Accent {
-  Accent { time, weight: 2.0 / F64(threads_on_note).pow(0.35) }
 }
 
 fn ringing_chord(time: Time, pitches: [Pitch]) -> List<Strike> {
@@ -164,9 +145,9 @@ fn bell_at(point: Point) -> Strike {
 }
 
 // The chord that's passing. Its strength rises from 0 to 1 at its marker, and falls again.
-pub data Swell { time: Time = 0, strength: F64 = 0.0 }
+data Swell { time: Time = 0, strength: F64 = 0.0 }
 
-pub fn Music.swell_at(self, position: F64) -> Swell {
+fn Music.swell_at(self, position: F64) -> Swell {
   for time in @chords_at {
     away = (position - F64(time)).abs() / F64(marker_gap)
     if away < 0.5 { return Swell { time, strength: (away * pi).cos() } }
@@ -175,11 +156,57 @@ pub fn Music.swell_at(self, position: F64) -> Swell {
   Swell {}
 }
 
+// These are powers at a chord's marker, against a thread's usual one. A thread that's left free has
+// the first. The whole chord has the second for each such thread, and the third for each it pins.
+const drawn_back = 0.04
+const chord_for_free = 1.6
+const chord_for_pinned = 4.0
+
+// The threads on one pitch of a chord, and the power that they usually have in all.
+data Crowd { size: F64 = 0.0, power: F64 = 0.0 }
+
+// How loudly each part plays at this position, against its usual level.
+//
 // A thread meets its note only for an instant. So that the chord is heard, its own threads play
-// out as it passes, and the others draw back without ever falling silent. A fan that it leaves out
+// out as it passes, and the others draw back without ever falling silent. Its notes make up for
+// those, and are as strong as each other, however many threads each has. A fan that it leaves out
 // takes no notice.
-pub fn Part.weight(self, swell: Swell) -> F64 {
-  if @left_out_at.has(swell.time) { return 1.0 }
-  at_marker = @accents.first_where(it => it.time == swell.time)?.weight else 0.2
-  1.0 + swell.strength * (at_marker - 1.0)
+pub fn Music.weights_at(self, position: F64) -> List<F64> {
+  claim result.size == @parts.size
+
+  swell = @swell_at(position)
+  var weights = List.filled(@parts.size, 1.0), crowds = Map<Pitch, Crowd>(), notes_power = 0.0
+  for part in @parts {
+    if not part.heeds(swell, position) { continue }
+    usual = treble_trim(hertz(part.slide.pitch_at(position))).powi(2)
+    if part.note_at(swell.time) is some(pitch) {
+      edit crowd = crowds.get_or_insert(pitch, Crowd {})
+      crowd.size += 1.0
+      crowd.power += usual
+      notes_power += usual * chord_for_pinned
+    } else {
+      notes_power += usual * (chord_for_free - drawn_back)
+    }
+  }
+
+  // Before the chord's threads have begun, or once they've ended, there's nobody to make way for.
+  if crowds.is_empty() { return weights }
+
+  // Each note is as strong as this many threads would usually be.
+  threads_worth = notes_power / crowds.values().sum(crowd => crowd.power / crowd.size)
+  for at, part in @parts {
+    if not part.heeds(swell, position) { continue }
+    power = part.note_at(swell.time).map(it => threads_worth / crowds[it].size) else drawn_back
+
+    // Fading between powers, and not levels, leaves no dip on the way.
+    weights[at] = (1.0 + swell.strength * (power - 1.0)).sqrt()
+  }
+
+  weights
 }
+
+fn Part.heeds(self, swell: Swell, position: F64) -> Bool {
+  swell.strength > 0.0 and @slide.is_sounding(position) and not @left_out_at.has(swell.time)
+}
+
+fn Part.note_at(self, time: Time) -> Pitch? { @accents.first_where(it => it.time == time)?.pitch }

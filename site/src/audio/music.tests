@@ -20,12 +20,11 @@ test "each thread is played by its fan's section" {
     == "choir choir horns horns"
 }
 
-test "threads that share a note play it more softly than one that's alone" {
+test "eight threads that share a note have between them the power of one that's alone" {
   fans = [level_fan(0, 9000, 6000, 6000, 8), level_fan(0, 9000, 6700, 7900, 2)]
   score = score_of(fans, [(4000, :c, :fifths)])
-  music = arrange(score, weave(score), [])
-  weights = music.parts.map(part => part.weight(music.swell_at(4000.0)).to_fixed(2))
-  expect weights[0] == "0.97" and weights[9] == "2.00"
+  weights = arrange(score, weave(score), []).weights_at(4000.0)
+  expect weights[0] < weights[9] and (8.0 * weights[0].powi(2)).is_near(weights[9].powi(2), 0.001)
 }
 
 test "a chord swells at its marker only if it has threads, and rings on at just their notes" (
@@ -47,21 +46,22 @@ test "a fan that's left out neither swells nor draws back, but does at another c
   music = arrange(score, weave(score), [])
   for (position, expected) in [
     (15_000.0, "2.00 2.00 1.00 1.00"),
-    (14_750.0, "1.71 1.71 1.00 1.00"),
+    (14_750.0, "1.77 1.77 1.00 1.00"),
   ] {
-    weights = music.parts.map(part => part.weight(music.swell_at(position)).to_fixed(2))
+    weights = music.weights_at(position).map(it => it.to_fixed(2))
     expect weights.join(" ") == expected
   }
 
-  expect music.parts[2..].all(part => part.weight(music.swell_at(25_000.0)).is_near(0.2, 0.001))
+  expect music.weights_at(25_000.0)[2..].all(it => it.is_near(0.2, 0.001))
 }
 
 test "a part takes no notice of just the chords that leave its fan out" (seed: u32) {
   score = mixed(seed)
   threads = weave(score)
-  for at, part in arrange(score, threads, []).parts {
-    for marker in score.markers {
-      weight = part.weight(Swell { time: marker.time, strength: 1.0 })
+  music = arrange(score, threads, [])
+  for marker in score.markers.filter(it => music.chords_at.has(it.time)) {
+    for at, weight in music.weights_at(F64(marker.time)) {
+      if not threads[at].slide.spans(marker.time) { continue }
       expect (weight == 1.0) == marker.left_out.has(threads[at].silk)
     }
   }

@@ -99,7 +99,7 @@ fn Synth.conduct(edit self, position: F64) {
   // More threads are a little louder than a few, but not in proportion.
   sounding = @music.parts.count(part => part.slide.is_sounding(position))
   level = 0.1 / F64(max(sounding, 1)).pow(0.42)
-  swell = @music.swell_at(position)
+  weights = @music.weights_at(position)
   for at, part in @music.parts {
     invariant if have_their_own_seats(@music.parts) {
       every done in 0..at {
@@ -112,7 +112,7 @@ fn Synth.conduct(edit self, position: F64) {
     @voices[part.seat].bowing = Bowing {
       wave: wave_start(part.section, pitch),
       step: hertz(pitch) * F64(wave_size) / @sample_rate,
-      level: level * part.weight(swell),
+      level: level * weights[at],
       pan: part.pan,
     }
   }

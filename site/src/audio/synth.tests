@@ -76,7 +76,9 @@ test "a thread that a chord leaves free draws back, and still sounds" {
   var away = synth_for(score, :held, position: 3000.0)
   var at = synth_for(score, :held, position: 4000.0)
   (before, during) = (listen(edit away, 0.5), listen(edit at, 0.5))
-  expect (strength_of(during, 6000) / strength_of(before, 6000)).is_near(2.0, 0.01)
+
+  // The pinned one has four times its power, and 1.56 times that of the other, which is softer.
+  expect (strength_of(during, 6000) / strength_of(before, 6000)).is_near(2.31, 0.01)
   expect (strength_of(during, 6650) / strength_of(before, 6650)).is_near(0.2, 0.01)
 }
 
