@@ -1,7 +1,8 @@
 import json
 import test_tabs { BrowserTab, css, open_tab, role }
+import ./fan { Fan }
 import ./link
-import ./samples { level_fan, mixed, progression, score_of, with_tutti }
+import ./samples { level_fan, mixed, progression, score_of, unison, with_tutti }
 
 with test_tabs
 
@@ -36,10 +37,7 @@ type Sequel = nothing | edit_in_another_tab | another_replacement
 fn replace_score(tab: BrowserTab, how: Replacement) {
   match how {
     :blank_paper => tab.click("Blank paper")
-    :example => {
-      tab.click("Examples")
-      tab.click("Vaults")
-    }
+    :example => choose_example(tab, "Vaults")
     :shared_score => {
       tab.visit("/#{link.to_code(progression(2, 5000, 5000))}")
       tab.click("Keep it")
@@ -78,4 +76,43 @@ test "the shelf has the ten newest scores, each once" {
   var shelf = Shelf {}
   for chords in [1, 2, 3, 4, 5, 6, 7, 8, 9, 10, 5, 11] { shelf.put(progression(chords, 0, 1000)) }
   expect shelf.scores.map(score => score.markers.size) == [11, 5, 10, 9, 8, 7, 6, 4, 3, 2]
+}
+
+// Only other people's scores have a choir.
+const theirs = score_of(
+  [Fan { ..unison(7000, 3), section: :choir }, Fan { ..unison(8000, 3), section: :choir }],
+  [],
+)
+
+fn choose_example(tab: BrowserTab, label: Str) {
+  tab.click("Examples")
+  tab.click(label)
+}
+
+test "with a link open, an example replaces one's own score, and Back finds the shared one" {
+  ten = json.encode(Shelf { scores: List.filled_by(10, at => progression(at + 1, 0, 1000)) })
+  tab = open_tab("/")
+  tab.store(:local, "shelf", ten)
+  tab.visit("/#{link.to_code(theirs)}")
+  tab.click("Add chord")
+  choose_example(tab, "Lament")
+  expect tab.stored(:local, "shelf") == ten and not tab.is_visible("Keep it")
+  expect tab.stored(:local, "score") == json.encode(Example.lament.score())
+
+  tab.click("Undo")
+  expect tab.texts(css(".flag")) == ["Dm7", "B♭maj7", "Gm9", "Asus", "D"]
+  tab.back()
+  expect tab.is_visible("Keep it") and tab.count(css(".fan")) == 2 and tab.count(css(".flag")) == 1
+}
+
+test "what's composed after Blank paper with a link open is one's own score" {
+  own = score_of([unison(6000, 22)], [])
+  tab = open_tab("/")
+  tab.store(:local, "score", json.encode(own))
+  tab.visit("/#{link.to_code(theirs)}")
+  for button in ["Blank paper", "Add fan", "Add chord"] { tab.click(button) }
+  tab.visit("/")
+  tab.reload()
+  expect tab.count(css(".thread")) == 24 and tab.count(css(".flag")) == 1
+  expect tab.stored(:local, "shelf") == json.encode(Shelf { scores: [own] })
 }
