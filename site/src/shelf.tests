@@ -116,3 +116,45 @@ test "what's composed after Blank paper with a link open is one's own score" {
   expect tab.count(css(".thread")) == 24 and tab.count(css(".flag")) == 1
   expect tab.stored(:local, "shelf") == json.encode(Shelf { scores: [own] })
 }
+
+type Step = open_link | add_fan | blank_paper | example | oldest_shelved | undo | back | reload
+type Steps = List<Step> where it.size <= 8
+
+fn saved(tab: BrowserTab) -> (Text, Text) {
+  (tab.stored(:local, "score") else "", tab.stored(:local, "shelf") else "")
+}
+
+test "unless a shared score is kept it's never saved, and what's started from it always is" (
+  steps: Steps,
+) {
+  set_time_limit(120s)
+  shelf = Shelf { scores: List.filled_by(10, at => progression(at + 1, 0, 1000)) }
+  tab = open_tab("/")
+  tab.store(:local, "score", json.encode(mine))
+  tab.store(:local, "shelf", json.encode(shelf))
+  for step in [Step.open_link].list() + steps {
+    (before, was_visiting) = (saved(tab), tab.is_visible("Keep it"))
+    match step {
+      :open_link => tab.visit("/#{link.to_code(theirs)}")
+      :add_fan => tab.click("Add fan")
+      :blank_paper => tab.click("Blank paper")
+      :example => choose_example(tab, "Lament")
+      :oldest_shelved => choose_example(tab, css("[role=menuitem]:last-child"))
+      :undo => tab.press("ctrl+z")
+      :back => if tab.address() != "/" { tab.back() }
+      :reload => tab.reload()
+    }
+
+    (own, shelved) = saved(tab)
+    expect not own.contains("choir") and not shelved.contains("choir")
+    if step is :blank_paper | :example | :oldest_shelved {
+      expect not tab.is_visible("Keep it")
+    } else if was_visiting {
+      expect saved(tab) == before
+    }
+
+    if not tab.is_visible("Keep it") {
+      expect tab.count(css(".fan")) == json.decode<Score>(own).fans.size
+    }
+  }
+}
