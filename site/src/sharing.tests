@@ -115,14 +115,17 @@ test "work on a shared score is still there after a reload" {
   expect tab.count(css(".fan")) == 2 and tab.is_visible("Keep it")
 }
 
-type Edit = add_fan | many_bells | blank_paper | undo | redo
-type Trip = reload | back_and_forward | another_link | back_to_mine
+type Edit = add_fan | many_bells | remove_fan | undo | redo
+type Trip = reload | back_and_forward | another_link | back_to_mine | blank_paper
 
 fn make(tab: BrowserTab, change: Edit) {
   match change {
     :add_fan => tab.press("f")
     :many_bells => tab.click("Many")
-    :blank_paper => tab.click("Blank paper")
+    :remove_fan => {
+      tab.click(css(".fans button:first-child"))
+      tab.click("Remove fan")
+    }
     :undo => tab.press("ctrl+z")
     :redo => tab.press("ctrl+y")
   }
@@ -141,6 +144,11 @@ fn leave_and_return(tab: BrowserTab, trip: Trip) {
     }
     :back_to_mine => {
       tab.click("Back to mine")
+      tab.back()
+    }
+    :blank_paper => {
+      tab.click("Blank paper")
+      tab.press("ctrl+z")
       tab.back()
     }
   }
@@ -174,10 +182,12 @@ test "Undo still brings back one's own score after a look at a link" {
 
 test "Undo still brings back a shared score after one's own is changed in another tab" {
   tab = open_tab("/#{link.to_code(theirs)}")
-  tab.click("Blank paper")
-  open_tab("/").click("Add fan")
+  make(tab, :remove_fan)
+  other = open_tab("/")
+  for button in ["Add fan", "Blank paper"] { other.click(button) }
+  expect tab.count(css(".fan")) == 0
   tab.press("ctrl+z")
-  expect tab.texts(css(".flag")) == ["A"]
+  expect tab.count(css(".fan")) == 1 and tab.texts(css(".flag")) == ["A"]
 }
 
 // Each score that Undo goes back through, from the oldest that it reaches to the newest for Redo.
@@ -196,7 +206,7 @@ test "each score has its own history, whatever is done to the other" {
   set_time_limit(120s)
   is_shared = each(false, true)
   tab = open_tab(if is_shared { "/#{link.to_code(theirs)}" } else { "/" })
-  for change in [Edit.add_fan, :blank_paper] { make(tab, change) }
+  for change in [Edit.add_fan, :remove_fan] { make(tab, change) }
   before = whole_history(tab)
 
   if not is_shared { tab.visit("/#{link.to_code(theirs)}") }

@@ -57,8 +57,10 @@ pub fn change(make_change: fn(edit Score), run: Str? = none) {
   put(changed)
 }
 
-// Changes the whole score. Returns true if the old one was someone's work, and so was shelved.
+// Changes the whole of one's own score, and first closes any shared one. Returns true if the old
+// score was someone's work, and so was shelved.
 pub fn replace_with(score: Score) -> Bool {
+  _ = visit(none)
   replaced = copy @kept
   is_shelved = replaced != score and is_own_work(replaced)
   if is_shelved { @shelf.change(it => it.put(replaced)) }
@@ -108,7 +110,6 @@ pub fn visit(score: Score?) -> Bool {
 
 pub fn keep_visited() {
   adopted = copy @kept
-  _ = visit(none)
   _ = replace_with(adopted)
 }
 
