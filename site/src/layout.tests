@@ -1,0 +1,84 @@
+// The page in small windows.
+import json
+import test_tabs { BoundingBox, BrowserTab, css, open_blank_tab }
+import ./link
+import ./samples { level_fan, score_of }
+import ./score { Score }
+
+with test_tabs
+
+data Screen { width: Int, height: Int, is_touch: Bool = true }
+
+// Opens a score as one's own, or from a link.
+fn open_on(screen: Screen, score: Score, is_shared: Bool = false) -> BrowserTab {
+  tab = open_blank_tab()
+  if screen.is_touch { tab.add_touch_screen() }
+  tab.resize(screen.width, screen.height)
+  if is_shared {
+    tab.visit("/#{link.to_code(score)}")
+  } else {
+    tab.store(:local, "score", json.encode(score))
+    tab.visit("/")
+  }
+
+  tab
+}
+
+fn Screen.box(self) -> BoundingBox {
+  BoundingBox { x: 0.0, y: 0.0, width: F64(@width), height: F64(@height) }
+}
+
+// A box scrolls by whole pixels, so it may stop short by a part of one.
+fn is_within(inner: BoundingBox, outer: BoundingBox) -> Bool {
+  inner.x > outer.x - 1.0
+    and inner.y > outer.y - 1.0
+    and inner.x + inner.width < outer.x + outer.width + 1.0
+    and inner.y + inner.height < outer.y + outer.height + 1.0
+}
+
+// Clicks a control of the panel, which has to be wholly in view by then.
+fn use(tab: BrowserTab, screen: Screen, target: Str) {
+  tab.focus(target)
+  box = tab.bounding_box(target)
+  expect is_within(box, screen.box()) and is_within(box, tab.bounding_box(css("aside")))
+  tab.click(target)
+}
+
+test "on a small phone held sideways, the panel and the paper can be used" {
+  set_time_limit(120s)
+  screen = each(
+    Screen { width: 667, height: 375 },
+    Screen { width: 740, height: 360 },
+    Screen { width: 667, height: 331 },
+    Screen { width: 568, height: 320 },
+    Screen { width: 640, height: 350, is_touch: false },
+  )
+
+  score = score_of([level_fan(0, 30_000, 4800, 7200, 4)], [(15_000, :c, :major)])
+  tab = open_on(screen, score, is_shared: each(false, true))
+  tab.click(css(".flag"))
+  for label in ["Light", "Firm", "Tutti", "Full", "Gold", "Choir", "60 s"] {
+    use(tab, screen, label)
+    expect tab.attribute(label, "aria-pressed") == "true"
+  }
+
+  use(tab, screen, "Threads")
+  tab.type("Threads", "9")
+  expect tab.count(css(".thread")) == 9
+
+  tab.point_at(css(".paper"), 60.0, 20.0)
+  tab.pointer_down()
+  tab.point_at(css(".paper"), 100.0, 40.0)
+  tab.pointer_up()
+  expect tab.has_text(css(".prompt"), "Now drag a second line.")
+  tab.click("Play")
+  expect tab.is_visible("Pause")
+}
+
+test "a large window has the panel beside the paper, and doesn't scroll" {
+  tab = open_on(Screen { width: 1280, height: 800, is_touch: false }, Score())
+  expect tab.bounding_box(css(".paper"))
+    == BoundingBox { x: 40.0, y: 126.0, width: 904.0, height: 574.0 }
+  expect tab.bounding_box(css("aside"))
+    == BoundingBox { x: 984.0, y: 56.0, width: 296.0, height: 744.0 }
+}
