@@ -2,8 +2,9 @@
 import json
 import test_tabs { BoundingBox, BrowserTab, css, open_blank_tab }
 import ./link
-import ./samples { level_fan, score_of }
+import ./samples { level_fan, pair, progression, score_of, with_written }
 import ./score { Score }
+import ./shelf { Shelf }
 
 with test_tabs
 
@@ -81,4 +82,56 @@ test "a large window has the panel beside the paper, and doesn't scroll" {
     == BoundingBox { x: 40.0, y: 126.0, width: 904.0, height: 574.0 }
   expect tab.bounding_box(css("aside"))
     == BoundingBox { x: 984.0, y: 56.0, width: 296.0, height: 744.0 }
+}
+
+// Each side of each width and height at which the layout changes, and the smallest of all.
+const screens: List<Screen> = [
+  Screen { width: 320, height: 320 },
+  Screen { width: 320, height: 568, is_touch: false },
+  Screen { width: 559, height: 320, is_touch: false },
+  Screen { width: 560, height: 320 },
+  Screen { width: 760, height: 559 },
+  Screen { width: 760, height: 560 },
+  Screen { width: 761, height: 320, is_touch: false },
+]
+
+test "in any window, Tab brings every control wholly into view, and the paper has room" {
+  set_time_limit(120s)
+  (screen, is_shared) = (each(screens), each(false, true))
+  var score = with_written(
+    score_of(List.filled(8, pair(4800, 7200)), [(5000, :b_flat, :diminished)]),
+    20_000,
+    [4800, 4900, 5000, 5100, 5200, 5300, 5400, 5500],
+  )
+
+  score.length = :vast
+  tab = open_on(screen, score, is_shared: is_shared)
+  paper = tab.bounding_box(css(".paper"))
+  expect paper.width >= 224.0 and paper.height >= 90.0
+
+  // A link's notice takes room from the panel, so that's when to try each thing that it can hold.
+  for selected in if is_shared { ["B♭dim", "C3 +7", "Gold"].list() } else { ["Gold"].list() } {
+    tab.press_in(selected, "enter")
+    expect not tab.overflows_horizontally(css("html"))
+    expect not tab.overflows_horizontally(css("aside"))
+    tab.focus("Blank paper")
+    while tab.count(css("[role=switch]:focus")) == 0 {
+      tab.press("tab")
+      box = tab.bounding_box(css(":focus"))
+      expect is_within(box, screen.box())
+      if tab.count(css("aside :focus")) > 0 {
+        expect is_within(box, tab.bounding_box(css("aside")))
+      }
+    }
+  }
+}
+
+test "in the smallest window, the last of ten scores under Examples can be reached" {
+  screen = each(screens[0], screens[6])
+  tab = open_on(screen, Score())
+  shelf = Shelf { scores: List.filled_by(10, at => progression(at + 1, 0, 1000)) }
+  tab.store(:local, "shelf", json.encode(shelf))
+  tab.click("Examples")
+  tab.press("end")
+  expect is_within(tab.bounding_box("Your score of 1 fan and 10 chords"), screen.box())
 }
