@@ -35,7 +35,8 @@
 
 /* A phone has its own keys for the volume. */
 @media (max-width: 760px) {
-  .controls { padding: 0.25rem 1rem 0.5rem; }
+  .controls { gap: 0.25rem; padding: 0.25rem 1rem 0.5rem; }
+  .play { width: auto; min-width: 0; flex: 0 1 7rem; }
   .volume { display: none; }
-  .clock { margin-left: auto; text-align: right; }
+  .clock { min-width: auto; margin-left: auto; text-align: right; }
 }

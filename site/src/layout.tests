@@ -67,6 +67,7 @@ test "on a small phone held sideways, the panel and the paper can be used" {
   tab.type("Threads", "9")
   expect tab.count(css(".thread")) == 9
 
+  tab.hover(css(".flag"))  // This scrolls the top of the paper into view.
   tab.point_at(css(".paper"), 60.0, 20.0)
   tab.pointer_down()
   tab.point_at(css(".paper"), 100.0, 40.0)
@@ -97,7 +98,7 @@ const screens: List<Screen> = [
 
 test "in any window, Tab brings every control wholly into view, and the paper has room" {
   set_time_limit(120s)
-  (screen, is_shared) = (each(screens), each(false, true))
+  screen = each(screens)
   var score = with_written(
     score_of(List.filled(8, pair(4800, 7200)), [(5000, :b_flat, :diminished)]),
     20_000,
@@ -105,23 +106,24 @@ test "in any window, Tab brings every control wholly into view, and the paper ha
   )
 
   score.length = :vast
-  tab = open_on(screen, score, is_shared: is_shared)
+
+  // A link's notice leaves the least room.
+  tab = open_on(screen, score, is_shared: true)
   paper = tab.bounding_box(css(".paper"))
   expect paper.width >= 224.0 and paper.height >= 90.0
 
-  // A link's notice takes room from the panel, so that's when to try each thing that it can hold.
-  for selected in if is_shared { ["B♭dim", "C3 +7", "Gold"].list() } else { ["Gold"].list() } {
+  for (selected, first) in [("B♭dim", "Blank paper"), ("C3 +7", "Named"), ("Gold", "Add fan")] {
     tab.press_in(selected, "enter")
     expect not tab.overflows_horizontally(css("html"))
     expect not tab.overflows_horizontally(css("aside"))
-    tab.focus("Blank paper")
-    while tab.count(css("[role=switch]:focus")) == 0 {
+    tab.focus(first)
+    while not tab.is_focused(css("[role=switch]")) {
       tab.press("tab")
-      box = tab.bounding_box(css(":focus"))
-      expect is_within(box, screen.box())
-      if tab.count(css("aside :focus")) > 0 {
-        expect is_within(box, tab.bounding_box(css("aside")))
-      }
+
+      // The control comes last, after the panel if it's in that.
+      boxes = tab.bounding_boxes(css("aside:focus-within, :focus"))
+      expect is_within(boxes[boxes.size - 1], screen.box())
+      expect is_within(boxes[boxes.size - 1], boxes[0])
     }
   }
 }

@@ -3,7 +3,7 @@
   display: grid;
   grid-template:
     ". lane" auto
-    "octaves paper" minmax(0, 1fr)
+    "octaves paper" 1fr
     ". ruler" auto
     / 2.5rem minmax(0, 1fr);
   padding: 0.75rem 2.5rem 0 0;
@@ -25,6 +25,7 @@
 .paper {
   grid-area: paper;
   position: relative;
+  min-height: 94px;
   cursor: crosshair;
   touch-action: none;
   background: radial-gradient(ellipse at 50% 45%, #1c2140, #11142a 75%);
@@ -88,5 +89,6 @@
 
 @media (max-width: 760px) {
   .sheet { grid-template-columns: 1.875rem minmax(0, 1fr); padding: 0.5rem 1.875rem 0 0; }
+  .paper { min-height: 169px; }
   .octaves span { right: 0.3rem; font-size: 0.68rem; }
 }
