@@ -5,8 +5,11 @@ import ./link
 import ./samples { level_fan, pair, progression, score_of, with_written }
 import ./score { Score }
 import ./shelf { Shelf }
+import ./written { Written }
 
 with test_tabs
+
+const eight_semitones: Written = [4800, 4900, 5000, 5100, 5200, 5300, 5400, 5500]
 
 data Screen { width: Int, height: Int, is_touch: Bool = true }
 
@@ -102,7 +105,7 @@ test "in any window, Tab brings every control wholly into view, and the paper ha
   var score = with_written(
     score_of(List.filled(8, pair(4800, 7200)), [(5000, :b_flat, :diminished)]),
     20_000,
-    [4800, 4900, 5000, 5100, 5200, 5300, 5400, 5500],
+    eight_semitones,
   )
 
   score.length = :vast
@@ -136,4 +139,36 @@ test "in the smallest window, the last of ten scores under Examples can be reach
   tab.click("Examples")
   tab.press("end")
   expect is_within(tab.bounding_box("Your score of 1 fan and 10 chords"), screen.box())
+}
+
+// Selects the score's only chord, and returns how many names it shows. Each has to be whole.
+fn count_clear_names(tab: BrowserTab, score: Score) -> Int {
+  tab.store(:local, "score", json.encode(score))
+  tab.click(css(".flag"))
+  (paper, names) = (tab.bounding_box(css(".paper")), tab.bounding_boxes(css(".pin-name")))
+  for at, name in names {
+    expect not names[..at].any(other => other.overlaps(name))
+    expect name.x >= paper.x and name.x + name.width <= paper.x + paper.width
+  }
+
+  names.size
+}
+
+test "eight semitones have all their names, wherever they stand" {
+  set_time_limit(120s)
+  (width, height) = each((667, 375), (375, 553), (390, 800), (1280, 800))
+  tab = open_on(Screen { width, height }, Score())
+  for time in [0, 1300, 15_000, 30_000] {
+    expect count_clear_names(tab, with_written(Score(), time, eight_semitones)) == 8
+  }
+}
+
+test "a ninth chord over the whole paper has all its 26 names" {
+  set_time_limit(120s)
+  (width, height) = each((667, 375), (375, 553), (1280, 800))
+  tab = open_on(Screen { width, height }, Score())
+  for time in [0, 15_000, 30_000] {
+    score = score_of([level_fan(0, 30_000, 3600, 9600, 48)], [(time, :c, :minor_ninth)])
+    expect count_clear_names(tab, score) == 26
+  }
 }
