@@ -1,10 +1,14 @@
 // The page in small windows.
 import json
+import random
 import test_tabs { BoundingBox, BrowserTab, css, open_blank_tab }
+import ./chord { Quality, Root }
 import ./link
+import ./paper { Pitch }
 import ./samples { level_fan, pair, progression, score_of, with_written }
 import ./score { Score }
 import ./shelf { Shelf }
+import ./weave { pitches_on, weave }
 import ./written { Written }
 
 with test_tabs
@@ -170,5 +174,28 @@ test "a ninth chord over the whole paper has all its 26 names" {
   for time in [0, 15_000, 30_000] {
     score = score_of([level_fan(0, 30_000, 3600, 9600, 48)], [(time, :c, :minor_ninth)])
     expect count_clear_names(tab, score) == 26
+  }
+}
+
+test "in any window, any chord has a clear name for each of its notes" {
+  set_time_limit(120s)
+  screen = each(screens)
+  tab = open_on(screen, Score())
+  var rng = random.new(u32(screen.width + screen.height))
+  for _ in 0..4 {
+    lowest_note = 3600 + 100 * rng.below(54)
+    cluster = List<Pitch>.filled_by(8, step => lowest_note + 100 * step)
+    expect count_clear_names(tab, with_written(Score(), rng.below(30_001), cluster)) == 8
+  }
+
+  // The first two have the longest names, which are such as A♭♭3 and F♯♯3.
+  chords: List<(Root, Quality)> = [
+    (:d_flat, :diminished),
+    (:b, :augmented),
+    (Root.all[rng.below(12)], :minor_ninth),
+  ]
+  for (root, quality) in chords {
+    score = score_of([level_fan(0, 30_000, 3600, 9600, 48)], [(rng.below(30_001), root, quality)])
+    expect count_clear_names(tab, score) == pitches_on(weave(score), score.markers[0]).size
   }
 }
