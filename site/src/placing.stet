@@ -1,28 +1,10 @@
 // Converts between places on the screen and places on the paper.
-import ./paper { Pitch, Point, highest, last_tick, lowest, semitone }
+import ./paper { Pitch, Point, highest, last_tick, lowest }
 import ./slide { Slide }
 
 // These give a place as percentages of the paper, from its left and from its top.
 pub fn across(time: F64) -> F64 { time * 100.0 / F64(last_tick) }
 pub fn down(pitch: Pitch) -> F64 { F64(highest - pitch) * 100.0 / F64(highest - lowest) }
-
-// On a phone's paper, a note's name is nearly this tall.
-const name_height = 4 * semitone
-
-// Given pitches from the lowest, this puts each one's name in the first column that has room for
-// it.
-pub fn columns_for(pitches: [Pitch]) -> List<Int> {
-  var columns = List<Int>(), tops = List<Pitch>()
-  for pitch in pitches {
-    column = tops.find_where(top => pitch - top >= name_height) else tops.size
-    if column == tops.size { tops.push(pitch) } else { tops[column] = pitch }
-    columns.push(column)
-  }
-
-  columns
-}
-
-expect columns_for([4800, 4900, 5000, 5100, 5200, 5300, 6000]) == [0, 1, 2, 3, 0, 1, 0]
 
 // The point that's under the pointer, in a handler of an element that's as large as the paper.
 pub fn point_under(event: PointerEvent) -> Point {

@@ -22,6 +22,7 @@
   line-height: 1;  /* So C7 stays under a flag at the very start. */
 }
 
+/* Its least height, here and below, leaves room for the names of eight semitones. */
 .paper {
   grid-area: paper;
   position: relative;
@@ -31,20 +32,22 @@
   background: radial-gradient(ellipse at 50% 45%, #1c2140, #11142a 75%);
 }
 
-.pin-name {
-  --away: calc(0.6rem + var(--column) * 2.1rem);
+.pin-names { position: absolute; inset: 0; z-index: 3; pointer-events: none; }
 
+/* names.stet counts on this height, and on the 10px beside the line. */
+.pin-name {
   position: absolute;
-  padding: 0 0.25rem;
-  translate: var(--away) -50%;
+  max-width: calc(var(--name-width) - 2px);
+  padding: 0 4px;
+  translate: calc(10px + var(--column) * var(--name-width)) -50%;
   border-radius: 4px;
   background: #0c0e17d0;
-  font-size: 0.7rem;
-  line-height: 1.25;
-  pointer-events: none;
+  font-size: 11.2px;
+  line-height: 14px;
+  white-space: nowrap;
 }
 
-.pin-name.leftward { translate: calc(-100% - var(--away)) -50%; }
+.pin-name.leftward { translate: calc((var(--column) + 1) * var(--name-width) - 10px - 100%) -50%; }
 
 /* It reaches a little past the paper, as a note at the edge does. */
 .written-line {

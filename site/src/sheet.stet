@@ -1,10 +1,12 @@
 // The sheet: the paper, with the chords' flags above it and the octaves down its side.
+import browser
 import ./chord { Marker }
 import ./drawing { Drawing }
 import ./grips { Grips }
 import ./lane { Lane }
-import ./paper { highest, lowest, octave }
-import ./placing { across, columns_for, down }
+import ./names { Pixels, Room, most_pixels, place_names, width_for }
+import ./paper { highest, last_tick, lowest, octave }
+import ./placing { across, down }
 import ./playhead { Playhead }
 import ./pointer
 import ./ruler { Ruler }
@@ -41,26 +43,38 @@ pub view Sheet() {
   </div>
 }
 
-// The names go to each side in turn, since neighboring notes may be only a semitone apart. At the
-// paper's ends there's only one side, so they step away from the line instead.
 view PinNames(marker: Marker) {
+  var paper_size: (Pixels, Pixels) = (0, 0)
   live left = across(F64(marker.time))
-  live is_at_an_end = @left <= 4.0 or @left > 96.0
   live pitches = marker.shown_pitches(pitches_on(studio.threads, marker))
-  live columns = columns_for(@pitches)
-
-  for at, pitch in @pitches key pitch {
-    name = marker.pitch_name(pitch) else continue
-    <span
-      class="pin-name"
-      class.leftward={if @is_at_an_end { @left > 50.0 } else { at % 2 == 1 }}
-      style.--column={if @is_at_an_end { @columns[at] } else { 0 }}
-      style.left="{@left}%"
-      style.top="{down(pitch)}%"
-    >
-      {name}
-    </span>
+  live room = Room {
+    line_x: @paper_size.0 * marker.time / last_tick,
+    width: @paper_size.0,
+    height: @paper_size.1,
+    name_width: width_for(@pitches.filter_map(it => marker.pitch_name(it))),
   }
+
+  fn follow_size(element: HTMLElement) {
+    ResizeObserver(_ => {
+      box = element.get_bounding_client_rect()
+      @paper_size = (box.width.to_int_clamped(0, most_pixels), box.height.to_int_clamped(0, most_pixels))
+    }).observe(element)
+  }
+
+  <div class="pin-names" style.--name-width="{@room.name_width}px" on.mount={follow_size(element)}>
+    for place in place_names(@pitches, @room) {
+      name = marker.pitch_name(place.pitch) else continue
+      <span
+        class="pin-name"
+        class.leftward={place.column < 0}
+        style.--column={place.column}
+        style.left="{@left}%"
+        style.top="{down(place.pitch)}%"
+      >
+        {name}
+      </span>
+    }
+  </div>
 }
 
 view Prompt() {
