@@ -36,6 +36,15 @@ window.loudestNote = () => {
   const hertz = levels.indexOf(Math.max(...levels)) * tap.context.sampleRate / 16384;
   return Math.round(69 + 12 * Math.log2(hertz / 440));
 };
+// How far the weakest of some notes is under the strongest, in decibels.
+window.imbalance = notes => {
+  const levels = new Float32Array(8192);
+  tap.getFloatFrequencyData(levels);
+  const noteOf = bin => 69 + 12 * Math.log2(bin * tap.context.sampleRate / 16384 / 440);
+  const powers = notes.map(note => levels.reduce(
+    (sum, level, bin) => Math.abs(noteOf(bin) - note) <= 0.6 ? sum + 10 ** (level / 10) : sum, 0));
+  return 10 * Math.log10(Math.max(...powers) / Math.min(...powers));
+};
 window.button = name => [...document.querySelectorAll("button")]
   .find(it => it.textContent.trim() == name);
 """
@@ -166,6 +175,20 @@ def hear_a_tutti_chosen(browser, address):
     browser.wait_for("loudestNote() == 72 && button('Pause') != null")
 
 
+def hear_a_held_chord(browser, address):
+    """The 13 flutes are four on C4, six on E4 and three on G4."""
+    def guide(time):
+        return {"from": {"time": time, "pitch": 6000}, "to": {"time": time, "pitch": 6700}}
+
+    fan = {"silk": "gold", "first": guide(0), "second": guide(30000), "count": 13}
+    open_with(browser, address, {
+        "fans": [{**fan, "section": "flutes"}],
+        "markers": [{"id": 0, "time": 22000, "chord": {"root": "c", "quality": "major"}}],
+    })
+    browser.click("C")
+    browser.wait_for("loudness() > 0.05 && imbalance([60, 64, 67]) <= 6")
+
+
 def hear_the_fullest_score(browser, address):
     open_with(browser, address, fullest_score())
     browser.click("Play")
@@ -196,7 +219,7 @@ def main():
     server = http.server.ThreadingHTTPServer(("127.0.0.1", 0), handler)
     threading.Thread(target=server.serve_forever, daemon=True).start()
     for listen in [hear_the_fullest_score, hear_the_opening_chord, hear_a_note_moved,
-                   hear_a_tutti_chosen]:
+                   hear_a_tutti_chosen, hear_a_held_chord]:
         with tempfile.TemporaryDirectory(ignore_cleanup_errors=True) as profile:
             browser = Browser(program, profile)
             try:

@@ -173,3 +173,14 @@ test "any chord that pins every thread swells, and no other drops" {
   is_whole = weave(score).all(thread => not thread.pins.is_empty())
   expect swell(score, 4.5) >= if is_whole { 2.0 } else { -1.0 }
 }
+
+test "a fan that's left out is heard at one level while a chord swells beside it" {
+  fans = [level_fan(0, 30_000, 4800, 5500, each(2, 48)), unison(7800, each(2, 13, 48))]
+  var score = bare(score_of(fans, [(3000, :c, :major)]))
+  score.set_playing(0, :teal, false)
+  heard = hear(score, :playing, 0.0, 3.6)
+  before = note_level(around(heard, 2.2), 7800)
+  for tenth in 25..=35 {
+    expect note_level(around(heard, F64(tenth) / 10.0), 7800).is_near(before, 1.0)
+  }
+}
