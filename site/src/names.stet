@@ -17,7 +17,8 @@ pub data Room { width: Pixels, height: Pixels, line_x: Pixels, name_width: Pixel
   where line_x <= width and name_width > 0
 
 // The first column to the right of the line is 0, and the first to its left is -1.
-pub data Place { key pitch: Pitch, column: Int }
+pub type Column = Int where -most_pixels <= it < most_pixels
+pub data Place { key pitch: Pitch, column: Column }
 
 // Most names are as short as "B♭3", and some have two flats or sharps.
 pub fn width_for(names: [Text]) -> Pixels {
@@ -50,7 +51,7 @@ pub fn place_names(pitches: [Pitch], room: Room) -> List<Place> {
   places
 }
 
-fn free_column(places: [Place], pitch: Pitch, room: Room, prefers_left: Bool) -> Int? {
+fn free_column(places: [Place], pitch: Pitch, room: Room, prefers_left: Bool) -> Column? {
   claim if result is some(column) {
     room.has_space(places, Place { pitch, column })
   } else {
@@ -77,7 +78,7 @@ fn Room.has_space(self, places: [Place], place: Place) -> Bool {
 }
 
 // Whether the whole of a column is on the paper.
-fn Room.holds(self, column: Int) -> Bool {
+fn Room.holds(self, column: Column) -> Bool {
   left = @line_x + column * @name_width + if column < 0 { -line_margin } else { line_margin }
   0 <= left and left + @name_width <= @width
 }

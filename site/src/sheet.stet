@@ -57,7 +57,8 @@ view PinNames(marker: Marker) {
   fn follow_size(element: HTMLElement) {
     ResizeObserver(_ => {
       box = element.get_bounding_client_rect()
-      @paper_size = (box.width.to_int_clamped(0, most_pixels), box.height.to_int_clamped(0, most_pixels))
+      @paper_size =
+        (box.width.to_int_clamped(0, most_pixels), box.height.to_int_clamped(0, most_pixels))
     }).observe(element)
   }
 
