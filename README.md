@@ -12,14 +12,6 @@ and this one has been tried only in Chromium.
     stet test --scripts    # runs the tests, many of them in Chromium
     stet release           # writes the site to site/dist
 
-## An open question
-
-**Should a Tutti be able to silence another chord?** It's asked to pin every thread within its reach,
-but a chord's missing note has always come before any spare pin, whatever the pulls. The two clash
-when another chord can't get a note from what the Tutti leaves. There the older rule is kept. So over
-24 level threads, a Tutti C major at 14 s pins 21, and D major at 15 s gets one for each of its notes.
-In Lament, a Tutti on the last chord pins 39 of 40, since one thread has to carry the bass line.
-
 ## Using it
 
 - **Drag two lines** on the paper to make a fan. Click a fan to move its grips, twist it, or choose
@@ -33,14 +25,19 @@ In Lament, a Tutti on the last chord pins 39 of 40, since one thread has to carr
 - Crossings ring tiny bells, and a chord's notes ring on after it. Both can be turned off.
 - The score is saved in the browser. **Copy link** shares it, and **Save sound** makes a WAV file.
 - Opening someone's link doesn't replace your own score unless you keep theirs. Until then your
-  changes to it are saved only in the page's address, so a reload or Back finds them again. A reload
-  straight after a burst of edits may miss the last ones.
+  changes to it are saved only in the page's address, so a reload or Back finds them again.
+- With a link open, Blank paper and everything under Examples first leave the link, as Back to mine
+  does, and then replace your own score. A shared score never reaches Examples unless you've kept it.
 - Opening another score, in any way, drops a half-drawn fan.
 - Undo is forgotten at a reload. But when Blank paper, an example or a shared score replaces your
   work, that's kept under **Examples**, which holds the last ten.
 - From a keyboard, the arrows move a grip or a flag by 250 ticks or a semitone, and the playhead by
   1,000 ticks. A flag hops over its neighbour, and Enter on a flag or the playhead holds that moment.
   Delete or Backspace removes what's selected, unless the Examples menu is open.
+- In any window from 320 by 320 up, every control and the paper can be reached. The panel is under
+  the paper on an upright phone, and beside it otherwise. If the window is too low, the page scrolls.
+- A selected chord's notes are named beside its line, on each side in turn. A name that would cover
+  another, or leave the paper, moves to the nearest free column on either side.
 
 A score has up to 8 fans of 2 to 48 threads, and up to 12 chords, between C2 and C7.
 A nearly upright thread is lengthened so that it isn't a click, even past its guide. It can
@@ -61,7 +58,6 @@ overshoot by up to 0.8 s in a 120 s score.
 - A moved note never merges with another. A drag takes it to the nearest free semitone, and the
   panel's arrows hop it over its neighbours. With the focus on a note in the panel, Up and Down move
   it, and Delete or Backspace removes it and not the chord. Each press is one step of Undo.
-- At the paper's ends, the names beside close notes step away from the line, so none covers another.
 - A drag that starts on the line, away from any note, still draws a guide.
 - Its flag gives the lowest note and the number of others, as in "F3 +3". A written note with no
   thread is drawn hollow, and doesn't ring.
@@ -105,8 +101,6 @@ overshoot by up to 0.8 s in a 120 s score.
   their turns again, and any of them may gather a freed thread.
 - A pin is refused if it would tilt the thread by more than an octave, or if the line through it and
   the thread's other pin would leave the paper.
-- A thread meets its note only for an instant. So as a chord passes, its threads swell and the
-  others draw back, without falling silent.
 
 ## Tutti
 
@@ -115,17 +109,43 @@ overshoot by up to 0.8 s in a 120 s score.
 - **A Tutti has first call on the threads,** wherever it stands. It pins every thread of its fans that
   passes it and could reach one of its notes, and the other chords share what's left.
 - It goes without such a thread for only two reasons, and its panel says which:
-  - The thread is the only one on a note of another chord, and can't reach the Tutti from there. A
-    missing note still comes before a spare pin, even a Tutti's.
+  - The thread is the only one on a note of another chord, and can't reach the Tutti from there.
   - Another Tutti holds the thread, and it can't meet both, or two others hold it. No thread has more
     than two pins, so Tuttis share the threads among themselves from left to right, as Full chords do.
 - To keep a Tutti's pin and meet another chord too, a thread may move to another of the Tutti's notes.
   So two Tuttis that are close together gather on the notes that they share.
+- **A chord's missing note comes before a Tutti's spare pin.** So over 24 level threads, a Tutti C
+  major at 14 s pins 21, and D major at 15 s gets one for each of its notes. In Lament, a Tutti on the
+  last chord pins 39 of 40, since one thread has to carry the bass line.
 - If a thread that no Tutti has is needed for a note, and another could sound that note by giving up
-  only spare pins and no Tutti's, the other stands in. Longer chains of exchanges aren't tried. So
-  now and then a Tutti lacks a thread that a different sharing of the whole score would give it.
+  only spare pins and no Tutti's, the other stands in. Longer chains of exchanges aren't tried.
 - Otherwise it's like Full. It sounds the most notes for the least tilt, swells and rings the same,
   and never lets go of a pin for what it costs.
+
+## How it sounds
+
+- A thread meets its note only for an instant. So as a chord passes, its notes swell, and the threads
+  that it leaves free draw back without falling silent.
+- **No chord is a hole in the sound.** At its marker, the fans that play it are 6 dB louder than usual
+  if it pins all their threads, and 2 dB louder if it pins hardly any.
+- **Each pitch of a chord is as strong as the others,** however many threads share it. So where most
+  of the threads are on one note, each of those may play more softly than usual. High notes are still
+  softer than low ones, and each section has its own tone.
+- Threads on one pitch don't cancel each other, at a chord or away from one. Each plays louder or
+  softer, down to a quarter of its level, until together they have the power of them all. That evens
+  out slow beats too. No thread's pitch is touched.
+- The hall cancels no note. For that, most of its echo is a difference between the ears, so it sounds
+  much drier through a single speaker.
+
+## Limits
+
+- Now and then a Tutti misses a stand-in, costs another chord a note, or gets fewer threads than Full
+  would. REVIEWS.md has a score for each.
+- Back, like a reload, may miss the last of a burst of edits to a shared score.
+- On a phone, close flags can cover each other.
+- A note can still dip for a moment, where threads slide through it in opposite phases, or it meets a
+  strong harmonic of a lower note. Of 2,500 generated chords, many of them across several octaves,
+  16 had a note more than 6 dB under their middling one as they passed, and the worst was 9 dB under.
 
 ## The rules, and how they're kept
 
@@ -187,6 +207,12 @@ Here a note is *sounded* when a thread is pinned to it, however loud that comes 
 That a written chord has one to eight different semitones is part of its type, and is checked
 whenever one is made or read.
 
+**The names beside a chord** (`names`)
+
+- On paper of any size, no two names are given places that overlap, and none is given a place that
+  runs off its sides. A name is left out only if every column is taken at its height. That the page
+  draws them in those places, at the size that's assumed, is only tested.
+
 **Bells and parts** (`crossings`, `audio/music`, `audio/synth`)
 
 - Each bell lies on two threads that cross, to within a tick and a cent. Threads *cross* if, over the
@@ -204,11 +230,8 @@ whenever one is made or read.
   return: `cost` and `spell_of`.
 - They stop at the lists of threads, bells and parts, and at the pitch that each voice is told. They
   don't cover the views, the samples, or the live values that pass those lists along.
-- They say nothing of loudness. A note that several threads share can come out far too quiet
-  (REVIEWS.md, bug 1).
+- They say nothing of loudness.
 - They don't say that the sharing is the best for the whole score, or compare one pull with another.
-  Making a chord Tutti can cost another chord a note, and now and then leaves the Tutti with fewer
-  threads than it had at Full.
 - They take the tables of chords and pulls as given.
 
 ### Only tested
@@ -218,9 +241,12 @@ whenever one is made or read.
 - That a score with no Tutti has the threads that it had before there were any.
 - That other chords never cost a Tutti one of its notes.
 - That a thread moves to another of a Tutti's notes when it can then meet a second chord too.
-- That a stand-in is found. Now and then one is missed (REVIEWS.md, bug 3).
+- That a stand-in is found. Now and then one is missed.
 - The reasons in a Tutti's panel, and its flag.
 - That the threads that swell at a chord are the ones that its panel counts.
+- That a chord's notes are within 6 dB of each other, held or played, that one that pins every thread
+  swells by 2 dB or more, that no other drops by over 1 dB, and that nothing clips. Those are measured
+  in the hall with the ears mixed, on chosen scores and 100 generated ones for each rule.
 - That a fan that's left out neither swells nor draws back, and isn't counted in the panel.
 - Which notes a chord is first written with, and which semitone a click, a drag or a key means.
 - That the costliest spare pins are the first to be let go.
@@ -239,7 +265,10 @@ whenever one is made or read.
   work, even when a gesture is interrupted.
 - That a half-drawn fan stays out of other scores, that no plain key edits behind the menu, and that
   one press of Play plays.
-- That a replaced score can be had back, and that a shared one keeps its changes and its own Undo.
+- That a replaced score can be had back, that a shared one keeps its changes and its own Undo, and
+  that it's never saved as yours unless you keep it.
+- That every control can be reached in a small window, and that the smallest paper has room for all
+  of a written chord's names.
 - That sound reaches the speakers: `test/hear.py` listens to the built page in Chromium.
 
 Voicings, spare pins and a Tutti's threads are also compared with plain searches, on generated cases.
@@ -252,6 +281,8 @@ this many milliseconds in Chromium with no GPU, drawing included. No test holds 
 | Named | 25 | 35 to 50 | 25 to 35 | 25 to 40 | 25 |
 | Eight written notes each | 30 | 45 to 50 | 30 to 55 | 40 to 60 | 30 to 35 |
 
+Saving the sound of the largest score takes about 12 s.
+
 The sound has been measured, but nobody has yet judged it by ear.
 
 ## The code
@@ -260,7 +291,7 @@ It's all in `site/src`.
 
 | Part | Files |
 |-|-|
-| The rules, with no vars or views | `paper`, `chord`, `written`, `slide`, `fan`, `thread`, `score`, `crossings`, `summary`, `missing`, `gesture`, `transport`, `suggest`, `link`, `shelf` |
+| The rules, with no vars or views | `paper`, `chord`, `written`, `slide`, `fan`, `thread`, `score`, `crossings`, `summary`, `missing`, `gesture`, `transport`, `suggest`, `link`, `shelf`, `names` |
 | Weaving, which is rules too | `weave`, `stretch`, `settle`, `quick_turn`, `voicing`, `spare`, `letting_go`, `tutti`, `turn`, `search`, `notes` |
 | The longer proofs | `proofs/` |
 | The synthesizer, which is plain code too | `audio/` |
