@@ -1,7 +1,9 @@
 import test_tabs { BrowserTab, css, open_tab }
+import ./chord { Quality, Root }
 import ./examples { Example }
+import ./paper { Time }
 import ./reading { choose, drag, lines, notes, open_with, select, summary, threads }
-import ./samples { cadence, level_fan, pair, score_of, unison, with_written }
+import ./samples { cadence, level_fan, pair, score_of, unison, with_tutti, with_written }
 
 with test_tabs
 
@@ -259,4 +261,51 @@ test "all four pulls fit in one row of the panel, also on a phone" {
     expect boxes.all(it => it.y == boxes[0].y and it.x + it.width <= panel.x + panel.width)
     expect not pulls.any(pull => tab.overflows_horizontally(pull))
   }
+}
+
+// The next three are the scores of README.md's first limit. They record what happens today.
+test "a Tutti can miss a stand-in" {
+  chords: List<(Time, Root, Quality)> = [
+    (7000, :c, :minor), (15_000, :d, :minor), (16_000, :f, :major), (19_000, :e, :major),
+  ]
+
+  tab = open_with(with_tutti(score_of(cadence.fans, chords), [1]))
+  select(tab, "Dm")
+  expect notes(tab) == "D ×7, F ×7, A ×8" and summary(tab).starts_with("It pins 22 of 24 threads")
+  expect tab.texts(css(".reason"))
+    == ["2 threads are within reach, but needed for other chords' notes."]
+}
+
+const six_threads = level_fan(0, 30_000, 4800, 7200, 6)
+
+fn notes_of_each(tab: BrowserTab, symbols: [Str]) -> List<Text> {
+  symbols.map(symbol => {
+    select(tab, symbol)
+    notes(tab)
+  })
+}
+
+test "a Tutti can cost other chords a note" {
+  chords: List<(Time, Root, Quality)> = [
+    (8000, :b_flat, :major), (11_000, :e, :major), (13_000, :b, :major), (16_000, :f, :major),
+  ]
+
+  tab = open_with(score_of([six_threads], chords))
+  expect notes_of_each(tab, ["E", "B", "F", "B♭"])
+    == ["E ×1, G♯ ×1, B ×1", "B ×1, D♯ ×1, F♯ ×1", "F ×1, A ×1, C ×1", "B♭ ×1, D ×1, F ×1"]
+  choose(tab, "Tutti")
+  expect notes_of_each(tab, ["B", "F", "B♭"])
+    == ["B ×0, D♯ ×1, F♯ ×1", "F ×1, A ×1, C ×0", "B♭ ×1, D ×1, F ×3"]
+}
+
+test "a Tutti can get fewer threads than Full would" {
+  chords: List<(Time, Root, Quality)> = [
+    (7000, :b, :major), (22_000, :d, :major), (25_000, :a, :minor), (26_000, :a, :minor),
+  ]
+
+  tab = open_with(score_of([six_threads], chords))
+  select(tab, "B")
+  expect summary(tab).starts_with("It pins 4 of 6 threads")
+  choose(tab, "Tutti")
+  expect summary(tab).starts_with("It pins 3 of 6 threads")
 }

@@ -1,4 +1,6 @@
 import test_tabs { BrowserTab, css, role, wait }
+import ./chord { Root }
+import ./paper { Time }
 import ./reading { lines, open_with, threads }
 import ./samples { level_fan, score_of, with_tutti }
 
@@ -130,4 +132,18 @@ test "only a Tutti's flag stands out, and says so to a screen reader" {
   tab = open_with(with_tutti(chords, [1]))
   expect tab.texts(css(".flag.tutti")) == ["G"]
   expect tab.count(role(:button, "G, Tutti")) == 1 and tab.count(role(:button, "C")) == 1
+}
+
+test "a flag flies higher if it's within 2.6 s after one that doesn't" {
+  roots = [Root.c, :d, :e]
+  cases: List<(List<Time>, Text)> = [
+    ([5000, 7000, 9000], "D"),
+    ([5000, 7599], "D"),
+    ([5000, 7600], ""),
+  ]
+  (times, raised) = each(cases)
+  tab = open_with(score_of([], List.filled_by(times.size, at => (times[at], roots[at], :major))))
+  expect tab.texts(css(".flag.raised")).join(" ") == raised
+  flags = tab.bounding_boxes(css(".flag"))
+  expect if raised.is_empty() { flags[1].y == flags[0].y } else { flags[1].y < flags[0].y }
 }

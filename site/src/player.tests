@@ -1,4 +1,6 @@
 import test_tabs { BrowserTab, css, open_tab, role, wait }
+import ./reading { choose, open_with, select }
+import ./samples { level_fan, score_of }
 
 with test_tabs
 
@@ -113,4 +115,20 @@ test "wherever the playhead is left, one press has it playing, from there or fro
     expect tab.is_visible("Pause") and clock(tab) == "{time} / 30 s"
     tab.click("Pause")
   }
+}
+
+test "editing a chord holds it for a moment, unless the score is playing" {
+  tab = open_with(score_of([level_fan(0, 30_000, 4800, 7200, 24)], [(20_000, :c, :major)]))
+  tab.click("Play")
+  wait(1s)
+  select(tab, "C")
+  choose(tab, "Light")
+  wait(500ms)
+  expect tab.is_visible("Pause") and clock(tab) == "1.5 / 30 s"
+
+  tab.click("Pause")
+  choose(tab, "Firm")
+  expect clock(tab) == "20.0 / 30 s"
+  wait(2s)
+  expect clock(tab) == "1.5 / 30 s"
 }

@@ -87,6 +87,22 @@ test "the saved sound follows a written note, and a fan that's left out" {
   expect Set.of(tab.downloads().map(file => file.body)).size == 3
 }
 
+test "Volume doesn't change the saved sound, and isn't remembered" {
+  set_time_limit(120s)
+  tab = open_with(score_of([level_fan(0, 30_000, 6000, 6700, 4)], []))
+  for volume in ["80", "0"] {
+    tab.type("Volume", volume)
+    expect tab.value("Volume") == volume
+    tab.click("Save sound")
+    wait(1s)
+  }
+
+  [loud, muted] = tab.downloads() else panic("there should be two files")
+  expect loud.body == muted.body and muted.body[44..].any(byte => byte != 0)
+  tab.reload()
+  expect tab.value("Volume") == "80"
+}
+
 test "blank paper has no sound to save" {
   expect open_with(score_of([], [])).is_disabled("Save sound")
 }

@@ -158,3 +158,37 @@ test "unless a shared score is kept it's never saved, and what's started from it
     }
   }
 }
+
+const fan_of_22 = score_of([unison(6000, 22)], [])
+const fan_of_5 = score_of([unison(6000, 5)], [])
+
+fn has_link(tab: BrowserTab) -> Bool { not (tab.address().cut('#').1 else "").is_empty() }
+
+test "with a link open, a score from Examples replaces one's own, which is shelved before it" {
+  tab = open_tab("/")
+  tab.store(:local, "score", json.encode(fan_of_22))
+  tab.store(:local, "shelf", json.encode(Shelf { scores: [fan_of_5] }))
+  tab.visit("/#{link.to_code(theirs)}")
+  expect tab.is_visible("Keep it") and has_link(tab)
+
+  choose_example(tab, "Your score of 1 fan and 0 chords")
+  expect not tab.is_visible("Keep it") and not has_link(tab)
+  expect saved(tab) == (json.encode(fan_of_5), json.encode(Shelf { scores: [fan_of_22, fan_of_5] }))
+  expect tab.count(css(".thread")) == 5
+  tab.click("Undo")
+  expect tab.count(css(".thread")) == 22
+}
+
+test "a shared score is kept with its edits, and Back doesn't return to its link" {
+  tab = open_tab("/")
+  tab.store(:local, "score", json.encode(fan_of_22))
+  tab.visit("/#{link.to_code(theirs)}")
+  for button in ["Add chord", "Keep it"] { tab.click(button) }
+  expect not has_link(tab)
+  tab.back()
+  expect not tab.is_visible("Keep it")
+
+  tab.reload()
+  expect tab.count(css(".fan")) == 2 and tab.count(css(".flag")) == 1
+  expect tab.stored(:local, "shelf") == json.encode(Shelf { scores: [fan_of_22] })
+}

@@ -130,3 +130,11 @@ test "whatever the playhead passes is struck once, however the sound lags behind
     expect strikes.is_near(if time >= start { 1.0 } else { 0.0 }, 0.01)
   }
 }
+
+test "a bell is raised by as many octaves as put it from C6 to C8, and by two if that does" {
+  (crossing, rung) = each((4800, 8400), (6600, 9000), (9000, 10_200))
+  fan = level_fan(0, 30_000, crossing - 600, crossing + 600, 2).twisted()
+  heard = excerpt(chimes_of(score_of([fan], []), 15.2), 15.0, 15.2)
+  expect strength_of(heard, rung) > 0.01
+  for away in [-1200, -100, 100, 1200] { expect strength_of(heard, rung + away) < 0.001 }
+}
