@@ -409,3 +409,10 @@ test "a voicing isn't changed for one that's only as good" {
   expect [crowded(2331), full_of_ties(1069), full_of_ties(2348)].map(score => fingerprint(score))
     == [619_618_171, 487_349_406, 277_380_945]
 }
+
+test "scores with written chords, left-out fans and Tuttis keep their threads too" {
+  seeds = List.filled_by(100, seed => u32(seed))
+  expect seeds.sum(it => fingerprint(mixed(it))) == 51_776_508_378
+  expect seeds.sum(it => fingerprint(with_some_tutti(mixed(it), it))) == 50_604_616_719
+  expect seeds.sum(it => fingerprint(with_some_tutti(full_of_ties(it), it))) == 52_576_108_456
+}
