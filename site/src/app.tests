@@ -5,7 +5,7 @@ import ./crossings { bells }
 import ./reading { Drawn, lines, open_with, threads }
 import ./samples { crowded, score_of, with_tutti, with_written }
 import ./score { Score }
-import ./weave { weave }
+import ./weaving/weave { weave }
 import ./written { Written }
 
 with test_tabs

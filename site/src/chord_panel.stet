@@ -8,8 +8,8 @@ import ./missing { explain_missing }
 import ./note_list { NoteList }
 import ./studio
 import ./summary { summarize }
-import ./tutti { explain_lacking }
-import ./weave { pitches_on }
+import ./weaving/tutti { explain_lacking }
+import ./weaving/weave { pitches_on }
 import ./written { first_written }
 
 pub view ChordPanel(marker: Marker) {

@@ -2,7 +2,7 @@ import ./fan { Fan }
 import ./paper { Pitch, Time }
 import ./samples { fullest, level_fan, score_of }
 import ./score { Bells }
-import ./weave { weave }
+import ./weaving/weave { weave }
 
 fn line(start: Time, from: Pitch, end: Time, to: Pitch) -> Slide {
   Slide.between(Point { time: start, pitch: from }, Point { time: end, pitch: to })

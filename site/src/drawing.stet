@@ -4,10 +4,10 @@ import ./chord { Marker }
 import ./fan { Fan }
 import ./paper { Point, highest, last_tick, lowest, octave, semitone }
 import ./pointer
-import ./stretch { threads_of }
 import ./studio
 import ./thread { Thread }
-import ./weave { pitches_on }
+import ./weaving/stretch { threads_of }
+import ./weaving/weave { pitches_on }
 
 pub const view_box = "0 {-highest} {last_tick} {highest - lowest}"
 

@@ -1,5 +1,5 @@
-import ./notes { note_count }
-import ./weave { pitches_on, weave }
+import ./weaving/notes { note_count }
+import ./weaving/weave { pitches_on, weave }
 
 test "every chord of every example is heard whole" {
   for example in Example.all {

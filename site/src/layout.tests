@@ -8,7 +8,7 @@ import ./paper { Pitch }
 import ./samples { level_fan, pair, progression, score_of, with_written }
 import ./score { Score }
 import ./shelf { Shelf }
-import ./weave { pitches_on, weave }
+import ./weaving/weave { pitches_on, weave }
 import ./written { Written }
 
 with test_tabs

@@ -1,9 +1,9 @@
 // Why a note of a chord has no thread.
 import ./chord { Marker, Note }
-import ./notes { is_sounded }
 import ./paper { Pitch, highest, lowest, semitone }
-import ./spare { can_spare, is_spare, lacks_nothing_to_spare }
 import ./thread { Pin, Thread }
+import ./weaving/notes { is_sounded }
+import ./weaving/spare { can_spare, is_spare, lacks_nothing_to_spare }
 
 pub table Reason   | words: Str {
   nothing_passes   | "no thread of its fans passes this moment"

@@ -1,7 +1,7 @@
 import ./samples { level_fan, mixed, score_of, unison, with_written }
 import ./score { Score }
-import ./stretch { stretch }
-import ./weave { weave }
+import ./weaving/stretch { stretch }
+import ./weaving/weave { weave }
 
 fn reasons_at(score: Score, id: Int) -> List<Reason?> {
   (threads, marker) = (weave(score), score.markers[id])

@@ -11,7 +11,7 @@ import ./playhead { Playhead }
 import ./pointer
 import ./ruler { Ruler }
 import ./studio
-import ./weave { pitches_on }
+import ./weaving/weave { pitches_on }
 
 pub view Sheet() {
   <div class="sheet">

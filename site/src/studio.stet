@@ -9,7 +9,7 @@ import ./gesture { Gesture }
 import ./link
 import ./score { Score }
 import ./shelf { Shelf, is_own_work }
-import ./weave { weave }
+import ./weaving/weave { weave }
 
 pub type Selection = nothing | fan(Silk) | marker(u8)
 

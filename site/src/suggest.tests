@@ -2,7 +2,7 @@ import ./chord { Quality, Root }
 import ./fan { Fan }
 import ./samples { level_fan, score_of }
 import ./summary { summarize }
-import ./weave { weave }
+import ./weaving/weave { weave }
 
 test "a new chord is on threads if it could be anywhere" (
   fan: Fan,

@@ -1,7 +1,7 @@
 // What a marker has done to the threads that pass it, of the fans that play it.
 import ./chord { Marker, Note }
 import ./thread { Thread, most_pins }
-import ./weave { voicing_of }
+import ./weaving/weave { voicing_of }
 
 pub data Summary {
   leaves_out_fans: Bool,

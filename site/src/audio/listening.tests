@@ -4,7 +4,7 @@ import ../crossings { bells }
 import ../paper { hertz }
 import ../score { Score }
 import ../transport { Motion, Transport }
-import ../weave { weave }
+import ../weaving/weave { weave }
 import ./music { arrange }
 import ./synth { Synth }
 

@@ -6,7 +6,7 @@ import ../paper { Pitch, highest }
 import ../samples { level_fan, score_of, unison, with_tutti, with_written }
 import ../score { Length, Score }
 import ../summary { summarize }
-import ../weave { pitches_on, weave }
+import ../weaving/weave { pitches_on, weave }
 import ../written { every_semitone }
 import ./listening { excerpt, hear, imbalance, level_of, listen_to_both, note_level, synth_for }
 

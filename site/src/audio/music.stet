@@ -4,9 +4,9 @@ import ../fan { Fan, Section, Silk, most_threads }
 import ../paper { Pitch, Point, Time, hertz }
 import ../score { Length, Score, marker_gap }
 import ../slide { Slide }
-import ../stretch { are_the_fans_threads, threads_of }
 import ../thread { Thread }
-import ../weave { pitches_on, weave }
+import ../weaving/stretch { are_the_fans_threads, threads_of }
+import ../weaving/weave { pitches_on, weave }
 import ./chimes { Strike }
 import ./timbre { treble_trim }
 

@@ -3,7 +3,7 @@ import ../samples {
   crowded, fullest, level_fan, mixed, score_of, unison, with_some_tutti, with_tutti, with_written,
 }
 import ../summary { summarize }
-import ../weave { weave }
+import ../weaving/weave { weave }
 
 test "every thread has a seat of its own, and keeps it when another fan goes" {
   var score = fullest()

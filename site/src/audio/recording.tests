@@ -1,6 +1,6 @@
 import codec
 import ../samples { level_fan, score_of }
-import ../weave { weave }
+import ../weaving/weave { weave }
 import ./listening { excerpt, loudness, strength_of }
 import ./music { arrange }
 

@@ -1,7 +1,7 @@
-import ./chord { Chord, Marker, Pull, Root }
-import ./paper { Pitch, Point, Time }
-import ./slide { Slide }
-import ./thread { Pin }
+import ../chord { Chord, Marker, Pull, Root }
+import ../paper { Pitch, Point, Time }
+import ../slide { Slide }
+import ../thread { Pin }
 
 // A pin of a chord that has just that one note.
 fn pin_at(time: Time, pitch: Pitch, pull: Pull) -> Pin {

@@ -1,9 +1,9 @@
 // A pin is spare when another thread sounds the same note of that chord, which in a named chord may
 // be in any octave. A chord's missing note comes before any spare pin.
-import ./chord { Marker, Note }
+import ../chord { Marker, Note }
+import ../paper { Pitch, highest, lowest, semitone }
+import ../thread { Pin, Thread, has_only_added, most_pins, most_tilt }
 import ./notes { is_sounded, note_count, sounds }
-import ./paper { Pitch, highest, lowest, semitone }
-import ./thread { Pin, Thread, has_only_added, most_pins, most_tilt }
 
 // Sounds each of the chord's missing notes that spare pins can supply, and returns true if any was.
 pub fn supply(edit threads: [Thread], marker: Marker) -> Bool {

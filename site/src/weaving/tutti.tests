@@ -1,11 +1,11 @@
-import ./chord { Quality, Root }
-import ./paper { Time }
-import ./notes { note_count }
-import ./samples {
+import ../chord { Quality, Root }
+import ../paper { Time }
+import ../samples {
   cadence, crowded, curved_fan, full_of_ties, fullest, fullest_written, level_fan, mixed, score_of,
   unison, with_some_tutti, with_tutti, with_written,
 }
-import ./score { Score }
+import ../score { Score }
+import ./notes { note_count }
 import ./stretch { stretch }
 import ./weave { voicing_of, weave }
 

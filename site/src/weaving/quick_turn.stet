@@ -1,11 +1,11 @@
 // A chord's ordinary turn, which takes the voicing that `voice` proposes.
-import ./chord { Marker }
+import ../chord { Marker }
+import ../paper { Pitch, semitone }
+import ../thread { Pin, Thread, most_pins, most_tilt }
+import ../written { Semitone, every_semitone }
 import ./notes { note_count }
-import ./paper { Pitch, semitone }
-import ./thread { Pin, Thread, most_pins, most_tilt }
 import ./turn { is_a_gain, is_revoicing }
 import ./voicing { Choice, Offer, Reach, easiest, voice }
-import ./written { Semitone, every_semitone }
 
 // Voices a chord that has no threads yet, and leaves the `later` ones their share.
 pub fn take_first_turn(edit threads: List<Thread>, marker: Marker, later: [Marker]) {

@@ -1,13 +1,13 @@
 // Works out a score's threads: it stretches the fans, and then pins them to the chords.
-import ./chord { Marker }
+import ../chord { Marker }
+import ../paper { Pitch }
+import ../score { Score }
+import ../thread { Pin, Thread }
 import ./notes { is_sounded }
-import ./paper { Pitch }
 import ./quick_turn { take_first_turn }
-import ./score { Score }
 import ./settle { is_woven_from, meet_needs, revoicing_keeps_the_threads, settle }
 import ./spare { can_spare, keeps_nothing_costly, lacks_nothing_to_spare }
 import ./stretch { are_the_fans_threads, stretch, tilting_keeps_the_fans }
-import ./thread { Pin, Thread }
 import ./turn { has_gathered, is_voiced_best }
 import ./tutti { has_first_call }
 import ./voicing { Choice }

@@ -1,6 +1,6 @@
 // Which of a chord's notes are sounded, and what makes one voicing better than another.
-import ./chord { Marker, Note }
-import ./thread { Thread }
+import ../chord { Marker, Note }
+import ../thread { Thread }
 
 pub fn sounds(thread: Thread, marker: Marker, note: Note?) -> Bool {
   thread.pins.any(pin => pin.marker == marker and marker.note_of(pin.pitch) == note)

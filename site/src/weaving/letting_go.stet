@@ -1,8 +1,8 @@
 // A pin that was cheap when it was gathered can become costly once another chord holds the same
 // thread. So a chord lets go of a spare pin that costs more tilt than its pull.
+import ../thread { Pin, Thread }
 import ./notes { total_strain }
 import ./spare { can_spare, has_silenced_nothing, is_spare, keeps_nothing_costly }
-import ./thread { Pin, Thread }
 
 // Lets go of the costly spare pins, and returns true if there were any.
 pub fn let_go(edit threads: [Thread]) -> Bool {

@@ -1,15 +1,15 @@
 // A Tutti has first call on the threads. It takes them from other chords' spare pins, but never
 // silences a note, and never takes one from another Tutti.
-import ./chord { Marker, Note }
+import ../chord { Marker, Note }
+import ../paper { Pitch, highest, lowest, semitone }
+import ../thread { Pin, Thread, has_only_added, most_pins }
+import ../written { every_semitone }
 import ./notes { note_count, total_strain }
-import ./paper { Pitch, highest, lowest, semitone }
 import ./settle { is_woven_from }
 import ./spare {
   Supplier, can_spare, easiest_way, has_silenced_nothing, is_easier, is_no_easier_keeping, is_spare,
   supplies, supply, supplying_silences_nothing,
 }
-import ./thread { Pin, Thread, has_only_added, most_pins }
-import ./written { every_semitone }
 
 // Pins each further thread that this Tutti has a call on, and returns true if there was any.
 pub fn call_in(edit threads: [Thread], tutti: Marker) -> Bool {

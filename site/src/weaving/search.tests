@@ -1,8 +1,8 @@
-import ./chord { Chord, Quality }
-import ./slide { Slide }
-import ./paper { Pitch, Point }
-import ./thread { Pin }
-import ./written { Written }
+import ../chord { Chord, Quality }
+import ../paper { Pitch, Point }
+import ../slide { Slide }
+import ../thread { Pin }
+import ../written { Written }
 
 fn marker_of(quality: Quality) -> Marker {
   Marker { id: 0, time: 10_000, chord: Chord { root: :c, quality } }

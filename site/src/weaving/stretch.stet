@@ -1,7 +1,7 @@
 // A score's threads before any chord has tilted them, and which fan each belongs to.
-import ./fan { Fan }
-import ./score { Score }
-import ./thread { Thread }
+import ../fan { Fan }
+import ../score { Score }
+import ../thread { Thread }
 
 pub fn stretch(score: Score) -> List<Thread> {
   claim every thread in result { thread.pins.is_empty() }

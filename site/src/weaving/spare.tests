@@ -1,12 +1,12 @@
 // The rules for spare pins are checked against a plain search, which does its own geometry.
-import ./chord { Chord, Root }
-import ./fan { Fan }
-import ./paper { Point, Time }
-import ./samples {
+import ../chord { Chord, Root }
+import ../fan { Fan }
+import ../paper { Point, Time }
+import ../samples {
   crowded, full_of_ties, level_fan, mixed, rewritten, score_of, upright, with_some_tutti,
 }
-import ./score { Score }
-import ./slide { Slide }
+import ../score { Score }
+import ../slide { Slide }
 import ./weave { weave }
 
 // How many threads are pinned to this pitch of a marker. Only a named chord's is in any octave.

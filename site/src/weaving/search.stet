@@ -2,9 +2,9 @@
 //
 // All that the later threads need to know of the earlier ones is which notes they sound. A chord
 // has at most eight, so the least cost of finishing from each set of notes fits in a small table.
-import ./chord { Marker }
+import ../chord { Marker }
+import ../thread { Thread, most_tilt }
 import ./notes { is_better, is_sounded, note_count, sounds, total_tilt }
-import ./thread { Thread, most_tilt }
 
 part proofs/search
 

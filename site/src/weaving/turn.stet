@@ -1,9 +1,9 @@
 // What a chord's turn may do to the threads, and a thorough turn that leaves nothing more to do.
-import ./chord { Marker }
+import ../chord { Marker }
+import ../paper { Pitch, highest, lowest, semitone }
+import ../thread { Pin, Thread, most_pins }
 import ./notes { is_better, is_sounded, note_count, total_strain, total_tilt }
-import ./paper { Pitch, highest, lowest, semitone }
 import ./search { best_of, is_one_of_each }
-import ./thread { Pin, Thread, most_pins }
 
 part proofs/turn
 

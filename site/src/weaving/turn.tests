@@ -1,4 +1,4 @@
-import ./samples { level_fan, score_of }
+import ../samples { level_fan, score_of }
 import ./stretch { stretch }
 
 fn ends_of(threads: [Thread]) -> List<Int> { threads.map(thread => Int(thread.slide.end.pitch)) }

@@ -1,13 +1,13 @@
-import ./chord { Pull, Quality, Root }
-import ./examples { Example }
-import ./fan { Fan, Silk }
-import ./notes { note_count }
-import ./paper { Pitch, Time }
-import ./samples {
+import ../chord { Pull, Quality, Root }
+import ../examples { Example }
+import ../fan { Fan, Silk }
+import ../paper { Time }
+import ../samples {
   cadence, crowded, curved_fan, full_of_ties, fullest, fullest_written, level_fan, mixed, pair,
   progression, rewritten, score_of, unison, with_some_tutti, with_tutti, with_written,
 }
-import ./thread { Pin }
+import ../thread { Pin }
+import ./notes { note_count }
 
 fn sung_at(threads: [Thread], marker: Marker) -> List<Int> {
   voicing_of(threads, marker).map(choice => Int(choice.pitch))

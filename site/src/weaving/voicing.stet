@@ -1,7 +1,7 @@
 // Gives each thread a note of a chord, so that the whole chord is heard for the least tilt.
 import graph
-import ./chord { Note }
-import ./paper { Pitch }
+import ../chord { Note }
+import ../paper { Pitch }
 
 // A note that a thread could reach, and the tilt that it would then have.
 pub data Choice { note: Note, pitch: Pitch, tilt: Int }
