@@ -4,11 +4,9 @@ import ./buttons { Choices, IconButton }
 import ./chord { Chord, Marker, Note, Pull, Quality, Root }
 import ./editing
 import ./fan { Silk }
-import ./missing { explain_missing }
 import ./note_list { NoteList }
+import ./report { explain_lacking, explain_missing, summarize }
 import ./studio
-import ./summary { summarize }
-import ./weaving/tutti { explain_lacking }
 import ./weaving/weave { pitches_on }
 import ./written { first_written }
 

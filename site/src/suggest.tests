@@ -1,7 +1,7 @@
 import ./chord { Quality, Root }
 import ./fan { Fan }
+import ./report { summarize }
 import ./samples { level_fan, score_of }
-import ./summary { summarize }
 import ./weaving/weave { weave }
 
 test "a new chord is on threads if it could be anywhere" (

@@ -7,6 +7,7 @@ import ./chord { Marker }
 import ./fan { Silk }
 import ./paper { Pitch, Point, Time }
 import ./slide { Slide }
+import ./written { every_semitone }
 
 part proofs/thread
 
@@ -18,6 +19,13 @@ pub const most_pins = 2
 pub data Pin { marker: Marker, pitch: Pitch }
 
 pub fn Pin.point(self) -> Point { Point { time: @marker.time, pitch: @pitch } }
+
+// Each pin that a thread could have on this chord.
+pub fn pins_of(marker: Marker) -> List<Pin> {
+  claim every pin in result { pin.marker == marker }
+
+  every_semitone.filter(pitch => marker.has(pitch)).map(pitch => Pin { marker, pitch })
+}
 
 pub type Thread {
   pub readonly silk: Silk,

@@ -3,9 +3,9 @@ import random
 import ../chord { Pull }
 import ../fan { Fan, Section, ThreadCount }
 import ../paper { Pitch, highest }
+import ../report { summarize }
 import ../samples { level_fan, score_of, unison, with_tutti, with_written }
 import ../score { Length, Score }
-import ../summary { summarize }
 import ../weaving/weave { pitches_on, weave }
 import ../written { every_semitone }
 import ./listening { excerpt, hear, imbalance, level_of, listen_to_both, note_level, synth_for }

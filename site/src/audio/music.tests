@@ -1,8 +1,8 @@
 import ../fan { Fan }
+import ../report { summarize }
 import ../samples {
   crowded, fullest, level_fan, mixed, score_of, unison, with_some_tutti, with_tutti, with_written,
 }
-import ../summary { summarize }
 import ../weaving/weave { weave }
 
 test "every thread has a seat of its own, and keeps it when another fan goes" {

@@ -2,8 +2,7 @@
 // silences a note, and never takes one from another Tutti.
 import ../chord { Marker, Note }
 import ../paper { Pitch, highest, lowest, semitone }
-import ../thread { Pin, Thread, has_only_added, most_pins }
-import ../written { every_semitone }
+import ../thread { Pin, Thread, has_only_added, most_pins, pins_of }
 import ./notes { note_count, total_strain }
 import ./settle { is_woven_from }
 import ./spare {
@@ -180,33 +179,9 @@ pub spec fn is_relieved(after: [Thread], before: [Thread], markers: [Marker]) ->
     and every marker in markers { note_count(after, marker) >= note_count(before, marker) }
 }
 
-// Each pin that a thread could have on this chord.
-fn pins_of(marker: Marker) -> List<Pin> {
-  claim every pin in result { pin.marker == marker }
-
-  every_semitone.filter(pitch => marker.has(pitch)).map(pitch => Pin { marker, pitch })
-}
-
 // The Tuttis have more pins, and no chord has fewer notes.
 fn is_better_for_tuttis(after: [Thread], before: [Thread], markers: [Marker]) -> Bool {
   after.sum(it => it.tutti_count()) > before.sum(it => it.tutti_count())
     and after.sum(it => it.strain()) < before.sum(it => it.strain())
     and markers.all(marker => note_count(after, marker) >= note_count(before, marker))
-}
-
-// A sentence for each reason that a Tutti lacks threads within its reach. Other chords have none.
-pub fn explain_lacking(threads: [Thread], marker: Marker) -> List<Text> {
-  if not marker.is_tutti() { return [] }
-  pins = pins_of(marker)
-  var needed = 0, held = 0
-  for at, thread in threads {
-    if thread.pitch_on(marker) is not none { continue }
-    if pins.all(pin => thread.repinned(pin, none) is none) { continue }
-    is_needed = thread.pins.any(pin => not (pin.marker.is_tutti() or is_spare(threads, at, pin)))
-    if is_needed { needed += 1 } else { held += 1 }
-  }
-
-  [(needed, "needed for other chords' notes"), (held, "held by another Tutti")]
-    .filter(((count, _)) => count > 0)
-    .map(((count, why)) => "{count.with_noun("thread is", "threads are")} within reach, but {why}.")
 }

@@ -1,8 +1,8 @@
 import ../chord { Quality, Root }
 import ../paper { Time }
 import ../samples {
-  cadence, crowded, curved_fan, full_of_ties, fullest, fullest_written, level_fan, mixed, score_of,
-  unison, with_some_tutti, with_tutti, with_written,
+  crowded, curved_fan, full_of_ties, fullest, fullest_written, level_fan, mixed, score_of, unison,
+  with_some_tutti, with_tutti,
 }
 import ../score { Score }
 import ./notes { note_count }
@@ -90,17 +90,4 @@ test "the fullest scores are woven with one, two or twelve Tuttis" {
   expect score.markers.all(it => note_count(threads, it) == it.size())
   expect_first_call(score)
   expect_first_call(with_tutti(fullest_written(1), ids))
-}
-
-test "a Tutti explains just the threads that it could reach and doesn't have" {
-  all_three = with_tutti(cadence, [0, 1, 2])
-  expect explain_lacking(weave(all_three), all_three.markers[2])
-    == ["8 threads are within reach, but held by another Tutti."]
-
-  // The high fan is out of reach, and the F♯ takes one of the others.
-  named = score_of([unison(6000, 3), unison(9000, 2)], [])
-  score = with_written(with_written(named, 14_000, [6000], pull: :tutti), 15_000, [6600])
-  expect explain_lacking(weave(score), score.markers[0])
-    == ["1 thread is within reach, but needed for other chords' notes."]
-  expect explain_lacking(weave(score), score.markers[1]) == []
 }

@@ -1,4 +1,4 @@
-import ./samples { level_fan, mixed, score_of, unison, with_written }
+import ./samples { cadence, level_fan, mixed, score_of, unison, with_tutti, with_written }
 import ./score { Score }
 import ./weaving/stretch { stretch }
 import ./weaving/weave { weave }
@@ -51,4 +51,17 @@ test "a note's threads are needed elsewhere just if a chord of that note alone w
       expect (reason == :needed_elsewhere) == is_met
     }
   }
+}
+
+test "a Tutti explains just the threads that it could reach and doesn't have" {
+  all_three = with_tutti(cadence, [0, 1, 2])
+  expect explain_lacking(weave(all_three), all_three.markers[2])
+    == ["8 threads are within reach, but held by another Tutti."]
+
+  // The high fan is out of reach, and the F♯ takes one of the others.
+  named = score_of([unison(6000, 3), unison(9000, 2)], [])
+  score = with_written(with_written(named, 14_000, [6000], pull: :tutti), 15_000, [6600])
+  expect explain_lacking(weave(score), score.markers[0])
+    == ["1 thread is within reach, but needed for other chords' notes."]
+  expect explain_lacking(weave(score), score.markers[1]) == []
 }

@@ -1,10 +1,57 @@
-// Why a note of a chord has no thread.
+// What a chord's panel says: what it has pinned, why a note is missing, and why a Tutti lacks a
+// thread.
 import ./chord { Marker, Note }
 import ./paper { Pitch, highest, lowest, semitone }
-import ./thread { Pin, Thread }
+import ./thread { Pin, Thread, most_pins, pins_of }
 import ./weaving/notes { is_sounded }
 import ./weaving/spare { can_spare, is_spare, lacks_nothing_to_spare }
+import ./weaving/weave { voicing_of }
 
+// What a marker has done to the threads that pass it, of the fans that play it.
+pub data Summary {
+  leaves_out_fans: Bool,
+  passing: Int,
+  pinned: Int,
+  held_elsewhere: Int,       // These pass it, but are bound to two other markers.
+  notes: List<(Note, Int)>,  // How many threads are on each of the chord's notes.
+  total_tilt: Int,           // In cents, over the pinned threads.
+}
+
+pub fn summarize(threads: [Thread], marker: Marker) -> Summary {
+  passing = threads.filter(thread => thread.is_open_to(marker))
+  voicing = voicing_of(passing, marker)
+  Summary {
+    leaves_out_fans: not marker.left_out.is_empty(),
+    passing: passing.size,
+    pinned: voicing.size,
+    held_elsewhere: passing.count(it => it.pins.size == most_pins and it.pitch_on(marker) is none),
+    notes: marker.notes().map(note => (note, voicing.count(it => it.note == note))),
+    total_tilt: voicing.sum(choice => choice.tilt),
+  }
+}
+
+pub fn Summary.sentence(self) -> Text {
+  if @passing == 0 and @leaves_out_fans {
+    return "It has no threads to pin. Let another fan play it, or drag the flag."
+  }
+
+  if @passing == 0 {
+    return "No threads pass this moment. Drag the flag over a fan."
+  }
+
+  var text = "It pins {@pinned} of {@passing.with_noun("thread", "threads")} here."
+  if @pinned > 0 {
+    text += " Their tilt averages {(F64(@total_tilt) / F64(@pinned) / 100.0).to_fixed(1)} semitones."
+  }
+
+  if @held_elsewhere > 0 {
+    text += " {@held_elsewhere.with_noun("is", "are")} held by two other chords."
+  }
+
+  text
+}
+
+// Why a note of a chord has no thread.
 pub table Reason   | words: Str {
   nothing_passes   | "no thread of its fans passes this moment"
   out_of_reach     | "out of reach of its fans' threads, even with no other pin"
@@ -67,4 +114,21 @@ pub fn explain_missing(threads: [Thread], marker: Marker) -> List<Text> {
     subject = if others.is_empty() { "{last} is" } else { "{others.join(", ")} and {last} are" }
     "{subject} missing: {reason.words}."
   })
+}
+
+// A sentence for each reason that a Tutti lacks threads within its reach. Other chords have none.
+pub fn explain_lacking(threads: [Thread], marker: Marker) -> List<Text> {
+  if not marker.is_tutti() { return [] }
+  pins = pins_of(marker)
+  var needed = 0, held = 0
+  for at, thread in threads {
+    if thread.pitch_on(marker) is not none { continue }
+    if not pins.any(pin => could_meet(thread, pin)) { continue }
+    is_needed = thread.pins.any(pin => not (pin.marker.is_tutti() or is_spare(threads, at, pin)))
+    if is_needed { needed += 1 } else { held += 1 }
+  }
+
+  [(needed, "needed for other chords' notes"), (held, "held by another Tutti")]
+    .filter(((count, _)) => count > 0)
+    .map(((count, why)) => "{count.with_noun("thread is", "threads are")} within reach, but {why}.")
 }
