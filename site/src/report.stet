@@ -90,7 +90,7 @@ pub fn why_missing(threads: [Thread], marker: Marker, note: Note) -> Reason? {
 }
 
 // Whether the thread could take this pin if it had no other.
-fn could_meet(thread: Thread, pin: Pin) -> Bool { thread.repinned(pin, none) is not none }
+fn could_meet(thread: Thread, pin: Pin) -> Bool { thread.with_pins_replaced(pin, none) is not none }
 
 // Once a score is woven, the third reason is true as it's worded: each thread that could meet the
 // missing note is the only one on some other note.

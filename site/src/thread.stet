@@ -116,7 +116,7 @@ pub fn Thread.pitch_on(self, marker: Marker) -> Pitch? {
 // Returns this thread with one more pin, or with its pin at that moment moved. It's none if the
 // pitch isn't in the chord, the chord leaves its fan out, two other markers hold the thread, or the
 // thread can't reach.
-pub fn Thread.pinned(self, pin: Pin) -> Thread? {
+pub fn Thread.with_pin_added(self, pin: Pin) -> Thread? {
   claim if result is some(thread) {
     thread.silk == @silk and thread.drawn == @drawn and thread.pins.has(pin)
   }
@@ -144,13 +144,13 @@ pub fn Thread.pinned(self, pin: Pin) -> Thread? {
     kept = other
   }
 
-  @repinned(pin, kept)
+  @with_pins_replaced(pin, kept)
 }
 
 // Returns this thread with a new pin, and with none of its own but `kept`. It's none if the pitch
 // isn't in the chord, the chord leaves its fan out, `kept` isn't one of its pins at another moment,
 // or the thread can't reach.
-pub fn Thread.repinned(self, pin: Pin, kept: Pin?) -> Thread? {
+pub fn Thread.with_pins_replaced(self, pin: Pin, kept: Pin?) -> Thread? {
   claim if pin.marker.has(pin.pitch) and @is_within_reach(pin, kept) { result is not none }
 
   if not (@is_open_to(pin.marker) and pin.marker.has(pin.pitch)) { return none }
@@ -167,11 +167,11 @@ pub fn Thread.repinned(self, pin: Pin, kept: Pin?) -> Thread? {
   Thread { ..self, slide, pins: if kept is some(it) { [it, pin] } else { [pin] } }
 }
 
-// It's like `repinned`, but if that leaves a pin free, a Tutti that held the thread holds it again,
-// on whichever of its notes takes the least tilt.
-pub fn Thread.taking(self, pin: Pin, kept: Pin?) -> Thread? {
-  claim if kept is not none or @tutti_count() == 0 { result == @repinned(pin, kept) }
-  claim (result is none) == (@repinned(pin, kept) is none)
+// It's like `with_pins_replaced`, but if that leaves a pin free, a Tutti that held the thread holds
+// it again, on whichever of its notes takes the least tilt.
+pub fn Thread.with_tutti_saved(self, pin: Pin, kept: Pin?) -> Thread? {
+  claim if kept is not none or @tutti_count() == 0 { result == @with_pins_replaced(pin, kept) }
+  claim (result is none) == (@with_pins_replaced(pin, kept) is none)
   claim if result is some(thread) {
     thread.silk == @silk
       and thread.drawn == @drawn
@@ -179,7 +179,7 @@ pub fn Thread.taking(self, pin: Pin, kept: Pin?) -> Thread? {
       and every it in thread.pins { it == pin or it == kept or @is_held_by_tutti(it.marker) }
   }
 
-  moved = try @repinned(pin, kept)
+  moved = try @with_pins_replaced(pin, kept)
   if kept is not none { return moved }
   var best = moved
   for held in @pins {
@@ -187,8 +187,8 @@ pub fn Thread.taking(self, pin: Pin, kept: Pin?) -> Thread? {
 
     // The further a second pin is from this line, the more tilt it takes.
     for pitch in held.marker.pitches_beside(moved.slide.pitch_at(F64(held.marker.time))) {
-      way = moved.repinned(Pin { marker: held.marker, pitch }, pin) else continue
-      if way.strain() < best.strain() { best = way }
+      saved = moved.with_pins_replaced(Pin { marker: held.marker, pitch }, pin) else continue
+      if saved.strain() < best.strain() { best = saved }
     }
   }
 
@@ -200,8 +200,8 @@ pub spec fn Thread.is_held_by_tutti(self, marker: Marker) -> Bool {
 }
 
 // Returns this thread with no pin but `kept`, or with none at all.
-pub fn Thread.keeping(self, kept: Pin?) -> Thread? {
-  if kept is some(pin) { @repinned(pin, none) } else { Thread(@silk, @drawn) }
+pub fn Thread.with_pins_let_go(self, kept: Pin?) -> Thread? {
+  if kept is some(pin) { @with_pins_replaced(pin, none) } else { Thread(@silk, @drawn) }
 }
 
 // Whether the pin is within reach while the thread keeps its pins at other moments.

@@ -13,7 +13,7 @@ fn c_major(time: Time, pitch: Pitch) -> Pin {
 // The pitches at which the level thread starts and ends once it has these pins.
 fn ends_after(pins: [Pin]) -> (Int, Int)? {
   var thread = level
-  for pin in pins { thread = try thread.pinned(pin) }
+  for pin in pins { thread = try thread.with_pin_added(pin) }
   (thread.slide.start.pitch, thread.slide.end.pitch)
 }
 
@@ -41,12 +41,13 @@ test "a pin is refused off the chord, beyond the thread, or too far away" {
 
 test "a thread isn't tilted off the top of the paper" {
   high = Slide { start: Point { time: 0, pitch: 9550 }, end: Point { time: 10_000, pitch: 9590 } }
-  turned = Thread(:gold, high).pinned(c_major(5000, 9600)) else panic("a level line meets it")
+  turned =
+    Thread(:gold, high).with_pin_added(c_major(5000, 9600)) else panic("a level line meets it")
   expect (turned.slide.start.pitch, turned.slide.end.pitch) == (9600, 9600)
-  expect Thread(:gold, high).pinned(c_major(10_000, 9600))?.tilt() == 10
+  expect Thread(:gold, high).with_pin_added(c_major(10_000, 9600))?.tilt() == 10
 
   // The line through two pins has no end to give.
-  expect turned.pinned(c_major(0, 9100)) is none
+  expect turned.with_pin_added(c_major(0, 9100)) is none
 }
 
 test "the octave limit holds at the edge too" {
@@ -57,7 +58,7 @@ test "the octave limit holds at the edge too" {
       end: Point { time: 10_000, pitch: 9600 },
     }
 
-    expect Thread(:gold, drawn).pinned(c_major(5000, 9100))?.tilt() == tilt
+    expect Thread(:gold, drawn).with_pin_added(c_major(5000, 9100))?.tilt() == tilt
   }
 }
 
@@ -93,7 +94,7 @@ test "one pin takes the least tilt of any line on the paper, up to an octave" (s
     pin = c_major(time, pitch)
     if not pin.marker.chord.has(pitch) { continue }
     least = least_tilt_to(pin.point(), drawn) else panic("a level line is on the paper")
-    if Thread(:gold, drawn).pinned(pin) is some(thread) {
+    if Thread(:gold, drawn).with_pin_added(pin) is some(thread) {
       expect F64(thread.tilt()) <= least + 1.0
     } else {
       expect least > 1199.0

@@ -56,7 +56,7 @@ fn eased(threads: [Thread], at: Int) -> Thread? {
       every tried in 0..index { is_no_relief(threads, at, choices[tried]) }
     }
 
-    freed = thread.keeping(kept) else continue
+    freed = thread.with_pins_let_go(kept) else continue
     if freed.strain() < (best else thread).strain() and can_spare(threads, at, kept) {
       best = freed
     }
@@ -72,7 +72,7 @@ fn eased(threads: [Thread], at: Int) -> Thread? {
 }
 
 spec fn is_no_relief(threads: [Thread], at: Int, kept: Pin?) -> Bool {
-  freed = threads[at].keeping(kept) else return true
+  freed = threads[at].with_pins_let_go(kept) else return true
   freed.strain() >= threads[at].strain() or not can_spare(threads, at, kept)
 }
 

@@ -14,7 +14,7 @@ fn thread_with(start: Pitch, end: Pitch, pins: [Pin]) -> Thread {
   drawn = Slide { start: Point { time: 0, pitch: start }, end: Point { time: 10_000, pitch: end } }
   var thread = Thread(:gold, drawn)
   for pin in pins {
-    thread = thread.pinned(pin) else panic("the note is out of reach")
+    thread = thread.with_pin_added(pin) else panic("the note is out of reach")
   }
 
   thread

@@ -55,7 +55,7 @@ fn moved(threads: [Thread], marker: Marker, changes: [Move]) -> List<Thread> {
   var after = threads.list()
   for change in changes {
     pin = Pin { marker, pitch: change.pitch }
-    after[change.at] = threads[change.at].pinned(pin) else panic("the note was in reach")
+    after[change.at] = threads[change.at].with_pin_added(pin) else panic("the note was in reach")
   }
 
   after
@@ -88,7 +88,7 @@ fn reach_of(thread: Thread, marker: Marker, pitches: [Semitone]) -> Reach? {
   for pitch in pitches {
     if (F64(pitch) - drawn_pitch).abs() > F64(most_tilt + semitone) { continue }
     note = marker.note_of(pitch) else continue
-    tilted = thread.pinned(Pin { marker, pitch }) else continue
+    tilted = thread.with_pin_added(Pin { marker, pitch }) else continue
     choices.push(Choice { note, pitch, tilt: tilted.tilt() })
   }
 

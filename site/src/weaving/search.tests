@@ -13,7 +13,7 @@ fn pitches_picked(quality: Quality, rows: [List<Pitch>]) -> List<Int> {
   marker = marker_of(quality)
   ways = rows.map(row => {
     level = Slide.between(Point { time: 0, pitch: row[0] }, Point { time: 10_000, pitch: row[0] })
-    row[1..].filter_map(pitch => Thread(:gold, level).pinned(Pin { marker, pitch }))
+    row[1..].filter_map(pitch => Thread(:gold, level).with_pin_added(Pin { marker, pitch }))
   })
 
   if ways.any(choices => choices.is_empty()) { panic("a thread has no way") }
@@ -34,6 +34,6 @@ test "the eighth note counts as much as the first" {
   notes: Written = [6000, 6100, 6200, 6300, 6400, 6500, 6600, 6700]
   marker = Marker { ..marker_of(:major), written: Frozen.of(notes) }
   level = Slide.between(Point { time: 0, pitch: 6000 }, Point { time: 10_000, pitch: 6000 })
-  choices = notes.filter_map(pitch => Thread(:gold, level).pinned(Pin { marker, pitch }))
+  choices = notes.filter_map(pitch => Thread(:gold, level).with_pin_added(Pin { marker, pitch }))
   expect best_of(List.filled(8, choices), marker).map(it => it.slide.end.pitch).sorted() == notes
 }

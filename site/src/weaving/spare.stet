@@ -48,7 +48,7 @@ fn price_of(moved: Thread, thread: Thread) -> Price {
 // No way for the thread to take this pin is cheaper. It's quick, and rules out most threads.
 fn least_price(thread: Thread, pin: Pin) -> Price {
   claim every kept: Pin? {
-    if thread.taking(pin, kept) is some(moved) { result <= price_of(moved, thread) }
+    if thread.with_tutti_saved(pin, kept) is some(moved) { result <= price_of(moved, thread) }
   }
 
   most_tuttis = min(thread.tutti_count(), most_pins - 1) + Int(pin.marker.is_tutti())
@@ -114,7 +114,7 @@ pub fn easiest_way(threads: [Thread], at: Int, pin: Pin) -> Supplier? {
       is_no_easier_keeping(threads, at, pin, choices[tried], best)
     }
 
-    moved = thread.taking(pin, kept) else continue
+    moved = thread.with_tutti_saved(pin, kept) else continue
     price = price_of(moved, thread)
     if is_easier(price, best) and can_spare(threads, at, kept) {
       best = Supplier { at, thread: moved, price }
@@ -126,7 +126,7 @@ pub fn easiest_way(threads: [Thread], at: Int, pin: Pin) -> Supplier? {
     kept == choices[0]
       or kept == choices[1]
       or kept == choices[2]
-      or thread.repinned(pin, kept) is none
+      or thread.with_pins_replaced(pin, kept) is none
   }
 
   best
@@ -199,7 +199,7 @@ pub spec fn supplies(threads: [Thread], it: Supplier, marker: Marker, note: Note
 // The thread at `at` can't take this pin by giving up only spare ones, whichever it keeps.
 spec fn cannot_take(threads: [Thread], at: Int, pin: Pin) -> Bool {
   every kept: Pin? {
-    threads[at].repinned(pin, kept) is none or not can_spare(threads, at, kept)
+    threads[at].with_pins_replaced(pin, kept) is none or not can_spare(threads, at, kept)
   }
 }
 
@@ -223,7 +223,7 @@ pub spec fn is_no_easier_keeping(
   kept: Pin?,
   best: Supplier?,
 ) -> Bool {
-  moved = threads[at].taking(pin, kept) else return true
+  moved = threads[at].with_tutti_saved(pin, kept) else return true
   not can_spare(threads, at, kept)
     or (best is some(it) and it.price <= price_of(moved, threads[at]))
 }
@@ -255,7 +255,7 @@ pub spec fn keeps_nothing_costly(threads: [Thread], at: Int) -> Bool {
 spec fn is_worth_its_cost(thread: Thread, pin: Pin) -> Bool {
   if thread.pins.size == 1 { return thread.tilt() <= pin.marker.pull.cents }
   every other in thread.pins {
-    if other != pin and thread.repinned(other, none) is some(freed) {
+    if other != pin and thread.with_pins_replaced(other, none) is some(freed) {
       thread.tilt() - freed.tilt() <= pin.marker.pull.cents
     }
   }

@@ -52,12 +52,12 @@ fn ways_of(thread: Thread, marker: Marker) -> List<Thread> {
     }
 
     invariant every tried: Pitch {
-      if tried < pitch and thread.pinned(Pin { marker, pitch: tried }) is some(way) {
+      if tried < pitch and thread.with_pin_added(Pin { marker, pitch: tried }) is some(way) {
         ways.has(way)
       }
     }
 
-    if marker.has(pitch) and thread.pinned(Pin { marker, pitch }) is some(way) {
+    if marker.has(pitch) and thread.with_pin_added(Pin { marker, pitch }) is some(way) {
       proof pinning_adds_its_pull(way, thread, Pin { marker, pitch })
       ways.push(way)
     }
@@ -77,7 +77,7 @@ pub spec fn has_gathered(threads: [Thread], marker: Marker) -> Bool {
 
 spec fn is_gathered(thread: Thread, marker: Marker) -> Bool {
   (any pin in thread.pins { pin.marker == marker }) or every pitch: Pitch {
-    if thread.pinned(Pin { marker, pitch }) is some(tilted) {
+    if thread.with_pin_added(Pin { marker, pitch }) is some(tilted) {
       tilted.tilt() - thread.tilt() > marker.pull.cents
     }
   }
@@ -108,7 +108,7 @@ spec fn pin_count(threads: [Thread]) -> Int { threads.sum(thread => thread.pins.
 
 // It's the same thread, pinned to some note of this marker.
 spec fn is_pinning_of(tilted: Thread, thread: Thread, marker: Marker) -> Bool {
-  any pitch: Pitch { thread.pinned(Pin { marker, pitch }) == tilted }
+  any pitch: Pitch { thread.with_pin_added(Pin { marker, pitch }) == tilted }
 }
 
 // No other marker holds the thread at this marker's moment.

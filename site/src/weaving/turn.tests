@@ -15,7 +15,8 @@ test "a thorough turn voices a chord from nothing, and then has no more to do" {
 test "a thorough turn mends a poor voicing" {
   score = score_of([level_fan(0, 10_000, 5950, 6750, 3)], [(10_000, :c, :major)])
   marker = score.markers[0]
-  var threads = stretch(score).filter_map(thread => thread.pinned(Pin { marker, pitch: 6400 }))
+  var threads =
+    stretch(score).filter_map(thread => thread.with_pin_added(Pin { marker, pitch: 6400 }))
   expect take_thorough_turn(edit threads, marker)
   expect ends_of(threads) == [6000, 6400, 6700]
 }

@@ -91,10 +91,10 @@ fn way_to_join(threads: [Thread], at: Int, pin: Pin) -> Supplier? {
   if easiest is some(way) and way.thread.tutti_count() > threads[at].tutti_count() { return way }
   prove every kept: Pin? { is_kept_from_keeping(threads, at, pin, kept) } by {
     prove is_no_easier_keeping(threads, at, pin, kept, easiest)
-    if threads[at].repinned(pin, kept) is some(moved)
+    if threads[at].with_pins_replaced(pin, kept) is some(moved)
         and (every held in threads[at].pins { held == kept or not held.marker.is_tutti() }) {
       prove moved.tutti_count() > threads[at].tutti_count()
-      prove threads[at].taking(pin, kept) == moved
+      prove threads[at].with_tutti_saved(pin, kept) == moved
       prove not can_spare(threads, at, kept)
     }
   }
@@ -118,7 +118,7 @@ spec fn is_kept_from(threads: [Thread], at: Int, pin: Pin) -> Bool {
 }
 
 spec fn is_kept_from_keeping(threads: [Thread], at: Int, pin: Pin, kept: Pin?) -> Bool {
-  threads[at].repinned(pin, kept) is none or any held in threads[at].pins {
+  threads[at].with_pins_replaced(pin, kept) is none or any held in threads[at].pins {
     held != kept and (held.marker.is_tutti() or not is_spare(threads, at, held))
   }
 }
@@ -165,7 +165,7 @@ fn seized(thread: Thread, pins: [Pin]) -> Thread? {
 
   var best: Thread? = none
   for pin in pins {
-    way = thread.repinned(pin, none) else continue
+    way = thread.with_pins_replaced(pin, none) else continue
     if best is not some(other) or way.tilt() < other.tilt() { best = way }
   }
 

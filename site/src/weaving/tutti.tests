@@ -18,8 +18,8 @@ test "a Tutti takes a thread from spare pins, but not a note's last thread" {
   (first, second, tutti) =
     (chords.markers[0], chords.markers[1], with_tutti(chords, [2]).markers[2])
   var threads = stretch(chords)
-    .filter_map(it => it.pinned(Pin { marker: first, pitch: 6000 }))
-    .filter_map(it => it.pinned(Pin { marker: second, pitch: 6000 }))
+    .filter_map(it => it.with_pin_added(Pin { marker: first, pitch: 6000 }))
+    .filter_map(it => it.with_pin_added(Pin { marker: second, pitch: 6000 }))
   expect call_in(edit threads, tutti)
   expect [first, second, tutti].map(it => Int(voicing_of(threads, it).size)) == [2, 1, 3]
   expect not call_in(edit threads, tutti)
@@ -54,7 +54,7 @@ fn ways_to_meet(thread: Thread, markers: [Marker]) -> List<Thread> {
   var ways: List<Thread> = [Thread(thread.silk, thread.drawn)]
   for marker in markers {
     pins = List.filled_by(61, step => Pin { marker, pitch: 3600 + step * 100 })
-    ways = ways.flat_map(way => pins.filter_map(pin => way.pinned(pin)))
+    ways = ways.flat_map(way => pins.filter_map(pin => way.with_pin_added(pin)))
   }
 
   ways

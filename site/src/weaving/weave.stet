@@ -112,9 +112,9 @@ proof fn nothing_is_overlooked(threads: [Thread], marker: Marker) {
   prove every thread in threads {
     every pitch: Pitch {
       if could_join(thread, Pin { marker, pitch }) {
-        thread.pinned(Pin { marker, pitch }) is not none
+        thread.with_pin_added(Pin { marker, pitch }) is not none
           and thread.pins.size <= 1
-          and thread.repinned(Pin { marker, pitch }, thread.pins.first()) is not none
+          and thread.with_pins_replaced(Pin { marker, pitch }, thread.pins.first()) is not none
       }
     }
   }

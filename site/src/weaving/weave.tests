@@ -82,7 +82,7 @@ fn expect_nothing_better(score: Score) {
     voicing = voicing_of(threads, marker)
     for thread in threads {
       for pitch in 3600..=9600 by 100 {
-        other = thread.pinned(Pin { marker, pitch }) else continue
+        other = thread.with_pin_added(Pin { marker, pitch }) else continue
         pinned_pitch = thread.pitch_on(marker) else {
           expect other.tilt() - thread.tilt() > marker.pull.cents
           continue
@@ -196,7 +196,12 @@ test "a Light chord keeps a fan's curve beside a Full one" {
     note = marker.note_of(thread.pitch_on(marker) else continue)
     if voicing_of(threads, marker).count(it => it.note == note) == 1 { continue }
     other = thread.pins.first_where(pin => pin.marker != marker)
-    freed = if other is some(pin) { thread.repinned(pin, none)?.tilt() else continue } else { 0 }
+    freed = if other is some(pin) {
+      thread.with_pins_replaced(pin, none)?.tilt() else continue
+    } else {
+      0
+    }
+
     costs.push(thread.tilt() - freed)
   }
 

@@ -10,7 +10,7 @@ spec fn are_its_ways(ways: [Thread], thread: Thread, marker: Marker) -> Bool {
   ways.size > 0
     and (every way in ways { way == thread or is_pinning_of(way, thread, marker) })
     and (every pitch: Pitch {
-      if thread.pinned(Pin { marker, pitch }) is some(way) { ways.has(way) }
+      if thread.with_pin_added(Pin { marker, pitch }) is some(way) { ways.has(way) }
     })
     and (every way in ways { way.pins.size >= thread.pins.size })
     and (every way in ways { way.allowance() >= thread.allowance() })
@@ -25,7 +25,7 @@ spec fn are_its_ways(ways: [Thread], thread: Thread, marker: Marker) -> Bool {
 }
 
 proof fn pinning_adds_its_pull(way: Thread, thread: Thread, pin: Pin) {
-  require has_no_rival(thread, pin.marker) and thread.pinned(pin) == way
+  require has_no_rival(thread, pin.marker) and thread.with_pin_added(pin) == way
   claim way.allowance()
     == thread.allowance()
       + if thread.pitch_on(pin.marker) is none { pin.marker.pull.cents } else { 0 }
