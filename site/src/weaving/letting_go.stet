@@ -15,7 +15,7 @@ pub fn let_go(edit threads: [Thread]) -> Bool {
   }
 
   // A note's last thread has to stay, so the costliest go first.
-  order = List.filled_by(threads.size, at => at).sorted_by(at => -relief(threads, at))
+  order = List.filled_by(threads.size, at => at).sorted_by(at => -cost_over_pull(threads, at))
   var has_let_go = false
   for index, at in order {
     invariant has_only_let_go(threads, old threads) and has_silenced_nothing(threads, old threads)
@@ -26,22 +26,22 @@ pub fn let_go(edit threads: [Thread]) -> Bool {
         and every done in order[..index] { keeps_nothing_costly(threads, done) }
     }
 
-    threads[at] = eased(threads, at) else continue
+    threads[at] = without_costly_pins(threads, at) else continue
     has_let_go = true
   }
 
   has_let_go
 }
 
-fn relief(threads: [Thread], at: Int) -> Int {
-  threads[at].strain() - (eased(threads, at) else threads[at]).strain()
+fn cost_over_pull(threads: [Thread], at: Int) -> Int {
+  threads[at].strain() - (without_costly_pins(threads, at) else threads[at]).strain()
 }
 
 // The thread at `at`, without whichever of its spare pins most exceed their pulls. It's none if
 // they're all worth what they cost.
-fn eased(threads: [Thread], at: Int) -> Thread? {
+fn without_costly_pins(threads: [Thread], at: Int) -> Thread? {
   claim if result is some(it) {
-    is_eased(threads, at, it)
+    has_lost_costly_pins(threads, at, it)
   } else {
     keeps_nothing_costly(threads, at)
   }
@@ -51,9 +51,9 @@ fn eased(threads: [Thread], at: Int) -> Thread? {
   choices = [thread.pins.get(0), thread.pins.get(1), none]
   for index, kept in choices {
     invariant if best is some(it) {
-      is_eased(threads, at, it)
+      has_lost_costly_pins(threads, at, it)
     } else {
-      every tried in 0..index { is_no_relief(threads, at, choices[tried]) }
+      every tried in 0..index { cannot_gain_by_letting_go(threads, at, choices[tried]) }
     }
 
     freed = thread.with_pins_let_go(kept) else continue
@@ -63,21 +63,21 @@ fn eased(threads: [Thread], at: Int) -> Thread? {
   }
 
   prove if best is none {
-    is_no_relief(threads, at, choices[0])
-      and is_no_relief(threads, at, choices[1])
-      and is_no_relief(threads, at, none)
+    cannot_gain_by_letting_go(threads, at, choices[0])
+      and cannot_gain_by_letting_go(threads, at, choices[1])
+      and cannot_gain_by_letting_go(threads, at, none)
   }
 
   best
 }
 
-spec fn is_no_relief(threads: [Thread], at: Int, kept: Pin?) -> Bool {
+spec fn cannot_gain_by_letting_go(threads: [Thread], at: Int, kept: Pin?) -> Bool {
   freed = threads[at].with_pins_let_go(kept) else return true
   freed.strain() >= threads[at].strain() or not can_spare(threads, at, kept)
 }
 
 // It's the same thread, which has lost only spare pins and has less strain.
-spec fn is_eased(threads: [Thread], at: Int, freed: Thread) -> Bool {
+spec fn has_lost_costly_pins(threads: [Thread], at: Int, freed: Thread) -> Bool {
   freed.silk == threads[at].silk
     and freed.drawn == threads[at].drawn
     and freed.strain() < threads[at].strain()

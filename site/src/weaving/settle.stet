@@ -6,7 +6,7 @@ import ./notes { is_sounded, note_count, total_strain }
 import ./quick_turn { take_quick_turn }
 import ./spare { has_silenced_nothing, keeps_nothing_costly, lacks_nothing_to_spare, supply }
 import ./turn { has_gathered, is_a_gain, is_revoicing, is_voiced_best, take_thorough_turn }
-import ./tutti { call_in, call_stand_ins, has_first_call, is_relieved }
+import ./tutti { call_in, call_stand_ins, has_first_call, has_gained_by_stand_ins }
 
 part proofs/settle
 
@@ -48,7 +48,7 @@ pub fn settle(edit threads: List<Thread>, markers: [Marker]) {
 
     // Any thread that a Tutti still lacks is needed for a note, unless another can stand in for it.
     if call_stand_ins(edit threads, markers) {
-      proof relief_is_progress(threads, before, markers)
+      proof standing_in_is_progress(threads, before, markers)
       continue
     }
 

@@ -20,11 +20,11 @@ pub fn supply(edit threads: [Thread], marker: Marker) -> Bool {
     invariant has_silenced_nothing(threads, old threads)
     invariant if has_supplied { has_gained_a_note(threads, old threads, marker) }
     invariant has_supplied or every done in marker.notes()[..at] {
-      is_sounded(threads, marker, done) or is_out_of_reach(threads, marker, done)
+      is_sounded(threads, marker, done) or cannot_be_supplied(threads, marker, done)
     }
 
     if is_sounded(threads, marker, note) { continue }
-    supplier = easiest_supplier(threads, marker, note) else continue
+    supplier = cheapest_for_note(threads, marker, note) else continue
     spec (before, chosen) = (threads, supplier)
     threads[supplier.at] = supplier.thread
     proof supplying_silences_nothing(threads, before, chosen, marker)
@@ -57,52 +57,52 @@ fn least_price(thread: Thread, pin: Pin) -> Price {
 
 // Of the threads that could sound this note by giving up only spare pins, this finds one with the
 // lowest price.
-fn easiest_supplier(threads: [Thread], marker: Marker, note: Note) -> Supplier? {
+fn cheapest_for_note(threads: [Thread], marker: Marker, note: Note) -> Supplier? {
   claim if result is some(it) { supplies(threads, it, marker, note) }
-  claim if result is none { is_out_of_reach(threads, marker, note) }
+  claim if result is none { cannot_be_supplied(threads, marker, note) }
   claim every pitch: Pitch {
-    if marker.note_of(pitch) == note { none_is_easier(threads, Pin { marker, pitch }, result) }
+    if marker.note_of(pitch) == note { none_is_cheaper(threads, Pin { marker, pitch }, result) }
   }
 
   var best: Supplier? = none
   for pitch in lowest..=highest by semitone {
     invariant every tried: Pitch {
       if tried < pitch and marker.note_of(tried) == note {
-        none_is_easier(threads, Pin { marker, pitch: tried }, best)
+        none_is_cheaper(threads, Pin { marker, pitch: tried }, best)
       }
     }
 
     if marker.note_of(pitch) != note { continue }
-    found = easiest_to_take(threads, Pin { marker, pitch }) else continue
-    if is_easier(found.price, best) { best = found }
+    found = cheapest_for_pin(threads, Pin { marker, pitch }) else continue
+    if is_cheaper(found.price, best) { best = found }
   }
 
   best
 }
 
-fn easiest_to_take(threads: [Thread], pin: Pin) -> Supplier? {
+fn cheapest_for_pin(threads: [Thread], pin: Pin) -> Supplier? {
   spec note = pin.marker.note_of(pin.pitch)
   claim if result is some(it) { supplies(threads, it, pin.marker, note) }
   claim if result is none { none_can_take(threads, pin) }
-  claim none_is_easier(threads, pin, result)
+  claim none_is_cheaper(threads, pin, result)
 
   var best: Supplier? = none
   for at in 0..threads.size {
-    invariant every tried in 0..at { is_no_easier(threads, tried, pin, best) }
+    invariant every tried in 0..at { is_no_cheaper(threads, tried, pin, best) }
 
-    if not is_easier(least_price(threads[at], pin), best) { continue }
-    found = easiest_way(threads, at, pin) else continue
-    if is_easier(found.price, best) { best = found }
+    if not is_cheaper(least_price(threads[at], pin), best) { continue }
+    found = cheapest_from_thread(threads, at, pin) else continue
+    if is_cheaper(found.price, best) { best = found }
   }
 
   best
 }
 
 // The cheapest way for the thread at `at` to take this pin, by giving up only spare ones.
-pub fn easiest_way(threads: [Thread], at: Int, pin: Pin) -> Supplier? {
+pub fn cheapest_from_thread(threads: [Thread], at: Int, pin: Pin) -> Supplier? {
   spec note = pin.marker.note_of(pin.pitch)
   claim if result is some(it) { it.at == at and supplies(threads, it, pin.marker, note) }
-  claim is_no_easier(threads, at, pin, result)
+  claim is_no_cheaper(threads, at, pin, result)
 
   thread = threads[at]
   if thread.least_tilt_for(pin) > most_tilt { return none }
@@ -111,12 +111,12 @@ pub fn easiest_way(threads: [Thread], at: Int, pin: Pin) -> Supplier? {
   for index, kept in choices {
     invariant if best is some(it) { it.at == at and supplies(threads, it, pin.marker, note) }
     invariant every tried in 0..index {
-      is_no_easier_keeping(threads, at, pin, choices[tried], best)
+      is_no_cheaper_keeping(threads, at, pin, choices[tried], best)
     }
 
     moved = thread.with_tutti_saved(pin, kept) else continue
     price = price_of(moved, thread)
-    if is_easier(price, best) and can_spare(threads, at, kept) {
+    if is_cheaper(price, best) and can_spare(threads, at, kept) {
       best = Supplier { at, thread: moved, price }
     }
   }
@@ -132,7 +132,7 @@ pub fn easiest_way(threads: [Thread], at: Int, pin: Pin) -> Supplier? {
   best
 }
 
-pub fn is_easier(price: Price, than: Supplier?) -> Bool {
+pub fn is_cheaper(price: Price, than: Supplier?) -> Bool {
   if than is some(other) { price < other.price } else { true }
 }
 
@@ -208,15 +208,15 @@ spec fn none_can_take(threads: [Thread], pin: Pin) -> Bool {
 }
 
 // No thread could take this pin, by giving up only spare ones, for a lower price than `best`.
-spec fn none_is_easier(threads: [Thread], pin: Pin, best: Supplier?) -> Bool {
-  every at in 0..threads.size { is_no_easier(threads, at, pin, best) }
+spec fn none_is_cheaper(threads: [Thread], pin: Pin, best: Supplier?) -> Bool {
+  every at in 0..threads.size { is_no_cheaper(threads, at, pin, best) }
 }
 
-spec fn is_no_easier(threads: [Thread], at: Int, pin: Pin, best: Supplier?) -> Bool {
-  every kept: Pin? { is_no_easier_keeping(threads, at, pin, kept, best) }
+spec fn is_no_cheaper(threads: [Thread], at: Int, pin: Pin, best: Supplier?) -> Bool {
+  every kept: Pin? { is_no_cheaper_keeping(threads, at, pin, kept, best) }
 }
 
-pub spec fn is_no_easier_keeping(
+pub spec fn is_no_cheaper_keeping(
   threads: [Thread],
   at: Int,
   pin: Pin,
@@ -228,7 +228,7 @@ pub spec fn is_no_easier_keeping(
     or (best is some(it) and it.price <= price_of(moved, threads[at]))
 }
 
-spec fn is_out_of_reach(threads: [Thread], marker: Marker, note: Note) -> Bool {
+spec fn cannot_be_supplied(threads: [Thread], marker: Marker, note: Note) -> Bool {
   every pitch: Pitch {
     if marker.note_of(pitch) == note { none_can_take(threads, Pin { marker, pitch }) }
   }
@@ -236,7 +236,7 @@ spec fn is_out_of_reach(threads: [Thread], marker: Marker, note: Note) -> Bool {
 
 pub spec fn lacks_nothing_to_spare(threads: [Thread], marker: Marker) -> Bool {
   every note in marker.notes() {
-    is_sounded(threads, marker, note) or is_out_of_reach(threads, marker, note)
+    is_sounded(threads, marker, note) or cannot_be_supplied(threads, marker, note)
   }
 }
 

@@ -48,9 +48,9 @@ fn lone_pivot(point: Point, drawn: Slide) -> Point {
 }
 
 // The tilt that's added by each way of sounding a pitch that gives up only spare pins.
-fn ways_to_sound(threads: [Thread], marker: Marker, pitch: Pitch) -> List<Int> {
+fn tilts_to_sound(threads: [Thread], marker: Marker, pitch: Pitch) -> List<Int> {
   point = Point { time: marker.time, pitch }
-  var ways = List<Int>()
+  var tilts = List<Int>()
   for thread in threads {
     (start, end) = (thread.drawn.start, thread.drawn.end)
     if marker.time < start.time or marker.time > end.time { continue }
@@ -65,11 +65,11 @@ fn ways_to_sound(threads: [Thread], marker: Marker, pitch: Pitch) -> List<Int> {
 
     for pivot in pivots {
       tilt = tilt_through(pivot, point, thread.drawn) else continue
-      ways.push(tilt - thread.tilt())
+      tilts.push(tilt - thread.tilt())
     }
   }
 
-  ways
+  tilts
 }
 
 test "no chord lacks a note that a thread could sound by giving up spare pins" (seed: u32) {
@@ -84,7 +84,7 @@ test "no chord lacks a note that a thread could sound by giving up spare pins" (
   for marker in score.markers {
     for pitch in 3600..=9600 by 100 {
       if is_in(marker, pitch) and voices(threads, marker, pitch) == 0 {
-        expect ways_to_sound(threads, marker, pitch).is_empty()
+        expect tilts_to_sound(threads, marker, pitch).is_empty()
       }
     }
   }
@@ -96,13 +96,13 @@ test "a note is supplied for the least added tilt" (seed: u32, root: Root) {
   for time in 1000..30_000 by 4000 {
     if not score.has_room_at(time) { continue }
     marker = Marker { id: 99, time, chord: Chord { root, quality: :octaves } }
-    var ways = List<Int>(), after = copy before
+    var tilts = List<Int>(), after = copy before
     for pitch in 3600 + root.semitones * 100..=9600 by 1200 {
-      ways.extend(ways_to_sound(before, marker, pitch))
+      tilts.extend(tilts_to_sound(before, marker, pitch))
     }
 
-    expect supply(edit after, marker) == not ways.is_empty()
-    expect after.sum(it => it.tilt()) - before.sum(it => it.tilt()) == (ways.min() else 0)
+    expect supply(edit after, marker) == not tilts.is_empty()
+    expect after.sum(it => it.tilt()) - before.sum(it => it.tilt()) == (tilts.min() else 0)
   }
 }
 

@@ -33,8 +33,8 @@ pub fn take_thorough_turn(edit threads: List<Thread>, marker: Marker) -> Bool {
   true
 }
 
-// The thread on each note that it can reach. It may also stay as it is, unless it's free and the
-// marker's pull could catch it.
+// A way is the thread as it could lie after this turn, so there's one for each note that it can
+// reach. It may also stay as it is, unless it's free and the marker's pull could catch it.
 fn ways_of(thread: Thread, marker: Marker) -> List<Thread> {
   proved require has_no_rival(thread, marker)
   claim are_its_ways(result, thread, marker)

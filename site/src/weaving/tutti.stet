@@ -6,8 +6,8 @@ import ../thread { Pin, Thread, has_only_added, most_pins, pins_of }
 import ./notes { note_count, total_strain }
 import ./settle { is_woven_from }
 import ./spare {
-  Supplier, can_spare, easiest_way, has_silenced_nothing, is_easier, is_no_easier_keeping, is_spare,
-  supplies, supply, supplying_silences_nothing,
+  Supplier, can_spare, cheapest_from_thread, has_silenced_nothing, is_cheaper,
+  is_no_cheaper_keeping, is_spare, supplies, supply, supplying_silences_nothing,
 }
 
 // Pins each further thread that this Tutti has a call on, and returns true if there was any.
@@ -30,9 +30,9 @@ pub fn call_in(edit threads: [Thread], tutti: Marker) -> Bool {
       identical(threads, old threads) and every done in 0..at { is_not_owed(threads, done, tutti) }
     }
 
-    way = called(threads, at, tutti) else continue
-    spec (before, chosen) = (threads, way)
-    threads[at] = way.thread
+    supplier = called(threads, at, tutti) else continue
+    spec (before, chosen) = (threads, supplier)
+    threads[at] = supplier.thread
     proof supplying_silences_nothing(threads, before, chosen, tutti)
     has_called = true
   }
@@ -69,15 +69,15 @@ fn called(threads: [Thread], at: Int, tutti: Marker) -> Supplier? {
     }
 
     if not tutti.has(pitch) { continue }
-    way = way_to_join(threads, at, Pin { marker: tutti, pitch }) else continue
-    if is_easier(way.price, best) { best = way }
+    supplier = called_to_pin(threads, at, Pin { marker: tutti, pitch }) else continue
+    if is_cheaper(supplier.price, best) { best = supplier }
   }
 
   best
 }
 
 // The cheapest way for the thread at `at` to take a Tutti's pin, and lose no other Tutti's.
-fn way_to_join(threads: [Thread], at: Int, pin: Pin) -> Supplier? {
+fn called_to_pin(threads: [Thread], at: Int, pin: Pin) -> Supplier? {
   proved require pin.marker.is_tutti() and 0 <= at < threads.size
   claim if result is some(it) {
     it.at == at
@@ -87,10 +87,13 @@ fn way_to_join(threads: [Thread], at: Int, pin: Pin) -> Supplier? {
     is_kept_from(threads, at, pin)
   }
 
-  easiest = easiest_way(threads, at, pin)
-  if easiest is some(way) and way.thread.tutti_count() > threads[at].tutti_count() { return way }
+  cheapest = cheapest_from_thread(threads, at, pin)
+  if cheapest is some(supplier) and supplier.thread.tutti_count() > threads[at].tutti_count() {
+    return supplier
+  }
+
   prove every kept: Pin? { is_kept_from_keeping(threads, at, pin, kept) } by {
-    prove is_no_easier_keeping(threads, at, pin, kept, easiest)
+    prove is_no_cheaper_keeping(threads, at, pin, kept, cheapest)
     if threads[at].with_pins_replaced(pin, kept) is some(moved)
         and (every held in threads[at].pins { held == kept or not held.marker.is_tutti() }) {
       prove moved.tutti_count() > threads[at].tutti_count()
@@ -129,7 +132,7 @@ spec fn is_kept_from_keeping(threads: [Thread], at: Int, pin: Pin, kept: Pin?) -
 pub fn call_stand_ins(edit threads: List<Thread>, markers: [Marker]) -> Bool {
   proved require is_woven_from(threads, threads, markers)
   claim if result {
-    is_relieved(threads, old threads, markers)
+    has_gained_by_stand_ins(threads, old threads, markers)
   } else {
     identical(threads, old threads)
   }
@@ -139,9 +142,9 @@ pub fn call_stand_ins(edit threads: List<Thread>, markers: [Marker]) -> Bool {
   var has_called = false
   for at in 0..threads.size {
     if threads[at].tutti_count() > 0 { continue }
-    way = seized(threads[at], pins) else continue
+    taken = seized(threads[at], pins) else continue
     var proposed = copy threads
-    proposed[at] = way
+    proposed[at] = taken
     for pin in threads[at].pins {
       invariant is_woven_from(proposed, threads, markers)
 
@@ -165,15 +168,15 @@ fn seized(thread: Thread, pins: [Pin]) -> Thread? {
 
   var best: Thread? = none
   for pin in pins {
-    way = thread.with_pins_replaced(pin, none) else continue
-    if best is not some(other) or way.tilt() < other.tilt() { best = way }
+    moved = thread.with_pins_replaced(pin, none) else continue
+    if best is not some(other) or moved.tilt() < other.tilt() { best = moved }
   }
 
   best
 }
 
 // They're the same threads, with less strain, and no chord has fewer notes.
-pub spec fn is_relieved(after: [Thread], before: [Thread], markers: [Marker]) -> Bool {
+pub spec fn has_gained_by_stand_ins(after: [Thread], before: [Thread], markers: [Marker]) -> Bool {
   is_woven_from(after, before, markers)
     and total_strain(after) < total_strain(before)
     and every marker in markers { note_count(after, marker) >= note_count(before, marker) }

@@ -17,8 +17,8 @@ pub fn easiest(reach: Reach) -> Choice {
 // unless it's the best one to sound a note.
 pub data Offer { reach: Reach, tilt: Int, is_wanted: Bool }
 
-// This is more than any real tilts can add up to.
-const out_of_reach = 1_000_000
+// What it costs to leave a note with no thread. It's more than any real tilts can add up to.
+const unsounded_cost = 1_000_000
 
 // Picks a choice for each thread, or none for one that's left alone. As many of the notes as
 // possible are sounded, and of all such voicings this is one with the least tilt in all.
@@ -32,7 +32,7 @@ pub fn voice(notes: [Note], offers: [Offer]) -> List<Choice?> {
     for thread, offer in offers {
       otherwise = voicing[thread]?.tilt else offer.tilt
       extra = easiest_on(offer.reach, note).map(choice => max(choice.tilt - otherwise, 0))
-      costs.push(u32(extra else out_of_reach))
+      costs.push(u32(extra else unsounded_cost))
     }
   }
 

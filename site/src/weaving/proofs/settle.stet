@@ -67,8 +67,8 @@ proof fn calling_in_is_progress(
   notes_add_up(after, before, tutti, markers)
 }
 
-proof fn relief_is_progress(after: [Thread], before: [Thread], markers: [Marker]) {
-  require is_relieved(after, before, markers)
+proof fn standing_in_is_progress(after: [Thread], before: [Thread], markers: [Marker]) {
+  require has_gained_by_stand_ins(after, before, markers)
   claim is_progress(after, before, markers)
 }
 
