@@ -4,7 +4,8 @@ import ./chord { Marker, Note }
 import ./paper { Pitch, highest, lowest, semitone }
 import ./thread { Pin, Thread, most_pins, pins_of }
 import ./weaving/notes { is_sounded }
-import ./weaving/spare { can_spare, is_spare, lacks_nothing_to_spare }
+import ./weaving/spare { can_spare, is_spare }
+import ./weaving/supplying { lacks_nothing_to_spare }
 import ./weaving/weave { voicing_of }
 
 // What a marker has done to the threads that pass it, of the fans that play it.

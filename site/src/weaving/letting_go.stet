@@ -2,7 +2,7 @@
 // thread. So a chord lets go of a spare pin that costs more tilt than its pull.
 import ../thread { Pin, Thread }
 import ./notes { total_strain }
-import ./spare { can_spare, has_silenced_nothing, is_spare, keeps_nothing_costly }
+import ./spare { can_spare, has_silenced_nothing, is_spare }
 
 // Lets go of the costly spare pins, and returns true if there were any.
 pub fn let_go(edit threads: [Thread]) -> Bool {
@@ -69,6 +69,27 @@ fn without_costly_pins(threads: [Thread], at: Int) -> Thread? {
   }
 
   best
+}
+
+// No spare pin costs more than its pull, and no two on one thread cost more than both pulls.
+pub spec fn keeps_nothing_costly(threads: [Thread], at: Int) -> Bool {
+  (thread, pins) = (threads[at], threads[at].pins)
+  (every pin in pins {
+    if is_spare(threads, at, pin) { is_worth_its_cost(thread, pin) }
+  })
+    and if pins.size == 2 and is_spare(threads, at, pins[0]) and is_spare(threads, at, pins[1]) {
+      thread.tilt() <= pins[0].marker.pull.cents + pins[1].marker.pull.cents
+    }
+}
+
+// A pin costs the tilt that its thread would lose without it, keeping any other pin on its note.
+spec fn is_worth_its_cost(thread: Thread, pin: Pin) -> Bool {
+  if thread.pins.size == 1 { return thread.tilt() <= pin.marker.pull.cents }
+  every other in thread.pins {
+    if other != pin and thread.with_pins_replaced(other, none) is some(freed) {
+      thread.tilt() - freed.tilt() <= pin.marker.pull.cents
+    }
+  }
 }
 
 spec fn cannot_gain_by_letting_go(threads: [Thread], at: Int, kept: Pin?) -> Bool {

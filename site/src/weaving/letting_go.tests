@@ -1,7 +1,11 @@
 import ../chord { Chord, Marker, Pull, Root }
 import ../paper { Pitch, Point, Time }
+import ../samples { crowded, full_of_ties, mixed, rewritten, with_some_tutti }
+import ../score { Score }
 import ../slide { Slide }
 import ../thread { Pin }
+import ./plain_model { lone_pivot, tilt_through, voices }
+import ./weave { weave }
 
 // A pin of a chord that has just that one note.
 fn pin_at(time: Time, pitch: Pitch, pull: Pull) -> Pin {
@@ -55,4 +59,30 @@ test "a thread that loses one pin keeps the other on its note, even at the edge 
   expect let_go(edit threads)
   expect threads[0].pins == [needed] and threads[1].pins == [spare]
   expect (threads[0].slide.start.pitch, threads[0].slide.end.pitch) == (8400, 9600)
+}
+
+// A plain search for a pin that should have been let go.
+fn expect_no_costly_pin(score: Score) {
+  threads = weave(score)
+  for thread in threads {
+    spare = thread.pins.filter(pin => voices(threads, pin.marker, pin.pitch) > 1)
+    if spare.size == thread.pins.size {
+      expect thread.tilt() <= spare.sum(pin => pin.marker.pull.cents)
+    }
+
+    for pin in spare {
+      other = thread.pins.first_where(it => it != pin)?.point() else continue
+      left = tilt_through(lone_pivot(other, thread.drawn), other, thread.drawn) else continue
+      expect thread.tilt() - left <= pin.marker.pull.cents
+    }
+  }
+}
+
+test "no thread keeps spare pins that cost more than their pulls allow" (seed: u32) {
+  expect_no_costly_pin(crowded(seed))
+  expect_no_costly_pin(full_of_ties(seed))
+  expect_no_costly_pin(rewritten(crowded(seed), seed))
+  expect_no_costly_pin(rewritten(full_of_ties(seed), seed))
+  expect_no_costly_pin(mixed(seed))
+  expect_no_costly_pin(with_some_tutti(mixed(seed), seed))
 }

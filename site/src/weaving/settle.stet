@@ -1,10 +1,11 @@
 // Each chord is first voiced without knowing the later ones, so they take turns to do better.
 import ../chord { Marker, Pull }
 import ../thread { Thread, has_only_added }
-import ./letting_go { has_only_let_go, let_go }
+import ./letting_go { has_only_let_go, keeps_nothing_costly, let_go }
 import ./notes { is_sounded, note_count, total_strain }
 import ./quick_turn { take_quick_turn }
-import ./spare { has_silenced_nothing, keeps_nothing_costly, lacks_nothing_to_spare, supply }
+import ./spare { has_silenced_nothing }
+import ./supplying { lacks_nothing_to_spare, supply }
 import ./turn { has_gathered, is_a_gain, is_revoicing, is_voiced_best, take_thorough_turn }
 import ./tutti { call_in, call_stand_ins, has_first_call, has_gained_by_stand_ins }
 

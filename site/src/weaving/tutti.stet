@@ -5,9 +5,10 @@ import ../paper { Pitch, highest, lowest, semitone }
 import ../thread { Pin, Thread, has_only_added, most_pins, pins_of }
 import ./notes { note_count, total_strain }
 import ./settle { is_woven_from }
-import ./spare {
-  Supplier, can_spare, cheapest_from_thread, has_silenced_nothing, is_cheaper,
-  is_no_cheaper_keeping, is_spare, supplies, supply, supplying_silences_nothing,
+import ./spare { can_spare, has_silenced_nothing, is_spare }
+import ./supplying {
+  Supplier, cheapest_from_thread, is_cheaper, is_no_cheaper_keeping, supplies, supply,
+  supplying_silences_nothing,
 }
 
 // Pins each further thread that this Tutti has a call on, and returns true if there was any.

@@ -3,11 +3,13 @@ import ../chord { Marker }
 import ../paper { Pitch }
 import ../score { Score }
 import ../thread { Pin, Thread }
+import ./letting_go { keeps_nothing_costly }
 import ./notes { is_sounded }
 import ./quick_turn { take_first_turn }
 import ./settle { is_woven_from, meet_needs, revoicing_keeps_the_threads, settle }
-import ./spare { can_spare, keeps_nothing_costly, lacks_nothing_to_spare }
+import ./spare { can_spare }
 import ./stretch { are_the_fans_threads, stretch, tilting_keeps_the_fans }
+import ./supplying { lacks_nothing_to_spare }
 import ./turn { has_gathered, is_voiced_best }
 import ./tutti { has_first_call }
 import ./voicing { Choice }

@@ -1,51 +1,10 @@
-// The rules for spare pins are checked against a plain search, which does its own geometry.
+// Supplying is checked against plain searches.
 import ../chord { Chord, Root }
 import ../fan { Fan }
 import ../paper { Point, Time }
-import ../samples {
-  crowded, full_of_ties, level_fan, mixed, rewritten, score_of, upright, with_some_tutti,
-}
-import ../score { Score }
-import ../slide { Slide }
+import ../samples { crowded, level_fan, mixed, rewritten, score_of, upright, with_some_tutti }
+import ./plain_model { is_in, lone_pivot, tilt_through, voices }
 import ./weave { weave }
-
-// How many threads are pinned to this pitch of a marker. Only a named chord's is in any octave.
-fn voices(threads: [Thread], marker: Marker, pitch: Pitch) -> Int {
-  threads.count(it => it.pins.any(pin => {
-    is_octave = marker.written is none and pin.pitch % 1200 == pitch % 1200
-    pin.marker == marker and (pin.pitch == pitch or is_octave)
-  }))
-}
-
-fn is_in(marker: Marker, pitch: Pitch) -> Bool {
-  if marker.written is some(notes) { notes.has(pitch) } else { marker.chord.has(pitch) }
-}
-
-fn pitch_through(a: Point, b: Point, time: Int) -> Int {
-  (a.pitch * (b.time - a.time) + (b.pitch - a.pitch) * (time - a.time)) / (b.time - a.time)
-}
-
-// The tilt of the line through two points, if it stays within an octave and on the paper.
-fn tilt_through(a: Point, b: Point, drawn: Slide) -> Int? {
-  var tilt = 0
-  for end in [drawn.start, drawn.end] {
-    pitch = pitch_through(a, b, end.time)
-    if pitch < 3600 or pitch > 9600 { return none }
-    tilt += (pitch - end.pitch).abs()
-  }
-
-  if tilt <= 1200 { tilt } else { none }
-}
-
-// What a thread turns about if it has just this pin: its farther end, or else the edge at which its
-// nearer end has stopped.
-fn lone_pivot(point: Point, drawn: Slide) -> Point {
-  is_late = 2 * point.time >= drawn.start.time + drawn.end.time
-  (far, near) = if is_late { (drawn.start, drawn.end) } else { (drawn.end, drawn.start) }
-  pitch = pitch_through(far, point, near.time)
-  if pitch > 9600 { return Point { ..near, pitch: 9600 } }
-  if pitch < 3600 { Point { ..near, pitch: 3600 } } else { far }
-}
 
 // The tilt that's added by each way of sounding a pitch that gives up only spare pins.
 fn tilts_to_sound(threads: [Thread], marker: Marker, pitch: Pitch) -> List<Int> {
@@ -104,31 +63,6 @@ test "a note is supplied for the least added tilt" (seed: u32, root: Root) {
     expect supply(edit after, marker) == not tilts.is_empty()
     expect after.sum(it => it.tilt()) - before.sum(it => it.tilt()) == (tilts.min() else 0)
   }
-}
-
-fn expect_no_costly_pin(score: Score) {
-  threads = weave(score)
-  for thread in threads {
-    spare = thread.pins.filter(pin => voices(threads, pin.marker, pin.pitch) > 1)
-    if spare.size == thread.pins.size {
-      expect thread.tilt() <= spare.sum(pin => pin.marker.pull.cents)
-    }
-
-    for pin in spare {
-      other = thread.pins.first_where(it => it != pin)?.point() else continue
-      left = tilt_through(lone_pivot(other, thread.drawn), other, thread.drawn) else continue
-      expect thread.tilt() - left <= pin.marker.pull.cents
-    }
-  }
-}
-
-test "no thread keeps spare pins that cost more than their pulls allow" (seed: u32) {
-  expect_no_costly_pin(crowded(seed))
-  expect_no_costly_pin(full_of_ties(seed))
-  expect_no_costly_pin(rewritten(crowded(seed), seed))
-  expect_no_costly_pin(rewritten(full_of_ties(seed), seed))
-  expect_no_costly_pin(mixed(seed))
-  expect_no_costly_pin(with_some_tutti(mixed(seed), seed))
 }
 
 // The markers that each thread is bound to, by their place among the chords.
