@@ -295,18 +295,6 @@ pub proof fn a_near_miss_saves_little(thread: Thread, other: Slide) {
   }
 }
 
-// They're the same threads, and any pin that's new is this marker's, or is a Tutti's that has
-// moved.
-pub spec fn has_only_added(after: [Thread], before: [Thread], marker: Marker) -> Bool {
-  after.size == before.size and every at, thread in after {
-    thread.silk == before[at].silk
-      and thread.drawn == before[at].drawn
-      and every pin in thread.pins {
-        pin.marker == marker or before[at].pins.has(pin) or before[at].is_held_by_tutti(pin.marker)
-      }
-  }
-}
-
 // Of all the ways to meet one point, turning about the farther end moves the ends the least. If
 // that would take the nearer end off the paper, it stops at the edge, and the thread turns there.
 fn turned_to(point: Point, drawn: Slide) -> Slide {

@@ -2,6 +2,7 @@
 // thread. So a chord lets go of a spare pin that costs more tilt than its pull.
 import ../thread { Pin, Thread }
 import ./notes { total_strain }
+import ./same_threads { has_only_let_go }
 import ./spare { can_spare, has_silenced_nothing, is_spare }
 
 // Lets go of the costly spare pins, and returns true if there were any.
@@ -104,13 +105,4 @@ spec fn has_lost_costly_pins(threads: [Thread], at: Int, freed: Thread) -> Bool 
     and freed.strain() < threads[at].strain()
     and (every pin in freed.pins { threads[at].pins.has(pin) })
     and (every pin in threads[at].pins { freed.pins.has(pin) or is_spare(threads, at, pin) })
-}
-
-// They're the same threads, and none has a pin that's new.
-pub spec fn has_only_let_go(after: [Thread], before: [Thread]) -> Bool {
-  after.size == before.size and every at, thread in after {
-    thread.silk == before[at].silk
-      and thread.drawn == before[at].drawn
-      and every pin in thread.pins { before[at].pins.has(pin) }
-  }
 }

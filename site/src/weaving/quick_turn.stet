@@ -7,13 +7,6 @@ import ./notes { note_count }
 import ./turn { is_a_gain, is_revoicing }
 import ./voicing { Choice, Offer, Reach, easiest, voice }
 
-// Voices a chord that has no threads yet, and leaves the `later` ones their share.
-pub fn take_first_turn(edit threads: List<Thread>, marker: Marker, later: [Marker]) {
-  claim is_revoicing(threads, old threads, marker)
-
-  threads = moved(threads, marker, moves(threads, marker, fair_share(threads, marker, later)))
-}
-
 // Voices the chord again and returns true, unless it's voiced as well already.
 pub fn take_quick_turn(edit threads: List<Thread>, marker: Marker) -> Bool {
   claim is_revoicing(threads, old threads, marker)
@@ -37,10 +30,10 @@ fn merit(threads: [Thread], marker: Marker) -> (Int, Int, Int) {
 }
 
 // A thread, by its place in the list, and the note that it's to be pinned to.
-data Move { at: Int, pitch: Pitch }
+pub data Move { at: Int, pitch: Pitch }
 
 // The notes that `voice` gives to the candidates. It's empty if they're all on those notes already.
-fn moves(threads: [Thread], marker: Marker, candidates: [Candidate]) -> List<Move> {
+pub fn moves(threads: [Thread], marker: Marker, candidates: [Candidate]) -> List<Move> {
   var found = List<Move>()
   for index, choice in voice(marker.notes(), candidates.map(it => it.offer)) {
     found.push(Move { at: candidates[index].at, pitch: choice?.pitch else continue })
@@ -49,7 +42,7 @@ fn moves(threads: [Thread], marker: Marker, candidates: [Candidate]) -> List<Mov
   if found.all(it => threads[it.at].pitch_on(marker) == it.pitch) { [] } else { found }
 }
 
-fn moved(threads: [Thread], marker: Marker, changes: [Move]) -> List<Thread> {
+pub fn moved(threads: [Thread], marker: Marker, changes: [Move]) -> List<Thread> {
   claim is_revoicing(result, threads, marker)
 
   var after = threads.list()
@@ -62,9 +55,9 @@ fn moved(threads: [Thread], marker: Marker, changes: [Move]) -> List<Thread> {
 }
 
 // A thread that could be pinned to some marker, by its place in the list.
-data Candidate { at: Int, offer: Offer }
+pub data Candidate { at: Int, offer: Offer }
 
-fn candidates(threads: [Thread], marker: Marker) -> List<Candidate> {
+pub fn candidates(threads: [Thread], marker: Marker) -> List<Candidate> {
   pitches = every_semitone.filter(pitch => marker.has(pitch))
   var found = List<Candidate>()
   for at, thread in threads {
@@ -93,27 +86,4 @@ fn reach_of(thread: Thread, marker: Marker, pitches: [Semitone]) -> Reach? {
   }
 
   Reach.of(choices)
-}
-
-// A thread has only two pins, so if the first markers took all they could, later ones would get
-// nothing. Of the threads that later markers may need, this one wants only its share, easiest
-// first.
-fn fair_share(threads: [Thread], marker: Marker, later: [Marker]) -> List<Candidate> {
-  var found = candidates(threads, marker), contested = List<Int>(), share = 0.0
-  for index, candidate in found {
-    thread = threads[candidate.at]
-    free_pins = most_pins - thread.pins.size
-    takers = 1 + later.count(other => thread.is_open_to(other))
-    if candidate.offer.is_wanted and takers > free_pins {
-      contested.push(index)
-      share += F64(free_pins) / F64(takers)
-    }
-  }
-
-  contested.sort_by(index => easiest(found[index].offer.reach).tilt)
-  for index in contested[share.round().to_int_clamped(0, contested.size)..] {
-    found[index].offer.is_wanted = false
-  }
-
-  found
 }

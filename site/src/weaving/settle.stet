@@ -1,13 +1,19 @@
-// Each chord is first voiced without knowing the later ones, so they take turns to do better.
+// Each chord is first voiced without knowing the later ones. So the steps that can do better are
+// repeated here, in order, until the chords have settled.
 import ../chord { Marker, Pull }
-import ../thread { Thread, has_only_added }
-import ./letting_go { has_only_let_go, keeps_nothing_costly, let_go }
+import ../thread { Thread }
+import ./first_call { call_in, has_first_call }
+import ./letting_go { keeps_nothing_costly, let_go }
 import ./notes { is_sounded, note_count, total_strain }
 import ./quick_turn { take_quick_turn }
+import ./same_threads { has_only_added, has_only_let_go, is_woven_from }
 import ./spare { has_silenced_nothing }
+import ./stand_ins { call_stand_ins, has_gained_by_stand_ins }
 import ./supplying { lacks_nothing_to_spare, supply }
-import ./turn { has_gathered, is_a_gain, is_revoicing, is_voiced_best, take_thorough_turn }
-import ./tutti { call_in, call_stand_ins, has_first_call, has_gained_by_stand_ins }
+import ./turn {
+  has_gathered, is_a_gain, is_revoicing, is_voiced_best, revoicing_keeps_the_threads,
+  take_thorough_turn,
+}
 
 part proofs/settle
 
@@ -188,15 +194,6 @@ fn take_thorough_turns(edit threads: List<Thread>, markers: [Marker]) -> Bool {
   }
 
   false
-}
-
-// They're the same threads, and are pinned only to these markers.
-pub spec fn is_woven_from(threads: [Thread], loose: [Thread], markers: [Marker]) -> Bool {
-  threads.size == loose.size and every at, thread in threads {
-    thread.silk == loose[at].silk
-      and thread.drawn == loose[at].drawn
-      and every pin in thread.pins { markers.has(pin.marker) }
-  }
 }
 
 spec fn are_at_different_times(markers: [Marker]) -> Bool {

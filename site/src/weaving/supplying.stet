@@ -1,8 +1,9 @@
 // A chord's missing note comes before any spare pin, so a thread gives those up to supply it.
 import ../chord { Marker, Note }
 import ../paper { Pitch, highest, lowest, semitone }
-import ../thread { Pin, Thread, has_only_added, most_pins, most_tilt }
+import ../thread { Pin, Thread, most_pins, most_tilt }
 import ./notes { is_sounded, note_count, sounds }
+import ./same_threads { has_only_added }
 import ./spare { can_spare, has_silenced_nothing, is_spare }
 
 // Sounds each of the chord's missing notes that spare pins can supply, and returns true if any was.

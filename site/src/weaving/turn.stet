@@ -3,6 +3,7 @@ import ../chord { Marker }
 import ../paper { Pitch, highest, lowest, semitone }
 import ../thread { Pin, Thread, most_pins }
 import ./notes { is_better, is_sounded, note_count, total_strain, total_tilt }
+import ./same_threads { has_only_added }
 import ./search { best_of, is_one_of_each }
 
 part proofs/turn

@@ -1,17 +1,27 @@
-// Works out a score's threads: it stretches the fans, and then pins them to the chords.
+// Works out a score's threads. Each step has a file, under README.md's word for it.
+//
+//   stretch       The fans are stretched into threads.
+//   sharing_out   The chords share the threads out.
+//   turn          They take turns at voicing again. The usual turn is in quick_turn.
+//   supplying     Missing notes are supplied from spare pins.
+//   first_call    The Tuttis call in the threads that they have first call on.
+//   letting_go    Spare pins that cost more than their pulls are let go.
+//   stand_ins     Other threads stand in for those that a Tutti still lacks.
+//   settle        The last five steps are repeated until none has anything to do.
 import ../chord { Marker }
 import ../paper { Pitch }
 import ../score { Score }
 import ../thread { Pin, Thread }
+import ./first_call { has_first_call }
 import ./letting_go { keeps_nothing_costly }
 import ./notes { is_sounded }
-import ./quick_turn { take_first_turn }
-import ./settle { is_woven_from, meet_needs, revoicing_keeps_the_threads, settle }
+import ./same_threads { is_woven_from }
+import ./settle { meet_needs, settle }
+import ./sharing_out { share_out }
 import ./spare { can_spare }
 import ./stretch { are_the_fans_threads, stretch, tilting_keeps_the_fans }
 import ./supplying { lacks_nothing_to_spare }
 import ./turn { has_gathered, is_voiced_best }
-import ./tutti { has_first_call }
 import ./voicing { Choice }
 
 pub fn weave(score: Score) -> List<Thread> {
@@ -63,30 +73,6 @@ pub fn weave(score: Score) -> List<Thread> {
 
   proof tilting_keeps_the_fans(threads, stretch(score), score.fans)
   threads
-}
-
-// Gives each of these chords its first threads, from left to right.
-fn share_out(edit threads: List<Thread>, markers: [Marker]) {
-  claim has_only_gained(threads, old threads, markers)
-
-  for at, marker in markers {
-    invariant has_only_gained(threads, old threads, markers)
-
-    spec before = threads
-    take_first_turn(edit threads, marker, markers[at + 1..])
-    proof revoicing_keeps_the_threads(threads, before, marker)
-  }
-}
-
-// They're the same threads, and any chord that's new to one of them is among these.
-spec fn has_only_gained(after: [Thread], before: [Thread], markers: [Marker]) -> Bool {
-  after.size == before.size and every at, thread in after {
-    thread.silk == before[at].silk
-      and thread.drawn == before[at].drawn
-      and every pin in thread.pins {
-        markers.has(pin.marker) or any held in before[at].pins { held.marker == pin.marker }
-      }
-  }
 }
 
 // If a thread that the chord doesn't have is within reach of one of its notes, then some other

@@ -1,14 +1,6 @@
 // Why each change that the chords make is progress.
 part of settle
 
-pub proof fn revoicing_keeps_the_threads(after: [Thread], before: [Thread], marker: Marker) {
-  require is_revoicing(after, before, marker)
-  claim has_only_added(after, before, marker)
-  claim every at, thread in before {
-    every pin in thread.pins { pin.marker.time == marker.time or after[at].pins.has(pin) }
-  }
-}
-
 proof fn a_turn_is_progress(after: [Thread], before: [Thread], marker: Marker, markers: [Marker]) {
   require are_at_different_times(markers)
     and is_woven_from(before, before, markers)

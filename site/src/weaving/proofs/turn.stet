@@ -123,3 +123,11 @@ proof fn pins_add_up(after: [Thread], before: [Thread]) {
     pins_add_up(after[..after.size - 1], before[..before.size - 1])
   }
 }
+
+pub proof fn revoicing_keeps_the_threads(after: [Thread], before: [Thread], marker: Marker) {
+  require is_revoicing(after, before, marker)
+  claim has_only_added(after, before, marker)
+  claim every at, thread in before {
+    every pin in thread.pins { pin.marker.time == marker.time or after[at].pins.has(pin) }
+  }
+}

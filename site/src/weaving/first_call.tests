@@ -1,7 +1,5 @@
-import ../chord { Quality, Root }
-import ../paper { Time }
 import ../samples {
-  crowded, curved_fan, full_of_ties, fullest, fullest_written, level_fan, mixed, score_of, unison,
+  crowded, full_of_ties, fullest, fullest_written, level_fan, mixed, score_of, unison,
   with_some_tutti, with_tutti,
 }
 import ../score { Score }
@@ -33,19 +31,6 @@ test "two near Tuttis meet on the note that they share, so that both have all th
   // No line meets both chords but on C, so each leaves the other a thread for two of its notes.
   expect score.markers.map(it => Int(voicing_of(threads, it).size)) == [22, 22]
   expect score.markers.all(it => note_count(threads, it) == 3)
-}
-
-test "a Tutti gets a note's only thread if another can stand in for it" {
-  // The last thread is first taken for D♭ major, and then becomes F major 7's only one on C.
-  chords: List<(Time, Root, Quality)> = [
-    (21_503, :e, :minor_seventh), (14_713, :d, :minor), (19_330, :f, :major_seventh),
-    (27_346, :d_flat, :major),
-  ]
-
-  score = with_tutti(score_of([curved_fan], chords), [0])
-  (threads, tutti) = (weave(score), score.markers[0])
-  expect threads.all(it => it.is_open_to(tutti) == (it.pitch_on(tutti) is not none))
-  expect score.markers.all(it => note_count(threads, it) == it.size())
 }
 
 // The thread as it was drawn, with a pin on each of these chords, in every way that it can have
