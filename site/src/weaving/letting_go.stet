@@ -2,7 +2,7 @@
 // thread. So a chord lets go of a spare pin that costs more tilt than its pull.
 import ../thread { Pin, Thread }
 import ./notes { total_strain }
-import ./same_threads { has_only_let_go }
+import ./same_threads { has_only_let_go, is_same_thread }
 import ./spare { can_spare, has_silenced_nothing, is_spare }
 
 // Lets go of the costly spare pins, and returns true if there were any.
@@ -100,8 +100,7 @@ spec fn cannot_gain_by_letting_go(threads: [Thread], at: Int, kept: Pin?) -> Boo
 
 // It's the same thread, which has lost only spare pins and has less strain.
 spec fn has_lost_costly_pins(threads: [Thread], at: Int, freed: Thread) -> Bool {
-  freed.silk == threads[at].silk
-    and freed.drawn == threads[at].drawn
+  is_same_thread(freed, threads[at])
     and freed.strain() < threads[at].strain()
     and (every pin in freed.pins { threads[at].pins.has(pin) })
     and (every pin in threads[at].pins { freed.pins.has(pin) or is_spare(threads, at, pin) })

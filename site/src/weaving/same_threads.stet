@@ -2,43 +2,46 @@
 import ../chord { Marker }
 import ../thread { Thread }
 
-// They're the same threads, and are pinned only to these markers.
-pub spec fn is_woven_from(threads: [Thread], loose: [Thread], markers: [Marker]) -> Bool {
-  threads.size == loose.size and every at, thread in threads {
-    thread.silk == loose[at].silk
-      and thread.drawn == loose[at].drawn
-      and every pin in thread.pins { markers.has(pin.marker) }
+// It's in the same fan and was drawn in the same place, whatever its pins have done to it since.
+pub spec fn is_same_thread(after: Thread, before: Thread) -> Bool {
+  after.silk == before.silk and after.drawn == before.drawn
+}
+
+pub spec fn are_same_threads(after: [Thread], before: [Thread]) -> Bool {
+  after.size == before.size and every at, thread in after { is_same_thread(thread, before[at]) }
+}
+
+pub spec fn are_pinned_only_to(threads: [Thread], markers: [Marker]) -> Bool {
+  every thread in threads {
+    every pin in thread.pins { markers.has(pin.marker) }
   }
 }
 
-// They're the same threads, and any pin that's new is this marker's, or is a Tutti's that has
-// moved.
+pub spec fn is_woven_from(after: [Thread], before: [Thread], markers: [Marker]) -> Bool {
+  are_same_threads(after, before) and are_pinned_only_to(after, markers)
+}
+
+// Any pin that's new is this marker's, or is a Tutti's that has moved.
 pub spec fn has_only_added(after: [Thread], before: [Thread], marker: Marker) -> Bool {
-  after.size == before.size and every at, thread in after {
-    thread.silk == before[at].silk
-      and thread.drawn == before[at].drawn
-      and every pin in thread.pins {
-        pin.marker == marker or before[at].pins.has(pin) or before[at].is_held_by_tutti(pin.marker)
-      }
+  are_same_threads(after, before) and every at, thread in after {
+    every pin in thread.pins {
+      pin.marker == marker or before[at].pins.has(pin) or before[at].is_held_by_tutti(pin.marker)
+    }
   }
 }
 
-// They're the same threads, and any chord that's new to one of them is among these.
+// Any chord that's new to a thread is among these.
 pub spec fn has_only_gained(after: [Thread], before: [Thread], markers: [Marker]) -> Bool {
-  after.size == before.size and every at, thread in after {
-    thread.silk == before[at].silk
-      and thread.drawn == before[at].drawn
-      and every pin in thread.pins {
-        markers.has(pin.marker) or any held in before[at].pins { held.marker == pin.marker }
-      }
+  are_same_threads(after, before) and every at, thread in after {
+    every pin in thread.pins {
+      markers.has(pin.marker) or any held in before[at].pins { held.marker == pin.marker }
+    }
   }
 }
 
-// They're the same threads, and none has a pin that's new.
+// No pin is new.
 pub spec fn has_only_let_go(after: [Thread], before: [Thread]) -> Bool {
-  after.size == before.size and every at, thread in after {
-    thread.silk == before[at].silk
-      and thread.drawn == before[at].drawn
-      and every pin in thread.pins { before[at].pins.has(pin) }
+  are_same_threads(after, before) and every at, thread in after {
+    every pin in thread.pins { before[at].pins.has(pin) }
   }
 }

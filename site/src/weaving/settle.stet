@@ -6,7 +6,7 @@ import ./first_call { call_in, has_first_call }
 import ./letting_go { keeps_nothing_costly, let_go }
 import ./notes { is_sounded, note_count, total_strain }
 import ./quick_turn { take_quick_turn }
-import ./same_threads { has_only_added, has_only_let_go, is_woven_from }
+import ./same_threads { are_pinned_only_to, has_only_added, has_only_let_go, is_woven_from }
 import ./spare { has_silenced_nothing }
 import ./stand_ins { call_stand_ins, has_gained_by_stand_ins }
 import ./supplying { lacks_nothing_to_spare, supply }
@@ -18,7 +18,7 @@ import ./turn {
 part proofs/settle
 
 pub fn settle(edit threads: List<Thread>, markers: [Marker]) {
-  proved require are_at_different_times(markers) and is_woven_from(threads, threads, markers)
+  proved require are_at_different_times(markers) and are_pinned_only_to(threads, markers)
   claim is_woven_from(threads, old threads, markers)
 
   // No chord ends up with fewer notes.
@@ -67,7 +67,7 @@ pub fn settle(edit threads: List<Thread>, markers: [Marker]) {
 
 // The chords take turns until each has the notes that it can, and each Tutti the threads.
 pub fn meet_needs(edit threads: List<Thread>, markers: [Marker]) {
-  proved require are_at_different_times(markers) and is_woven_from(threads, threads, markers)
+  proved require are_at_different_times(markers) and are_pinned_only_to(threads, markers)
   claim follows(threads, old threads, markers)
   claim every marker in markers { lacks_nothing_to_spare(threads, marker) }
   claim every marker in markers {
@@ -88,7 +88,7 @@ pub fn meet_needs(edit threads: List<Thread>, markers: [Marker]) {
 
 // Goes round the chords until each in a row has had nothing to change.
 fn take_quick_turns(edit threads: List<Thread>, markers: [Marker]) {
-  proved require are_at_different_times(markers) and is_woven_from(threads, threads, markers)
+  proved require are_at_different_times(markers) and are_pinned_only_to(threads, markers)
   claim follows(threads, old threads, markers)
 
   var at = 0, unchanged = 0
@@ -111,7 +111,7 @@ fn take_quick_turns(edit threads: List<Thread>, markers: [Marker]) {
 
 // Returns true if any chord was supplied with a note.
 fn supply_notes(edit threads: List<Thread>, markers: [Marker]) -> Bool {
-  proved require is_woven_from(threads, threads, markers)
+  proved require are_pinned_only_to(threads, markers)
   claim if result {
     is_progress(threads, old threads, markers)
   } else {
@@ -140,7 +140,7 @@ fn supply_notes(edit threads: List<Thread>, markers: [Marker]) -> Bool {
 
 // Returns true if any Tutti got another thread.
 fn call_in_threads(edit threads: List<Thread>, markers: [Marker]) -> Bool {
-  proved require is_woven_from(threads, threads, markers)
+  proved require are_pinned_only_to(threads, markers)
   claim if result {
     is_progress(threads, old threads, markers)
   } else {
@@ -171,7 +171,7 @@ fn call_in_threads(edit threads: List<Thread>, markers: [Marker]) -> Bool {
 
 // Returns true if any chord's voicing was bettered.
 fn take_thorough_turns(edit threads: List<Thread>, markers: [Marker]) -> Bool {
-  proved require are_at_different_times(markers) and is_woven_from(threads, threads, markers)
+  proved require are_at_different_times(markers) and are_pinned_only_to(threads, markers)
   claim if result {
     is_progress(threads, old threads, markers)
   } else {

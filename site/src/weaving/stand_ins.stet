@@ -3,14 +3,14 @@
 import ../chord { Marker }
 import ../thread { Pin, Thread, pins_of }
 import ./notes { note_count, total_strain }
-import ./same_threads { is_woven_from }
+import ./same_threads { are_pinned_only_to, is_same_thread, is_woven_from }
 import ./spare { is_spare }
 import ./supplying { supply }
 
 // Tries giving each such thread to a Tutti and supplying its notes afresh, and returns true if that
 // ever worked.
 pub fn call_stand_ins(edit threads: List<Thread>, markers: [Marker]) -> Bool {
-  proved require is_woven_from(threads, threads, markers)
+  proved require are_pinned_only_to(threads, markers)
   claim if result {
     has_gained_by_stand_ins(threads, old threads, markers)
   } else {
@@ -43,7 +43,7 @@ pub fn call_stand_ins(edit threads: List<Thread>, markers: [Marker]) -> Bool {
 // The thread with no pin but whichever of these takes the least tilt.
 fn seized(thread: Thread, pins: [Pin]) -> Thread? {
   claim if result is some(it) {
-    it.silk == thread.silk and it.drawn == thread.drawn and every pin in it.pins { pins.has(pin) }
+    is_same_thread(it, thread) and every pin in it.pins { pins.has(pin) }
   }
 
   var best: Thread? = none

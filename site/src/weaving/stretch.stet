@@ -2,6 +2,7 @@
 import ../fan { Fan }
 import ../score { Score }
 import ../thread { Thread }
+import ./same_threads { are_same_threads }
 
 pub fn stretch(score: Score) -> List<Thread> {
   claim every thread in result { thread.pins.is_empty() }
@@ -41,11 +42,7 @@ spec fn is_in_fan_order(threads: [Thread], fans: [Fan]) -> Bool {
 }
 
 pub proof fn tilting_keeps_the_fans(threads: [Thread], loose: [Thread], fans: [Fan]) {
-  require is_in_fan_order(loose, fans) and threads.size == loose.size
-  require every at, thread in threads {
-    thread.silk == loose[at].silk and thread.drawn == loose[at].drawn
-  }
-
+  require is_in_fan_order(loose, fans) and are_same_threads(threads, loose)
   require every i in 0..fans.size {
     every j in 0..i { fans[i].silk != fans[j].silk }
   }

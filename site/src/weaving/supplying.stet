@@ -3,7 +3,7 @@ import ../chord { Marker, Note }
 import ../paper { Pitch, highest, lowest, semitone }
 import ../thread { Pin, Thread, most_pins, most_tilt }
 import ./notes { is_sounded, note_count, sounds }
-import ./same_threads { has_only_added }
+import ./same_threads { has_only_added, is_same_thread }
 import ./spare { can_spare, has_silenced_nothing, is_spare }
 
 // Sounds each of the chord's missing notes that spare pins can supply, and returns true if any was.
@@ -140,8 +140,7 @@ pub fn is_cheaper(price: Price, than: Supplier?) -> Bool {
 // The supplier is the same thread, which now sounds the note and has lost only spare pins.
 pub spec fn supplies(threads: [Thread], it: Supplier, marker: Marker, note: Note?) -> Bool {
   0 <= it.at < threads.size
-    and it.thread.silk == threads[it.at].silk
-    and it.thread.drawn == threads[it.at].drawn
+    and is_same_thread(it.thread, threads[it.at])
     and it.price == price_of(it.thread, threads[it.at])
     and sounds(it.thread, marker, note)
     and (every pin in it.thread.pins {

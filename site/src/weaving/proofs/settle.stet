@@ -3,7 +3,7 @@ part of settle
 
 proof fn a_turn_is_progress(after: [Thread], before: [Thread], marker: Marker, markers: [Marker]) {
   require are_at_different_times(markers)
-    and is_woven_from(before, before, markers)
+    and are_pinned_only_to(before, markers)
     and markers.has(marker)
   require is_revoicing(after, before, marker) and is_a_gain(after, before, marker)
   claim is_progress(after, before, markers)
@@ -26,7 +26,7 @@ proof fn supplying_is_progress(
   marker: Marker,
   markers: [Marker],
 ) {
-  require is_woven_from(before, before, markers) and markers.has(marker)
+  require are_pinned_only_to(before, markers) and markers.has(marker)
   require has_only_added(after, before, marker) and has_silenced_nothing(after, before)
   require note_count(after, marker) > note_count(before, marker)
   claim is_progress(after, before, markers)
@@ -35,7 +35,7 @@ proof fn supplying_is_progress(
 }
 
 proof fn letting_go_is_progress(after: [Thread], before: [Thread], markers: [Marker]) {
-  require is_woven_from(before, before, markers)
+  require are_pinned_only_to(before, markers)
   require has_only_let_go(after, before) and has_silenced_nothing(after, before)
   require total_strain(after) < total_strain(before)
   claim is_progress(after, before, markers)
@@ -49,7 +49,7 @@ proof fn calling_in_is_progress(
   tutti: Marker,
   markers: [Marker],
 ) {
-  require is_woven_from(before, before, markers) and markers.has(tutti)
+  require are_pinned_only_to(before, markers) and markers.has(tutti)
   require has_only_added(after, before, tutti) and has_silenced_nothing(after, before)
   require total_strain(after) < total_strain(before)
   claim is_progress(after, before, markers)
