@@ -81,8 +81,8 @@ pub fn meet_needs(edit threads: List<Thread>, markers: [Marker]) {
     take_quick_turns(edit threads, markers)
 
     // Only now are pins given up, so that none is lost for a note that its chord could get anyway.
-    if supply_notes(edit threads, markers) { continue }
-    if not call_in_threads(edit threads, markers) { return }
+    if take_spare_pins(edit threads, markers, :notes) { continue }
+    if not take_spare_pins(edit threads, markers, :first_call) { return }
   }
 }
 
@@ -109,44 +109,23 @@ fn take_quick_turns(edit threads: List<Thread>, markers: [Marker]) {
   }
 }
 
-// Returns true if any chord was supplied with a note.
-fn supply_notes(edit threads: List<Thread>, markers: [Marker]) -> Bool {
-  proved require are_pinned_only_to(threads, markers)
-  claim if result {
-    is_progress(threads, old threads, markers)
-  } else {
-    identical(threads, old threads)
-      and every marker in markers { lacks_nothing_to_spare(threads, marker) }
+// What a chord may take spare pins for: its missing notes, or as a Tutti the threads that it lacks.
+type Need = notes | first_call
+
+spec fn is_met(threads: [Thread], marker: Marker, need: Need) -> Bool {
+  match need {
+    :notes => lacks_nothing_to_spare(threads, marker)
+    :first_call => not marker.is_tutti() or has_first_call(threads, marker)
   }
-
-  var has_changed = false
-  for at, marker in markers {
-    invariant if has_changed {
-      is_progress(threads, old threads, markers)
-    } else {
-      identical(threads, old threads)
-        and every it in markers[..at] { lacks_nothing_to_spare(threads, it) }
-    }
-
-    spec before = threads
-    if supply(edit threads, marker) {
-      proof supplying_is_progress(threads, before, marker, markers)
-      has_changed = true
-    }
-  }
-
-  has_changed
 }
 
-// Returns true if any Tutti got another thread.
-fn call_in_threads(edit threads: List<Thread>, markers: [Marker]) -> Bool {
+// Goes once round the chords, and returns true if any got more of what it needs.
+fn take_spare_pins(edit threads: List<Thread>, markers: [Marker], need: Need) -> Bool {
   proved require are_pinned_only_to(threads, markers)
   claim if result {
     is_progress(threads, old threads, markers)
   } else {
-    identical(threads, old threads) and every marker in markers {
-      if marker.is_tutti() { has_first_call(threads, marker) }
-    }
+    identical(threads, old threads) and every marker in markers { is_met(threads, marker, need) }
   }
 
   var has_changed = false
@@ -154,15 +133,19 @@ fn call_in_threads(edit threads: List<Thread>, markers: [Marker]) -> Bool {
     invariant if has_changed {
       is_progress(threads, old threads, markers)
     } else {
-      identical(threads, old threads) and every it in markers[..at] {
-        if it.is_tutti() { has_first_call(threads, it) }
-      }
+      identical(threads, old threads) and every it in markers[..at] { is_met(threads, it, need) }
     }
 
     spec before = threads
-    if marker.is_tutti() and call_in(edit threads, marker) {
-      proof calling_in_is_progress(threads, before, marker, markers)
-      has_changed = true
+    match need {
+      :notes => if supply(edit threads, marker) {
+        proof supplying_is_progress(threads, before, marker, markers)
+        has_changed = true
+      }
+      :first_call => if marker.is_tutti() and call_in(edit threads, marker) {
+        proof calling_in_is_progress(threads, before, marker, markers)
+        has_changed = true
+      }
     }
   }
 
