@@ -1,7 +1,7 @@
 // Chords, their notes and their names. A named chord's notes count in every octave.
 import json { Json }
 import ./fan { Silk }
-import ./paper { Pitch, Time, octave, semitone }
+import ./paper { Pitch, Time, highest, lowest, octave, semitone }
 import ./written { Written, every_semitone, most_notes }
 
 // `letter` counts the white keys from C, and `semitones` counts all the keys.
@@ -121,6 +121,25 @@ pub fn Marker.note_of(self, pitch: Pitch) -> Note? {
 }
 
 pub fn Marker.has(self, pitch: Pitch) -> Bool { @note_of(pitch) is not none }
+
+// Each pitch on the paper that's one of the chord's notes, from the lowest.
+pub fn Marker.pitches(self) -> List<Pitch> {
+  claim @has_just(result)
+
+  var found = List<Pitch>()
+  for pitch in lowest..=highest by semitone {
+    invariant every it: Pitch { found.has(it) == (it < pitch and @has(it)) }
+
+    if @has(pitch) { found.push(pitch) }
+  }
+
+  found
+}
+
+// A function that runs for each thread is handed the chord's pitches, and requires this of them.
+pub spec fn Marker.has_just(self, pitches: [Pitch]) -> Bool {
+  every pitch: Pitch { pitches.has(pitch) == @has(pitch) }
+}
 
 // The chord's nearest pitch below this one, and its nearest that isn't below, where it has them.
 pub fn Marker.pitches_beside(self, pitch: F64) -> List<Pitch> {

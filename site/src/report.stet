@@ -1,7 +1,7 @@
 // What a chord's panel says: what it has pinned, why a note is missing, and why a Tutti lacks a
 // thread.
 import ./chord { Marker, Note }
-import ./paper { Pitch, highest, lowest, semitone }
+import ./paper { Pitch }
 import ./thread { Pin, Thread, most_pins, pins_of }
 import ./weaving/notes { is_sounded }
 import ./weaving/spare { can_spare, is_spare }
@@ -82,7 +82,13 @@ pub fn why_missing(threads: [Thread], marker: Marker, note: Note) -> Reason? {
 
   if is_sounded(threads, marker, note) { return none }
   if not threads.any(thread => thread.is_open_to(marker)) { return :nothing_passes }
-  for pitch in lowest..=highest by semitone {
+  pitches = marker.pitches()
+  for index, pitch in pitches {
+    invariant every tried in pitches[..index] {
+      marker.note_of(tried) != note
+        or every thread in threads { not could_meet(thread, Pin { marker, pitch: tried }) }
+    }
+
     if marker.note_of(pitch) != note { continue }
     if threads.any(thread => could_meet(thread, Pin { marker, pitch })) { return :needed_elsewhere }
   }

@@ -7,7 +7,6 @@ import ./chord { Marker }
 import ./fan { Silk }
 import ./paper { Pitch, Point, Time }
 import ./slide { Slide }
-import ./written { every_semitone }
 
 part proofs/thread
 
@@ -24,7 +23,7 @@ pub fn Pin.point(self) -> Point { Point { time: @marker.time, pitch: @pitch } }
 pub fn pins_of(marker: Marker) -> List<Pin> {
   claim every pin in result { pin.marker == marker }
 
-  every_semitone.filter(pitch => marker.has(pitch)).map(pitch => Pin { marker, pitch })
+  marker.pitches().map(pitch => Pin { marker, pitch })
 }
 
 pub type Thread {

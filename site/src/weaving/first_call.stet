@@ -1,7 +1,7 @@
 // A Tutti has first call on the threads. It takes them from other chords' spare pins, but never
 // silences a note, and never takes one from another Tutti.
 import ../chord { Marker, Note }
-import ../paper { Pitch, highest, lowest, semitone }
+import ../paper { Pitch }
 import ../thread { Pin, Thread, most_pins }
 import ./notes { total_strain }
 import ./same_threads { has_only_added }
@@ -21,6 +21,7 @@ pub fn call_in(edit threads: [Thread], tutti: Marker) -> Bool {
     identical(threads, old threads) and has_first_call(threads, tutti)
   }
 
+  pitches = tutti.pitches()
   var has_called = false
   for at in 0..threads.size {
     invariant has_only_added(threads, old threads, tutti)
@@ -31,7 +32,7 @@ pub fn call_in(edit threads: [Thread], tutti: Marker) -> Bool {
       identical(threads, old threads) and every done in 0..at { is_not_owed(threads, done, tutti) }
     }
 
-    supplier = called(threads, at, tutti) else continue
+    supplier = called(threads, at, tutti, pitches) else continue
     spec (before, chosen) = (threads, supplier)
     threads[at] = supplier.thread
     proof supplying_silences_nothing(threads, before, chosen, tutti)
@@ -42,8 +43,8 @@ pub fn call_in(edit threads: [Thread], tutti: Marker) -> Bool {
 }
 
 // The thread at `at`, once this Tutti has it as well as any other that had it.
-fn called(threads: [Thread], at: Int, tutti: Marker) -> Supplier? {
-  proved require tutti.is_tutti() and 0 <= at < threads.size
+fn called(threads: [Thread], at: Int, tutti: Marker, pitches: [Pitch]) -> Supplier? {
+  proved require tutti.is_tutti() and tutti.has_just(pitches) and 0 <= at < threads.size
   claim if result is some(it) {
     it.at == at
       and it.thread.tutti_count() > threads[at].tutti_count()
@@ -56,20 +57,17 @@ fn called(threads: [Thread], at: Int, tutti: Marker) -> Supplier? {
   if thread.tutti_count() == most_pins or thread.pitch_on(tutti) is not none { return none }
 
   var best: Supplier? = none
-  for pitch in lowest..=highest by semitone {
+  for index, pitch in pitches {
     invariant if best is some(it) {
       it.at == at
         and it.thread.tutti_count() > thread.tutti_count()
         and any note: Note { supplies(threads, it, tutti, note) }
     } else {
-      every tried: Pitch {
-        if tried < pitch {
-          is_kept_from(threads, at, Pin { marker: tutti, pitch: tried })
-        }
+      every tried in pitches[..index] {
+        is_kept_from(threads, at, Pin { marker: tutti, pitch: tried })
       }
     }
 
-    if not tutti.has(pitch) { continue }
     supplier = called_to_pin(threads, at, Pin { marker: tutti, pitch }) else continue
     if is_cheaper(supplier.price, best) { best = supplier }
   }

@@ -2,7 +2,6 @@
 import ../chord { Marker }
 import ../paper { Pitch, semitone }
 import ../thread { Pin, Thread, most_pins, most_tilt }
-import ../written { Semitone, every_semitone }
 import ./notes { note_count }
 import ./turn { is_a_gain, is_revoicing }
 import ./voicing { Choice, Offer, Reach, easiest, voice }
@@ -58,7 +57,7 @@ pub fn moved(threads: [Thread], marker: Marker, changes: [Move]) -> List<Thread>
 pub data Candidate { at: Int, offer: Offer }
 
 pub fn candidates(threads: [Thread], marker: Marker) -> List<Candidate> {
-  pitches = every_semitone.filter(pitch => marker.has(pitch))
+  pitches = marker.pitches()
   var found = List<Candidate>()
   for at, thread in threads {
     reach = reach_of(thread, marker, pitches) else continue
@@ -71,7 +70,7 @@ pub fn candidates(threads: [Thread], marker: Marker) -> List<Candidate> {
 }
 
 // `pitches` are all those of the marker's notes.
-fn reach_of(thread: Thread, marker: Marker, pitches: [Semitone]) -> Reach? {
+fn reach_of(thread: Thread, marker: Marker, pitches: [Pitch]) -> Reach? {
   if not thread.is_open_to(marker) { return none }
   if thread.pins.size == most_pins and thread.pitch_on(marker) is none { return none }
 

@@ -1,6 +1,6 @@
 // A chord's missing note comes before any spare pin, so a thread gives those up to supply it.
 import ../chord { Marker, Note }
-import ../paper { Pitch, highest, lowest, semitone }
+import ../paper { Pitch }
 import ../thread { Pin, Thread, most_pins, most_tilt }
 import ./notes { is_sounded, note_count, sounds }
 import ./same_threads { has_only_added, is_same_thread }
@@ -31,6 +31,10 @@ pub fn supply(edit threads: [Thread], marker: Marker) -> Bool {
     proof supplying_silences_nothing(threads, before, chosen, marker)
 
     has_supplied = true
+  }
+
+  proof if has_supplied {
+    a_gained_note_counts(threads, old threads, marker, marker.notes())
   }
 
   has_supplied
@@ -65,10 +69,11 @@ fn cheapest_for_note(threads: [Thread], marker: Marker, note: Note) -> Supplier?
     if marker.note_of(pitch) == note { none_is_cheaper(threads, Pin { marker, pitch }, result) }
   }
 
+  pitches = marker.pitches()
   var best: Supplier? = none
-  for pitch in lowest..=highest by semitone {
-    invariant every tried: Pitch {
-      if tried < pitch and marker.note_of(tried) == note {
+  for index, pitch in pitches {
+    invariant every tried in pitches[..index] {
+      if marker.note_of(tried) == note {
         none_is_cheaper(threads, Pin { marker, pitch: tried }, best)
       }
     }
@@ -200,6 +205,22 @@ pub spec fn lacks_nothing_to_spare(threads: [Thread], marker: Marker) -> Bool {
 spec fn has_gained_a_note(after: [Thread], before: [Thread], marker: Marker) -> Bool {
   any note in marker.notes() {
     is_sounded(after, marker, note) and not is_sounded(before, marker, note)
+  }
+}
+
+proof fn a_gained_note_counts(after: [Thread], before: [Thread], marker: Marker, notes: [Note]) {
+  spec now = notes.count(note => is_sounded(after, marker, note))
+  spec earlier = notes.count(note => is_sounded(before, marker, note))
+
+  require has_silenced_nothing(after, before)
+
+  claim now >= earlier
+  claim every note in notes {
+    if is_sounded(after, marker, note) and not is_sounded(before, marker, note) { now > earlier }
+  }
+
+  if notes.size > 0 {
+    a_gained_note_counts(after, before, marker, notes[..notes.size - 1])
   }
 }
 

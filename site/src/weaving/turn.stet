@@ -1,6 +1,6 @@
 // What a chord's turn may do to the threads, and a thorough turn that leaves nothing more to do.
 import ../chord { Marker }
-import ../paper { Pitch, highest, lowest, semitone }
+import ../paper { Pitch }
 import ../thread { Pin, Thread, most_pins }
 import ./notes { is_better, is_sounded, note_count, total_strain, total_tilt }
 import ./same_threads { has_only_added }
@@ -19,7 +19,8 @@ pub fn take_thorough_turn(edit threads: List<Thread>, marker: Marker) -> Bool {
       and has_gathered(threads, marker)
       and is_voiced_best(threads, marker))
 
-  ways = threads.map(thread => ways_of(thread, marker))
+  pitches = marker.pitches()
+  ways = threads.map(thread => ways_of(thread, marker, pitches))
   best = best_of(ways, marker)
 
   // A voicing that's only as good is no reason to change someone's music.
@@ -36,8 +37,8 @@ pub fn take_thorough_turn(edit threads: List<Thread>, marker: Marker) -> Bool {
 
 // A way is the thread as it could lie after this turn, so there's one for each note that it can
 // reach. It may also stay as it is, unless it's free and the marker's pull could catch it.
-fn ways_of(thread: Thread, marker: Marker) -> List<Thread> {
-  proved require has_no_rival(thread, marker)
+fn ways_of(thread: Thread, marker: Marker, pitches: [Pitch]) -> List<Thread> {
+  proved require has_no_rival(thread, marker) and marker.has_just(pitches)
   claim are_its_ways(result, thread, marker)
 
   is_pinned = thread.pitch_on(marker) is not none
@@ -46,19 +47,17 @@ fn ways_of(thread: Thread, marker: Marker) -> List<Thread> {
   }
 
   var ways = List<Thread>()
-  for pitch in lowest..=highest by semitone {
+  for index, pitch in pitches {
     invariant every way in ways { is_pinning_of(way, thread, marker) }
     invariant every way in ways {
       way.allowance() == thread.allowance() + if is_pinned { 0 } else { marker.pull.cents }
     }
 
-    invariant every tried: Pitch {
-      if tried < pitch and thread.with_pin_added(Pin { marker, pitch: tried }) is some(way) {
-        ways.has(way)
-      }
+    invariant every tried in pitches[..index] {
+      if thread.with_pin_added(Pin { marker, pitch: tried }) is some(way) { ways.has(way) }
     }
 
-    if marker.has(pitch) and thread.with_pin_added(Pin { marker, pitch }) is some(way) {
+    if thread.with_pin_added(Pin { marker, pitch }) is some(way) {
       proof pinning_adds_its_pull(way, thread, Pin { marker, pitch })
       ways.push(way)
     }
