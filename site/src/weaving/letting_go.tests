@@ -1,11 +1,14 @@
 import ../chord { Chord, Marker, Pull, Root }
 import ../paper { Pitch, Point, Time }
-import ../samples { crowded, full_of_ties, mixed, rewritten, with_some_tutti }
+import ../samples {
+  crowded, curved_fan, full_of_ties, level_fan, mixed, rewritten, score_of, with_some_tutti,
+}
 import ../score { Score }
 import ../slide { Slide }
 import ../thread { Pin }
 import ./plain_model { lone_pivot, tilt_through, voices }
-import ./weave { weave }
+import ./weave { voicing_of, weave }
+import ./woven { ends_of, pins_on_each, sounded_notes }
 
 // A pin of a chord that has just that one note.
 fn pin_at(time: Time, pitch: Pitch, pull: Pull) -> Pin {
@@ -59,6 +62,39 @@ test "a thread that loses one pin keeps the other on its note, even at the edge 
   expect let_go(edit threads)
   expect threads[0].pins == [needed] and threads[1].pins == [spare]
   expect (threads[0].slide.start.pitch, threads[0].slide.end.pitch) == (8400, 9600)
+}
+
+test "a Light chord lets go of a second thread that a later chord has made costly" {
+  fan = level_fan(0, 30_000, 4800, 7200, 4)
+  var score = score_of([fan], [(5000, :c, :major), (11_000, :d, :minor)])
+  expect pins_on_each(score)[0] == 4 and sounded_notes(score) == ["C E G", "D F A"]
+  expect ends_of(score) == [(4633, 5633), (5333, 6333), (6316, 6816), (7033, 8033)]
+
+  score.set_pull(0, :light)
+  expect pins_on_each(score)[0] == 3 and sounded_notes(score) == ["C E G", "D F A"]
+}
+
+test "a Light chord keeps a fan's curve beside a Full one" {
+  var score = score_of([curved_fan], [(16_000, :g, :major), (18_000, :a, :minor)])
+  score.set_pull(0, :light)
+  expect sounded_notes(score) == ["G B D", "A C E"]
+
+  (threads, marker) = (weave(score), score.markers[0])
+  var costs = List<Int>()
+  for thread in threads {
+    note = marker.note_of(thread.pitch_on(marker) else continue)
+    if voicing_of(threads, marker).count(it => it.note == note) == 1 { continue }
+    other = thread.pins.first_where(pin => pin.marker != marker)
+    freed = if other is some(pin) {
+      thread.with_pins_replaced(pin, none)?.tilt() else continue
+    } else {
+      0
+    }
+
+    costs.push(thread.tilt() - freed)
+  }
+
+  expect costs.filter(cost => cost > 40) == []
 }
 
 // A plain search for a pin that should have been let go.

@@ -1,10 +1,84 @@
-// Supplying is checked against plain searches.
-import ../chord { Chord, Root }
+// Chosen scores come first, and then generated ones, which are checked against plain searches.
+import ../chord { Chord, Pull, Root }
 import ../fan { Fan }
 import ../paper { Point, Time }
-import ../samples { crowded, level_fan, mixed, rewritten, score_of, upright, with_some_tutti }
+import ../samples {
+  crowded, level_fan, mixed, progression, rewritten, score_of, unison, upright, with_some_tutti,
+  with_tutti, with_written,
+}
 import ./plain_model { is_in, lone_pivot, tilt_through, voices }
 import ./weave { weave }
+import ./woven { pins_on_each, sounded_notes }
+
+test "a chord is complete beside one that could take every thread" {
+  fan = level_fan(0, 30_000, 4800, 7200, 24)
+  var score = score_of([fan], [(14_000, :c, :major), (each(13_000, 15_000, 16_000), :d, :major)])
+  score.set_pull(1, each(Pull.full, Pull.firm, Pull.light))
+  expect sounded_notes(score) == ["C E G", "D F♯ A"]
+}
+
+test "a progression is complete to its last chord" {
+  notes: List<Text> = ["D F A", "B♭ D F A", "F A C", "C E G D", "G B♭ D F", "A C E"]
+  expect sounded_notes(progression(5, 6000, 5000)) == notes[..5].list()
+  expect sounded_notes(progression(9, 5000, 2500)) == notes + notes[..3].list()
+  expect sounded_notes(progression(9, 5000, 2500, pull: :firm)) == notes + notes[..3].list()
+}
+
+test "a note stays missing if no pin is spare" {
+  fan = level_fan(0, 30_000, 6000, 6700, 2)
+  score = score_of([fan], [(5000, :c, :major), (15_000, :f, :major), (25_000, :g, :major)])
+  expect sounded_notes(score) == ["C E", "F C", ""]
+}
+
+test "a written chord's missing notes come before the spare pins of named ones" {
+  named = score_of([unison(6500, 3)], [(5000, :f, :octaves), (10_000, :f, :octaves)])
+  score = with_written(named, 30_000, [6000, 7200])
+  expect sounded_notes(score) == ["F", "F", "C4 C5"]
+  expect weave(score).all(thread => thread.pins.size <= 2)
+}
+
+// The markers that each thread is bound to, by their place among the chords.
+fn markers_on(threads: [Thread]) -> List<List<Int>> {
+  threads.map(thread => thread.pins.map(pin => Int(pin.marker.id)).sorted())
+}
+
+test "a thread gives up both of its pins if it must" {
+  // Both threads lie on C, and neither could reach F♯ while it stayed on C a second away.
+  fan = level_fan(0, 30_000, 6000, 6000, 2)
+  threads = weave(
+    score_of([fan], [(19_000, :c, :octaves), (20_000, :c, :octaves), (21_000, :f_sharp, :octaves)])
+  )
+
+  expect markers_on(threads).sorted() == [[0, 1], [2]]
+}
+
+test "a chord's last thread on a note is never taken, though its other pin is spare" {
+  // The threads go from C and G to C, and E♭ is out of their reach while they stay on the first
+  // two.
+  fan = Fan { ..level_fan(0, 30_000, 6000, 6000, 2), first: upright(0, 6000, 6700) }
+  threads =
+    weave(score_of([fan], [(0, :c, :fifths), (30_000, :c, :octaves), (1000, :e_flat, :octaves)]))
+
+  expect markers_on(threads) == [[0, 1], [0, 1]]
+}
+
+test "a thread moves to another of a Tutti's notes, if it can then supply a chord and stay" {
+  // F4 can be reached only from E4, by a thread that was drawn on C4.
+  fans = [unison(5800, 3), unison(6000, 3)]
+  tutti = with_written(score_of(fans, []), 14_000, [6000, 6400], pull: :tutti)
+  expect pins_on_each(with_written(tutti, 18_000, [6500])) == [6, 1]
+}
+
+test "a note is supplied by a fan that the Tutti leaves out, though that takes more tilt" {
+  named = score_of(
+    [unison(6100, 3), unison(6600, 2)],
+    [(14_000, :c, :octaves), (11_000, :f_sharp, :octaves), (12_000, :f_sharp, :octaves)],
+  )
+
+  var score = with_written(with_tutti(named, [0]), 15_000, [6200])
+  score.set_playing(0, :teal, false)
+  expect pins_on_each(score) == [3, 1, 1, 1]
+}
 
 // The tilt that's added by each way of sounding a pitch that gives up only spare pins.
 fn tilts_to_sound(threads: [Thread], marker: Marker, pitch: Pitch) -> List<Int> {
@@ -63,31 +137,6 @@ test "a note is supplied for the least added tilt" (seed: u32, root: Root) {
     expect supply(edit after, marker) == not tilts.is_empty()
     expect after.sum(it => it.tilt()) - before.sum(it => it.tilt()) == (tilts.min() else 0)
   }
-}
-
-// The markers that each thread is bound to, by their place among the chords.
-fn markers_on(threads: [Thread]) -> List<List<Int>> {
-  threads.map(thread => thread.pins.map(pin => Int(pin.marker.id)).sorted())
-}
-
-test "a thread gives up both of its pins if it must" {
-  // Both threads lie on C, and neither could reach F♯ while it stayed on C a second away.
-  fan = level_fan(0, 30_000, 6000, 6000, 2)
-  threads = weave(
-    score_of([fan], [(19_000, :c, :octaves), (20_000, :c, :octaves), (21_000, :f_sharp, :octaves)])
-  )
-
-  expect markers_on(threads).sorted() == [[0, 1], [2]]
-}
-
-test "a chord's last thread on a note is never taken, though its other pin is spare" {
-  // The threads go from C and G to C, and E♭ is out of their reach while they stay on the first
-  // two.
-  fan = Fan { ..level_fan(0, 30_000, 6000, 6000, 2), first: upright(0, 6000, 6700) }
-  threads =
-    weave(score_of([fan], [(0, :c, :fifths), (30_000, :c, :octaves), (1000, :e_flat, :octaves)]))
-
-  expect markers_on(threads) == [[0, 1], [0, 1]]
 }
 
 test "a supplier costs the Tuttis the fewest pins, and then adds the least tilt" (
