@@ -1,12 +1,9 @@
-import json
-import test_tabs { css, open_blank_tab, open_tab, role }
-import ./chord { Quality }
+import test_tabs { css, open_tab, role }
 import ./crossings { bells }
-import ./reading { Drawn, lines, open_with, threads }
-import ./samples { crowded, score_of, with_tutti, with_written }
-import ./score { Score }
+import ./opening { laptop, open_with }
+import ./reading { Drawn, lines, threads }
+import ./samples { crowded }
 import ./weaving/weave { weave }
-import ./written { Written }
 
 with test_tabs
 
@@ -52,17 +49,6 @@ test "replacing one's own work says how to get it back" {
   expect tab.has_text(css(".toast"), "Undo brings back the score that was here.")
 }
 
-test "on a phone the score stays in view while a chord is edited" {
-  tab = open_blank_tab()
-  tab.add_touch_screen()
-  tab.resize(360, 700)
-  tab.visit("/")
-  tab.tap("Dm7")
-  tab.click("Full")
-  paper = tab.bounding_box(css(".paper"))
-  expect paper.y > 0.0 and paper.height > 200.0 and not tab.overflows_horizontally(css("html"))
-}
-
 test "the page survives someone who presses things at random" {
   set_time_limit(120s)
   tab = open_tab("/")
@@ -92,9 +78,7 @@ test "every pin in the picture is on a note of its chord, with a drawn thread th
 test "the picture has each woven thread once, and a dot for each bell" {
   score = crowded(each(1, 2, 3))
   woven = weave(score)
-  tab = open_tab("/")
-  tab.store(:local, "score", json.encode(score))
-  tab.reload()
+  tab = open_with(score, screen: laptop)
 
   expected: List<Drawn> = woven.map(
     it => (it.slide.start.time, it.slide.start.pitch, it.slide.end.time, it.slide.end.pitch)
@@ -104,75 +88,4 @@ test "the picture has each woven thread once, and a dot for each bell" {
   expect score.fans.flat_map(fan => threads(tab, silk: fan.silk.name)) == expected
   expect tab.attribute(css(".bells"), "d")
     == bells(score, woven).map(it => "M{it.time} -{it.pitch}h0").join("")
-}
-
-test "the octaves are named beside their lines" {
-  tab = open_with(Score())
-  expect tab.texts(css(".octaves span")) == ["C2", "C3", "C4", "C5", "C6", "C7"]
-  name = tab.bounding_box(css(".octaves span", text: "C4"))
-  expect (name.y + name.height / 2.0 - tab.bounding_box(css(".paper")).y).is_near(360.0, 1.0)
-}
-
-test "on a phone the longest flags fit at both ends of the score" {
-  quality = each(Quality.major_seventh, Quality.added_ninth)
-  tab = open_blank_tab()
-  tab.resize(360, 700)
-  tab.store(
-    :local,
-    "score",
-    json.encode(score_of([], [(0, :b_flat, quality), (30_000, :d_flat, quality)])),
-  )
-  tab.visit("/")
-  expect tab.bounding_boxes(css(".flag")).all(box => box.x >= 0.0 and box.x + box.width <= 360.0)
-  expect tab.count(css(".flag")) == 2 and not tab.overflows_horizontally(css("html"))
-}
-
-test "flags at the paper's ends keep clear of the C7 label and of the side panel" {
-  set_time_limit(120s)
-  tab = open_tab("/")
-  eight: Written = [5400, 5500, 5600, 5700, 5800, 5900, 6000, 6100]
-  for score in [
-    score_of([], [(0, :b_flat, :major_seventh), (30_000, :d_flat, :major_seventh)]),
-    score_of([], [(0, :a_flat, :added_ninth), (30_000, :f_sharp, :added_ninth)]),
-    with_written(with_written(Score(), 0, eight), 30_000, eight),
-    with_tutti(score_of([], [(0, :b_flat, :major_seventh), (30_000, :d_flat, :added_ninth)]), [
-      0, 1,
-    ]),
-    with_tutti(with_written(with_written(Score(), 0, eight), 30_000, eight), [0, 1]),
-  ] {
-    tab.store(:local, "score", json.encode(score))
-    for width in [360, 760, 761, 1280] {
-      tab.resize(width, 700)
-      label = tab.bounding_box(css(".octaves span", text: "C7"))
-      expect tab.count(css(".flag")) == 2
-      for flag in tab.bounding_boxes(css(".flag")) {
-        expect not flag.overlaps(label) and not flag.overlaps(tab.bounding_box(css("aside")))
-        expect flag.x >= 0.0 and flag.x + flag.width <= F64(width)
-      }
-    }
-  }
-}
-
-test "the names beside a cluster are clear of each other at both ends of the paper" {
-  set_time_limit(120s)
-  tab = open_tab("/")
-  clusters: List<Written> = [
-    [4800, 4900, 5000, 5100],
-    [5400, 5500, 5600, 5700, 5800, 5900, 6000, 6100],
-  ]
-
-  for cluster in clusters {
-    score = with_written(with_written(Score(), 0, cluster), 30_000, cluster)
-    tab.store(:local, "score", json.encode(score))
-    for (width, height, flag) in [(1280, 800, 1), (1280, 800, 2), (360, 700, 1), (360, 700, 2)] {
-      tab.resize(width, height)
-      tab.click(css(".flag:nth-child({flag})"))
-      (paper, names) = (tab.bounding_box(css(".paper")), tab.bounding_boxes(css(".pin-name")))
-      expect names.size == cluster.size
-      for at, name in names {
-        expect not names[..at].any(other => other.overlaps(name))
-        expect name.x >= paper.x and name.x + name.width <= paper.x + paper.width
-      }
-    }
-  }
 }

@@ -1,8 +1,9 @@
-import test_tabs { BrowserTab, css, open_tab }
+import test_tabs { BrowserTab, css }
 import ./chord { Quality, Root }
 import ./examples { Example }
+import ./opening { open_copied_link, open_with }
 import ./paper { Time }
-import ./reading { choose, drag, lines, notes, open_with, select, summary, threads }
+import ./reading { choose, drag, lines, notes, select, summary, threads }
 import ./samples { cadence, level_fan, pair, score_of, unison, with_tutti, with_written }
 
 with test_tabs
@@ -208,9 +209,7 @@ test "Tutti is kept by a reload and a link, is one step to undo, and isn't a new
   at_tutti = threads(tab)
   expect at_tutti != at_full
 
-  tab.click("Copy link")
-  (_, fragment) = (tab.copied() else panic("nothing was copied")).cut('#')
-  friend = open_tab("/#{fragment else ""}", browser: "friend")
+  friend = open_copied_link(tab)
   expect friend.texts(css(".flag.tutti")) == ["G"] and threads(friend) == at_tutti
   tab.reload()
   expect tab.texts(css(".flag.tutti")) == ["G"] and threads(tab) == at_tutti
@@ -248,19 +247,6 @@ test "a written chord can be Tutti" {
   expect notes(tab) == "C4 ×2, C5 ×1" and tab.is_visible("C4 +1, Tutti")
   expect threads(tab).sorted()
     == [(0, 6500, 30_000, 5900), (0, 6500, 30_000, 5900), (0, 6500, 30_000, 7340)]
-}
-
-test "all four pulls fit in one row of the panel, also on a phone" {
-  tab = open_with(cadence)
-  select(tab, "G")
-  for width in [320, 360, 761, 1280] {
-    tab.resize(width, 700)
-    panel = tab.bounding_box(css("aside"))
-    pulls = ["Light", "Firm", "Full", "Tutti"]
-    boxes = pulls.map(pull => tab.bounding_box(pull))
-    expect boxes.all(it => it.y == boxes[0].y and it.x + it.width <= panel.x + panel.width)
-    expect not pulls.any(pull => tab.overflows_horizontally(pull))
-  }
 }
 
 // The next three are the scores of README.md's first limit. They record what happens today.

@@ -1,5 +1,6 @@
 import test_tabs { css }
-import ./reading { open_with, threads }
+import ./opening { open_with }
+import ./reading { threads }
 import ./samples { level_fan, score_of }
 import ./score { Score }
 

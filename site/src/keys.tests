@@ -1,6 +1,6 @@
-import json
 import test_tabs { BrowserTab, css, open_tab, role, wait }
-import ./reading { drag, open_with, point_at, threads }
+import ./opening { laptop, open_with }
+import ./reading { drag, point_at, threads }
 import ./samples { level_fan, score_of }
 
 with test_tabs
@@ -93,8 +93,7 @@ test "an arrow key in the middle of a drag doesn't double the drag" {
 
 // Presses on a grip or a flag, drags it some pixels, presses a key, and cancels the drag.
 fn saved_after_canceled_drag(target: Str, pixels: F64, key: Str) -> Text? {
-  tab = open_tab("/")
-  tab.store(:local, "score", json.encode(score_of(one_fan.fans, [(8000, :c, :minor)])))
+  tab = open_with(score_of(one_fan.fans, [(8000, :c, :minor)]), screen: laptop)
   tab.click("Gold")
   tab.point_at(target, 12.0, 12.0)
   tab.pointer_down()

@@ -1,7 +1,8 @@
 import test_tabs { BrowserTab, css, role, wait }
 import ./chord { Root }
+import ./opening { open_with }
 import ./paper { Time }
-import ./reading { lines, open_with, threads }
+import ./reading { lines, threads }
 import ./samples { level_fan, score_of, with_tutti }
 
 with test_tabs

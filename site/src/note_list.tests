@@ -1,25 +1,17 @@
-import json
-import test_tabs { BrowserTab, css, open_blank_tab, open_tab, wait }
-import ./reading { choose, notes, select, threads }
+import test_tabs { css, wait }
+import ./opening { laptop, open_with, phone }
+import ./reading { choose, names, notes, threads }
 import ./samples { score_of, unison, with_written }
 import ./score { Score }
 import ./written { Written }
 
 with test_tabs
 
-// Opens a score, and selects its only chord.
-fn open_on(score: Score) -> BrowserTab {
-  tab = open_tab("/")
-  tab.store(:local, "score", json.encode(score))
-  tab.click(css(".flag"))
-  tab
-}
-
 fn lone_chord(pitches: Written) -> Score { with_written(score_of([], []), 15_000, pitches) }
-fn names(tab: BrowserTab) -> Text { tab.texts(css(".pin-name")).join(" ") }
 
 test "the panel adds, moves and removes notes, and each edit is one step to undo" {
-  tab = open_on(with_written(score_of([unison(6000, 2)], []), 30_000, [6000]))
+  tab = open_with(with_written(score_of([unison(6000, 2)], []), 30_000, [6000]), screen: laptop)
+  tab.click(css(".flag"))
   tab.type("Note to add", "E4")
   tab.click("Add note")
   expect notes(tab) == "C4 ×1, E4 ×1"
@@ -38,7 +30,8 @@ test "the panel adds, moves and removes notes, and each edit is one step to undo
 }
 
 test "the keys keep to one note as it hops over others, and Delete removes just that note" {
-  tab = open_on(lone_chord([6000, 6100, 6200, 6700]))
+  tab = open_with(lone_chord([6000, 6100, 6200, 6700]), screen: laptop)
+  tab.click(css(".flag"))
   tab.press_in("Raise C4", "enter")
   expect names(tab) == "D♭4 D4 E♭4 G4" and tab.is_focused("Raise E♭4")
   for (key, expected) in [
@@ -56,7 +49,8 @@ test "the keys keep to one note as it hops over others, and Delete removes just 
 }
 
 test "a ninth note is refused with the reason, and so is one that's there already" {
-  tab = open_on(lone_chord([3600, 4000, 4400, 4800, 5200, 5600, 6000, 9600]))
+  tab = open_with(lone_chord([3600, 4000, 4400, 4800, 5200, 5600, 6000, 9600]), screen: laptop)
+  tab.click(css(".flag"))
   tab.click("Add note")
   expect tab.has_text(css(".toasts"), "C4 is in this chord already.")
   tab.type("Note to add", "D4")
@@ -67,7 +61,8 @@ test "a ninth note is refused with the reason, and so is one that's there alread
 }
 
 test "on blank paper a chord is written from its root, and its last note can't be removed" {
-  tab = open_on(score_of([], [(15_000, :b_flat, :major)]))
+  tab = open_with(score_of([], [(15_000, :b_flat, :major)]), screen: laptop)
+  tab.click(css(".flag"))
   choose(tab, "Written")
   expect notes(tab) == "B♭4 ×0, D5 ×0, F5 ×0"
   for label in ["Remove F5", "Remove D5"] { tab.click(label) }
@@ -81,11 +76,7 @@ test "on blank paper a chord is written from its root, and its last note can't b
 }
 
 test "a finger can make each edit on a phone, with the score in view" {
-  tab = open_blank_tab()
-  tab.add_touch_screen()
-  tab.resize(360, 700)
-  tab.store(:local, "score", json.encode(lone_chord([6000, 6100, 6200])))
-  tab.visit("/")
+  tab = open_with(lone_chord([6000, 6100, 6200]), screen: phone)
   tab.tap("C4 +2")
   tab.type("Note to add", "B3")
   for label in ["Add note", "Raise D4", "Remove D♭4"] {

@@ -1,5 +1,6 @@
 import test_tabs { BrowserTab, css, open_tab, role, wait }
-import ./reading { choose, open_with, select }
+import ./opening { open_with }
+import ./reading { choose, select }
 import ./samples { level_fan, score_of }
 
 with test_tabs

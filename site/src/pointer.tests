@@ -1,5 +1,6 @@
-import test_tabs { css, open_tab, role }
-import ./reading { click_at, drag, lines, open_with, point_at, threads }
+import test_tabs { css, open_tab }
+import ./opening { open_with }
+import ./reading { click_at, drag, threads }
 import ./samples { level_fan, score_of }
 import ./score { Score }
 

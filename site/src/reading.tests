@@ -1,20 +1,5 @@
-// Helpers for the page tests, which open a score and read back what's drawn.
-import json
-import test_tabs { BrowserTab, css, open_blank_tab, role }
-import ./score { Score }
-
-// Opens the page with a score saved. The window is sized so that a pixel is 25 ticks by 10 cents.
-pub fn open_with(score: Score) -> BrowserTab {
-  tab = open_blank_tab()
-  tab.store(:local, "score", json.encode(score))
-  tab.visit("/")
-  paper = tab.bounding_box(css(".paper"))
-  tab.resize(
-    2480 - paper.width.round().to_int_clamped(),
-    1400 - paper.height.round().to_int_clamped(),
-  )
-  tab
-}
+// Helpers for the page tests, which point at the paper and read back what's drawn.
+import test_tabs { BrowserTab, css }
 
 pub fn point_at(tab: BrowserTab, time: Int, pitch: Int) {
   tab.point_at(css(".paper"), F64(time) / 25.0, F64(9600 - pitch) / 10.0)
@@ -32,6 +17,7 @@ pub fn click_at(tab: BrowserTab, time: Int, pitch: Int) { drag(tab, (time, pitch
 pub fn select(tab: BrowserTab, symbol: Str) { tab.click(css(".flag", text: symbol)) }
 pub fn choose(tab: BrowserTab, label: Str) { tab.click(css(".choices button", text: label)) }
 pub fn notes(tab: BrowserTab) -> Text { tab.texts(css(".notes li")).join(", ") }
+pub fn names(tab: BrowserTab) -> Text { tab.texts(css(".pin-name")).join(" ") }
 pub fn summary(tab: BrowserTab) -> Text { tab.texts(css(".summary"))[0] }
 
 pub fn threads(tab: BrowserTab, silk: Str = "gold") -> List<Drawn> {

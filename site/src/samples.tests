@@ -68,6 +68,9 @@ pub fn progression(count: Int, first: Time, step: Time, pull: Pull = :full) -> S
   score
 }
 
+// As many scores as Examples keeps. The first has one chord, and the last has ten.
+pub fn ten_scores() -> List<Score> { List.filled_by(10, at => progression(at + 1, 0, 1000)) }
+
 // A score in which up to twelve chords compete for a few threads, anywhere on the paper.
 pub fn crowded(seed: u32) -> Score {
   var rng = random.new(seed), score = Score()

@@ -1,5 +1,5 @@
 import test_tabs { css, role, wait }
-import ./reading { open_with }
+import ./opening { open_with }
 import ./samples { level_fan, score_of }
 
 with test_tabs

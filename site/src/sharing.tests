@@ -1,8 +1,9 @@
 import test_tabs { BrowserTab, css, open_tab, wait }
 import ./chord { Quality, Root }
 import ./link
+import ./opening { copied_link, open_copied_link, open_link_to, open_with, visit_link_to }
 import ./paper { Time }
-import ./reading { drag, open_with, point_at, threads }
+import ./reading { drag, point_at, threads }
 import ./samples { level_fan, progression, score_of, with_written }
 
 with test_tabs
@@ -12,15 +13,13 @@ const theirs = score_of([level_fan(0, 9000, 7000, 8000, 3)], [(4000, :a, :major)
 
 test "a copied link opens the same score in another browser" {
   tab = open_with(mine)
-  tab.click("Copy link")
-  (_, fragment) = (tab.copied() else panic("nothing was copied")).cut('#')
-  friend = open_tab("/#{fragment else ""}", browser: "friend")
+  friend = open_copied_link(tab)
   expect threads(friend) == threads(tab) and friend.texts(css(".flag")) == ["Em"]
 }
 
 test "playing with a shared score leaves one's own as it was" {
   tab = open_with(mine)
-  tab.visit("/#{link.to_code(theirs)}")
+  visit_link_to(tab, theirs)
   tab.click("Add chord")
   expect tab.count(css(".flag")) == 2
   tab.click("Back to mine")
@@ -31,7 +30,7 @@ test "playing with a shared score leaves one's own as it was" {
 
 test "a shared score can be kept, and that can be undone" {
   tab = open_with(mine)
-  tab.visit("/#{link.to_code(theirs)}")
+  visit_link_to(tab, theirs)
   tab.click("Keep it")
   expect open_tab("/").texts(css(".flag")) == ["A"] and not tab.is_visible("Keep it")
   tab.click("Undo")
@@ -125,7 +124,7 @@ test "the saved sound has the bells if they're on" {
 
 test "work on a shared score is still there after a reload" {
   tab = open_with(mine)
-  tab.visit("/#{link.to_code(theirs)}")
+  visit_link_to(tab, theirs)
   tab.click("Add fan")
   tab.reload()
   expect tab.count(css(".fan")) == 2 and tab.is_visible("Keep it")
@@ -155,7 +154,7 @@ fn leave_and_return(tab: BrowserTab, trip: Trip) {
       tab.forward()
     }
     :another_link => {
-      tab.visit("/#{link.to_code(progression(2, 5000, 5000))}")
+      visit_link_to(tab, progression(2, 5000, 5000))
       tab.back()
     }
     :back_to_mine => {
@@ -170,17 +169,11 @@ fn leave_and_return(tab: BrowserTab, trip: Trip) {
   }
 }
 
-// The whole of the score that's open.
-fn copied_link(tab: BrowserTab) -> Text {
-  tab.click("Copy link")
-  tab.copied() else panic("nothing was copied")
-}
-
 test "however a shared score is changed and left, it's the same on coming back" {
   set_time_limit(120s)
   tab = open_tab("/")
   own = copied_link(tab)
-  tab.visit("/#{link.to_code(theirs)}")
+  visit_link_to(tab, theirs)
   for change in [:add_fan, :add_fan, :undo, each(Edit.all)] { make(tab, change) }
   shared = copied_link(tab)
   leave_and_return(tab, each(Trip.all))
@@ -190,14 +183,14 @@ test "however a shared score is changed and left, it's the same on coming back" 
 test "Undo still brings back one's own score after a look at a link" {
   tab = open_with(mine)
   tab.click("Blank paper")
-  tab.visit("/#{link.to_code(theirs)}")
+  visit_link_to(tab, theirs)
   tab.click("Back to mine")
   tab.press("ctrl+z")
   expect tab.texts(css(".flag")) == ["Em"]
 }
 
 test "Undo still brings back a shared score after one's own is changed in another tab" {
-  tab = open_tab("/#{link.to_code(theirs)}")
+  tab = open_link_to(theirs)
   make(tab, :remove_fan)
   other = open_tab("/")
   for button in ["Add fan", "Blank paper"] { other.click(button) }
@@ -221,11 +214,11 @@ fn whole_history(tab: BrowserTab) -> List<Text> {
 test "each score has its own history, whatever is done to the other" {
   set_time_limit(120s)
   is_shared = each(false, true)
-  tab = open_tab(if is_shared { "/#{link.to_code(theirs)}" } else { "/" })
+  tab = if is_shared { open_link_to(theirs) } else { open_tab("/") }
   for change in [Edit.add_fan, :remove_fan] { make(tab, change) }
   before = whole_history(tab)
 
-  if not is_shared { tab.visit("/#{link.to_code(theirs)}") }
+  if not is_shared { visit_link_to(tab, theirs) }
   other = if is_shared { open_tab("/") } else { tab }
   for change in [:add_fan, each(Edit.all)] { make(other, change) }
   if not is_shared { tab.back() }
@@ -235,7 +228,7 @@ test "each score has its own history, whatever is done to the other" {
 test "Undo can't erase what another tab did during a look at a link" {
   tab = open_tab("/")
   tab.click("Blank paper")
-  tab.visit("/#{link.to_code(theirs)}")
+  visit_link_to(tab, theirs)
   open_tab("/").click("Add fan")
   tab.click("Back to mine")
   expect tab.count(css(".fan")) == 1 and tab.is_disabled("Undo")
@@ -246,7 +239,7 @@ fn is_waiting(tab: BrowserTab) -> Bool { tab.has_text(css(".prompt"), "Now drag 
 test "a half-drawn fan doesn't follow into a shared score, or back to one's own" {
   tab = open_with(mine)
   drag(tab, (12_000, 4000, 14_000, 6000))
-  tab.visit("/#{link.to_code(theirs)}")
+  visit_link_to(tab, theirs)
   drag(tab, (20_000, 4000, 22_000, 6000))
   expect tab.count(css(".fan")) == 1 and is_waiting(tab)
 
@@ -260,7 +253,7 @@ type Way = another_link | damaged_link | back | forward | blank_paper | example
 test "however another score is opened, nothing that was half drawn comes along" {
   set_time_limit(120s)
   tab = open_with(mine)
-  for score in [theirs, progression(2, 5000, 5000)] { tab.visit("/#{link.to_code(score)}") }
+  for score in [theirs, progression(2, 5000, 5000)] { visit_link_to(tab, score) }
   tab.back()
 
   // One guide is waiting, and the second is still being dragged.
@@ -269,7 +262,7 @@ test "however another score is opened, nothing that was half drawn comes along" 
   tab.pointer_down()
   point_at(tab, 22_000, 6000)
   match each(Way.all) {
-    :another_link => tab.visit("/#{link.to_code(mine)}")
+    :another_link => visit_link_to(tab, mine)
     :damaged_link => tab.visit("/#damaged")
     :back => tab.back()
     :forward => tab.forward()
@@ -287,7 +280,7 @@ test "however another score is opened, nothing that was half drawn comes along" 
 
 test "a guide goes on waiting while the same score is edited or kept" {
   tab = open_with(mine)
-  tab.visit("/#{link.to_code(theirs)}")
+  visit_link_to(tab, theirs)
   drag(tab, (12_000, 4000, 14_000, 6000))
   for button in ["Many", "Keep it"] {
     tab.click(button)

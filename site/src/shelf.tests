@@ -1,16 +1,15 @@
 import json
 import test_tabs { BrowserTab, css, open_tab, role }
 import ./fan { Fan }
-import ./link
-import ./samples { level_fan, mixed, progression, score_of, unison, with_tutti }
+import ./opening { choose_example, laptop, open_with, visit_link_to }
+import ./samples { level_fan, mixed, progression, score_of, ten_scores, unison, with_tutti }
 
 with test_tabs
 
 const mine = score_of([level_fan(0, 9000, 5000, 6000, 2)], [(4000, :e, :minor)])
 
 test "one's own score can be had back after a look at an example and a reload" {
-  tab = open_tab("/")
-  tab.store(:local, "score", json.encode(mine))
+  tab = open_with(mine, screen: laptop)
   tab.click("Examples")
   tab.click("Vaults")
   tab.reload()
@@ -22,8 +21,7 @@ test "one's own score can be had back after a look at an example and a reload" {
 test "a shelved score keeps its written notes, its left-out fans and its Tutti" {
   score = with_tutti(mixed(1), [0])
   expect score.markers.any(it => it.written is not none and not it.left_out.is_empty())
-  tab = open_tab("/")
-  tab.store(:local, "score", json.encode(score))
+  tab = open_with(score, screen: laptop)
   tab.click("Blank paper")
   tab.reload()
   tab.click("Examples")
@@ -39,15 +37,14 @@ fn replace_score(tab: BrowserTab, how: Replacement) {
     :blank_paper => tab.click("Blank paper")
     :example => choose_example(tab, "Vaults")
     :shared_score => {
-      tab.visit("/#{link.to_code(progression(2, 5000, 5000))}")
+      visit_link_to(tab, progression(2, 5000, 5000))
       tab.click("Keep it")
     }
   }
 }
 
 test "however one's own score is replaced, it can be had back when Undo has lost it" {
-  tab = open_tab("/")
-  tab.store(:local, "score", json.encode(mine))
+  tab = open_with(mine, screen: laptop)
   replace_score(tab, each(Replacement.all))
   match each(Sequel.all) {
     :nothing => {}
@@ -84,16 +81,10 @@ const theirs = score_of(
   [],
 )
 
-fn choose_example(tab: BrowserTab, label: Str) {
-  tab.click("Examples")
-  tab.click(label)
-}
-
 test "with a link open, an example replaces one's own score, and Back finds the shared one" {
-  ten = json.encode(Shelf { scores: List.filled_by(10, at => progression(at + 1, 0, 1000)) })
-  tab = open_tab("/")
-  tab.store(:local, "shelf", ten)
-  tab.visit("/#{link.to_code(theirs)}")
+  ten = json.encode(Shelf { scores: ten_scores() })
+  tab = open_with(Example.daybreak.score(), screen: laptop, shelved: ten_scores())
+  visit_link_to(tab, theirs)
   tab.click("Add chord")
   choose_example(tab, "Lament")
   expect tab.stored(:local, "shelf") == ten and not tab.is_visible("Keep it")
@@ -107,9 +98,8 @@ test "with a link open, an example replaces one's own score, and Back finds the 
 
 test "what's composed after Blank paper with a link open is one's own score" {
   own = score_of([unison(6000, 22)], [])
-  tab = open_tab("/")
-  tab.store(:local, "score", json.encode(own))
-  tab.visit("/#{link.to_code(theirs)}")
+  tab = open_with(own, screen: laptop)
+  visit_link_to(tab, theirs)
   for button in ["Blank paper", "Add fan", "Add chord"] { tab.click(button) }
   tab.visit("/")
   tab.reload()
@@ -128,14 +118,11 @@ test "unless a shared score is kept it's never saved, and what's started from it
   steps: Steps,
 ) {
   set_time_limit(120s)
-  shelf = Shelf { scores: List.filled_by(10, at => progression(at + 1, 0, 1000)) }
-  tab = open_tab("/")
-  tab.store(:local, "score", json.encode(mine))
-  tab.store(:local, "shelf", json.encode(shelf))
+  tab = open_with(mine, screen: laptop, shelved: ten_scores())
   for step in [Step.open_link].list() + steps {
     (before, was_visiting) = (saved(tab), tab.is_visible("Keep it"))
     match step {
-      :open_link => tab.visit("/#{link.to_code(theirs)}")
+      :open_link => visit_link_to(tab, theirs)
       :add_fan => tab.click("Add fan")
       :blank_paper => tab.click("Blank paper")
       :example => choose_example(tab, "Lament")
@@ -165,10 +152,8 @@ const fan_of_5 = score_of([unison(6000, 5)], [])
 fn has_link(tab: BrowserTab) -> Bool { not (tab.address().cut('#').1 else "").is_empty() }
 
 test "with a link open, a score from Examples replaces one's own, which is shelved before it" {
-  tab = open_tab("/")
-  tab.store(:local, "score", json.encode(fan_of_22))
-  tab.store(:local, "shelf", json.encode(Shelf { scores: [fan_of_5] }))
-  tab.visit("/#{link.to_code(theirs)}")
+  tab = open_with(fan_of_22, screen: laptop, shelved: [fan_of_5])
+  visit_link_to(tab, theirs)
   expect tab.is_visible("Keep it") and has_link(tab)
 
   choose_example(tab, "Your score of 1 fan and 0 chords")
@@ -180,9 +165,8 @@ test "with a link open, a score from Examples replaces one's own, which is shelv
 }
 
 test "a shared score is kept with its edits, and Back doesn't return to its link" {
-  tab = open_tab("/")
-  tab.store(:local, "score", json.encode(fan_of_22))
-  tab.visit("/#{link.to_code(theirs)}")
+  tab = open_with(fan_of_22, screen: laptop)
+  visit_link_to(tab, theirs)
   for button in ["Add chord", "Keep it"] { tab.click(button) }
   expect not has_link(tab)
   tab.back()

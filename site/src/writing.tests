@@ -1,13 +1,11 @@
-import json
-import test_tabs { BrowserTab, css, open_blank_tab, open_tab }
-import ./reading { choose, click_at, drag, notes, open_with, point_at, select, threads }
+import test_tabs { css }
+import ./opening { open_copied_link, open_with, phone }
+import ./reading { choose, click_at, drag, names, notes, point_at, select, threads }
 import ./samples { fullest_written, level_fan, score_of, unison, with_written }
 
 with test_tabs
 
 const third = with_written(score_of([unison(6000, 3)], []), 15_000, [6000, 6400])
-
-fn names(tab: BrowserTab) -> Text { tab.texts(css(".pin-name")).join(" ") }
 
 test "dragging a note writes a bass line, which a link carries and Undo takes back" {
   tab = open_with(score_of([level_fan(0, 30_000, 4800, 7200, 4)], [(15_000, :f, :major)]))
@@ -18,9 +16,7 @@ test "dragging a note writes a bass line, which a link carries and Undo takes ba
   expect threads(tab) == [(0, 4800, 30_000, 5800), named[1], named[2], named[3]]
   expect tab.texts(css(".flag")) == ["F3 +3"] and notes(tab) == "F3 ×1, A3 ×1, F4 ×1, C5 ×1"
 
-  tab.click("Copy link")
-  (_, fragment) = (tab.copied() else panic("nothing was copied")).cut('#')
-  friend = open_tab("/#{fragment else ""}", browser: "friend")
+  friend = open_copied_link(tab)
   expect threads(friend) == threads(tab) and friend.texts(css(".flag")) == ["F3 +3"]
 
   tab.click("Undo")
@@ -111,11 +107,7 @@ test "notes in the corners of the paper can be clicked from outside it" {
 }
 
 test "on a phone's paper, a finger drags and taps notes, and a mouse moves one by a semitone" {
-  tab = open_blank_tab()
-  tab.add_touch_screen()
-  tab.resize(360, 700)
-  tab.store(:local, "score", json.encode(third))
-  tab.visit("/")
+  tab = open_with(third, screen: phone)
   tab.tap("C4 +1")
   (paper, box) = (css(".paper"), tab.bounding_box(css(".paper")))
   (x, step) = (box.width / 2.0, box.height / 60.0)
