@@ -1,5 +1,8 @@
 #!/usr/bin/env python3
-"""Listens to the built page in Chromium, with the largest score that it allows and a tiny one.
+"""Listens to the built page in Chromium, with five scores.
+
+They are the largest that it allows, a chord at the very start, a note that's moved while it plays,
+a Tutti that's chosen while it plays, and a chord that's held.
 
 Page tests don't run the audio thread, so only this shows that sound reaches the speakers.
 """
@@ -98,13 +101,18 @@ class Browser:
                       x=box["x"] + box["width"] / 2, y=box["y"] + box["height"] / 2)
 
 
+def level_guides(low, high, end=30000):
+    """The two guides of a fan whose threads are level, from the start of the score to `end`."""
+    def guide(time):
+        return {"from": {"time": time, "pitch": low}, "to": {"time": time, "pitch": high}}
+
+    return {"first": guide(0), "second": guide(end)}
+
+
 def fullest_score():
     """Every thread is a flute that stays near A4, and every chord pins it to that note."""
-    def guide(time):
-        return {"from": {"time": time, "pitch": 6880}, "to": {"time": time, "pitch": 6920}}
-
     silks = "gold teal coral violet sky rose moss pearl".split()
-    fan = {"first": guide(0), "second": guide(30000), "count": 48, "section": "flutes"}
+    fan = {**level_guides(6880, 6920), "count": 48, "section": "flutes"}
     chord = {"root": "a", "quality": "octaves"}
     return {
         "fans": [{"silk": silk, **fan} for silk in silks],
@@ -115,11 +123,8 @@ def fullest_score():
 
 def opening_chord():
     """Two threads on A4 that end after a fifth of a second, with a chord at the very start."""
-    def guide(time):
-        return {"from": {"time": time, "pitch": 6900}, "to": {"time": time, "pitch": 6900}}
-
     return {
-        "fans": [{"silk": "gold", "first": guide(0), "second": guide(200), "count": 2}],
+        "fans": [{"silk": "gold", **level_guides(6900, 6900, end=200), "count": 2}],
         "markers": [{"id": 0, "time": 0, "chord": {"root": "a", "quality": "octaves"}}],
     }
 
@@ -127,7 +132,7 @@ def opening_chord():
 def written_opening():
     """Two threads on A4 that last for two minutes, with that note written at the very start."""
     score = opening_chord()
-    score["fans"][0]["second"] = {end: {"time": 30000, "pitch": 6900} for end in ["from", "to"]}
+    score["fans"][0].update(level_guides(6900, 6900))
     score["markers"][0]["written"] = [6900]
     return {**score, "length": "vast", "chords_ring": False}
 
@@ -177,10 +182,7 @@ def hear_a_tutti_chosen(browser, address):
 
 def hear_a_held_chord(browser, address):
     """The 13 flutes are four on C4, six on E4 and three on G4."""
-    def guide(time):
-        return {"from": {"time": time, "pitch": 6000}, "to": {"time": time, "pitch": 6700}}
-
-    fan = {"silk": "gold", "first": guide(0), "second": guide(30000), "count": 13}
+    fan = {"silk": "gold", **level_guides(6000, 6700), "count": 13}
     open_with(browser, address, {
         "fans": [{**fan, "section": "flutes"}],
         "markers": [{"id": 0, "time": 22000, "chord": {"root": "c", "quality": "major"}}],

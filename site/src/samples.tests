@@ -83,7 +83,7 @@ pub fn crowded(seed: u32) -> Score {
   for _ in 0..2 + rng.below(14) {
     chord = Chord { root: Root.all[rng.below(12)], quality: Quality.all[rng.below(12)] }
     marker = score.add_marker(rng.below(30_001), chord) catch _ { continue }
-    score.set_pull(marker.id, Pull.all[rng.below(3)])
+    score.set_pull(marker.id, any_pull_but_tutti(edit rng))
   }
 
   score
@@ -103,7 +103,7 @@ pub fn full_of_ties(seed: u32) -> Score {
   }
 
   var score = score_of(fans, chords)
-  for id in 0..score.markers.size { score.set_pull(u8(id), Pull.all[rng.below(3)]) }
+  for id in 0..score.markers.size { score.set_pull(u8(id), any_pull_but_tutti(edit rng)) }
   score
 }
 
@@ -154,6 +154,10 @@ pub const cadence = score_of(
   [level_fan(0, 30_000, 4800, 7200, 24)],
   [(8000, :c, :major), (15_000, :f, :major), (22_000, :g, :major)],
 )
+
+// weave.tests has recorded the threads of scores that were drawn before there were Tuttis, so a
+// seed has to go on giving the same score. A test that wants Tuttis adds them by `with_some_tutti`.
+fn any_pull_but_tutti(edit rng: random.Rng) -> Pull { [Pull.light, :firm, :full][rng.below(3)] }
 
 fn any_notes(edit rng: random.Rng, count: Int) -> Written {
   spread = count + rng.below(62 - count)

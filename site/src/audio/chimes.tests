@@ -1,14 +1,14 @@
 import ../samples { level_fan, score_of }
 import ../score { Score }
 import ../transport { Transport }
-import ./listening { excerpt, listen, loudness, strength_of, synth_for }
+import ./listening { excerpt, hear_left_ear, loudness, strength_of, synth_for }
 import ./synth { Synth }
 
 // What's heard of a score with its threads silenced.
 fn chimes_of(score: Score, seconds: F64) -> List<F64> {
   var synth = synth_for(score, :playing)
   synth.music.parts.clear()
-  listen(edit synth, seconds)
+  hear_left_ear(edit synth, seconds)
 }
 
 test "a crossing rings a bell as the playhead passes, two octaves above it" {
@@ -25,7 +25,7 @@ test "a bell doesn't ring while the playhead is held on it" {
   score = score_of([level_fan(0, 2000, 5900, 7900, 2).twisted()], [])
   var synth = synth_for(score, :held, position: 1000.0)
   synth.music.parts.clear()
-  expect loudness(listen(edit synth, 0.3)) == 0.0
+  expect loudness(hear_left_ear(edit synth, 0.3)) == 0.0
 }
 
 test "a chord rings on at the notes that its threads were pinned to, unless that's turned off" {
@@ -45,7 +45,7 @@ test "a chord at the very start rings each time round a loop" {
   var synth = synth_for(score_of([level_fan(0, 500, 6000, 6700, 2)], [(0, :c, :fifths)]), :playing)
   synth.music.parts.clear()
   synth.follow(Transport { motion: :playing, position: 29_700.0, loops: true, jumps: 2 })
-  heard = listen(edit synth, 0.8)
+  heard = hear_left_ear(edit synth, 0.8)
   expect loudness(excerpt(heard, 0.0, 0.29)) == 0.0 and loudness(excerpt(heard, 0.4, 0.8)) > 0.03
 }
 
@@ -57,7 +57,7 @@ test "a chord at the very end rings, even if a block of sound ends exactly there
   synth.music.strikes = synth_for(score, :stopped).music.strikes
   (position, loops) = (each(29_900.0, 29_901.0), each(false, true))
   synth.follow(Transport { motion: :playing, position, loops, jumps: 1 })
-  expect loudness(listen(edit synth, 0.5)) > 0.03
+  expect loudness(hear_left_ear(edit synth, 0.5)) > 0.03
 }
 
 // A synthesizer that has nothing to play but a chord at one moment.
@@ -74,17 +74,17 @@ test "a chord under the playhead rings, though the sound hears of Play a frame l
   page.jump(F64(time), :playing)
   page.advance(16.0)
   synth.follow(page)
-  expect loudness(listen(edit synth, 0.5)) > 0.03
+  expect loudness(hear_left_ear(edit synth, 0.5)) > 0.03
 }
 
 test "a chord at the very end rings, though the page's playhead gets there first" {
   var synth = lone_chord(30_000), page = copy synth.transport
   page.jump(29_900.0, :playing)
   synth.follow(page)
-  expect loudness(listen(edit synth, 0.09)) == 0.0
+  expect loudness(hear_left_ear(edit synth, 0.09)) == 0.0
   page.advance(112.0)
   synth.follow(page)
-  expect loudness(listen(edit synth, 0.5)) > 0.03
+  expect loudness(hear_left_ear(edit synth, 0.5)) > 0.03
 }
 
 test "a sound that's cut off for seconds doesn't strike all that it missed" {
@@ -92,7 +92,7 @@ test "a sound that's cut off for seconds doesn't strike all that it missed" {
   page.jump(0.0, :playing)
   page.advance(5000.0)
   synth.follow(page)
-  expect loudness(listen(edit synth, 0.5)) == 0.0
+  expect loudness(hear_left_ear(edit synth, 0.5)) == 0.0
 }
 
 // Plays from `start` to the end as the page does, and returns the energy of what's heard. The sound

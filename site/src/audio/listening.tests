@@ -20,7 +20,7 @@ pub fn synth_for(score: Score, motion: Motion, position: F64 = 0.0) -> Synth {
 }
 
 // What the left ear hears.
-pub fn listen(edit synth: Synth, seconds: F64) -> List<F64> {
+pub fn hear_left_ear(edit synth: Synth, seconds: F64) -> List<F64> {
   var heard = List<F64>(), block = List.filled(256, F32(0.0))
   while F64(heard.size) < seconds * rate {
     synth.fill(edit block)
@@ -62,13 +62,18 @@ pub fn cycle_starts(samples: [F64]) -> List<F64> {
 
 // What's heard in the hall, with the two ears mixed to one, when a score is played from a moment or
 // held there.
-pub fn hear(score: Score, motion: Motion, from_seconds: F64, seconds: F64) -> List<F64> {
+pub fn hear_score_in_hall(
+  score: Score,
+  motion: Motion,
+  from_seconds: F64,
+  seconds: F64,
+) -> List<F64> {
   var synth = synth_for(score, motion, position: from_seconds * score.length.ticks_per_second())
   synth.is_in_hall = true
-  listen_to_both(edit synth, seconds)
+  hear_both_ears(edit synth, seconds)
 }
 
-pub fn listen_to_both(edit synth: Synth, seconds: F64) -> List<F64> {
+pub fn hear_both_ears(edit synth: Synth, seconds: F64) -> List<F64> {
   var heard = List<F64>(), block = List.filled(128, F32(0.0))
   while F64(heard.size) < seconds * rate {
     synth.fill(edit block)

@@ -8,7 +8,9 @@ import ../samples { level_fan, score_of, unison, with_tutti, with_written }
 import ../score { Length, Score }
 import ../weaving/weave { pitches_on, weave }
 import ../written { every_semitone }
-import ./listening { excerpt, hear, imbalance, level_of, listen_to_both, note_level, synth_for }
+import ./listening {
+  excerpt, hear_both_ears, hear_score_in_hall, imbalance, level_of, note_level, synth_for,
+}
 
 const c_major = [6000, 6400, 6700]
 
@@ -26,9 +28,9 @@ test "C major over a fan of flutes has its three notes alike, whether it's held 
   set_time_limit(120s)
   fan = Fan { ..level_fan(0, 30_000, 6000, 6700, each(13, 7, 19, 24)), section: :flutes }
   score = bare(score_of([fan], [(22_000, :c, :major)]))
-  held = hear(score, :held, 22.0, 1.2)
+  held = hear_score_in_hall(score, :held, 22.0, 1.2)
   for seconds in [0.2, 0.6, 1.1] { expect imbalance(around(held, seconds), c_major) <= 6.0 }
-  expect imbalance(around(hear(score, :playing, 0.0, 22.1), 22.0), c_major) <= 6.0
+  expect imbalance(around(hear_score_in_hall(score, :playing, 0.0, 22.1), 22.0), c_major) <= 6.0
 }
 
 fn three_unisons(count: ThreadCount, section: Section) -> Score {
@@ -39,7 +41,7 @@ fn three_unisons(count: ThreadCount, section: Section) -> Score {
 test "three fans in unison are heard alike, at their chord and away from it" {
   set_time_limit(120s)
   score = three_unisons(each(28, 2, 8, 24, 48), each(Section.flutes, Section.strings))
-  heard = hear(score, :playing, 0.0, 29.1)
+  heard = hear_score_in_hall(score, :playing, 0.0, 29.1)
   for seconds in [5.0, 15.0, 22.0, 29.0] {
     expect imbalance(around(heard, seconds), c_major) <= 6.0
   }
@@ -49,7 +51,7 @@ test "three fans in unison are heard alike, at their chord and away from it" {
 fn lone_level(section: Section, pitch: Pitch) -> F64 {
   var synth = synth_for(score_of([Fan { ..unison(pitch, 2), section }], []), :held)
   synth.music.parts.truncate(1)
-  note_level(around(listen_to_both(edit synth, 0.5), 0.4), pitch)
+  note_level(around(hear_both_ears(edit synth, 0.5), 0.4), pitch)
 }
 
 // One written chord, of any pull, over fans that are in unison, nearly so, spread or twisted.
@@ -86,8 +88,8 @@ test "however its threads are shared out, a chord's notes are as alike as lone t
   set_time_limit(120s)
   score = gathering(u32(each(0..100)))
   pitches = pitches_on(weave(score), score.markers[0])
-  held = hear(score, :held, moment_of_chord(score), 1.2)
-  played = hear(score, :playing, moment_of_chord(score) - 2.0, 2.1)
+  held = hear_score_in_hall(score, :held, moment_of_chord(score), 1.2)
+  played = hear_score_in_hall(score, :playing, moment_of_chord(score) - 2.0, 2.1)
   for heard in [around(held, 0.2), around(held, 1.1), around(played, 2.0)] {
     levels = pitches.map(it => note_level(heard, it) - lone_level(score.fans[0].section, it))
     for level in levels { expect levels.all(other => other - level <= 6.0) }
@@ -100,7 +102,7 @@ test "threads in unison have the power of them all, on any pitch" (
   section: Section,
 ) {
   var synth = synth_for(score_of([Fan { ..unison(pitch, count), section }], []), :held)
-  together = note_level(around(listen_to_both(edit synth, 0.5), 0.4), pitch)
+  together = note_level(around(hear_both_ears(edit synth, 0.5), 0.4), pitch)
 
   // Each plays more softly in a crowd, so ten times as many are 1.6 dB louder.
   expect together.is_near(lone_level(section, pitch) + 1.6 * F64(count).log10(), 3.0)
@@ -111,7 +113,7 @@ test "the hall leaves every semitone within a few decibels of its level" {
   score = score_of([Fan { ..unison(pitch, 2), section: :flutes }], [])
   var dry = synth_for(score, :held), in_hall = synth_for(score, :held)
   in_hall.is_in_hall = true
-  levels = [listen_to_both(edit dry, 2.0), listen_to_both(edit in_hall, 2.0)].map(
+  levels = [hear_both_ears(edit dry, 2.0), hear_both_ears(edit in_hall, 2.0)].map(
     it => level_of(around(it, 1.9))
   )
   expect -1.5 <= levels[1] - levels[0] <= 4.0
@@ -122,8 +124,12 @@ test "a chord that rings on doesn't cancel the threads that stay on its note" {
   var rng = random.new(each(0..40))
   pitch = 4800 + 100 * rng.below(36)
   fan = Fan { ..unison(pitch, 2 + rng.below(8)), section: Section.all[rng.below(4)] }
-  heard =
-    hear(with_written(score_of([fan], []), 2000 + rng.below(100), [pitch]), :playing, 0.0, 4.0)
+  heard = hear_score_in_hall(
+    with_written(score_of([fan], []), 2000 + rng.below(100), [pitch]),
+    :playing,
+    0.0,
+    4.0,
+  )
   before = note_level(around(heard, 1.3), pitch)
   for tenth in 20..39 {
     expect note_level(around(heard, F64(tenth) / 10.0), pitch) > before - 3.0
@@ -132,7 +138,7 @@ test "a chord that rings on doesn't cancel the threads that stay on its note" {
 
 // The level in the 0.2 s before a score's first chord, against the level from 4 s to 1 s before it.
 fn swell(score: Score, lead_seconds: F64) -> F64 {
-  heard = hear(score, :playing, moment_of_chord(score) - lead_seconds, lead_seconds)
+  heard = hear_score_in_hall(score, :playing, moment_of_chord(score) - lead_seconds, lead_seconds)
   level_of(excerpt(heard, lead_seconds - 0.2, lead_seconds))
     - level_of(excerpt(heard, lead_seconds - 4.0, lead_seconds - 1.0))
 }
@@ -156,7 +162,7 @@ test "a chord that pins all of 48 threads swells, and a lighter one leaves no ho
 
 test "with no chord, 48 threads are about 19.6 dB under full scale" {
   set_time_limit(120s)
-  heard = hear(bare(score_of([two_octaves], [])), :playing, 0.0, 25.0)
+  heard = hear_score_in_hall(bare(score_of([two_octaves], [])), :playing, 0.0, 25.0)
   expect level_of(excerpt(heard, 5.0, 25.0)).is_near(-19.6, 3.0)
 }
 
@@ -164,7 +170,7 @@ test "a chord on 384 threads swells, and doesn't clip" {
   set_time_limit(120s)
   score = bare(score_of(List.filled(8, two_octaves), [(22_000, :c, :major)]))
   expect swell(score, 22.0) >= 2.0
-  expect hear(score, :playing, 21.0, 1.5).all(sample => sample.abs() < 0.95)
+  expect hear_score_in_hall(score, :playing, 21.0, 1.5).all(sample => sample.abs() < 0.95)
 }
 
 test "any chord that pins every thread swells, and no other drops" {
@@ -178,7 +184,7 @@ test "a fan that's left out is heard at one level while a chord swells beside it
   fans = [level_fan(0, 30_000, 4800, 5500, each(2, 48)), unison(7800, each(2, 13, 48))]
   var score = bare(score_of(fans, [(3000, :c, :major)]))
   score.set_playing(0, :teal, false)
-  heard = hear(score, :playing, 0.0, 3.6)
+  heard = hear_score_in_hall(score, :playing, 0.0, 3.6)
   before = note_level(around(heard, 2.2), 7800)
   for tenth in 25..=35 {
     expect note_level(around(heard, F64(tenth) / 10.0), 7800).is_near(before, 1.0)

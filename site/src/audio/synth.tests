@@ -1,7 +1,7 @@
 import ../fan { Fan, Section }
 import ../samples { fullest, level_fan, mixed, score_of, upright, with_some_tutti }
-import ../score { Length, Score }
-import ./listening { cycle_starts, excerpt, listen, loudness, strength_of, synth_for }
+import ../score { Length }
+import ./listening { cycle_starts, excerpt, hear_left_ear, loudness, strength_of, synth_for }
 import ./timbre { treble_trim }
 
 // A flute that slides from A3 to A5 in the first 4000 ticks, with the fan's other thread left out.
@@ -24,7 +24,7 @@ fn lone_slide(length: Length) -> Synth {
 test "a thread is one unbroken slide, with every cycle at the pitch that's drawn" {
   for (length, seconds) in [(Length.easy, 4.0), (Length.brisk, 2.0)] {
     var synth = lone_slide(length)
-    heard = listen(edit synth, seconds)
+    heard = hear_left_ear(edit synth, seconds)
     starts = cycle_starts(heard).filter(it => 0.1 < it < seconds)
     expect starts[0] < 0.11 and starts[starts.size - 1] > seconds - 0.01
     for at in 1..starts.size {
@@ -40,27 +40,27 @@ test "a thread is one unbroken slide, with every cycle at the pitch that's drawn
 
 test "an edit or a cue from the page doesn't break a slide" {
   var plain = lone_slide(:easy), edited = lone_slide(:easy)
-  expect listen(edit plain, 0.5) == listen(edit edited, 0.5)
+  expect hear_left_ear(edit plain, 0.5) == hear_left_ear(edit edited, 0.5)
   edited.music = copy plain.music
   edited.follow(Transport { ..plain.transport, position: 420.0 })
-  expect listen(edit plain, 0.5) == listen(edit edited, 0.5)
+  expect hear_left_ear(edit plain, 0.5) == hear_left_ear(edit edited, 0.5)
 }
 
 test "nothing sounds before a thread, after it, or while the playhead is stopped" {
   score = score_of([level_fan(1000, 2000, 6000, 7000, 4)], [])
   var playing = synth_for(score, :playing), stopped = synth_for(score, :stopped, position: 1500.0)
-  heard = listen(edit playing, 3.0)
+  heard = hear_left_ear(edit playing, 3.0)
   expect loudness(excerpt(heard, 0.0, 0.99)) == 0.0
   expect loudness(excerpt(heard, 1.1, 2.0)) > 0.04
   expect loudness(excerpt(heard, 2.6, 3.0)) < 0.000_1
-  expect loudness(listen(edit stopped, 0.2)) == 0.0
+  expect loudness(hear_left_ear(edit stopped, 0.2)) == 0.0
 }
 
 test "a marker that's held sounds its chord's notes and no others" {
   for section in Section.all {
     fan = Fan { ..level_fan(0, 10_000, 6130, 6820, 3), section }
     var synth = synth_for(score_of([fan], [(4000, :d, :minor)]), :held, position: 4000.0)
-    heard = listen(edit synth, 1.0)
+    heard = hear_left_ear(edit synth, 1.0)
     var notes = List<Int>()
     for pitch in 6000..=7100 by 50 {
       if strength_of(heard, pitch) > 0.005 { notes.push(pitch) }
@@ -75,7 +75,7 @@ test "a thread that a chord leaves free draws back, and still sounds" {
   score.set_pull(0, :light)
   var away = synth_for(score, :held, position: 3000.0)
   var at = synth_for(score, :held, position: 4000.0)
-  (before, during) = (listen(edit away, 0.5), listen(edit at, 0.5))
+  (before, during) = (hear_left_ear(edit away, 0.5), hear_left_ear(edit at, 0.5))
 
   // The pinned one has four times its power, and 1.56 times that of the other, which is softer.
   expect (strength_of(during, 6000) / strength_of(before, 6000)).is_near(2.31, 0.01)
@@ -85,7 +85,7 @@ test "a thread that a chord leaves free draws back, and still sounds" {
 test "the fullest score is loud enough, and doesn't clip" {
   var synth = synth_for(fullest(), :playing, position: 1000.0)
   synth.is_in_hall = true
-  heard = listen(edit synth, 1.0)
+  heard = hear_left_ear(edit synth, 1.0)
   expect 0.05 < loudness(heard) < 0.25
   expect heard.all(sample => sample.abs() < 0.9)
 }
