@@ -1,5 +1,4 @@
 // The edits that buttons and keys make.
-import router
 import widgets/toasts
 import ./fan { Fan, Guide }
 import ./paper { Point }
@@ -74,12 +73,14 @@ pub fn start_from(score: Score) {
   pointer.cancel()
   player.seek(0.0)
   studio.select(:nothing)
-
-  // A shared score stays behind at its own address, where Back finds it.
-  if studio.is_visiting { router.push("#") }
-  if studio.replace_with(score) {
+  if studio.replace_own(score) {
     toasts.show("Undo brings back the score that was here. It's also kept under Examples.")
   }
+}
+
+pub fn back_to_mine() {
+  pointer.cancel()
+  studio.leave_link()
 }
 
 pub fn say_no_more_fans() {

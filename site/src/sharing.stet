@@ -1,9 +1,11 @@
-// Sends a score out as a link or a sound file, and opens links that come in.
+// Sends a score out as a link or a sound file, and opens links that come in. ownership.stet has the
+// rules for a score that came in that way.
 import browser
 import router
 import worker
 import widgets/toasts
 import ./audio/recording { record }
+import ./editing
 import ./link
 import ./pointer
 import ./score { Score }
@@ -41,7 +43,8 @@ task open_link {
     open(score)
   } else {
     toasts.show("That link is damaged, so here is your own score.", kind: :error)
-    router.replace("#")
+    open(none)
+    studio.discard_link()
   }
 }
 
@@ -54,16 +57,8 @@ pub view VisitNotice() {
   if studio.is_visiting {
     <div class="visit">
       <p>"A shared score. Keeping it replaces yours."</p>
-      <button
-        class="small"
-        on.click={
-          studio.keep_visited()
-          router.replace("#")
-        }
-      >
-        "Keep it"
-      </button>
-      <button class="small" on.click={router.push("#")}>"Back to mine"</button>
+      <button class="small" on.click={studio.keep_shared()}>"Keep it"</button>
+      <button class="small" on.click={editing.back_to_mine()}>"Back to mine"</button>
     </div>
   }
 }

@@ -11,19 +11,13 @@ import ./score { Score }
 import ./shelf { Shelf, is_own_work }
 import ./weaving/weave { weave }
 
-pub type Selection = nothing | fan(Silk) | marker(u8)
+part ownership
 
-// Undo would erase another tab's work, so its changes clear the history.
-live stored = storage.slot("score", Example.daybreak.score(), on.outside_change: forget(:own))
-live shelf = storage.slot("shelf", Shelf {})
+pub type Selection = nothing | fan(Silk) | marker(u8)
 
 // One's own score has a history, and a shared one has another.
 type Owner = own | shared
 var histories = List.filled(Owner.all.size, undo.History<Score>.new(max_steps: 200))
-
-// A score that came in a link. Its edits are saved in the address, so that it can't replace
-// someone's own work unless they ask.
-var visited: Score? = none
 
 // The name of the run of small changes that the last one was part of.
 var run: Text? = none
@@ -31,18 +25,16 @@ var run: Text? = none
 pub var gesture: Gesture? = none
 pub var selection = Selection.nothing
 
-pub live is_visiting = @visited is not none
 live owner = if @is_visiting { Owner.shared } else { Owner.own }
 
 // `kept` is the score without the gesture that's under way, and `score` is with it.
-pub live kept = @visited else @stored.value
+pub live kept = @shared else @own.value
 pub live score = with_gesture(@kept, @gesture)
 pub live threads = weave(@score)
 pub live bells = crossings.bells(@score, @threads)
 
 pub live selected_fan = if @selection is :fan(silk) { @score.fan(silk) } else { none }
 pub live selected_marker = if @selection is :marker(id) { @score.marker(id) } else { none }
-pub live shelved = @shelf.value.scores
 pub live can_undo = @histories[Int(@owner)].can_undo()
 pub live can_redo = @histories[Int(@owner)].can_redo()
 
@@ -55,26 +47,6 @@ pub fn change(make_change: fn(edit Score), run: Str? = none) {
   if run is none or run != @run { @histories[Int(@owner)].record(@kept) }
   @run = run
   put(changed)
-}
-
-// Changes the whole of one's own score, and first closes any shared one. Returns true if the old
-// score was someone's work, and so was shelved.
-pub fn replace_with(score: Score) -> Bool {
-  _ = visit(none)
-  replaced = copy @kept
-  is_shelved = replaced != score and is_own_work(replaced)
-  if is_shelved { @shelf.change(it => it.put(replaced)) }
-  change(it => it = copy score)
-  is_shelved
-}
-
-fn put(score: Score) {
-  if @is_visiting {
-    @visited = score
-    router.replace("#{link.to_code(score)}")
-  } else {
-    @stored.set(score)
-  }
 }
 
 pub fn end_run() { @run = none }
@@ -97,20 +69,6 @@ pub fn redo() {
 fn restore(score: Score) {
   end_run()
   put(score)
-}
-
-// Opens a shared score, or one's own for none. Returns false if that's open already.
-pub fn visit(score: Score?) -> Bool {
-  if score == @visited { return false }
-  @visited = score
-  forget(:shared)
-  select(:nothing)
-  true
-}
-
-pub fn keep_visited() {
-  adopted = copy @kept
-  _ = replace_with(adopted)
 }
 
 pub fn select(selection: Selection) {

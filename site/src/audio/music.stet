@@ -1,8 +1,7 @@
 // A woven score, in the form that the synthesizer plays.
-import math { pi }
 import ../fan { Fan, Section, Silk, most_threads }
 import ../paper { Pitch, Point, Time, hertz }
-import ../score { Length, Score, marker_gap }
+import ../score { Length, Score }
 import ../slide { Slide }
 import ../thread { Thread }
 import ../weaving/stretch { are_the_fans_threads, threads_of }
@@ -143,70 +142,3 @@ fn bell_at(point: Point) -> Strike {
     pan: 0.8 * F64(point.time).sin(),
   }
 }
-
-// The chord that's passing. Its strength rises from 0 to 1 at its marker, and falls again.
-data Swell { time: Time = 0, strength: F64 = 0.0 }
-
-fn Music.swell_at(self, position: F64) -> Swell {
-  for time in @chords_at {
-    away = (position - F64(time)).abs() / F64(marker_gap)
-    if away < 0.5 { return Swell { time, strength: (away * pi).cos() } }
-  }
-
-  Swell {}
-}
-
-// These are powers at a chord's marker, against a thread's usual one. A thread that's left free has
-// the first. The whole chord has the second for each such thread, and the third for each it pins.
-const drawn_back = 0.04
-const chord_for_free = 1.6
-const chord_for_pinned = 4.0
-
-// The threads on one pitch of a chord, and the power that they usually have in all.
-data Crowd { size: F64 = 0.0, power: F64 = 0.0 }
-
-// How loudly each part plays at this position, against its usual level.
-//
-// A thread meets its note only for an instant. So that the chord is heard, its own threads play
-// out as it passes, and the others draw back without ever falling silent. Its notes make up for
-// those, and are as strong as each other, however many threads each has. A fan that it leaves out
-// takes no notice.
-pub fn Music.weights_at(self, position: F64) -> List<F64> {
-  claim result.size == @parts.size
-
-  swell = @swell_at(position)
-  var weights = List.filled(@parts.size, 1.0), crowds = Map<Pitch, Crowd>(), notes_power = 0.0
-  for part in @parts {
-    if not part.heeds(swell, position) { continue }
-    usual = treble_trim(hertz(part.slide.pitch_at(position))).powi(2)
-    if part.note_at(swell.time) is some(pitch) {
-      edit crowd = crowds.get_or_insert(pitch, Crowd {})
-      crowd.size += 1.0
-      crowd.power += usual
-      notes_power += usual * chord_for_pinned
-    } else {
-      notes_power += usual * (chord_for_free - drawn_back)
-    }
-  }
-
-  // Before the chord's threads have begun, or once they've ended, there's nobody to make way for.
-  if crowds.is_empty() { return weights }
-
-  // Each note is as strong as this many threads would usually be.
-  threads_worth = notes_power / crowds.values().sum(crowd => crowd.power / crowd.size)
-  for at, part in @parts {
-    if not part.heeds(swell, position) { continue }
-    power = part.note_at(swell.time).map(it => threads_worth / crowds[it].size) else drawn_back
-
-    // Fading between powers, and not levels, leaves no dip on the way.
-    weights[at] = (1.0 + swell.strength * (power - 1.0)).sqrt()
-  }
-
-  weights
-}
-
-fn Part.heeds(self, swell: Swell, position: F64) -> Bool {
-  swell.strength > 0.0 and @slide.is_sounding(position) and not @left_out_at.has(swell.time)
-}
-
-fn Part.note_at(self, time: Time) -> Pitch? { @accents.first_where(it => it.time == time)?.pitch }

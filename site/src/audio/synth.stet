@@ -7,6 +7,7 @@ import ./blend { Blend }
 import ./chimes { Chimes }
 import ./hall { Hall }
 import ./music { Music, Part, have_their_own_seats, seats }
+import ./swell { weights_at }
 import ./timbre { make_waves, wave_size, wave_start }
 import ./voice { Bowing, Voice }
 
@@ -99,7 +100,7 @@ fn Synth.conduct(edit self, position: F64) {
   // More threads are a little louder than a few, but not in proportion.
   sounding = @music.parts.count(part => part.slide.is_sounding(position))
   level = 0.1 / F64(max(sounding, 1)).pow(0.42)
-  weights = @music.weights_at(position)
+  weights = weights_at(@music, position)
   for at, part in @music.parts {
     invariant if have_their_own_seats(@music.parts) {
       every done in 0..at {
