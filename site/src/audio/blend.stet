@@ -1,16 +1,16 @@
 // Keeps players who are on one pitch from cancelling each other.
 //
-// Two tones add up to anything from nothing to twice either, as their phases happen to fall. That
-// averages out when they're far apart, but in unison it lasts. So each player listens to the tones
+// Two sines add up to anything from nothing to twice either, as their phases happen to fall. That
+// averages out when they're far apart, but in unison it lasts. So each player listens to the sines
 // around its own, and plays louder or softer until together they have the power of them all. No
 // pitch or phase is touched, and nobody stops playing.
 import math { tau }
 import ./chimes { Chimes }
 import ./music { seats }
 import ./timbre { harmonics_start, low_harmonics, make_harmonics, wave_size }
-import ./voice { Tone, Voice, ear_gains }
+import ./voice { Sine, Voice, ear_gains }
 
-// The spectrum is cut into overlapping bands, this far apart. Tones that share no band beat too
+// The spectrum is cut into overlapping bands, this far apart. Sines that share no band beat too
 // quickly to be heard as a change of level.
 const band_hertz = 5.0
 const band_count = 800
@@ -25,7 +25,7 @@ const round_seconds = 0.008
 // A voice is slow to change its level, so they listen to the sound as it will be after this long.
 const foresight_seconds = 0.045
 
-// (x, y) is what its tones add up to, and `power` is what they'd have if none of them interfered.
+// (x, y) is what its sines add up to, and `power` is what they'd have if none of them interfered.
 type Band { x: F64 = 0.0, y: F64 = 0.0, power: F64 = 0.0 }
 
 pub type Blend {
@@ -52,20 +52,20 @@ pub fn Blend.listen(edit self, voices: [Voice], chimes: Chimes, seconds: F64) {
   @seconds_to_next = round_seconds
 
   for edit band in @bands { (band.x, band.y, band.power) = (0.0, 0.0, 0.0) }
-  for tone in chimes.tones_after(foresight_seconds) { add(edit @bands, tone, 1.0) }
+  for sine in chimes.sines_after(foresight_seconds) { add(edit @bands, sine, 1.0) }
   for seat, voice in voices {
-    for_each_tone(
+    for_each_sine(
       voice,
       @harmonics,
       @sample_rate,
-      (tone, _) => add(edit @bands, tone, @gains[seat]),
+      (sine, _) => add(edit @bands, sine, @gains[seat]),
     )
   }
 
   for seat, voice in voices {
     var change = 0.0
-    for_each_tone(voice, @harmonics, @sample_rate, (tone, say) => {
-      change += say * correction(@bands, tone)
+    for_each_sine(voice, @harmonics, @sample_rate, (sine, say) => {
+      change += say * correction(@bands, sine)
     })
 
     @gains[seat] = (relaxed(@gains[seat]) + eagerness(seat) * change).clamp(softest, loudest)
@@ -81,50 +81,51 @@ fn eagerness(seat: Int) -> F64 { 1.0 + (F64(seat) * 0.618_034).floor_mod(1.0) / 
 
 // Gives each low harmonic that a voice is asked to play, with the say that it has in the voice's
 // gain. The first is the note itself, so it has the most say even where it's weak.
-fn for_each_tone(voice: Voice, harmonics: [F64], sample_rate: F64, hear: fn(Tone, F64)) {
+fn for_each_sine(voice: Voice, harmonics: [F64], sample_rate: F64, hear: fn(Sine, F64)) {
   bowing = voice.bowing
   if bowing.level == 0.0 { return }
   frequency = bowing.step * sample_rate / F64(wave_size)
   angle = tau * (voice.phase / F64(wave_size) + frequency * foresight_seconds)
-  (cosine, sine) = (angle.cos(), angle.sin())
+  (turn_x, turn_y) = (angle.cos(), angle.sin())
   (left, right) = ear_gains(bowing.pan)
   start = harmonics_start(bowing.wave)
   var x = bowing.level * (left + right) / 2.0, y = 0.0
   for index in 0..low_harmonics {
-    (x, y) = (x * cosine - y * sine, x * sine + y * cosine)
+    (x, y) = (x * turn_x - y * turn_y, x * turn_y + y * turn_x)
     strength = harmonics[start + index]
-    tone = Tone { frequency: frequency * F64(index + 1), x: x * strength, y: y * strength }
-    hear(tone, strength * strength / 5.0 + if index == 0 { 0.6 } else { 0.0 })
+    sine = Sine { frequency: frequency * F64(index + 1), x: x * strength, y: y * strength }
+    hear(sine, strength * strength / 5.0 + if index == 0 { 0.6 } else { 0.0 })
   }
 }
 
-fn add(edit bands: [Band], tone: Tone, gain: F64) {
-  place = tone.frequency / band_hertz
+// Gives each of the two bands that a sine lies between, with the share of it that's in that band.
+fn for_each_band(sine: Sine, visit: fn(Int, F64)) {
+  place = sine.frequency / band_hertz
   lower = place.to_int_clamped(0, band_count)
-  for at in lower..min(lower + 2, band_count) {
-    share = 1.0 - (place - F64(at)).abs()
+  for at in lower..min(lower + 2, band_count) { visit(at, 1.0 - (place - F64(at)).abs()) }
+}
+
+fn add(edit bands: [Band], sine: Sine, gain: F64) {
+  for_each_band(sine, (at, share) => {
     edit band = bands[at]
-    band.x += share * gain * tone.x
-    band.y += share * gain * tone.y
-    band.power += share * share * (tone.x * tone.x + tone.y * tone.y)
-  }
+    band.x += share * gain * sine.x
+    band.y += share * gain * sine.y
+    band.power += share * share * (sine.x * sine.x + sine.y * sine.y)
+  })
 }
 
-// The change in a tone's gain that would bring its bands to the power that they should have, if all
-// their tones did their part. In a band that's too weak, those that add to it grow louder, and
+// The change in a sine's gain that would bring its bands to the power that they should have, if all
+// their sines did their part. In a band that's too weak, those that add to it grow louder, and
 // those that take from it grow softer.
-fn correction(bands: [Band], tone: Tone) -> F64 {
-  place = tone.frequency / band_hertz
-  lower = place.to_int_clamped(0, band_count)
+fn correction(bands: [Band], sine: Sine) -> F64 {
   var change = 0.0
-  for at in lower..min(lower + 2, band_count) {
+  for_each_band(sine, (at, share) => {
     band = bands[at]
     level = (band.x * band.x + band.y * band.y).sqrt()
-    if level == 0.0 { continue }
-    share = 1.0 - (place - F64(at)).abs()
-    added = share * (tone.x * band.x + tone.y * band.y) / level
+    if level == 0.0 { return }
+    added = share * (sine.x * band.x + sine.y * band.y) / level
     change += share * added * (band.power.sqrt() - level) / band.power
-  }
+  })
 
   change
 }

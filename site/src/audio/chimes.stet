@@ -1,7 +1,7 @@
 // Sounds that are struck and then die away: the bells, and the notes of a chord that rings on.
 import math { tau }
 import ../paper { Pitch, Time, hertz }
-import ./voice { Tone, ear_gains }
+import ./voice { Sine, ear_gains }
 
 pub type Kind = bell | chord_note
 
@@ -72,12 +72,12 @@ fn tiny(pitch: Pitch) -> Int {
 }
 
 // What's ringing, with the phases that it will have a little later.
-pub fn Chimes.tones_after(self, seconds: F64) -> List<Tone> {
+pub fn Chimes.sines_after(self, seconds: F64) -> List<Sine> {
   @ringing.map(it => {
     (left, right) = ear_gains(it.pan)
     level = it.x.hypot(it.y) * (1.0 - it.muffle) * (left + right) / 2.0
     angle = it.y.atan2(it.x) + tau * it.frequency * seconds
-    Tone { frequency: it.frequency, x: level * angle.cos(), y: level * angle.sin() }
+    Sine { frequency: it.frequency, x: level * angle.cos(), y: level * angle.sin() }
   })
 }
 

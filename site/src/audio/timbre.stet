@@ -13,18 +13,21 @@ const stride = wave_size + 1
 const notes = (highest - lowest) / semitone + 1
 const most_harmonics = 64
 
+// The spectrum of each wave in turn: section by section, and from the lowest note up.
+fn spectra(sample_rate: F64) -> List<List<F64>> {
+  fundamentals = List.filled_by(notes, note => hertz(F64(lowest + note * semitone)))
+  Section.all.flat_map(section => fundamentals.map(it => spectrum(section, it, sample_rate)))
+}
+
 // All the waves, end to end.
 pub fn make_waves(sample_rate: F64) -> List<F32> {
   sine = List.filled_by(wave_size, at => (tau * F64(at) / F64(wave_size)).sin())
   var waves = List<F32>()
-  for section in Section.all {
-    for note in 0..notes {
-      strengths = spectrum(section, hertz(F64(lowest + note * semitone)), sample_rate)
-      for at in 0..stride {
-        var sample = 0.0
-        for index, strength in strengths { sample += strength * sine[at * (index + 1) % wave_size] }
-        waves.push(F32(sample))
-      }
+  for strengths in spectra(sample_rate) {
+    for at in 0..stride {
+      var sample = 0.0
+      for index, strength in strengths { sample += strength * sine[at * (index + 1) % wave_size] }
+      waves.push(F32(sample))
     }
   }
 
@@ -43,11 +46,8 @@ pub const low_harmonics = 6
 // The strengths of the low harmonics, for each of the waves in turn.
 pub fn make_harmonics(sample_rate: F64) -> List<F64> {
   var harmonics = List<F64>()
-  for section in Section.all {
-    for note in 0..notes {
-      strengths = spectrum(section, hertz(F64(lowest + note * semitone)), sample_rate)
-      for index in 0..low_harmonics { harmonics.push(strengths.get(index) else 0.0) }
-    }
+  for strengths in spectra(sample_rate) {
+    for index in 0..low_harmonics { harmonics.push(strengths.get(index) else 0.0) }
   }
 
   harmonics

@@ -6,7 +6,7 @@ pub data Bowing { wave: Int = 0, step: F64 = 0.0, level: F64 = 0.0, pan: F64 = 0
 
 // One sine wave of the sound, with the ears mixed. Its level and its phase are the length and the
 // angle of (x, y).
-pub data Tone { frequency: F64, x: F64, y: F64 }
+pub data Sine { frequency: F64, x: F64, y: F64 }
 
 pub type Voice {
   pub bowing: Bowing = Bowing {},
