@@ -3,13 +3,13 @@
 fieldset { min-width: 0; margin: 0; padding: 0; border: 0; }
 legend { margin-bottom: 0.35rem; padding: 0; font-size: inherit; font-weight: 500; }
 
-.choices {
+.button-grid {
   display: grid;
   grid-template-columns: repeat(var(--columns), minmax(0, 1fr));
   gap: 3px;
 }
 
-.choices button {
+.button-grid > :global(button) {
   min-height: 1.9rem;
   padding: 0;
   border-radius: 5px;

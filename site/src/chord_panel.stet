@@ -1,9 +1,10 @@
 // The controls for the selected chord marker.
 import icons
-import ./buttons { Choices, IconButton }
+import ./buttons { ButtonGrid, Choices, IconButton }
 import ./chord { Chord, Marker, Note, Pull, Quality, Root }
 import ./editing
 import ./fan { Silk }
+import ./note_count { NoteCount }
 import ./note_list { NoteList }
 import ./report { explain_lacking, explain_missing, summarize }
 import ./studio
@@ -50,7 +51,7 @@ view NamedNotes(marker: Marker, counts: [(Note, Int)]) {
 
   <ul class="notes" aria-label="Threads on each note">
     for (note, count) in counts key note {
-      <li class.missing={count == 0}>{marker.note_name(note)} " " <small>"×{count}"</small></li>
+      <li><NoteCount name={marker.note_name(note)} count={count}/></li>
     }
   </ul>
   <Choices
@@ -70,22 +71,19 @@ view NamedNotes(marker: Marker, counts: [(Note, Int)]) {
 }
 
 view Players(marker: Marker) {
-  <fieldset>
-    <legend>"Who plays it"</legend>
-    <div class="players">
-      for fan in studio.score.fans {
-        <button
-          class="plain"
-          aria-label="{fan.silk.label} plays it"
-          aria-pressed={marker.is_played_by(fan.silk)}
-          style.--silk={fan.silk.color}
-          on.click={set_playing(marker, fan.silk, not marker.is_played_by(fan.silk))}
-        >
-          {fan.silk.label}
-        </button>
-      }
-    </div>
-  </fieldset>
+  <ButtonGrid class="players" title="Who plays it" columns={4}>
+    for fan in studio.score.fans {
+      <button
+        class="plain"
+        aria-label="{fan.silk.label} plays it"
+        aria-pressed={marker.is_played_by(fan.silk)}
+        style.--silk={fan.silk.color}
+        on.click={set_playing(marker, fan.silk, not marker.is_played_by(fan.silk))}
+      >
+        {fan.silk.label}
+      </button>
+    }
+  </ButtonGrid>
 }
 
 fn set_playing(marker: Marker, silk: Silk, is_playing: Bool) {

@@ -2,6 +2,7 @@
 // keyboard can't point, so here each edit can be made exactly.
 import icons { Icon }
 import ./chord { Note, written_name }
+import ./note_count { NoteCount }
 import ./studio
 import ./writing
 import ./written { Direction, Semitone, Written, every_semitone, middle_c, next_free }
@@ -12,7 +13,7 @@ pub view NoteList(id: u8, pitches: Written, counts: [(Note, Int)]) {
       pitch = pitches.get(note) else continue
       name = written_name(pitch)
       <li on.keydown={press(event, id, note)}>
-        <span class.missing={count == 0}>{name} " " <small>"×{count}"</small></span>
+        <NoteCount name={name} count={count}/>
         <RowButton
           id="down-{note}"
           label="Lower {name}"
