@@ -32,10 +32,3 @@
 }
 
 html, body { background: var(--night); }
-
-/* Toasts go over the foot of the paper, where they hide no controls. */
-.toasts { --toasts-inset: auto auto 7rem 3.5rem; }
-
-@media (max-width: 559px), (max-width: 760px) and (min-height: 560px) {
-  .toasts { --toasts-inset: auto 1rem 1rem auto; }
-}

@@ -15,6 +15,15 @@ main {
   grid-template: 1fr auto / minmax(0, 1fr);
 }
 
+.studio > :global(aside) { grid-area: side; width: 18.5rem; border-left: 1px solid var(--rule); }
+
+/* Toasts go over the foot of the paper, where they hide no controls. */
+.studio :global(.toasts) { --toasts-inset: auto auto 7rem 3.5rem; }
+
+@media (max-width: 760px) {
+  .studio > :global(aside) { width: 16rem; }
+}
+
 /* On an upright phone the panel goes under the sheet. It scrolls by itself, so that the score stays
    in view. */
 @media (max-width: 559px), (max-width: 760px) and (min-height: 560px) {
@@ -26,4 +35,7 @@ main {
       "side" minmax(11rem, 2fr)
       / minmax(0, 1fr);
   }
+
+  .studio > :global(aside) { width: auto; border-top: 1px solid var(--rule); border-left: 0; }
+  .studio :global(.toasts) { --toasts-inset: auto 1rem 1rem auto; }
 }

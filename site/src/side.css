@@ -1,10 +1,8 @@
+/* app.css gives it its place, its width and its border. */
 aside {
-  grid-area: side;
   display: flex;
   flex-direction: column;
-  width: 18.5rem;
   overflow-y: auto;
-  border-left: 1px solid var(--rule);
   background: var(--panel);
 }
 
@@ -54,11 +52,5 @@ li::marker { color: var(--gold); font: italic 1.1rem var(--serif); }
 b { color: var(--ink); font-weight: 500; }
 
 @media (max-width: 760px) {
-  aside { width: 16rem; }
   .adders button { padding-inline: 0.25rem; }
-}
-
-/* These are the windows in which app.css puts it under the sheet. */
-@media (max-width: 559px), (max-width: 760px) and (min-height: 560px) {
-  aside { width: auto; border-top: 1px solid var(--rule); border-left: 0; }
 }
