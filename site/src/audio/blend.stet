@@ -25,6 +25,30 @@ const round_seconds = 0.008
 // A voice is slow to change its level, so they listen to the sound as it will be after this long.
 const foresight_seconds = 0.045
 
+// The next three numbers are tunings, and follow from no formula. loudness.tests passes over a wide
+// range of each, so it won't catch a small change for the worse. To judge one, play 1,000 seeds of
+// its `gathering` as it does, and count the chords whose notes come out more than 3 dB apart.
+// That's 98 of them now, and each comment gives the count for other values.
+
+// Each round, a gain drifts this much of the way back to 1, so a correction fades in about 0.3 s.
+// A faster drift undoes corrections that are still needed: at 0.1, the count is 155. With none it's
+// 96, but a player would stay loud or soft long after leaving a unison.
+const drift_back = 0.027
+
+// A gain also falls back by this times the cube of its distance from 1, which is slight up to a
+// gain of 1.5. So of two players who cancel, one gives way before both reach the limit. At 0.6, the
+// count is 147. With none it's 79, but then only the drift holds a gain back from `loudest`.
+const fall_back = 0.15
+
+// This much of the say in a player's gain goes to the note itself, even where that's a weak
+// harmonic. With none, the count is 157. With all of the say it's 88, but then nobody gives way
+// when a higher harmonic cancels another player's note.
+const say_of_note = 0.6
+
+// The harmonics share the rest of the say by their power, which is half the square of a strength,
+// and adds up to 1 at most.
+const squared_strength_per_say = 2.0 / (1.0 - say_of_note)
+
 // (x, y) is what its sines add up to, and `power` is what they'd have if none of them interfered.
 type Band { x: F64 = 0.0, y: F64 = 0.0, power: F64 = 0.0 }
 
@@ -72,15 +96,14 @@ pub fn Blend.listen(edit self, voices: [Voice], chimes: Chimes, seconds: F64) {
   }
 }
 
-// A gain drifts back to 1, and a large one falls quickly. So of two players who cancel, one gives
-// way before both reach the limit.
-fn relaxed(gain: F64) -> F64 { gain - 0.027 * (gain - 1.0) - 0.15 * (gain - 1.0).powi(3) }
+fn relaxed(gain: F64) -> F64 {
+  gain - drift_back * (gain - 1.0) - fall_back * (gain - 1.0).powi(3)
+}
 
 // No two are alike, or two who cancel would keep the same gain, and neither would give way.
 fn eagerness(seat: Int) -> F64 { 1.0 + (F64(seat) * 0.618_034).floor_mod(1.0) / 2.0 }
 
-// Gives each low harmonic that a voice is asked to play, with the say that it has in the voice's
-// gain. The first is the note itself, so it has the most say even where it's weak.
+// Gives each low harmonic that a voice is asked to play, with the say that it has in its gain.
 fn for_each_sine(voice: Voice, harmonics: [F64], sample_rate: F64, hear: fn(Sine, F64)) {
   bowing = voice.bowing
   if bowing.level == 0.0 { return }
@@ -94,7 +117,8 @@ fn for_each_sine(voice: Voice, harmonics: [F64], sample_rate: F64, hear: fn(Sine
     (x, y) = (x * turn_x - y * turn_y, x * turn_y + y * turn_x)
     strength = harmonics[start + index]
     sine = Sine { frequency: frequency * F64(index + 1), x: x * strength, y: y * strength }
-    hear(sine, strength * strength / 5.0 + if index == 0 { 0.6 } else { 0.0 })
+    say = strength * strength / squared_strength_per_say
+    hear(sine, say + if index == 0 { say_of_note } else { 0.0 })
   }
 }
 
