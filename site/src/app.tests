@@ -1,7 +1,7 @@
-import test_tabs { css, open_tab, role }
+import test_tabs { css, open_tab, role, wait }
 import ./crossings { bells }
 import ./opening { laptop, open_with }
-import ./reading { Drawn, lines, threads }
+import ./reading { Drawn, lines, notes, summary, threads }
 import ./samples { crowded }
 import ./weaving/weave { weave }
 
@@ -13,6 +13,19 @@ test "the page opens on an example, with its fans and its chords" {
   expect tab.count(css(".thread")) == 40 + 32 + 40
   expect lines(tab, "[data-silk=gold]", "guide")
     == [(400, 7900, 6000, 3800), (8000, 3800, 19_000, 7700)]
+}
+
+test "README.md's first piece comes out as it says" {
+  set_time_limit(120s)
+  tab = open_tab("/")
+  for button in ["Blank paper", "Add fan", "Add chord"] { tab.click(button) }
+  expect threads(tab).size == 24 and tab.texts(css(".heading")) == ["D minor at 10.0 s"]
+  expect notes(tab) == "D ×4, F ×7, A ×13"
+  expect summary(tab) == "It pins 24 of 24 threads here. Their tilt averages 1.4 semitones."
+
+  for button in ["Play", "Save sound"] { tab.click(button) }
+  wait(1s)
+  expect tab.is_visible("Pause") and tab.downloads().map(file => file.name) == ["threads.wav"]
 }
 
 test "a new score replaces the old one, until that's undone" {
