@@ -23,6 +23,7 @@ pub fn take_quick_turn(edit threads: List<Thread>, marker: Marker) -> Bool {
   true
 }
 
+// This repeats `is_a_gain` on purpose. That one checks it, so a slip here can't change both.
 fn merit(threads: [Thread], marker: Marker) -> (Int, Int, Int) {
   strain = threads.sum(thread => thread.strain())
   (note_count(threads, marker), -strain, threads.sum(thread => thread.pins.size))

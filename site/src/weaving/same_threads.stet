@@ -3,6 +3,7 @@ import ../chord { Marker }
 import ../thread { Thread }
 
 // It's in the same fan and was drawn in the same place, whatever its pins have done to it since.
+// thread.stet spells this out in two claims, so that it needn't import the weaving.
 pub spec fn is_same_thread(after: Thread, before: Thread) -> Bool {
   after.silk == before.silk and after.drawn == before.drawn
 }

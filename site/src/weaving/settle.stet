@@ -152,7 +152,8 @@ fn take_spare_pins(edit threads: List<Thread>, markers: [Marker], need: Need) ->
   has_changed
 }
 
-// Returns true if any chord's voicing was bettered.
+// Returns true if any chord's voicing was bettered. Unlike `take_spare_pins`, it stops at the first
+// change, so that the quick turns go next and break any ties.
 fn take_thorough_turns(edit threads: List<Thread>, markers: [Marker]) -> Bool {
   proved require are_at_different_times(markers) and are_pinned_only_to(threads, markers)
   claim if result {

@@ -62,7 +62,8 @@ fn is_better_for_tuttis(after: [Thread], before: [Thread], markers: [Marker]) ->
     and markers.all(marker => note_count(after, marker) >= note_count(before, marker))
 }
 
-// They're the same threads, with less strain, and no chord has fewer notes.
+// They're the same threads, with less strain, and no chord has fewer notes. This repeats part of
+// `is_better_for_tuttis` on purpose, since it checks that function.
 pub spec fn has_gained_by_stand_ins(after: [Thread], before: [Thread], markers: [Marker]) -> Bool {
   is_woven_from(after, before, markers)
     and total_strain(after) < total_strain(before)
