@@ -62,8 +62,8 @@ These rules are proved for every score.
 
 **Chords**
 
-- Of the threads that have a pin to give, a chord has every one that its pull could catch. Whatever
-  its pull, it sounds each note that any of them could reach.
+- Of the threads that have a pin to give, a chord has every one that its pull could catch. At Full or
+  Tutti, that's every one with a note in reach. At any pull, it sounds each note that they could reach.
 - No other voicing of a chord sounds more of its notes, or as many with less tilt. That covers moving
   its threads among its notes and pinning further ones, with the other chords as they are. It doesn't
   cover letting a thread go, or swapping it for another.
@@ -101,6 +101,7 @@ These rules are proved for every score.
   that its slide has reached, and no other voice is asked to play.
 
 The proofs take the tables of chords and pulls as given, and don't compare one pull with another.
+They stop at the lists of threads, bells and parts, and say nothing of what's drawn or how loud it is.
 They're about calls that return, and `stet prove` takes two helpers to return: `cost` and `spell_of`.
 
 ## What is only tested
@@ -163,10 +164,10 @@ swell by 2 dB, no other may drop by over 1 dB, and nothing may clip. Nobody has 
 1. **Stretching.** The fans are stretched into threads.
 2. **Sharing out.** The chords take their first threads from left to right. Where more than two cross
    a thread, each leaves the later ones their share. The Tuttis go first, as if they were alone, and
-   the other chords share what's left.
+   the other chords share what's left. They never cost a Tutti one of its notes.
 3. **Turns.** The chords take turns at voicing again, until none can do better by itself. One that's
    incomplete may trade a note for another that takes less tilt. The usual turn is quick. A thorough
-   one, which is proved, has the last word, but never changes a voicing for one that's only as good.
+   one has the last word, but never changes a voicing for one that's only as good.
 4. **Supplying.** Missing notes are supplied one at a time, from left to right. To keep a Tutti's pin
    and meet another chord too, a thread may move to another of the Tutti's notes.
 5. **First call.** Each Tutti calls in threads from other chords' spare pins. They may move in the same
@@ -232,7 +233,7 @@ Whenever a later step changes anything, weaving goes back to the turns, until th
 
 ## The code
 
-It's all in `site/src`, and each file has its tests beside it.
+It's all in `site/src`, and a file's tests are beside it.
 
 | Part | Files |
 |-|-|
