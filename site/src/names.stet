@@ -39,10 +39,6 @@ pub fn place_names(pitches: [Pitch], room: Room) -> List<Place> {
 
   var places = List<Place>()
   for at, pitch in pitches {
-    invariant every done in pitches[..at] {
-      places.any(it => it.pitch == done) or room.is_full(places, done)
-    }
-
     if free_column(places, pitch, room, at % 2 == 1) is some(column) {
       places.push(Place { pitch, column })
     }

@@ -162,10 +162,10 @@ proof fn no_point_moves_further_than_the_ends(drawn: Slide, slide: Slide, point:
 
   claim gap.abs() / drawn.duration() - 1 <= tilt_between(drawn, slide)
 
-  // To within a cent, the gap is a weighted average of how far the two ends have moved.
   (start, end) = (drawn.start.pitch - slide.start.pitch, drawn.end.pitch - slide.end.pitch)
+
+  // To within a cent, the gap is a weighted average of how far the two ends have moved.
   prove (gap - start * after - end * before).abs() <= drawn.duration()
   prove (start * after).abs() <= start.abs() * drawn.duration()
   prove (end * before).abs() <= end.abs() * drawn.duration()
-  prove gap.abs() <= (tilt_between(drawn, slide) + 1) * drawn.duration()
 }

@@ -165,8 +165,9 @@ fn take_thorough_turns(edit threads: List<Thread>, markers: [Marker]) -> Bool {
   }
 
   for at, marker in markers {
-    // Nothing has changed, so the chords that have had their turn still have nothing to do.
     invariant identical(threads, old threads)
+
+    // Nothing has changed, so the chords that have had their turn still have nothing to do.
     invariant every it in markers[..at] {
       has_gathered(threads, it) and is_voiced_best(threads, it)
     }

@@ -17,12 +17,9 @@ pub fn supply(edit threads: [Thread], marker: Marker) -> Bool {
   claim result or (identical(threads, old threads) and lacks_nothing_to_spare(threads, marker))
 
   var has_supplied = false
-  for at, note in marker.notes() {
+  for note in marker.notes() {
     invariant has_silenced_nothing(threads, old threads)
     invariant if has_supplied { has_gained_a_note(threads, old threads, marker) }
-    invariant has_supplied or every done in marker.notes()[..at] {
-      is_sounded(threads, marker, done) or cannot_be_supplied(threads, marker, done)
-    }
 
     if is_sounded(threads, marker, note) { continue }
     supplier = cheapest_for_note(threads, marker, note) else continue

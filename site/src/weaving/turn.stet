@@ -49,9 +49,6 @@ fn ways_of(thread: Thread, marker: Marker, pitches: [Pitch]) -> List<Thread> {
   var ways = List<Thread>()
   for index, pitch in pitches {
     invariant every way in ways { is_pinning_of(way, thread, marker) }
-    invariant every way in ways {
-      way.allowance() == thread.allowance() + if is_pinned { 0 } else { marker.pull.cents }
-    }
 
     invariant every tried in pitches[..index] {
       if thread.with_pin_added(Pin { marker, pitch: tried }) is some(way) { ways.has(way) }

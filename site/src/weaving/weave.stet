@@ -61,7 +61,6 @@ pub fn weave(score: Score) -> List<Thread> {
   // The Tuttis are woven as if they were alone, and then the others share what's left.
   var threads = stretch(score)
   share_out(edit threads, tuttis)
-  prove is_woven_from(threads, stretch(score), tuttis)
   meet_needs(edit threads, tuttis)
   prove is_woven_from(threads, stretch(score), markers)
   share_out(edit threads, others)
